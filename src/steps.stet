@@ -1,0 +1,100 @@
+// What a stage was seen to do, one step at a time.
+import ./counters { Counters }
+
+// A record is a line, or a string that ends in NUL.
+pub data Dose { records: Size, bytes: Size }
+
+pub type Cause =
+  | dose(Dose)
+  // Time passed with no new input. This is how long the oldest unanswered input had waited.
+  | pause(Duration)
+  | close
+
+pub data Step {
+  cause: Cause,
+  output: Size = 0,             // the bytes that emerged
+  cuts_a_record: Bool = false,  // Output emerged, and it stopped partway through a record.
+  counters: Counters? = none,   // how far the counters moved, if that's known
+}
+
+pub fn Step.dose(self) -> Dose? {
+  if @cause is :dose(dose) { dose } else { none }
+}
+
+// Whether output emerged during a pause.
+pub fn Step.is_late(self) -> Bool { @cause is :pause(_) and @output > 0 }
+
+// Whether this step's output looks like a buffer being emptied, and not like a reply to its dose.
+// The factor leaves room for a filter that decorates the lines that it keeps.
+pub fn is_burst(steps: [Step], at: Size) -> Bool {
+  require at < steps.size
+
+  step = steps[at]
+  dose = step.dose() else return false
+  follows_silence = at > 0 and steps[at - 1].output == 0
+  step.output > 0 and (step.cuts_a_record or (follows_silence and step.output > 2 * dose.bytes))
+}
+
+// A stage's output, in bytes, by what brought it out.
+pub data Tally {
+  answered: Size = 0,  // at once, in proportion to a dose
+  burst: Size = 0,     // at once, but as a burst
+  late: Size = 0,      // during a pause
+  held: Size = 0,      // when input closed
+  largest_dose: Size = 0,
+}
+
+pub spec fn may_be_burst(step: Step) -> Bool {
+  step.output > 0
+    and step.cause is :dose(dose)
+    and (step.cuts_a_record or step.output > 2 * dose.bytes)
+}
+
+pub fn tally(steps: [Step]) -> Tally {
+  claim (result.answered + result.burst > 0)
+    == any step in steps { step.output > 0 and step.cause is :dose(_) }
+  claim (result.late > 0) == any step in steps { step.is_late() }
+  claim (result.held > 0) == any step in steps { step.output > 0 and step.cause is :close }
+  claim if result.burst > 0 {
+    any step in steps { may_be_burst(step) }
+  }
+
+  var sums = Tally {}
+  for at, step in steps {
+    invariant (sums.answered + sums.burst > 0)
+      == any done in steps[..at] { done.output > 0 and done.cause is :dose(_) }
+    invariant (sums.late > 0) == any done in steps[..at] { done.is_late() }
+    invariant (sums.held > 0)
+      == any done in steps[..at] { done.output > 0 and done.cause is :close }
+    invariant if sums.burst > 0 {
+      any done in steps[..at] { may_be_burst(done) }
+    }
+
+    match step.cause {
+      :dose(dose) => {
+        sums.largest_dose = max(sums.largest_dose, dose.bytes)
+        if is_burst(steps, at) { sums.burst += step.output } else { sums.answered += step.output }
+      }
+      :pause(_) => sums.late += step.output
+      :close => sums.held += step.output
+    }
+  }
+
+  sums
+}
+
+pub fn Tally.before_close(self) -> Int { @answered + @burst + @late }
+
+pub fn Tally.is_mostly_answered(self) -> Bool { @answered > @burst + @late }
+
+// The most records that were fed from one output to the next.
+pub fn longest_gap(steps: [Step]) -> Size {
+  var longest: Size = 0, gap: Size = 0
+  for step in steps {
+    if step.dose() is some(dose) { gap += dose.records }
+    longest = max(longest, gap)
+    if step.output > 0 { gap = 0 }
+  }
+
+  longest
+}

@@ -1,0 +1,74 @@
+// Classifies a stage from its steps.
+import ./steps { Step }
+
+// Why a stage is left unjudged.
+pub type Doubt =
+  | no_input
+  | never_read  // It was offered input, and took none.
+  | silent      // Nothing came out, even at the close.
+  | bursts      // Its output came in bursts, but it was never caught holding any.
+  | late_once   // Output came during one pause, and not again.
+  | mixed       // It replied at once to some input, and kept a good deal until the close.
+
+pub type Verdict = prompt | block_buffered | timed(Duration) | holding_everything | unjudged(Doubt)
+
+// The middle one of the waits, since a pause may catch a timer partway through its period.
+fn typical_wait(late: [Step]) -> Duration {
+  require late.size > 0
+
+  waits = late.map(step => if step.cause is :pause(wait) { wait } else { panic("it's a pause") })
+  waits.sorted()[waits.size / 2]
+}
+
+spec fn is_plain_reply(step: Step) -> Bool {
+  step.cause is :dose(dose) and step.output <= dose.bytes and not step.cuts_a_record
+}
+
+// A filter that discards most lines is as silent as a buffer, and if the lines that it keeps are
+// alike, its writes are as regular. So a stage is only said to hold output if some came with no new
+// input to explain it, or if a write stopped partway through a record.
+pub fn judge(history: [Step], has_read: Bool) -> Verdict {
+  // A stage that has received no input remains unjudged.
+  claim if not has_read or not history.any(step => step.cause is :dose(_)) {
+    result is :unjudged(_)
+  }
+
+  // No stage is said to hold output on silence alone.
+  claim if result is :block_buffered | :timed(_) | :holding_everything {
+    any step in history {
+      step.output > 0 and (step.cause is not :dose(_) or step.cuts_a_record)
+    }
+  }
+
+  // A filter that passes some lines on at once is prompt, however many it discards.
+  claim if has_read
+      and (any step in history { step.output > 0 })
+      and (every step in history { step.output == 0 or is_plain_reply(step) }) {
+    result is :prompt
+  }
+
+  // A stage that wrote nothing until a pause or the close is never called prompt.
+  claim if result is :prompt {
+    any step in history { step.output > 0 and step.cause is :dose(_) }
+  }
+
+  if not history.any(step => step.cause is :dose(_)) { return :unjudged(:no_input) }
+  if not has_read { return :unjudged(:never_read) }
+
+  sums = steps.tally(history)
+  late = history.filter(step => step.is_late())
+  if sums.before_close() + sums.held == 0 { return :unjudged(:silent) }
+
+  // A prompt stage may still end with a summary, or keep its last line to compare with the next.
+  kept_little = sums.held <= sums.largest_dose
+  if sums.is_mostly_answered() and kept_little and sums.held <= sums.answered { return :prompt }
+  if late.size >= 2 and kept_little { return :timed(typical_wait(late)) }
+  if late.size == 1 and sums.held == 0 { return :unjudged(:late_once) }
+  if sums.burst > sums.answered {
+    was_caught = sums.held > 0 or history.any(step => step.cuts_a_record and step.output > 0)
+    return if was_caught { :block_buffered } else { :unjudged(:bursts) }
+  }
+
+  // A heading may come out ahead of everything else.
+  if sums.held > 10 * sums.before_close() { :holding_everything } else { :unjudged(:mixed) }
+}
