@@ -1,0 +1,45 @@
+// Works out a buffer's size from its flushes.
+import ./steps { Step }
+
+pub const flushes_needed = 3
+
+// `count` flushes were from `low` to `high` bytes. Some runtimes flush at an exact size, and others
+// at the last whole line that fits, so there may be a range.
+pub data Agreement { low: Size, high: Size, count: Size }
+
+// A buffer is emptied by one write, so a step of several writes says nothing about its size. If the
+// stage wrote elsewhere too, the number of writes can't be put down to its output.
+fn is_one_flush(step: Step) -> Bool {
+  if step.cause is not :dose(_) or step.output == 0 { return false }
+  counters = step.counters else return true
+  counters.writes <= 1 or counters.written != step.output
+}
+
+pub fn flushes(history: [Step]) -> List<Size> {
+  history.filter(step => is_one_flush(step)).map(step => step.output)
+}
+
+// Flushes agree if they're within 5% of the middle one.
+pub fn agreement(sizes: [Size]) -> Agreement? {
+  // A size is reported only if three flushes or more, and most of them, were of that size.
+  claim if result is some(found) {
+    found.count >= 3
+      and 2 * found.count > sizes.size
+      and sizes.count(size => found.low <= size <= found.high) >= found.count
+  }
+
+  // Both ends of the range were seen, and they're less than an eighth apart.
+  claim if result is some(found) {
+    sizes.has(found.low) and sizes.has(found.high) and 8 * (found.high - found.low) <= found.low
+  }
+
+  // Three equal flushes are enough.
+  claim if sizes.size >= 3 and (every size in sizes { size == sizes[0] }) {
+    result is some(found) and found.low == sizes[0] and found.high == sizes[0]
+  }
+
+  middle = try sizes.sorted().get(sizes.size / 2)
+  near = sizes.filter(size => 20 * (size - middle).abs() <= middle)
+  if near.size < flushes_needed or 2 * near.size <= sizes.size { return none }
+  Agreement { low: try near.min(), high: try near.max(), count: near.size }
+}
