@@ -47,3 +47,10 @@ pub fn Counters.since(self, before: Counters) -> Counters? {
     writes: try Size.of(@writes - before.writes),
   }
 }
+
+// These two are for readings that may have failed. One unknown makes the answer unknown.
+pub fn sum(first: Counters?, second: Counters?) -> Counters? { (try first).plus(try second) }
+
+pub fn difference(before: Counters?, after: Counters?) -> Counters? {
+  (try after).since(try before)
+}

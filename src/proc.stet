@@ -23,8 +23,7 @@ fn read_counters(pid: Int) -> Counters? {
 fn read_tree(root: Int) -> Snapshot {
   var sum: Counters? = Counters {}, are_all_asleep = true, pending: List<Int> = [root]
   while pending.pop() is some(pid) {
-    own = read_counters(pid)
-    sum = if (sum, own) is (some(others), some(more)) { others.plus(more) } else { none }
+    sum = counters.sum(sum, read_counters(pid))
     for thread in io.list_names("/proc/{pid}/task") {
       if not is_asleep(io.read("/proc/{pid}/task/{thread}/stat")) { are_all_asleep = false }
       for child in io.read_text("/proc/{pid}/task/{thread}/children").words() {

@@ -1,0 +1,113 @@
+// Turns repeated looks at a stage into steps.
+import ./counters { Counters }
+import ./inbox
+import ./steps { Dose, Step }
+
+// Output that comes this soon after a dose is a reply to it, even if the stage slept in between.
+const reply_time = 50ms
+
+// One look at a stage.
+pub data Sighting {
+  counters: Counters? = none,  // since it started
+  output: List<u8> = [],       // since the last look
+  is_at_rest: Bool = true,     // It's asleep, and nothing moved during the look.
+  has_unread_input: Bool = false,
+  has_ended: Bool = false,
+}
+
+pub type Recorder {
+  pub readonly history: List<Step> = [],
+  pub readonly has_read: Bool = false,
+  pub readonly is_step_open: Bool = true,  // The stage hasn't come to rest since it last stirred.
+  pub readonly dosed_at: MonotonicTime,
+  pub readonly changed_at: MonotonicTime,  // when a step was last begun, or added to
+  patience: Duration,
+  mark: Counters? = none,  // the counters where the last step ended
+  marked_at: MonotonicTime,
+  is_responding: Bool = false,  // The open step began with a dose or the close.
+  unrecorded_output: Size = 0,
+  records_ended: Size = 0,
+  is_inside_record: Bool = false,
+  is_output_owed: Bool = false,  // There has been a dose since the last output.
+  waiting_since: MonotonicTime,
+}
+
+pub fn Recorder.new(patience: Duration, now: MonotonicTime) -> Recorder {
+  Recorder { patience, dosed_at: now, changed_at: now, marked_at: now, waiting_since: now }
+}
+
+pub fn Recorder.records_out(self) -> Int {
+  @records_ended + if @is_inside_record { 1 } else { 0 }
+}
+
+fn Recorder.begin(edit self, cause: steps.Cause, now: MonotonicTime) {
+  @history.push(Step { cause, counters: Counters {} })
+  @is_step_open = true
+  @is_responding = true
+  @changed_at = now
+  @marked_at = now
+}
+
+pub fn Recorder.note_dose(edit self, dose: Dose, now: MonotonicTime) {
+  @begin(:dose(dose), now)
+  @dosed_at = now
+  if not @is_output_owed { @waiting_since = now }
+  @is_output_owed = true
+}
+
+pub fn Recorder.note_close(edit self, now: MonotonicTime) { @begin(:close, now) }
+
+// Ends the open step where the stage is now. What it does before its first dose, such as loading
+// libraries and printing a heading, is in no step.
+pub fn Recorder.end_step(edit self, reading: Counters?, now: MonotonicTime) {
+  if @history.last() is some(last) and (@unrecorded_output > 0 or reading != @mark) {
+    goes_on = match last.cause {
+      :dose(_) => @is_responding or now - @dosed_at < reply_time
+      :pause(_) => false
+      :close => true
+    }
+
+    if not goes_on {
+      @history.push(Step { cause: :pause(now - @waiting_since), counters: Counters {} })
+    }
+
+    @add_to_last_step(reading, now)
+  }
+
+  if reading is none and edit @history.last() is some(step) { step.counters = none }
+  @mark = reading
+  @marked_at = now
+  @unrecorded_output = 0
+  @is_step_open = false
+  @is_responding = false
+}
+
+fn Recorder.add_to_last_step(edit self, reading: Counters?, now: MonotonicTime) {
+  edit step = @history[@history.size - 1]
+  step.counters = counters.sum(step.counters, counters.difference(@mark, reading))
+  @changed_at = now
+  if @unrecorded_output > 0 {
+    step.output += @unrecorded_output
+
+    // Output that has never had a record's end in it may not be made of records at all.
+    step.cuts_a_record = @is_inside_record and @records_ended > 0
+    @waiting_since = now
+    @is_output_owed = false
+  }
+}
+
+pub fn Recorder.observe(edit self, sighting: Sighting, now: MonotonicTime) {
+  @unrecorded_output += sighting.output.size
+  @records_ended += sighting.output.count(byte => inbox.ends_record(byte))
+  if sighting.output.last() is some(byte) { @is_inside_record = not inbox.ends_record(byte) }
+  if @history.last()?.cause is some(:dose(_) | :pause(_)) and not sighting.has_unread_input {
+    @has_read = true
+  }
+
+  // A stage that never rests has its steps cut off by the clock.
+  if sighting.is_at_rest or now - @marked_at >= @patience {
+    @end_step(sighting.counters, now)
+  } else {
+    @is_step_open = true
+  }
+}
