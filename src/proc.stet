@@ -8,6 +8,8 @@ pub data Snapshot {
   is_asleep: Bool,  // No thread is running, ready to run or waiting for a disk.
 }
 
+const unreadable = Snapshot { counters: none, is_asleep: false }
+
 // The state follows the program's name, which may have any bytes in it, parentheses too.
 fn is_asleep(stat: [u8]) -> Bool {
   (_, some(rest)) = stat.cut_last(')') else return false
@@ -27,7 +29,7 @@ fn read_tree(root: Int) -> Snapshot {
     for thread in io.list_names("/proc/{pid}/task") {
       if not is_asleep(io.read("/proc/{pid}/task/{thread}/stat")) { are_all_asleep = false }
       for child in io.read_text("/proc/{pid}/task/{thread}/children").words() {
-        pending.push(child.to_int() else panic("the kernel lists children by number"))
+        pending.push(child.to_int() else return unreadable)
       }
     }
   }
@@ -38,7 +40,7 @@ fn read_tree(root: Int) -> Snapshot {
 // A process may end at any point in the reading, which fails in several ways. The tree was then
 // changing, so it isn't asleep, and the caller will look again.
 pub fn snapshot(root: Int) -> Snapshot {
-  read_tree(root) catch _ { Snapshot { counters: none, is_asleep: false } }
+  read_tree(root) catch _ { unreadable }
 }
 
 // Fails if this kernel lacks the files that `snapshot` reads.

@@ -59,7 +59,7 @@ pub fn Recorder.note_close(edit self, now: MonotonicTime) { @begin(:close, now) 
 
 // Ends the open step where the stage is now. What it does before its first dose, such as loading
 // libraries and printing a heading, is in no step.
-pub fn Recorder.end_step(edit self, reading: Counters?, now: MonotonicTime) {
+fn Recorder.end_step(edit self, reading: Counters?, now: MonotonicTime) {
   if @history.last() is some(last) and (@unrecorded_output > 0 or reading != @mark) {
     goes_on = match last.cause {
       :dose(_) => @is_responding or now - @dosed_at < reply_time

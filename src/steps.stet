@@ -26,7 +26,7 @@ pub fn Step.is_late(self) -> Bool { @cause is :pause(_) and @output > 0 }
 
 // Whether this step's output looks like a buffer being emptied, and not like a reply to its dose.
 // The factor leaves room for a filter that decorates the lines that it keeps.
-pub fn is_burst(steps: [Step], at: Size) -> Bool {
+fn is_burst(steps: [Step], at: Size) -> Bool {
   require at < steps.size
 
   step = steps[at]
@@ -42,6 +42,7 @@ pub data Tally {
   late: Size = 0,      // during a pause
   held: Size = 0,      // when input closed
   largest_dose: Size = 0,
+  bursts: Size = 0,  // how many there were
 }
 
 pub spec fn may_be_burst(step: Step) -> Bool {
@@ -73,7 +74,12 @@ pub fn tally(steps: [Step]) -> Tally {
     match step.cause {
       :dose(dose) => {
         sums.largest_dose = max(sums.largest_dose, dose.bytes)
-        if is_burst(steps, at) { sums.burst += step.output } else { sums.answered += step.output }
+        if is_burst(steps, at) {
+          sums.burst += step.output
+          sums.bursts += 1
+        } else {
+          sums.answered += step.output
+        }
       }
       :pause(_) => sums.late += step.output
       :close => sums.held += step.output

@@ -1,0 +1,131 @@
+// Runs a whole pipeline, and carries each stage's output to the next in doses.
+import tasks
+import ./inbox { Inbox }
+import ./probe { Cutoff, Probe, Settings, Supply }
+import ./recorder { Sighting }
+import ./steps { Step }
+
+// A stage may write without end. What doesn't fit here is still measured, but isn't passed on.
+const most_waiting_bytes = 64 << 20
+
+pub type Ending = exited(Int) | killed(signal: Int) | stopped_by_us
+
+// A stage that's running. None of these waits for it, apart from `stop`.
+pub trait Stage {
+  look(edit self) -> Sighting
+  feed(edit self, bytes: [u8])
+  close_input(edit self)
+  stop(edit self) -> Ending
+}
+
+// The lines are fed in order, over and over, up to `budget` in all. Each has its line break.
+pub data Sample { lines: List<List<u8>>, budget: Size } where lines.size > 0
+
+// All that was learned about one stage.
+pub data Trace {
+  history: List<Step>,
+  has_read: Bool = true,
+  records_out: Size = 0,
+  cutoff: Cutoff? = none,
+  ending: Ending = :exited(0),
+}
+
+type Station { inbox: Inbox, probe: Probe, ending: Ending? = none }
+
+type Bench { stations: List<Station>, lines_fed: Size = 0 }
+
+fn Bench.refill(edit self, sample: Sample, largest_dose: Size) {
+  edit first = @stations[0].inbox
+  if first.has_record() or first.is_closed { return }
+
+  for _ in 0..min(largest_dose, sample.budget - @lines_fed) {
+    first.add(sample.lines[@lines_fed % sample.lines.size])
+    @lines_fed += 1
+  }
+
+  if @lines_fed == sample.budget { first.close() }
+}
+
+fn Bench.pass_on(edit self, from: Size, sighting: Sighting) {
+  edit next = @stations.get(from + 1) else return
+  if next.inbox.is_closed or not next.probe.is_feeding() { return }
+
+  next.inbox.add(sighting.output)
+  if next.inbox.waiting().size > most_waiting_bytes { next.inbox.close() }
+}
+
+fn Bench.supply(self, at: Size) -> Supply {
+  has_backlog =
+    @stations.get(at + 1) is some(next) and next.probe.is_feeding() and next.inbox.has_record()
+  own = @stations[at].inbox
+  if own.is_exhausted() { return :exhausted }
+  if own.has_record() and not has_backlog { :ready } else { :pending }
+}
+
+// The whole sample is fed at least once, since the estimate rests on how much of it gets through.
+fn Bench.is_needed(self, at: Size, sample: Sample) -> Bool {
+  is_first_pass = @lines_fed < sample.lines.size and @stations[0].probe.is_feeding()
+  is_first_pass or (@stations.get(at + 1) is some(next) and next.probe.is_feeding())
+}
+
+// Returns whether it did anything to the stage.
+fn Bench.attend<S: Stage>(edit self, at: Size, edit stage: S, sample: Sample) -> Bool {
+  if @stations[at].probe.is_stopped() { return false }
+  if @stations[at].probe.wants_look(Clock.monotonic()) {
+    sighting = stage.look()
+    @stations[at].probe.observe(sighting, Clock.monotonic())
+    @pass_on(at, sighting)
+  }
+
+  supply = @supply(at)
+  is_needed = @is_needed(at, sample)
+  now = Clock.monotonic()
+  edit station = @stations[at]
+  match station.probe.decide(supply, is_needed, now) {
+    :wait => return false
+    :dose(most_records) => {
+      (dose, bytes) = station.inbox.take_dose(most_records)
+      station.probe.note_dose(dose, now)
+      stage.feed(bytes)
+    }
+    :close => stage.close_input()
+    :stop => {
+      station.ending = stage.stop()
+      if edit @stations.get(at + 1) is some(next) { next.inbox.close() }
+    }
+  }
+
+  true
+}
+
+fn Station.trace(self) -> Trace {
+  Trace {
+    history: @probe.recorder.history,
+    has_read: @probe.recorder.has_read,
+    records_out: @probe.recorder.records_out(),
+    cutoff: @probe.cutoff,
+    ending: @ending else panic("the run goes on until every stage is stopped"),
+  }
+}
+
+pub fn run<S: Stage>(edit stages: [S], sample: Sample, settings: Settings) -> List<Trace> {
+  require stages.size > 0
+
+  start = Clock.monotonic()
+  station = Station { inbox: Inbox.new(), probe: Probe.new(settings, start) }
+  var bench = Bench { stations: List.filled(stages.size, station) }
+  while not bench.stations.all(each => each.probe.is_stopped()) {
+    bench.refill(sample, settings.largest_dose)
+    var has_acted = false
+    for at in 0..stages.size {
+      if bench.attend(at, edit stages[at], sample) { has_acted = true }
+    }
+
+    if not has_acted {
+      is_any_at_work = bench.stations.any(each => each.probe.recorder.is_step_open)
+      _ = tasks.sleep(if is_any_at_work { 20us } else { 2ms })
+    }
+  }
+
+  bench.stations.map(each => each.trace())
+}

@@ -1,0 +1,112 @@
+import ./buffer_size
+import ./models { Habit, Model, sample }
+import ./verdict { Verdict }
+
+const brisk = Settings { patience: 300ms }
+
+fn traces_of(take stages: List<Model>, budget: Size = 4000) -> List<Trace> {
+  traces = run(edit stages, sample(budget), brisk)
+
+  // Each stage got the start of what the one before it wrote, and none was left running.
+  for at in 1..stages.size { expect stages[at - 1].sent.starts_with(stages[at].received) }
+  expect stages.all(stage => stage.is_stopped)
+  traces
+}
+
+fn verdicts_of(stages: List<Model>) -> List<Verdict> {
+  traces_of(stages).map(trace => verdict.judge(trace.history, trace.has_read))
+}
+
+fn size_of(trace: Trace) -> (Size, Size)? {
+  found = try buffer_size.agreement(buffer_size.flushes(trace.history))
+  (found.low, found.high)
+}
+
+type Kind = at_once | blocks | whole_lines | timer | at_close
+type Share = Int where 1 <= it <= 3
+type Pipeline = List<(Kind, Share)> where 1 <= it.size <= 3
+
+table habit_of(kind: Kind) -> Habit {
+  :at_once     => :at_once
+  :blocks      => :blocks(1024)
+  :whole_lines => :whole_lines(1500)
+  :timer       => :timer(100ms)
+  :at_close    => :at_close
+}
+
+test "each stage is judged by its own habit, whatever is around it" (pipeline: Pipeline) {
+  set_time_limit(120s)
+  stages = pipeline.map(((kind, share)) => Model { habit: habit_of(kind), keeps_one_in: share })
+  for at, trace in traces_of(stages) {
+    found = verdict.judge(trace.history, trace.has_read)
+    match pipeline[at].0 {
+      :at_once => expect found == :prompt
+      :blocks => expect found == :block_buffered and size_of(trace) == (1024, 1024)
+      :whole_lines => {
+        expect found == :block_buffered
+        expect size_of(trace) is some((low, high)) and 1500 <= low <= high < 1550
+      }
+      :timer => {
+        // A wait runs from the oldest unanswered line. So it's only an upper bound for a filter
+        // that's kept waiting by an earlier timer, after a line that it discarded.
+        is_bound = pipeline[at].1 > 1 and pipeline[..at].any(((kind, _)) => kind == :timer)
+        expect found is :timed(wait) and 100ms <= wait and (wait <= 104ms or is_bound)
+      }
+      :at_close => expect found == :holding_everything
+    }
+  }
+}
+
+test "a filter that keeps few lines, all alike, is prompt" {
+  expect verdicts_of([Model { habit: :at_once, keeps_one_in: each(10, 100, 3000) }]) == [:prompt]
+}
+
+test "nothing is judged past a stage that discards every line" {
+  stages: List<Model> = [
+    Model { habit: :blocks(4096), keeps_one_in: 0 },
+    Model { habit: :blocks(4096) },
+  ]
+  expect verdicts_of(stages) == [:unjudged(:silent), :unjudged(:no_input)]
+}
+
+test "a buffer that flushed only twice has no size" {
+  [trace] = traces_of([Model { habit: :blocks(4096) }], budget: 200) else panic("one stage")
+  expect verdict.judge(trace.history, trace.has_read) == :block_buffered
+  expect size_of(trace) is none
+}
+
+test "a stage that never reads is given up on" {
+  traces = traces_of([Model { habit: :at_once }, Model { habit: :deaf }])
+  expect verdict.judge(traces[0].history, traces[0].has_read) == :prompt
+  expect not traces[1].has_read
+  expect traces[1].cutoff == :stopped_reading and traces[1].ending == :stopped_by_us
+}
+
+test "a stage that quits doesn't keep its neighbors from being judged" {
+  quitter = Model { habit: :at_once, quits_after: 7 }
+  stages: List<Model> = [Model { habit: :blocks(512) }, quitter, Model { habit: :at_once }]
+  expect verdicts_of(stages) == [:block_buffered, :prompt, :prompt]
+  expect traces_of(stages)[1].cutoff == :ended_early
+}
+
+test "the feeding stops once enough is known, and never passes the budget" {
+  var known: List<Model> = [Model { habit: :at_once }]
+  _ = run(edit known, sample(100_000), brisk)
+  expect known[0].lines < 200
+
+  var unknown: List<Model> = [Model { habit: :at_close }]
+  _ = run(edit unknown, sample(1234), brisk)
+  expect unknown[0].lines == 1234
+}
+
+test "a buffer isn't closed just as it has emptied" {
+  lines = Model { habit: :whole_lines(1500) }
+  stages: List<Model> = [lines, lines, Model { habit: :blocks(1024), keeps_one_in: 2 }]
+  expect verdicts_of(stages) == [:block_buffered, :block_buffered, :block_buffered]
+}
+
+test "a timer behind another timer is never said to be quicker than it is" {
+  timer = Model { habit: :timer(100ms), keeps_one_in: 3 }
+  found = verdicts_of([Model { habit: :at_once, keeps_one_in: 3 }, timer, timer])
+  expect found == [:prompt, :timed(100ms), :timed(200ms)]
+}

@@ -1,0 +1,89 @@
+// Simulated stages, whose true behavior a test knows.
+import ./bench { Ending, Sample, Stage }
+import ./counters { Counters }
+import ./recorder { Sighting }
+
+pub type Habit =
+  | at_once
+  | blocks(Size)       // It writes blocks of exactly this size, as C's stdio does.
+  | whole_lines(Size)  // It writes what it has once that reaches this size.
+  | timer(Duration)    // It writes this long after the oldest line that it holds.
+  | at_close
+  | deaf  // It never reads, and never ends.
+
+pub data Model {
+  habit: Habit,
+  keeps_one_in: Size = 1,  // 0 discards every line.
+  quits_after: Size? = none,
+  received: List<u8> = [],
+  sent: List<u8> = [],
+  lines: Size = 0,
+  buffer: List<u8> = [],
+  held_since: MonotonicTime? = none,
+  unseen: List<u8> = [],
+  writes: Size = 0,
+  has_ended: Bool = false,
+  is_stopped: Bool = false,
+}
+
+fn Model.flush(edit self, size: Size) {
+  if size == 0 { return }
+  @unseen.extend(@buffer[..size])
+  @sent.extend(@buffer[..size])
+  @buffer.remove_range(0, size)
+  @writes += 1
+  @held_since = none
+}
+
+fn Model.take_line(edit self, line: [u8]) {
+  @lines += 1
+  if @keeps_one_in == 0 or @lines % @keeps_one_in != 0 { return }
+  @buffer.extend(line)
+  @buffer.push('\n')
+  match @habit {
+    :at_once => @flush(@buffer.size)
+    :blocks(size) => while @buffer.size >= size { @flush(size) }
+    :whole_lines(size) => if @buffer.size >= size { @flush(@buffer.size) }
+    :timer(_) => @held_since = @held_since else Clock.monotonic()
+    :at_close | :deaf => {}
+  }
+}
+
+pub Model is Stage {
+  fn look(edit self) -> Sighting {
+    if @habit is :timer(wait) and @held_since is some(since) and Clock.monotonic() - since >= wait {
+      @flush(@buffer.size)
+    }
+
+    Sighting {
+      counters: Counters { read: @received.size, written: @sent.size, writes: @writes },
+      output: replace(edit @unseen, []),
+      has_unread_input: @habit is :deaf and @lines > 0,
+      has_ended: @has_ended,
+    }
+  }
+
+  fn feed(edit self, bytes: [u8]) {
+    if @habit is not :deaf { @received.extend(bytes) }
+    for line in bytes.split('\n') {
+      if not line.is_empty() and not @has_ended { @take_line(line) }
+      if @quits_after == @lines { @close_input() }
+    }
+  }
+
+  fn close_input(edit self) {
+    if @habit is :deaf { return }
+    @flush(@buffer.size)
+    @has_ended = true
+  }
+
+  fn stop(edit self) -> Ending {
+    @is_stopped = true
+    if @has_ended { :exited(0) } else { :stopped_by_us }
+  }
+}
+
+// Ten lines of 40 to 49 bytes.
+pub fn sample(budget: Size) -> Sample {
+  Sample { lines: List.filled_by(10, n => concat(["x".repeat(39 + n), "\n"])), budget }
+}

@@ -1,0 +1,176 @@
+// Decides when to dose one stage, when to pause, and when to close its input.
+import ./recorder { Recorder, Sighting }
+import ./steps { Dose, Step }
+
+const doses_before_first_pause = 8
+
+// How much of one behavior has to be seen before a stage needs no more input.
+const enough_replies = 50
+const enough_bursts = 5
+const enough_late_outputs = 3
+
+pub type DoseSize = Int where 1 <= it <= 1 << 48
+
+pub data Settings {
+  largest_dose: DoseSize = 5,  // records
+  patience: Duration = 2s,     // how long a pause lasts
+  time_limit: Duration = 20s,  // how long a stage may work on its doses, and again on the close
+}
+
+pub type Supply =
+  | ready
+  | pending  // There's no record yet, or the next stage has a backlog.
+  | exhausted
+
+pub type Action = wait | dose(most_records: Size) | close | stop
+
+// Why the feeding stopped before its time.
+pub type Cutoff = ended_early | stopped_reading | out_of_time
+
+type Phase = feeding | closing(since: MonotonicTime) | stopped
+
+pub type Probe {
+  pub readonly recorder: Recorder,
+  pub readonly cutoff: Cutoff? = none,
+  settings: Settings,
+  phase: Phase = :feeding,
+  is_at_rest: Bool = false,
+  has_unread_input: Bool = false,
+  has_ended: Bool = false,
+  looked_at: MonotonicTime,
+  time_at_work: Duration = 0s,
+  doses: Size = 0,
+  silent_doses: Size = 0,  // since the last output
+  was_ever_silent: Bool = false,
+  late_outputs: Size = 0,
+  next_pause: Size? = doses_before_first_pause,  // It follows the first silent dose from this one.
+  has_enough: Bool = false,
+  reviewed_steps: Size = 0,  // how many steps `has_enough` takes into account
+}
+
+pub fn Probe.new(settings: Settings, now: MonotonicTime) -> Probe {
+  Probe { recorder: Recorder.new(settings.patience, now), settings, looked_at: now }
+}
+
+pub fn Probe.is_feeding(self) -> Bool { @phase is :feeding }
+
+pub fn Probe.is_stopped(self) -> Bool { @phase is :stopped }
+
+// A stage that's at work is looked at as often as possible, and one at rest now and then.
+pub fn Probe.wants_look(self, now: MonotonicTime) -> Bool {
+  @recorder.is_step_open or now - @looked_at >= 1ms
+}
+
+fn is_enough(history: [Step]) -> Bool {
+  sums = steps.tally(history)
+  if sums.is_mostly_answered() {
+    return history.count(step => step.output > 0) >= enough_replies
+  }
+
+  if history.count(step => step.is_late()) >= enough_late_outputs { return true }
+
+  // Closing just after a flush could find the buffer empty, and then it wouldn't be caught.
+  last_output = history.find_last_where(step => step.output > 0) else return false
+  is_refilling = history[last_output].cuts_a_record
+    or 3 * steps.longest_gap(history[last_output + 1..]) >= steps.longest_gap(history)
+  sums.bursts >= enough_bursts and is_refilling
+}
+
+// Output in a pause calls for another pause, after as many doses as this one took.
+fn Probe.confirm_timer(edit self) {
+  @late_outputs += 1
+  @next_pause = if @late_outputs < enough_late_outputs {
+    @doses + max(@silent_doses, 1)
+  } else {
+    none
+  }
+}
+
+pub fn Probe.observe(edit self, sighting: Sighting, now: MonotonicTime) {
+  if @recorder.is_step_open or @has_unread_input { @time_at_work += now - @looked_at }
+  @looked_at = now
+  @is_at_rest = sighting.is_at_rest
+  @has_unread_input = sighting.has_unread_input
+  @has_ended = sighting.has_ended
+
+  steps_before = @recorder.history.size
+  @recorder.observe(sighting, now)
+  if @recorder.is_step_open { return }
+  last = @recorder.history.last() else return
+  is_new_and_late = @recorder.history.size > steps_before and last.is_late()
+  has_output = last.output > 0
+  is_dose = last.cause is :dose(_)
+  if is_new_and_late { @confirm_timer() }
+  if has_output { @silent_doses = 0 } else if is_dose { @was_ever_silent = true }
+  if @is_pause_due() and not @is_owed_a_pause(now) { @next_pause = none }
+
+  // Reviews are spaced out as the history grows, so that together they take linear time.
+  if @recorder.history.size > @reviewed_steps + @reviewed_steps / 32 { @review() }
+}
+
+fn Probe.review(edit self) {
+  @has_enough = is_enough(@recorder.history)
+  @reviewed_steps = @recorder.history.size
+}
+
+fn Probe.is_pause_due(self) -> Bool {
+  @next_pause is some(dose) and @doses >= dose and @silent_doses > 0
+}
+
+// Whether a timer may still release something from the last dose.
+fn Probe.is_owed_a_pause(self, now: MonotonicTime) -> Bool {
+  has_fired = @recorder.history.last() is some(step) and step.is_late()
+  @was_ever_silent and not has_fired and now - @recorder.dosed_at < @settings.patience
+}
+
+fn Probe.close(edit self, cutoff: Cutoff?, now: MonotonicTime) -> Action {
+  @cutoff = cutoff
+  @phase = :closing(now)
+  @recorder.note_close(now)
+  :close
+}
+
+fn Probe.stop(edit self) -> Action {
+  if @phase is :feeding { @cutoff = :ended_early }
+  @phase = :stopped
+  :stop
+}
+
+// `is_needed` says that the pipeline wants this stage fed even once enough is known about it.
+// After a `:dose`, the caller reports what it gave with `note_dose`.
+pub fn Probe.decide(edit self, supply: Supply, is_needed: Bool, now: MonotonicTime) -> Action {
+  if @phase is :stopped or @recorder.is_step_open { return :wait }
+  if @has_ended { return @stop() }
+
+  is_stuck = @is_at_rest and now - @recorder.changed_at >= @settings.patience
+  if @phase is :closing(since) {
+    return if is_stuck or now - since >= @settings.time_limit { @stop() } else { :wait }
+  }
+
+  is_out_of_time = @time_at_work >= @settings.time_limit
+  if @has_unread_input {
+    if is_out_of_time { return @close(:out_of_time, now) }
+    return if is_stuck { @close(:stopped_reading, now) } else { :wait }
+  }
+
+  if @is_pause_due() { return :wait }
+
+  // An old review isn't enough to close on, since the stage may have flushed again.
+  if @has_enough and not is_needed and @reviewed_steps < @recorder.history.size { @review() }
+  is_confirming = @next_pause is some(dose) and @doses < dose
+  wants_input = supply is not :exhausted and (is_needed or is_confirming or not @has_enough)
+  if wants_input and not is_out_of_time {
+    // The sizes vary, so that they can't keep time with a buffer, and some doses are one record.
+    return if supply is :ready { :dose(@doses % @settings.largest_dose + 1) } else { :wait }
+  }
+
+  // Whatever comes out at the close has then outlasted a whole pause.
+  if @is_owed_a_pause(now) { return :wait }
+  @close(if wants_input { :out_of_time } else { none }, now)
+}
+
+pub fn Probe.note_dose(edit self, dose: Dose, now: MonotonicTime) {
+  @recorder.note_dose(dose, now)
+  @doses += 1
+  @silent_doses += 1
+}
