@@ -104,3 +104,18 @@ pub fn longest_gap(steps: [Step]) -> Size {
 
   longest
 }
+
+pub fn records_fed(steps: [Step]) -> Int { steps.sum(step => step.dose()?.records else 0) }
+
+// How far the counters moved in all. It's none unless that's known for every step.
+pub fn total_counters(steps: [Step]) -> Counters? {
+  claim (result is none) == steps.any(step => step.counters is none)
+  claim if result is some(total) {
+    total.read == steps.sum(step => step.counters?.read else 0)
+      and total.written == steps.sum(step => step.counters?.written else 0)
+  }
+
+  var total = Counters {}
+  for step in steps { total = total.plus(try step.counters) }
+  total
+}

@@ -1,0 +1,126 @@
+// A real stage: a shell command whose streams all lead to this program.
+import error
+import exec
+import net
+import ./bench { Ending, Stage }
+import ./proc
+import ./recorder { Sighting }
+
+// Linux adds a process's counters to its parent's when it's waited for, and hides a zombie's from
+// all but root. So each stage runs under a shell that outlives it, and whose counters then have its
+// last flush in them. That shell closes the streams, to say that the stage has ended, and waits for
+// descriptor 3 to close.
+const keeper = `/bin/sh -c -- "$1" 3<&-; code=$?; exec <&- >&- 2>&-; read _ <&3; exit $code`
+
+const most_bytes_per_look = 1 << 20
+
+pub type Tap {
+  child: exec.Child,
+  pid: Int,
+  input: net.Conn,
+  input_reader: net.Conn,  // A copy of the stage's own end shows whether it has read everything.
+  output: net.Conn,
+  release: net.Conn,      // the other end of the keeper's descriptor 3
+  unsent: List<u8> = [],  // what didn't fit in the pipe
+  has_ended: Bool = false,
+}
+
+// Returns the end to read, and the end to write.
+fn pipe() -> (net.Conn, net.Conn) {
+  match take Exec.pipe() {
+    :ok(reader, writer) => (reader, writer)
+    :failed(cause) => fail error.other("can't make a pipe: {cause}")
+  }
+}
+
+pub fn start(command: Str) -> Tap {
+  (input_reader, input) = pipe()
+  (output, output_writer) = pipe()
+  (release_reader, release) = pipe()
+  options = exec.Start {
+    input: :conn(input_reader.id()),
+    output: :conn(output_writer.id()),
+    error: :inherit,
+    extra_fds: [release_reader.id()],
+    group: :tree(0s),  // All its descendants end with it, or with this program.
+    input_permit: exec.any_input(),
+  }
+
+  child = match exec.start(exec.any_program("/bin/sh", ["-c", keeper, "sh", command]), options) {
+    :started(started) => started
+    :not_runnable => fail error.other("/bin/sh can't be run")
+    :failed(cause) => fail error.other("can't start /bin/sh: {cause}")
+  }
+
+  Net.close(output_writer)
+  Net.close(release_reader)
+  pid = Exec.pid(child)
+  proc.check_support(pid) catch e { fail error.other("can't read a process's counters: {e}") }
+  Tap { child, pid, input, input_reader, output, release }
+}
+
+// Returns whether any bytes went.
+fn Tap.send(edit self) -> Bool {
+  if @unsent.is_empty() { return false }
+  :sent(count) = Net.write_some(@input, @unsent) else panic("this program keeps a reader open")
+  @unsent.remove_range(0, count)
+  count > 0
+}
+
+// Adds what has arrived to `bytes`, and returns whether the stream has ended.
+fn drain(stream: net.Conn, edit bytes: List<u8>) -> Bool {
+  while bytes.size < most_bytes_per_look {
+    :ok(count) = Net.read_some(stream, edit bytes, most_bytes_per_look) else return true
+    if count == 0 { break }
+  }
+
+  false
+}
+
+pub Tap is Stage {
+  // Writing to a pipe wakes its reader before the write returns. So if every thread is asleep in
+  // two snapshots, and nothing moved between them, the stage has done all that it will do unaided.
+  fn look(edit self) -> Sighting {
+    var output = List<u8>()
+    has_sent = @send()
+    _ = drain(@output, edit output)
+    first = proc.snapshot(@pid)
+    has_unread_input = not @unsent.is_empty() or Net.peek(@input_reader) is :has_input
+    is_steady = first.is_asleep and proc.snapshot(@pid) == first
+
+    size_before = output.size
+    @has_ended = drain(@output, edit output)
+    is_at_rest = is_steady and not has_sent and output.size == size_before
+    Sighting {
+      counters: first.counters,
+      output,
+      is_at_rest,
+      has_unread_input,
+      has_ended: @has_ended,
+    }
+  }
+
+  fn feed(edit self, bytes: [u8]) {
+    @unsent.extend(bytes)
+    _ = @send()
+  }
+
+  fn close_input(edit self) {
+    @unsent.clear()
+    Net.close(@input)
+  }
+
+  fn stop(edit self) -> Ending {
+    Net.close(@release)
+    if not @has_ended {
+      _ = exec.stop(@child, :term, 1s)
+      return :stopped_by_us
+    }
+
+    match exec.wait_for_end(@child) {
+      :exited(code) => :exited(code)
+      :killed(signal) => :killed(signal)
+      :gone | :timed_out => :stopped_by_us
+    }
+  }
+}

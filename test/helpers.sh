@@ -1,0 +1,25 @@
+# Shared by the scripts here, which run the built program, $PROGRAM, in an empty folder.
+
+# 200 lines of 50 bytes, of which every tenth is an error.
+awk 'BEGIN {
+  for (n = 1; n <= 200; n++) printf "%04d %-5s %038d\n", n, n % 10 ? "INFO" : "ERROR", n
+}' > log
+
+# Examines a pipeline, and leaves the report in the file out.
+examine() {
+  examined="$*"
+  "$PROGRAM" --sample log --patience 1s "$@" > out 2> err || complain "exit code $?"
+}
+
+complain() {
+  echo "$examined: $1"
+  cat out err
+  exit 1
+}
+
+says() { grep -qF -- "$1" out || complain "expected '$1'"; }
+
+never_says() { ! grep -qF -- "$1" out || complain "didn't expect '$1'"; }
+
+# Checks a stage's row of the table against a pattern for the cells after its command.
+row() { grep -qE -- "^ *$1  .*  $2( |\$)" out || complain "expected '$2' for stage $1"; }

@@ -1,0 +1,21 @@
+#!/bin/sh
+# Real programs whose buffering is known.
+set -eu
+. "$(dirname "$0")/helpers.sh"
+
+examine --lines 4000 cat 'grep ERROR' 'cut -c1-45' sort 'sed -u p'
+row 1 'prompt +4,000 +4,000 +200,000 +200,000'
+row 2 'block buffered +4,000 +400 +200,000 +20,000'
+row 3 'block buffered +400 +400 +20,000 +18,400'
+row 4 'holding everything +400 +400 +18,400 +18,400'
+row 5 prompt
+says 'It flushes 4,096 bytes at a time: 4 of 4 flushes agree.'
+says '3,616 bytes came out when its input closed.'
+
+examine 'perl -pe1'
+says 'It flushes 8,192 bytes at a time'
+
+# Two flushes aren't enough for a size.
+examine --lines 2000 'grep ERROR'
+row 1 'block buffered'
+says 'No buffer size is given'
