@@ -1,19 +1,21 @@
-// linewait [OPTIONS] STAGE...
+// linewait [OPTIONS] PIPELINE...
 import cli
+import exec
 import io
 import system
 import ./bench { Sample }
+import ./pipeline { NotAPipeline }
 import ./probe { DoseSize, Settings }
 import ./report
 import ./tap { Tap }
 
-type Stages = List<Text> where it.size > 0, "give the pipeline to examine"
+type Parts = List<Text> where it.size > 0, "give the pipeline to examine"
 type LineCount = Int where 1 <= it <= 1 << 48
 type Wait = Duration where it > 0s, "must be more than zero"
 
 // Feeds sample lines to a pipeline, and finds which stage holds output in a buffer.
 data Options {
-  stages: Stages,              // the shell commands that make up the pipeline
+  parts: Parts,                // a quoted shell pipeline, whole or in parts
   sample: cli.File?,           // the lines to feed, if not standard input
   lines: LineCount = 100_000,  // the most lines to feed, repeating the sample
   dose: DoseSize = 5,          // the most lines to feed at a time
@@ -21,7 +23,7 @@ data Options {
   time_limit: Wait = 20s,      // how long each stage may work on its input
 }
 
-Options is cli.Cli { stages as "STAGE", sample as "-s --sample FILE" }
+Options is cli.Cli { parts as "PIPELINE", sample as "-s --sample FILE" }
 
 fn read_lines(file: cli.File?, most: Size) -> List<List<u8>> {
   var reader = io.reader_or_stdin(file?.path()), lines = List<List<u8>>()
@@ -41,8 +43,20 @@ fn main() -> u8 {
   lines = read_lines(options.sample, options.lines) catch e { return complain(2, "{e}") }
   if lines.is_empty() { return complain(2, "the sample has no lines") }
 
+  var commands = List<Text>()
+  for part in options.parts {
+    commands.append(pipeline.split(part) catch e {
+      return match e {
+        NotAPipeline(:incomplete(stage)) => complain(2, "this isn't a whole command: '{stage}'")
+        NotAPipeline(:several_commands(stage)) =>
+          complain(2, "put braces around a stage that has several commands: '{stage}'")
+        exec.RunError(cause) => complain(1, "{cause}")
+      }
+    })
+  }
+
   var taps = List<Tap>()
-  for command in options.stages {
+  for command in commands {
     taps.push(tap.start(command) catch e { return complain(1, "{e}") })
   }
 
@@ -53,7 +67,7 @@ fn main() -> u8 {
   }
 
   traces = bench.run(edit taps, Sample { lines, budget: options.lines }, settings)
-  io.write_stdout(report.render(options.stages, traces, settings)) catch e {
+  io.write_stdout(report.render(commands, traces, settings)) catch e {
     return complain(1, "the report is incomplete: {e}")
   }
 

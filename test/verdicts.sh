@@ -3,7 +3,7 @@
 set -eu
 . "$(dirname "$0")/helpers.sh"
 
-examine --lines 4000 cat 'grep ERROR' 'cut -c1-45' sort 'sed -u p'
+examine --lines 4000 'cat | grep ERROR | cut -c1-45 | sort | sed -u p'
 row 1 'prompt +4,000 +4,000 +200,000 +200,000'
 row 2 'block buffered +4,000 +400 +200,000 +20,000'
 row 3 'block buffered +400 +400 +20,000 +18,400'
