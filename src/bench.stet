@@ -4,6 +4,7 @@ import ./inbox { Inbox }
 import ./probe { Cutoff, Probe, Settings, Supply }
 import ./recorder { Sighting }
 import ./steps { Step }
+import ./verdict { Verdict }
 
 // A stage may write without end. What doesn't fit here is still measured, but isn't passed on.
 const most_waiting_bytes = 64 << 20
@@ -29,6 +30,8 @@ pub data Trace {
   cutoff: Cutoff? = none,
   ending: Ending = :exited(0),
 }
+
+pub fn Trace.verdict(self) -> Verdict { verdict.judge(@history, @has_read) }
 
 type Station { inbox: Inbox, probe: Probe, ending: Ending? = none }
 

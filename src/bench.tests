@@ -1,6 +1,5 @@
 import ./buffer_size
 import ./models { Habit, Model, sample }
-import ./verdict { Verdict }
 
 const brisk = Settings { patience: 300ms }
 
@@ -14,7 +13,7 @@ fn traces_of(take stages: List<Model>, budget: Size = 4000) -> List<Trace> {
 }
 
 fn verdicts_of(stages: List<Model>) -> List<Verdict> {
-  traces_of(stages).map(trace => verdict.judge(trace.history, trace.has_read))
+  traces_of(stages).map(trace => trace.verdict())
 }
 
 fn size_of(trace: Trace) -> (Size, Size)? {
@@ -38,7 +37,7 @@ test "each stage is judged by its own habit, whatever is around it" (pipeline: P
   set_time_limit(120s)
   stages = pipeline.map(((kind, share)) => Model { habit: habit_of(kind), keeps_one_in: share })
   for at, trace in traces_of(stages) {
-    found = verdict.judge(trace.history, trace.has_read)
+    found = trace.verdict()
     match pipeline[at].0 {
       :at_once => expect found == :prompt
       :blocks => expect found == :block_buffered and size_of(trace) == (1024, 1024)
@@ -71,13 +70,13 @@ test "nothing is judged past a stage that discards every line" {
 
 test "a buffer that flushed only twice has no size" {
   [trace] = traces_of([Model { habit: :blocks(4096) }], budget: 200) else panic("one stage")
-  expect verdict.judge(trace.history, trace.has_read) == :block_buffered
+  expect trace.verdict() == :block_buffered
   expect size_of(trace) is none
 }
 
 test "a stage that never reads is given up on" {
   traces = traces_of([Model { habit: :at_once }, Model { habit: :deaf }])
-  expect verdict.judge(traces[0].history, traces[0].has_read) == :prompt
+  expect traces[0].verdict() == :prompt
   expect not traces[1].has_read
   expect traces[1].cutoff == :stopped_reading and traces[1].ending == :stopped_by_us
 }

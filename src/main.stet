@@ -6,6 +6,7 @@ import system
 import ./bench { Sample }
 import ./pipeline { NotAPipeline }
 import ./probe { DoseSize, Settings }
+import ./rate { Rate }
 import ./report
 import ./tap { Tap }
 
@@ -17,13 +18,16 @@ type Wait = Duration where it > 0s, "must be more than zero"
 data Options {
   parts: Parts,                // a quoted shell pipeline, whole or in parts
   sample: cli.File?,           // the lines to feed, if not standard input
+  rate: Rate?,                 // estimate the delay at this log rate, such as 30/m
   lines: LineCount = 100_000,  // the most lines to feed, repeating the sample
   dose: DoseSize = 5,          // the most lines to feed at a time
   patience: Wait = 2s,         // how long to wait for a timer
   time_limit: Wait = 20s,      // how long each stage may work on its input
 }
 
-Options is cli.Cli { parts as "PIPELINE", sample as "-s --sample FILE" }
+Options is cli.Cli {
+  parts as "PIPELINE", sample as "-s --sample FILE", rate as "-r --rate RATE"
+}
 
 fn read_lines(file: cli.File?, most: Size) -> List<List<u8>> {
   var reader = io.reader_or_stdin(file?.path()), lines = List<List<u8>>()
@@ -67,7 +71,7 @@ fn main() -> u8 {
   }
 
   traces = bench.run(edit taps, Sample { lines, budget: options.lines }, settings)
-  io.write_stdout(report.render(commands, traces, settings)) catch e {
+  io.write_stdout(report.render(commands, traces, settings, options.rate)) catch e {
     return complain(1, "the report is incomplete: {e}")
   }
 

@@ -16,7 +16,7 @@ test "a sample that can't be used is refused before anything is run" with scenar
 
 test "a bad command line is refused" with scenarios {
   with_tool(() => {
-    for options in ["", "cat --dose 0", "cat --lines 0", "cat --patience 0s"] {
+    for options in ["", "cat --dose 0", "cat --lines 0", "cat --patience 0s", "cat --rate 0/m"] {
       expect run_command("-s log {options}").exit_code == 2
     }
 

@@ -3,13 +3,17 @@ import unicode
 import ./bench { Trace }
 import ./buffer_size
 import ./counters { Counters }
+import ./delay { Delay }
 import ./probe { Settings }
+import ./rate { Rate }
 import ./steps
 import ./verdict { Doubt, Verdict }
 
-fn bytes(count: Int) -> Text {
-  "{count.with_commas()} {if count == 1 { "byte" } else { "bytes" }}"
+fn counted(count: Int, noun: Str) -> Text {
+  "{count.with_commas()} {noun}{if count == 1 { "" } else { "s" }}"
 }
+
+fn bytes(count: Int) -> Text { counted(count, "byte") }
 
 table title(found: Verdict) -> Str {
   :prompt             => "prompt"
@@ -36,13 +40,20 @@ fn buffer_note(trace: Trace) -> Text {
   "It flushes {from}{bytes(found.high)} at a time: {found.count} of {flushes.size} flushes agree."
 }
 
-fn evidence(trace: Trace, found: Verdict, settings: Settings) -> List<Text> {
+fn evidence(trace: Trace, settings: Settings) -> List<Text> {
   held = steps.tally(trace.history).held
   at_close = "{bytes(held)} came out when its input closed."
-  match found {
+  match trace.verdict() {
     :prompt => if held > 0 { ["{at_close} That may be a summary, or its last line."] } else { [] }
-    :block_buffered => if held > 0 { [buffer_note(trace), at_close] } else { [buffer_note(trace)] }
-    :timed(_) => ["It wrote {trace.history.count(step => step.is_late())} times with no new input."]
+    :block_buffered => [
+      buffer_note(trace),
+      "It took up to {counted(steps.longest_gap(trace.history), "line")} of input to flush.",
+      at_close,
+    ]
+    :timed(wait) => [
+      "It wrote {trace.history.count(step => step.is_late())} times with no new input.",
+      "Its output typically came within {Delay.up_to(wait.float_seconds()).describe()}.",
+    ]
     :holding_everything => [
       at_close,
       "A larger buffer than that, or a timer of over {settings.patience}, would look the same.",
@@ -79,32 +90,61 @@ fn counter_cell(moved: Counters?, pick: fn(Counters) -> Size) -> Text {
   if moved is some(known) { pick(known).with_commas() } else { "unknown" }
 }
 
-pub fn render(commands: [Text], traces: [Trace], settings: Settings) -> Text {
-  require commands.size == traces.size
-
-  var rows: List<List<Text>> = [
-    ["", "stage", "verdict", "lines in", "lines out", "bytes read", "bytes written"],
+fn stage_table(commands: [Text], traces: [Trace], delays: List<Delay>?) -> Text {
+  var heading: List<Text> = [
+    "", "stage", "verdict", "lines in", "lines out", "bytes read", "bytes written",
   ]
-  var notes = ""
+  if delays is not none { heading.push("longest wait") }
+
+  var rows: List<List<Text>> = [heading]
   for at, trace in traces {
-    found = verdict.judge(trace.history, trace.has_read)
     moved = steps.total_counters(trace.history)
-    rows.push([
+    var row: List<Text> = [
       "{at + 1}",
       label(commands[at]),
-      title(found),
+      title(trace.verdict()),
       steps.records_fed(trace.history).with_commas(),
       trace.records_out.with_commas(),
       counter_cell(moved, known => known.read),
       counter_cell(moved, known => known.written),
-    ])
+    ]
 
-    remarks = evidence(trace, found, settings) + mishaps(trace, settings)
+    if delays is some(known) { row.push(known[at].describe()) }
+    rows.push(row)
+  }
+
+  unicode.format_table(rows, [:right, :left, :left, :right, :right, :right, :right, :right])
+}
+
+fn conclusion(delays: [Delay]) -> Text {
+  total = delay.total(delays)
+  seconds = match total {
+    :up_to(known) => known
+    :until_close => return "At any rate, a line waits until the input closes."
+    :unknown => return "The delay can't be estimated."
+  }
+
+  wait = if seconds == 0.0 { "doesn't wait" } else { "waits up to about {total.describe()}" }
+  if delays.any(each => each is :unknown) {
+    "At that rate, a line {wait} in the stages whose wait is known. The others may add to that."
+  } else {
+    "At that rate, a line {wait}."
+  }
+}
+
+pub fn render(commands: [Text], traces: [Trace], settings: Settings, log_rate: Rate?) -> Text {
+  require commands.size == traces.size
+
+  delays = log_rate.map(given => delay.of_stages(traces, given))
+  var text = stage_table(commands, traces, delays)
+  for at, trace in traces {
+    remarks = evidence(trace, settings) + mishaps(trace, settings)
     if not remarks.is_empty() {
-      notes.add("\nStage {at + 1} is {title(found)}.\n")
-      for remark in remarks { notes.add("  {remark}\n") }
+      text.add("\nStage {at + 1} is {title(trace.verdict())}.\n")
+      for remark in remarks { text.add("  {remark}\n") }
     }
   }
 
-  unicode.format_table(rows, [:right, :left, :left, :right, :right, :right, :right]) + notes
+  if delays is some(known) { text.add("\n{conclusion(known)}\n") }
+  text
 }

@@ -19,3 +19,9 @@ says 'It flushes 8,192 bytes at a time'
 examine --lines 2000 'grep ERROR'
 row 1 'block buffered'
 says 'No buffer size is given'
+
+# It takes 82 errors to fill the buffer, and so 820 lines of the log, give or take a dose.
+examine --rate 41/m 'grep ERROR | cat'
+row 1 'block buffered .* 20\.[01] min'
+row 2 'prompt .* none'
+says 'At that rate, a line waits up to about 20.'
