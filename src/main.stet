@@ -19,6 +19,7 @@ data Options {
   parts: Parts,                // a quoted shell pipeline, whole or in parts
   sample: cli.File?,           // the lines to feed, if not standard input
   rate: Rate?,                 // estimate the delay at this log rate, such as 30/m
+  terminal: Bool,              // have the last stage write to a terminal, and not a pipe
   lines: LineCount = 100_000,  // the most lines to feed, repeating the sample
   dose: DoseSize = 5,          // the most lines to feed at a time
   patience: Wait = 2s,         // how long to wait for a timer
@@ -27,6 +28,7 @@ data Options {
 
 Options is cli.Cli {
   parts as "PIPELINE", sample as "-s --sample FILE", rate as "-r --rate RATE"
+  terminal as "-t --terminal"
 }
 
 fn read_lines(file: cli.File?, most: Size) -> List<List<u8>> {
@@ -60,8 +62,9 @@ fn main() -> u8 {
   }
 
   var taps = List<Tap>()
-  for command in commands {
-    taps.push(tap.start(command) catch e { return complain(1, "{e}") })
+  for at, command in commands {
+    writes_to_terminal = options.terminal and at == commands.size - 1
+    taps.push(tap.start(command, writes_to_terminal) catch e { return complain(1, "{e}") })
   }
 
   settings = Settings {

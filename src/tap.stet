@@ -33,9 +33,19 @@ fn pipe() -> (net.Conn, net.Conn) {
   }
 }
 
-pub fn start(command: Str) -> Tap {
+// Returns the same two ends. Line breaks go through unchanged, so that sizes stay exact.
+fn terminal() -> (net.Conn, net.Conn) {
+  :ok(master, device) = Exec.open_terminal(24, 80) else fail error.other("can't open a terminal")
+  :ok(usual) = Exec.modes(device) else fail error.other("can't read a terminal's modes")
+  var modes = copy usual
+  modes.set([:opost], false)
+  :done = Exec.set_modes(device, modes) else fail error.other("can't set a terminal's modes")
+  (master, device)
+}
+
+pub fn start(command: Str, writes_to_terminal: Bool) -> Tap {
   (input_reader, input) = pipe()
-  (output, output_writer) = pipe()
+  (output, output_writer) = if writes_to_terminal { terminal() } else { pipe() }
   (release_reader, release) = pipe()
   options = exec.Start {
     input: :conn(input_reader.id()),

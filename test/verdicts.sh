@@ -25,3 +25,8 @@ examine --rate 41/m 'grep ERROR | cat'
 row 1 'block buffered .* 20\.[01] min'
 row 2 'prompt .* none'
 says 'At that rate, a line waits up to about 20.'
+
+# C's stdio flushes each line to a terminal, which helps only the last stage.
+examine --terminal --lines 1000 'grep ERROR | grep 0'
+row 1 'block buffered'
+row 2 'prompt +100 +100 +5,000 +5,000'
