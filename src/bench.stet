@@ -27,6 +27,8 @@ pub data Trace {
   history: List<Step>,
   has_read: Bool = true,
   records_out: Size = 0,
+  is_redirected: Bool = false,  // Its output was measured by its counters alone.
+  last_errors: List<u8> = [],
   cutoff: Cutoff? = none,
   ending: Ending = :exited(0),
 }
@@ -106,6 +108,9 @@ fn Station.trace(self) -> Trace {
     history: @probe.recorder.history,
     has_read: @probe.recorder.has_read,
     records_out: @probe.recorder.records_out(),
+    is_redirected: @probe.recorder.is_redirected
+      and @probe.recorder.history.any(step => step.output > 0),
+    last_errors: @probe.recorder.last_errors,
     cutoff: @probe.cutoff,
     ending: @ending else panic("the run goes on until every stage is stopped"),
   }
@@ -115,8 +120,11 @@ pub fn run<S: Stage>(edit stages: [S], sample: Sample, settings: Settings) -> Li
   require stages.size > 0
 
   start = Clock.monotonic()
-  station = Station { inbox: Inbox.new(), probe: Probe.new(settings, start) }
-  var bench = Bench { stations: List.filled(stages.size, station) }
+  stations = List.filled_by(stages.size, at => {
+    Station { inbox: Inbox.new(), probe: Probe.new(settings, at == stages.size - 1, start) }
+  })
+
+  var bench = Bench { stations }
   while not bench.stations.all(each => each.probe.is_stopped()) {
     bench.refill(sample, settings.largest_dose)
     var has_acted = false

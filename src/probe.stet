@@ -48,8 +48,8 @@ pub type Probe {
   reviewed_steps: Size = 0,  // how many steps `has_enough` takes into account
 }
 
-pub fn Probe.new(settings: Settings, now: MonotonicTime) -> Probe {
-  Probe { recorder: Recorder.new(settings.patience, now), settings, looked_at: now }
+pub fn Probe.new(settings: Settings, is_last: Bool, now: MonotonicTime) -> Probe {
+  Probe { recorder: Recorder.new(settings.patience, is_last, now), settings, looked_at: now }
 }
 
 pub fn Probe.is_feeding(self) -> Bool { @phase is :feeding }
@@ -61,10 +61,11 @@ pub fn Probe.wants_look(self, now: MonotonicTime) -> Bool {
   @recorder.is_step_open or now - @looked_at >= 1ms
 }
 
-fn is_enough(history: [Step]) -> Bool {
+fn is_enough(history: [Step], is_redirected: Bool) -> Bool {
   sums = steps.tally(history)
   if sums.is_mostly_answered() {
-    return history.count(step => step.output > 0) >= enough_replies
+    // These writes may be a side log, and the real output may be in a buffer that has yet to fill.
+    return not is_redirected and history.count(step => step.output > 0) >= enough_replies
   }
 
   if history.count(step => step.is_late()) >= enough_late_outputs { return true }
@@ -109,7 +110,7 @@ pub fn Probe.observe(edit self, sighting: Sighting, now: MonotonicTime) {
 }
 
 fn Probe.review(edit self) {
-  @has_enough = is_enough(@recorder.history)
+  @has_enough = is_enough(@recorder.history, @recorder.is_redirected)
   @reviewed_steps = @recorder.history.size
 }
 

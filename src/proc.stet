@@ -6,6 +6,7 @@ pub data Snapshot {
   // The sum over all the processes. It's none if one of them can't be read, as under sudo.
   counters: Counters?,
   is_asleep: Bool,  // No thread is running, ready to run or waiting for a disk.
+  processes: List<Int> = [],
 }
 
 const unreadable = Snapshot { counters: none, is_asleep: false }
@@ -24,7 +25,9 @@ fn read_counters(pid: Int) -> Counters? {
 
 fn read_tree(root: Int) -> Snapshot {
   var sum: Counters? = Counters {}, are_all_asleep = true, pending: List<Int> = [root]
+  var processes = List<Int>()
   while pending.pop() is some(pid) {
+    processes.push(pid)
     sum = counters.sum(sum, read_counters(pid))
     for thread in io.list_names("/proc/{pid}/task") {
       if not is_asleep(io.read("/proc/{pid}/task/{thread}/stat")) { are_all_asleep = false }
@@ -34,13 +37,21 @@ fn read_tree(root: Int) -> Snapshot {
     }
   }
 
-  Snapshot { counters: sum, is_asleep: are_all_asleep }
+  Snapshot { counters: sum, is_asleep: are_all_asleep, processes }
 }
 
 // A process may end at any point in the reading, which fails in several ways. The tree was then
 // changing, so it isn't asleep, and the caller will look again.
 pub fn snapshot(root: Int) -> Snapshot {
   read_tree(root) catch _ { unreadable }
+}
+
+// Whether a process has left the tree alive, and so taken its counts out of the sum. Other reads
+// and writes can hide that loss.
+pub fn Snapshot.has_lost_orphan(self, earlier: Snapshot) -> Bool {
+  earlier.processes.any(
+    pid => not @processes.has(pid) and (io.exists("/proc/{pid}") catch _ { true })
+  )
 }
 
 // Fails if this kernel lacks the files that `snapshot` reads.

@@ -22,7 +22,7 @@ fn family(state_of_second_thread: Str, grandchildren: Str = "13 ") -> FakeDisk {
 
 test "counters are summed over every descendant" with Fs, Disk, FileInfo = family("S") {
   sum = Counters { read: 34, written: 3400, writes: 3 }
-  expect snapshot(10) == Snapshot { counters: sum, is_asleep: true }
+  expect snapshot(10) == Snapshot { counters: sum, is_asleep: true, processes: [10, 11, 13] }
   check_support(10)
 }
 
@@ -33,4 +33,11 @@ test "one running thread keeps the tree awake" with Fs, Disk, FileInfo = family(
 test "a process that vanishes leaves no partial sum" with Fs, Disk, FileInfo = family("S", "14 ") {
   expect snapshot(10) == Snapshot { counters: none, is_asleep: false }
   expect check_support(14) fails io.Error { reason: :missing, .. }
+}
+
+test "a process that left the tree is an orphan only if it still exists"
+    with Fs, Disk, FileInfo = family("S", "") {
+  later = snapshot(10)
+  expect later.has_lost_orphan(Snapshot { ..later, processes: [10, 11, 13] })
+  expect not later.has_lost_orphan(Snapshot { ..later, processes: [10, 11, 14] })
 }

@@ -6,10 +6,14 @@ import ./steps { Dose, Step }
 // Output that comes this soon after a dose is a reply to it, even if the stage slept in between.
 const reply_time = 50ms
 
+// This much of the end of a stage's error messages is kept for the report.
+const kept_error_bytes = 400
+
 // One look at a stage.
 pub data Sighting {
   counters: Counters? = none,  // since it started
   output: List<u8> = [],       // since the last look
+  errors: List<u8> = [],       // the same, for standard error
   is_at_rest: Bool = true,     // It's asleep, and nothing moved during the look.
   has_unread_input: Bool = false,
   has_ended: Bool = false,
@@ -21,19 +25,31 @@ pub type Recorder {
   pub readonly is_step_open: Bool = true,  // The stage hasn't come to rest since it last stirred.
   pub readonly dosed_at: MonotonicTime,
   pub readonly changed_at: MonotonicTime,  // when a step was last begun, or added to
+  pub readonly last_errors: List<u8> = [],
+  // The last stage may send its output to a file, as with `>> alerts.log`. So until something comes
+  // through its pipe, its output is taken to be all that it writes, apart from error messages.
+  pub readonly is_redirected: Bool,
   patience: Duration,
   mark: Counters? = none,  // the counters where the last step ended
   marked_at: MonotonicTime,
   is_responding: Bool = false,  // The open step began with a dose or the close.
   unrecorded_output: Size = 0,
+  unrecorded_errors: Size = 0,
   records_ended: Size = 0,
   is_inside_record: Bool = false,
   is_output_owed: Bool = false,  // There has been a dose since the last output.
   waiting_since: MonotonicTime,
 }
 
-pub fn Recorder.new(patience: Duration, now: MonotonicTime) -> Recorder {
-  Recorder { patience, dosed_at: now, changed_at: now, marked_at: now, waiting_since: now }
+pub fn Recorder.new(patience: Duration, is_last: Bool, now: MonotonicTime) -> Recorder {
+  Recorder {
+    patience,
+    is_redirected: is_last,
+    dosed_at: now,
+    changed_at: now,
+    marked_at: now,
+    waiting_since: now,
+  }
 }
 
 pub fn Recorder.records_out(self) -> Int {
@@ -78,16 +94,24 @@ fn Recorder.end_step(edit self, reading: Counters?, now: MonotonicTime) {
   @mark = reading
   @marked_at = now
   @unrecorded_output = 0
+  @unrecorded_errors = 0
   @is_step_open = false
   @is_responding = false
 }
 
 fn Recorder.add_to_last_step(edit self, reading: Counters?, now: MonotonicTime) {
   edit step = @history[@history.size - 1]
-  step.counters = counters.sum(step.counters, counters.difference(@mark, reading))
+  moved = counters.difference(@mark, reading)
+  step.counters = counters.sum(step.counters, moved)
   @changed_at = now
-  if @unrecorded_output > 0 {
-    step.output += @unrecorded_output
+  output = if @is_redirected and moved is some(known) {
+    known.written - @unrecorded_errors
+  } else {
+    @unrecorded_output
+  }
+
+  if output > 0 {
+    step.output += output
 
     // Output that has never had a record's end in it may not be made of records at all.
     step.cuts_a_record = @is_inside_record and @records_ended > 0
@@ -97,6 +121,13 @@ fn Recorder.add_to_last_step(edit self, reading: Counters?, now: MonotonicTime) 
 }
 
 pub fn Recorder.observe(edit self, sighting: Sighting, now: MonotonicTime) {
+  if @is_redirected and not sighting.output.is_empty() {
+    @is_redirected = false
+    for edit step in @history { step.output = 0 }
+  }
+
+  @unrecorded_errors += sighting.errors.size
+  @last_errors = copy concat([@last_errors, sighting.errors]).last_items(kept_error_bytes)
   @unrecorded_output += sighting.output.size
   @records_ended += sighting.output.count(byte => inbox.ends_record(byte))
   if sighting.output.last() is some(byte) { @is_inside_record = not inbox.ends_record(byte) }

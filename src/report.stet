@@ -1,4 +1,5 @@
 // Words the findings for the user.
+import printf
 import unicode
 import ./bench { Trace }
 import ./buffer_size
@@ -77,7 +78,25 @@ fn mishaps(trace: Trace, settings: Settings) -> List<Text> {
     :stopped_by_us => notes.push("It didn't end when its input closed, so it was stopped.")
   }
 
+  if trace.last_errors.utf8_lossy().trim().lines().last() is some(message) {
+    notes.push("Its last message was: {printf.replace_control_chars(message)}")
+  }
+
   notes
+}
+
+// Says so wherever the counters in the table aren't just the stage's input and output.
+fn counter_notes(trace: Trace) -> List<Text> {
+  moved = steps.total_counters(trace.history)
+    else return ["Its counters are unknown, since one of its processes was hidden or orphaned."]
+  if trace.is_redirected {
+    return ["Nothing came through its pipe, so it's judged by its other writes."]
+  }
+
+  fed = steps.bytes_fed(trace.history)
+  output = trace.history.sum(step => step.output)
+  if moved.read == fed and moved.written == output { return [] }
+  ["Its counters differ from its pipes: it was fed {bytes(fed)}, and {bytes(output)} came out."]
 }
 
 // A long script is known by its start.
@@ -104,7 +123,7 @@ fn stage_table(commands: [Text], traces: [Trace], delays: List<Delay>?) -> Text 
       label(commands[at]),
       title(trace.verdict()),
       steps.records_fed(trace.history).with_commas(),
-      trace.records_out.with_commas(),
+      if trace.is_redirected { "unknown" } else { trace.records_out.with_commas() },
       counter_cell(moved, known => known.read),
       counter_cell(moved, known => known.written),
     ]
@@ -138,7 +157,7 @@ pub fn render(commands: [Text], traces: [Trace], settings: Settings, log_rate: R
   delays = log_rate.map(given => delay.of_stages(traces, given))
   var text = stage_table(commands, traces, delays)
   for at, trace in traces {
-    remarks = evidence(trace, settings) + mishaps(trace, settings)
+    remarks = evidence(trace, settings) + counter_notes(trace) + mishaps(trace, settings)
     if not remarks.is_empty() {
       text.add("\nStage {at + 1} is {title(trace.verdict())}.\n")
       for remark in remarks { text.add("  {remark}\n") }

@@ -107,6 +107,8 @@ pub fn longest_gap(steps: [Step]) -> Size {
 
 pub fn records_fed(steps: [Step]) -> Int { steps.sum(step => step.dose()?.records else 0) }
 
+pub fn bytes_fed(steps: [Step]) -> Int { steps.sum(step => step.dose()?.bytes else 0) }
+
 // How far the counters moved in all. It's none unless that's known for every step.
 pub fn total_counters(steps: [Step]) -> Counters? {
   claim (result is none) == steps.any(step => step.counters is none)

@@ -20,9 +20,12 @@ pub type Tap {
   input: net.Conn,
   input_reader: net.Conn,  // A copy of the stage's own end shows whether it has read everything.
   output: net.Conn,
+  errors: net.Conn,
   release: net.Conn,      // the other end of the keeper's descriptor 3
   unsent: List<u8> = [],  // what didn't fit in the pipe
   has_ended: Bool = false,
+  last_steady: proc.Snapshot? = none,
+  has_lost_orphan: Bool = false,
 }
 
 // Returns the end to read, and the end to write.
@@ -46,11 +49,12 @@ fn terminal() -> (net.Conn, net.Conn) {
 pub fn start(command: Str, writes_to_terminal: Bool) -> Tap {
   (input_reader, input) = pipe()
   (output, output_writer) = if writes_to_terminal { terminal() } else { pipe() }
+  (errors, errors_writer) = pipe()
   (release_reader, release) = pipe()
   options = exec.Start {
     input: :conn(input_reader.id()),
     output: :conn(output_writer.id()),
-    error: :inherit,
+    error: :conn(errors_writer.id()),
     extra_fds: [release_reader.id()],
     group: :tree(0s),  // All its descendants end with it, or with this program.
     input_permit: exec.any_input(),
@@ -63,10 +67,11 @@ pub fn start(command: Str, writes_to_terminal: Bool) -> Tap {
   }
 
   Net.close(output_writer)
+  Net.close(errors_writer)
   Net.close(release_reader)
   pid = Exec.pid(child)
   proc.check_support(pid) catch e { fail error.other("can't read a process's counters: {e}") }
-  Tap { child, pid, input, input_reader, output, release }
+  Tap { child, pid, input, input_reader, output, errors, release }
 }
 
 // Returns whether any bytes went.
@@ -91,19 +96,29 @@ pub Tap is Stage {
   // Writing to a pipe wakes its reader before the write returns. So if every thread is asleep in
   // two snapshots, and nothing moved between them, the stage has done all that it will do unaided.
   fn look(edit self) -> Sighting {
-    var output = List<u8>()
+    var output = List<u8>(), errors = List<u8>()
     has_sent = @send()
     _ = drain(@output, edit output)
+    _ = drain(@errors, edit errors)
     first = proc.snapshot(@pid)
     has_unread_input = not @unsent.is_empty() or Net.peek(@input_reader) is :has_input
     is_steady = first.is_asleep and proc.snapshot(@pid) == first
+    if is_steady {
+      if @last_steady is some(earlier) and first.has_lost_orphan(earlier) {
+        @has_lost_orphan = true
+      }
 
-    size_before = output.size
+      @last_steady = first
+    }
+
+    size_before = output.size + errors.size
     @has_ended = drain(@output, edit output)
-    is_at_rest = is_steady and not has_sent and output.size == size_before
+    _ = drain(@errors, edit errors)
+    is_at_rest = is_steady and not has_sent and output.size + errors.size == size_before
     Sighting {
-      counters: first.counters,
+      counters: if @has_lost_orphan { none } else { first.counters },
       output,
+      errors,
       is_at_rest,
       has_unread_input,
       has_ended: @has_ended,

@@ -25,6 +25,7 @@ row 1 unjudged
 row 2 prompt
 row 3 unjudged
 says 'It exited with status 127.'
+says 'no-such-program: not found'
 
 examine 'setsid sleep 60 > /dev/null 2>&1 & echo $! > daemon.pid; exec cat'
 row 1 prompt
