@@ -66,8 +66,10 @@ fn Recorder.begin(edit self, cause: steps.Cause, now: MonotonicTime) {
 
 pub fn Recorder.note_dose(edit self, dose: Dose, now: MonotonicTime) {
   @begin(:dose(dose), now)
+
+  // No timer that can be measured is still holding lines that have sat through a whole pause.
+  if not @is_output_owed or now - @dosed_at >= @patience { @waiting_since = now }
   @dosed_at = now
-  if not @is_output_owed { @waiting_since = now }
   @is_output_owed = true
 }
 

@@ -53,7 +53,7 @@ fn evidence(trace: Trace, settings: Settings) -> List<Text> {
     ]
     :timed(wait) => [
       "It wrote {trace.history.count(step => step.is_late())} times with no new input.",
-      "Its output typically came within {Delay.up_to(wait.float_seconds()).describe()}.",
+      "Its output took up to about {Delay.up_to(wait.float_seconds()).describe()}.",
     ]
     :holding_everything => [
       at_close,

@@ -12,12 +12,13 @@ pub type Doubt =
 
 pub type Verdict = prompt | block_buffered | timed(Duration) | holding_everything | unjudged(Doubt)
 
-// The middle one of the waits, since a pause may catch a timer partway through its period.
-fn typical_wait(late: [Step]) -> Duration {
-  require late.size > 0
+// The longest wait that was repeated, or the longer of two. Shorter ones may have caught a timer
+// partway through its period, and the longest may have begun with a line that was discarded.
+fn timer_length(late: [Step]) -> Duration {
+  require late.size >= 2
 
   waits = late.map(step => if step.cause is :pause(wait) { wait } else { panic("it's a pause") })
-  waits.sorted()[waits.size / 2]
+  waits.sorted()[max(waits.size - 2, 1)]
 }
 
 spec fn is_plain_reply(step: Step) -> Bool {
@@ -62,7 +63,7 @@ pub fn judge(history: [Step], has_read: Bool) -> Verdict {
   // A prompt stage may still end with a summary, or keep its last line to compare with the next.
   kept_little = sums.held <= sums.largest_dose
   if sums.is_mostly_answered() and kept_little and sums.held <= sums.answered { return :prompt }
-  if late.size >= 2 and kept_little { return :timed(typical_wait(late)) }
+  if late.size >= 2 and kept_little { return :timed(timer_length(late)) }
   if late.size == 1 and sums.held == 0 { return :unjudged(:late_once) }
   if sums.burst > sums.answered {
     was_caught = sums.held > 0 or history.any(step => step.cuts_a_record and step.output > 0)

@@ -43,3 +43,8 @@ test "output that waits for the close is held" {
   expect judged(dose(50) + silence(500) + close(50_000)) == :holding_everything
   expect judged(silence(20) + dose(100) + dose(100) + close(2000)) == :unjudged(:mixed)
 }
+
+test "pauses that catch a timer partway through don't shorten it" {
+  waits = [200ms, 700ms, 701ms, 90ms, 426ms, 310ms]
+  expect judged(waits.flat_map(wait => silence(3) + pause(wait, 300)) + close(0)) == :timed(700ms)
+}
