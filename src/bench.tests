@@ -109,3 +109,14 @@ test "a timer behind another timer is measured apart from it" {
   found = verdicts_of([Model { habit: :at_once, keeps_one_in: 3 }, timer, timer])
   expect found == [:prompt, :timed(100ms), :timed(100ms)]
 }
+
+test "a timer that's only checked when a line arrives isn't taken for a block buffer" {
+  ahead = Model { habit: each(Habit.at_once, Habit.blocks(4096)) }
+  found = verdicts_of([ahead, Model { habit: :lazy_timer(100ms) }])[1]
+  expect found is :timed_on_input(at_most) and 300ms <= at_most <= 304ms
+}
+
+test "a buffer that happens to fill just after each pause is still a block buffer" {
+  stage = Model { habit: :whole_lines(each(12..40) * 45) }
+  expect verdicts_of([stage]) == [:block_buffered]
+}

@@ -14,6 +14,10 @@ fn delay_of(trace: Trace, lines_per_second: F64?) -> Delay {
   match trace.verdict() {
     :prompt => :up_to(0.0)
     :timed(wait) => :up_to(wait.float_seconds())
+    :timed_on_input(wait) => {
+      arrivals = lines_per_second else return :unknown
+      :up_to(wait.float_seconds() + 1.0 / arrivals)
+    }
     :block_buffered => {
       arrivals = lines_per_second else return :unknown
       :up_to(F64(steps.longest_gap(trace.history)) / arrivals)

@@ -68,3 +68,8 @@ test "a delay is given in a unit that suits it" {
     [0.0, 0.0001, 0.25, 90.0, 1200.0, 9000.0, 259_200.0].map(n => Delay.up_to(n).describe())
   expect described == ["none", "1 ms", "250 ms", "90.0 s", "20.0 min", "2.5 h", "3.0 days"]
 }
+
+test "a timer that's checked on input also waits for the next line" {
+  found = total(estimates([Model { habit: :lazy_timer(100ms) }], "1/m"))
+  expect found is :up_to(seconds) and 60.3 <= seconds <= 60.31
+}

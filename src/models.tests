@@ -5,9 +5,10 @@ import ./recorder { Sighting }
 
 pub type Habit =
   | at_once
-  | blocks(Size)       // It writes blocks of exactly this size, as C's stdio does.
-  | whole_lines(Size)  // It writes what it has once that reaches this size.
-  | timer(Duration)    // It writes this long after the oldest line that it holds.
+  | blocks(Size)          // It writes blocks of exactly this size, as C's stdio does.
+  | whole_lines(Size)     // It writes what it has once that reaches this size.
+  | timer(Duration)       // It writes this long after the oldest line that it holds.
+  | lazy_timer(Duration)  // The same, but only when a line arrives, or once it has 4,096 bytes.
   | at_close
   | deaf  // It never reads, and never ends.
 
@@ -45,6 +46,11 @@ fn Model.take_line(edit self, line: [u8]) {
     :blocks(size) => while @buffer.size >= size { @flush(size) }
     :whole_lines(size) => if @buffer.size >= size { @flush(@buffer.size) }
     :timer(_) => @held_since = @held_since else Clock.monotonic()
+    :lazy_timer(wait) => {
+      since = @held_since else Clock.monotonic()
+      @held_since = since
+      if Clock.monotonic() - since >= wait or @buffer.size >= 4096 { @flush(@buffer.size) }
+    }
     :at_close | :deaf => {}
   }
 }

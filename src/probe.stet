@@ -77,7 +77,8 @@ fn is_enough(history: [Step], is_redirected: Bool) -> Bool {
   sums.bursts >= enough_bursts and is_refilling
 }
 
-// Output in a pause calls for another pause, after as many doses as this one took.
+// Output in a pause, or just after one, calls for another pause, after as many doses as this one
+// took.
 fn Probe.confirm_timer(edit self) {
   @late_outputs += 1
   @next_pause = if @late_outputs < enough_late_outputs {
@@ -101,7 +102,9 @@ pub fn Probe.observe(edit self, sighting: Sighting, now: MonotonicTime) {
   is_new_and_late = @recorder.history.size > steps_before and last.is_late()
   has_output = last.output > 0
   is_dose = last.cause is :dose(_)
-  if is_new_and_late { @confirm_timer() }
+  is_new_and_overdue =
+    @silent_doses > 0 and steps.is_overdue(@recorder.history, @recorder.history.size - 1)
+  if is_new_and_late or is_new_and_overdue { @confirm_timer() }
   if has_output { @silent_doses = 0 } else if is_dose { @was_ever_silent = true }
   if @is_pause_due() and not @is_owed_a_pause(now) { @next_pause = none }
 

@@ -68,7 +68,9 @@ pub fn Recorder.note_dose(edit self, dose: Dose, now: MonotonicTime) {
   @begin(:dose(dose), now)
 
   // No timer that can be measured is still holding lines that have sat through a whole pause.
-  if not @is_output_owed or now - @dosed_at >= @patience { @waiting_since = now }
+  follows_pause = @is_output_owed and now - @dosed_at >= @patience
+  if follows_pause { @history[@history.size - 1].after_pause = now - @dosed_at }
+  if follows_pause or not @is_output_owed { @waiting_since = now }
   @dosed_at = now
   @is_output_owed = true
 }

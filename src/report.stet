@@ -20,6 +20,7 @@ table title(found: Verdict) -> Str {
   :prompt             => "prompt"
   :block_buffered     => "block buffered"
   :timed(_)           => "timed"
+  :timed_on_input(_)  => "timed"
   :holding_everything => "holding everything"
   :unjudged(_)        => "unjudged"
 }
@@ -54,6 +55,10 @@ fn evidence(trace: Trace, settings: Settings) -> List<Text> {
     :timed(wait) => [
       "It wrote {trace.history.count(step => step.is_late())} times with no new input.",
       "Its output took up to about {Delay.up_to(wait.float_seconds()).describe()}.",
+    ]
+    :timed_on_input(wait) => [
+      "Its timer is under {Delay.up_to(wait.float_seconds()).describe()}, but is only checked when a line arrives.",
+      "So the last lines before a lull wait until it's over.",
     ]
     :holding_everything => [
       at_close,

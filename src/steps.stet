@@ -12,9 +12,10 @@ pub type Cause =
 
 pub data Step {
   cause: Cause,
-  output: Size = 0,             // the bytes that emerged
-  cuts_a_record: Bool = false,  // Output emerged, and it stopped partway through a record.
-  counters: Counters? = none,   // how far the counters moved, if that's known
+  output: Size = 0,               // the bytes that emerged
+  cuts_a_record: Bool = false,    // Output emerged, and it stopped partway through a record.
+  counters: Counters? = none,     // how far the counters moved, if that's known
+  after_pause: Duration? = none,  // how long the stage had sat silent, if that was a whole pause
 }
 
 pub fn Step.dose(self) -> Dose? {
@@ -33,6 +34,14 @@ fn is_burst(steps: [Step], at: Size) -> Bool {
   dose = step.dose() else return false
   follows_silence = at > 0 and steps[at - 1].output == 0
   step.output > 0 and (step.cuts_a_record or (follows_silence and step.output > 2 * dose.bytes))
+}
+
+// Whether a pause brought nothing, and then the very next dose brought a burst of whole records. A
+// stage does that if it only looks at its clock when a line arrives.
+pub fn is_overdue(steps: [Step], at: Size) -> Bool {
+  require at < steps.size
+
+  steps[at].after_pause is not none and not steps[at].cuts_a_record and is_burst(steps, at)
 }
 
 // A stage's output, in bytes, by what brought it out.

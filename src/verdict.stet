@@ -10,7 +10,13 @@ pub type Doubt =
   | late_once   // Output came during one pause, and not again.
   | mixed       // It replied at once to some input, and kept a good deal until the close.
 
-pub type Verdict = prompt | block_buffered | timed(Duration) | holding_everything | unjudged(Doubt)
+pub type Verdict =
+  | prompt
+  | block_buffered
+  | timed(Duration)
+  | timed_on_input(at_most: Duration)  // Its timer is only checked when a line arrives.
+  | holding_everything
+  | unjudged(Doubt)
 
 // The longest wait that was repeated, or the longer of two. Shorter ones may have caught a timer
 // partway through its period, and the longest may have begun with a line that was discarded.
@@ -19,6 +25,20 @@ fn timer_length(late: [Step]) -> Duration {
 
   waits = late.map(step => if step.cause is :pause(wait) { wait } else { panic("it's a pause") })
   waits.sorted()[max(waits.size - 2, 1)]
+}
+
+// The shortest pause that made a flush overdue, if that happened more than once. A full buffer may
+// flush after a pause by chance, so only flushes that are well short of the largest count.
+fn overdue_after(history: [Step]) -> Duration? {
+  largest = try history.map(step => step.output).max()
+  var pauses = List<Duration>()
+  for at, step in history {
+    if step.after_pause is some(pause) and 2 * step.output < largest {
+      if steps.is_overdue(history, at) { pauses.push(pause) }
+    }
+  }
+
+  if pauses.size >= 2 { pauses.min() } else { none }
 }
 
 spec fn is_plain_reply(step: Step) -> Bool {
@@ -35,7 +55,7 @@ pub fn judge(history: [Step], has_read: Bool) -> Verdict {
   }
 
   // No stage is said to hold output on silence alone.
-  claim if result is :block_buffered | :timed(_) | :holding_everything {
+  claim if result is :block_buffered | :timed(_) | :timed_on_input(_) | :holding_everything {
     any step in history {
       step.output > 0 and (step.cause is not :dose(_) or step.cuts_a_record)
     }
@@ -67,7 +87,12 @@ pub fn judge(history: [Step], has_read: Bool) -> Verdict {
   if late.size == 1 and sums.held == 0 { return :unjudged(:late_once) }
   if sums.burst > sums.answered {
     was_caught = sums.held > 0 or history.any(step => step.cuts_a_record and step.output > 0)
-    return if was_caught { :block_buffered } else { :unjudged(:bursts) }
+    if not was_caught { return :unjudged(:bursts) }
+    return if overdue_after(history) is some(pause) {
+      :timed_on_input(pause)
+    } else {
+      :block_buffered
+    }
   }
 
   // A heading may come out ahead of everything else.

@@ -27,3 +27,8 @@ row 1 timed
 # A slow start is no timer.
 examine 'sleep 0.3; exec cat'
 row 1 prompt
+
+# This only looks at the clock when a line arrives. Its clock ticks once a second.
+examine "perl -ne 'print; STDOUT->flush, \$flushed = time if time > \$flushed'"
+row 1 timed
+says 'is only checked when a line arrives'
