@@ -20,7 +20,7 @@ pub trait Stage {
 }
 
 // The lines are fed in order, over and over, up to `budget` in all. Each has its line break.
-pub data Sample { lines: List<List<u8>>, budget: Size } where lines.size > 0
+pub data Sample { lines: List<List<u8>>, budget: Int } where lines.size > 0
 
 // All that was learned about one stage.
 pub data Trace {
@@ -39,11 +39,12 @@ type Station { inbox: Inbox, probe: Probe, ending: Ending? = none }
 
 type Bench { stations: List<Station>, lines_fed: Size = 0 }
 
-fn Bench.refill(edit self, sample: Sample, largest_dose: Size) {
+fn Bench.refill(edit self, sample: Sample) {
+  next_dose = @stations[0].probe.next_dose_size()
   edit first = @stations[0].inbox
   if first.has_record() or first.is_closed { return }
 
-  for _ in 0..min(largest_dose, sample.budget - @lines_fed) {
+  for _ in 0..min(next_dose, sample.budget - @lines_fed) {
     first.add(sample.lines[@lines_fed % sample.lines.size])
     @lines_fed += 1
   }
@@ -126,7 +127,7 @@ pub fn run<S: Stage>(edit stages: [S], sample: Sample, settings: Settings) -> Li
 
   var bench = Bench { stations }
   while not bench.stations.all(each => each.probe.is_stopped()) {
-    bench.refill(sample, settings.largest_dose)
+    bench.refill(sample)
     var has_acted = false
     for at in 0..stages.size {
       if bench.attend(at, edit stages[at], sample) { has_acted = true }

@@ -1,7 +1,7 @@
 // Works out a buffer's size from its flushes.
 import ./steps { Step }
 
-pub const flushes_needed = 3
+const flushes_needed = 3
 
 // `count` flushes were from `low` to `high` bytes. Some runtimes flush at an exact size, and others
 // at the last whole line that fits, so there may be a range.

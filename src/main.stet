@@ -11,7 +11,7 @@ import ./report
 import ./tap { Tap }
 
 type Parts = List<Text> where it.size > 0, "give the pipeline to examine"
-type LineCount = Int where 1 <= it <= 1 << 48
+type LineCount = Int where it >= 1
 type Wait = Duration where it > 0s, "must be more than zero"
 
 // Feeds sample lines to a pipeline, and finds which stage holds output in a buffer.
@@ -31,7 +31,7 @@ Options is cli.Cli {
   terminal as "-t --terminal"
 }
 
-fn read_lines(file: cli.File?, most: Size) -> List<List<u8>> {
+fn read_lines(file: cli.File?, most: Int) -> List<List<u8>> {
   var reader = io.reader_or_stdin(file?.path()), lines = List<List<u8>>()
   while lines.size < most and reader.read_until('\n') is some(line) {
     lines.push(concat([line, "\n"]))

@@ -9,7 +9,7 @@ const enough_replies = 50
 const enough_bursts = 5
 const enough_late_outputs = 3
 
-pub type DoseSize = Int where 1 <= it <= 1 << 48
+pub type DoseSize = Int where it >= 1
 
 pub data Settings {
   largest_dose: DoseSize = 5,  // records
@@ -60,6 +60,10 @@ pub fn Probe.is_stopped(self) -> Bool { @phase is :stopped }
 pub fn Probe.wants_look(self, now: MonotonicTime) -> Bool {
   @recorder.is_step_open or now - @looked_at >= 1ms
 }
+
+// The sizes vary, so that they can't keep time with a buffer, and so that some doses are one
+// record.
+pub fn Probe.next_dose_size(self) -> Size { @doses % @settings.largest_dose + 1 }
 
 fn is_enough(history: [Step], is_redirected: Bool) -> Bool {
   sums = steps.tally(history)
@@ -164,8 +168,7 @@ pub fn Probe.decide(edit self, supply: Supply, is_needed: Bool, now: MonotonicTi
   is_confirming = @next_pause is some(dose) and @doses < dose
   wants_input = supply is not :exhausted and (is_needed or is_confirming or not @has_enough)
   if wants_input and not is_out_of_time {
-    // The sizes vary, so that they can't keep time with a buffer, and some doses are one record.
-    return if supply is :ready { :dose(@doses % @settings.largest_dose + 1) } else { :wait }
+    return if supply is :ready { :dose(@next_dose_size()) } else { :wait }
   }
 
   // Whatever comes out at the close has then outlasted a whole pause.

@@ -16,6 +16,8 @@ fn counted(count: Int, noun: Str) -> Text {
 
 fn bytes(count: Int) -> Text { counted(count, "byte") }
 
+fn roughly(wait: Duration) -> Text { Delay.up_to(wait.float_seconds()).describe() }
+
 table title(found: Verdict) -> Str {
   :prompt             => "prompt"
   :block_buffered     => "block buffered"
@@ -27,7 +29,7 @@ table title(found: Verdict) -> Str {
 
 table reason(doubt: Doubt) -> Str {
   :no_input   => "It received no input."
-  :never_read => "It never read its input. If it's the log's source, leave it out."
+  :never_read => "It never read its input. Leave out the log's source, or try more --patience."
   :silent     => "It wrote nothing, even when its input closed. Try a sample with lines that it keeps."
   :bursts     => "It wrote in bursts, but was never caught holding anything back."
   :late_once  => "It wrote during one pause, and not again. Try more --patience or more --lines."
@@ -36,8 +38,14 @@ table reason(doubt: Doubt) -> Str {
 
 fn buffer_note(trace: Trace) -> Text {
   flushes = buffer_size.flushes(trace.history)
-  found = buffer_size.agreement(flushes)
-    else return "No buffer size is given, since that takes {buffer_size.flushes_needed} flushes that agree."
+  found = buffer_size.agreement(flushes) else {
+    if 2 * flushes.size < trace.history.count(step => step.output > 0 and step.dose() is not none) {
+      return "No buffer size is given, since each flush was several writes. It may buffer its input."
+    }
+
+    return "No buffer size is given, since too few flushes agreed. More --lines may help."
+  }
+
   from = if found.low == found.high { "" } else { "{found.low.with_commas()} to " }
   "It flushes {from}{bytes(found.high)} at a time: {found.count} of {flushes.size} flushes agree."
 }
@@ -47,17 +55,18 @@ fn evidence(trace: Trace, settings: Settings) -> List<Text> {
   at_close = "{bytes(held)} came out when its input closed."
   match trace.verdict() {
     :prompt => if held > 0 { ["{at_close} That may be a summary, or its last line."] } else { [] }
-    :block_buffered => [
-      buffer_note(trace),
-      "It took up to {counted(steps.longest_gap(trace.history), "line")} of input to flush.",
-      at_close,
-    ]
+    :block_buffered => {
+      gap = counted(steps.longest_gap(trace.history), "line")
+      var notes: List<Text> = [buffer_note(trace), "It took up to {gap} of input to flush."]
+      if held > 0 { notes.push(at_close) }
+      notes
+    }
     :timed(wait) => [
       "It wrote {trace.history.count(step => step.is_late())} times with no new input.",
-      "Its output took up to about {Delay.up_to(wait.float_seconds()).describe()}.",
+      "Its output took up to about {roughly(wait)}.",
     ]
     :timed_on_input(wait) => [
-      "Its timer is under {Delay.up_to(wait.float_seconds()).describe()}, but is only checked when a line arrives.",
+      "Its timer is under {roughly(wait)}, but is only checked when a line arrives.",
       "So the last lines before a lull wait until it's over.",
     ]
     :holding_everything => [
@@ -101,7 +110,7 @@ fn counter_notes(trace: Trace) -> List<Text> {
   fed = steps.bytes_fed(trace.history)
   output = trace.history.sum(step => step.output)
   if moved.read == fed and moved.written == output { return [] }
-  ["Its counters differ from its pipes: it was fed {bytes(fed)}, and {bytes(output)} came out."]
+  ["Its counters differ from its pipes, which carried {bytes(fed)} in and {bytes(output)} out."]
 }
 
 // A long script is known by its start.

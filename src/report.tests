@@ -1,0 +1,44 @@
+import ./histories { close, dose, silence, spaced }
+import ./steps { Step }
+
+fn ended(history: List<Step>, held: Size) -> List<Step> {
+  history + [Step { cause: :close, output: held, counters: Counters { written: held } }]
+}
+
+test "the whole report for a buffered filter and a stage that got nothing" {
+  traces: List<Trace> = [
+    Trace { history: ended(spaced([4096, 4096, 4096]), 312), records_out: 246 },
+    Trace { history: ended([], 0), ending: :exited(127), last_errors: "sh: \u{1b}x\n".bytes },
+  ]
+
+  expect render(["grep  ERROR ", "nosuch"], traces, Settings {}, Rate.read("4/m")) == """
+       stage       verdict         lines in  lines out  bytes read  bytes written  longest wait
+    1  grep ERROR  block buffered       246        246      12,300         12,600      20.5 min
+    2  nosuch      unjudged               0          0           0              0       unknown
+
+    Stage 1 is block buffered.
+      It flushes 4,096 bytes at a time: 3 of 3 flushes agree.
+      It took up to 82 lines of input to flush.
+      312 bytes came out when its input closed.
+
+    Stage 2 is unjudged.
+      It received no input.
+      It exited with status 127.
+      Its last message was: sh: \u{fffd}x
+
+    At that rate, a line waits up to about 20.5 min in the stages whose wait is known. The others may add to that.
+
+    """
+}
+
+test "a missing buffer size is explained" {
+  expect buffer_note(Trace { history: spaced([4096, 4096]) }).contains("too few flushes agreed")
+
+  by_lines = silence(40) + dose(4100, writes: 82)
+  expect buffer_note(Trace { history: by_lines + by_lines + by_lines }).contains("buffer its input")
+}
+
+test "counters that are unknown for one step are given no total" {
+  text = render(["cat"], [Trace { history: dose(100) + close(0) }], Settings {}, none)
+  expect text.contains("unknown        unknown") and text.contains("Its counters are unknown")
+}
