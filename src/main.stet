@@ -4,6 +4,7 @@ import exec
 import io
 import system
 import ./bench { Sample }
+import ./listing
 import ./pipeline { NotAPipeline }
 import ./probe { DoseSize, Settings }
 import ./rate { Rate }
@@ -20,6 +21,7 @@ data Options {
   sample: cli.File?,           // the lines to feed, if not standard input
   rate: Rate?,                 // estimate the delay at this log rate, such as 30/m
   terminal: Bool,              // have the last stage write to a terminal, and not a pipe
+  steps: Bool,                 // also list each step in each stage's counters
   lines: LineCount = 100_000,  // the most lines to feed, repeating the sample
   dose: DoseSize = 5,          // the most lines to feed at a time
   patience: Wait = 2s,         // how long to wait for a timer
@@ -74,9 +76,14 @@ fn main() -> u8 {
   }
 
   traces = bench.run(edit taps, Sample { lines, budget: options.lines }, settings)
-  io.write_stdout(report.render(commands, traces, settings, options.rate)) catch e {
-    return complain(1, "the report is incomplete: {e}")
+  var text = report.render(commands, traces, settings, options.rate)
+  if options.steps {
+    for at, trace in traces {
+      text.add("\nSteps of stage {at + 1}:\n{listing.render(trace.history)}")
+    }
   }
+
+  io.write_stdout(text) catch e { return complain(1, "the report is incomplete: {e}") }
 
   0
 }

@@ -16,9 +16,10 @@ examine 'perl -pe1'
 says 'It flushes 8,192 bytes at a time'
 
 # Two flushes aren't enough for a size.
-examine --lines 2000 'grep ERROR'
+examine --lines 2000 --steps 'grep ERROR'
 row 1 'block buffered'
 says 'No buffer size is given'
+[ "$(grep -cE '^dose .* 4,096 +1 +4,096$' out)" = 2 ] || complain "expected two flushes"
 
 # It takes 82 errors to fill the buffer, and so 820 lines of the log, give or take a dose.
 examine --rate 41/m 'grep ERROR | cat'
