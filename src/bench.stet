@@ -28,6 +28,7 @@ pub data Trace {
   has_read: Bool = true,
   records_out: Size = 0,
   is_redirected: Bool = false,  // Its output was measured by its counters alone.
+  longest_work: Duration = 0s,
   last_errors: List<u8> = [],
   cutoff: Cutoff? = none,
   ending: Ending = :exited(0),
@@ -111,6 +112,7 @@ fn Station.trace(self) -> Trace {
     records_out: @probe.recorder.records_out(),
     is_redirected: @probe.recorder.is_redirected
       and @probe.recorder.history.any(step => step.output > 0),
+    longest_work: @probe.recorder.longest_work,
     last_errors: @probe.recorder.last_errors,
     cutoff: @probe.cutoff,
     ending: @ending else panic("the run goes on until every stage is stopped"),

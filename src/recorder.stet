@@ -24,7 +24,8 @@ pub type Recorder {
   pub readonly has_read: Bool = false,
   pub readonly is_step_open: Bool = true,  // The stage hasn't come to rest since it last stirred.
   pub readonly dosed_at: MonotonicTime,
-  pub readonly changed_at: MonotonicTime,  // when a step was last begun, or added to
+  pub readonly changed_at: MonotonicTime,    // when a step was last begun, or added to
+  pub readonly longest_work: Duration = 0s,  // from a dose to the rest that followed it
   pub readonly last_errors: List<u8> = [],
   // The last stage may send its output to a file, as with `>> alerts.log`. So until something comes
   // through its pipe, its output is taken to be all that it writes, apart from error messages.
@@ -32,7 +33,7 @@ pub type Recorder {
   patience: Duration,
   mark: Counters? = none,  // the counters where the last step ended
   marked_at: MonotonicTime,
-  is_responding: Bool = false,  // The open step began with a dose or the close.
+  is_responding: Bool = false,  // It hasn't rested since the last dose, or the close.
   unrecorded_output: Size = 0,
   unrecorded_errors: Size = 0,
   records_ended: Size = 0,
@@ -100,7 +101,6 @@ fn Recorder.end_step(edit self, reading: Counters?, now: MonotonicTime) {
   @unrecorded_output = 0
   @unrecorded_errors = 0
   @is_step_open = false
-  @is_responding = false
 }
 
 fn Recorder.add_to_last_step(edit self, reading: Counters?, now: MonotonicTime) {
@@ -139,10 +139,17 @@ pub fn Recorder.observe(edit self, sighting: Sighting, now: MonotonicTime) {
     @has_read = true
   }
 
-  // A stage that never rests has its steps cut off by the clock.
+  if @is_responding and @history.last()?.cause is some(:dose(_)) {
+    @longest_work = max(@longest_work, now - @dosed_at)
+  }
+
+  // A stage that never rests is recorded by the clock. It's still replying to its dose, since work
+  // isn't a timer, however long it takes.
   if sighting.is_at_rest or now - @marked_at >= @patience {
     @end_step(sighting.counters, now)
   } else {
     @is_step_open = true
   }
+
+  if sighting.is_at_rest { @is_responding = false }
 }

@@ -60,6 +60,17 @@ test "a stage that never rests still has its step ended" {
   expect not recorder.is_step_open
 }
 
+test "work that outlasts the patience is still a reply, and not a timer" {
+  var recorder = dosed()
+  for written in 3..=5 {
+    _ = tasks.sleep(2s)
+    recorder.see(5010, written, "\n", is_at_rest: written == 5)
+  }
+
+  expect recorder.history.map(step => (step.cause, step.output)) == [(:dose(two_lines), 3)]
+  expect recorder.longest_work == 6s
+}
+
 data Look { read: u8, written: u8, is_at_rest: Bool, wait_ms: u8, is_dosed_after: Bool }
 
 test "the steps add up to exactly what the counters and the pipe showed" (looks: List<Look>) {

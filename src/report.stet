@@ -79,6 +79,12 @@ fn evidence(trace: Trace, settings: Settings) -> List<Text> {
 
 fn mishaps(trace: Trace, settings: Settings) -> List<Text> {
   var notes = List<Text>()
+  if trace.longest_work >= 500ms {
+    notes.push(
+      "It was busy for {roughly(trace.longest_work)} on one dose. Work isn't counted as waiting."
+    )
+  }
+
   match trace.cutoff {
     some(:ended_early) => notes.push("It ended before its input did.")
     some(:stopped_reading) => notes.push("It left a dose unread for {settings.patience}.")

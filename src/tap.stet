@@ -21,8 +21,9 @@ pub type Tap {
   input_reader: net.Conn,  // A copy of the stage's own end shows whether it has read everything.
   output: net.Conn,
   errors: net.Conn,
-  release: net.Conn,      // the other end of the keeper's descriptor 3
-  unsent: List<u8> = [],  // what didn't fit in the pipe
+  release: net.Conn,  // the other end of the keeper's descriptor 3
+  dose: List<u8> = [],
+  sent: Size = 0,  // A long dose doesn't fit in the pipe all at once.
   has_ended: Bool = false,
   last_steady: proc.Snapshot? = none,
   has_lost_orphan: Bool = false,
@@ -76,9 +77,10 @@ pub fn start(command: Str, writes_to_terminal: Bool) -> Tap {
 
 // Returns whether any bytes went.
 fn Tap.send(edit self) -> Bool {
-  if @unsent.is_empty() { return false }
-  :sent(count) = Net.write_some(@input, @unsent) else panic("this program keeps a reader open")
-  @unsent.remove_range(0, count)
+  if @sent == @dose.size { return false }
+  :sent(count) =
+    Net.write_some(@input, @dose[@sent..]) else panic("this program keeps a reader open")
+  @sent += count
   count > 0
 }
 
@@ -101,7 +103,7 @@ pub Tap is Stage {
     _ = drain(@output, edit output)
     _ = drain(@errors, edit errors)
     first = proc.snapshot(@pid)
-    has_unread_input = not @unsent.is_empty() or Net.peek(@input_reader) is :has_input
+    has_unread_input = @sent < @dose.size or Net.peek(@input_reader) is :has_input
     is_steady = first.is_asleep and proc.snapshot(@pid) == first
     if is_steady {
       if @last_steady is some(earlier) and first.has_lost_orphan(earlier) {
@@ -126,12 +128,13 @@ pub Tap is Stage {
   }
 
   fn feed(edit self, bytes: [u8]) {
-    @unsent.extend(bytes)
+    @dose = concat([@dose[@sent..], bytes])
+    @sent = 0
     _ = @send()
   }
 
   fn close_input(edit self) {
-    @unsent.clear()
+    @dose.truncate(@sent)
     Net.close(@input)
   }
 
