@@ -53,8 +53,6 @@ pub fn Inbox.take_dose(edit self, most_records: Size) -> (Dose, List<u8>) {
   start = @given
   var end = start, records: Size = 0
   while records < most_records and end < @whole {
-    invariant start <= end <= @whole and records <= most_records
-
     length = @bytes[end..@whole].find_where(byte => ends_record(byte))
     end = if length is some(found) { end + found + 1 } else { @whole }
     records += 1

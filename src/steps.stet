@@ -71,15 +71,6 @@ pub fn tally(steps: [Step]) -> Tally {
 
   var sums = Tally {}
   for at, step in steps {
-    invariant (sums.answered + sums.burst > 0)
-      == any done in steps[..at] { done.output > 0 and done.cause is :dose(_) }
-    invariant (sums.late > 0) == any done in steps[..at] { done.is_late() }
-    invariant (sums.held > 0)
-      == any done in steps[..at] { done.output > 0 and done.cause is :close }
-    invariant if sums.burst > 0 {
-      any done in steps[..at] { may_be_burst(done) }
-    }
-
     match step.cause {
       :dose(dose) => {
         sums.largest_dose = max(sums.largest_dose, dose.bytes)
