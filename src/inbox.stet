@@ -49,6 +49,7 @@ pub fn Inbox.take_dose(edit self, most_records: Size) -> (Dose, List<u8>) {
   // No byte is lost, repeated or moved, and the dose is measured exactly.
   claim result.1 + @waiting() == (old self).waiting()
   claim result.0.bytes == result.1.size and result.0.records <= most_records
+  claim if (old self).has_record() and most_records > 0 { result.1.size > 0 }
 
   start = @given
   var end = start, records: Size = 0
