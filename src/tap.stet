@@ -99,8 +99,7 @@ pub Tap is Stage {
   // two snapshots, and nothing moved between them, the stage has done all that it will do unaided.
   fn look(edit self) -> Sighting {
     var output = List<u8>(), errors = List<u8>()
-    has_sent = @send()
-    _ = drain(@output, edit output)
+    had_ended = drain(@output, edit output)
     _ = drain(@errors, edit errors)
     first = proc.snapshot(@pid)
     has_unread_input = @sent < @dose.size or Net.peek(@input_reader) is :has_input
@@ -113,10 +112,13 @@ pub Tap is Stage {
       @last_steady = first
     }
 
+    // This follows the snapshots, or a stage that's waiting for more of its dose could seem done.
+    has_sent = @send()
     size_before = output.size + errors.size
     @has_ended = drain(@output, edit output)
     _ = drain(@errors, edit errors)
-    is_at_rest = is_steady and not has_sent and output.size + errors.size == size_before
+    has_moved = has_sent or output.size + errors.size > size_before or @has_ended != had_ended
+    is_at_rest = is_steady and not has_moved
     Sighting {
       counters: if @has_lost_orphan { none } else { first.counters },
       output,
