@@ -23,3 +23,18 @@ never_says() { ! grep -qF -- "$1" out || complain "didn't expect '$1'"; }
 
 # Checks a stage's row of the table against a pattern for the cells after its command.
 row() { grep -qE -- "^ *$1  .*  $2( |\$)" out || complain "expected '$2' for stage $1"; }
+
+# Replaces the log with $1 lines, which are errors where the awk condition $2 holds.
+write_log() {
+  seq "$1" | awk "{
+    print \"10:15:00\", ($2 ? \"ERROR\" : \"INFO \"), \"checkout: request\", \$1, \"took 31 ms\"
+  }" > log
+}
+
+# Checks that a stage's wait, or with "all" the whole wait, is from $2 to $3 of the unit $4.
+waits() {
+  if [ "$1" = all ]; then start='^At that rate, a line waits up to about'; else start="^ *$1  .* "; fi
+  sed -nE "s/$start ([0-9.]+) $4\.?\$/\1/p" out |
+    awk "$2 <= \$1 && \$1 <= $3 { is_in_range = 1 } END { exit !is_in_range }" ||
+    complain "expected a wait of $2 to $3 $4 for $1"
+}

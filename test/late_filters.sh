@@ -1,0 +1,20 @@
+#!/bin/sh
+# Filters whose writes look like replies, although the lines in them are old.
+set -eu
+. "$(dirname "$0")/helpers.sh"
+
+write_log 500 '$1 % 20 == 0'
+
+# mawk does nothing until it has read a whole block, however often it flushes.
+for printed in '$0' '$1, $5'; do
+  examine --rate 90/m "mawk '/ERROR/ { print $printed; fflush() }'"
+  row 1 'block buffered'
+  waits all 50 70 s
+done
+
+for filter in 'mawk -W interactive /ERROR/' 'grep --line-buffered ERROR' \
+  'grep --line-buffered -B3 -A3 ERROR'; do
+  examine --rate 90/m "$filter"
+  row 1 'prompt .* none'
+  says "a line doesn't wait."
+done
