@@ -1,5 +1,5 @@
 import ./buffer_size
-import ./models { Habit, Model, sample }
+import ./models { Habit, Model, numbered, sample }
 
 const brisk = Settings { patience: 300ms }
 
@@ -119,4 +119,29 @@ test "a timer that's only checked when a line arrives isn't taken for a block bu
 test "a buffer that happens to fill just after each pause is still a block buffer" {
   stage = Model { habit: :whole_lines(each(12..40) * 45) }
   expect verdicts_of([stage]) == [:block_buffered]
+}
+
+type Hoard = input | output | whole_lines | last_line
+type Scarcity = Int where 1 <= it <= 40
+type Width = Int where 4 <= it <= 44
+
+// Each of these keeps a line back for at least 15 later ones, and flushes within the budget.
+fn hoarder(hoard: Hoard, keeps_one_in: Scarcity, width: Width) -> Model {
+  size = max(4 * width, 30 * width / keeps_one_in)
+  model = Model { habit: :at_once, keeps_one_in: keeps_one_in + 5, prints_last: width }
+  match hoard {
+    :input => Model { ..model, habit: :reads_blocks(4096), keeps_one_in }
+    :output => Model { ..model, habit: :blocks(size) }
+    :whole_lines => Model { ..model, habit: :whole_lines(size) }
+    :last_line => Model { ..model, habit: :one_behind, keeps_one_in: keeps_one_in + 14 }
+  }
+}
+
+test "a stage that keeps lines back is buffered, however little it writes" (
+  hoard: Hoard,
+  keeps_one_in: Scarcity,
+  width: Width,
+) {
+  var stages: List<Model> = [hoarder(hoard, keeps_one_in, width)]
+  expect run(edit stages, numbered(500), brisk)[0].verdict() == :block_buffered
 }

@@ -9,16 +9,20 @@ pub type Habit =
   | whole_lines(Size)     // It writes what it has once that reaches this size.
   | timer(Duration)       // It writes this long after the oldest line that it holds.
   | lazy_timer(Duration)  // The same, but only when a line arrives, or once it has 4,096 bytes.
+  | reads_blocks(Size)    // It does nothing until it has read this much, as mawk does.
+  | one_behind            // It writes a line when it gets the next one that it keeps.
   | at_close
   | deaf  // It never reads, and never ends.
 
 pub data Model {
   habit: Habit,
-  keeps_one_in: Size = 1,  // 0 discards every line.
+  keeps_one_in: Size = 1,     // 0 discards every line.
+  prints_last: Size? = none,  // It prints just this many bytes of a line.
   quits_after: Size? = none,
   received: List<u8> = [],
   sent: List<u8> = [],
   lines: Size = 0,
+  unprocessed: List<u8> = [],
   buffer: List<u8> = [],
   held_since: MonotonicTime? = none,
   unseen: List<u8> = [],
@@ -39,10 +43,11 @@ fn Model.flush(edit self, size: Size) {
 fn Model.take_line(edit self, line: [u8]) {
   @lines += 1
   if @keeps_one_in == 0 or @lines % @keeps_one_in != 0 { return }
-  @buffer.extend(line)
+  if @habit is :one_behind { @flush(@buffer.size) }
+  @buffer.extend(line.last_items(@prints_last else line.size))
   @buffer.push('\n')
   match @habit {
-    :at_once => @flush(@buffer.size)
+    :at_once | :reads_blocks(_) => @flush(@buffer.size)
     :blocks(size) => while @buffer.size >= size { @flush(size) }
     :whole_lines(size) => if @buffer.size >= size { @flush(@buffer.size) }
     :timer(_) => @held_since = @held_since else Clock.monotonic()
@@ -51,8 +56,20 @@ fn Model.take_line(edit self, line: [u8]) {
       @held_since = since
       if Clock.monotonic() - since >= wait or @buffer.size >= 4096 { @flush(@buffer.size) }
     }
-    :at_close | :deaf => {}
+    :one_behind | :at_close | :deaf => {}
   }
+}
+
+fn Model.take_input(edit self) {
+  for line in replace(edit @unprocessed, []).split('\n') {
+    if not line.is_empty() and not @has_ended { @take_line(line) }
+    if @quits_after == @lines { @end() }
+  }
+}
+
+fn Model.end(edit self) {
+  @flush(@buffer.size)
+  @has_ended = true
 }
 
 pub Model is Stage {
@@ -72,15 +89,17 @@ pub Model is Stage {
   fn feed(edit self, bytes: [u8]) {
     if @habit is not :deaf { @received.extend(bytes) }
     for line in bytes.split('\n') {
-      if not line.is_empty() and not @has_ended { @take_line(line) }
-      if @quits_after == @lines { @close_input() }
+      if line.is_empty() { continue }
+      @unprocessed.extend(concat([line, "\n"]))
+      block = if @habit is :reads_blocks(size) { size } else { 0 }
+      if @unprocessed.size >= block { @take_input() }
     }
   }
 
   fn close_input(edit self) {
     if @habit is :deaf { return }
-    @flush(@buffer.size)
-    @has_ended = true
+    @take_input()
+    @end()
   }
 
   fn stop(edit self) -> Ending {
@@ -92,4 +111,9 @@ pub Model is Stage {
 // Ten lines of 40 to 49 bytes.
 pub fn sample(budget: Size) -> Sample {
   Sample { lines: List.filled_by(10, n => concat(["x".repeat(39 + n), "\n"])), budget }
+}
+
+// Lines of `width` bytes, each of which ends with its own number.
+pub fn numbered(count: Size, width: Size = 45, budget: Size = 4000) -> Sample {
+  Sample { lines: List.filled_by(count, n => concat([n.zero_pad(width - 1), "\n"])), budget }
 }
