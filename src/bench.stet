@@ -3,6 +3,7 @@ import tasks
 import ./inbox { Inbox }
 import ./probe { Cutoff, Probe, Settings, Supply }
 import ./recorder { Sighting }
+import ./rerun { Finding, Transcript }
 import ./steps { Step }
 import ./verdict { Verdict }
 
@@ -32,11 +33,28 @@ pub data Trace {
   last_errors: List<u8> = [],
   cutoff: Cutoff? = none,
   ending: Ending = :exited(0),
+  transcript: Transcript = Transcript {},
+  finding: Finding = :not_caught,  // what running it again showed
 }
 
-pub fn Trace.verdict(self) -> Verdict { verdict.judge(@history, @has_read) }
+pub fn Trace.verdict(self) -> Verdict { verdict.judge(@history, @has_read, @finding is :caught) }
 
-type Station { inbox: Inbox, probe: Probe, ending: Ending? = none }
+// A stage is only run again if that could change its verdict.
+fn Trace.is_in_doubt(self) -> Bool {
+  verdict.judge(@history, @has_read, true) != verdict.judge(@history, @has_read, false)
+}
+
+// Adds as much as fits to a copy of a stream.
+pub fn keep_start(edit kept: List<u8>, bytes: [u8]) {
+  kept.extend(bytes.first_items(most_waiting_bytes - kept.size))
+}
+
+type Station {
+  inbox: Inbox,
+  probe: Probe,
+  ending: Ending? = none,
+  transcript: Transcript = Transcript {},
+}
 
 type Bench { stations: List<Station>, lines_fed: Size = 0 }
 
@@ -82,6 +100,9 @@ fn Bench.attend<S: Stage>(edit self, at: Size, edit stage: S, sample: Sample) ->
     sighting = stage.look()
     @stations[at].probe.observe(sighting, Clock.monotonic())
     @pass_on(at, sighting)
+    if not @stations[at].probe.recorder.history.is_empty() {
+      keep_start(edit @stations[at].transcript.output, sighting.output)
+    }
   }
 
   supply = @supply(at)
@@ -94,6 +115,7 @@ fn Bench.attend<S: Stage>(edit self, at: Size, edit stage: S, sample: Sample) ->
       (dose, bytes) = station.inbox.take_dose(most_records)
       station.probe.note_dose(dose, now)
       stage.feed(bytes)
+      keep_start(edit station.transcript.input, bytes)
     }
     :close => stage.close_input()
     :stop => {
@@ -116,10 +138,17 @@ fn Station.trace(self) -> Trace {
     last_errors: @probe.recorder.last_errors,
     cutoff: @probe.cutoff,
     ending: @ending else panic("the run goes on until every stage is stopped"),
+    transcript: @transcript,
   }
 }
 
-pub fn run<S: Stage>(edit stages: [S], sample: Sample, settings: Settings) -> List<Trace> {
+// `restart` starts the stage at a position afresh, once all of `stages` are stopped.
+pub fn run<S: Stage, E>(
+  edit stages: [S],
+  sample: Sample,
+  settings: Settings,
+  restart: fn(Size) -> S fails E,
+) -> List<Trace> {
   require stages.size > 0
 
   start = Clock.monotonic()
@@ -141,5 +170,12 @@ pub fn run<S: Stage>(edit stages: [S], sample: Sample, settings: Settings) -> Li
     }
   }
 
-  bench.stations.map(each => each.trace())
+  var traces = bench.stations.map(each => each.trace())
+  for at, edit trace in traces {
+    if trace.is_in_doubt() {
+      trace.finding = rerun.check(trace, settings, () => restart(at))
+    }
+  }
+
+  traces
 }

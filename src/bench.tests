@@ -1,10 +1,8 @@
 import ./buffer_size
-import ./models { Habit, Model, numbered, sample }
-
-const brisk = Settings { patience: 300ms }
+import ./models { Habit, Model, examine, numbered, sample }
 
 fn traces_of(take stages: List<Model>, budget: Size = 4000) -> List<Trace> {
-  traces = run(edit stages, sample(budget), brisk)
+  traces = examine(edit stages, sample(budget))
 
   // Each stage got the start of what the one before it wrote, and none was left running.
   for at in 1..stages.size { expect stages[at - 1].sent.starts_with(stages[at].received) }
@@ -90,11 +88,11 @@ test "a stage that quits doesn't keep its neighbors from being judged" {
 
 test "the feeding stops once enough is known, and never passes the budget" {
   var known: List<Model> = [Model { habit: :at_once }]
-  _ = run(edit known, sample(100_000), brisk)
+  _ = examine(edit known, sample(100_000))
   expect known[0].lines < 200
 
   var unknown: List<Model> = [Model { habit: :at_close }]
-  _ = run(edit unknown, sample(1234), brisk)
+  _ = examine(edit unknown, sample(1234))
   expect unknown[0].lines == 1234
 }
 
@@ -143,5 +141,17 @@ test "a stage that keeps lines back is buffered, however little it writes" (
   width: Width,
 ) {
   var stages: List<Model> = [hoarder(hoard, keeps_one_in, width)]
-  expect run(edit stages, numbered(500), brisk)[0].verdict() == :block_buffered
+  expect examine(edit stages, numbered(500))[0].verdict() == :block_buffered
+}
+
+test "a stage that can't be run again isn't caught, and that's known" {
+  var stages: List<Model> = [Model { habit: :at_once, keeps_one_in: 20 }]
+  traces = run(edit stages, sample(4000), Settings {}, _ => Model { habit: :deaf })
+  expect traces[0].finding == :failed and traces[0].verdict() == :prompt
+}
+
+test "a stage that answers every dose is run only once" {
+  var stages: List<Model> = [Model { habit: :at_once }]
+  traces = run(edit stages, sample(4000), Settings {}, _ => panic("it was run again"))
+  expect traces[0].verdict() == :prompt
 }

@@ -1,9 +1,8 @@
 import ./bench { Stage }
-import ./models { Model, sample }
-import ./probe { Settings }
+import ./models { Model, examine, sample }
 
 fn estimates(take stages: List<Model>, log_rate: Str) -> List<Delay> {
-  traces = bench.run(edit stages, sample(20_000), Settings { patience: 300ms })
+  traces = examine(edit stages, sample(20_000))
   of_stages(traces, Rate.read(log_rate) else panic("the test's rate is valid"))
 }
 

@@ -46,6 +46,10 @@ fn complain(exit_code: u8, message: Str) -> u8 {
   io.report(exit_code, "linewait: {system.unquoted_line(message)}")
 }
 
+fn start_stage(commands: [Text], at: Size, is_watched: Bool) -> Tap {
+  tap.start(commands[at], writes_to_terminal: is_watched and at == commands.size - 1)
+}
+
 fn main() -> u8 {
   options = cli.read<Options>("linewait") catch e { return cli.report(e) }
   lines = read_lines(options.sample, options.lines) catch e { return complain(2, "{e}") }
@@ -64,9 +68,8 @@ fn main() -> u8 {
   }
 
   var taps = List<Tap>()
-  for at, command in commands {
-    writes_to_terminal = options.terminal and at == commands.size - 1
-    taps.push(tap.start(command, writes_to_terminal) catch e { return complain(1, "{e}") })
+  for at in 0..commands.size {
+    taps.push(start_stage(commands, at, options.terminal) catch e { return complain(1, "{e}") })
   }
 
   settings = Settings {
@@ -75,7 +78,12 @@ fn main() -> u8 {
     time_limit: options.time_limit,
   }
 
-  traces = bench.run(edit taps, Sample { lines, budget: options.lines }, settings)
+  traces = bench.run(edit taps, Sample { lines, budget: options.lines }, settings, at => {
+    start_stage(commands, at, options.terminal)
+  }) catch e {
+    return complain(1, "{e}")
+  }
+
   var text = report.render(commands, traces, settings, options.rate)
   if options.steps {
     for at, trace in traces {

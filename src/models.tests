@@ -1,6 +1,7 @@
 // Simulated stages, whose true behavior a test knows.
-import ./bench { Ending, Sample, Stage }
+import ./bench { Ending, Sample, Stage, Trace }
 import ./counters { Counters }
+import ./probe { Settings }
 import ./recorder { Sighting }
 
 pub type Habit =
@@ -106,6 +107,12 @@ pub Model is Stage {
     @is_stopped = true
     if @has_ended { :exited(0) } else { :stopped_by_us }
   }
+}
+
+// Runs the stages, and leaves them as their first run did.
+pub fn examine(edit stages: List<Model>, sample: Sample) -> List<Trace> {
+  fresh = copy stages
+  bench.run(edit stages, sample, Settings { patience: 300ms }, at => copy fresh[at])
 }
 
 // Ten lines of 40 to 49 bytes.

@@ -4,7 +4,7 @@ import ./inbox
 import ./steps { Dose, Step }
 
 // Output that comes this soon after a dose is a reply to it, even if the stage slept in between.
-const reply_time = 50ms
+pub const reply_time = 50ms
 
 // This much of the end of a stage's error messages is kept for the report.
 const kept_error_bytes = 400

@@ -92,6 +92,10 @@ fn mishaps(trace: Trace, settings: Settings) -> List<Text> {
     none => {}
   }
 
+  if trace.finding is :failed {
+    notes.push("It didn't take its input when it was run again, so it may hold lines unseen.")
+  }
+
   match trace.ending {
     :exited(code) => if code != 0 { notes.push("It exited with status {code}.") }
     :killed(signal) => notes.push("It was killed by signal {signal}.")

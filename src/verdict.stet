@@ -47,8 +47,9 @@ spec fn is_plain_reply(step: Step) -> Bool {
 
 // A filter that discards most lines is as silent as a buffer, and if the lines that it keeps are
 // alike, its writes are as regular. So a stage is only said to hold output if some came with no new
-// input to explain it, or if a write stopped partway through a record.
-pub fn judge(history: [Step], has_read: Bool) -> Verdict {
+// input to explain it, or if a write stopped partway through a record. `was_caught` says that
+// closing its input sooner brought out what it otherwise wrote later.
+pub fn judge(history: [Step], has_read: Bool, was_caught: Bool) -> Verdict {
   // A stage that has received no input remains unjudged.
   claim if not has_read or not history.any(step => step.cause is :dose(_)) {
     result is :unjudged(_)
@@ -56,13 +57,17 @@ pub fn judge(history: [Step], has_read: Bool) -> Verdict {
 
   // No stage is said to hold output on silence alone.
   claim if result is :block_buffered | :timed(_) | :timed_on_input(_) | :holding_everything {
-    any step in history {
+    was_caught or any step in history {
       step.output > 0 and (step.cause is not :dose(_) or step.cuts_a_record)
     }
   }
 
+  // A stage that was caught keeping lines back is never called prompt.
+  claim if was_caught { result is not :prompt }
+
   // A filter that passes some lines on at once is prompt, however many it discards.
   claim if has_read
+      and not was_caught
       and (any step in history { step.output > 0 })
       and (every step in history { step.output == 0 or is_plain_reply(step) }) {
     result is :prompt
@@ -82,12 +87,13 @@ pub fn judge(history: [Step], has_read: Bool) -> Verdict {
 
   // A prompt stage may still end with a summary, or keep its last line to compare with the next.
   kept_little = sums.held <= sums.largest_dose
-  if sums.is_mostly_answered() and kept_little and sums.held <= sums.answered { return :prompt }
+  looks_prompt = sums.is_mostly_answered() and kept_little and sums.held <= sums.answered
+  if looks_prompt and not was_caught { return :prompt }
   if late.size >= 2 and kept_little { return :timed(timer_length(late)) }
   if late.size == 1 and sums.held == 0 { return :unjudged(:late_once) }
-  if sums.burst > sums.answered {
-    was_caught = sums.held > 0 or history.any(step => step.cuts_a_record and step.output > 0)
-    if not was_caught { return :unjudged(:bursts) }
+  if was_caught or sums.burst > sums.answered {
+    has_sign = sums.held > 0 or history.any(step => step.cuts_a_record and step.output > 0)
+    if not was_caught and not has_sign { return :unjudged(:bursts) }
     return if overdue_after(history) is some(pause) {
       :timed_on_input(pause)
     } else {

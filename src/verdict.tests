@@ -1,11 +1,11 @@
 import ./histories { close, dose, pause, silence, spaced }
 
-fn judged(history: [Step]) -> Verdict { judge(history, true) }
+fn judged(history: [Step]) -> Verdict { judge(history, true, was_caught: false) }
 
 test "a stage with no input is unjudged, whatever it prints" {
   expect judged([]) == :unjudged(:no_input)
   expect judged(pause(1s, 80) + pause(1s, 80) + close(4096)) == :unjudged(:no_input)
-  expect judge(silence(1) + close(4096), false) == :unjudged(:never_read)
+  expect judge(silence(1) + close(4096), false, was_caught: false) == :unjudged(:never_read)
 }
 
 test "a stage that replies to each dose is prompt, even if it expands its input" {

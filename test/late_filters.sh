@@ -18,3 +18,15 @@ for filter in 'mawk -W interactive /ERROR/' 'grep --line-buffered ERROR' \
   row 1 'prompt .* none'
   says "a line doesn't wait."
 done
+
+# This writes each error when the next one comes.
+examine "perl -ne '\$| = 1; if (/ERROR/) { print \$last; \$last = \$_ } END { print \$last }'"
+row 1 'block buffered'
+
+# This only looks one line ahead.
+examine "sed -un '/ERROR/ { N; p }'"
+row 1 prompt
+
+# Neither what it prints nor where it goes matters.
+examine "mawk '/ERROR/ { print rand(), \$5; fflush() }' > alerts"
+row 1 'block buffered'

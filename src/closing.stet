@@ -1,0 +1,58 @@
+// Tells lines that a stage was keeping back from what it prints at the close anyway.
+import ./inbox
+
+// A summary's figures may grow and shrink by this many bytes as the input goes on.
+const summary_wobble = 64
+
+// What came out when a stage's input closed. A redirected stage has a size and no bytes.
+pub data Closing { size: Size = 0, bytes: List<u8> = [] }
+
+// What closing the input brought out at three points around one write.
+pub data Closings {
+  early: Closing,  // just after the write before it
+  late: Closing,   // shortly before it
+  after: Closing,
+}
+
+// Held output builds up, and is gone once it's written. A summary stays, or goes on growing.
+fn Closings.rise_and_fall(self) -> Int {
+  anyway = max(@early.size, @after.size)
+  extra = @late.size - anyway
+  if extra > 0 and (anyway == 0 or extra > summary_wobble) { extra } else { 0 }
+}
+
+fn count_records(bytes: [u8]) -> Map<List<u8>, Size> {
+  claim if bytes.is_empty() { result.is_empty() }
+
+  var counts = Map<List<u8>, Size>()
+  for record in bytes.split_where(byte => inbox.ends_record(byte)) {
+    if not record.is_empty() { counts.get_or_insert(record, 0) += 1 }
+  }
+
+  counts
+}
+
+// The bytes of `write` whose records were in the late closing, and not in both of the others. This
+// finds a stage that always holds as much, such as one that runs a line behind.
+fn Closings.foreseen(self, write: [u8]) -> Int {
+  claim if @late.bytes.is_empty() or (@early == @late and @late == @after) { result == 0 }
+
+  early = count_records(@early.bytes)
+  late = count_records(@late.bytes)
+  after = count_records(@after.bytes)
+  var bytes = 0
+  for record, count in count_records(write) {
+    extra = (late.get(record) else 0) - min(early.get(record) else 0, after.get(record) else 0)
+    if extra > 0 { bytes += min(extra, count) * (record.size + 1) }
+  }
+
+  bytes
+}
+
+// How many bytes of `write` the stage was already holding at the late closing.
+pub fn Closings.held(self, write: [u8]) -> Int {
+  // A stage that had nothing to write at the close, or always the same, was holding nothing.
+  claim if @late == Closing {} or (@early == @late and @late == @after) { result == 0 }
+
+  max(@rise_and_fall(), @foreseen(write))
+}

@@ -1,0 +1,19 @@
+fn closing(text: Str) -> Closing { Closing { size: text.size, bytes: text.bytes } }
+
+fn held(early: Str, late: Str, after: Str, write: Str) -> Int {
+  Closings { early: closing(early), late: closing(late), after: closing(after) }.held(write.bytes)
+}
+
+test "lines that the close brings out early were held" {
+  expect held("", "a\nb\n", "", write: "a\nb\nc\n") == 4
+  expect held("done\n", "a\nb\ndone\n", "done\n", write: "a\nb\nc\n") == 4
+  expect held("a\n", "a\n", "b\n", write: "a\n") == 2      // It runs a line behind.
+  expect held("", "9:01 a\n", "", write: "9:00 a\n") == 7  // It adds the time.
+}
+
+test "a summary isn't held output" {
+  expect held("--\n", "--\n", "--\n", write: "--\na\n") == 0
+  expect held("0.5\n", "0.476190476190476\n", "0.5\n", write: "a\n") == 0
+  expect held("a\n", "a\n", "a\na\n", write: "a\n") == 0  // It lists what it kept.
+  expect held("", "seen\n".repeat(50), "seen\n".repeat(60), write: "a\n") == 0
+}
