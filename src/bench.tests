@@ -155,3 +155,34 @@ test "a stage that answers every dose is run only once" {
   traces = run(edit stages, sample(4000), Settings {}, _ => panic("it was run again"))
   expect traces[0].verdict() == :prompt
 }
+
+table Decoration | text: Text {
+  nothing        | ""
+  color          | "\u{1b}[0m"
+  rule           | "----\n"
+  banner         | "=".repeat(600)
+  page           | "=======\n".repeat(512)
+  listing        | "one of many figures\n".repeat(5000)
+}
+
+test "a stage that writes at once is never buffered, whatever it prints" (
+  before: Decoration,
+  after: Decoration,
+  summary: Decoration,
+  keeps_one_in: Scarcity,
+) {
+  set_time_limit(120s)
+  around = (before.text, after.text)
+  var stages: List<Model> = [Model { habit: :at_once, keeps_one_in, around, summary: summary.text }]
+  found = examine(edit stages, numbered(100, budget: 400))[0].verdict()
+  is_slight = [before, after, summary].all(each => each.text.size < 10)
+  expect found is :prompt or (found is :unjudged(_) and not is_slight)
+}
+
+test "a buffer is found even if each line fills it, or nearly" {
+  width = each(400, 1000, 3000, 10_000)
+  around = each(("", ""), ("\u{1b}[31m", "\u{1b}[0m"))
+  var stages: List<Model> = [Model { habit: :blocks(4096), around }]
+  [trace] = examine(edit stages, numbered(50, width)) else panic("one stage")
+  expect trace.verdict() == :block_buffered
+}

@@ -17,8 +17,10 @@ pub type Habit =
 
 pub data Model {
   habit: Habit,
-  keeps_one_in: Size = 1,     // 0 discards every line.
-  prints_last: Size? = none,  // It prints just this many bytes of a line.
+  keeps_one_in: Size = 1,           // 0 discards every line.
+  prints_last: Size? = none,        // It prints just this many bytes of a line.
+  around: (Text, Text) = ("", ""),  // It prints these before a line, and after its line break.
+  summary: Text = "",
   quits_after: Size? = none,
   received: List<u8> = [],
   sent: List<u8> = [],
@@ -45,8 +47,7 @@ fn Model.take_line(edit self, line: [u8]) {
   @lines += 1
   if @keeps_one_in == 0 or @lines % @keeps_one_in != 0 { return }
   if @habit is :one_behind { @flush(@buffer.size) }
-  @buffer.extend(line.last_items(@prints_last else line.size))
-  @buffer.push('\n')
+  @buffer.extend(concat([@around.0, line.last_items(@prints_last else line.size), "\n", @around.1]))
   match @habit {
     :at_once | :reads_blocks(_) => @flush(@buffer.size)
     :blocks(size) => while @buffer.size >= size { @flush(size) }
@@ -69,6 +70,7 @@ fn Model.take_input(edit self) {
 }
 
 fn Model.end(edit self) {
+  if not @has_ended { @buffer.extend(@summary) }
   @flush(@buffer.size)
   @has_ended = true
 }

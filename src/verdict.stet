@@ -62,6 +62,9 @@ pub fn judge(history: [Step], has_read: Bool, was_caught: Bool) -> Verdict {
     }
   }
 
+  // No write's size or shape makes a stage buffered, since a prompt one may print anything.
+  claim if result is :block_buffered { was_caught }
+
   // A stage that was caught keeping lines back is never called prompt.
   claim if was_caught { result is not :prompt }
 
