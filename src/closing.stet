@@ -1,11 +1,15 @@
 // Tells lines that a stage was keeping back from what it prints at the close anyway.
 import ./inbox
 
-// A summary's figures may grow and shrink by this many bytes as the input goes on.
-const summary_wobble = 64
+// A summary may grow and shrink by this many bytes as the input goes on, since its figures change
+// and it may quote a line. Less is allowed for where size is all that there is to go by.
+const summary_wobble = 512
+const unseen_summary_wobble = 64
 
 // What came out when a stage's input closed. A redirected stage has a size and no bytes.
 pub data Closing { size: Size = 0, bytes: List<u8> = [] }
+
+fn Closing.records(self) -> Int { @bytes.count(byte => inbox.ends_record(byte)) }
 
 // What closing the input brought out at three points around one write.
 pub data Closings {
@@ -18,7 +22,9 @@ pub data Closings {
 fn Closings.rise_and_fall(self) -> Int {
   anyway = max(@early.size, @after.size)
   extra = @late.size - anyway
-  if extra > 0 and (anyway == 0 or extra > summary_wobble) { extra } else { 0 }
+  wobble = if @late.bytes.is_empty() { unseen_summary_wobble } else { summary_wobble }
+  has_more_records = @late.records() > max(@early.records(), @after.records())
+  if extra > 0 and (anyway == 0 or has_more_records or extra > wobble) { extra } else { 0 }
 }
 
 fn count_records(bytes: [u8]) -> Map<List<u8>, Size> {

@@ -14,6 +14,7 @@ test "lines that the close brings out early were held" {
 test "a summary isn't held output" {
   expect held("--\n", "--\n", "--\n", write: "--\na\n") == 0
   expect held("0.5\n", "0.476190476190476\n", "0.5\n", write: "a\n") == 0
+  expect held("last: a\n", "last: {"b".repeat(200)}\n", "last: c\n", write: "a\n") == 0
   expect held("a\n", "a\n", "a\na\n", write: "a\n") == 0  // It lists what it kept.
   expect held("", "seen\n".repeat(50), "seen\n".repeat(60), write: "a\n") == 0
 }

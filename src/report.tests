@@ -7,7 +7,7 @@ fn ended(history: List<Step>, held: Size) -> List<Step> {
 
 test "the whole report for a buffered filter and a stage that got nothing" {
   traces: List<Trace> = [
-    Trace { history: ended(spaced([4096, 4096, 4096]), 312), records_out: 246 },
+    Trace { history: ended(spaced([4096, 4096, 4096]), 312), records_out: 246, finding: :caught },
     Trace { history: ended([], 0), ending: :exited(127), last_errors: "sh: \u{1b}x\n".bytes },
   ]
 

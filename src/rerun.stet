@@ -8,7 +8,7 @@ import ./closing { Closing, Closings }
 import ./inbox { Inbox }
 import ./probe { Settings }
 import ./recorder { Recorder }
-import ./steps { Dose }
+import ./steps
 
 const most_writes_checked = 5
 
@@ -23,12 +23,16 @@ pub type Finding =
 type Stalled {}
 
 // A stage's second run, which is only about what comes out at the close.
-type Rerun { recorder: Recorder, settings: Settings, output: List<u8> = [] }
+type Rerun {
+  recorder: Recorder,
+  settings: Settings,
+  deadline: MonotonicTime,
+  output: List<u8> = [],
+}
 
 // Waits until the stage has read its input and then been still for `quiet`, or has ended. Returns
 // whether it's still running.
 fn Rerun.settle<S: Stage>(edit self, edit stage: S, quiet: Duration) -> Bool {
-  start = Clock.monotonic()
   loop {
     sighting = stage.look()
     now = Clock.monotonic()
@@ -41,17 +45,30 @@ fn Rerun.settle<S: Stage>(edit self, edit stage: S, quiet: Duration) -> Bool {
       if still >= max(quiet, @settings.patience) { fail Stalled {} }
     }
 
-    if now - start >= @settings.time_limit { fail Stalled {} }
+    if now >= @deadline { fail Stalled {} }
     _ = tasks.sleep(if @recorder.is_step_open { 20us } else { 1ms })
   }
 }
 
-fn Rerun.close_after<S: Stage>(edit self, edit stage: S, dose: Dose, input: [u8]) -> Closing? {
-  if not @settle(edit stage, 0s) { return none }
-  @recorder.note_dose(dose, Clock.monotonic())
-  stage.feed(input)
-  if not @settle(edit stage, recorder.reply_time) { return none }
+// Feeds the first run's doses, up to `records` in all, since some stages treat one large read
+// differently. Returns whether the stage is still running.
+fn Rerun.feed<S: Stage>(edit self, edit stage: S, first_run: Trace, records: Size) -> Bool {
+  var input = Inbox.new(), left = records
+  input.add(first_run.transcript.input)
+  for step in first_run.history {
+    earlier = step.dose() else continue
+    (dose, bytes) = input.take_dose(min(earlier.records, left))
+    if dose.records == 0 { break }
+    if not @settle(edit stage, 0s) { return false }
+    @recorder.note_dose(dose, Clock.monotonic())
+    stage.feed(bytes)
+    left -= dose.records
+  }
 
+  @settle(edit stage, recorder.reply_time)
+}
+
+fn Rerun.close<S: Stage>(edit self, edit stage: S) -> Closing {
   @output.clear()
   @recorder.note_close(Clock.monotonic())
   stage.close_input()
@@ -61,14 +78,17 @@ fn Rerun.close_after<S: Stage>(edit self, edit stage: S, dose: Dose, input: [u8]
 
 // Feeds a new stage the first `records` of its input, and closes it.
 fn closing_at<S: Stage>(take stage: S, records: Size, trace: Trace, settings: Settings) -> Closing {
-  var input = Inbox.new(), running = stage
-  input.add(trace.transcript.input)
-  (dose, bytes) = input.take_dose(records)
-  recorder = Recorder.new(settings.patience, trace.is_redirected, Clock.monotonic())
-  var rerun = Rerun { recorder, settings }
-  found = rerun.close_after(edit running, dose, bytes)
-  _ = running.stop()
-  found else if trace.cutoff is some(:ended_early) { Closing {} } else { fail Stalled {} }
+  now = Clock.monotonic()
+  recorder = Recorder.new(settings.patience, trace.is_redirected, now)
+
+  // The first run had the time limit for its doses, and again for the close.
+  var rerun = Rerun { recorder, settings, deadline: now + settings.time_limit * 2 }
+  is_running = rerun.feed(edit stage, trace, records)
+  if not is_running and trace.cutoff is not some(:ended_early) { fail Stalled {} }
+
+  found = if is_running { rerun.close(edit stage) } else { Closing {} }
+  _ = stage.stop()
+  found
 }
 
 // A write that may have been held. The first three count records of input.
@@ -81,23 +101,29 @@ data Suspect {
 }
 
 // A stage that looks a line or two ahead is still prompt. So one whose writes look like replies is
-// only suspected of what it may have held for more than a whole dose.
+// only suspected of what it may have held for more than a whole dose, unless its last write stopped
+// inside a line.
 fn suspects(trace: Trace, largest_dose: Size) -> List<Suspect> {
   margin = if steps.tally(trace.history).is_mostly_answered() { largest_dose } else { 0 }
   var found = List<Suspect>(), previous: Size = 0, fed: Size = 0, offset: Size = 0, bytes_fed = 0
+  var is_line_cut = false
   for step in trace.history {
     if step.dose() is some(dose) {
       bytes_fed += dose.bytes
       if bytes_fed > trace.transcript.input.size { break }
-      if step.output > 0 and fed - margin > previous {
-        end = fed + dose.records
-        found.push(Suspect { previous, late: fed - margin, end, offset, size: step.output })
+      late = if is_line_cut { fed } else { fed - margin }
+      if step.output > 0 and (late > previous or is_line_cut) {
+        found.push(Suspect { previous, late, end: fed + dose.records, offset, size: step.output })
       }
 
       fed += dose.records
     }
 
-    if step.output > 0 { previous = fed }
+    if step.output > 0 {
+      previous = fed
+      is_line_cut = step.cuts_a_record
+    }
+
     offset += step.output
   }
 
@@ -105,9 +131,10 @@ fn suspects(trace: Trace, largest_dose: Size) -> List<Suspect> {
 }
 
 // If the write built up evenly, its share by the late closing is known. Two thirds of that will do.
-// Less may be a note on the lines that were discarded, such as a count of them.
+// Less may be a note on the lines that were discarded, such as a count of them. Far more than the
+// whole write is something else that the stage collects.
 fn Suspect.is_explained_by(self, held: Int) -> Bool {
-  held > 0 and 3 * held * (@end - @previous) > 2 * @size * (@late - @previous)
+  0 < held <= 2 * @size and 3 * held * (@end - @previous) > 2 * @size * (@late - @previous)
 }
 
 fn was_held<E>(suspect: Suspect, output: [u8], close_at: fn(Size) -> Closing fails E) -> Bool {
@@ -115,22 +142,25 @@ fn was_held<E>(suspect: Suspect, output: [u8], close_at: fn(Size) -> Closing fai
   if late.size == 0 { return false }
 
   // These are a line past each write, so that a note on discarded lines is in all three.
-  early = close_at(min(suspect.previous + 1, suspect.late))
   after = close_at(suspect.end + 1)
+  early = if suspect.late > suspect.previous { close_at(suspect.previous + 1) } else { after }
   write = output.slice(suspect.offset, suspect.offset + suspect.size) else []
   suspect.is_explained_by(Closings { early, late, after }.held(write))
 }
 
-// Checks a few writes, from all through the first run. `restart` starts the stage afresh.
+// Checks a few writes, mostly early ones, which take least input to reach. `restart` starts the
+// stage afresh.
 pub fn check<S: Stage, E>(trace: Trace, settings: Settings, restart: fn() -> S fails E) -> Finding {
   start = Clock.monotonic()
   all = suspects(trace, settings.largest_dose)
   count = min(all.size, most_writes_checked)
   for n in 0..count {
     if Clock.monotonic() - start >= settings.time_limit { break }
-    is_caught = was_held(all[n * all.size / count], trace.transcript.output, records => {
-      closing_at(restart(), records, trace, settings)
-    }) catch Stalled(_) {
+    is_caught = was_held(
+      all[min((1 << n) - 1, all.size - count + n)],
+      trace.transcript.output,
+      records => { closing_at(restart(), records, trace, settings) },
+    ) catch Stalled(_) {
       return :failed
     }
 

@@ -33,7 +33,7 @@ fn is_burst(steps: [Step], at: Size) -> Bool {
   step = steps[at]
   dose = step.dose() else return false
   follows_silence = at > 0 and steps[at - 1].output == 0
-  step.output > 0 and (step.cuts_a_record or (follows_silence and step.output > 2 * dose.bytes))
+  follows_silence and step.output > 2 * dose.bytes
 }
 
 // Whether a pause brought nothing, and then the very next dose brought a burst of whole records. A
@@ -55,9 +55,7 @@ pub data Tally {
 }
 
 pub spec fn may_be_burst(step: Step) -> Bool {
-  step.output > 0
-    and step.cause is :dose(dose)
-    and (step.cuts_a_record or step.output > 2 * dose.bytes)
+  step.cause is :dose(dose) and step.output > 2 * dose.bytes
 }
 
 pub fn tally(steps: [Step]) -> Tally {

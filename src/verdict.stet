@@ -41,14 +41,19 @@ fn overdue_after(history: [Step]) -> Duration? {
   if pauses.size >= 2 { pauses.min() } else { none }
 }
 
+// A heading may come out with the first dose, ahead of everything else.
+fn replies_after_first_dose(history: [Step]) -> Bool {
+  history.size > 1 and history[1..].any(step => step.output > 0 and step.cause is :dose(_))
+}
+
 spec fn is_plain_reply(step: Step) -> Bool {
-  step.cause is :dose(dose) and step.output <= dose.bytes and not step.cuts_a_record
+  step.cause is :dose(dose) and step.output <= dose.bytes
 }
 
 // A filter that discards most lines is as silent as a buffer, and if the lines that it keeps are
 // alike, its writes are as regular. So a stage is only said to hold output if some came with no new
-// input to explain it, or if a write stopped partway through a record. `was_caught` says that
-// closing its input sooner brought out what it otherwise wrote later.
+// input to explain it. `was_caught` says that closing its input sooner brought out what it
+// otherwise wrote later.
 pub fn judge(history: [Step], has_read: Bool, was_caught: Bool) -> Verdict {
   // A stage that has received no input remains unjudged.
   claim if not has_read or not history.any(step => step.cause is :dose(_)) {
@@ -57,13 +62,16 @@ pub fn judge(history: [Step], has_read: Bool, was_caught: Bool) -> Verdict {
 
   // No stage is said to hold output on silence alone.
   claim if result is :block_buffered | :timed(_) | :timed_on_input(_) | :holding_everything {
-    was_caught or any step in history {
-      step.output > 0 and (step.cause is not :dose(_) or step.cuts_a_record)
-    }
+    was_caught or any step in history { step.output > 0 and step.cause is not :dose(_) }
   }
 
   // No write's size or shape makes a stage buffered, since a prompt one may print anything.
   claim if result is :block_buffered { was_caught }
+
+  // Nor does the size of a summary outweigh its replies.
+  claim if result is :holding_everything {
+    every at in 1..history.size { history[at].output == 0 or history[at].cause is not :dose(_) }
+  }
 
   // A stage that was caught keeping lines back is never called prompt.
   claim if was_caught { result is not :prompt }
@@ -94,16 +102,13 @@ pub fn judge(history: [Step], has_read: Bool, was_caught: Bool) -> Verdict {
   if looks_prompt and not was_caught { return :prompt }
   if late.size >= 2 and kept_little { return :timed(timer_length(late)) }
   if late.size == 1 and sums.held == 0 { return :unjudged(:late_once) }
-  if was_caught or sums.burst > sums.answered {
-    has_sign = sums.held > 0 or history.any(step => step.cuts_a_record and step.output > 0)
-    if not was_caught and not has_sign { return :unjudged(:bursts) }
-    return if overdue_after(history) is some(pause) {
-      :timed_on_input(pause)
-    } else {
-      :block_buffered
-    }
+  in_bursts = sums.burst > sums.answered
+  if (was_caught or (in_bursts and sums.held > 0)) and overdue_after(history) is some(pause) {
+    return :timed_on_input(pause)
   }
 
-  // A heading may come out ahead of everything else.
-  if sums.held > 10 * sums.before_close() { :holding_everything } else { :unjudged(:mixed) }
+  if was_caught { return :block_buffered }
+  if in_bursts { return :unjudged(:bursts) }
+  is_all_held = sums.held > 10 * sums.before_close() and not replies_after_first_dose(history)
+  if is_all_held { :holding_everything } else { :unjudged(:mixed) }
 }

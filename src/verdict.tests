@@ -2,6 +2,8 @@ import ./histories { close, dose, pause, silence, spaced }
 
 fn judged(history: [Step]) -> Verdict { judge(history, true, was_caught: false) }
 
+fn judged_if_caught(history: [Step]) -> Verdict { judge(history, true, was_caught: true) }
+
 test "a stage with no input is unjudged, whatever it prints" {
   expect judged([]) == :unjudged(:no_input)
   expect judged(pause(1s, 80) + pause(1s, 80) + close(4096)) == :unjudged(:no_input)
@@ -21,9 +23,17 @@ test "a filter isn't called buffered for its silence" {
 }
 
 test "bursts are a buffer once the stage is caught holding output" {
-  expect judged(spaced([4096]) + silence(3) + close(300)) == :block_buffered
-  expect judged(spaced([4096, 4096], cuts_a_record: true) + close(0)) == :block_buffered
-  expect judged(dose(50) + spaced([4096]) + close(20)) == :block_buffered  // It has a heading.
+  history = each(
+    spaced([4096]) + silence(3) + close(300),
+    spaced([4096, 4096], cuts_a_record: true) + close(0),
+    dose(50) + spaced([4096]) + close(20),  // It has a heading.
+  )
+  expect judged_if_caught(history) == :block_buffered
+  expect judged(history) == :unjudged(:bursts)
+}
+
+test "a reply is prompt even if it ends inside a line" {
+  expect judged(spaced([57, 57, 57], cuts_a_record: true) + close(each(0, 12))) == :prompt
 }
 
 test "output in repeated pauses is a timer" {
@@ -35,13 +45,14 @@ test "output in repeated pauses is a timer" {
 test "a heartbeat doesn't hide what else a stage does" {
   beats = pause(1s, 5) + pause(1s, 5)
   expect judged(dose(100) + beats + close(0)) == :prompt
-  expect judged(spaced([4096, 4096]) + beats + close(2000)) == :block_buffered
+  expect judged_if_caught(spaced([4096, 4096]) + beats + close(2000)) == :block_buffered
 }
 
 test "output that waits for the close is held" {
   expect judged(silence(500) + close(each(4, 50_000))) == :holding_everything
   expect judged(dose(50) + silence(500) + close(50_000)) == :holding_everything
-  expect judged(silence(20) + dose(100) + dose(100) + close(2000)) == :unjudged(:mixed)
+  expect judged(silence(20) + dose(100) + dose(100) + close(each(2000, 50_000)))
+    == :unjudged(:mixed)
 }
 
 test "pauses that catch a timer partway through don't shorten it" {

@@ -30,3 +30,8 @@ row 1 prompt
 # Neither what it prints nor where it goes matters.
 examine "mawk '/ERROR/ { print rand(), \$5; fflush() }' > alerts"
 row 1 'block buffered'
+
+# This only holds lines that arrive in small reads.
+examine "perl -e '\$| = 1; sub pass { print grep /ERROR/, split /^/, \$read; \$read = q() }
+  while (sysread STDIN, \$read, 65536, length \$read) { pass if length \$read >= 600 } pass'"
+row 1 'block buffered'
