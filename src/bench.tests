@@ -186,3 +186,10 @@ test "a buffer is found even if each line fills it, or nearly" {
   [trace] = examine(edit stages, numbered(50, width)) else panic("one stage")
   expect trace.verdict() == :block_buffered
 }
+
+test "long replies that happen to follow the pauses aren't a timer" {
+  around = (Decoration.rule.text, Decoration.page.text)
+  summary = Decoration.listing.text
+  var stages: List<Model> = [Model { habit: :at_once, keeps_one_in: 7, around, summary }]
+  expect examine(edit stages, numbered(100, budget: 400))[0].verdict() == :unjudged(:bursts)
+}

@@ -55,11 +55,18 @@ fn Rerun.settle<S: Stage>(edit self, edit stage: S, quiet: Duration) -> Bool {
 fn Rerun.feed<S: Stage>(edit self, edit stage: S, first_run: Trace, records: Size) -> Bool {
   var input = Inbox.new(), left = records
   input.add(first_run.transcript.input)
-  for step in first_run.history {
+  for at, step in first_run.history {
     earlier = step.dose() else continue
     (dose, bytes) = input.take_dose(min(earlier.records, left))
     if dose.records == 0 { break }
     if not @settle(edit stage, 0s) { return false }
+
+    // A pause is only repeated if it seemed to bring on a write.
+    if step.after_pause is some(pause) and steps.is_overdue(first_run.history, at) {
+      @deadline += pause
+      _ = tasks.sleep(pause)
+    }
+
     @recorder.note_dose(dose, Clock.monotonic())
     stage.feed(bytes)
     left -= dose.records

@@ -66,7 +66,7 @@ pub fn judge(history: [Step], has_read: Bool, was_caught: Bool) -> Verdict {
   }
 
   // No write's size or shape makes a stage buffered, since a prompt one may print anything.
-  claim if result is :block_buffered { was_caught }
+  claim if result is :block_buffered | :timed_on_input(_) { was_caught }
 
   // Nor does the size of a summary outweigh its replies.
   claim if result is :holding_everything {
@@ -102,13 +102,15 @@ pub fn judge(history: [Step], has_read: Bool, was_caught: Bool) -> Verdict {
   if looks_prompt and not was_caught { return :prompt }
   if late.size >= 2 and kept_little { return :timed(timer_length(late)) }
   if late.size == 1 and sums.held == 0 { return :unjudged(:late_once) }
-  in_bursts = sums.burst > sums.answered
-  if (was_caught or (in_bursts and sums.held > 0)) and overdue_after(history) is some(pause) {
-    return :timed_on_input(pause)
+  if was_caught {
+    return if overdue_after(history) is some(pause) {
+      :timed_on_input(pause)
+    } else {
+      :block_buffered
+    }
   }
 
-  if was_caught { return :block_buffered }
-  if in_bursts { return :unjudged(:bursts) }
+  if sums.burst > sums.answered { return :unjudged(:bursts) }
   is_all_held = sums.held > 10 * sums.before_close() and not replies_after_first_dose(history)
   if is_all_held { :holding_everything } else { :unjudged(:mixed) }
 }

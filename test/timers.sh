@@ -32,3 +32,7 @@ row 1 prompt
 examine "perl -ne 'print; STDOUT->flush, \$flushed = time if time > \$flushed'"
 row 1 timed
 says 'is only checked when a line arrives'
+
+# The same, where the lines are different on each run.
+examine "perl -ne 'print time, \$_; STDOUT->flush, \$flushed = time if time > \$flushed'"
+row 1 timed
