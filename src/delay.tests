@@ -1,19 +1,28 @@
-import ./bench { Stage }
+import ./bench { Sample, Stage }
 import ./models { Model, examine, sample }
 
-fn estimates(take stages: List<Model>, log_rate: Str) -> List<Delay> {
-  traces = examine(edit stages, sample(20_000))
+fn estimates(take stages: List<Model>, log_rate: Str, log: Sample = sample(20_000)) -> List<Delay> {
+  traces = examine(edit stages, log)
   of_stages(traces, Rate.read(log_rate) else panic("the test's rate is valid"))
 }
 
 fn whole_lines(bytes: [u8]) -> [u8] { bytes[..bytes.find_last('\n').map(last => last + 1) else 0] }
 
+fn log_line(is_error: Bool, time: Int) -> Text {
+  "{if is_error { "E" } else { "I" }}{time.zero_pad(43)}\n"
+}
+
 // Plays a live log of one line a second, with each stage joined directly to the next, and returns
-// the longest that a line took to get through. Each line is the time at which it was written.
-fn longest_real_wait(take stages: List<Model>) -> Int {
+// the longest that a line took to get through. Each line has the time at which it was written.
+// `errors` says which lines are errors, over and over.
+fn longest_real_wait(
+  take stages: List<Model>,
+  errors: [Bool] = [false],
+  lines: Size = 5000,
+) -> Int {
   var longest = 0, shown: Size = 0
-  for now in 0..5000 {
-    stages[0].feed("{now.zero_pad(44)}\n")
+  for now in 0..lines {
+    stages[0].feed(log_line(errors[now % errors.size], now))
     for at in 1..stages.size {
       arrived = copy whole_lines(stages[at - 1].sent)[stages[at].received.size..]
       stages[at].feed(arrived)
@@ -21,7 +30,7 @@ fn longest_real_wait(take stages: List<Model>) -> Int {
 
     fresh = whole_lines(stages[stages.size - 1].sent)[shown..]
     for line in fresh.words() {
-      longest = max(longest, now - (line.parse_digits(10) else panic("it's a time")))
+      longest = max(longest, now - (line[1..].parse_digits(10) else panic("it's a time")))
     }
 
     shown += fresh.size
@@ -71,4 +80,59 @@ test "a delay is given in a unit that suits it" {
 test "a timer that's checked on input also waits for the next line" {
   found = total(estimates([Model { habit: :lazy_timer(100ms) }], "1/m"))
   expect found is :up_to(seconds) and 60.3 <= seconds <= 60.31
+}
+
+type Quiet = Int where 0 <= it <= 400
+type Errors = Int where 1 <= it <= 80
+type Bunches = List<(Quiet, Errors)> where 1 <= it.size <= 3
+type Passes = Int where 1 <= it <= 3
+
+const filter = Model { habit: :at_once, keeps_only_errors: true }
+const buffer = Model { habit: :blocks(1024) }
+const buffered_filter = Model { habit: :blocks(1024), keeps_only_errors: true }
+const relay = Model { habit: :at_once }
+
+type Layout = alone | first | middle | last | two_buffers
+
+table stages_of(layout: Layout) -> List<Model> {
+  :alone       => [buffered_filter]
+  :first       => [buffered_filter, relay]
+  :middle      => [relay, filter, buffer, relay]
+  :last        => [filter, Model { habit: :at_once, keeps_one_in: 2 }, buffer]
+  :two_buffers => [buffered_filter, Model { habit: :blocks(1500) }]
+}
+
+// Returns the estimate, as a share of the wait that a live log sees. It's none if there isn't one
+// for every stage.
+fn accuracy(stages: List<Model>, errors: [Bool], budget: Size) -> F64? {
+  lines = List.filled_by(errors.size, at => copy log_line(errors[at], at).bytes)
+  delays = estimates(stages, "1/s", Sample { lines, budget })
+  :up_to(seconds) = total(delays) else return none
+  if delays.any(delay => delay is :unknown) { return none }
+  seconds / F64(longest_real_wait(stages, errors, max(budget, 30 * errors.size)))
+}
+
+fn bunched(bunches: [(Quiet, Errors)], tail: Quiet) -> List<Bool> {
+  bunches.flat_map(((quiet, count)) => List.filled(quiet, false) + List.filled(count, true))
+    + List.filled(tail, false)
+}
+
+test "the estimate is never well short of a live log, wherever the buffer is" (
+  bunches: Bunches,
+  tail: Quiet,
+  layout: Layout,
+  passes: Passes?,
+) {
+  set_time_limit(120s)
+  errors = bunched(bunches, tail)
+  budget = (passes else 30) * errors.size
+  if accuracy(stages_of(layout), errors, budget) is some(share) { expect share >= 0.75 }
+}
+
+test "one incident's estimate is close, wherever it is in the sample" {
+  before = each(0, 200, 400)
+  layout = each(Layout.alone, Layout.middle, Layout.last)
+  errors = bunched([(before, 80), (0, 80)], 400 - before)
+  budget = each(1, 30) * errors.size
+  expect accuracy(stages_of(layout), errors, budget) is some(share) and 0.9 <= share <= 1.15
 }

@@ -18,6 +18,7 @@ pub type Habit =
 pub data Model {
   habit: Habit,
   keeps_one_in: Size = 1,           // 0 discards every line.
+  keeps_only_errors: Bool = false,  // An error starts with E.
   prints_last: Size? = none,        // It prints just this many bytes of a line.
   around: (Text, Text) = ("", ""),  // It prints these before a line, and after its line break.
   summary: Text = "",
@@ -44,6 +45,7 @@ fn Model.flush(edit self, size: Size) {
 }
 
 fn Model.take_line(edit self, line: [u8]) {
+  if @keeps_only_errors and not line.starts_with("E") { return }
   @lines += 1
   if @keeps_one_in == 0 or @lines % @keeps_one_in != 0 { return }
   if @habit is :one_behind { @flush(@buffer.size) }
