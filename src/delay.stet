@@ -1,45 +1,55 @@
 // Estimates the longest that a line waits in each stage, at a given log rate.
 import ./bench { Trace }
+import ./filling
 import ./rate { Rate }
 import ./steps
+import ./timeline { Timeline }
 
 pub type Delay =
   | up_to(seconds: F64)
   | until_close  // A live log's input never closes.
   | unknown
 
+// The log that the first stage was fed, which is the sample over and over.
+data Log { rate: Rate, sample_lines: Size, fed: Size }
+
+fn Log.seconds(self, lines: Int) -> F64 { F64(lines) / @rate.lines_per_second }
+
 // A buffer's delay comes from how many lines it took to flush, and not from its size. So it's known
 // where the size isn't, as for a stage that buffers its input.
-fn delay_of(trace: Trace, lines_per_second: F64?) -> Delay {
+fn delay_of(trace: Trace, arrivals: Timeline?, log: Log) -> Delay {
   match trace.verdict() {
     :prompt => :up_to(0.0)
     :timed(wait) => :up_to(wait.float_seconds())
     :timed_on_input(wait) => {
-      arrivals = lines_per_second else return :unknown
-      :up_to(wait.float_seconds() + 1.0 / arrivals)
+      known = arrivals else return :unknown
+      :up_to(wait.float_seconds() + log.seconds(known.longest_anywhere(1, log.sample_lines)))
     }
     :block_buffered => {
-      arrivals = lines_per_second else return :unknown
-      :up_to(F64(steps.longest_gap(trace.history)) / arrivals)
+      known = arrivals else return :unknown
+      :up_to(log.seconds(filling.longest_wait(trace.history, known, log.sample_lines, log.fed)))
     }
     :holding_everything => :until_close
     :unjudged(_) => :unknown
   }
 }
 
-// How fast lines leave a stage, on average, if they arrive this fast.
-fn rate_after(trace: Trace, lines_per_second: F64?) -> F64? {
-  fed = steps.records_fed(trace.history)
-  if not trace.has_read or fed == 0 or trace.records_out == 0 { return none }
-  (try lines_per_second) * F64(trace.records_out) / F64(fed)
-}
+// Each filter changes when lines arrive at every stage after it.
+pub fn of_stages(traces: [Trace], sample_lines: Size, rate: Rate) -> List<Delay> {
+  require traces.size > 0
 
-// Each filter slows the arrivals at every stage after it.
-pub fn of_stages(traces: [Trace], log_rate: Rate) -> List<Delay> {
-  var delays = List<Delay>(), lines_per_second: F64? = log_rate.lines_per_second
-  for trace in traces {
-    delays.push(delay_of(trace, lines_per_second))
-    lines_per_second = rate_after(trace, lines_per_second)
+  // What wasn't fed of the sample mustn't be taken for a lull.
+  fed = steps.records_fed(traces[0].history)
+  log = Log { rate, sample_lines: min(sample_lines, fed), fed }
+  var delays = List<Delay>(), arrivals: Timeline? = timeline.of_log(log.fed)
+  for at, trace in traces {
+    delays.push(delay_of(trace, arrivals, log))
+    next = traces.get(at + 1) else break
+    arrivals = if trace.has_read and arrivals is some(known) {
+      known.through(trace, steps.records_fed(next.history))
+    } else {
+      none
+    }
   }
 
   delays

@@ -3,7 +3,7 @@ import ./models { Model, examine, sample }
 
 fn estimates(take stages: List<Model>, log_rate: Str, log: Sample = sample(20_000)) -> List<Delay> {
   traces = examine(edit stages, log)
-  of_stages(traces, Rate.read(log_rate) else panic("the test's rate is valid"))
+  of_stages(traces, log.lines.size, Rate.read(log_rate) else panic("the test's rate is valid"))
 }
 
 fn whole_lines(bytes: [u8]) -> [u8] { bytes[..bytes.find_last('\n').map(last => last + 1) else 0] }
@@ -135,4 +135,27 @@ test "one incident's estimate is close, wherever it is in the sample" {
   errors = bunched([(before, 80), (0, 80)], 400 - before)
   budget = each(1, 30) * errors.size
   expect accuracy(stages_of(layout), errors, budget) is some(share) and 0.9 <= share <= 1.15
+}
+
+test "a buffer that takes several passes to fill waits through the lull of each" {
+  errors = bunched([(0, 8)], 33)
+  expect accuracy(stages_of(:middle), errors, 3 * errors.size) is some(share) and share >= 0.95
+}
+
+test "a timer that's checked on input waits through an earlier filter's lull" {
+  stages: List<Model> = [filter, Model { habit: :lazy_timer(100ms) }]
+  errors = bunched([(100, 80)], 300)
+  lines = errors.map(is_error => copy log_line(is_error, 0).bytes)
+  found = estimates(stages, "1/s", Sample { lines, budget: 5000 })[1]
+  expect found is :up_to(seconds) and 400.0 <= seconds <= 410.0
+}
+
+test "so does a filter's own buffer" {
+  errors = bunched([(0, 3), (29, 7)], 0)
+  expect accuracy(stages_of(:alone), errors, 3 * errors.size) is some(share) and share >= 0.95
+}
+
+test "what's left at the close waits through the start of the next pass" {
+  errors = each(bunched([(0, 23), (11, 1)], 0), bunched([(37, 36)], 21))
+  expect accuracy(stages_of(:alone), errors, errors.size) is some(share) and share >= 0.95
 }

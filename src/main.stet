@@ -84,7 +84,7 @@ fn main() -> u8 {
     return complain(1, "{e}")
   }
 
-  var text = report.render(commands, traces, settings, options.rate)
+  var text = report.render(commands, traces, settings, lines.size, options.rate)
   if options.steps {
     for at, trace in traces {
       text.add("\nSteps of stage {at + 1}:\n{listing.render(trace.history)}")

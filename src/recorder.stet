@@ -35,6 +35,7 @@ pub type Recorder {
   marked_at: MonotonicTime,
   is_responding: Bool = false,  // It hasn't rested since the last dose, or the close.
   unrecorded_output: Size = 0,
+  unrecorded_records: Size = 0,
   unrecorded_errors: Size = 0,
   records_ended: Size = 0,
   is_inside_record: Bool = false,
@@ -99,6 +100,7 @@ fn Recorder.end_step(edit self, reading: Counters?, now: MonotonicTime) {
   @mark = reading
   @marked_at = now
   @unrecorded_output = 0
+  @unrecorded_records = 0
   @unrecorded_errors = 0
   @is_step_open = false
 }
@@ -116,6 +118,7 @@ fn Recorder.add_to_last_step(edit self, reading: Counters?, now: MonotonicTime) 
 
   if output > 0 {
     step.output += output
+    step.records += @unrecorded_records
 
     // Output that has never had a record's end in it may not be made of records at all.
     step.cuts_a_record = @is_inside_record and @records_ended > 0
@@ -133,7 +136,9 @@ pub fn Recorder.observe(edit self, sighting: Sighting, now: MonotonicTime) {
   @unrecorded_errors += sighting.errors.size
   @last_errors = copy concat([@last_errors, sighting.errors]).last_items(kept_error_bytes)
   @unrecorded_output += sighting.output.size
-  @records_ended += sighting.output.count(byte => inbox.ends_record(byte))
+  records = sighting.output.count(byte => inbox.ends_record(byte))
+  @unrecorded_records += records
+  @records_ended += records
   if sighting.output.last() is some(byte) { @is_inside_record = not inbox.ends_record(byte) }
   if @history.last()?.cause is some(:dose(_) | :pause(_)) and not sighting.has_unread_input {
     @has_read = true

@@ -21,7 +21,7 @@ test "a busy stage's reply is one step, without what it did at startup" {
   _ = tasks.sleep(1s)
   recorder.see(5010, 6, "b\n")
   counters = Counters { read: 10, written: 4 }
-  expect recorder.history == [Step { cause: :dose(two_lines), output: 4, counters }]
+  expect recorder.history == [Step { cause: :dose(two_lines), output: 4, records: 2, counters }]
   expect recorder.has_read and recorder.records_out() == 3
 }
 
@@ -50,7 +50,8 @@ test "a wait is timed from the oldest unanswered dose" {
 test "counters that go down give no difference" {
   var recorder = dosed()
   recorder.see(10, 4, "a\n")
-  expect recorder.history == [Step { cause: :dose(two_lines), output: 2, counters: none }]
+  expect recorder.history
+    == [Step { cause: :dose(two_lines), output: 2, records: 1, counters: none }]
 }
 
 test "a stage that never rests still has its step ended" {

@@ -175,10 +175,16 @@ fn conclusion(delays: [Delay]) -> Text {
   }
 }
 
-pub fn render(commands: [Text], traces: [Trace], settings: Settings, log_rate: Rate?) -> Text {
-  require commands.size == traces.size
+pub fn render(
+  commands: [Text],
+  traces: [Trace],
+  settings: Settings,
+  sample_lines: Size,
+  log_rate: Rate?,
+) -> Text {
+  require commands.size == traces.size > 0
 
-  delays = log_rate.map(given => delay.of_stages(traces, given))
+  delays = log_rate.map(given => delay.of_stages(traces, sample_lines, given))
   var text = stage_table(commands, traces, delays)
   for at, trace in traces {
     remarks = evidence(trace, settings) + counter_notes(trace) + mishaps(trace, settings)

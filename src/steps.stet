@@ -13,6 +13,7 @@ pub type Cause =
 pub data Step {
   cause: Cause,
   output: Size = 0,               // the bytes that emerged
+  records: Size = 0,              // how many records ended in them
   cuts_a_record: Bool = false,    // Output emerged, and it stopped partway through a record.
   counters: Counters? = none,     // how far the counters moved, if that's known
   after_pause: Duration? = none,  // how long the stage had sat silent, if that was a whole pause
@@ -91,16 +92,29 @@ pub fn Tally.before_close(self) -> Int { @answered + @burst + @late }
 
 pub fn Tally.is_mostly_answered(self) -> Bool { @answered > @burst + @late }
 
-// The most records that were fed from one output to the next.
-pub fn longest_gap(steps: [Step]) -> Size {
-  var longest: Size = 0, gap: Size = 0
+// The input from one output to the next, as positions among the records that were fed.
+pub data Gap { from: Size, to: Size, output: Size } where from <= to
+
+pub fn Gap.records(self) -> Size { @to - @from }
+
+// The last gap runs to the close, and is given no output.
+pub fn gaps(steps: [Step]) -> List<Gap> {
+  var found = List<Gap>(), from: Size = 0, to: Size = 0
   for step in steps {
-    if step.dose() is some(dose) { gap += dose.records }
-    longest = max(longest, gap)
-    if step.output > 0 { gap = 0 }
+    if step.dose() is some(dose) { to += dose.records }
+    if step.output > 0 and step.cause is not :close {
+      found.push(Gap { from, to, output: step.output })
+      from = to
+    }
   }
 
-  longest
+  found.push(Gap { from, to, output: 0 })
+  found
+}
+
+// The most records that were fed from one output to the next.
+pub fn longest_gap(steps: [Step]) -> Size {
+  gaps(steps).map(gap => gap.records()).max() else panic("there's always a last gap")
 }
 
 pub fn records_fed(steps: [Step]) -> Int { steps.sum(step => step.dose()?.records else 0) }

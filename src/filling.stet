@@ -1,0 +1,84 @@
+// How long a buffer may take to fill, if the sample goes round and round.
+import ./steps { Gap, Step }
+import ./timeline { Timeline }
+
+// After this many passes of the sample, the gaps that were seen are taken to include the longest.
+pub const trusted_passes = 5
+
+// After this many flushes, they're taken to include one where the stage keeps most.
+const trusted_flushes = 10
+
+// What a run showed of a buffer. The lengths are in records of its input.
+type Fillings {
+  gaps: List<Gap>,
+  full: List<Gap>,  // those that ended in a flush, and not in a heading or some other scrap
+  usual: Size,      // how long it took to fill where the stage kept most
+  quickest: Size,   // how soon it could fill
+  leftover: Size,   // how soon it could take in what was left at the close
+} where gaps.size > 0 and full.size > 0
+
+fn fillings(history: [Step]) -> Fillings? {
+  gaps = steps.gaps(history)
+  flushed = gaps.filter(gap => gap.output > 0)
+  middle = try flushed.map(gap => gap.output).sorted().get(flushed.size / 2)
+  full = flushed.filter(gap => 2 * gap.output >= middle)
+  lengths = full.map(gap => gap.records())
+  shortest = try lengths.min()
+  usual = try lengths.filter(length => 2 * length <= 3 * shortest).max()
+
+  records_in_flush = middle * history.sum(step => step.records) / history.sum(step => step.output)
+  quickest = if full.size >= trusted_flushes { usual } else { min(usual, records_in_flush) }
+
+  // Bytes only say how full a buffer was if it always flushes about as many.
+  has_one_size = full.all(gap => 20 * (gap.output - middle).abs() <= middle)
+  held = if has_one_size { min(steps.tally(history).held, middle) } else { middle }
+  Fillings { gaps, full, usual, quickest, leftover: quickest * held / middle }
+}
+
+// On another pass, the buffer may begin to fill partway through one gap, and end partway through
+// the next. It then skips as much as it took in during the second.
+fn Fillings.across_two_gaps(self, arrivals: Timeline) -> List<Int> {
+  List.filled_by(@gaps.size - 1, at => {
+    (from, to) = (@gaps[at].from, @gaps[at + 1].to)
+    skipped = if at + 2 == @gaps.size { @leftover } else { @quickest }
+    arrivals.longest(max(to - from - skipped, 0), from, to)
+  })
+}
+
+// The wait of what was left at the close, if the run stopped short of the flush that it would have
+// had on the next pass.
+fn Fillings.round_the_end(self, arrivals: Timeline, sample_lines: Size) -> Int {
+  end = arrivals.records_by(sample_lines)
+  first = @full[0].to
+
+  // One that takes more than a pass to fill may wait through the whole of its last one.
+  if first > end {
+    return arrivals.longest(first, 0, first).round_up(sample_lines)
+  }
+
+  from = @gaps[@gaps.size - 1].from
+  if from > end { return 0 }
+  count = max(end + first - from - @leftover, 0)
+  arrivals.looped(sample_lines, first).longest(count, from, end + first)
+}
+
+// The longest wait, in lines of the log, of which `log_lines` were fed.
+pub fn longest_wait(
+  history: [Step],
+  arrivals: Timeline,
+  sample_lines: Size,
+  log_lines: Size,
+) -> Int {
+  seen = fillings(history) else panic("a stage is only caught holding what it later wrote")
+  var waits = seen.gaps.map(gap => arrivals.longest(gap.records(), gap.from, gap.to))
+
+  // An earlier filter's lull may fall anywhere in a filling.
+  waits.push(arrivals.longest(seen.usual, 0, arrivals.records()))
+  if log_lines < trusted_passes * sample_lines {
+    waits.push(arrivals.longest_anywhere(seen.usual, sample_lines))
+    waits.push(seen.round_the_end(arrivals, sample_lines))
+    waits.append(seen.across_two_gaps(arrivals))
+  }
+
+  waits.max() else panic("there's always a last gap")
+}

@@ -1,0 +1,76 @@
+// When each record reaches a stage. Time is counted in lines of the log, which arrive evenly.
+import ./bench { Trace }
+import ./verdict { Verdict }
+
+// `times[n]` is when the nth record arrives, and `times[0]` is when the log starts.
+pub type Timeline { times: List<Size> } where times.size > 0
+
+pub fn of_log(lines: Size) -> Timeline { Timeline { times: List.filled_by(lines + 1, n => n) } }
+
+pub fn Timeline.records(self) -> Size { @times.size - 1 }
+
+// The longest that it takes for `count` more records to arrive, anywhere from the `from`th to the
+// `to`th. If there aren't that many, it's the time for them all.
+pub fn Timeline.longest(self, count: Size, from: Size, to: Size) -> Int {
+  require from <= to < @times.size
+  claim every start in from..=to {
+    if start + count <= to { @times[start + count] - @times[start] <= result }
+  }
+
+  if from + count > to { return @times[to] - @times[from] }
+  var longest = 0
+  for start in from..to - count + 1 {
+    longest = max(longest, @times[start + count] - @times[start])
+  }
+
+  longest
+}
+
+// How many records have arrived by then.
+pub fn Timeline.records_by(self, time: Size) -> Size { @times[1..].count(each => each <= time) }
+
+// The arrivals from the first pass of a sample, and then `more` as it goes round again.
+pub fn Timeline.looped(self, sample_lines: Size, more: Size) -> Timeline {
+  once = @records_by(sample_lines)
+  var times = copy @times[..once + 1]
+  if once > 0 {
+    for n in 1..=more { times.push(times[n] + sample_lines) }
+  }
+
+  Timeline { times }
+}
+
+// The longest that it takes for `count` more records to arrive, from any point. That includes going
+// round the end of the sample, which the run may not have done.
+pub fn Timeline.longest_anywhere(self, count: Size, sample_lines: Size) -> Int {
+  again = @looped(sample_lines, count)
+  max(@longest(count, 0, @records()), again.longest(count, 0, again.records()))
+}
+
+// How many of the latest records of input are taken to have made a write. A timer's lines are taken
+// to have come together, since a fast run can't show how they're spread.
+table sources(verdict: Verdict, in_dose: Size, since_write: Size, written: Size) -> Size {
+  :prompt or :unjudged(_)                | _ | _ | _ => in_dose
+  :block_buffered or :holding_everything | _ | _ | _ => since_write
+  :timed(_) or :timed_on_input(_)        | _ | _ | _ => min(written, since_write)
+}
+
+// When a stage's first `count` records of output would reach the next stage, if it didn't hold
+// them. Its own wait is added apart from that.
+pub fn Timeline.through(self, trace: Trace, count: Size) -> Timeline {
+  verdict = trace.verdict()
+  heading = trace.records_out - trace.history.sum(step => step.records)
+  var times = List<Size>.filled(min(heading, count) + 1, 0), fed: Size = 0, previous: Size = 0
+  for step in trace.history {
+    in_dose = step.dose()?.records else 0
+    fed += in_dose
+    spread = sources(verdict, in_dose, fed - previous, step.records)
+    for n in 1..=min(step.records, count + 1 - times.size) {
+      times.push(@times[fed - spread + (n * spread).ceil_div(step.records)])
+    }
+
+    if step.records > 0 { previous = fed }
+  }
+
+  Timeline { times }
+}
