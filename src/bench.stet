@@ -1,5 +1,6 @@
 // Runs a whole pipeline, and carries each stage's output to the next in doses.
 import tasks
+import ./filling
 import ./inbox { Inbox }
 import ./probe { Cutoff, Probe, Settings, Supply }
 import ./recorder { Sighting }
@@ -56,9 +57,16 @@ type Station {
   transcript: Transcript = Transcript {},
 }
 
-type Bench { stations: List<Station>, lines_fed: Size = 0 }
+type Bench { stations: List<Station>, lines_fed: Size = 0, passes_wanted: Size = 1 }
 
-fn Bench.refill(edit self, sample: Sample) {
+fn Bench.review_passes(edit self, sample: Sample) {
+  wanted =
+    @stations.map(each => filling.passes_wanted(each.probe.recorder.history, sample.lines.size))
+  @passes_wanted = wanted.max() else panic("there's a stage")
+}
+
+fn Bench.refill(edit self, sample: Sample, settings: Settings) {
+  passes_before = @lines_fed / sample.lines.size
   next_dose = @stations[0].probe.next_dose_size()
   edit first = @stations[0].inbox
   if first.has_record() or first.is_closed { return }
@@ -69,6 +77,11 @@ fn Bench.refill(edit self, sample: Sample) {
   }
 
   if @lines_fed == sample.budget { first.close() }
+
+  passes = @lines_fed / sample.lines.size
+  if settings.wants_delay and passes_before < passes < filling.most_passes {
+    @review_passes(sample)
+  }
 }
 
 fn Bench.pass_on(edit self, from: Size, sighting: Sighting) {
@@ -89,8 +102,8 @@ fn Bench.supply(self, at: Size) -> Supply {
 
 // The whole sample is fed at least once, since the estimate rests on how much of it gets through.
 fn Bench.is_needed(self, at: Size, sample: Sample) -> Bool {
-  is_first_pass = @lines_fed < sample.lines.size and @stations[0].probe.is_feeding()
-  is_first_pass or (@stations.get(at + 1) is some(next) and next.probe.is_feeding())
+  wants_pass = @lines_fed < @passes_wanted * sample.lines.size and @stations[0].probe.is_feeding()
+  wants_pass or (@stations.get(at + 1) is some(next) and next.probe.is_feeding())
 }
 
 // Returns whether it did anything to the stage.
@@ -158,7 +171,7 @@ pub fn run<S: Stage, E>(
 
   var bench = Bench { stations }
   while not bench.stations.all(each => each.probe.is_stopped()) {
-    bench.refill(sample)
+    bench.refill(sample, settings)
     var has_acted = false
     for at in 0..stages.size {
       if bench.attend(at, edit stages[at], sample) { has_acted = true }

@@ -159,3 +159,9 @@ test "what's left at the close waits through the start of the next pass" {
   errors = each(bunched([(0, 23), (11, 1)], 0), bunched([(37, 36)], 21))
   expect accuracy(stages_of(:alone), errors, errors.size) is some(share) and share >= 0.95
 }
+
+test "a bunch that nearly fills a buffer is fed until one filling spans two lulls" {
+  errors = each(bunched([(0, 5), (31, 6)], 0), bunched([(100, 22)], 300))
+  share = accuracy(stages_of(:alone), errors, 100 * errors.size)
+  expect share is some(known) and 0.95 <= known <= 1.05
+}

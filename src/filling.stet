@@ -3,10 +3,25 @@ import ./steps { Gap, Step }
 import ./timeline { Timeline }
 
 // After this many passes of the sample, the gaps that were seen are taken to include the longest.
-pub const trusted_passes = 5
+const trusted_passes = 5
 
 // After this many flushes, they're taken to include one where the stage keeps most.
 const trusted_flushes = 10
+
+// The most times that the sample is fed for the sake of an estimate.
+pub const most_passes = 100
+
+// How many times the sample has to go round to show this stage's longest wait. Where a buffer
+// begins to fill shifts on each pass. That can be allowed for if the stage keeps most of its lines,
+// but we can't see which ones a filter keeps. The shift adds a pass at most, which is little beside
+// three.
+pub fn passes_wanted(history: [Step], sample_lines: Size) -> Size {
+  sums = steps.tally(history)
+  if sums.burst <= sums.answered { return 1 }
+
+  is_filter = 2 * history.sum(step => step.records) < steps.records_fed(history)
+  if is_filter and steps.longest_gap(history) < 3 * sample_lines { most_passes } else { 2 }
+}
 
 // What a run showed of a buffer. The lengths are in records of its input.
 type Fillings {

@@ -76,15 +76,17 @@ fn main() -> u8 {
     largest_dose: options.dose,
     patience: options.patience,
     time_limit: options.time_limit,
+    wants_delay: options.rate is not none,
   }
 
-  traces = bench.run(edit taps, Sample { lines, budget: options.lines }, settings, at => {
+  sample = Sample { lines, budget: options.lines }
+  traces = bench.run(edit taps, sample, settings, at => {
     start_stage(commands, at, options.terminal)
   }) catch e {
     return complain(1, "{e}")
   }
 
-  var text = report.render(commands, traces, settings, lines.size, options.rate)
+  var text = report.render(commands, traces, settings, sample, options.rate)
   if options.steps {
     for at, trace in traces {
       text.add("\nSteps of stage {at + 1}:\n{listing.render(trace.history)}")

@@ -116,7 +116,12 @@ pub Model is Stage {
 // Runs the stages, and leaves them as their first run did.
 pub fn examine(edit stages: List<Model>, sample: Sample) -> List<Trace> {
   fresh = copy stages
-  bench.run(edit stages, sample, Settings { patience: 300ms }, at => copy fresh[at])
+  bench.run(
+    edit stages,
+    sample,
+    Settings { patience: 300ms, wants_delay: true },
+    at => copy fresh[at],
+  )
 }
 
 // Ten lines of 40 to 49 bytes.

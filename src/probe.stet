@@ -15,6 +15,7 @@ pub data Settings {
   largest_dose: DoseSize = 5,  // records
   patience: Duration = 2s,     // how long a pause lasts
   time_limit: Duration = 20s,  // how long a stage may work on its doses, and again on the close
+  wants_delay: Bool = false,   // An estimate takes more input than a verdict.
 }
 
 pub type Supply =

@@ -1,7 +1,7 @@
 // Words the findings for the user.
 import printf
 import unicode
-import ./bench { Trace }
+import ./bench { Sample, Trace }
 import ./buffer_size
 import ./counters { Counters }
 import ./delay { Delay }
@@ -179,12 +179,12 @@ pub fn render(
   commands: [Text],
   traces: [Trace],
   settings: Settings,
-  sample_lines: Size,
+  sample: Sample,
   log_rate: Rate?,
 ) -> Text {
   require commands.size == traces.size > 0
 
-  delays = log_rate.map(given => delay.of_stages(traces, sample_lines, given))
+  delays = log_rate.map(given => delay.of_stages(traces, sample.lines.size, given))
   var text = stage_table(commands, traces, delays)
   for at, trace in traces {
     remarks = evidence(trace, settings) + counter_notes(trace) + mishaps(trace, settings)
@@ -194,6 +194,13 @@ pub fn render(
     }
   }
 
-  if delays is some(known) { text.add("\n{conclusion(known)}\n") }
+  known = delays else return text
+  text.add("\n")
+  is_buffered = traces.any(trace => trace.verdict() is :block_buffered | :timed_on_input(_))
+  if is_buffered and sample.lines.size >= sample.budget {
+    text.add("The sample was only read as far as --lines. Any later lines may wait longer.\n")
+  }
+
+  text.add("{conclusion(known)}\n")
   text
 }

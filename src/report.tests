@@ -1,6 +1,8 @@
 import ./histories { close, dose, silence, spaced }
 import ./steps { Step }
 
+const log = Sample { lines: [copy "a\n".bytes], budget: 1000 }
+
 fn ended(history: List<Step>, held: Size) -> List<Step> {
   history + [Step { cause: :close, output: held, counters: Counters { written: held } }]
 }
@@ -11,7 +13,7 @@ test "the whole report for a buffered filter and a stage that got nothing" {
     Trace { history: ended([], 0), ending: :exited(127), last_errors: "sh: \u{1b}x\n".bytes },
   ]
 
-  expect render(["grep  ERROR ", "nosuch"], traces, Settings {}, 2, Rate.read("4/m")) == """
+  expect render(["grep  ERROR ", "nosuch"], traces, Settings {}, log, Rate.read("4/m")) == """
        stage       verdict         lines in  lines out  bytes read  bytes written  longest wait
     1  grep ERROR  block buffered       246        246      12,300         12,600      20.5 min
     2  nosuch      unjudged               0          0           0              0       unknown
@@ -39,6 +41,12 @@ test "a missing buffer size is explained" {
 }
 
 test "counters that are unknown for one step are given no total" {
-  text = render(["cat"], [Trace { history: dose(100) + close(0) }], Settings {}, 2, none)
+  text = render(["cat"], [Trace { history: dose(100) + close(0) }], Settings {}, log, none)
   expect text.contains("unknown        unknown") and text.contains("Its counters are unknown")
+}
+
+test "an estimate from part of the sample says so" {
+  trace = Trace { history: ended(spaced([4096, 4096, 4096]), 312), finding: :caught }
+  text = render(["grep x"], [trace], Settings {}, Sample { ..log, budget: 1 }, Rate.read("4/m"))
+  expect text.contains("Any later lines may wait longer.\nAt that rate")
 }

@@ -22,3 +22,8 @@ write_log 500 '$1 % 20 == 0'
 examine --rate 90/m 'grep --line-buffered ERROR | cut -c10-'
 row 2 'block buffered'
 waits 2 22 26 min
+
+# These errors nearly fill the buffer, so now and then one waits through two lulls.
+write_log 1000 '$1 <= 80'
+examine --rate 90/m --lines 30000 'grep ERROR'
+waits all 20 23 min
