@@ -156,7 +156,8 @@ test "so does a filter's own buffer" {
 }
 
 test "what's left at the close waits through the start of the next pass" {
-  errors = each(bunched([(0, 23), (11, 1)], 0), bunched([(37, 36)], 21))
+  errors =
+    each(bunched([(0, 23), (11, 1)], 0), bunched([(37, 36)], 21), bunched([(26, 58), (22, 11)], 0))
   expect accuracy(stages_of(:alone), errors, errors.size) is some(share) and share >= 0.95
 }
 

@@ -50,13 +50,17 @@ fn fillings(history: [Step]) -> Fillings? {
   Fillings { gaps, full, usual, quickest, leftover: quickest * held / middle }
 }
 
+// The longest wait for the records of a stretch, less some at its ends.
+fn longest_skipping(arrivals: Timeline, from: Size, to: Size, skipped: Size) -> Int {
+  arrivals.longest(max(to - from - skipped, 0), from, to)
+}
+
 // On another pass, the buffer may begin to fill partway through one gap, and end partway through
 // the next. It then skips as much as it took in during the second.
 fn Fillings.across_two_gaps(self, arrivals: Timeline) -> List<Int> {
   List.filled_by(@gaps.size - 1, at => {
-    (from, to) = (@gaps[at].from, @gaps[at + 1].to)
     skipped = if at + 2 == @gaps.size { @leftover } else { @quickest }
-    arrivals.longest(max(to - from - skipped, 0), from, to)
+    longest_skipping(arrivals, @gaps[at].from, @gaps[at + 1].to, skipped)
   })
 }
 
@@ -71,10 +75,15 @@ fn Fillings.round_the_end(self, arrivals: Timeline, sample_lines: Size) -> Int {
     return arrivals.longest(first, 0, first).round_up(sample_lines)
   }
 
-  from = @gaps[@gaps.size - 1].from
-  if from > end { return 0 }
-  count = max(end + first - from - @leftover, 0)
-  arrivals.looped(sample_lines, first).longest(count, from, end + first)
+  last = @full[@full.size - 1]
+  if last.to > end { return 0 }
+
+  // The filling may begin after the last flush, or before it.
+  again = arrivals.looped(sample_lines, first)
+  max(
+    longest_skipping(again, last.to, end + first, @leftover),
+    longest_skipping(again, last.from, end + first, @leftover + @quickest),
+  )
 }
 
 // The longest wait, in lines of the log, of which `log_lines` were fed.
