@@ -38,7 +38,12 @@ pub data Trace {
   finding: Finding = :not_caught,  // what running it again showed
 }
 
-pub fn Trace.verdict(self) -> Verdict { verdict.judge(@history, @has_read, @finding is :caught) }
+pub fn Trace.verdict(self) -> Verdict { verdict.judge(@history, @has_read, @finding is :caught(_)) }
+
+// How many records of input fill the stage's buffer, if it was found to buffer its input.
+pub fn Trace.input_block(self) -> Size? {
+  if @finding is :caught(block) { block } else { none }
+}
 
 // A stage is only run again if that could change its verdict.
 fn Trace.is_in_doubt(self) -> Bool {

@@ -27,6 +27,10 @@ fn delay_of(trace: Trace, arrivals: Timeline?, log: Log) -> Delay {
     }
     :block_buffered => {
       known = arrivals else return :unknown
+      if trace.input_block() is some(block) {
+        return :up_to(log.seconds(known.longest_anywhere(block, log.sample_lines)))
+      }
+
       :up_to(log.seconds(filling.longest_wait(trace.history, known, log.sample_lines, log.fed)))
     }
     :holding_everything => :until_close

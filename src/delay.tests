@@ -90,16 +90,19 @@ type Passes = Int where 1 <= it <= 3
 const filter = Model { habit: :at_once, keeps_only_errors: true }
 const buffer = Model { habit: :blocks(1024) }
 const buffered_filter = Model { habit: :blocks(1024), keeps_only_errors: true }
+const reading_filter = Model { habit: :reads_blocks(2048), keeps_only_errors: true }
 const relay = Model { habit: :at_once }
 
-type Layout = alone | first | middle | last | two_buffers
+type Layout = alone | first | middle | last | two_buffers | input | input_then_output
 
 table stages_of(layout: Layout) -> List<Model> {
-  :alone       => [buffered_filter]
-  :first       => [buffered_filter, relay]
-  :middle      => [relay, filter, buffer, relay]
-  :last        => [filter, Model { habit: :at_once, keeps_one_in: 2 }, buffer]
-  :two_buffers => [buffered_filter, Model { habit: :blocks(1500) }]
+  :alone             => [buffered_filter]
+  :first             => [buffered_filter, relay]
+  :middle            => [relay, filter, buffer, relay]
+  :last              => [filter, Model { habit: :at_once, keeps_one_in: 2 }, buffer]
+  :two_buffers       => [buffered_filter, Model { habit: :blocks(1500) }]
+  :input             => [reading_filter]
+  :input_then_output => [reading_filter, buffer]
 }
 
 // Returns the estimate, as a share of the wait that a live log sees. It's none if there isn't one
@@ -165,4 +168,10 @@ test "a bunch that nearly fills a buffer is fed until one filling spans two lull
   errors = each(bunched([(0, 5), (31, 6)], 0), bunched([(100, 22)], 300))
   share = accuracy(stages_of(:alone), errors, 100 * errors.size)
   expect share is some(known) and 0.95 <= known <= 1.05
+}
+
+test "a line in an input buffer waits for that to fill, and not for the next error" {
+  errors = bunched([(300, each(1, 80))], 400)
+  share = accuracy(stages_of(:input), errors, 30 * errors.size)
+  expect share is some(known) and 1.0 <= known <= 1.2
 }

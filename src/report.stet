@@ -37,9 +37,14 @@ table reason(doubt: Doubt) -> Str {
 }
 
 fn buffer_note(trace: Trace) -> Text {
+  writes = trace.history.filter(step => step.output > 0 and step.dose() is not none)
+  if 2 * writes.count(step => step.records == 1 and not step.cuts_a_record) > writes.size {
+    return "No buffer size is given, since it writes a line at a time. It may buffer its input."
+  }
+
   flushes = buffer_size.flushes(trace.history)
   found = buffer_size.agreement(flushes) else {
-    if 2 * flushes.size < trace.history.count(step => step.output > 0 and step.dose() is not none) {
+    if 2 * flushes.size < writes.size {
       return "No buffer size is given, since each flush was several writes. It may buffer its input."
     }
 
@@ -56,7 +61,7 @@ fn evidence(trace: Trace, settings: Settings) -> List<Text> {
   match trace.verdict() {
     :prompt => if held > 0 { ["{at_close} That may be a summary, or its last line."] } else { [] }
     :block_buffered => {
-      gap = counted(steps.longest_gap(trace.history), "line")
+      gap = counted(trace.input_block() else steps.longest_gap(trace.history), "line")
       var notes: List<Text> = [buffer_note(trace), "It took up to {gap} of input to flush."]
       if held > 0 { notes.push(at_close) }
       notes

@@ -9,7 +9,11 @@ fn ended(history: List<Step>, held: Size) -> List<Step> {
 
 test "the whole report for a buffered filter and a stage that got nothing" {
   traces: List<Trace> = [
-    Trace { history: ended(spaced([4096, 4096, 4096]), 312), records_out: 246, finding: :caught },
+    Trace {
+      history: ended(spaced([4096, 4096, 4096]), 312),
+      records_out: 246,
+      finding: :caught(none),
+    },
     Trace { history: ended([], 0), ending: :exited(127), last_errors: "sh: \u{1b}x\n".bytes },
   ]
 
@@ -38,6 +42,9 @@ test "a missing buffer size is explained" {
 
   by_lines = silence(40) + dose(4100, writes: 82)
   expect buffer_note(Trace { history: by_lines + by_lines + by_lines }).contains("buffer its input")
+
+  one_line = silence(40) + [Step { ..dose(48)[0], records: 1 }]
+  expect buffer_note(Trace { history: one_line + one_line + one_line }).contains("a line at a time")
 }
 
 test "counters that are unknown for one step are given no total" {
@@ -46,7 +53,7 @@ test "counters that are unknown for one step are given no total" {
 }
 
 test "an estimate from part of the sample says so" {
-  trace = Trace { history: ended(spaced([4096, 4096, 4096]), 312), finding: :caught }
+  trace = Trace { history: ended(spaced([4096, 4096, 4096]), 312), finding: :caught(none) }
   text = render(["grep x"], [trace], Settings {}, Sample { ..log, budget: 1 }, Rate.read("4/m"))
   expect text.contains("Any later lines may wait longer.\nAt that rate")
 }

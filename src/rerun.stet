@@ -8,16 +8,19 @@ import ./closing { Closing, Closings }
 import ./inbox { Inbox }
 import ./probe { Settings }
 import ./recorder { Recorder }
-import ./steps
+import ./steps { Step }
 
 const most_writes_checked = 5
+const most_silences_checked = 3
 
 // The start of what went into a stage, and of what came out from its first dose on.
 pub data Transcript { input: List<u8> = [], output: List<u8> = [] }
 
 pub type Finding =
   | not_caught
-  | caught  // It was holding output that it only wrote after more input.
+  // It was holding output that it only wrote after more input. If it buffers that input, a line
+  // waits for `block` records at most, however long the stage then goes without writing.
+  | caught(block: Size?)
   | failed  // It didn't take its input again.
 
 type Stalled {}
@@ -50,11 +53,12 @@ fn Rerun.settle<S: Stage>(edit self, edit stage: S, quiet: Duration) -> Bool {
   }
 }
 
-// Feeds the first run's doses, up to `records` in all, since some stages treat one large read
+// Feeds the first run's doses, from one record to another, since some stages treat one large read
 // differently. Returns whether the stage is still running.
-fn Rerun.feed<S: Stage>(edit self, edit stage: S, first_run: Trace, records: Size) -> Bool {
-  var input = Inbox.new(), left = records
+fn Rerun.feed<S: Stage>(edit self, edit stage: S, first_run: Trace, from: Size, to: Size) -> Bool {
+  var input = Inbox.new(), left: Size = to - from
   input.add(first_run.transcript.input)
+  _ = input.take_dose(from)
   for at, step in first_run.history {
     earlier = step.dose() else continue
     (dose, bytes) = input.take_dose(min(earlier.records, left))
@@ -83,19 +87,27 @@ fn Rerun.close<S: Stage>(edit self, edit stage: S) -> Closing {
   Closing { size: steps.tally(@recorder.history).held, bytes: @output }
 }
 
-// Feeds a new stage the first `records` of its input, and closes it.
-fn closing_at<S: Stage>(take stage: S, records: Size, trace: Trace, settings: Settings) -> Closing {
+data Outcome { history: List<Step>, closing: Closing }
+
+// Feeds a new stage a stretch of its input, and closes it.
+fn replay<S: Stage>(
+  take stage: S,
+  from: Size,
+  to: Size,
+  trace: Trace,
+  settings: Settings,
+) -> Outcome {
   now = Clock.monotonic()
   recorder = Recorder.new(settings.patience, trace.is_redirected, now)
 
   // The first run had the time limit for its doses, and again for the close.
   var rerun = Rerun { recorder, settings, deadline: now + settings.time_limit * 2 }
-  is_running = rerun.feed(edit stage, trace, records)
+  is_running = rerun.feed(edit stage, trace, from, to)
   if not is_running and trace.cutoff is not some(:ended_early) { fail Stalled {} }
 
-  found = if is_running { rerun.close(edit stage) } else { Closing {} }
+  closing = if is_running { rerun.close(edit stage) } else { Closing {} }
   _ = stage.stop()
-  found
+  Outcome { history: rerun.recorder.history, closing }
 }
 
 // A write that may have been held. The first three count records of input.
@@ -141,38 +153,91 @@ fn suspects(trace: Trace, largest_dose: Size) -> List<Suspect> {
 // Less may be a note on the lines that were discarded, such as a count of them. Far more than the
 // whole write is something else that the stage collects.
 fn Suspect.is_explained_by(self, held: Int) -> Bool {
-  0 < held <= 2 * @size and 3 * held * (@end - @previous) > 2 * @size * (@late - @previous)
+  0 < held <= 2 * @size and 3 * held * @silence() > 2 * @size * (@late - @previous)
 }
 
-fn was_held<E>(suspect: Suspect, output: [u8], close_at: fn(Size) -> Closing fails E) -> Bool {
-  late = close_at(suspect.late)
+fn Suspect.silence(self) -> Int { @end - @previous }
+
+// `run` replays the input from one record to another.
+fn was_held<E>(suspect: Suspect, output: [u8], run: fn(Size, Size) -> Outcome fails E) -> Bool {
+  late = run(0, suspect.late).closing
   if late.size == 0 { return false }
 
   // These are a line past each write, so that a note on discarded lines is in all three.
-  after = close_at(suspect.end + 1)
-  early = if suspect.late > suspect.previous { close_at(suspect.previous + 1) } else { after }
+  after = run(0, suspect.end + 1).closing
+  early = if suspect.late > suspect.previous { run(0, suspect.previous + 1).closing } else { after }
   write = output.slice(suspect.offset, suspect.offset + suspect.size) else []
   suspect.is_explained_by(Closings { early, late, after }.held(write))
 }
 
-// Checks a few writes, mostly early ones, which take least input to reach. `restart` starts the
-// stage afresh.
-pub fn check<S: Stage, E>(trace: Trace, settings: Settings, restart: fn() -> S fails E) -> Finding {
+// A stage that buffers its input begins a block wherever its input begins. So start it ever longer
+// before a write, until that takes in the line that was written, and the write moves to the end of
+// the first block. Returns the block's size in bytes.
+fn block_before<E>(write: Suspect, dose: Size, run: fn(Size, Size) -> Outcome fails E) -> Size? {
+  var lead = 2 * dose
+  while 2 * lead <= write.silence() {
+    from = write.end - lead
+    history = run(from, from + write.silence() / 2).history
+    if history.find_where(step => step.output > 0 and step.cause is :dose(_)) is some(at) {
+      block = history[..at + 1]
+      if (steps.records_fed(block) - lead).abs() > dose { return steps.bytes_fed(block) }
+    }
+
+    lead *= 2
+  }
+
+  none
+}
+
+// The most records that a line waits for, if the stage's longest silences had nothing in them until
+// their last block of input. An output buffer would have had lines in it all along.
+fn input_block<E>(
+  trace: Trace,
+  all: [Suspect],
+  dose: Size,
+  run: fn(Size, Size) -> Outcome fails E,
+) -> Size? {
+  longest = steps.longest_gap(trace.history)
+
+  // Any buffer is empty at the start, and may be so once more by chance.
+  long = all[1..].filter(suspect => 2 * suspect.silence() > longest)
+  [first, _, ..] = long else return none
+  if run(0, first.previous + first.silence() / 2).closing.size > 0 { return none }
+
+  block = steps.most_records_in(trace.history, try block_before(first, dose, run))
+  for suspect in long.first_items(most_silences_checked) {
+    if run(0, max(suspect.end - block - dose, suspect.previous)).closing.size > 0 { return none }
+  }
+
+  last_gap = try steps.gaps(trace.history).last()
+  if last_gap.records() > block and steps.tally(trace.history).held > 0 { none } else { block }
+}
+
+// Checks a few writes, mostly early ones, which take least input to reach.
+fn look_for_holding<E>(
+  trace: Trace,
+  settings: Settings,
+  run: fn(Size, Size) -> Outcome fails E | Stalled,
+) -> Finding {
   start = Clock.monotonic()
   all = suspects(trace, settings.largest_dose)
   count = min(all.size, most_writes_checked)
   for n in 0..count {
     if Clock.monotonic() - start >= settings.time_limit { break }
-    is_caught = was_held(
-      all[min((1 << n) - 1, all.size - count + n)],
-      trace.transcript.output,
-      records => { closing_at(restart(), records, trace, settings) },
-    ) catch Stalled(_) {
-      return :failed
+    suspect = all[min((1 << n) - 1, all.size - count + n)]
+    if was_held(suspect, trace.transcript.output, run) {
+      return :caught(input_block(trace, all, settings.largest_dose, run) catch Stalled(_) { none })
     }
-
-    if is_caught { return :caught }
   }
 
   :not_caught
+}
+
+// `restart` starts the stage afresh.
+pub fn check<S: Stage, E>(trace: Trace, settings: Settings, restart: fn() -> S fails E) -> Finding {
+  look_for_holding(trace, settings, (from, to) => {
+    replay(restart(), from, to, trace, settings)
+  }) catch Stalled(_) {
+    :failed
+  }
 }

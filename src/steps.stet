@@ -117,6 +117,25 @@ pub fn longest_gap(steps: [Step]) -> Size {
   gaps(steps).map(gap => gap.records()).max() else panic("there's always a last gap")
 }
 
+// The most records in a run of doses that's no longer than this, or in any one dose.
+pub fn most_records_in(steps: [Step], bytes: Size) -> Size {
+  doses = steps.filter_map(step => step.dose())
+  var most: Size = 0, first: Size = 0, records = 0, length = 0
+  for last, dose in doses {
+    records += dose.records
+    length += dose.bytes
+    while length > bytes and first < last {
+      records -= doses[first].records
+      length -= doses[first].bytes
+      first += 1
+    }
+
+    most = max(most, records)
+  }
+
+  most
+}
+
 pub fn records_fed(steps: [Step]) -> Int { steps.sum(step => step.dose()?.records else 0) }
 
 pub fn bytes_fed(steps: [Step]) -> Int { steps.sum(step => step.dose()?.bytes else 0) }

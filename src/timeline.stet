@@ -64,7 +64,8 @@ pub fn Timeline.through(self, trace: Trace, count: Size) -> Timeline {
   for step in trace.history {
     in_dose = step.dose()?.records else 0
     fed += in_dose
-    spread = sources(verdict, in_dose, fed - previous, step.records)
+    since_write = min(fed - previous, trace.input_block() else fed)
+    spread = sources(verdict, in_dose, since_write, step.records)
     for n in 1..=min(step.records, count + 1 - times.size) {
       times.push(@times[fed - spread + (n * spread).ceil_div(step.records)])
     }

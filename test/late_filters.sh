@@ -35,3 +35,12 @@ row 1 'block buffered'
 examine "perl -e '\$| = 1; sub pass { print grep /ERROR/, split /^/, \$read; \$read = q() }
   while (sysread STDIN, \$read, 65536, length \$read) { pass if length \$read >= 600 } pass'"
 row 1 'block buffered'
+
+# The lines that mawk discards fill its block too, so an error doesn't wait for the next one.
+for errors in '$1 <= 500' '$1 == 777'; do
+  write_log 2000 "$errors"
+  examine --rate 90/m --lines 12000 "mawk '/ERROR/ { print; fflush() }'"
+  row 1 'block buffered'
+  waits all 50 70 s
+  never_says 'It flushes'
+done
