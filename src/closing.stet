@@ -55,6 +55,18 @@ fn Closings.foreseen(self, write: [u8]) -> Int {
   bytes
 }
 
+// Whether a record of `write` was in the late closing, and in neither of the others.
+pub fn Closings.has_passing_record(self, write: [u8]) -> Bool {
+  claim if @late.bytes.is_empty() or @early == @late or @late == @after { not result }
+
+  early = count_records(@early.bytes)
+  late = count_records(@late.bytes)
+  after = count_records(@after.bytes)
+  count_records(write).any((record, _) => {
+    late.has(record) and not early.has(record) and not after.has(record)
+  })
+}
+
 // How many bytes of `write` the stage was already holding at the late closing.
 pub fn Closings.held(self, write: [u8]) -> Int {
   // A stage that had nothing to write at the close, or always the same, was holding nothing.

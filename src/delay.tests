@@ -112,6 +112,9 @@ fn accuracy(stages: List<Model>, errors: [Bool], budget: Size) -> F64? {
   delays = estimates(stages, "1/s", Sample { lines, budget })
   :up_to(seconds) = total(delays) else return none
   if delays.any(delay => delay is :unknown) { return none }
+
+  // A stage that kept no line for two doses of this run may be called prompt, as README.md says.
+  if seconds == 0.0 and longest_real_wait(stages, errors, budget) < 10 { return none }
   seconds / F64(longest_real_wait(stages, errors, max(budget, 30 * errors.size)))
 }
 
@@ -174,4 +177,9 @@ test "a line in an input buffer waits for that to fill, and not for the next err
   errors = bunched([(300, each(1, 80))], 400)
   share = accuracy(stages_of(:input), errors, 30 * errors.size)
   expect share is some(known) and 1.0 <= known <= 1.2
+}
+
+test "a few old lines in a write of newer ones are enough to be caught" {
+  errors = bunched([(400, 2), (4, 4)], 4)
+  expect accuracy(stages_of(:input), errors, 30 * errors.size) is some(share) and share >= 1.0
 }

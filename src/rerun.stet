@@ -159,7 +159,12 @@ fn Suspect.is_explained_by(self, held: Int) -> Bool {
 fn Suspect.silence(self) -> Int { @end - @previous }
 
 // `run` replays the input from one record to another.
-fn was_held<E>(suspect: Suspect, output: [u8], run: fn(Size, Size) -> Outcome fails E) -> Bool {
+fn was_held<E>(
+  suspect: Suspect,
+  output: [u8],
+  dose: Size,
+  run: fn(Size, Size) -> Outcome fails E,
+) -> Bool {
   late = run(0, suspect.late).closing
   if late.size == 0 { return false }
 
@@ -167,7 +172,11 @@ fn was_held<E>(suspect: Suspect, output: [u8], run: fn(Size, Size) -> Outcome fa
   after = run(0, suspect.end + 1).closing
   early = if suspect.late > suspect.previous { run(0, suspect.previous + 1).closing } else { after }
   write = output.slice(suspect.offset, suspect.offset + suspect.size) else []
-  suspect.is_explained_by(Closings { early, late, after }.held(write))
+  closings = Closings { early, late, after }
+
+  // One line will do if it's more than a dose old, since a count would have changed by then.
+  (suspect.end - suspect.late > dose and closings.has_passing_record(write))
+    or suspect.is_explained_by(closings.held(write))
 }
 
 // A stage that buffers its input begins a block wherever its input begins. So start it ever longer
@@ -225,7 +234,7 @@ fn look_for_holding<E>(
   for n in 0..count {
     if Clock.monotonic() - start >= settings.time_limit { break }
     suspect = all[min((1 << n) - 1, all.size - count + n)]
-    if was_held(suspect, trace.transcript.output, run) {
+    if was_held(suspect, trace.transcript.output, settings.largest_dose, run) {
       return :caught(input_block(trace, all, settings.largest_dose, run) catch Stalled(_) { none })
     }
   }
