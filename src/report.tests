@@ -57,3 +57,33 @@ test "an estimate from part of the sample says so" {
   text = render(["grep x"], [trace], Settings {}, Sample { ..log, budget: 1 }, Rate.read("4/m"))
   expect text.contains("Any later lines may wait longer.\nAt that rate")
 }
+
+type Seen = prompt | buffered | holding | unjudged
+
+table trace_of(seen: Seen) -> Trace {
+  :prompt   => Trace { history: ended(dose(100), 0) }
+  :buffered => Trace { history: ended(spaced([4096]), 312), finding: :caught(none) }
+  :holding  => Trace { history: ended(silence(50), 2400) }
+  :unjudged => Trace { history: ended(silence(50), 0) }
+}
+
+test "no report says for certain that a line waits for the close" (
+  before: Seen,
+  after: List<Seen>,
+) {
+  stages = [before, Seen.holding] + after.first_items(2)
+  commands = stages.map(_ => copy "stage")
+  lines = render(
+    commands,
+    stages.map(seen => Trace { ..trace_of(seen), records_out: 100 }),
+    Settings {},
+    log,
+    Rate.read("4/m"),
+  ).lines()
+  for at, seen in stages {
+    expect lines[at + 1].ends_with("until closed or full") == (seen == :holding)
+  }
+
+  expect lines.last()
+    == "A line waits until the input closes, or until a buffer fills that this run didn't fill."
+}
