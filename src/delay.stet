@@ -7,7 +7,7 @@ import ./timeline { Timeline }
 
 pub type Delay =
   | up_to(seconds: F64)
-  | until_close  // A live log's input never closes.
+  | until_closed_or_full  // A run can't tell `sort` from a buffer that it didn't fill.
   | unknown
 
 // The log that the first stage was fed, which is the sample over and over.
@@ -33,7 +33,7 @@ fn delay_of(trace: Trace, arrivals: Timeline?, log: Log) -> Delay {
 
       :up_to(log.seconds(filling.longest_wait(trace.history, known, log.sample_lines, log.fed)))
     }
-    :holding_everything => :until_close
+    :holding_everything => :until_closed_or_full
     :unjudged(_) => :unknown
   }
 }
@@ -61,7 +61,7 @@ pub fn of_stages(traces: [Trace], sample_lines: Size, rate: Rate) -> List<Delay>
 
 // The sum of the delays that are known. It's unknown only if they all are.
 pub fn total(delays: [Delay]) -> Delay {
-  if delays.any(delay => delay is :until_close) { return :until_close }
+  if delays.any(delay => delay is :until_closed_or_full) { return :until_closed_or_full }
   if delays.all(delay => delay is :unknown) { return :unknown }
 
   var sum = 0.0
@@ -76,7 +76,7 @@ pub fn total(delays: [Delay]) -> Delay {
 pub fn Delay.describe(self) -> Text {
   seconds = match self {
     :up_to(known) => known
-    :until_close => return "until input closes"
+    :until_closed_or_full => return "until closed or full"
     :unknown => return "unknown"
   }
 

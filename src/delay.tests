@@ -68,7 +68,7 @@ test "an unjudged stage adds nothing, and one that holds everything outweighs al
   expect estimates(stages, "1/s") == [:unknown, :unknown]
   expect total([:unknown, :unknown]) == :unknown
   expect total([:up_to(2.0), :unknown, :up_to(3.0)]) == :up_to(5.0)
-  expect total([:up_to(2.0), :until_close, :unknown]) == :until_close
+  expect total([:up_to(2.0), :until_closed_or_full, :unknown]) == :until_closed_or_full
 }
 
 test "a delay is given in a unit that suits it" {

@@ -168,7 +168,9 @@ fn conclusion(delays: [Delay]) -> Text {
   total = delay.total(delays)
   seconds = match total {
     :up_to(known) => known
-    :until_close => return "At any rate, a line waits until the input closes."
+    :until_closed_or_full => {
+      return "A line waits until the input closes, or until a buffer fills that this run didn't fill."
+    }
     :unknown => return "The delay can't be estimated."
   }
 
