@@ -1,10 +1,11 @@
 // Runs a whole pipeline, and carries each stage's output to the next in doses.
 import tasks
 import ./filling
+import ./holding { Finding }
 import ./inbox { Inbox }
 import ./probe { Cutoff, Probe, Settings, Supply }
 import ./recorder { Sighting }
-import ./rerun { Finding, Transcript }
+import ./rerun { Transcript }
 import ./steps { Step }
 import ./verdict { Verdict }
 
@@ -105,7 +106,7 @@ fn Bench.supply(self, at: Size) -> Supply {
   if own.has_record() and not has_backlog { :ready } else { :pending }
 }
 
-// The whole sample is fed at least once, since the estimate rests on how much of it gets through.
+// The whole sample is fed at least once, since the estimate rests on which parts of it get through.
 fn Bench.is_needed(self, at: Size, sample: Sample) -> Bool {
   wants_pass = @lines_fed < @passes_wanted * sample.lines.size and @stations[0].probe.is_feeding()
   wants_pass or (@stations.get(at + 1) is some(next) and next.probe.is_feeding())
@@ -191,7 +192,7 @@ pub fn run<S: Stage, E>(
   var traces = bench.stations.map(each => each.trace())
   for at, edit trace in traces {
     if trace.is_in_doubt() {
-      trace.finding = rerun.check(trace, settings, () => restart(at))
+      trace.finding = holding.check(trace, settings, () => restart(at))
     }
   }
 

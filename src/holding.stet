@@ -1,0 +1,160 @@
+// Finds out whether a stage was keeping lines back, by running it again.
+//
+// One run can't show this. A write that follows some silent doses may be a reply to the last of
+// them, or may have been held since the first. Only closing the input sooner tells which.
+import ./bench { Stage, Trace }
+import ./closing { Closings }
+import ./probe { Settings }
+import ./rerun { Outcome, Stalled }
+import ./steps
+
+const most_writes_checked = 5
+const most_silences_checked = 3
+
+pub type Finding =
+  | not_caught
+  // It was holding output that it only wrote after more input. If it buffers that input, a line
+  // waits for `block` records at most, however long the stage then goes without writing.
+  | caught(block: Size?)
+  | failed  // It didn't take its input again.
+
+// A write that may have been held. The first three count records of input.
+data Suspect {
+  previous: Size,  // The write before it came here.
+  late: Size,      // If it was held too long, some of it was there by now.
+  end: Size,       // It came here.
+  offset: Size,    // in the stage's output
+  size: Size,
+}
+
+// A stage that looks a line or two ahead is still prompt. So one whose writes look like replies is
+// only suspected of what it may have held for more than a whole dose, unless its last write stopped
+// inside a line.
+fn suspects(trace: Trace, largest_dose: Size) -> List<Suspect> {
+  margin = if steps.tally(trace.history).is_mostly_answered() { largest_dose } else { 0 }
+  var found = List<Suspect>(), previous: Size = 0, fed: Size = 0, offset: Size = 0, bytes_fed = 0
+  var is_line_cut = false
+  for step in trace.history {
+    if step.dose() is some(dose) {
+      bytes_fed += dose.bytes
+      if bytes_fed > trace.transcript.input.size { break }
+      late = if is_line_cut { fed } else { fed - margin }
+      if step.output > 0 and (late > previous or is_line_cut) {
+        found.push(Suspect { previous, late, end: fed + dose.records, offset, size: step.output })
+      }
+
+      fed += dose.records
+    }
+
+    if step.output > 0 {
+      previous = fed
+      is_line_cut = step.cuts_a_record
+    }
+
+    offset += step.output
+  }
+
+  found
+}
+
+// If the write built up evenly, its share by the late closing is known. Two thirds of that will do.
+// Less may be a note on the lines that were discarded, such as a count of them. Far more than the
+// whole write is something else that the stage collects.
+fn Suspect.is_explained_by(self, held: Int) -> Bool {
+  0 < held <= 2 * @size and 3 * held * @silence() > 2 * @size * (@late - @previous)
+}
+
+fn Suspect.silence(self) -> Int { @end - @previous }
+
+// `run` replays the input from one record to another.
+fn was_held<E>(
+  suspect: Suspect,
+  output: [u8],
+  dose: Size,
+  run: fn(Size, Size) -> Outcome fails E,
+) -> Bool {
+  late = run(0, suspect.late).closing
+  if late.size == 0 { return false }
+
+  // These are a line past each write, so that a note on discarded lines is in all three.
+  after = run(0, suspect.end + 1).closing
+  early = if suspect.late > suspect.previous { run(0, suspect.previous + 1).closing } else { after }
+  write = output.slice(suspect.offset, suspect.offset + suspect.size) else []
+  closings = Closings { early, late, after }
+
+  // One line will do if it's more than a dose old, since a count would have changed by then.
+  (suspect.end - suspect.late > dose and closings.has_passing_record(write))
+    or suspect.is_explained_by(closings.held(write))
+}
+
+// A stage that buffers its input begins a block wherever its input begins. So start it ever longer
+// before a write, until that takes in the line that was written, and the write moves to the end of
+// the first block. Returns the block's size in bytes.
+fn block_before<E>(write: Suspect, dose: Size, run: fn(Size, Size) -> Outcome fails E) -> Size? {
+  var lead = 2 * dose
+  while 2 * lead <= write.silence() {
+    from = write.end - lead
+    history = run(from, from + write.silence() / 2).history
+    if history.find_where(step => step.output > 0 and step.cause is :dose(_)) is some(at) {
+      block = history[..at + 1]
+      if (steps.records_fed(block) - lead).abs() > dose { return steps.bytes_fed(block) }
+    }
+
+    lead *= 2
+  }
+
+  none
+}
+
+// The most records that a line waits for, if the stage's longest silences had nothing in them until
+// their last block of input. An output buffer would have had lines in it all along.
+fn input_block<E>(
+  trace: Trace,
+  all: [Suspect],
+  dose: Size,
+  run: fn(Size, Size) -> Outcome fails E,
+) -> Size? {
+  longest = steps.longest_gap(trace.history)
+
+  // Any buffer is empty at the start, and may be so once more by chance.
+  long = all[1..].filter(suspect => 2 * suspect.silence() > longest)
+  [first, _, ..] = long else return none
+  if run(0, first.previous + first.silence() / 2).closing.size > 0 { return none }
+
+  block = steps.most_records_in(trace.history, try block_before(first, dose, run))
+  for suspect in long.first_items(most_silences_checked) {
+    if run(0, max(suspect.end - block - dose, suspect.previous)).closing.size > 0 { return none }
+  }
+
+  last_gap = try steps.gaps(trace.history).last()
+  if last_gap.records() > block and steps.tally(trace.history).held > 0 { none } else { block }
+}
+
+// Checks a few writes, mostly early ones, which take least input to reach.
+fn look_for_holding<E>(
+  trace: Trace,
+  settings: Settings,
+  run: fn(Size, Size) -> Outcome fails E | Stalled,
+) -> Finding {
+  start = Clock.monotonic()
+  all = suspects(trace, settings.largest_dose)
+  count = min(all.size, most_writes_checked)
+  for n in 0..count {
+    if Clock.monotonic() - start >= settings.time_limit { break }
+    suspect = all[min((1 << n) - 1, all.size - count + n)]
+    if was_held(suspect, trace.transcript.output, settings.largest_dose, run) {
+      return :caught(input_block(trace, all, settings.largest_dose, run) catch Stalled(_) { none })
+    }
+  }
+
+  :not_caught
+}
+
+// `restart` starts the stage afresh.
+pub fn check<S: Stage, E>(trace: Trace, settings: Settings, restart: fn() -> S fails E) -> Finding {
+  look_for_holding(trace, settings, (from, to) => {
+    rerun.replay(restart(), from, to, trace, settings)
+  }) catch Stalled(_) {
+    :failed
+  }
+}
