@@ -108,7 +108,9 @@ fn Bench.supply(self, at: Size) -> Supply {
 
 // The whole sample is fed at least once, since the estimate rests on which parts of it get through.
 fn Bench.is_needed(self, at: Size, sample: Sample) -> Bool {
-  wants_pass = @lines_fed < @passes_wanted * sample.lines.size and @stations[0].probe.is_feeding()
+  // If the log ends too soon to time a buffer, the later stages still get the last of it.
+  wants_pass = @lines_fed < @passes_wanted * sample.lines.size
+    and (@stations[0].probe.is_feeding() or @passes_wanted > 1)
   wants_pass or (@stations.get(at + 1) is some(next) and next.probe.is_feeding())
 }
 

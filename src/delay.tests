@@ -183,3 +183,11 @@ test "a few old lines in a write of newer ones are enough to be caught" {
   errors = bunched([(400, 2), (4, 4)], 4)
   expect accuracy(stages_of(:input), errors, 30 * errors.size) is some(share) and share >= 1.0
 }
+
+test "the end of a sample that's fed only once isn't taken for a lull" {
+  errors = List.filled_by(4000, at => at % 10 == 9)
+  stages: List<Model> = [Model { ..buffered_filter, habit: :blocks(4096) }, buffer]
+  lines = errors.map(is_error => copy log_line(is_error, 0).bytes)
+  found = estimates(stages, "1/s", Sample { lines, budget: 4000 })[1]
+  expect found is :up_to(seconds) and 220.0 <= seconds <= 290.0
+}
