@@ -191,3 +191,9 @@ test "the end of a sample that's fed only once isn't taken for a lull" {
   found = estimates(stages, "1/s", Sample { lines, budget: 4000 })[1]
   expect found is :up_to(seconds) and 220.0 <= seconds <= 290.0
 }
+
+test "an input buffer's block is found where only a few blocks have no error" {
+  errors = bunched([(10, 1), (30, 1), (75, 1), (20, 1), (40, 1)], 9)
+  share = accuracy(stages_of(:input), errors, 30 * errors.size)
+  expect share is some(known) and 1.0 <= known <= 1.2
+}

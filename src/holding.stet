@@ -88,22 +88,24 @@ fn was_held<E>(
 }
 
 // A stage that buffers its input begins a block wherever its input begins. So start it ever longer
-// before a write, until that takes in the line that was written, and the write moves to the end of
-// the first block. Returns the block's size in bytes.
+// before a write. Once that takes in the line that was written, the write moves to the end of the
+// first block, and none can come sooner. Returns the block's size in bytes.
 fn block_before<E>(write: Suspect, dose: Size, run: fn(Size, Size) -> Outcome fails E) -> Size? {
-  var lead = 2 * dose
-  while 2 * lead <= write.silence() {
-    from = write.end - lead
-    history = run(from, from + write.silence() / 2).history
+  var lead = 2 * dose, soonest = 3 * write.silence() / 4, bytes: Size? = none
+  while lead < soonest {
+    history = run(write.end - lead, write.end - lead + soonest).history
     if history.find_where(step => step.output > 0 and step.cause is :dose(_)) is some(at) {
-      block = history[..at + 1]
-      if (steps.records_fed(block) - lead).abs() > dose { return steps.bytes_fed(block) }
+      records = steps.records_fed(history[..at + 1])
+      if (records - lead).abs() > dose {
+        soonest = records
+        bytes = steps.bytes_fed(history[..at + 1])
+      }
     }
 
     lead *= 2
   }
 
-  none
+  bytes
 }
 
 // The most records that a line waits for, if the stage's longest silences had nothing in them until
@@ -114,16 +116,16 @@ fn input_block<E>(
   dose: Size,
   run: fn(Size, Size) -> Outcome fails E,
 ) -> Size? {
-  longest = steps.longest_gap(trace.history)
+  // Any buffer is empty at the start, and may be so once more by chance. So it takes two later
+  // ones.
+  second_longest = try all[1..].map(suspect => suspect.silence()).sorted().reversed().get(1)
+  long = all[1..].filter(suspect => 10 * suspect.silence() >= 9 * second_longest)
+  if run(0, long[0].previous + long[0].silence() / 4).closing.size > 0 { return none }
 
-  // Any buffer is empty at the start, and may be so once more by chance.
-  long = all[1..].filter(suspect => 2 * suspect.silence() > longest)
-  [first, _, ..] = long else return none
-  if run(0, first.previous + first.silence() / 2).closing.size > 0 { return none }
-
-  block = steps.most_records_in(trace.history, try block_before(first, dose, run))
+  block = steps.most_records_in(trace.history, try block_before(long[0], dose, run))
   for suspect in long.first_items(most_silences_checked) {
-    if run(0, max(suspect.end - block - dose, suspect.previous)).closing.size > 0 { return none }
+    before_block = suspect.end - block - dose
+    if before_block <= suspect.previous or run(0, before_block).closing.size > 0 { return none }
   }
 
   last_gap = try steps.gaps(trace.history).last()
