@@ -8,9 +8,10 @@ const flushes_needed = 3
 pub data Agreement { low: Size, high: Size, count: Size }
 
 // A buffer is emptied by one write, so a step of several writes says nothing about its size. If the
-// stage wrote elsewhere too, the number of writes can't be put down to its output.
+// stage wrote elsewhere too, the number of writes can't be put down to its output. Nor does one
+// whole line say anything, though lines that are alike would agree.
 fn is_one_flush(step: Step) -> Bool {
-  if step.cause is not :dose(_) or step.output == 0 { return false }
+  if step.cause is not :dose(_) or step.output == 0 or step.wrote_one_record() { return false }
   counters = step.counters else return true
   counters.writes <= 1 or counters.written != step.output
 }

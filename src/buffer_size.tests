@@ -19,3 +19,7 @@ test "only single writes during a dose are flushes" {
   history = spaced([4096]) + dose(8192, writes: 2) + pause(1s, 70) + close(900)
   expect flushes(history) == [4096]
 }
+
+test "an input block that had one line to keep isn't a flush of that size" {
+  expect flushes([Step { ..dose(48)[0], records: 1 }] + dose(96, writes: 2)).is_empty()
+}

@@ -37,13 +37,13 @@ table reason(doubt: Doubt) -> Str {
 }
 
 fn buffer_note(trace: Trace) -> Text {
-  writes = trace.history.filter(step => step.output > 0 and step.dose() is not none)
-  if 2 * writes.count(step => step.records == 1 and not step.cuts_a_record) > writes.size {
-    return "No buffer size is given, since it writes a line at a time. It may buffer its input."
-  }
-
   flushes = buffer_size.flushes(trace.history)
   found = buffer_size.agreement(flushes) else {
+    writes = trace.history.filter(step => step.output > 0 and step.dose() is not none)
+    if 2 * writes.count(step => step.wrote_one_record()) > writes.size {
+      return "No buffer size is given, since it writes a line at a time. It may buffer its input."
+    }
+
     if 2 * flushes.size < writes.size {
       return "No buffer size is given, since each flush was several writes. It may buffer its input."
     }

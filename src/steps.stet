@@ -23,6 +23,8 @@ pub fn Step.dose(self) -> Dose? {
   if @cause is :dose(dose) { dose } else { none }
 }
 
+pub fn Step.wrote_one_record(self) -> Bool { @records == 1 and not @cuts_a_record }
+
 // Whether output emerged during a pause.
 pub fn Step.is_late(self) -> Bool { @cause is :pause(_) and @output > 0 }
 
