@@ -1,13 +1,7 @@
 # Notes
 
 ## Open questions
-- SPEC.md says that a stage is classified by its counters in /proc. Those count every read and write,
-  including libraries, error messages and temporary files. So the tool also sits at each joint of the
-  pipeline, and where the two disagree, what came through the joint counts as the stage's output.
-- A buffer that never fills can't be told from a stage that holds everything. Such a stage is
-  reported as holding everything, with the size of buffer that would look the same.
-- SPEC.md doesn't say which delay to estimate. It's the longest wait, with lines arriving evenly, and
-  the stages' waits are added up. With several buffers that's an upper bound.
+None.
 
 ## Rules that must always hold
 1. A stage that discards lines is never called buffered on silence alone.
@@ -16,17 +10,32 @@
 4. Counter differences are given in exact bytes, or not at all.
 5. A stage is fed what the stage before it wrote, in order and unchanged.
 6. No process of the pipeline outlives the tool.
+7. A stage that writes each line it keeps as soon as it gets it is never called buffered, however many
+   it discards and whatever it prints around them.
+8. A stage that was caught keeping lines back for more than a dose of later input is never called prompt.
+9. "Waits up to about" is never well short of what the sample would see as a live log.
 
 ## Other rules
+- The counters in /proc count every read and write, including libraries, error messages and temporary
+  files. Where they and a stage's pipe disagree, the pipe decides.
 - Each stage runs in its own /bin/sh. So within a pipeline, a stage of several commands, such as
   `cd logs && grep x`, has to be in braces or be an argument of its own.
 - A line ends at a line break or a NUL. A sample's last line gets a line break if it has none.
 - Doses go round the sizes from one line up to `--dose`. The whole sample is fed at least once, unless
-  `--lines` or `--time-limit` comes first.
-- Flushes agree if they're within 5% of the middle one. A step of several writes isn't a flush.
+  `--lines` or `--time-limit` comes first. With `--rate`, it's fed twice if a stage writes in bursts.
+  If that stage also discards most lines, and flushes within three passes, it's fed 100 times.
+- Flushes agree if they're within 5% of the middle one. A step of several writes isn't a flush,
+  and nor is one whole line.
 - Output within 50 ms of a dose is prompt, and so is output that a stage was busy making.
 - A stage that discards its input and prints on a clock, or at the close, is timed or holding
-  everything. The tool doesn't look at what the output says.
+  everything. The tool doesn't look at what the output means.
+- A stage that replied to any dose after its first isn't holding everything, however much it prints at
+  the close. It's unjudged.
+- A stage is only run again if that could change its verdict, and only on the first 64 MiB of its
+  input. No new write is checked once that has taken `--time-limit`. If it doesn't take its input
+  again, it isn't caught, and the report says so.
+- A stage's wait is timed from the log lines that its input came from, as if no earlier stage held
+  them. The lines in a timer's write are taken to have come together.
 - A stage's counters are summed over its processes, from its first dose on. They're unknown if one
   can't be read or is orphaned, or if the sum goes down. A child that nobody waits for is counted only
   while it lives.
