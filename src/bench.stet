@@ -41,9 +41,9 @@ pub data Trace {
 
 pub fn Trace.verdict(self) -> Verdict { verdict.judge(@history, @has_read, @finding is :caught(_)) }
 
-// How many records of input fill the stage's buffer, if it was found to buffer its input.
-pub fn Trace.input_block(self) -> Size? {
-  if @finding is :caught(block) { block } else { none }
+// The most records of input that it takes to bring out a held line, if any records will do.
+pub fn Trace.releases_within(self) -> Size? {
+  if @finding is :caught(within) { within } else { none }
 }
 
 // A stage is only run again if that could change its verdict.

@@ -17,21 +17,27 @@ fn Log.seconds(self, lines: Int) -> F64 { F64(lines) / @rate.lines_per_second }
 
 // A buffer's delay comes from how many lines it took to flush, and not from its size. So it's known
 // where the size isn't, as for a stage that buffers its input.
+fn wait_for_input(trace: Trace, arrivals: Timeline, log: Log) -> F64 {
+  log.seconds(
+    if trace.releases_within() is some(records) {
+      arrivals.longest_anywhere(records, log.sample_lines)
+    } else {
+      filling.longest_wait(trace.history, arrivals, log.sample_lines, log.fed)
+    }
+  )
+}
+
 fn delay_of(trace: Trace, arrivals: Timeline?, log: Log) -> Delay {
   match trace.verdict() {
     :prompt => :up_to(0.0)
     :timed(wait) => :up_to(wait.float_seconds())
     :timed_on_input(wait) => {
       known = arrivals else return :unknown
-      :up_to(wait.float_seconds() + log.seconds(known.longest_anywhere(1, log.sample_lines)))
+      :up_to(wait.float_seconds() + wait_for_input(trace, known, log))
     }
     :block_buffered => {
       known = arrivals else return :unknown
-      if trace.input_block() is some(block) {
-        return :up_to(log.seconds(known.longest_anywhere(block, log.sample_lines)))
-      }
-
-      :up_to(log.seconds(filling.longest_wait(trace.history, known, log.sample_lines, log.fed)))
+      :up_to(wait_for_input(trace, known, log))
     }
     :holding_everything => :until_closed_or_full
     :unjudged(_) => :unknown

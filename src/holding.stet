@@ -7,15 +7,16 @@ import ./closing { Closings }
 import ./probe { Settings }
 import ./rerun { Outcome, Stalled }
 import ./steps
+import ./verdict
 
 const most_writes_checked = 5
 const most_silences_checked = 3
 
 pub type Finding =
   | not_caught
-  // It was holding output that it only wrote after more input. If it buffers that input, a line
-  // waits for `block` records at most, however long the stage then goes without writing.
-  | caught(block: Size?)
+  // It was holding output that it only wrote after more input. If the lines that it discards bring
+  // that out too, it takes `within` records at most, however long the stage goes without writing.
+  | caught(within: Size?)
   | failed  // It didn't take its input again.
 
 // A write that may have been held. The first three count records of input.
@@ -116,8 +117,7 @@ fn input_block<E>(
   dose: Size,
   run: fn(Size, Size) -> Outcome fails E,
 ) -> Size? {
-  // Any buffer is empty at the start, and may be so once more by chance. So it takes two later
-  // ones.
+  // Any buffer is empty in its first silence, and may be in one more by chance, so it takes two.
   second_longest = try all[1..].map(suspect => suspect.silence()).sorted().reversed().get(1)
   long = all[1..].filter(suspect => 10 * suspect.silence() >= 9 * second_longest)
   if run(0, long[0].previous + long[0].silence() / 4).closing.size > 0 { return none }
@@ -133,30 +133,54 @@ fn input_block<E>(
 }
 
 // Checks a few writes, mostly early ones, which take least input to reach.
-fn look_for_holding<E>(
+fn is_caught<E>(
   trace: Trace,
+  all: [Suspect],
   settings: Settings,
-  run: fn(Size, Size) -> Outcome fails E | Stalled,
-) -> Finding {
+  run: fn(Size, Size) -> Outcome fails E,
+) -> Bool {
   start = Clock.monotonic()
-  all = suspects(trace, settings.largest_dose)
   count = min(all.size, most_writes_checked)
   for n in 0..count {
     if Clock.monotonic() - start >= settings.time_limit { break }
     suspect = all[min((1 << n) - 1, all.size - count + n)]
-    if was_held(suspect, trace.transcript.output, settings.largest_dose, run) {
-      return :caught(input_block(trace, all, settings.largest_dose, run) catch Stalled(_) { none })
-    }
+    if was_held(suspect, trace.transcript.output, settings.largest_dose, run) { return true }
   }
 
-  :not_caught
+  false
+}
+
+// Whether a stage that only looks at its clock on input does so for the lines that it discards. If
+// so, a pause in the middle of its longest silence brings a write.
+fn is_woken_by_any_line<S: Stage>(take stage: S, trace: Trace, settings: Settings) -> Bool {
+  gap = steps.gaps(trace.history).max_by(each => each.records()) else panic("there's a last gap")
+  middle = (gap.from + gap.to) / 2
+  outcome = rerun.replay(stage, 0, middle + 2 * settings.largest_dose, trace, settings, middle)
+  outcome.closing.size == 0 or steps.gaps(outcome.history).any(each => each.from > middle)
 }
 
 // `restart` starts the stage afresh.
 pub fn check<S: Stage, E>(trace: Trace, settings: Settings, restart: fn() -> S fails E) -> Finding {
-  look_for_holding(trace, settings, (from, to) => {
+  all = suspects(trace, settings.largest_dose)
+  was_caught = is_caught(trace, all, settings, (from, to) => {
     rerun.replay(restart(), from, to, trace, settings)
   }) catch Stalled(_) {
-    :failed
+    return :failed
   }
+
+  if not was_caught { return :not_caught }
+
+  within = {
+    if verdict.judge(trace.history, trace.has_read, was_caught) is :timed_on_input(_) {
+      if is_woken_by_any_line(restart(), trace, settings) { Size.of(1) } else { none }
+    } else {
+      input_block(trace, all, settings.largest_dose, (from, to) => {
+        rerun.replay(restart(), from, to, trace, settings)
+      })
+    }
+  } catch Stalled(_) {
+    none
+  }
+
+  :caught(within)
 }

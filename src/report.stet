@@ -61,7 +61,7 @@ fn evidence(trace: Trace, settings: Settings) -> List<Text> {
   match trace.verdict() {
     :prompt => if held > 0 { ["{at_close} That may be a summary, or its last line."] } else { [] }
     :block_buffered => {
-      gap = counted(trace.input_block() else steps.longest_gap(trace.history), "line")
+      gap = counted(trace.releases_within() else steps.longest_gap(trace.history), "line")
       var notes: List<Text> = [buffer_note(trace), "It took up to {gap} of input to flush."]
       if held > 0 { notes.push(at_close) }
       notes

@@ -18,6 +18,7 @@ type Rerun {
   recorder: Recorder,
   settings: Settings,
   deadline: MonotonicTime,
+  pause_at: Size?,
   output: List<u8> = [],
 }
 
@@ -41,6 +42,11 @@ fn Rerun.settle<S: Stage>(edit self, edit stage: S, quiet: Duration) -> Bool {
   }
 }
 
+fn Rerun.pause(edit self, length: Duration) {
+  @deadline += length
+  _ = tasks.sleep(length)
+}
+
 // Feeds the first run's doses, from one record to another, since some stages treat one large read
 // differently. Returns whether the stage is still running.
 fn Rerun.feed<S: Stage>(edit self, edit stage: S, first_run: Trace, from: Size, to: Size) -> Bool {
@@ -54,9 +60,10 @@ fn Rerun.feed<S: Stage>(edit self, edit stage: S, first_run: Trace, from: Size, 
     if not @settle(edit stage, 0s) { return false }
 
     // A pause is only repeated if it seemed to bring on a write.
-    if step.after_pause is some(pause) and steps.is_overdue(first_run.history, at) {
-      @deadline += pause
-      _ = tasks.sleep(pause)
+    if step.after_pause is some(pause) and steps.is_overdue(first_run.history, at) { @pause(pause) }
+    if @pause_at is some(record) and to - left >= record {
+      @pause(@settings.patience)
+      @pause_at = none
     }
 
     @recorder.note_dose(dose, Clock.monotonic())
@@ -77,19 +84,20 @@ fn Rerun.close<S: Stage>(edit self, edit stage: S) -> Closing {
 
 pub data Outcome { history: List<Step>, closing: Closing }
 
-// Feeds a new stage a stretch of its input, and closes it.
+// Feeds a new stage a stretch of its input, and closes it. It can pause once some record is fed.
 pub fn replay<S: Stage>(
   take stage: S,
   from: Size,
   to: Size,
   trace: Trace,
   settings: Settings,
+  pause_at: Size? = none,
 ) -> Outcome {
   now = Clock.monotonic()
   recorder = Recorder.new(settings.patience, trace.is_redirected, now)
 
   // The first run had the time limit for its doses, and again for the close.
-  var rerun = Rerun { recorder, settings, deadline: now + settings.time_limit * 2 }
+  var rerun = Rerun { recorder, settings, deadline: now + settings.time_limit * 2, pause_at }
   is_running = rerun.feed(edit stage, trace, from, to)
   if not is_running and trace.cutoff is not some(:ended_early) { fail Stalled {} }
 

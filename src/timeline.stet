@@ -1,5 +1,6 @@
 // When each record reaches a stage. Time is counted in lines of the log, which arrive evenly.
 import ./bench { Trace }
+import ./steps { Step }
 import ./verdict { Verdict }
 
 // `times[n]` is when the nth record arrives, and `times[0]` is when the log starts.
@@ -49,10 +50,12 @@ pub fn Timeline.longest_anywhere(self, count: Size, sample_lines: Size) -> Int {
 
 // How many of the latest records of input are taken to have made a write. A timer's lines are taken
 // to have come together, since a fast run can't show how they're spread.
-table sources(verdict: Verdict, in_dose: Size, since_write: Size, written: Size) -> Size {
-  :prompt or :unjudged(_)                | _ | _ | _ => in_dose
-  :block_buffered or :holding_everything | _ | _ | _ => since_write
-  :timed(_) or :timed_on_input(_)        | _ | _ | _ => min(written, since_write)
+fn sources(verdict: Verdict, within: Size?, step: Step, since_write: Size) -> Size {
+  match verdict {
+    :prompt | :unjudged(_) => step.dose()?.records else 0
+    :block_buffered | :holding_everything => min(since_write, within else since_write)
+    :timed(_) | :timed_on_input(_) => min(since_write, step.records)
+  }
 }
 
 // When a stage's first `count` records of output would reach the next stage, if it didn't hold
@@ -62,10 +65,8 @@ pub fn Timeline.through(self, trace: Trace, count: Size) -> Timeline {
   heading = trace.records_out - trace.history.sum(step => step.records)
   var times = List<Size>.filled(min(heading, count) + 1, 0), fed: Size = 0, previous: Size = 0
   for step in trace.history {
-    in_dose = step.dose()?.records else 0
-    fed += in_dose
-    since_write = min(fed - previous, trace.input_block() else fed)
-    spread = sources(verdict, in_dose, since_write, step.records)
+    fed += step.dose()?.records else 0
+    spread = sources(verdict, trace.releases_within(), step, fed - previous)
     for n in 1..=min(step.records, count + 1 - times.size) {
       times.push(@times[fed - spread + (n * spread).ceil_div(step.records)])
     }
