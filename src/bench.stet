@@ -148,7 +148,7 @@ fn Bench.attend<S: Stage>(edit self, at: Size, edit stage: S, sample: Sample) ->
   true
 }
 
-fn Station.trace(self) -> Trace {
+fn Station.trace(take self) -> Trace {
   Trace {
     history: @probe.recorder.history,
     has_read: @probe.recorder.has_read,
@@ -159,7 +159,7 @@ fn Station.trace(self) -> Trace {
     last_errors: @probe.recorder.last_errors,
     cutoff: @probe.cutoff,
     ending: @ending else panic("the run goes on until every stage is stopped"),
-    transcript: @transcript,
+    transcript: take @transcript,
   }
 }
 
@@ -191,7 +191,8 @@ pub fn run<S: Stage, E>(
     }
   }
 
-  var traces = bench.stations.map(each => each.trace())
+  var traces = List<Trace>()
+  for station in take bench.stations { traces.push(station.trace()) }
   for at, edit trace in traces {
     if trace.is_in_doubt() {
       trace.finding = holding.check(trace, settings, () => restart(at))
