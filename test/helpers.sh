@@ -38,3 +38,28 @@ waits() {
     awk "$2 <= \$1 && \$1 <= $3 { is_in_range = 1 } END { exit !is_in_range }" ||
     complain "expected a wait of $2 to $3 $4 for $1"
 }
+
+# Examines a pipeline at 90 lines a minute, with the default patience.
+examine_live() { examine --rate 90/m --patience 2s "$@"; }
+
+# Makes two filters that batch their errors. ./tick writes what it has once a second, and ./batch
+# writes it a second after the first one came.
+write_timers() {
+  cat > tick <<'PERL'
+#!/usr/bin/perl
+$| = 1; $SIG{ALRM} = sub { print $held; $held = ''; alarm 1 }; alarm 1;
+while (<STDIN>) { $held .= $_ if /ERROR/ }
+print $held;
+PERL
+  cat > batch <<'PERL'
+#!/usr/bin/perl
+$| = 1; $SIG{ALRM} = sub { print $held; $held = ''; $due = 0 };
+while (<STDIN>) { next if !/ERROR/; $held .= $_; alarm 1 if !$due++ }
+print $held;
+PERL
+  chmod +x tick batch
+}
+
+write_middle_log() { write_log 10000 '$1 >= 5000 && $1 < 5500'; }
+
+write_scattered_log() { write_log 5000 '($1 * $1 * 7919 + $1 * 31) % 10007 % 100 == 0'; }
