@@ -1,5 +1,5 @@
 import ./buffer_size
-import ./models { Habit, Model, examine, numbered, sample }
+import ./models { Bunches, Clockwork, Habit, Model, Pace, Quiet, examine, numbered, sample }
 
 fn traces_of(take stages: List<Model>, budget: Size = 4000) -> List<Trace> {
   traces = examine(edit stages, sample(budget))
@@ -192,4 +192,37 @@ test "long replies that happen to follow the pauses aren't a timer" {
   summary = Decoration.listing.text
   var stages: List<Model> = [Model { habit: :at_once, keeps_one_in: 7, around, summary }]
   expect examine(edit stages, numbered(100, budget: 400))[0].verdict() == :unjudged(:bursts)
+}
+
+type TimerLength = Int where 100 <= it <= 290  // milliseconds, and within the patience
+
+test "a filter with a timer is timed, wherever its lines are and however fast it's fed" (
+  clockwork: Clockwork,
+  length: TimerLength,
+  bunches: Bunches,
+  tail: Quiet,
+  pace: Pace,
+) {
+  set_time_limit(120s)
+  wait = length * 1ms
+  habit = models.timer_of(clockwork, wait)
+  var stages: List<Model> = [Model { habit, keeps_only_errors: true, work: pace * 1us }]
+  errors = models.bunched(bunches, tail)
+  found = examine(edit stages, models.log_of(errors, 4000))[0].verdict()
+  expect found is :timed(measured) and (measured - wait).abs() <= 10ms
+}
+
+test "a stage whose lines come out with no more input is never block buffered" (
+  clockwork: Clockwork,
+  length: TimerLength,
+  bunches: Bunches,
+  pace: Pace,
+  summary: Decoration,
+) {
+  set_time_limit(120s)
+  habit = models.timer_of(clockwork, length * 1ms)
+  stage = Model { habit, keeps_only_errors: true, work: pace * 1us, summary: summary.text }
+  var stages: List<Model> = [stage]
+  found = examine(edit stages, models.log_of(models.bunched(bunches, 400), 2000))[0].verdict()
+  expect found is :timed(_) | :unjudged(_)
 }

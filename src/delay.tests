@@ -1,5 +1,5 @@
 import ./bench { Sample, Stage }
-import ./models { Model, examine, sample }
+import ./models { Bunches, Model, Quiet, bunched, examine, log_line, log_of, sample }
 
 fn estimates(take stages: List<Model>, log_rate: Str, log: Sample = sample(20_000)) -> List<Delay> {
   traces = examine(edit stages, log)
@@ -7,10 +7,6 @@ fn estimates(take stages: List<Model>, log_rate: Str, log: Sample = sample(20_00
 }
 
 fn whole_lines(bytes: [u8]) -> [u8] { bytes[..bytes.find_last('\n').map(last => last + 1) else 0] }
-
-fn log_line(is_error: Bool, time: Int) -> Text {
-  "{if is_error { "E" } else { "I" }}{time.zero_pad(43)}\n"
-}
 
 // Plays a live log of one line a second, with each stage joined directly to the next, and returns
 // the longest that a line took to get through. Each line has the time at which it was written.
@@ -82,9 +78,6 @@ test "a timer that's checked on input also waits for the next line" {
   expect found is :up_to(seconds) and 60.3 <= seconds <= 60.31
 }
 
-type Quiet = Int where 0 <= it <= 400
-type Errors = Int where 1 <= it <= 80
-type Bunches = List<(Quiet, Errors)> where 1 <= it.size <= 3
 type Passes = Int where 1 <= it <= 3
 
 const filter = Model { habit: :at_once, keeps_only_errors: true }
@@ -108,19 +101,13 @@ table stages_of(layout: Layout) -> List<Model> {
 // Returns the estimate, as a share of the wait that a live log sees. It's none if there isn't one
 // for every stage.
 fn accuracy(stages: List<Model>, errors: [Bool], budget: Size) -> F64? {
-  lines = List.filled_by(errors.size, at => copy log_line(errors[at], at).bytes)
-  delays = estimates(stages, "1/s", Sample { lines, budget })
+  delays = estimates(stages, "1/s", log_of(errors, budget))
   :up_to(seconds) = total(delays) else return none
   if delays.any(delay => delay is :unknown) { return none }
 
   // A stage that kept no line for two doses of this run may be called prompt, as README.md says.
   if seconds == 0.0 and longest_real_wait(stages, errors, budget) < 10 { return none }
   seconds / F64(longest_real_wait(stages, errors, max(budget, 30 * errors.size)))
-}
-
-fn bunched(bunches: [(Quiet, Errors)], tail: Quiet) -> List<Bool> {
-  bunches.flat_map(((quiet, count)) => List.filled(quiet, false) + List.filled(count, true))
-    + List.filled(tail, false)
 }
 
 test "the estimate is never well short of a live log, wherever the buffer is" (

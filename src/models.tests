@@ -1,4 +1,5 @@
 // Simulated stages, whose true behavior a test knows.
+import tasks
 import ./bench { Ending, Sample, Stage, Trace }
 import ./counters { Counters }
 import ./probe { Settings }
@@ -6,12 +7,15 @@ import ./recorder { Sighting }
 
 pub type Habit =
   | at_once
-  | blocks(Size)          // It writes blocks of exactly this size, as C's stdio does.
-  | whole_lines(Size)     // It writes what it has once that reaches this size.
-  | timer(Duration)       // It writes this long after the oldest line that it holds.
+  | blocks(Size)  // It writes blocks of exactly this size, as C's stdio does.
+  | whole_lines(Size)  // It writes what it has once that reaches this size.
+  | timer(Duration)  // It writes this long after the oldest line that it holds.
   | lazy_timer(Duration)  // The same, but only when a line arrives, or once it has 4,096 bytes.
-  | reads_blocks(Size)    // It does nothing until it has read this much, as mawk does.
-  | one_behind            // It writes a line when it gets the next one that it keeps.
+  | ticks(Duration)  // It writes what it has this often.
+  | capped_timer(Duration, lines: Size)  // As `timer`, but it also writes once it has this many.
+  | delays(Duration)  // It writes each line this long after it came.
+  | reads_blocks(Size)  // It does nothing until it has read this much, as mawk does.
+  | one_behind  // It writes a line when it gets the next one that it keeps.
   | at_close
   | deaf  // It never reads, and never ends.
 
@@ -23,12 +27,14 @@ pub data Model {
   around: (Text, Text) = ("", ""),  // It prints these before a line, and after its line break.
   summary: Text = "",
   quits_after: Size? = none,
+  work: Duration = 0s,  // how long it takes to feed it a dose
   received: List<u8> = [],
   sent: List<u8> = [],
   lines: Size = 0,
   unprocessed: List<u8> = [],
   buffer: List<u8> = [],
   held_since: MonotonicTime? = none,
+  delayed: Deque<(MonotonicTime, Size)> = Deque(),  // when each line is due, and its size
   unseen: List<u8> = [],
   writes: Size = 0,
   has_ended: Bool = false,
@@ -49,18 +55,24 @@ fn Model.take_line(edit self, line: [u8]) {
   @lines += 1
   if @keeps_one_in == 0 or @lines % @keeps_one_in != 0 { return }
   if @habit is :one_behind { @flush(@buffer.size) }
-  @buffer.extend(concat([@around.0, line.last_items(@prints_last else line.size), "\n", @around.1]))
+  printed = concat([@around.0, line.last_items(@prints_last else line.size), "\n", @around.1])
+  @buffer.extend(printed)
   match @habit {
     :at_once | :reads_blocks(_) => @flush(@buffer.size)
     :blocks(size) => while @buffer.size >= size { @flush(size) }
     :whole_lines(size) => if @buffer.size >= size { @flush(@buffer.size) }
     :timer(_) => @held_since = @held_since else Clock.monotonic()
+    :capped_timer(_, most) => {
+      @held_since = @held_since else Clock.monotonic()
+      if @buffer.count(byte => byte == '\n') >= most { @flush(@buffer.size) }
+    }
+    :delays(wait) => @delayed.push_back((Clock.monotonic() + wait, printed.size))
     :lazy_timer(wait) => {
       since = @held_since else Clock.monotonic()
       @held_since = since
       if Clock.monotonic() - since >= wait or @buffer.size >= 4096 { @flush(@buffer.size) }
     }
-    :one_behind | :at_close | :deaf => {}
+    :ticks(_) | :one_behind | :at_close | :deaf => {}
   }
 }
 
@@ -77,12 +89,27 @@ fn Model.end(edit self) {
   @has_ended = true
 }
 
+fn Model.check_clock(edit self, now: MonotonicTime) {
+  match @habit {
+    :timer(wait) | :capped_timer(wait, _) => {
+      if @held_since is some(since) and now - since >= wait { @flush(@buffer.size) }
+    }
+    :ticks(period) => {
+      is_due = @held_since is some(since) and now - since >= period
+      if is_due { @flush(@buffer.size) }
+      if is_due or @held_since is none { @held_since = now }
+    }
+    :delays(_) => while @delayed.first() is some((due, size)) and due <= now {
+      @flush(size)
+      _ = @delayed.pop_front()
+    }
+    else => {}
+  }
+}
+
 pub Model is Stage {
   fn look(edit self) -> Sighting {
-    if @habit is :timer(wait) and @held_since is some(since) and Clock.monotonic() - since >= wait {
-      @flush(@buffer.size)
-    }
-
+    if not @has_ended { @check_clock(Clock.monotonic()) }
     Sighting {
       counters: Counters { read: @received.size, written: @sent.size, writes: @writes },
       output: replace(edit @unseen, []),
@@ -92,6 +119,7 @@ pub Model is Stage {
   }
 
   fn feed(edit self, bytes: [u8]) {
+    if @work > 0s { _ = tasks.sleep(@work) }
     if @habit is not :deaf { @received.extend(bytes) }
     for line in bytes.split('\n') {
       if line.is_empty() { continue }
@@ -133,3 +161,33 @@ pub fn sample(budget: Size) -> Sample {
 pub fn numbered(count: Size, width: Size = 45, budget: Size = 4000) -> Sample {
   Sample { lines: List.filled_by(count, n => concat([n.zero_pad(width - 1), "\n"])), budget }
 }
+
+// Which lines of a log are errors. Each bunch of them comes after some other lines.
+pub type Quiet = Int where 0 <= it <= 400
+pub type Errors = Int where 1 <= it <= 80
+pub type Bunches = List<(Quiet, Errors)> where 1 <= it.size <= 3
+
+pub fn bunched(bunches: [(Quiet, Errors)], tail: Quiet) -> List<Bool> {
+  bunches.flat_map(((quiet, count)) => List.filled(quiet, false) + List.filled(count, true))
+    + List.filled(tail, false)
+}
+
+pub fn log_line(is_error: Bool, time: Int) -> Text {
+  "{if is_error { "E" } else { "I" }}{time.zero_pad(43)}\n"
+}
+
+pub fn log_of(errors: [Bool], budget: Size) -> Sample {
+  Sample { lines: List.filled_by(errors.size, at => copy log_line(errors[at], at).bytes), budget }
+}
+
+pub type Clockwork = after_first | ticking | capped | delaying
+
+pub table timer_of(clockwork: Clockwork, wait: Duration) -> Habit {
+  :after_first | _ => :timer(wait)
+  :ticking     | _ => :ticks(wait)
+  :capped      | _ => :capped_timer(wait, 20)
+  :delaying    | _ => :delays(wait)
+}
+
+// How long a dose takes, which decides how much of a log goes by before a timer goes off.
+pub type Pace = Int where 0 <= it <= 2000
