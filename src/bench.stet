@@ -39,7 +39,7 @@ pub data Trace {
   finding: Finding = :not_caught,  // what running it again showed
 }
 
-pub fn Trace.verdict(self) -> Verdict { verdict.judge(@history, @has_read, @finding is :caught(_)) }
+pub fn Trace.verdict(self) -> Verdict { verdict.judge(@history, @has_read, @finding.evidence()) }
 
 // The most records of input that it takes to bring out a held line, if any records will do.
 pub fn Trace.releases_within(self) -> Size? {
@@ -48,7 +48,7 @@ pub fn Trace.releases_within(self) -> Size? {
 
 // A stage is only run again if that could change its verdict.
 fn Trace.is_in_doubt(self) -> Bool {
-  verdict.judge(@history, @has_read, true) != verdict.judge(@history, @has_read, false)
+  verdict.judge(@history, @has_read, :held) != verdict.judge(@history, @has_read, :nothing)
 }
 
 // Adds as much as fits to a copy of a stream.

@@ -3,11 +3,11 @@
 // One run can't show this. A write that follows some silent doses may be a reply to the last of
 // them, or may have been held since the first. Only closing the input sooner tells which.
 import ./bench { Stage, Trace }
-import ./closing { Closings }
+import ./closing { Closing, Closings }
 import ./probe { Settings }
 import ./rerun { Outcome, Stalled }
 import ./steps
-import ./verdict
+import ./verdict { Evidence }
 
 const most_writes_checked = 5
 const most_silences_checked = 3
@@ -17,7 +17,16 @@ pub type Finding =
   // It was holding output that it only wrote after more input. If the lines that it discards bring
   // that out too, it takes `within` records at most, however long the stage goes without writing.
   | caught(within: Size?)
-  | failed  // It didn't take its input again.
+  | released  // It was holding output, but let it go during a pause.
+  | failed    // It didn't take its input again.
+
+pub fn Finding.evidence(self) -> Evidence {
+  match self {
+    :caught(_) => :held
+    :released => :released
+    :not_caught | :failed => :nothing
+  }
+}
 
 // A write that may have been held. The first three count records of input.
 data Suspect {
@@ -67,27 +76,36 @@ fn Suspect.is_explained_by(self, held: Int) -> Bool {
 
 fn Suspect.silence(self) -> Int { @end - @previous }
 
-// `run` replays the input from one record to another.
-fn was_held<E>(
+fn Suspect.is_shown_by(self, closings: Closings, output: [u8], dose: Size) -> Bool {
+  write = output.slice(@offset, @offset + @size) else []
+
+  // One line will do if it's more than a dose old, since a count would have changed by then.
+  (@end - @late > dose and closings.has_passing_record(write))
+    or @is_explained_by(closings.held(write))
+}
+
+// `close_at` replays so many records and closes the input, after a pause if one is given a place.
+fn examine<E>(
   suspect: Suspect,
   output: [u8],
   dose: Size,
-  run: fn(Size, Size) -> Outcome fails E,
-) -> Bool {
-  late = run(0, suspect.late).closing
-  if late.size == 0 { return false }
+  close_at: fn(Size, Size?) -> Closing fails E,
+) -> Evidence {
+  late = close_at(suspect.late, none)
+  if late.size == 0 { return :nothing }
 
   // These are a line past each write, so that a note on discarded lines is in all three.
-  after = run(0, suspect.end + 1).closing
-  early = if suspect.late > suspect.previous { run(0, suspect.previous + 1).closing } else { after }
-  write = output.slice(suspect.offset, suspect.offset + suspect.size) else []
-  closings = Closings { early, late, after }
+  after = close_at(suspect.end + 1, none)
+  early = if suspect.late > suspect.previous { close_at(suspect.previous + 1, none) } else { after }
+  if not suspect.is_shown_by(Closings { early, late, after }, output, dose) { return :nothing }
 
-  // One line will do if it's more than a dose old, since a count would have changed by then.
-  (suspect.end - suspect.late > dose and closings.has_passing_record(write))
-    or suspect.is_explained_by(closings.held(write))
+  // A timer's lines come out at the close too. Only a buffer's are still there after a pause.
+  patient = Closings { early, late: close_at(suspect.late, suspect.late), after }
+  if suspect.is_shown_by(patient, output, dose) { :held } else { :released }
 }
 
+// `run` replays the input from one record to another.
+//
 // A stage that buffers its input begins a block wherever its input begins. So start it ever longer
 // before a write. Once that takes in the line that was written, the write moves to the end of the
 // first block, and none can come sooner. Returns the block's size in bytes.
@@ -133,21 +151,22 @@ fn input_block<E>(
 }
 
 // Checks a few writes, mostly early ones, which take least input to reach.
-fn is_caught<E>(
+fn first_evidence<E>(
   trace: Trace,
   all: [Suspect],
   settings: Settings,
-  run: fn(Size, Size) -> Outcome fails E,
-) -> Bool {
+  close_at: fn(Size, Size?) -> Closing fails E,
+) -> Evidence {
   start = Clock.monotonic()
   count = min(all.size, most_writes_checked)
   for n in 0..count {
     if Clock.monotonic() - start >= settings.time_limit { break }
     suspect = all[min((1 << n) - 1, all.size - count + n)]
-    if was_held(suspect, trace.transcript.output, settings.largest_dose, run) { return true }
+    evidence = examine(suspect, trace.transcript.output, settings.largest_dose, close_at)
+    if evidence is not :nothing { return evidence }
   }
 
-  false
+  :nothing
 }
 
 // Whether a stage that only looks at its clock on input does so for the lines that it discards. If
@@ -162,16 +181,17 @@ fn is_woken_by_any_line<S: Stage>(take stage: S, trace: Trace, settings: Setting
 // `restart` starts the stage afresh.
 pub fn check<S: Stage, E>(trace: Trace, settings: Settings, restart: fn() -> S fails E) -> Finding {
   all = suspects(trace, settings.largest_dose)
-  was_caught = is_caught(trace, all, settings, (from, to) => {
-    rerun.replay(restart(), from, to, trace, settings)
+  evidence = first_evidence(trace, all, settings, (to, pause_at) => {
+    rerun.replay(restart(), 0, to, trace, settings, pause_at).closing
   }) catch Stalled(_) {
     return :failed
   }
 
-  if not was_caught { return :not_caught }
+  if evidence is :nothing { return :not_caught }
+  if evidence is :released { return :released }
 
   within = {
-    if verdict.judge(trace.history, trace.has_read, was_caught) is :timed_on_input(_) {
+    if verdict.judge(trace.history, trace.has_read, evidence) is :timed_on_input(_) {
       if is_woken_by_any_line(restart(), trace, settings) { Size.of(1) } else { none }
     } else {
       input_block(trace, all, settings.largest_dose, (from, to) => {

@@ -33,6 +33,7 @@ table reason(doubt: Doubt) -> Str {
   :silent     => "It wrote nothing, even when its input closed. Try a sample with lines that it keeps."
   :bursts     => "It wrote in bursts, but was never caught holding anything back."
   :late_once  => "It wrote during one pause, and not again. Try more --patience or more --lines."
+  :untimed    => "It let lines go during a pause, but no timer could be measured. Try more --patience."
   :mixed      => "It replied at once to some lines, and kept others until its input closed."
 }
 

@@ -47,6 +47,13 @@ fn Rerun.pause(edit self, length: Duration) {
   _ = tasks.sleep(length)
 }
 
+fn Rerun.pause_if_due(edit self, fed: Int) {
+  if @pause_at is some(record) and fed >= record {
+    @pause(@settings.patience)
+    @pause_at = none
+  }
+}
+
 // Feeds the first run's doses, from one record to another, since some stages treat one large read
 // differently. Returns whether the stage is still running.
 fn Rerun.feed<S: Stage>(edit self, edit stage: S, first_run: Trace, from: Size, to: Size) -> Bool {
@@ -61,17 +68,15 @@ fn Rerun.feed<S: Stage>(edit self, edit stage: S, first_run: Trace, from: Size, 
 
     // A pause is only repeated if it seemed to bring on a write.
     if step.after_pause is some(pause) and steps.is_overdue(first_run.history, at) { @pause(pause) }
-    if @pause_at is some(record) and to - left >= record {
-      @pause(@settings.patience)
-      @pause_at = none
-    }
-
+    @pause_if_due(to - left)
     @recorder.note_dose(dose, Clock.monotonic())
     stage.feed(bytes)
     left -= dose.records
   }
 
-  @settle(edit stage, recorder.reply_time)
+  if not @settle(edit stage, recorder.reply_time) { return false }
+  @pause_if_due(to)
+  @settle(edit stage, 0s)
 }
 
 fn Rerun.close<S: Stage>(edit self, edit stage: S) -> Closing {

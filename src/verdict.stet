@@ -8,6 +8,7 @@ pub type Doubt =
   | silent      // Nothing came out, even at the close.
   | bursts      // Its output came in bursts, but it was never caught holding any.
   | late_once   // Output came during one pause, and not again.
+  | untimed     // It let lines go during a pause, but no timer could be measured.
   | mixed       // It replied at once to some input, and kept a good deal until the close.
 
 pub type Verdict =
@@ -17,6 +18,12 @@ pub type Verdict =
   | timed_on_input(at_most: Duration)  // Its timer is only checked when a line arrives.
   | holding_everything
   | unjudged(Doubt)
+
+// What running a stage again showed about the lines that it writes after more input.
+pub type Evidence =
+  | nothing
+  | held      // It was keeping them back, and still was after a whole pause.
+  | released  // It was keeping them back, but let them go during a pause.
 
 // The longest wait that was repeated, or the longer of two. Shorter ones may have caught a timer
 // partway through its period, and the longest may have begun with a line that was discarded.
@@ -52,9 +59,8 @@ spec fn is_plain_reply(step: Step) -> Bool {
 
 // A filter that discards most lines is as silent as a buffer, and if the lines that it keeps are
 // alike, its writes are as regular. So a stage is only said to hold output if some came with no new
-// input to explain it. `was_caught` says that closing its input sooner brought out what it
-// otherwise wrote later.
-pub fn judge(history: [Step], has_read: Bool, was_caught: Bool) -> Verdict {
+// input to explain it.
+pub fn judge(history: [Step], has_read: Bool, evidence: Evidence) -> Verdict {
   // A stage that has received no input remains unjudged.
   claim if not has_read or not history.any(step => step.cause is :dose(_)) {
     result is :unjudged(_)
@@ -62,11 +68,12 @@ pub fn judge(history: [Step], has_read: Bool, was_caught: Bool) -> Verdict {
 
   // No stage is said to hold output on silence alone.
   claim if result is :block_buffered | :timed(_) | :timed_on_input(_) | :holding_everything {
-    was_caught or any step in history { step.output > 0 and step.cause is not :dose(_) }
+    evidence is :held or any step in history { step.output > 0 and step.cause is not :dose(_) }
   }
 
-  // No write's size or shape makes a stage buffered, since a prompt one may print anything.
-  claim if result is :block_buffered | :timed_on_input(_) { was_caught }
+  // No write's size or shape makes a stage buffered, since a prompt one may print anything. Nor do
+  // lines that came out with no more input.
+  claim if result is :block_buffered | :timed_on_input(_) { evidence is :held }
 
   // Nor does the size of a summary outweigh its replies.
   claim if result is :holding_everything {
@@ -74,11 +81,11 @@ pub fn judge(history: [Step], has_read: Bool, was_caught: Bool) -> Verdict {
   }
 
   // A stage that was caught keeping lines back is never called prompt.
-  claim if was_caught { result is not :prompt }
+  claim if evidence is not :nothing { result is not :prompt }
 
   // A filter that passes some lines on at once is prompt, however many it discards.
   claim if has_read
-      and not was_caught
+      and evidence is :nothing
       and (any step in history { step.output > 0 })
       and (every step in history { step.output == 0 or is_plain_reply(step) }) {
     result is :prompt
@@ -99,10 +106,11 @@ pub fn judge(history: [Step], has_read: Bool, was_caught: Bool) -> Verdict {
   // A prompt stage may still end with a summary, or keep its last line to compare with the next.
   kept_little = sums.held <= sums.largest_dose
   looks_prompt = sums.is_mostly_answered() and kept_little and sums.held <= sums.answered
-  if looks_prompt and not was_caught { return :prompt }
+  if looks_prompt and evidence is :nothing { return :prompt }
   if late.size >= 2 and kept_little { return :timed(timer_length(late)) }
   if late.size == 1 and sums.held == 0 { return :unjudged(:late_once) }
-  if was_caught {
+  if evidence is :released { return :unjudged(:untimed) }
+  if evidence is :held {
     return if overdue_after(history) is some(pause) {
       :timed_on_input(pause)
     } else {

@@ -1,13 +1,13 @@
 import ./histories { close, dose, pause, silence, spaced }
 
-fn judged(history: [Step]) -> Verdict { judge(history, true, was_caught: false) }
+fn judged(history: [Step]) -> Verdict { judge(history, true, :nothing) }
 
-fn judged_if_caught(history: [Step]) -> Verdict { judge(history, true, was_caught: true) }
+fn judged_if_caught(history: [Step]) -> Verdict { judge(history, true, :held) }
 
 test "a stage with no input is unjudged, whatever it prints" {
   expect judged([]) == :unjudged(:no_input)
   expect judged(pause(1s, 80) + pause(1s, 80) + close(4096)) == :unjudged(:no_input)
-  expect judge(silence(1) + close(4096), false, was_caught: false) == :unjudged(:never_read)
+  expect judge(silence(1) + close(4096), false, :nothing) == :unjudged(:never_read)
 }
 
 test "a stage that replies to each dose is prompt, even if it expands its input" {
@@ -58,4 +58,9 @@ test "output that waits for the close is held" {
 test "pauses that catch a timer partway through don't shorten it" {
   waits = [200ms, 700ms, 701ms, 90ms, 426ms, 310ms]
   expect judged(waits.flat_map(wait => silence(3) + pause(wait, 300)) + close(0)) == :timed(700ms)
+}
+
+test "lines that a pause let go are neither prompt nor buffered" {
+  history = spaced(each([50, 50, 50], [4096, 4096, 4096])) + close(0)
+  expect judge(history, true, :released) == :unjudged(:untimed)
 }
