@@ -46,8 +46,8 @@ pub fn Trace.releases_within(self) -> Size? {
   if @finding is :caught(within) { within } else { none }
 }
 
-// A stage is only run again if that could change its verdict.
-fn Trace.is_in_doubt(self) -> Bool {
+// Whether catching the stage would change its verdict.
+pub fn Trace.is_in_doubt(self) -> Bool {
   verdict.judge(@history, @has_read, :held) != verdict.judge(@history, @has_read, :nothing)
 }
 
@@ -194,9 +194,7 @@ pub fn run<S: Stage, E>(
   var traces = List<Trace>()
   for station in take bench.stations { traces.push(station.trace()) }
   for at, edit trace in traces {
-    if trace.is_in_doubt() {
-      trace.finding = holding.check(trace, settings, () => restart(at))
-    }
+    trace.finding = holding.check(trace, settings, () => restart(at))
   }
 
   traces

@@ -206,7 +206,7 @@ test "a filter with a timer is timed, wherever its lines are and however fast it
   set_time_limit(120s)
   wait = length * 1ms
   habit = models.timer_of(clockwork, wait)
-  var stages: List<Model> = [Model { habit, keeps_only_errors: true, work: pace * 1us }]
+  var stages: List<Model> = [Model { habit, keeps_only_errors: true, work: pace * 1ms }]
   errors = models.bunched(bunches, tail)
   found = examine(edit stages, models.log_of(errors, 4000))[0].verdict()
   expect found is :timed(measured) and (measured - wait).abs() <= 10ms
@@ -221,8 +221,34 @@ test "a stage whose lines come out with no more input is never block buffered" (
 ) {
   set_time_limit(120s)
   habit = models.timer_of(clockwork, length * 1ms)
-  stage = Model { habit, keeps_only_errors: true, work: pace * 1us, summary: summary.text }
+  stage = Model { habit, keeps_only_errors: true, work: pace * 1ms, summary: summary.text }
   var stages: List<Model> = [stage]
   found = examine(edit stages, models.log_of(models.bunched(bunches, 400), 2000))[0].verdict()
+
+  // It's holding everything if the summary is nearly all that it writes.
   expect found is :timed(_) | :unjudged(_)
+    or (found is :holding_everything and summary.text.size > 500)
+}
+
+test "a timer is found although its batches fill just before it goes off, or fill exactly" {
+  (errors, work) = each(
+    (models.bunched([(44, 18), (60, 1)], 1), 2ms),
+    (models.bunched([(40, 5)], 66), 1ms),
+    (models.bunched([(10, 10)], 400), 1ms),
+  )
+  var stages: List<Model> = [
+    Model { habit: :capped_timer(100ms, 20), keeps_only_errors: true, work },
+  ]
+  found = examine(edit stages, models.log_of(errors, 4000))[0].verdict()
+  expect found is :timed(wait) and 100ms <= wait <= 104ms
+}
+
+test "a stage that delays each line is timed, although its writes follow other doses" {
+  (errors, wait, work) = each(
+    (models.bunched([(13, 7), (21, 3), (5, 9)], 9), 254ms, 1ms),
+    (models.bunched([(1, 1), (65, 1), (398, 1)], 2), 215ms, 2ms),
+  )
+  var stages: List<Model> = [Model { habit: :delays(wait), keeps_only_errors: true, work }]
+  found = examine(edit stages, models.log_of(errors, 4000))[0].verdict()
+  expect found is :timed(measured) and wait <= measured <= wait + 4ms
 }

@@ -87,7 +87,7 @@ pub fn Delay.describe(self) -> Text {
   }
 
   if seconds == 0.0 { return "none" }
-  if seconds < 1.0 { return "{(seconds * 1000.0).ceil().to_fixed(0)} ms" }
+  if seconds < 0.95 { return "{(seconds * 1000.0).ceil().to_fixed(0)} ms" }
   if seconds < 120.0 { return "{seconds.to_fixed(1)} s" }
   if seconds < 7200.0 { return "{(seconds / 60.0).to_fixed(1)} min" }
   if seconds < 172_800.0 { return "{(seconds / 3600.0).to_fixed(1)} h" }

@@ -7,6 +7,7 @@ import ./closing { Closing, Closings }
 import ./probe { Settings }
 import ./rerun { Outcome, Stalled }
 import ./steps
+import ./timing
 import ./verdict { Evidence }
 
 const most_writes_checked = 5
@@ -18,18 +19,20 @@ pub type Finding =
   // that out too, it takes `within` records at most, however long the stage goes without writing.
   | caught(within: Size?)
   | released  // It was holding output, but let it go during a pause.
-  | failed    // It didn't take its input again.
+  | timer(Duration)
+  | failed  // It didn't take its input again.
 
 pub fn Finding.evidence(self) -> Evidence {
   match self {
     :caught(_) => :held
     :released => :released
+    :timer(wait) => :timer(wait)
     :not_caught | :failed => :nothing
   }
 }
 
 // A write that may have been held. The first three count records of input.
-data Suspect {
+pub data Suspect {
   previous: Size,  // The write before it came here.
   late: Size,      // If it was held too long, some of it was there by now.
   end: Size,       // It came here.
@@ -178,29 +181,50 @@ fn is_woken_by_any_line<S: Stage>(take stage: S, trace: Trace, settings: Setting
   outcome.closing.size == 0 or steps.gaps(outcome.history).any(each => each.from > middle)
 }
 
-// `restart` starts the stage afresh.
+// For a stage that was caught, the most records that it takes to bring out a line, if any will do.
+fn release_bound<S: Stage, E>(
+  trace: Trace,
+  all: [Suspect],
+  settings: Settings,
+  restart: fn() -> S fails E,
+) -> Size? {
+  if verdict.judge(trace.history, trace.has_read, :held) is :timed_on_input(_) {
+    return if is_woken_by_any_line(restart(), trace, settings) { Size.of(1) } else { none }
+  }
+
+  input_block(trace, all, settings.largest_dose, (from, to) => {
+    rerun.replay(restart(), from, to, trace, settings)
+  })
+}
+
+// A stage is only run again if that could change its verdict or its timer. `restart` starts it
+// afresh.
 pub fn check<S: Stage, E>(trace: Trace, settings: Settings, restart: fn() -> S fails E) -> Finding {
+  if not trace.has_read { return :not_caught }
+
   all = suspects(trace, settings.largest_dose)
-  evidence = first_evidence(trace, all, settings, (to, pause_at) => {
-    rerun.replay(restart(), 0, to, trace, settings, pause_at).closing
-  }) catch Stalled(_) {
-    return :failed
-  }
+  var timer = timing.of_writes(trace, all, settings, () => restart()) catch Stalled(_) { none }
 
-  if evidence is :nothing { return :not_caught }
-  if evidence is :released { return :released }
-
-  within = {
-    if verdict.judge(trace.history, trace.has_read, evidence) is :timed_on_input(_) {
-      if is_woken_by_any_line(restart(), trace, settings) { Size.of(1) } else { none }
-    } else {
-      input_block(trace, all, settings.largest_dose, (from, to) => {
-        rerun.replay(restart(), from, to, trace, settings)
-      })
+  // A stage with a timer may have a buffer too, but only if something was left at the close.
+  is_explained = timer is not none and steps.tally(trace.history).held == 0
+  var evidence = Evidence.nothing
+  if trace.is_in_doubt() and not is_explained {
+    evidence = first_evidence(trace, all, settings, (to, pause_at) => {
+      rerun.replay(restart(), 0, to, trace, settings, pause_at).closing
+    }) catch Stalled(_) {
+      return :failed
     }
-  } catch Stalled(_) {
-    none
   }
 
-  :caught(within)
+  if evidence is :held {
+    return :caught(release_bound(trace, all, settings, () => restart()) catch Stalled(_) { none })
+  }
+
+  so_far = verdict.judge(trace.history, trace.has_read, evidence)
+  if timer is none and so_far is :unjudged(_) | :timed(_) {
+    timer = timing.of_batches(trace, all, settings, () => restart()) catch Stalled(_) { none }
+  }
+
+  if timer is some(wait) { return :timer(wait) }
+  if evidence is :released { :released } else { :not_caught }
 }

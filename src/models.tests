@@ -189,5 +189,5 @@ pub table timer_of(clockwork: Clockwork, wait: Duration) -> Habit {
   :delaying    | _ => :delays(wait)
 }
 
-// How long a dose takes, which decides how much of a log goes by before a timer goes off.
-pub type Pace = Int where 0 <= it <= 2000
+// Milliseconds for each dose, which decide how much of a log goes by before a timer goes off.
+pub type Pace = Int where 0 <= it <= 3

@@ -56,6 +56,12 @@ fn buffer_note(trace: Trace) -> Text {
   "It flushes {from}{bytes(found.high)} at a time: {found.count} of {flushes.size} flushes agree."
 }
 
+fn late_note(trace: Trace) -> Text {
+  late = trace.history.count(step => step.is_late())
+  if late >= 2 { return "It wrote {late} times with no new input." }
+  "When it was run again, it wrote more than once with no new input."
+}
+
 fn evidence(trace: Trace, settings: Settings) -> List<Text> {
   held = steps.tally(trace.history).held
   at_close = "{bytes(held)} came out when its input closed."
@@ -67,10 +73,7 @@ fn evidence(trace: Trace, settings: Settings) -> List<Text> {
       if held > 0 { notes.push(at_close) }
       notes
     }
-    :timed(wait) => [
-      "It wrote {trace.history.count(step => step.is_late())} times with no new input.",
-      "Its output took up to about {roughly(wait)}.",
-    ]
+    :timed(wait) => [late_note(trace), "Its output took up to about {roughly(wait)}."]
     :timed_on_input(wait) => [
       "Its timer is under {roughly(wait)}, but is only checked when a line arrives.",
       "So the last lines before a lull wait until it's over.",

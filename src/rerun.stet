@@ -5,21 +5,37 @@ import ./closing { Closing }
 import ./inbox { Inbox }
 import ./probe { Settings }
 import ./recorder { Recorder }
-import ./steps { Step }
+import ./steps { Dose, Step }
 
 // The start of what went into a stage, and of what came out from its first dose on.
 pub data Transcript { input: List<u8> = [], output: List<u8> = [] }
+
+pub fn Transcript.first_records(self, count: Size) -> List<u8> {
+  var input = Inbox.new()
+  input.add(@input)
+  input.close()
+  input.take_dose(count).1
+}
 
 // The stage didn't take its input again.
 pub data Stalled {}
 
 // One further run of a stage.
-type Rerun {
+pub type Rerun {
   recorder: Recorder,
   settings: Settings,
   deadline: MonotonicTime,
   pause_at: Size?,
   output: List<u8> = [],
+  dose_at: Size = 0,  // the step of the last dose that was poured
+}
+
+pub fn Rerun.new(first_run: Trace, settings: Settings, pause_at: Size? = none) -> Rerun {
+  now = Clock.monotonic()
+  recorder = Recorder.new(settings.patience, first_run.is_redirected, now)
+
+  // The first run had the time limit for its doses, and again for the close.
+  Rerun { recorder, settings, deadline: now + settings.time_limit * 2, pause_at }
 }
 
 // Waits until the stage has read its input and then been still for `quiet`, or has ended. Returns
@@ -79,11 +95,42 @@ fn Rerun.feed<S: Stage>(edit self, edit stage: S, first_run: Trace, from: Size, 
   @settle(edit stage, 0s)
 }
 
-fn Rerun.close<S: Stage>(edit self, edit stage: S) -> Closing {
+// Feeds some records as one dose.
+pub fn Rerun.pour<S: Stage>(edit self, edit stage: S, input: [u8]) {
+  if not @settle(edit stage, 0s) { fail Stalled {} }
+  @dose_at = @recorder.history.size
+  dose = Dose { records: input.count(byte => inbox.ends_record(byte)), bytes: input.size }
+  @recorder.note_dose(dose, Clock.monotonic())
+  stage.feed(input)
+}
+
+// Watches the stage for a while after it has read what was poured, or until it writes with no new
+// input. Returns its steps since that dose.
+pub fn Rerun.listen<S: Stage>(
+  edit self,
+  edit stage: S,
+  length: Duration,
+  until_late: Bool = false,
+) -> List<Step> {
+  var is_running = @settle(edit stage, 0s)
+  end = Clock.monotonic() + length
+  @deadline += length
+  while is_running and Clock.monotonic() < end {
+    if until_late and @recorder.history[@dose_at..].any(step => step.is_late()) { break }
+    _ = tasks.sleep(1ms)
+    is_running = @settle(edit stage, 0s)
+  }
+
+  copy @recorder.history[@dose_at..]
+}
+
+// Closes the stage's input, and stops it.
+pub fn Rerun.finish<S: Stage>(edit self, take stage: S) -> Closing {
   @output.clear()
   @recorder.note_close(Clock.monotonic())
   stage.close_input()
   _ = @settle(edit stage, @settings.patience)
+  _ = stage.stop()
   Closing { size: steps.tally(@recorder.history).held, bytes: @output }
 }
 
@@ -98,15 +145,10 @@ pub fn replay<S: Stage>(
   settings: Settings,
   pause_at: Size? = none,
 ) -> Outcome {
-  now = Clock.monotonic()
-  recorder = Recorder.new(settings.patience, trace.is_redirected, now)
-
-  // The first run had the time limit for its doses, and again for the close.
-  var rerun = Rerun { recorder, settings, deadline: now + settings.time_limit * 2, pause_at }
+  var rerun = Rerun.new(trace, settings, pause_at)
   is_running = rerun.feed(edit stage, trace, from, to)
   if not is_running and trace.cutoff is not some(:ended_early) { fail Stalled {} }
 
-  closing = if is_running { rerun.close(edit stage) } else { Closing {} }
-  _ = stage.stop()
+  closing = rerun.finish(stage)
   Outcome { history: rerun.recorder.history, closing }
 }

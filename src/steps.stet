@@ -94,6 +94,10 @@ pub fn Tally.before_close(self) -> Int { @answered + @burst + @late }
 
 pub fn Tally.is_mostly_answered(self) -> Bool { @answered > @burst + @late }
 
+// A stage that holds nothing back may still end with a summary, or keep its last line to compare
+// with the next.
+pub fn Tally.kept_little(self) -> Bool { @held <= @largest_dose }
+
 // The input from one output to the next, as positions among the records that were fed.
 pub data Gap { from: Size, to: Size, output: Size } where from <= to
 

@@ -22,8 +22,9 @@ pub type Verdict =
 // What running a stage again showed about the lines that it writes after more input.
 pub type Evidence =
   | nothing
-  | held      // It was keeping them back, and still was after a whole pause.
-  | released  // It was keeping them back, but let them go during a pause.
+  | held             // It was keeping them back, and still was after a whole pause.
+  | released         // It was keeping them back, but let them go during a pause.
+  | timer(Duration)  // It wrote during two pauses, and took this long about it.
 
 // The longest wait that was repeated, or the longer of two. Shorter ones may have caught a timer
 // partway through its period, and the longest may have begun with a line that was discarded.
@@ -68,7 +69,8 @@ pub fn judge(history: [Step], has_read: Bool, evidence: Evidence) -> Verdict {
 
   // No stage is said to hold output on silence alone.
   claim if result is :block_buffered | :timed(_) | :timed_on_input(_) | :holding_everything {
-    evidence is :held or any step in history { step.output > 0 and step.cause is not :dose(_) }
+    evidence is :held | :timer(_)
+      or any step in history { step.output > 0 and step.cause is not :dose(_) }
   }
 
   // No write's size or shape makes a stage buffered, since a prompt one may print anything. Nor do
@@ -82,6 +84,11 @@ pub fn judge(history: [Step], has_read: Bool, evidence: Evidence) -> Verdict {
 
   // A stage that was caught keeping lines back is never called prompt.
   claim if evidence is not :nothing { result is not :prompt }
+
+  // A timer that was measured decides, however the first run's writes and pauses happened to fall.
+  claim if evidence is :timer(wait) {
+    result == :timed(wait) or result is :unjudged(:no_input | :never_read | :silent)
+  }
 
   // A filter that passes some lines on at once is prompt, however many it discards.
   claim if has_read
@@ -103,11 +110,11 @@ pub fn judge(history: [Step], has_read: Bool, evidence: Evidence) -> Verdict {
   late = history.filter(step => step.is_late())
   if sums.before_close() + sums.held == 0 { return :unjudged(:silent) }
 
-  // A prompt stage may still end with a summary, or keep its last line to compare with the next.
-  kept_little = sums.held <= sums.largest_dose
-  looks_prompt = sums.is_mostly_answered() and kept_little and sums.held <= sums.answered
+  if evidence is :timer(wait) { return :timed(wait) }
+
+  looks_prompt = sums.is_mostly_answered() and sums.kept_little() and sums.held <= sums.answered
   if looks_prompt and evidence is :nothing { return :prompt }
-  if late.size >= 2 and kept_little { return :timed(timer_length(late)) }
+  if late.size >= 2 and sums.kept_little() { return :timed(timer_length(late)) }
   if late.size == 1 and sums.held == 0 { return :unjudged(:late_once) }
   if evidence is :released { return :unjudged(:untimed) }
   if evidence is :held {
