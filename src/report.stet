@@ -70,6 +70,12 @@ fn evidence(trace: Trace, settings: Settings) -> List<Text> {
     :block_buffered => {
       gap = counted(trace.releases_within() else steps.longest_gap(trace.history), "line")
       var notes: List<Text> = [buffer_note(trace), "It took up to {gap} of input to flush."]
+      if buffer_size.agreement(buffer_size.flushes(trace.history)) is none {
+        notes.push(
+          "With no size to go by, a timer of over {settings.patience} would look the same."
+        )
+      }
+
       if held > 0 { notes.push(at_close) }
       notes
     }

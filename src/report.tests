@@ -47,6 +47,13 @@ test "a missing buffer size is explained" {
   expect buffer_note(Trace { history: one_line + one_line + one_line }).contains("a line at a time")
 }
 
+test "a buffer is said to look like a long timer just when it has no size" (flushes: List<Bool>) {
+  history = ended(spaced(flushes.map(is_full => if is_full { 4096 } else { 3000 }) + [4096]), 312)
+  trace = Trace { history, finding: :caught(none) }
+  text = render(["filter"], [trace], Settings { patience: 3s }, log, none)
+  expect text.contains("a timer of over 3s would look the same") != text.contains("It flushes")
+}
+
 test "counters that are unknown for one step are given no total" {
   text = render(["cat"], [Trace { history: dose(100) + close(0) }], Settings {}, log, none)
   expect text.contains("unknown        unknown") and text.contains("Its counters are unknown")
