@@ -63,3 +63,14 @@ PERL
 write_middle_log() { write_log 10000 '$1 >= 5000 && $1 < 5500'; }
 
 write_scattered_log() { write_log 5000 '($1 * $1 * 7919 + $1 * 31) % 10007 % 100 == 0'; }
+
+# Checks that a buffer behind the timed filter $1 waits from $2 to $3 minutes.
+cut_waits_behind() {
+  examine_live "$1 | cut -c10-"
+  row 1 timed
+  row 2 'block buffered'
+  says 'It flushes 4,096 bytes at a time'
+  waits 2 "$2" "$3" min
+  waits all "$2" "$3" min
+  never_says 'well over the truth'
+}
