@@ -1,5 +1,7 @@
 import ./bench { Sample, Stage }
-import ./models { Bunches, Model, Quiet, bunched, examine, log_line, log_of, sample }
+import ./models {
+  Bunches, Clockwork, Model, Pace, Quiet, bunched, examine, log_line, log_of, sample,
+}
 
 fn estimates(take stages: List<Model>, log_rate: Str, log: Sample = sample(20_000)) -> List<Delay> {
   traces = examine(edit stages, log)
@@ -183,4 +185,35 @@ test "an input buffer's block is found where only a few blocks have no error" {
   errors = bunched([(10, 1), (30, 1), (75, 1), (20, 1), (40, 1)], 9)
   share = accuracy(stages_of(:input), errors, 30 * errors.size)
   expect share is some(known) and 1.0 <= known <= 1.2
+}
+
+table Wording | around: (Text, Text) | prints_last: Size? {
+  whole       | ("", "")             | none
+  cut         | ("", "")             | 20
+  stamped     | ("alert: ", "")      | none
+  ruled_off   | ("", "-----\n")      | none
+}
+
+// The wait of the last stage, which is a buffer, where the first is a filter with this habit.
+fn wait_behind(first: Model, between: List<Model>, errors: [Bool], passes: Size) -> Delay {
+  stages = [first] + between + [buffer]
+  estimates(stages, "1/s", log_of(errors, passes * errors.size))[stages.size - 1]
+}
+
+test "a buffer waits about as long behind a timer as behind a prompt filter" (
+  clockwork: Clockwork,
+  pace: Pace,
+  wording: Wording,
+  has_relay: Bool,
+  bunches: Bunches,
+  tail: Quiet,
+) {
+  set_time_limit(120s)
+  errors = bunched(bunches, tail)
+  prompt = Model { ..filter, around: wording.around, prints_last: wording.prints_last }
+  timed = Model { ..prompt, habit: models.timer_of(clockwork, 200ms), work: pace * 1ms }
+  between: List<Model> = if has_relay { [relay] } else { [] }
+  :up_to(expected) = wait_behind(prompt, between, errors, 30) else return
+  expect wait_behind(timed, between, errors, 30) is :up_to(seconds)
+    and 0.9 * expected <= seconds <= 1.25 * expected
 }
