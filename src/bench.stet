@@ -46,6 +46,11 @@ pub fn Trace.releases_within(self) -> Size? {
   if @finding is :caught(within) { within } else { none }
 }
 
+// Whether it wrote by the clock, even if the clock couldn't be measured.
+pub fn Trace.has_timer(self) -> Bool {
+  @verdict() is :timed(_) | :timed_on_input(_) | :unjudged(:late_once | :untimed)
+}
+
 // Whether catching the stage would change its verdict.
 pub fn Trace.is_in_doubt(self) -> Bool {
   verdict.judge(@history, @has_read, :held) != verdict.judge(@history, @has_read, :nothing)

@@ -7,7 +7,8 @@ import ./timeline { Timeline }
 
 pub type Delay =
   | up_to(seconds: F64)
-  | until_closed_or_full  // A run can't tell `sort` from a buffer that it didn't fill.
+  | at_most(seconds: F64)  // It may be far less, since an earlier timer hid when the lines came.
+  | until_closed_or_full   // A run can't tell `sort` from a buffer that it didn't fill.
   | unknown
 
 // The log that the first stage was fed, which is the sample over and over.
@@ -17,14 +18,18 @@ fn Log.seconds(self, lines: Int) -> F64 { F64(lines) / @rate.lines_per_second }
 
 // A buffer's delay comes from how many lines it took to flush, and not from its size. So it's known
 // where the size isn't, as for a stage that buffers its input.
-fn wait_for_input(trace: Trace, arrivals: Timeline, log: Log) -> F64 {
-  log.seconds(
-    if trace.releases_within() is some(records) {
-      arrivals.longest_anywhere(records, log.sample_lines)
-    } else {
-      filling.longest_wait(trace.history, arrivals, log.sample_lines, log.fed)
-    }
-  )
+fn wait_for_input(trace: Trace, timer: Duration, arrivals: Timeline, log: Log) -> Delay {
+  lines = if trace.releases_within() is some(records) {
+    arrivals.longest_anywhere(records, log.sample_lines)
+  } else {
+    filling.longest_wait(trace.history, arrivals, log.sample_lines, log.fed)
+  }
+
+  seconds = timer.float_seconds() + log.seconds(lines)
+  doubt = arrivals.doubt else return :up_to(seconds)
+
+  // The sample repeats, so a line can't be out by more than a pass.
+  :at_most(seconds + log.seconds(min(doubt, log.sample_lines)))
 }
 
 fn delay_of(trace: Trace, arrivals: Timeline?, log: Log) -> Delay {
@@ -33,11 +38,11 @@ fn delay_of(trace: Trace, arrivals: Timeline?, log: Log) -> Delay {
     :timed(wait) => :up_to(wait.float_seconds())
     :timed_on_input(wait) => {
       known = arrivals else return :unknown
-      :up_to(wait.float_seconds() + wait_for_input(trace, known, log))
+      wait_for_input(trace, wait, known, log)
     }
     :block_buffered => {
       known = arrivals else return :unknown
-      :up_to(wait_for_input(trace, known, log))
+      wait_for_input(trace, 0s, known, log)
     }
     :holding_everything => :until_closed_or_full
     :unjudged(_) => :unknown
@@ -72,16 +77,16 @@ pub fn total(delays: [Delay]) -> Delay {
 
   var sum = 0.0
   for delay in delays {
-    if delay is :up_to(seconds) { sum += seconds }
+    if delay is :up_to(seconds) | :at_most(seconds) { sum += seconds }
   }
 
-  :up_to(sum)
+  if delays.any(delay => delay is :at_most(_)) { :at_most(sum) } else { :up_to(sum) }
 }
 
 // An estimate doesn't deserve more than about three figures.
 pub fn Delay.describe(self) -> Text {
   seconds = match self {
-    :up_to(known) => known
+    :up_to(known) | :at_most(known) => known
     :until_closed_or_full => return "until closed or full"
     :unknown => return "unknown"
   }

@@ -28,7 +28,7 @@ fn longest_real_wait(
 
     fresh = whole_lines(stages[stages.size - 1].sent)[shown..]
     for line in fresh.words() {
-      longest = max(longest, now - (line[1..].parse_digits(10) else panic("it's a time")))
+      longest = max(longest, now - (line[2..].parse_digits(10) else panic("it's a time")))
     }
 
     shown += fresh.size
@@ -104,7 +104,7 @@ table stages_of(layout: Layout) -> List<Model> {
 // for every stage.
 fn accuracy(stages: List<Model>, errors: [Bool], budget: Size) -> F64? {
   delays = estimates(stages, "1/s", log_of(errors, budget))
-  :up_to(seconds) = total(delays) else return none
+  (:up_to(seconds) | :at_most(seconds)) = total(delays) else return none
   if delays.any(delay => delay is :unknown) { return none }
 
   // A stage that kept no line for two doses of this run may be called prompt, as README.md says.
@@ -189,7 +189,7 @@ test "an input buffer's block is found where only a few blocks have no error" {
 
 table Wording | around: (Text, Text) | prints_last: Size? {
   whole       | ("", "")             | none
-  cut         | ("", "")             | 20
+  cut         | ("", "")             | 42
   stamped     | ("alert: ", "")      | none
   ruled_off   | ("", "-----\n")      | none
 }
@@ -216,4 +216,23 @@ test "a buffer waits about as long behind a timer as behind a prompt filter" (
   :up_to(expected) = wait_behind(prompt, between, errors, 30) else return
   expect wait_behind(timed, between, errors, 30) is :up_to(seconds)
     and 0.9 * expected <= seconds <= 1.25 * expected
+}
+
+test "behind a timer whose lines can't be placed, the wait errs long and is known to" (
+  clockwork: Clockwork,
+  pace: Pace,
+  bunches: Bunches,
+  tail: Quiet,
+) {
+  set_time_limit(120s)
+  errors = bunched(bunches, tail)
+  prompt = Model {
+    ..filter,
+    around: ("an error was seen in the log, as follows:", ""),
+    prints_last: 0,
+  }
+
+  timed = Model { ..prompt, habit: models.timer_of(clockwork, 200ms), work: pace * 1ms }
+  :up_to(expected) = wait_behind(prompt, [], errors, 30) else return
+  expect wait_behind(timed, [], errors, 30) is :at_most(seconds) and seconds >= 0.9 * expected
 }

@@ -173,7 +173,7 @@ pub fn bunched(bunches: [(Quiet, Errors)], tail: Quiet) -> List<Bool> {
 }
 
 pub fn log_line(is_error: Bool, time: Int) -> Text {
-  "{if is_error { "E" } else { "I" }}{time.zero_pad(43)}\n"
+  "{if is_error { "E" } else { "I" }}/{time.zero_pad(42)}\n"
 }
 
 pub fn log_of(errors: [Bool], budget: Size) -> Sample {

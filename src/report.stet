@@ -177,7 +177,7 @@ fn stage_table(commands: [Text], traces: [Trace], delays: List<Delay>?) -> Text 
 fn conclusion(delays: [Delay]) -> Text {
   total = delay.total(delays)
   seconds = match total {
-    :up_to(known) => known
+    :up_to(known) | :at_most(known) => known
     :until_closed_or_full => {
       return "A line waits until the input closes, or until a buffer fills that this run didn't fill."
     }
@@ -204,7 +204,14 @@ pub fn render(
   delays = log_rate.map(given => delay.of_stages(traces, sample.lines.size, given))
   var text = stage_table(commands, traces, delays)
   for at, trace in traces {
-    remarks = evidence(trace, settings) + counter_notes(trace) + mishaps(trace, settings)
+    var remarks = evidence(trace, settings)
+    if delays is some(known) and known[at] is :at_most(_) {
+      remarks.push(
+        "Its wait may be well over the truth, since this run can't show when a timer's lines arrived."
+      )
+    }
+
+    remarks.append(counter_notes(trace) + mishaps(trace, settings))
     if not remarks.is_empty() {
       text.add("\nStage {at + 1} is {title(trace.verdict())}.\n")
       for remark in remarks { text.add("  {remark}\n") }

@@ -1,10 +1,15 @@
 // When each record reaches a stage. Time is counted in lines of the log, which arrive evenly.
 import ./bench { Trace }
+import ./origins
 import ./steps { Step }
 import ./verdict { Verdict }
 
 // `times[n]` is when the nth record arrives, and `times[0]` is when the log starts.
-pub type Timeline { times: List<Size> } where times.size > 0
+pub type Timeline {
+  times: List<Size>,
+  // How much sooner a record may have arrived, if an earlier timer's lines couldn't be placed.
+  pub readonly doubt: Size? = none,
+} where times.size > 0
 
 pub fn of_log(lines: Size) -> Timeline { Timeline { times: List.filled_by(lines + 1, n => n) } }
 
@@ -48,8 +53,8 @@ pub fn Timeline.longest_anywhere(self, count: Size, sample_lines: Size) -> Int {
   max(@longest(count, 0, @records()), again.longest(count, 0, again.records()))
 }
 
-// How many of the latest records of input are taken to have made a write. A timer's lines are taken
-// to have come together, since a fast run can't show how they're spread.
+// How many of the latest records of input are taken to have made a write. A timer's lines that
+// couldn't be placed are taken to have come together, which makes for the longer wait.
 fn sources(verdict: Verdict, within: Size?, step: Step, since_write: Size) -> Size {
   match verdict {
     :prompt | :unjudged(_) => step.dose()?.records else 0
@@ -63,7 +68,13 @@ fn sources(verdict: Verdict, within: Size?, step: Step, since_write: Size) -> Si
 pub fn Timeline.through(self, trace: Trace, count: Size) -> Timeline {
   verdict = trace.verdict()
   heading = trace.records_out - trace.history.sum(step => step.records)
-  var times = List<Size>.filled(min(heading, count) + 1, 0), fed: Size = 0, previous: Size = 0
+  var times = List<Size>.filled(min(heading, count) + 1, 0)
+  if trace.has_timer() and origins.of(trace) is some(placed) {
+    times.append(placed.first_items(count + 1 - times.size).map(origin => @times[origin]))
+    return Timeline { times, doubt: @doubt }
+  }
+
+  var fed: Size = 0, previous: Size = 0, longest_between: Size = 0
   for step in trace.history {
     fed += step.dose()?.records else 0
     spread = sources(verdict, trace.releases_within(), step, fed - previous)
@@ -71,8 +82,14 @@ pub fn Timeline.through(self, trace: Trace, count: Size) -> Timeline {
       times.push(@times[fed - spread + (n * spread).ceil_div(step.records)])
     }
 
-    if step.records > 0 { previous = fed }
+    if step.records > 0 {
+      longest_between = max(longest_between, @times[fed] - @times[previous])
+      previous = fed
+    }
   }
 
-  Timeline { times }
+  Timeline {
+    times,
+    doubt: if trace.has_timer() { (@doubt else 0) + longest_between } else { @doubt },
+  }
 }
