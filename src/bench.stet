@@ -3,7 +3,7 @@ import tasks
 import ./filling
 import ./holding { Finding }
 import ./inbox { Inbox }
-import ./probe { Cutoff, Probe, Settings, Supply }
+import ./probe { Cutoff, Need, Probe, Settings, Supply }
 import ./recorder { Sighting }
 import ./rerun { Transcript }
 import ./steps { Step }
@@ -70,10 +70,20 @@ type Station {
 
 type Bench { stations: List<Station>, lines_fed: Size = 0, passes_wanted: Size = 1 }
 
+fn Bench.is_behind_timer(self, at: Size) -> Bool {
+  @stations[..at].any(each => each.probe.may_have_timer())
+}
+
 fn Bench.review_passes(edit self, sample: Sample) {
   wanted =
     @stations.map(each => filling.passes_wanted(each.probe.recorder.history, sample.lines.size))
   @passes_wanted = wanted.max() else panic("there's a stage")
+
+  // How far the log gets ahead of a timer differs from run to run, and the estimate shouldn't.
+  // So go past the point where it's trusted. The last pass may stop a dose short.
+  if @passes_wanted > 1 and @is_behind_timer(@stations.size - 1) {
+    @passes_wanted = max(@passes_wanted, filling.trusted_passes + 1)
+  }
 }
 
 fn Bench.refill(edit self, sample: Sample, settings: Settings) {
@@ -112,15 +122,27 @@ fn Bench.supply(self, at: Size) -> Supply {
 }
 
 // The whole sample is fed at least once, since the estimate rests on which parts of it get through.
-fn Bench.is_needed(self, at: Size, sample: Sample) -> Bool {
+fn Bench.need(self, at: Size, sample: Sample, settings: Settings) -> Need {
   // If the log ends too soon to time a buffer, the later stages still get the last of it.
   wants_pass = @lines_fed < @passes_wanted * sample.lines.size
     and (@stations[0].probe.is_feeding() or @passes_wanted > 1)
-  wants_pass or (@stations.get(at + 1) is some(next) and next.probe.is_feeding())
+  is_asked = @stations.get(at + 1) is some(next)
+    and next.probe.is_feeding()
+    and not next.probe.is_taking_the_rest
+  if wants_pass or is_asked { return :more }
+
+  // A timer lets the log run far ahead, so what it keeps of those passes may be yet to come.
+  if settings.wants_delay and @is_behind_timer(at) { :the_rest } else { :nothing }
 }
 
 // Returns whether it did anything to the stage.
-fn Bench.attend<S: Stage>(edit self, at: Size, edit stage: S, sample: Sample) -> Bool {
+fn Bench.attend<S: Stage>(
+  edit self,
+  at: Size,
+  edit stage: S,
+  sample: Sample,
+  settings: Settings,
+) -> Bool {
   if @stations[at].probe.is_stopped() { return false }
   if @stations[at].probe.wants_look(Clock.monotonic()) {
     sighting = stage.look()
@@ -132,10 +154,10 @@ fn Bench.attend<S: Stage>(edit self, at: Size, edit stage: S, sample: Sample) ->
   }
 
   supply = @supply(at)
-  is_needed = @is_needed(at, sample)
+  need = @need(at, sample, settings)
   now = Clock.monotonic()
   edit station = @stations[at]
-  match station.probe.decide(supply, is_needed, now) {
+  match station.probe.decide(supply, need, now) {
     :wait => return false
     :dose(most_records) => {
       (dose, bytes) = station.inbox.take_dose(most_records)
@@ -187,7 +209,7 @@ pub fn run<S: Stage, E>(
     bench.refill(sample, settings)
     var has_acted = false
     for at in 0..stages.size {
-      if bench.attend(at, edit stages[at], sample) { has_acted = true }
+      if bench.attend(at, edit stages[at], sample, settings) { has_acted = true }
     }
 
     if not has_acted {

@@ -27,8 +27,8 @@ fn longest_real_wait(
     }
 
     fresh = whole_lines(stages[stages.size - 1].sent)[shown..]
-    for line in fresh.words() {
-      longest = max(longest, now - (line[2..].parse_digits(10) else panic("it's a time")))
+    for time in fresh.words().filter_map(word => word.last_items(42).parse_digits(10)) {
+      longest = max(longest, now - Int(time))
     }
 
     shown += fresh.size
@@ -214,8 +214,13 @@ test "a buffer waits about as long behind a timer as behind a prompt filter" (
   timed = Model { ..prompt, habit: models.timer_of(clockwork, 200ms), work: pace * 1ms }
   between: List<Model> = if has_relay { [relay] } else { [] }
   :up_to(expected) = wait_behind(prompt, between, errors, 30) else return
+  real = F64(longest_real_wait([prompt, buffer], errors, 30 * errors.size))
+
+  // A filling is only known to within a dose, and that may take in another lull.
+  roomier = Model { habit: :blocks(1024 + 5 * 52) }
+  with_a_dose = F64(longest_real_wait([prompt, roomier], errors, 30 * errors.size))
   expect wait_behind(timed, between, errors, 30) is :up_to(seconds)
-    and 0.9 * expected <= seconds <= 1.25 * expected
+    and 0.95 * real <= seconds <= 1.25 * max(expected, with_a_dose)
 }
 
 test "behind a timer whose lines can't be placed, the wait errs long and is known to" (
@@ -226,13 +231,18 @@ test "behind a timer whose lines can't be placed, the wait errs long and is know
 ) {
   set_time_limit(120s)
   errors = bunched(bunches, tail)
-  prompt = Model {
-    ..filter,
-    around: ("an error was seen in the log, as follows:", ""),
-    prints_last: 0,
-  }
+  habit = models.timer_of(clockwork, 200ms)
 
-  timed = Model { ..prompt, habit: models.timer_of(clockwork, 200ms), work: pace * 1ms }
-  :up_to(expected) = wait_behind(prompt, [], errors, 30) else return
-  expect wait_behind(timed, [], errors, 30) is :at_most(seconds) and seconds >= 0.9 * expected
+  // Its lines are as long as the log's, and are all alike.
+  timed = Model { ..filter, habit, work: pace * 1ms, around: ("!".repeat(44), ""), prints_last: 0 }
+  if wait_behind(filter, [], errors, 30) is not :up_to(_) { return }
+  real = F64(longest_real_wait([filter, buffer], errors, 30 * errors.size))
+  expect wait_behind(timed, [], errors, 30) is :at_most(seconds) and seconds >= 0.95 * real
+}
+
+test "a buffer gets all of a timer's lines, though it has shown its size before the lull" {
+  timed = Model { ..filter, habit: :timer(200ms) }
+  errors = bunched([(0, 80), (0, 80)], 400)
+  between = each(List<Model>(), [relay])
+  expect wait_behind(timed, between, errors, 30) is :up_to(seconds) and 420.0 <= seconds <= 450.0
 }

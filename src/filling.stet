@@ -3,7 +3,7 @@ import ./steps { Gap, Step }
 import ./timeline { Timeline }
 
 // After this many passes of the sample, the gaps that were seen are taken to include the longest.
-const trusted_passes = 5
+pub const trusted_passes = 5
 
 // After this many flushes, they're taken to include one where the stage keeps most.
 const trusted_flushes = 10

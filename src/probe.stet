@@ -23,6 +23,12 @@ pub type Supply =
   | pending  // There's no record yet, or the next stage has a backlog.
   | exhausted
 
+// What the pipeline wants of a stage once enough is known about the stage itself.
+pub type Need =
+  | nothing
+  | the_rest  // It's to take what the stage before it still writes, and ask for no more.
+  | more
+
 pub type Action = wait | dose(most_records: Size) | close | stop
 
 // Why the feeding stopped before its time.
@@ -33,6 +39,7 @@ type Phase = feeding | closing(since: MonotonicTime) | stopped
 pub type Probe {
   pub readonly recorder: Recorder,
   pub readonly cutoff: Cutoff? = none,
+  pub readonly is_taking_the_rest: Bool = false,
   settings: Settings,
   phase: Phase = :feeding,
   is_at_rest: Bool = false,
@@ -44,6 +51,8 @@ pub type Probe {
   silent_doses: Size = 0,  // since the last output
   was_ever_silent: Bool = false,
   late_outputs: Size = 0,
+  has_burst: Bool = false,
+  has_cut_a_record: Bool = false,
   next_pause: Size? = doses_before_first_pause,  // It follows the first silent dose from this one.
   has_enough: Bool = false,
   reviewed_steps: Size = 0,  // how many steps `has_enough` takes into account
@@ -56,6 +65,11 @@ pub fn Probe.new(settings: Settings, is_last: Bool, now: MonotonicTime) -> Probe
 pub fn Probe.is_feeding(self) -> Bool { @phase is :feeding }
 
 pub fn Probe.is_stopped(self) -> Bool { @phase is :stopped }
+
+// A timer that goes off during the feeding writes a burst of whole records.
+pub fn Probe.may_have_timer(self) -> Bool {
+  @late_outputs > 0 or (@has_burst and not @has_cut_a_record)
+}
 
 // A stage that's at work is looked at as often as possible, and one at rest now and then.
 pub fn Probe.wants_look(self, now: MonotonicTime) -> Bool {
@@ -109,6 +123,8 @@ pub fn Probe.observe(edit self, sighting: Sighting, now: MonotonicTime) {
   is_dose = last.cause is :dose(_)
   is_new_and_overdue =
     @silent_doses > 0 and steps.is_overdue(@recorder.history, @recorder.history.size - 1)
+  if steps.is_burst(@recorder.history, @recorder.history.size - 1) { @has_burst = true }
+  if last.cuts_a_record { @has_cut_a_record = true }
   if is_new_and_late or is_new_and_overdue { @confirm_timer() }
   if has_output { @silent_doses = 0 } else if is_dose { @was_ever_silent = true }
   if @is_pause_due() and not @is_owed_a_pause(now) { @next_pause = none }
@@ -145,9 +161,8 @@ fn Probe.stop(edit self) -> Action {
   :stop
 }
 
-// `is_needed` says that the pipeline wants this stage fed even once enough is known about it.
 // After a `:dose`, the caller reports what it gave with `note_dose`.
-pub fn Probe.decide(edit self, supply: Supply, is_needed: Bool, now: MonotonicTime) -> Action {
+pub fn Probe.decide(edit self, supply: Supply, need: Need, now: MonotonicTime) -> Action {
   if @phase is :stopped or @recorder.is_step_open { return :wait }
   if @has_ended { return @stop() }
 
@@ -165,9 +180,11 @@ pub fn Probe.decide(edit self, supply: Supply, is_needed: Bool, now: MonotonicTi
   if @is_pause_due() { return :wait }
 
   // An old review isn't enough to close on, since the stage may have flushed again.
-  if @has_enough and not is_needed and @reviewed_steps < @recorder.history.size { @review() }
+  if @has_enough and need is :nothing and @reviewed_steps < @recorder.history.size { @review() }
   is_confirming = @next_pause is some(dose) and @doses < dose
-  wants_input = supply is not :exhausted and (is_needed or is_confirming or not @has_enough)
+  is_known = @has_enough and not is_confirming
+  @is_taking_the_rest = is_known and need is :the_rest
+  wants_input = supply is not :exhausted and (need is not :nothing or not is_known)
   if wants_input and not is_out_of_time {
     return if supply is :ready { :dose(@next_dose_size()) } else { :wait }
   }

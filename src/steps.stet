@@ -30,7 +30,7 @@ pub fn Step.is_late(self) -> Bool { @cause is :pause(_) and @output > 0 }
 
 // Whether this step's output looks like a buffer being emptied, and not like a reply to its dose.
 // The factor leaves room for a filter that decorates the lines that it keeps.
-fn is_burst(steps: [Step], at: Size) -> Bool {
+pub fn is_burst(steps: [Step], at: Size) -> Bool {
   require at < steps.size
 
   step = steps[at]
