@@ -246,3 +246,9 @@ test "a buffer gets all of a timer's lines, though it has shown its size before 
   between = each(List<Model>(), [relay])
   expect wait_behind(timed, between, errors, 30) is :up_to(seconds) and 420.0 <= seconds <= 450.0
 }
+
+test "errors in an input block reach the next buffer when they were logged" {
+  errors = bunched([(0, 10)], 162)
+  share = accuracy(stages_of(:input_then_output), errors, 3 * errors.size)
+  expect share is some(known) and known >= 0.95
+}
