@@ -69,7 +69,10 @@ pub fn Timeline.through(self, trace: Trace, count: Size) -> Timeline {
   verdict = trace.verdict()
   heading = trace.records_out - trace.history.sum(step => step.records)
   var times = List<Size>.filled(min(heading, count) + 1, 0)
-  if trace.has_timer() and origins.of(trace) is some(placed) {
+
+  // A timer's write, or an input block's, doesn't show where in that input the kept lines were.
+  hides_origins = trace.has_timer() or trace.releases_within() is not none
+  if hides_origins and origins.of(trace) is some(placed) {
     times.append(placed.first_items(count + 1 - times.size).map(origin => @times[origin]))
     return Timeline { times, doubt: @doubt }
   }
