@@ -252,3 +252,23 @@ test "a stage that delays each line is timed, although its writes follow other d
   found = examine(edit stages, models.log_of(errors, 4000))[0].verdict()
   expect found is :timed(measured) and wait <= measured <= wait + 4ms
 }
+
+type BatchSize = Int where 10 <= it <= 30
+
+test "a stage that joins its lines in batches is buffered, however short they are" (
+  lines: BatchSize,
+  keeps_one_in: Scarcity,
+  width: Width,
+  is_behind_filter: Bool,
+) {
+  habit = Habit.joins(lines, each(u8(' '), u8(',')))
+  filter = Model { habit: :at_once, keeps_one_in: keeps_one_in + 4, prints_last: width }
+  var stages: List<Model> = if is_behind_filter {
+    [filter, Model { habit }]
+  } else {
+    [Model { ..filter, habit }]
+  }
+
+  traces = examine(edit stages, numbered(500, budget: 8000))
+  expect traces[traces.size - 1].verdict() == :block_buffered
+}

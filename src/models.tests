@@ -15,6 +15,7 @@ pub type Habit =
   | capped_timer(Duration, lines: Size)  // As `timer`, but it also writes once it has this many.
   | delays(Duration)  // It writes each line this long after it came.
   | reads_blocks(Size)  // It does nothing until it has read this much, as mawk does.
+  | joins(lines: Size, separator: u8)  // It writes this many lines as one, as xargs does.
   | one_behind  // It writes a line when it gets the next one that it keeps.
   | at_close
   | deaf  // It never reads, and never ends.
@@ -50,6 +51,17 @@ fn Model.flush(edit self, size: Size) {
   @held_since = none
 }
 
+fn Model.flush_joined(edit self) {
+  if @habit is :joins(_, separator) and not @buffer.is_empty() {
+    last = @buffer.size - 1
+    for edit byte in @buffer[..last] {
+      if byte == '\n' { byte = separator }
+    }
+
+    @flush(@buffer.size)
+  }
+}
+
 fn Model.take_line(edit self, line: [u8]) {
   if @keeps_only_errors and not line.starts_with("E") { return }
   @lines += 1
@@ -66,6 +78,7 @@ fn Model.take_line(edit self, line: [u8]) {
       @held_since = @held_since else Clock.monotonic()
       if @buffer.count(byte => byte == '\n') >= most { @flush(@buffer.size) }
     }
+    :joins(most, _) => if @buffer.count(byte => byte == '\n') >= most { @flush_joined() }
     :delays(wait) => @delayed.push_back((Clock.monotonic() + wait, printed.size))
     :lazy_timer(wait) => {
       since = @held_since else Clock.monotonic()
@@ -84,6 +97,7 @@ fn Model.take_input(edit self) {
 }
 
 fn Model.end(edit self) {
+  @flush_joined()
   if not @has_ended { @buffer.extend(@summary) }
   @flush(@buffer.size)
   @has_ended = true
