@@ -1,5 +1,6 @@
 // Tells lines that a stage was keeping back from what it prints at the close anyway.
 import ./inbox
+import ./words
 
 // A summary may grow and shrink by this many bytes as the input goes on, since its figures change
 // and it may quote a line. Less is allowed for where size is all that there is to go by.
@@ -18,13 +19,27 @@ pub data Closings {
   after: Closing,
 }
 
+// Whether the late closing has several more lines of `input` in it than the early one, which turn
+// up in `write`. A batch may join them into one record, and a summary may quote a single line.
+fn Closings.has_joined_lines(self, write: [u8], input: [u8]) -> Bool {
+  gained = words.bag(@late.bytes).without(words.bag(@early.bytes))
+  written = gained.shared_with(words.bag(write))
+  if 3 * written.bytes() < 2 * gained.bytes() { return false }
+
+  quoted = written.shared_with(words.bag(input))
+  lines = input.split_where(byte => inbox.ends_record(byte))
+  quoted.bytes() > 0 and lines.all(line => quoted.without(words.bag(line)).bytes() > 0)
+}
+
 // Held output builds up, and is gone once it's written. A summary stays, or goes on growing.
-fn Closings.rise_and_fall(self) -> Int {
+fn Closings.rise_and_fall(self, write: [u8], input: [u8]) -> Int {
   anyway = max(@early.size, @after.size)
   extra = @late.size - anyway
   wobble = if @late.bytes.is_empty() { unseen_summary_wobble } else { summary_wobble }
   has_more_records = @late.records() > max(@early.records(), @after.records())
-  if extra > 0 and (anyway == 0 or has_more_records or extra > wobble) { extra } else { 0 }
+  is_held = extra > 0
+    and (anyway == 0 or has_more_records or extra > wobble or @has_joined_lines(write, input))
+  if is_held { extra } else { 0 }
 }
 
 fn count_records(bytes: [u8]) -> Map<List<u8>, Size> {
@@ -67,10 +82,11 @@ pub fn Closings.has_passing_record(self, write: [u8]) -> Bool {
   })
 }
 
-// How many bytes of `write` the stage was already holding at the late closing.
-pub fn Closings.held(self, write: [u8]) -> Int {
+// How many bytes of `write` the stage was already holding at the late closing. `input` is what it
+// had been fed by then, since its write before.
+pub fn Closings.held(self, write: [u8], input: [u8]) -> Int {
   // A stage that had nothing to write at the close, or always the same, was holding nothing.
   claim if @late == Closing {} or (@early == @late and @late == @after) { result == 0 }
 
-  max(@rise_and_fall(), @foreseen(write))
+  max(@rise_and_fall(write, input), @foreseen(write))
 }

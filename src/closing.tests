@@ -1,7 +1,8 @@
 fn closing(text: Str) -> Closing { Closing { size: text.size, bytes: text.bytes } }
 
-fn held(early: Str, late: Str, after: Str, write: Str) -> Int {
-  Closings { early: closing(early), late: closing(late), after: closing(after) }.held(write.bytes)
+fn held(early: Str, late: Str, after: Str, write: Str, input: Str = "") -> Int {
+  closings = Closings { early: closing(early), late: closing(late), after: closing(after) }
+  closings.held(write.bytes, input.bytes)
 }
 
 test "lines that the close brings out early were held" {
@@ -17,4 +18,15 @@ test "a summary isn't held output" {
   expect held("last: a\n", "last: {"b".repeat(200)}\n", "last: c\n", write: "a\n") == 0
   expect held("a\n", "a\n", "a\na\n", write: "a\n") == 0  // It lists what it kept.
   expect held("", "seen\n".repeat(50), "seen\n".repeat(60), write: "a\n") == 0
+}
+
+test "lines that are joined into one were held, if there are several and they're written later" {
+  input = "job a\njob b\njob c\n"
+  expect held("[a]\n", "[a,b,c]\n", "[e]\n", write: "[a,b,c,d]\n", input: input) == 4
+
+  // It discarded them.
+  expect held("[a]\n", "[a,b,c]\n", "[e]\n", write: "job d\n", input: input) == 0
+
+  // It quotes one.
+  expect held("a\n", "job c\n", "e\n", write: "job c failed\n", input: input) == 0
 }

@@ -5,7 +5,7 @@
 import ./bench { Stage, Trace }
 import ./closing { Closing, Closings }
 import ./probe { Settings }
-import ./rerun { Outcome, Stalled }
+import ./rerun { Outcome, Stalled, Transcript }
 import ./steps
 import ./timing
 import ./verdict { Evidence }
@@ -79,18 +79,19 @@ fn Suspect.is_explained_by(self, held: Int) -> Bool {
 
 fn Suspect.silence(self) -> Int { @end - @previous }
 
-fn Suspect.is_shown_by(self, closings: Closings, output: [u8], dose: Size) -> Bool {
-  write = output.slice(@offset, @offset + @size) else []
+fn Suspect.is_shown_by(self, closings: Closings, first_run: Transcript, dose: Size) -> Bool {
+  write = first_run.output.slice(@offset, @offset + @size) else []
+  input = first_run.stretch(@previous, @late)
 
   // One line will do if it's more than a dose old, since a count would have changed by then.
   (@end - @late > dose and closings.has_passing_record(write))
-    or @is_explained_by(closings.held(write))
+    or @is_explained_by(closings.held(write, input))
 }
 
 // `close_at` replays so many records and closes the input, after a pause if one is given a place.
 fn examine<E>(
   suspect: Suspect,
-  output: [u8],
+  first_run: Transcript,
   dose: Size,
   close_at: fn(Size, Size?) -> Closing fails E,
 ) -> Evidence {
@@ -100,11 +101,11 @@ fn examine<E>(
   // These are a line past each write, so that a note on discarded lines is in all three.
   after = close_at(suspect.end + 1, none)
   early = if suspect.late > suspect.previous { close_at(suspect.previous + 1, none) } else { after }
-  if not suspect.is_shown_by(Closings { early, late, after }, output, dose) { return :nothing }
+  if not suspect.is_shown_by(Closings { early, late, after }, first_run, dose) { return :nothing }
 
   // A timer's lines come out at the close too. Only a buffer's are still there after a pause.
   patient = Closings { early, late: close_at(suspect.late, suspect.late), after }
-  if suspect.is_shown_by(patient, output, dose) { :held } else { :released }
+  if suspect.is_shown_by(patient, first_run, dose) { :held } else { :released }
 }
 
 // `run` replays the input from one record to another.
@@ -165,7 +166,7 @@ fn first_evidence<E>(
   for n in 0..count {
     if Clock.monotonic() - start >= settings.time_limit { break }
     suspect = all[min((1 << n) - 1, all.size - count + n)]
-    evidence = examine(suspect, trace.transcript.output, settings.largest_dose, close_at)
+    evidence = examine(suspect, trace.transcript, settings.largest_dose, close_at)
     if evidence is not :nothing { return evidence }
   }
 

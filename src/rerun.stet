@@ -10,11 +10,15 @@ import ./steps { Dose, Step }
 // The start of what went into a stage, and of what came out from its first dose on.
 pub data Transcript { input: List<u8> = [], output: List<u8> = [] }
 
-pub fn Transcript.first_records(self, count: Size) -> List<u8> {
+// The input from one record to another.
+pub fn Transcript.stretch(self, from: Size, to: Size) -> List<u8> {
+  require from <= to
+
   var input = Inbox.new()
   input.add(@input)
   input.close()
-  input.take_dose(count).1
+  _ = input.take_dose(from)
+  input.take_dose(to - from).1
 }
 
 // The stage didn't take its input again.

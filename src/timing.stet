@@ -40,7 +40,7 @@ data Glance {
 
 fn glance<S: Stage>(take stage: S, records: Size, trace: Trace, settings: Settings) -> Glance {
   var run = Rerun.new(trace, settings)
-  run.pour(edit stage, trace.transcript.first_records(records))
+  run.pour(edit stage, trace.transcript.stretch(0, records))
   written = steps.tally(run.listen(edit stage, recorder.reply_time)).before_close()
   closing = run.finish(stage)
 
@@ -54,7 +54,7 @@ fn glance<S: Stage>(take stage: S, records: Size, trace: Trace, settings: Settin
 // Feeds the stage these records twice, and returns how long it kept them the second time. The first
 // may find it starting up, or its timer partway through.
 fn measure<S: Stage>(take stage: S, records: Size, trace: Trace, settings: Settings) -> Duration? {
-  input = trace.transcript.first_records(records)
+  input = trace.transcript.stretch(0, records)
   pause = settings.patience + recorder.reply_time
   var run = Rerun.new(trace, settings), wait: Duration? = none
   run.pour(edit stage, input)

@@ -17,5 +17,29 @@ pub fn of(bytes: [u8]) -> List<List<u8>> {
   found
 }
 
+// How many times each word comes.
+pub type Bag { counts: Map<List<u8>, Size> }
+
+pub fn bag(bytes: [u8]) -> Bag {
+  var counts = Map<List<u8>, Size>()
+  for word in of(bytes) { counts.get_or_insert(word, 0) += 1 }
+  Bag { counts }
+}
+
+fn Bag.count(self, word: [u8]) -> Size { @counts.get(word) else 0 }
+
+pub fn Bag.without(self, other: Bag) -> Bag {
+  var counts = Map<List<u8>, Size>()
+  for word, count in @counts {
+    if count > other.count(word) { counts[word] = count - other.count(word) }
+  }
+
+  Bag { counts }
+}
+
+pub fn Bag.shared_with(self, other: Bag) -> Bag { @without(@without(other)) }
+
+pub fn Bag.bytes(self) -> Int { @counts.map((word, count) => word.size * count).sum() }
+
 expect of(`{"at":"10:15:00","ERROR":31} -- checkout: took`).join(" ")
   == "at 10:15:00 error 31 checkout took".bytes
