@@ -252,3 +252,8 @@ test "errors in an input block reach the next buffer when they were logged" {
   share = accuracy(stages_of(:input_then_output), errors, 3 * errors.size)
   expect share is some(known) and known >= 0.95
 }
+
+test "an input buffer is caught although most of its errors come just before a block ends" {
+  errors = bunched([(361, 2), (47, 10), (128, 2)], 255)
+  expect accuracy(stages_of(:input), errors, 30 * errors.size) is some(share) and share >= 1.0
+}
