@@ -154,7 +154,8 @@ fn input_block<E>(
   if last_gap.records() > block and steps.tally(trace.history).held > 0 { none } else { block }
 }
 
-// Checks a few writes, mostly early ones, which take least input to reach.
+// Checks a few writes, mostly early ones, which take least input to reach. Each is the largest
+// since the one before, since more lines are likelier to include an old one.
 fn first_evidence<E>(
   trace: Trace,
   all: [Suspect],
@@ -163,9 +164,13 @@ fn first_evidence<E>(
 ) -> Evidence {
   start = Clock.monotonic()
   count = min(all.size, most_writes_checked)
+  var first: Size = 0
   for n in 0..count {
     if Clock.monotonic() - start >= settings.time_limit { break }
-    suspect = all[min((1 << n) - 1, all.size - count + n)]
+    last = min((1 << n) - 1, all.size - count + n)
+    choices = all[first..last + 1].reversed()
+    suspect = choices.max_by(each => each.size) else panic("`last` goes up each time")
+    first = last + 1
     evidence = examine(suspect, trace.transcript, settings.largest_dose, close_at)
     if evidence is not :nothing { return evidence }
   }
