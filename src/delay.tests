@@ -1,6 +1,7 @@
+import tasks
 import ./bench { Sample, Stage }
 import ./models {
-  Bunches, Clockwork, Model, Pace, Quiet, bunched, examine, log_line, log_of, sample,
+  Bunches, Clockwork, Habit, Model, Pace, Quiet, bunched, examine, log_line, log_of, sample,
 }
 
 fn estimates(take stages: List<Model>, log_rate: Str, log: Sample = sample(20_000)) -> List<Delay> {
@@ -256,4 +257,49 @@ test "errors in an input block reach the next buffer when they were logged" {
 test "an input buffer is caught although most of its errors come just before a block ends" {
   errors = bunched([(361, 2), (47, 10), (128, 2)], 255)
   expect accuracy(stages_of(:input), errors, 30 * errors.size) is some(share) and share >= 1.0
+}
+
+// in units of 35 ms, so that no gap is just the timer's length
+type Spacing = Int where 1 <= it <= 8
+
+// Plays a live log through one stage, on the clock. It's none if nothing comes out.
+fn longest_timed_wait(take stage: Model, errors: [Bool], spacing: Duration) -> Duration? {
+  var longest = 0s, oldest: MonotonicTime? = none
+  for now in 0..3 * errors.size {
+    is_error = errors[now % errors.size]
+    stage.feed(log_line(is_error, now))
+    if is_error { oldest = oldest else Clock.monotonic() }
+    for _ in 0..spacing / 35ms {
+      _ = tasks.sleep(35ms)
+      if not stage.look().output.is_empty() and oldest.take() is some(since) {
+        longest = max(longest, Clock.monotonic() - since)
+      }
+    }
+  }
+
+  if stage.sent.is_empty() { none } else { longest }
+}
+
+test "a timer's wait is what a live log sees, whether or not more lines put it off" (
+  clockwork: Clockwork?,
+  hears_all: Bool,
+  spacing: Spacing,
+  bunches: Bunches,
+  tail: Quiet,
+) {
+  set_time_limit(120s)
+  habit =
+    clockwork.map(kind => models.timer_of(kind, 190ms)) else Habit.idle_timer(190ms, hears_all)
+  stage = Model { ..filter, habit }
+  errors = bunched(bunches, tail)
+  found =
+    estimates([stage], "{1000.0 / F64(35 * spacing)}/s", log_of(errors, 4 * errors.size + 100))
+  real = longest_timed_wait(stage, errors, 35ms * spacing) else {
+    expect found == [:until_closed_or_full]
+    return
+  }
+
+  // The live log is only looked at every 35 ms, and a tick may come soon after each of its lines.
+  expect found is [:up_to(seconds)]
+    and (real - 35ms).float_seconds() <= seconds <= max(real, 200ms).float_seconds()
 }

@@ -16,6 +16,7 @@ pub type Habit =
   | delays(Duration)  // It writes each line this long after it came.
   | reads_blocks(Size)  // It does nothing until it has read this much, as mawk does.
   | joins(lines: Size, separator: u8)  // It writes this many lines as one, as xargs does.
+  | idle_timer(Duration, hears_all: Bool)  // Each line that it keeps, or any, puts its timer off.
   | one_behind  // It writes a line when it gets the next one that it keeps.
   | at_close
   | deaf  // It never reads, and never ends.
@@ -63,6 +64,7 @@ fn Model.flush_joined(edit self) {
 }
 
 fn Model.take_line(edit self, line: [u8]) {
+  if @habit is :idle_timer(_, true) { @held_since = Clock.monotonic() }
   if @keeps_only_errors and not line.starts_with("E") { return }
   @lines += 1
   if @keeps_one_in == 0 or @lines % @keeps_one_in != 0 { return }
@@ -79,6 +81,7 @@ fn Model.take_line(edit self, line: [u8]) {
       if @buffer.count(byte => byte == '\n') >= most { @flush(@buffer.size) }
     }
     :joins(most, _) => if @buffer.count(byte => byte == '\n') >= most { @flush_joined() }
+    :idle_timer(_, _) => @held_since = Clock.monotonic()
     :delays(wait) => @delayed.push_back((Clock.monotonic() + wait, printed.size))
     :lazy_timer(wait) => {
       since = @held_since else Clock.monotonic()
@@ -105,7 +108,7 @@ fn Model.end(edit self) {
 
 fn Model.check_clock(edit self, now: MonotonicTime) {
   match @habit {
-    :timer(wait) | :capped_timer(wait, _) => {
+    :timer(wait) | :capped_timer(wait, _) | :idle_timer(wait, _) => {
       if @held_since is some(since) and now - since >= wait { @flush(@buffer.size) }
     }
     :ticks(period) => {
