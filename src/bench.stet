@@ -7,6 +7,7 @@ import ./probe { Cutoff, Need, Probe, Settings, Supply }
 import ./recorder { Sighting }
 import ./rerun { Transcript }
 import ./steps { Step }
+import ./timing { Restarts }
 import ./verdict { Verdict }
 
 // A stage may write without end. What doesn't fit here is still measured, but isn't passed on.
@@ -44,6 +45,10 @@ pub fn Trace.verdict(self) -> Verdict { verdict.judge(@history, @has_read, @find
 // The most records of input that it takes to bring out a held line, if any records will do.
 pub fn Trace.releases_within(self) -> Size? {
   if @finding is :caught(within) { within } else { none }
+}
+
+pub fn Trace.restarts(self) -> Restarts {
+  if @finding is :timer(found) { found.restarts } else { :nothing }
 }
 
 // Whether it wrote by the clock, even if the clock couldn't be measured.

@@ -16,6 +16,22 @@ data Log { rate: Rate, sample_lines: Size, fed: Size }
 
 fn Log.seconds(self, lines: Int) -> F64 { F64(lines) / @rate.lines_per_second }
 
+// The wait for a timer and some lines of the log, which were counted from these arrivals.
+fn Log.wait(self, timer: Duration, lines: Int, arrivals: Timeline) -> Delay {
+  seconds = timer.float_seconds() + @seconds(lines)
+  doubt = arrivals.doubt else return :up_to(seconds)
+
+  // The sample repeats, so a line can't be out by more than a pass.
+  :at_most(seconds + @seconds(min(doubt, @sample_lines)))
+}
+
+// A timer that starts again with each of these arrivals only goes off in a lull, if there is one.
+fn wait_for_lull(timer: Duration, arrivals: Timeline, log: Log) -> Delay {
+  gap = timer.float_seconds() * log.rate.lines_per_second
+  lines = arrivals.longest_spell(gap, log.sample_lines)
+  if lines >= log.sample_lines { :until_closed_or_full } else { log.wait(timer, lines, arrivals) }
+}
+
 // A buffer's delay comes from how many lines it took to flush, and not from its size. So it's known
 // where the size isn't, as for a stage that buffers its input.
 fn wait_for_input(trace: Trace, timer: Duration, arrivals: Timeline, log: Log) -> Delay {
@@ -25,17 +41,18 @@ fn wait_for_input(trace: Trace, timer: Duration, arrivals: Timeline, log: Log) -
     filling.longest_wait(trace.history, arrivals, log.sample_lines, log.fed)
   }
 
-  seconds = timer.float_seconds() + log.seconds(lines)
-  doubt = arrivals.doubt else return :up_to(seconds)
-
-  // The sample repeats, so a line can't be out by more than a pass.
-  :at_most(seconds + log.seconds(min(doubt, log.sample_lines)))
+  log.wait(timer, lines, arrivals)
 }
 
 fn delay_of(trace: Trace, arrivals: Timeline?, log: Log) -> Delay {
   match trace.verdict() {
     :prompt => :up_to(0.0)
-    :timed(wait) => :up_to(wait.float_seconds())
+    :timed(wait) => {
+      if trace.restarts() is :nothing { return :up_to(wait.float_seconds()) }
+      known = arrivals else return :unknown
+      if trace.restarts() is :any_line { return wait_for_lull(wait, known, log) }
+      wait_for_lull(wait, known.through(trace, trace.records_out), log)
+    }
     :timed_on_input(wait) => {
       known = arrivals else return :unknown
       wait_for_input(trace, wait, known, log)

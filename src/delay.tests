@@ -265,7 +265,8 @@ type Spacing = Int where 1 <= it <= 8
 // Plays a live log through one stage, on the clock. It's none if nothing comes out.
 fn longest_timed_wait(take stage: Model, errors: [Bool], spacing: Duration) -> Duration? {
   var longest = 0s, oldest: MonotonicTime? = none
-  for now in 0..3 * errors.size {
+  _ = stage.look()  // A tick begins here.
+  for now in 0..3 * errors.size + 20 {
     is_error = errors[now % errors.size]
     stage.feed(log_line(is_error, now))
     if is_error { oldest = oldest else Clock.monotonic() }

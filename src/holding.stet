@@ -7,7 +7,7 @@ import ./closing { Closing, Closings }
 import ./probe { Settings }
 import ./rerun { Outcome, Stalled, Transcript }
 import ./steps
-import ./timing
+import ./timing { Timer }
 import ./verdict { Evidence }
 
 const most_writes_checked = 5
@@ -19,14 +19,14 @@ pub type Finding =
   // that out too, it takes `within` records at most, however long the stage goes without writing.
   | caught(within: Size?)
   | released  // It was holding output, but let it go during a pause.
-  | timer(Duration)
+  | timer(Timer)
   | failed  // It didn't take its input again.
 
 pub fn Finding.evidence(self) -> Evidence {
   match self {
     :caught(_) => :held
     :released => :released
-    :timer(wait) => :timer(wait)
+    :timer(found) => :timer(found.wait)
     :not_caught | :failed => :nothing
   }
 }
@@ -231,6 +231,6 @@ pub fn check<S: Stage, E>(trace: Trace, settings: Settings, restart: fn() -> S f
     timer = timing.of_batches(trace, all, settings, () => restart()) catch Stalled(_) { none }
   }
 
-  if timer is some(wait) { return :timer(wait) }
+  if timer is some(found) { return :timer(found) }
   if evidence is :released { :released } else { :not_caught }
 }

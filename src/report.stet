@@ -79,7 +79,14 @@ fn evidence(trace: Trace, settings: Settings) -> List<Text> {
       if held > 0 { notes.push(at_close) }
       notes
     }
-    :timed(wait) => [late_note(trace), "Its output took up to about {roughly(wait)}."]
+    :timed(wait) => {
+      var notes: List<Text> = [late_note(trace), "Its output took up to about {roughly(wait)}."]
+      if trace.restarts() is not :nothing {
+        notes.push("Its timer starts again as more lines come, so they all wait for a lull.")
+      }
+
+      notes
+    }
     :timed_on_input(wait) => [
       "Its timer is under {roughly(wait)}, but is only checked when a line arrives.",
       "So the last lines before a lull wait until it's over.",

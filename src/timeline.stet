@@ -53,6 +53,18 @@ pub fn Timeline.longest_anywhere(self, count: Size, sample_lines: Size) -> Int {
   max(@longest(count, 0, @records()), again.longest(count, 0, again.records()))
 }
 
+// The longest time for which records keep arriving less than `gap` apart, over two passes.
+pub fn Timeline.longest_spell(self, gap: F64, sample_lines: Size) -> Int {
+  times = @looped(sample_lines, @records_by(sample_lines)).times
+  var longest = 0, start = 0
+  for n in 1..times.size {
+    if n == 1 or F64(times[n] - times[n - 1]) >= gap { start = times[n] }
+    longest = max(longest, times[n] - start)
+  }
+
+  longest
+}
+
 // How many of the latest records of input are taken to have made a write. A timer's lines that
 // couldn't be placed are taken to have come together, which makes for the longer wait.
 fn sources(verdict: Verdict, within: Size?, step: Step, since_write: Size) -> Size {

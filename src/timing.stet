@@ -5,12 +5,18 @@
 // doesn't matter where in it the kept lines are.
 import ./bench { Stage, Trace }
 import ./holding { Suspect }
+import ./origins
 import ./probe { Settings }
 import ./recorder
 import ./rerun { Rerun }
 import ./steps { Step }
 
 const most_batches_checked = 3
+
+// What makes a timer start again before it has gone off.
+pub type Restarts = nothing | kept_lines | any_line
+
+pub data Timer { wait: Duration, restarts: Restarts = :nothing }
 
 fn longest_late(history: [Step]) -> Duration? {
   history
@@ -51,10 +57,9 @@ fn glance<S: Stage>(take stage: S, records: Size, trace: Trace, settings: Settin
   Glance { written, is_holding: closing.size > first_run.held or is_from_earlier }
 }
 
-// Feeds the stage these records twice, and returns how long it kept them the second time. The first
-// may find it starting up, or its timer partway through.
-fn measure<S: Stage>(take stage: S, records: Size, trace: Trace, settings: Settings) -> Duration? {
-  input = trace.transcript.stretch(0, records)
+// Feeds the stage some input twice, and returns how long it kept it the second time. The first may
+// find it starting up, or its timer partway through.
+fn time<S: Stage>(take stage: S, input: [u8], trace: Trace, settings: Settings) -> Duration? {
   pause = settings.patience + recorder.reply_time
   var run = Rerun.new(trace, settings), wait: Duration? = none
   run.pour(edit stage, input)
@@ -66,11 +71,71 @@ fn measure<S: Stage>(take stage: S, records: Size, trace: Trace, settings: Setti
   // What outlasts a pause isn't the timer's. A little may be a summary, if the first run agrees.
   held = run.finish(stage).size
   first_run = steps.tally(trace.history)
-  if held == 0 or (first_run.kept_little() and held <= first_run.largest_dose) {
-    wait
-  } else {
-    none
+  is_little = first_run.kept_little() and held <= first_run.largest_dose
+  if held == 0 or is_little { wait } else { none }
+}
+
+// Whether the stage keeps `input` for over twice its timer, so long as `more` keeps coming.
+fn is_put_off<S: Stage>(
+  edit run: Rerun,
+  edit stage: S,
+  input: [u8],
+  more: [u8],
+  wait: Duration,
+) -> Bool {
+  interval = wait * 2 / 5
+  run.pour(edit stage, input)
+  if longest_late(run.listen(edit stage, interval)) is not none { return false }
+  for _ in 0..5 {
+    run.pour(edit stage, more)
+    if run.listen(edit stage, interval).any(step => step.output > 0) { return false }
   }
+
+  longest_late(run.listen(edit stage, wait * 2, until_late: true)) is not none
+}
+
+// Tries a line that the stage keeps, and then one that it discards. If it isn't known which those
+// are, any line is taken to do what the whole input does.
+fn restarts<S: Stage>(
+  edit run: Rerun,
+  edit stage: S,
+  input: [u8],
+  wait: Duration,
+  trace: Trace,
+) -> Restarts {
+  placed = origins.of(trace) else []
+  last = placed.last() else {
+    return if is_put_off(edit run, edit stage, input, input, wait) { :any_line } else { :nothing }
+  }
+
+  kept = trace.transcript.stretch(last - 1, last)
+  if not is_put_off(edit run, edit stage, input, kept, wait) { return :nothing }
+
+  var before: Size = 0
+  for origin in placed {
+    if origin == before + 1 { before = origin }
+  }
+
+  // This is empty if the stage keeps every line.
+  discarded = trace.transcript.stretch(before, before + 1)
+  if is_put_off(edit run, edit stage, input, discarded, wait) { :any_line } else { :kept_lines }
+}
+
+// Measures the timer that keeps some of the first so many records, if there is one.
+fn measure<S: Stage, E>(
+  records: Size,
+  trace: Trace,
+  settings: Settings,
+  restart: fn() -> S fails E,
+) -> Timer? {
+  input = trace.transcript.stretch(0, records)
+  wait = try time(restart(), input, trace, settings)
+  if not settings.wants_delay { return Timer { wait } }
+
+  var stage = restart(), run = Rerun.new(trace, settings)
+  timer = Timer { wait, restarts: restarts(edit run, edit stage, input, wait, trace) }
+  _ = run.finish(stage)
+  timer
 }
 
 // Measures a timer that went off in the first run. A stage whose writes look like replies may
@@ -80,11 +145,11 @@ pub fn of_writes<S: Stage, E>(
   suspects: [Suspect],
   settings: Settings,
   restart: fn() -> S fails E,
-) -> Duration? {
+) -> Timer? {
   late = late_position(trace.history)
   if late is some(records) {
     if trace.verdict() is not :prompt or glance(restart(), records, trace, settings).is_holding {
-      return measure(restart(), records, trace, settings)
+      return measure(records, trace, settings, () => restart())
     }
   }
 
@@ -93,7 +158,7 @@ pub fn of_writes<S: Stage, E>(
   has_come_again = 2 * (seen.written - write.offset) >= write.size
   may_be_heartbeat = late is not none and not seen.is_holding
   if has_come_again or may_be_heartbeat { return none }
-  measure(restart(), write.end, trace, settings)
+  measure(write.end, trace, settings, () => restart())
 }
 
 // Measures the timer of a stage that also writes when its batch is full. The timer may then never
@@ -103,10 +168,10 @@ pub fn of_batches<S: Stage, E>(
   suspects: [Suspect],
   settings: Settings,
   restart: fn() -> S fails E,
-) -> Duration? {
+) -> Timer? {
   for write in suspects.first_items(most_batches_checked) {
     if glance(restart(), write.late, trace, settings).is_holding {
-      return measure(restart(), write.late, trace, settings)
+      return measure(write.late, trace, settings, () => restart())
     }
   }
 
