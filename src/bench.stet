@@ -73,7 +73,12 @@ type Station {
   transcript: Transcript = Transcript {},
 }
 
-type Bench { stations: List<Station>, lines_fed: Size = 0, passes_wanted: Size = 1 }
+type Bench {
+  stations: List<Station>,
+  lines_fed: Size = 0,
+  lines_taken: Size = 0,  // The rest of `lines_fed` are waiting for the first stage.
+  passes_wanted: Size = 1,
+}
 
 fn Bench.is_behind_timer(self, at: Size) -> Bool {
   @stations[..at].any(each => each.probe.may_have_timer())
@@ -85,9 +90,8 @@ fn Bench.review_passes(edit self, sample: Sample) {
   @passes_wanted = wanted.max() else panic("there's a stage")
 
   // How far the log gets ahead of a timer differs from run to run, and the estimate shouldn't.
-  // So go past the point where it's trusted. The last pass may stop a dose short.
   if @passes_wanted > 1 and @is_behind_timer(@stations.size - 1) {
-    @passes_wanted = max(@passes_wanted, filling.trusted_passes + 1)
+    @passes_wanted = max(@passes_wanted, filling.trusted_passes)
   }
 }
 
@@ -95,7 +99,9 @@ fn Bench.refill(edit self, sample: Sample, settings: Settings) {
   passes_before = @lines_fed / sample.lines.size
   next_dose = @stations[0].probe.next_dose_size()
   edit first = @stations[0].inbox
-  if first.has_record() or first.is_closed { return }
+  if first.has_record() { return }
+  @lines_taken = @lines_fed
+  if first.is_closed { return }
 
   for _ in 0..min(next_dose, sample.budget - @lines_fed) {
     first.add(sample.lines[@lines_fed % sample.lines.size])
@@ -129,7 +135,7 @@ fn Bench.supply(self, at: Size) -> Supply {
 // The whole sample is fed at least once, since the estimate rests on which parts of it get through.
 fn Bench.need(self, at: Size, sample: Sample, settings: Settings) -> Need {
   // If the log ends too soon to time a buffer, the later stages still get the last of it.
-  wants_pass = @lines_fed < @passes_wanted * sample.lines.size
+  wants_pass = @lines_taken < @passes_wanted * sample.lines.size
     and (@stations[0].probe.is_feeding() or @passes_wanted > 1)
   is_asked = @stations.get(at + 1) is some(next)
     and next.probe.is_feeding()

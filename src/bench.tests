@@ -272,3 +272,9 @@ test "a stage that joins its lines in batches is buffered, however short they ar
   traces = examine(edit stages, numbered(500, budget: 8000))
   expect traces[traces.size - 1].verdict() == :block_buffered
 }
+
+test "the whole sample is fed, to its last line" (extra: Scarcity) {
+  var stages: List<Model> = [Model { habit: :at_once }]
+  _ = examine(edit stages, numbered(300 + extra))
+  expect stages[0].lines >= 300 + extra
+}
