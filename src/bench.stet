@@ -90,7 +90,7 @@ fn Bench.review_passes(edit self, sample: Sample) {
   @passes_wanted = wanted.max() else panic("there's a stage")
 
   // How far the log gets ahead of a timer differs from run to run, and the estimate shouldn't.
-  if @passes_wanted > 1 and @is_behind_timer(@stations.size - 1) {
+  if @is_behind_timer(@stations.size - 1) {
     @passes_wanted = max(@passes_wanted, filling.trusted_passes)
   }
 }
