@@ -146,6 +146,13 @@ fn Bench.need(self, at: Size, sample: Sample, settings: Settings) -> Need {
   if settings.wants_delay and @is_behind_timer(at) { :the_rest } else { :nothing }
 }
 
+// A timer's write may be of lines that were far apart in the log, and a dose of several would hide
+// which of them filled a buffer. So while the stage is silent, they're given one at a time.
+fn Bench.is_fed_singly(self, at: Size, settings: Settings) -> Bool {
+  is_silent = @stations[at].probe.silent_doses > 0
+  settings.wants_delay and is_silent and @is_behind_timer(at)
+}
+
 // Returns whether it did anything to the stage.
 fn Bench.attend<S: Stage>(
   edit self,
@@ -166,12 +173,13 @@ fn Bench.attend<S: Stage>(
 
   supply = @supply(at)
   need = @need(at, sample, settings)
+  is_fed_singly = @is_fed_singly(at, settings)
   now = Clock.monotonic()
   edit station = @stations[at]
   match station.probe.decide(supply, need, now) {
     :wait => return false
     :dose(most_records) => {
-      (dose, bytes) = station.inbox.take_dose(most_records)
+      (dose, bytes) = station.inbox.take_dose(if is_fed_singly { 1 } else { most_records })
       station.probe.note_dose(dose, now)
       stage.feed(bytes)
       keep_start(edit station.transcript.input, bytes)

@@ -216,12 +216,8 @@ test "a buffer waits about as long behind a timer as behind a prompt filter" (
   between: List<Model> = if has_relay { [relay] } else { [] }
   :up_to(expected) = wait_behind(prompt, between, errors, 30) else return
   real = F64(longest_real_wait([prompt, buffer], errors, 30 * errors.size))
-
-  // A filling is only known to within a dose, and that may take in another lull.
-  roomier = Model { habit: :blocks(1024 + 5 * 52) }
-  with_a_dose = F64(longest_real_wait([prompt, roomier], errors, 30 * errors.size))
   expect wait_behind(timed, between, errors, 30) is :up_to(seconds)
-    and 0.95 * real <= seconds <= 1.25 * max(expected, with_a_dose)
+    and 0.95 * real <= seconds <= 1.25 * expected
 }
 
 test "behind a timer whose lines can't be placed, the wait errs long and is known to" (

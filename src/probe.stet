@@ -48,7 +48,7 @@ pub type Probe {
   looked_at: MonotonicTime,
   time_at_work: Duration = 0s,
   doses: Size = 0,
-  silent_doses: Size = 0,  // since the last output
+  pub readonly silent_doses: Size = 0,  // since the last output
   was_ever_silent: Bool = false,
   late_outputs: Size = 0,
   has_burst: Bool = false,

@@ -9,3 +9,8 @@ cut_waits_behind ./tick 22 30
 
 write_log 10000 '$1 <= 500'
 cut_waits_behind ./tick 100 125
+
+write_log 500 '$1 % 20 == 0'
+examine_live "./tick | xargs -n 10 -d '\\n' echo"
+row 2 'block buffered'
+waits 2 2 2.5 min
