@@ -14,6 +14,8 @@ None.
    it discards and whatever it prints around them.
 8. A stage that was caught keeping lines back for more than a dose of later input is never called prompt.
 9. "Waits up to about" is never well short of what the sample would see as a live log.
+10. A stage whose lines always come out within `--patience`, with no more input, is never called block
+    buffered.
 
 ## Other rules
 - The counters in /proc count every read and write, including libraries, error messages and temporary
@@ -24,6 +26,8 @@ None.
 - Doses go round the sizes from one line up to `--dose`. The whole sample is fed at least once, unless
   `--lines` or `--time-limit` comes first. With `--rate`, it's fed twice if a stage writes in bursts.
   If that stage also discards most lines, and flushes within three passes, it's fed 100 times.
+- With `--rate`, the stages behind one that may have a timer are fed all that it wrote, and one line
+  at a time while they're silent.
 - Flushes agree if they're within 5% of the middle one. A step of several writes isn't a flush,
   and nor is one whole line.
 - Output within 50 ms of a dose is prompt, and so is output that a stage was busy making.
@@ -31,11 +35,20 @@ None.
   everything. The tool doesn't look at what the output means.
 - A stage that replied to any dose after its first isn't holding everything, however much it prints at
   the close. It's unjudged.
-- A stage is only run again if that could change its verdict, and only on the first 64 MiB of its
+- A stage is only run again if that could change its verdict or its timer, and only on the first 64 MiB of its
   input. No new write is checked once that has taken `--time-limit`. If it doesn't take its input
   again, it isn't caught, and the report says so.
+- Rule 5 is about the pipeline's run. A stage that's run again gets stretches of the same input. To be
+  timed, it gets one stretch twice, each time as one dose, and its wait is that of the second time.
+  With `--rate`, it's then given a kept line over and over, and a discarded one, to see if they put
+  its timer off.
 - A stage's wait is timed from the log lines that its input came from, as if no earlier stage held
-  them. The lines in a timer's write are taken to have come together.
+  them. A line from a timer or an input buffer is placed if its words are part of just one line that
+  it could have come from, or have that line in them. Up to three in a row may be left unplaced.
+  Otherwise the lines in a timer's write are taken to have come together, and a later wait gets the
+  longest time between its writes on top, up to one pass.
+- Lines that a stage joins into one count as held if the words of two or more come out at the close,
+  and later in its write.
 - A stage's counters are summed over its processes, from its first dose on. They're unknown if one
   can't be read or is orphaned, or if the sum goes down. A child that nobody waits for is counted only
   while it lives.
