@@ -11,7 +11,3 @@ sed -i 's/alarm 1/alarm 5/g' tick
 examine_live ./tick
 never_says 'It flushes'
 if grep -q 'block buffered' out; then says 'a timer of over 2s would look the same'; fi
-
-examine_live --patience 8s ./tick
-row 1 timed
-waits all 4.5 6 s

@@ -1,0 +1,12 @@
+#!/bin/sh
+# A long timer is found with more patience.
+set -eu
+. "$(dirname "$0")/helpers.sh"
+
+write_timers
+write_log 500 '$1 % 20 == 0'
+sed -i 's/alarm 1/alarm 5/g' tick
+
+examine_live --patience 8s ./tick
+row 1 timed
+waits all 4.5 6 s
