@@ -300,3 +300,17 @@ test "a timer's wait is what a live log sees, whether or not more lines put it o
   expect found is [:up_to(seconds)]
     and (real - 35ms).float_seconds() <= seconds <= max(real, 200ms).float_seconds()
 }
+
+// Whether the estimate for a filter that has a buffer is well short of that buffer's real wait. A
+// stage that's given no figure isn't.
+fn is_well_short(stage: Model, errors: [Bool], passes: Size) -> Bool {
+  found = estimates([stage], "1/s", log_of(errors, passes * errors.size))[0]
+  real = longest_real_wait([Model { ..stage, habit: :at_once, work: 0s }], errors, 30 * errors.size)
+  found is :up_to(seconds) | :at_most(seconds) and seconds < 0.75 * F64(real)
+}
+
+test "a timer isn't given as the wait of a stage that also has a buffer" {
+  habit = models.timer_of(each(Clockwork.all), 200ms)
+  stage = Model { ..filter, habit, then_blocks: 1024 }
+  expect not is_well_short(stage, bunched([(0, 60)], 400), passes: 10)
+}

@@ -28,6 +28,7 @@ pub data Model {
   prints_last: Size? = none,        // It prints just this many bytes of a line.
   around: (Text, Text) = ("", ""),  // It prints these before a line, and after its line break.
   summary: Text = "",
+  then_blocks: Size? = none,  // What it writes goes through a buffer of this size, as in `a | cut`.
   quits_after: Size? = none,
   work: Duration = 0s,  // how long it takes to feed it a dose
   received: List<u8> = [],
@@ -37,19 +38,28 @@ pub data Model {
   buffer: List<u8> = [],
   held_since: MonotonicTime? = none,
   delayed: Deque<(MonotonicTime, Size)> = Deque(),  // when each line is due, and its size
+  block: List<u8> = [],
   unseen: List<u8> = [],
   writes: Size = 0,
   has_ended: Bool = false,
   is_stopped: Bool = false,
 }
 
+fn Model.write(edit self, size: Size) {
+  if size == 0 { return }
+  @unseen.extend(@block[..size])
+  @sent.extend(@block[..size])
+  @block.remove_range(0, size)
+  @writes += 1
+}
+
 fn Model.flush(edit self, size: Size) {
   if size == 0 { return }
-  @unseen.extend(@buffer[..size])
-  @sent.extend(@buffer[..size])
+  @block.extend(@buffer[..size])
   @buffer.remove_range(0, size)
-  @writes += 1
   @held_since = none
+  whole = @then_blocks else @block.size
+  while @block.size >= whole { @write(whole) }
 }
 
 fn Model.flush_joined(edit self) {
@@ -103,6 +113,7 @@ fn Model.end(edit self) {
   @flush_joined()
   if not @has_ended { @buffer.extend(@summary) }
   @flush(@buffer.size)
+  @write(@block.size)
   @has_ended = true
 }
 

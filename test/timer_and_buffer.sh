@@ -1,0 +1,12 @@
+#!/bin/sh
+# One stage that has both a timer and a buffer isn't given the timer's wait.
+set -eu
+. "$(dirname "$0")/helpers.sh"
+
+write_timers
+
+# An error waits 107 min for the next bunch to fill the buffer.
+write_log 10000 '$1 <= 500'
+examine_live '{ ./tick | cut -c10-; }'
+row 1 'unjudged .* unknown'
+says "The delay can't be estimated."
