@@ -278,3 +278,10 @@ test "the whole sample is fed, to its last line" (extra: Scarcity) {
   _ = examine(edit stages, numbered(300 + extra))
   expect stages[0].lines >= 300 + extra
 }
+
+test "a buffer beside a heartbeat isn't timed, however little is left in it at the close" {
+  stage = Model { habit: :blocks(1024), heartbeat: 200ms, work: 1ms }
+  var stages: List<Model> = [stage]
+  [trace] = examine(edit stages, numbered(500, budget: each(92..96))) else panic("one stage")
+  expect trace.verdict() == :block_buffered
+}

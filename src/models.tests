@@ -29,6 +29,7 @@ pub data Model {
   around: (Text, Text) = ("", ""),  // It prints these before a line, and after its line break.
   summary: Text = "",
   then_blocks: Size? = none,  // What it writes goes through a buffer of this size, as in `a | cut`.
+  heartbeat: Duration? = none,  // It prints a line this often, which no buffer holds.
   quits_after: Size? = none,
   work: Duration = 0s,  // how long it takes to feed it a dose
   received: List<u8> = [],
@@ -37,6 +38,7 @@ pub data Model {
   unprocessed: List<u8> = [],
   buffer: List<u8> = [],
   held_since: MonotonicTime? = none,
+  beat_at: MonotonicTime? = none,
   delayed: Deque<(MonotonicTime, Size)> = Deque(),  // when each line is due, and its size
   block: List<u8> = [],
   unseen: List<u8> = [],
@@ -117,7 +119,19 @@ fn Model.end(edit self) {
   @has_ended = true
 }
 
+fn Model.beat(edit self, now: MonotonicTime) {
+  period = @heartbeat else return
+  last = @beat_at else now
+  @beat_at = last
+  if now - last >= period {
+    @beat_at = now
+    @block = concat(["alive\n", @block])
+    @write("alive\n".size)
+  }
+}
+
 fn Model.check_clock(edit self, now: MonotonicTime) {
+  @beat(now)
   match @habit {
     :timer(wait) | :capped_timer(wait, _) | :idle_timer(wait, _) => {
       if @held_since is some(since) and now - since >= wait { @flush(@buffer.size) }

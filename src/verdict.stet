@@ -85,6 +85,9 @@ pub fn judge(history: [Step], has_read: Bool, evidence: Evidence) -> Verdict {
   // A stage that was caught keeping lines back is never called prompt.
   claim if evidence is not :nothing { result is not :prompt }
 
+  // Nor is it given a timer's wait, since those lines outlasted a pause.
+  claim if evidence is :held { result is not :timed(_) }
+
   // A timer that was measured decides, however the first run's writes and pauses happened to fall.
   claim if evidence is :timer(wait) {
     result == :timed(wait) or result is :unjudged(:no_input | :never_read | :silent)
@@ -114,9 +117,6 @@ pub fn judge(history: [Step], has_read: Bool, evidence: Evidence) -> Verdict {
 
   looks_prompt = sums.is_mostly_answered() and sums.kept_little() and sums.held <= sums.answered
   if looks_prompt and evidence is :nothing { return :prompt }
-  if late.size >= 2 and sums.kept_little() { return :timed(timer_length(late)) }
-  if late.size == 1 and sums.held == 0 { return :unjudged(:late_once) }
-  if evidence is :released { return :unjudged(:untimed) }
   if evidence is :held {
     return if overdue_after(history) is some(pause) {
       :timed_on_input(pause)
@@ -125,6 +125,9 @@ pub fn judge(history: [Step], has_read: Bool, evidence: Evidence) -> Verdict {
     }
   }
 
+  if late.size >= 2 and sums.kept_little() { return :timed(timer_length(late)) }
+  if late.size == 1 and sums.held == 0 { return :unjudged(:late_once) }
+  if evidence is :released { return :unjudged(:untimed) }
   if sums.burst > sums.answered { return :unjudged(:bursts) }
   is_all_held = sums.held > 10 * sums.before_close() and not replies_after_first_dose(history)
   if is_all_held { :holding_everything } else { :unjudged(:mixed) }

@@ -45,7 +45,7 @@ test "output in repeated pauses is a timer" {
 test "a heartbeat doesn't hide what else a stage does" {
   beats = pause(1s, 5) + pause(1s, 5)
   expect judged(dose(100) + beats + close(0)) == :prompt
-  expect judged_if_caught(spaced([4096, 4096]) + beats + close(2000)) == :block_buffered
+  expect judged_if_caught(spaced([4096, 4096]) + beats + close(each(20, 2000))) == :block_buffered
 }
 
 test "output that waits for the close is held" {
