@@ -39,7 +39,8 @@ None.
   input. No new write is checked once that has taken `--time-limit`. If it doesn't take its input
   again, it isn't caught, and the report says so.
 - Rule 5 is about the pipeline's run. A stage that's run again gets stretches of the same input. To be
-  timed, it gets one stretch twice, each time as one dose, and its wait is that of the second time.
+  timed, it gets the least of one stretch that leaves it a line to write, and then all of it, each as
+  one dose. Its wait is that of the second. If the first outlasts a pause, it isn't timed or prompt.
   With `--rate`, it's then given a kept line over and over, and a discarded one, to see if they put
   its timer off.
 - A stage's wait is timed from the log lines that its input came from, as if no earlier stage held

@@ -53,7 +53,7 @@ pub fn Trace.restarts(self) -> Restarts {
 
 // Whether it wrote by the clock, even if the clock couldn't be measured.
 pub fn Trace.has_timer(self) -> Bool {
-  @verdict() is :timed(_) | :timed_on_input(_) | :unjudged(:late_once | :untimed)
+  @verdict() is :timed(_) | :timed_on_input(_) | :unjudged(:late_once | :untimed | :lingered)
 }
 
 // Whether catching the stage would change its verdict.

@@ -285,3 +285,11 @@ test "a buffer beside a heartbeat isn't timed, however little is left in it at t
   [trace] = examine(edit stages, numbered(500, budget: each(92..96))) else panic("one stage")
   expect trace.verdict() == :block_buffered
 }
+
+test "a timer is measured although its stage ends with a short summary" {
+  habit = models.timer_of(each(Clockwork.all), 200ms)
+  var stages: List<Model> = [Model { habit, keeps_only_errors: true, summary: "done\n" }]
+  [trace] = examine(edit stages, models.log_of(models.bunched([(90, 30)], 200), 2000))
+    else panic("one stage")
+  expect trace.finding is :timer(found) and 200ms <= found.wait <= 204ms
+}

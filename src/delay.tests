@@ -309,8 +309,40 @@ fn is_well_short(stage: Model, errors: [Bool], passes: Size) -> Bool {
   found is :up_to(seconds) | :at_most(seconds) and seconds < 0.75 * F64(real)
 }
 
-test "a timer isn't given as the wait of a stage that also has a buffer" {
-  habit = models.timer_of(each(Clockwork.all), 200ms)
-  stage = Model { ..filter, habit, then_blocks: 1024 }
-  expect not is_well_short(stage, bunched([(0, 60)], 400), passes: 10)
+// The second holds just ten lines, so it's often left empty.
+table Block | size: Size {
+  uneven    | 1024
+  even      | 450
+}
+
+test "a timer isn't given as the wait of a stage that also has a buffer" (
+  clockwork: Clockwork,
+  pace: Pace,
+  block: Block,
+  has_summary: Bool,
+  bunches: Bunches,
+  tail: Quiet,
+  passes: Passes?,
+) {
+  set_time_limit(120s)
+  stage = Model {
+    ..filter,
+    habit: models.timer_of(clockwork, 200ms),
+    work: pace * 1ms,
+    then_blocks: block.size,
+    summary: if has_summary { "done\n" } else { "" },
+  }
+
+  expect not is_well_short(stage, bunched(bunches, tail), passes else 10)
+}
+
+test "a buffer behind a timer isn't missed, whether it's left with much, little or nothing" {
+  (clockwork, work, size, errors) = each(
+    (each(Clockwork.all), 0ms, 1024, bunched([(0, 60)], 400)),
+    (Clockwork.ticking, 1ms, 1024, bunched([(238, 46)], 13)),
+    (Clockwork.after_first, 0ms, 450, bunched([(175, 9)], 234)),
+    (Clockwork.delaying, 2ms, 450, bunched([(271, 3)], 290)),  // Its writes look like replies.
+  )
+  stage = Model { ..filter, habit: models.timer_of(clockwork, 200ms), work, then_blocks: size }
+  expect not is_well_short(stage, errors, passes: 10)
 }

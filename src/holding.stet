@@ -19,6 +19,7 @@ pub type Finding =
   // that out too, it takes `within` records at most, however long the stage goes without writing.
   | caught(within: Size?)
   | released  // It was holding output, but let it go during a pause.
+  | lingered  // It seemed to have a timer, but a few lines were still there after a pause.
   | timer(Timer)
   | failed  // It didn't take its input again.
 
@@ -26,6 +27,7 @@ pub fn Finding.evidence(self) -> Evidence {
   match self {
     :caught(_) => :held
     :released => :released
+    :lingered => :lingered
     :timer(found) => :timer(found.wait)
     :not_caught | :failed => :nothing
   }
@@ -209,10 +211,10 @@ pub fn check<S: Stage, E>(trace: Trace, settings: Settings, restart: fn() -> S f
   if not trace.has_read { return :not_caught }
 
   all = suspects(trace, settings.largest_dose)
-  var timer = timing.of_writes(trace, all, settings, () => restart()) catch Stalled(_) { none }
+  var timer = timing.of_writes(trace, all, settings, () => restart()) catch Stalled(_) { :unseen }
 
   // A stage with a timer may have a buffer too, but only if something was left at the close.
-  is_explained = timer is not none and steps.tally(trace.history).held == 0
+  is_explained = timer is :found(_) and steps.tally(trace.history).held == 0
   var evidence = Evidence.nothing
   if trace.is_in_doubt() and not is_explained {
     evidence = first_evidence(trace, all, settings, (to, pause_at) => {
@@ -227,10 +229,11 @@ pub fn check<S: Stage, E>(trace: Trace, settings: Settings, restart: fn() -> S f
   }
 
   so_far = verdict.judge(trace.history, trace.has_read, evidence)
-  if timer is none and so_far is :unjudged(_) | :timed(_) {
-    timer = timing.of_batches(trace, all, settings, () => restart()) catch Stalled(_) { none }
+  if timer is :unseen and so_far is :unjudged(_) | :timed(_) {
+    timer = timing.of_batches(trace, all, settings, () => restart()) catch Stalled(_) { :unseen }
   }
 
-  if timer is some(found) { return :timer(found) }
+  if timer is :found(found) { return :timer(found) }
+  if timer is :lingered and so_far is :prompt | :timed(_) { return :lingered }
   if evidence is :released { :released } else { :not_caught }
 }

@@ -34,6 +34,7 @@ table reason(doubt: Doubt) -> Str {
   :bursts     => "It wrote in bursts, but was never caught holding anything back."
   :late_once  => "It wrote during one pause, and not again. Try more --patience or more --lines."
   :untimed    => "It let lines go during a pause, but no timer could be measured. Try more --patience."
+  :lingered   => "It showed signs of a timer, but a few lines outlasted a pause. It may have a buffer too."
   :mixed      => "It replied at once to some lines, and kept others until its input closed."
 }
 

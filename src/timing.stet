@@ -4,11 +4,12 @@
 // then. Afterwards we know which input gives it something. That's fed all at once, so that it
 // doesn't matter where in it the kept lines are.
 import ./bench { Stage, Trace }
+import ./closing { Closing }
 import ./holding { Suspect }
 import ./origins
 import ./probe { Settings }
 import ./recorder
-import ./rerun { Rerun }
+import ./rerun { Rerun, Transcript }
 import ./steps { Step }
 
 const most_batches_checked = 3
@@ -17,6 +18,11 @@ const most_batches_checked = 3
 pub type Restarts = nothing | kept_lines | any_line
 
 pub data Timer { wait: Duration, restarts: Restarts = :nothing }
+
+pub type Timing =
+  | unseen
+  | lingered  // A few lines were still there after a pause, so no timer says how long they wait.
+  | found(Timer)
 
 fn longest_late(history: [Step]) -> Duration? {
   history
@@ -44,6 +50,11 @@ data Glance {
   is_holding: Bool,  // The close brought out more than a summary.
 }
 
+fn was_written_before(closing: Closing, trace: Trace) -> Bool {
+  earlier = trace.transcript.output.first_items(steps.tally(trace.history).before_close())
+  not closing.bytes.is_empty() and earlier.contains(closing.bytes)
+}
+
 fn glance<S: Stage>(take stage: S, records: Size, trace: Trace, settings: Settings) -> Glance {
   var run = Rerun.new(trace, settings)
   run.pour(edit stage, trace.transcript.stretch(0, records))
@@ -51,28 +62,66 @@ fn glance<S: Stage>(take stage: S, records: Size, trace: Trace, settings: Settin
   closing = run.finish(stage)
 
   // A summary is no larger than at the end of the first run, and wasn't written before that.
-  first_run = steps.tally(trace.history)
-  earlier = trace.transcript.output.first_items(first_run.before_close())
-  is_from_earlier = not closing.bytes.is_empty() and earlier.contains(closing.bytes)
-  Glance { written, is_holding: closing.size > first_run.held or is_from_earlier }
+  is_larger = closing.size > steps.tally(trace.history).held
+  Glance { written, is_holding: is_larger or was_written_before(closing, trace) }
 }
 
-// Feeds the stage some input twice, and returns how long it kept it the second time. The first may
-// find it starting up, or its timer partway through.
-fn time<S: Stage>(take stage: S, input: [u8], trace: Trace, settings: Settings) -> Duration? {
-  pause = settings.patience + recorder.reply_time
-  var run = Rerun.new(trace, settings), wait: Duration? = none
-  run.pour(edit stage, input)
-  if longest_late(run.listen(edit stage, pause, until_late: true)) is not none {
-    run.pour(edit stage, input)
-    wait = longest_late(run.listen(edit stage, pause))
+// Whether a closing is more than a short summary, which may be half as long again as the first
+// run's.
+fn has_lines(closing: Closing, trace: Trace) -> Bool {
+  first_run = steps.tally(trace.history)
+  summary = if first_run.kept_little() { first_run.held } else { 0 }
+  2 * closing.size > 3 * summary or was_written_before(closing, trace)
+}
+
+// The shortest start of the input that leaves the stage with lines to write, or else all of it.
+//
+// A timer lets those few go, and a buffer behind it doesn't. More lines may fill that buffer
+// exactly, or leave so little in it that it passes for a summary.
+fn least_held<S: Stage, E>(
+  input: Transcript,
+  records: Size,
+  trace: Trace,
+  settings: Settings,
+  restart: fn() -> S fails E,
+) -> List<u8> {
+  start = Clock.monotonic()
+  var too_few: Size = 0, enough = records
+  while enough - too_few > 1 and Clock.monotonic() - start < settings.time_limit {
+    middle = (too_few + enough) / 2
+    var stage = restart(), run = Rerun.new(trace, settings)
+    run.pour(edit stage, input.stretch(0, middle))
+    _ = run.listen(edit stage, 0s)
+    if has_lines(run.finish(stage), trace) { enough = middle } else { too_few = middle }
   }
+
+  input.stretch(0, enough)
+}
+
+// Feeds the stage twice, and finds how long it kept the second dose. The first may find it starting
+// up, or its timer partway through.
+fn time<S: Stage>(
+  take stage: S,
+  first: [u8],
+  second: [u8],
+  trace: Trace,
+  settings: Settings,
+) -> Timing {
+  pause = settings.patience + recorder.reply_time
+  var run = Rerun.new(trace, settings)
+  run.pour(edit stage, first)
+  if longest_late(run.listen(edit stage, pause, until_late: true)) is none {
+    return if has_lines(run.finish(stage), trace) { :lingered } else { :unseen }
+  }
+
+  run.pour(edit stage, second)
+  late = longest_late(run.listen(edit stage, pause))
 
   // What outlasts a pause isn't the timer's. A little may be a summary, if the first run agrees.
   held = run.finish(stage).size
   first_run = steps.tally(trace.history)
   is_little = first_run.kept_little() and held <= first_run.largest_dose
-  if held == 0 or is_little { wait } else { none }
+  if late is some(wait) and (held == 0 or is_little) { :found(Timer { wait }) } else { :unseen }
 }
 
 // Whether the stage keeps `input` for over twice its timer, so long as `more` keeps coming.
@@ -127,15 +176,23 @@ fn measure<S: Stage, E>(
   trace: Trace,
   settings: Settings,
   restart: fn() -> S fails E,
-) -> Timer? {
+) -> Timing {
   input = trace.transcript.stretch(0, records)
-  wait = try time(restart(), input, trace, settings)
-  if not settings.wants_delay { return Timer { wait } }
+  least = least_held(Transcript { input }, records, trace, settings, () => restart())
+  var timing = time(restart(), least, input, trace, settings)
+
+  // A stage that keeps lines at random may have kept none of those few this time.
+  if timing is :unseen and least != input {
+    timing = time(restart(), input, input, trace, settings)
+  }
+
+  :found(Timer { wait, .. }) = timing else return timing
+  if not settings.wants_delay { return timing }
 
   var stage = restart(), run = Rerun.new(trace, settings)
   timer = Timer { wait, restarts: restarts(edit run, edit stage, input, wait, trace) }
   _ = run.finish(stage)
-  timer
+  :found(timer)
 }
 
 // Measures a timer that went off in the first run. A stage whose writes look like replies may
@@ -145,7 +202,7 @@ pub fn of_writes<S: Stage, E>(
   suspects: [Suspect],
   settings: Settings,
   restart: fn() -> S fails E,
-) -> Timer? {
+) -> Timing {
   late = late_position(trace.history)
   if late is some(records) {
     if trace.verdict() is not :prompt or glance(restart(), records, trace, settings).is_holding {
@@ -153,11 +210,11 @@ pub fn of_writes<S: Stage, E>(
     }
   }
 
-  write = try suspects.first()
+  write = suspects.first() else return :unseen
   seen = glance(restart(), write.end, trace, settings)
   has_come_again = 2 * (seen.written - write.offset) >= write.size
   may_be_heartbeat = late is not none and not seen.is_holding
-  if has_come_again or may_be_heartbeat { return none }
+  if has_come_again or may_be_heartbeat { return :unseen }
   measure(write.end, trace, settings, () => restart())
 }
 
@@ -168,12 +225,12 @@ pub fn of_batches<S: Stage, E>(
   suspects: [Suspect],
   settings: Settings,
   restart: fn() -> S fails E,
-) -> Timer? {
+) -> Timing {
   for write in suspects.first_items(most_batches_checked) {
     if glance(restart(), write.late, trace, settings).is_holding {
       return measure(write.late, trace, settings, () => restart())
     }
   }
 
-  none
+  :unseen
 }

@@ -9,6 +9,7 @@ pub type Doubt =
   | bursts      // Its output came in bursts, but it was never caught holding any.
   | late_once   // Output came during one pause, and not again.
   | untimed     // It let lines go during a pause, but no timer could be measured.
+  | lingered    // It showed signs of a timer, but a few lines outlasted a pause.
   | mixed       // It replied at once to some input, and kept a good deal until the close.
 
 pub type Verdict =
@@ -24,6 +25,7 @@ pub type Evidence =
   | nothing
   | held             // It was keeping them back, and still was after a whole pause.
   | released         // It was keeping them back, but let them go during a pause.
+  | lingered         // A few outlasted a pause, though it wasn't caught writing them later.
   | timer(Duration)  // It wrote during two pauses, and took this long about it.
 
 // The longest wait that was repeated, or the longer of two. Shorter ones may have caught a timer
@@ -86,7 +88,7 @@ pub fn judge(history: [Step], has_read: Bool, evidence: Evidence) -> Verdict {
   claim if evidence is not :nothing { result is not :prompt }
 
   // Nor is it given a timer's wait, since those lines outlasted a pause.
-  claim if evidence is :held { result is not :timed(_) }
+  claim if evidence is :held | :lingered { result is not :timed(_) }
 
   // A timer that was measured decides, however the first run's writes and pauses happened to fall.
   claim if evidence is :timer(wait) {
@@ -125,6 +127,7 @@ pub fn judge(history: [Step], has_read: Bool, evidence: Evidence) -> Verdict {
     }
   }
 
+  if evidence is :lingered { return :unjudged(:lingered) }
   if late.size >= 2 and sums.kept_little() { return :timed(timer_length(late)) }
   if late.size == 1 and sums.held == 0 { return :unjudged(:late_once) }
   if evidence is :released { return :unjudged(:untimed) }

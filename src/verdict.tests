@@ -64,3 +64,8 @@ test "lines that a pause let go are neither prompt nor buffered" {
   history = spaced(each([50, 50, 50], [4096, 4096, 4096])) + close(0)
   expect judge(history, true, :released) == :unjudged(:untimed)
 }
+
+test "output in repeated pauses isn't a timer's wait if some lines outlasted a pause" {
+  history = silence(3) + pause(1s, 300) + silence(3) + pause(1s, 300) + close(0)
+  expect judge(history, true, :lingered) == :unjudged(:lingered)
+}

@@ -10,3 +10,8 @@ write_log 10000 '$1 <= 500'
 examine_live '{ ./tick | cut -c10-; }'
 row 1 'unjudged .* unknown'
 says "The delay can't be estimated."
+
+# These errors make five whole batches, so nothing is left at the close. One waits 2.2 min.
+write_log 1000 '$1 % 20 == 0'
+examine_live --lines 1000 "{ ./tick | xargs -n 10 -d '\\n' echo; }"
+row 1 'unjudged .* unknown'
