@@ -48,6 +48,10 @@ None.
   it could have come from, or have that line in them. Up to three in a row may be left unplaced.
   Otherwise the lines in a timer's write are taken to have come together, and a later wait gets the
   longest time between its writes on top, up to one pass.
+- If a buffered stage also wrote during a pause, a write of under half its largest isn't taken to have
+  emptied the buffer.
+- What's left at a timed stage's close is only a summary if it also prints one with no input. If not,
+  and it outlasts a pause, the stage is unjudged.
 - Lines that a stage joins into one count as held if the words of two or more come out at the close,
   and later in its write.
 - A stage's counters are summed over its processes, from its first dose on. They're unknown if one

@@ -305,7 +305,8 @@ test "a timer's wait is what a live log sees, whether or not more lines put it o
 // stage that's given no figure isn't.
 fn is_well_short(stage: Model, errors: [Bool], passes: Size) -> Bool {
   found = estimates([stage], "1/s", log_of(errors, passes * errors.size))[0]
-  real = longest_real_wait([Model { ..stage, habit: :at_once, work: 0s }], errors, 30 * errors.size)
+  untimed = Model { ..stage, habit: :at_once, work: 0s, heartbeat: none }
+  real = longest_real_wait([untimed], errors, 30 * errors.size)
   found is :up_to(seconds) | :at_most(seconds) and seconds < 0.75 * F64(real)
 }
 
@@ -345,4 +346,28 @@ test "a buffer behind a timer isn't missed, whether it's left with much, little 
   )
   stage = Model { ..filter, habit: models.timer_of(clockwork, 200ms), work, then_blocks: size }
   expect not is_well_short(stage, errors, passes: 10)
+}
+
+test "a heartbeat isn't taken to have emptied the buffer beside it" (
+  pace: Pace,
+  bunches: Bunches,
+  tail: Quiet,
+  passes: Passes?,
+) {
+  set_time_limit(120s)
+  stage = Model { ..filter, then_blocks: 1024, heartbeat: 200ms, work: pace * 1ms }
+  expect not is_well_short(stage, bunched(bunches, tail), passes else 10)
+}
+
+test "a lull counts in full, though heartbeats come during it" {
+  stage = Model { ..filter, then_blocks: 1024, heartbeat: 200ms, work: 3ms }
+  errors = bunched([(305, 56), (296, 55)], 377)
+  found = estimates([stage], "1/s", log_of(errors, 10 * errors.size))
+  expect found is [:up_to(seconds)] and 700.0 <= seconds <= 900.0  // A live log sees 705.
+}
+
+test "a heartbeat isn't the wait of a few lines in a buffer that never filled" {
+  stage = Model { ..filter, then_blocks: 1024, heartbeat: 200ms, work: 2ms }
+  errors = bunched([(271, 3)], 290)
+  expect estimates([stage], "1/s", log_of(errors, 10 * errors.size)) == [:unknown]
 }

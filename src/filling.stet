@@ -32,8 +32,15 @@ type Fillings {
   leftover: Size,   // how soon it could take in what was left at the close
 } where gaps.size > 0 and full.size > 0
 
+// The least output that's taken to have emptied the buffer. A heartbeat leaves it as it was.
+fn least_flush(history: [Step]) -> Size {
+  if not history.any(step => step.is_late()) { return 1 }
+  largest = history.filter(step => step.cause is not :close).map(step => step.output).max()
+  (largest else panic("there's a late step")).ceil_div(2)
+}
+
 fn fillings(history: [Step]) -> Fillings? {
-  gaps = steps.gaps(history)
+  gaps = steps.gaps(history, least_flush(history))
   flushed = gaps.filter(gap => gap.output > 0)
   middle = try flushed.map(gap => gap.output).sorted().get(flushed.size / 2)
   full = flushed.filter(gap => 2 * gap.output >= middle)

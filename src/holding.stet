@@ -233,6 +233,11 @@ pub fn check<S: Stage, E>(trace: Trace, settings: Settings, restart: fn() -> S f
     timer = timing.of_batches(trace, all, settings, () => restart()) catch Stalled(_) { :unseen }
   }
 
+  if timer is :found(_) or so_far is :timed(_) {
+    has_more = timing.leaves_lines(trace, settings, () => restart()) catch Stalled(_) { false }
+    if has_more { return :lingered }
+  }
+
   if timer is :found(found) { return :timer(found) }
   if timer is :lingered and so_far is :prompt | :timed(_) { return :lingered }
   if evidence is :released { :released } else { :not_caught }

@@ -103,12 +103,13 @@ pub data Gap { from: Size, to: Size, output: Size } where from <= to
 
 pub fn Gap.records(self) -> Size { @to - @from }
 
-// The last gap runs to the close, and is given no output.
-pub fn gaps(steps: [Step]) -> List<Gap> {
+// The last gap runs to the close, and is given no output. Less than `least` bytes doesn't end a
+// gap.
+pub fn gaps(steps: [Step], least: Size = 1) -> List<Gap> {
   var found = List<Gap>(), from: Size = 0, to: Size = 0
   for step in steps {
     if step.dose() is some(dose) { to += dose.records }
-    if step.output > 0 and step.cause is not :close {
+    if step.output >= least and step.cause is not :close {
       found.push(Gap { from, to, output: step.output })
       from = to
     }

@@ -47,6 +47,7 @@ fn late_position(history: [Step]) -> Size? {
 // What a stage did with some records, when it was closed just after them.
 data Glance {
   written: Int,      // bytes, before the close
+  left: Size,        // bytes, at the close
   is_holding: Bool,  // The close brought out more than a summary.
 }
 
@@ -63,7 +64,11 @@ fn glance<S: Stage>(take stage: S, records: Size, trace: Trace, settings: Settin
 
   // A summary is no larger than at the end of the first run, and wasn't written before that.
   is_larger = closing.size > steps.tally(trace.history).held
-  Glance { written, is_holding: is_larger or was_written_before(closing, trace) }
+  Glance {
+    written,
+    left: closing.size,
+    is_holding: is_larger or was_written_before(closing, trace),
+  }
 }
 
 // Whether a closing is more than a short summary, which may be half as long again as the first
@@ -233,4 +238,21 @@ pub fn of_batches<S: Stage, E>(
   }
 
   :unseen
+}
+
+// Whether the little that the first run left at its close outlasts a pause, although the stage has
+// no summary. A heartbeat beside a buffer that never filled looks like a timer in every other way.
+pub fn leaves_lines<S: Stage, E>(
+  trace: Trace,
+  settings: Settings,
+  restart: fn() -> S fails E,
+) -> Bool {
+  first_run = steps.tally(trace.history)
+  if first_run.held == 0 or not first_run.kept_little() { return false }
+  if glance(restart(), 0, trace, settings).left > 0 { return false }
+
+  var stage = restart(), run = Rerun.new(trace, settings)
+  run.pour(edit stage, trace.transcript.input)
+  _ = run.listen(edit stage, settings.patience + recorder.reply_time)
+  run.finish(stage).size > 0
 }
