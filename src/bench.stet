@@ -10,9 +10,6 @@ import ./steps { Step }
 import ./timing { Restarts }
 import ./verdict { Verdict }
 
-// A stage may write without end. What doesn't fit here is still measured, but isn't passed on.
-const most_waiting_bytes = 64 << 20
-
 pub type Ending = exited(Int) | killed(signal: Int) | stopped_by_us
 
 // A stage that's running. None of these waits for it, apart from `stop`.
@@ -62,8 +59,8 @@ pub fn Trace.is_in_doubt(self) -> Bool {
 }
 
 // Adds as much as fits to a copy of a stream.
-pub fn keep_start(edit kept: List<u8>, bytes: [u8]) {
-  kept.extend(bytes.first_items(most_waiting_bytes - kept.size))
+pub fn keep_start(edit kept: List<u8>, bytes: [u8], settings: Settings) {
+  kept.extend(bytes.first_items(settings.most_bytes - kept.size))
 }
 
 type Station {
@@ -116,12 +113,12 @@ fn Bench.refill(edit self, sample: Sample, settings: Settings) {
   }
 }
 
-fn Bench.pass_on(edit self, from: Size, sighting: Sighting) {
+fn Bench.pass_on(edit self, from: Size, sighting: Sighting, settings: Settings) {
   edit next = @stations.get(from + 1) else return
   if next.inbox.is_closed or not next.probe.is_feeding() { return }
 
   next.inbox.add(sighting.output)
-  if next.inbox.waiting().size > most_waiting_bytes { next.inbox.close() }
+  if next.inbox.waiting().size > settings.most_bytes { next.inbox.close() }
 }
 
 fn Bench.supply(self, at: Size) -> Supply {
@@ -165,9 +162,9 @@ fn Bench.attend<S: Stage>(
   if @stations[at].probe.wants_look(Clock.monotonic()) {
     sighting = stage.look()
     @stations[at].probe.observe(sighting, Clock.monotonic())
-    @pass_on(at, sighting)
+    @pass_on(at, sighting, settings)
     if not @stations[at].probe.recorder.history.is_empty() {
-      keep_start(edit @stations[at].transcript.output, sighting.output)
+      keep_start(edit @stations[at].transcript.output, sighting.output, settings)
     }
   }
 
@@ -182,7 +179,7 @@ fn Bench.attend<S: Stage>(
       (dose, bytes) = station.inbox.take_dose(if is_fed_singly { 1 } else { most_records })
       station.probe.note_dose(dose, now)
       stage.feed(bytes)
-      keep_start(edit station.transcript.input, bytes)
+      keep_start(edit station.transcript.input, bytes, settings)
     }
     :close => stage.close_input()
     :stop => {

@@ -293,3 +293,24 @@ test "a timer is measured although its stage ends with a short summary" {
     else panic("one stage")
   expect trace.finding is :timer(found) and 200ms <= found.wait <= 204ms
 }
+
+type Room = Int where 0 <= it <= 5000
+
+test "a joint that overflows passes on all that it had taken, and nothing after that" (room: Room) {
+  var stages: List<Model> = [Model { habit: :blocks(5001) }, Model { habit: :at_close }]
+  _ = examine(edit stages, numbered(1000), most_bytes: room)
+  expect stages[1].received == stages[0].sent[..5001]
+}
+
+test "a joint that's just full goes on passing lines" {
+  var stages: List<Model> = [Model { habit: :blocks(4500) }, Model { habit: :at_close }]
+  _ = examine(edit stages, numbered(1000), most_bytes: 4500)
+  expect stages[1].received == stages[0].sent
+}
+
+test "the first stage is fed the sample in order, over and over" (lines: Scarcity, budget: Room) {
+  log = numbered(lines, budget: budget / 10 + 1)
+  var stages: List<Model> = [Model { habit: :at_close }]
+  _ = examine(edit stages, log)
+  expect stages[0].received == List.filled_by(log.budget, n => log.lines[n % lines]).join("")
+}

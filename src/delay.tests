@@ -371,3 +371,20 @@ test "a heartbeat isn't the wait of a few lines in a buffer that never filled" {
   errors = bunched([(271, 3)], 290)
   expect estimates([stage], "1/s", log_of(errors, 10 * errors.size)) == [:unknown]
 }
+
+test "an input block isn't the wait of a stage that was left with an older line" {
+  stage = Model { ..reading_filter, then_blocks: 90 }
+  errors = each(
+    bunched([(211, 30), (377, 32), (384, 39)], 167),
+    bunched([(118, 40), (201, 50), (151, 19)], 260),
+  )
+  expect not is_well_short(stage, errors, passes: 1)
+}
+
+test "behind a timer whose input was only partly kept, the wait errs long and is known to" {
+  errors = bunched([(0, 80), (0, 80)], 400)
+  var stages: List<Model> = [Model { ..filter, habit: :timer(200ms) }, buffer]
+  traces = examine(edit stages, log_of(errors, 5 * errors.size), most_bytes: 40_000)
+  found = of_stages(traces, errors.size, Rate.read("1/s") else panic("it's valid"))
+  expect found[1] is :at_most(seconds) and seconds >= 420.0
+}

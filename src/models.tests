@@ -184,12 +184,16 @@ pub Model is Stage {
 }
 
 // Runs the stages, and leaves them as their first run did.
-pub fn examine(edit stages: List<Model>, sample: Sample) -> List<Trace> {
+pub fn examine(
+  edit stages: List<Model>,
+  sample: Sample,
+  most_bytes: Size = 64 << 20,
+) -> List<Trace> {
   fresh = copy stages
   bench.run(
     edit stages,
     sample,
-    Settings { patience: 300ms, wants_delay: true },
+    Settings { patience: 300ms, wants_delay: true, most_bytes },
     at => copy fresh[at],
   )
 }

@@ -2,13 +2,15 @@ import ./rerun { Transcript }
 import ./steps { Dose, Step }
 
 // The stage was fed all of the input, and then wrote all of the output during a pause.
-fn origins_of(input: Str, output: Str) -> List<Size>? {
+fn trace_of(input: Str, output: Str) -> Trace {
   history: List<Step> = [
     Step { cause: :dose(Dose { records: input.count("\n"), bytes: input.size }) },
     Step { cause: :pause(1s), output: output.size, records: output.count("\n") },
   ]
-  of(Trace { history, transcript: Transcript { input: input.bytes, output: output.bytes } })
+  Trace { history, transcript: Transcript { input: input.bytes, output: output.bytes } }
 }
+
+fn origins_of(input: Str, output: Str) -> List<Size>? { of(trace_of(input, output)) }
 
 const log = "9:00 INFO job 1\n9:00 ERROR job 2\n9:01 INFO job 3\n9:01 ERROR job 4\n".repeat(2)
 
@@ -46,4 +48,16 @@ test "lines that are kept by their text are placed exactly, however alike they a
   }
 
   expect (origins_of(input, output) else []) == expected
+}
+
+test "nothing is placed if only the start of the input or the output was kept" {
+  output = "job 2\njob 4\n".repeat(2)
+  whole = trace_of(log, output)
+  expect of(whole) == [2, 4, 6, 8]
+
+  cut = each(
+    Transcript { ..whole.transcript, input: log.bytes[..each(0..log.size)] },
+    Transcript { ..whole.transcript, output: "job 2\n".bytes },
+  )
+  expect of(Trace { ..whole, transcript: cut }) is none
 }

@@ -49,7 +49,7 @@ fn Rerun.settle<S: Stage>(edit self, edit stage: S, quiet: Duration) -> Bool {
     sighting = stage.look()
     now = Clock.monotonic()
     @recorder.observe(sighting, now)
-    bench.keep_start(edit @output, sighting.output)
+    bench.keep_start(edit @output, sighting.output, @settings)
     if not @recorder.is_step_open {
       still = now - @recorder.changed_at
       if sighting.has_ended { return false }
