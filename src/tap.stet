@@ -24,6 +24,7 @@ pub type Tap {
   release: net.Conn,  // the other end of the keeper's descriptor 3
   dose: List<u8> = [],
   sent: Size = 0,  // A long dose doesn't fit in the pipe all at once.
+  is_input_closed: Bool = false,
   has_ended: Bool = false,
   last_steady: proc.Snapshot? = none,
   has_lost_orphan: Bool = false,
@@ -102,7 +103,10 @@ pub Tap is Stage {
     had_ended = drain(@output, edit output)
     _ = drain(@errors, edit errors)
     first = proc.snapshot(@pid)
-    has_unread_input = @sent < @dose.size or Net.peek(@input_reader) is :has_input
+
+    // To `peek`, the end of the stream is input too.
+    has_unread_input =
+      not @is_input_closed and (@sent < @dose.size or Net.peek(@input_reader) is :has_input)
     is_steady = first.is_asleep and proc.snapshot(@pid) == first
     if is_steady {
       if @last_steady is some(earlier) and first.has_lost_orphan(earlier) {
@@ -137,6 +141,7 @@ pub Tap is Stage {
 
   fn close_input(edit self) {
     @dose.truncate(@sent)
+    @is_input_closed = true
     Net.close(@input)
   }
 

@@ -31,6 +31,11 @@ examine 'setsid sleep 60 > /dev/null 2>&1 & echo $! > daemon.pid; exec cat'
 row 1 prompt
 is_gone daemon.pid || complain "the daemon is still running"
 
+# A stage that doesn't end when its input closes can still be caught holding lines.
+examine --lines 2000 "{ mawk '/ERROR/ { print; fflush() }'; exec sleep 60; }"
+row 1 'block buffered'
+says "It didn't end when its input closed"
+
 for signal in TERM KILL; do
   rm -f stage.pid
   "$PROGRAM" --sample log --patience 60s 'sleep 60 & echo $! > stage.pid; wait' > out 2> err &
