@@ -49,6 +49,9 @@ fn terminal() -> (net.Conn, net.Conn) {
 }
 
 pub fn start(command: Str, writes_to_terminal: Bool) -> Tap {
+  // A stage is only ever started as a tree of processes that ends with it, or with this program.
+  claim before exec.start(_, options) { options.group == :tree(0s) }
+
   (input_reader, input) = pipe()
   (output, output_writer) = if writes_to_terminal { terminal() } else { pipe() }
   (errors, errors_writer) = pipe()
@@ -58,7 +61,7 @@ pub fn start(command: Str, writes_to_terminal: Bool) -> Tap {
     output: :conn(output_writer.id()),
     error: :conn(errors_writer.id()),
     extra_fds: [release_reader.id()],
-    group: :tree(0s),  // All its descendants end with it, or with this program.
+    group: :tree(0s),
     input_permit: exec.any_input(),
   }
 

@@ -74,3 +74,19 @@ cut_waits_behind() {
   waits all "$2" "$3" min
   never_says 'well over the truth'
 }
+
+# Waits up to 10 seconds for a condition.
+eventually() {
+  for _ in $(seq 100); do
+    if "$@"; then return; fi
+    sleep 0.1
+  done
+  complain "this never became true: $*"
+}
+
+# Whether every process that's listed in the file $1 has ended.
+is_gone() {
+  for pid in $(cat "$1"); do
+    if kill -0 "$pid" 2> /dev/null; then return 1; fi
+  done
+}

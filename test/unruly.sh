@@ -3,17 +3,6 @@
 set -eu
 . "$(dirname "$0")/helpers.sh"
 
-# Waits up to 10 seconds for a condition.
-eventually() {
-  for _ in $(seq 100); do
-    if "$@"; then return; fi
-    sleep 0.1
-  done
-  complain "this never became true: $*"
-}
-
-is_gone() { ! kill -0 "$(cat "$1")" 2> /dev/null; }
-
 examine 'echo $$ > source.pid; exec tail -f log' cat
 row 1 unjudged
 row 2 'prompt +10 +10'
