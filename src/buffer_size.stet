@@ -7,6 +7,19 @@ const flushes_needed = 3
 // at the last whole line that fits, so there may be a range.
 pub data Agreement { low: Size, high: Size, count: Size }
 
+// A flush comes out in reply to a dose. It isn't one whole line, or known to be several writes.
+pub spec fn is_flush(step: Step) -> Bool {
+  is_several = step.counters is some(moved) and moved.written == step.output and moved.writes >= 2
+  is_one_line = step.records == 1 and not step.cuts_a_record
+  step.cause is :dose(_) and step.output > 0 and not is_several and not is_one_line
+}
+
+// Whether three of a stage's flushes or more, and over half of them, lie in this narrow range.
+pub spec fn flushes_agree_on(history: [Step], low: Int, high: Int) -> Bool {
+  agreeing = history.count(step => is_flush(step) and low <= step.output <= high)
+  agreeing >= 3 and 2 * agreeing > history.count(step => is_flush(step)) and 8 * (high - low) <= low
+}
+
 // A buffer is emptied by one write, so a step of several writes says nothing about its size. If the
 // stage wrote elsewhere too, the number of writes can't be put down to its output. Nor does one
 // whole line say anything, though lines that are alike would agree.
@@ -17,6 +30,8 @@ fn is_one_flush(step: Step) -> Bool {
 }
 
 pub fn flushes(history: [Step]) -> List<Size> {
+  claim result == history.filter(step => is_flush(step)).map(step => step.output)
+
   history.filter(step => is_one_flush(step)).map(step => step.output)
 }
 
@@ -43,4 +58,10 @@ pub fn agreement(sizes: [Size]) -> Agreement? {
   near = sizes.filter(size => 20 * (size - middle).abs() <= middle)
   if near.size < flushes_needed or 2 * near.size <= sizes.size { return none }
   Agreement { low: try near.min(), high: try near.max(), count: near.size }
+}
+
+pub fn of(history: [Step]) -> Agreement? {
+  claim if result is some(found) { flushes_agree_on(history, found.low, found.high) }
+
+  agreement(flushes(history))
 }

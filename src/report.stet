@@ -2,7 +2,7 @@
 import printf
 import unicode
 import ./bench { Sample, Trace }
-import ./buffer_size
+import ./buffer_size { Agreement }
 import ./counters { Counters }
 import ./delay { Delay }
 import ./probe { Settings }
@@ -38,9 +38,20 @@ table reason(doubt: Doubt) -> Str {
   :mixed      => "It replied at once to some lines, and kept others until its input closed."
 }
 
+fn size_note(found: Agreement, flushes: Size) -> Text {
+  from = if found.low == found.high { "" } else { "{found.low.with_commas()} to " }
+  "It flushes {from}{bytes(found.high)} at a time: {found.count} of {flushes} flushes agree."
+}
+
 fn buffer_note(trace: Trace) -> Text {
+  // It gives a size just when there is one, and then it's that size.
+  claim match buffer_size.of(trace.history) {
+    some(found) => result == size_note(found, buffer_size.flushes(trace.history).size)
+    none => result.starts_with("No buffer size is given")
+  }
+
   flushes = buffer_size.flushes(trace.history)
-  found = buffer_size.agreement(flushes) else {
+  found = buffer_size.of(trace.history) else {
     writes = trace.history.filter(step => step.output > 0 and step.dose() is not none)
     if 2 * writes.count(step => step.wrote_one_record()) > writes.size {
       return "No buffer size is given, since it writes a line at a time. It may buffer its input."
@@ -53,8 +64,7 @@ fn buffer_note(trace: Trace) -> Text {
     return "No buffer size is given, since too few flushes agreed. More --lines may help."
   }
 
-  from = if found.low == found.high { "" } else { "{found.low.with_commas()} to " }
-  "It flushes {from}{bytes(found.high)} at a time: {found.count} of {flushes.size} flushes agree."
+  size_note(found, flushes.size)
 }
 
 fn late_note(trace: Trace) -> Text {
@@ -64,6 +74,12 @@ fn late_note(trace: Trace) -> Text {
 }
 
 fn evidence(trace: Trace, settings: Settings) -> List<Text> {
+  // A size is only given for a stage that's block buffered, and whose own flushes agree on it.
+  claim before size_note(found, _) {
+    trace.verdict() is :block_buffered
+      and buffer_size.flushes_agree_on(trace.history, found.low, found.high)
+  }
+
   held = steps.tally(trace.history).held
   at_close = "{bytes(held)} came out when its input closed."
   match trace.verdict() {
@@ -71,7 +87,7 @@ fn evidence(trace: Trace, settings: Settings) -> List<Text> {
     :block_buffered => {
       gap = counted(trace.releases_within() else steps.longest_gap(trace.history), "line")
       var notes: List<Text> = [buffer_note(trace), "It took up to {gap} of input to flush."]
-      if buffer_size.agreement(buffer_size.flushes(trace.history)) is none {
+      if buffer_size.of(trace.history) is none {
         notes.push(
           "With no size to go by, a timer of over {settings.patience} would look the same."
         )
@@ -208,6 +224,7 @@ pub fn render(
   log_rate: Rate?,
 ) -> Text {
   require commands.size == traces.size > 0
+  claim never uses size_note except [evidence]
 
   delays = log_rate.map(given => delay.of_stages(traces, sample.lines.size, given))
   var text = stage_table(commands, traces, delays)
