@@ -14,14 +14,29 @@ pub type Ending = exited(Int) | killed(signal: Int) | stopped_by_us
 
 // A stage that's running. None of these waits for it, apart from `stop`.
 pub trait Stage {
+  spec fed(self) -> [u8]      // all that it has been given
+  spec written(self) -> [u8]  // all that it has been seen to write
+
   look(edit self) -> Sighting
+    claim @fed() == (old self).fed() and @written() == (old self).written() + result.output
+
   feed(edit self, bytes: [u8])
+    claim @fed() == (old self).fed() + bytes and @written() == (old self).written()
+
   close_input(edit self)
+    claim @fed() == (old self).fed() and @written() == (old self).written()
+
   stop(edit self) -> Ending
+    claim @fed() == (old self).fed() and @written() == (old self).written()
 }
 
 // The lines are fed in order, over and over, up to `budget` in all. Each has its line break.
 pub data Sample { lines: List<List<u8>>, budget: Int } where lines.size > 0
+
+// The first `count` lines of the log, which is the sample over and over.
+pub spec fn Sample.log(self, count: Int) -> [u8] {
+  if count <= 0 { [] } else { @log(count - 1) + @lines[(count - 1) % @lines.size] }
+}
 
 // All that was learned about one stage.
 pub data Trace {
@@ -70,11 +85,29 @@ type Station {
   transcript: Transcript = Transcript {},
 }
 
+// Whether more is still taken in for this stage. Once it isn't, it never is again.
+fn Station.is_open(self) -> Bool { not @inbox.is_closed and @probe.is_feeding() }
+
+// What a stage was `fed`, and what's waiting for it, are the start of its `source`. Nothing of that
+// is missing while the station is open.
+spec fn Station.follows(self, fed: [u8], source: [u8]) -> Bool {
+  taken = fed + @inbox.waiting()
+  taken.is_prefix_of(source) and (taken.size == source.size or not @is_open())
+}
+
 type Bench {
   stations: List<Station>,
   lines_fed: Size = 0,
   lines_taken: Size = 0,  // The rest of `lines_fed` are waiting for the first stage.
   passes_wanted: Size = 1,
+}
+
+spec fn Bench.carries_faithfully<S: Stage>(self, stages: [S], sample: Sample) -> Bool {
+  @stations.size == stages.size > 0
+    and stages[0].fed() + @stations[0].inbox.waiting() == sample.log(@lines_fed)
+    and every at in 1..stages.size {
+      @stations[at].follows(stages[at].fed(), stages[at - 1].written())
+    }
 }
 
 fn Bench.is_behind_timer(self, at: Size) -> Bool {
@@ -93,6 +126,15 @@ fn Bench.review_passes(edit self, sample: Sample) {
 }
 
 fn Bench.refill(edit self, sample: Sample, settings: Settings) {
+  // It adds the log's next lines for the first stage, and touches no other.
+  claim @stations.size == old @stations.size
+  claim every at in 1..@stations.size { identical(@stations[at], (old @stations)[at]) }
+  claim every fed: List<u8> {
+    if fed + (old @stations)[0].inbox.waiting() == sample.log(old @lines_fed) {
+      fed + @stations[0].inbox.waiting() == sample.log(@lines_fed)
+    }
+  }
+
   passes_before = @lines_fed / sample.lines.size
   next_dose = @stations[0].probe.next_dose_size()
   edit first = @stations[0].inbox
@@ -115,7 +157,7 @@ fn Bench.refill(edit self, sample: Sample, settings: Settings) {
 
 fn Bench.pass_on(edit self, from: Size, sighting: Sighting, settings: Settings) {
   edit next = @stations.get(from + 1) else return
-  if next.inbox.is_closed or not next.probe.is_feeding() { return }
+  if not next.is_open() { return }
 
   next.inbox.add(sighting.output)
   if next.inbox.waiting().size > settings.most_bytes { next.inbox.close() }
@@ -154,10 +196,14 @@ fn Bench.is_fed_singly(self, at: Size, settings: Settings) -> Bool {
 fn Bench.attend<S: Stage>(
   edit self,
   at: Size,
-  edit stage: S,
+  edit stages: [S],
   sample: Sample,
   settings: Settings,
 ) -> Bool {
+  proved require @carries_faithfully(stages, sample)
+  claim @carries_faithfully(stages, sample)
+
+  edit stage = stages[at]
   if @stations[at].probe.is_stopped() { return false }
   if @stations[at].probe.wants_look(Clock.monotonic()) {
     sighting = stage.look()
@@ -214,6 +260,12 @@ pub fn run<S: Stage, E>(
   restart: fn(Size) -> S fails E,
 ) -> List<Trace> {
   require stages.size > 0
+  proved require every stage in stages { stage.fed().is_empty() and stage.written().is_empty() }
+
+  // The first stage is fed the start of the log, and each other one the start of what the one
+  // before it wrote. So no byte is changed, repeated, moved or skipped.
+  claim any count: Size { stages[0].fed().is_prefix_of(sample.log(count)) }
+  claim every at in 1..stages.size { stages[at].fed().is_prefix_of(stages[at - 1].written()) }
 
   start = Clock.monotonic()
   stations = List.filled_by(stages.size, at => {
@@ -222,10 +274,14 @@ pub fn run<S: Stage, E>(
 
   var bench = Bench { stations }
   while not bench.stations.all(each => each.probe.is_stopped()) {
+    invariant bench.carries_faithfully(stages, sample)
+
     bench.refill(sample, settings)
     var has_acted = false
     for at in 0..stages.size {
-      if bench.attend(at, edit stages[at], sample, settings) { has_acted = true }
+      invariant bench.carries_faithfully(stages, sample)
+
+      if bench.attend(at, edit stages, sample, settings) { has_acted = true }
     }
 
     if not has_acted {

@@ -14,6 +14,9 @@ import ./tap { Tap }
 // There's no other way to start a stage, so the claim on `tap.start` covers every run of one.
 claim never uses exec.start except [tap.start, pipeline.split]
 
+// Nor is there another way to write to a stage.
+claim never uses Net.write except [tap.Tap.send, pipeline.split]
+
 type Parts = List<Text> where it.size > 0, "give the pipeline to examine"
 type LineCount = Int where it >= 1
 type Wait = Duration where it > 0s, "must be more than zero"

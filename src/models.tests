@@ -150,6 +150,10 @@ fn Model.check_clock(edit self, now: MonotonicTime) {
 }
 
 pub Model is Stage {
+  spec fn fed(self) -> [u8] { @received }
+
+  spec fn written(self) -> [u8] { @sent[..@sent.size - @unseen.size] }
+
   fn look(edit self) -> Sighting {
     if not @has_ended { @check_clock(Clock.monotonic()) }
     Sighting {

@@ -60,6 +60,10 @@ pub type Probe {
   has_enough: Bool = false,
   reviewed_steps: Size = 0,  // how many steps `has_enough` takes into account
 }
+  // Feeding never starts again once it has stopped.
+  claim every method {
+    if @is_feeding() { (old self).is_feeding() }
+  }
 
 pub fn Probe.new(settings: Settings, is_last: Bool, now: MonotonicTime) -> Probe {
   Probe { recorder: Recorder.new(settings.patience, is_last, now), settings, looked_at: now }

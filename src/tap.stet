@@ -28,7 +28,10 @@ pub type Tap {
   has_ended: Bool = false,
   last_steady: proc.Snapshot? = none,
   has_lost_orphan: Bool = false,
+  piped: ProofOnly<List<u8>> = proof_only([]),  // all that its input pipe has accepted
+  seen: ProofOnly<List<u8>> = proof_only([]),   // all the output that `look` has returned
 }
+  claim @sent <= @dose.size
 
 // Returns the end to read, and the end to write.
 fn pipe() -> (net.Conn, net.Conn) {
@@ -51,6 +54,7 @@ fn terminal() -> (net.Conn, net.Conn) {
 pub fn start(command: Str, writes_to_terminal: Bool) -> Tap {
   // A stage is only ever started as a tree of processes that ends with it, or with this program.
   claim before exec.start(_, options) { options.group == :tree(0s) }
+  claim if succeeds { result.fed().is_empty() and result.written().is_empty() }
 
   (input_reader, input) = pipe()
   (output, output_writer) = if writes_to_terminal { terminal() } else { pipe() }
@@ -81,9 +85,24 @@ pub fn start(command: Str, writes_to_terminal: Bool) -> Tap {
 
 // Returns whether any bytes went.
 fn Tap.send(edit self) -> Bool {
-  if @sent == @dose.size { return false }
+  // It offers the pipe what's unsent, and moves on by just as much as the pipe took.
+  spec unsent = (old @dose)[old @sent..]
+  claim before Net.write_some(pipe_end, bytes) {
+    identical(pipe_end, old @input) and bytes == unsent
+  }
+
+  claim Net.write_some.calls.size <= 1
+  claim every Net.write_some(_, _) returned reply {
+    if reply is :sent(count) { @piped == old @piped + unsent[..count] }
+  }
+
+  claim Net.write_some called or @piped == old @piped
+  claim @piped + @dose[@sent..] == old @piped + unsent and @seen == old @seen
+
+  if @is_input_closed or @sent == @dose.size { return false }
   :sent(count) =
     Net.write_some(@input, @dose[@sent..]) else panic("this program keeps a reader open")
+  @piped = proof_only(@piped + @dose[@sent..@sent + count])
   @sent += count
   count > 0
 }
@@ -99,6 +118,11 @@ fn drain(stream: net.Conn, edit bytes: List<u8>) -> Bool {
 }
 
 pub Tap is Stage {
+  // So the pipe is only ever given the start of what the stage is fed.
+  spec fn fed(self) -> [u8] { @piped + @dose[@sent..] }
+
+  spec fn written(self) -> [u8] { @seen }
+
   // Writing to a pipe wakes its reader before the write returns. So if every thread is asleep in
   // two snapshots, and nothing moved between them, the stage has done all that it will do unaided.
   fn look(edit self) -> Sighting {
@@ -126,6 +150,7 @@ pub Tap is Stage {
     _ = drain(@errors, edit errors)
     has_moved = has_sent or output.size + errors.size > size_before or @has_ended != had_ended
     is_at_rest = is_steady and not has_moved
+    @seen = proof_only(@seen + output)
     Sighting {
       counters: if @has_lost_orphan { none } else { first.counters },
       output,
@@ -143,7 +168,6 @@ pub Tap is Stage {
   }
 
   fn close_input(edit self) {
-    @dose.truncate(@sent)
     @is_input_closed = true
     Net.close(@input)
   }
