@@ -52,7 +52,14 @@ pub data Trace {
   finding: Finding = :not_caught,  // what running it again showed
 }
 
-pub fn Trace.verdict(self) -> Verdict { verdict.judge(@history, @has_read, @finding.evidence()) }
+pub fn Trace.verdict(self) -> Verdict {
+  claim if result is :block_buffered | :timed_on_input(_) { @finding is :caught(_) }
+  claim if @finding is :caught(_) | :lingered { result is not :prompt | :timed(_) }
+  claim if @finding is :released { result is not :prompt }
+  claim if @finding is :timer(found) and result is :timed(wait) { wait == found.wait }
+
+  verdict.judge(@history, @has_read, @finding.evidence())
+}
 
 // The most records of input that it takes to bring out a held line, if any records will do.
 pub fn Trace.releases_within(self) -> Size? {
@@ -266,6 +273,12 @@ pub fn run<S: Stage, E>(
   // before it wrote. So no byte is changed, repeated, moved or skipped.
   claim any count: Size { stages[0].fed().is_prefix_of(sample.log(count)) }
   claim every at in 1..stages.size { stages[at].fed().is_prefix_of(stages[at - 1].written()) }
+
+  // Each stage is checked once, and its trace has what was found.
+  claim if succeeds {
+    result.size == stages.size == holding.check.calls.size
+      and every at, trace in result { holding.check.calls[at].result == trace.finding }
+  }
 
   start = Clock.monotonic()
   stations = List.filled_by(stages.size, at => {

@@ -82,6 +82,11 @@ fn Suspect.is_explained_by(self, held: Int) -> Bool {
 fn Suspect.silence(self) -> Int { @end - @previous }
 
 fn Suspect.is_shown_by(self, closings: Closings, first_run: Transcript, dose: Size) -> Bool {
+  claim if result {
+    closings.late != Closing {}
+      and (closings.late != closings.early or closings.late != closings.after)
+  }
+
   write = first_run.output.slice(@offset, @offset + @size) else []
   input = first_run.stretch(@previous, @late)
 
@@ -208,6 +213,35 @@ fn release_bound<S: Stage, E>(
 // A stage is only run again if that could change its verdict or its timer. `restart` starts it
 // afresh.
 pub fn check<S: Stage, E>(trace: Trace, settings: Settings, restart: fn() -> S fails E) -> Finding {
+  // A stage is only caught if closing it after a pause brought something out.
+  claim if succeeds and result is :caught(_) {
+    any rerun.replay<S>(_, _, to, _, _, pause_at) returned outcome {
+      pause_at == to and outcome.closing != Closing {}
+    }
+  }
+
+  // One that always ends with the same summary, or with none, is never caught.
+  claim every summary: Closing {
+    if succeeds and result is :caught(_) {
+      any rerun.replay<S>(_, _, _, _, _, _) returned outcome { outcome.closing != summary }
+    }
+  }
+
+  // A write that's found to have been held is never overlooked.
+  claim if succeeds { (result is :caught(_)) == (examine returned :held) }
+
+  // A stage that has read its input isn't left prompt without a search for such a write.
+  claim if succeeds and result is :not_caught {
+    first_evidence returned :nothing
+      or verdict.judge(trace.history, trace.has_read, :nothing) is not :prompt
+  }
+
+  // A timer is one that was measured, on a stage that had nothing more to leave at its close.
+  claim if succeeds and result is :timer(found) {
+    (any timing.time<S>(_, _, _, _, _) returned :found(timed) { timed.wait == found.wait })
+      and timing.leaves_lines never returned true
+  }
+
   if not trace.has_read { return :not_caught }
 
   all = suspects(trace, settings.largest_dose)

@@ -81,6 +81,8 @@ fn Rerun.feed<S: Stage>(edit self, edit stage: S, first_run: Trace, from: Size, 
   input.add(first_run.transcript.input)
   _ = input.take_dose(from)
   for at, step in first_run.history {
+    invariant @settings == old @settings and (old @pause_at != to or @pause_at == to)
+
     earlier = step.dose() else continue
     (dose, bytes) = input.take_dose(min(earlier.records, left))
     if dose.records == 0 { break }
@@ -149,6 +151,16 @@ pub fn replay<S: Stage>(
   settings: Settings,
   pause_at: Size? = none,
 ) -> Outcome {
+  // If it's to pause at the end, a whole pause comes between the last dose and the close. Only a
+  // stage that ended early in its first run may end before that.
+  claim before Rerun.finish<S>(_, _) {
+    if pause_at == to and trace.cutoff is not some(:ended_early) {
+      last Rerun.pause(_, length) returned _
+        and length == settings.patience
+        and after Recorder.note_dose(_, _, _) returned _ { Rerun.pause called }
+    }
+  }
+
   var rerun = Rerun.new(trace, settings, pause_at)
   is_running = rerun.feed(edit stage, trace, from, to)
   if not is_running and trace.cutoff is not some(:ended_early) { fail Stalled {} }

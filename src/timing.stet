@@ -25,6 +25,13 @@ pub type Timing =
   | found(Timer)
 
 fn longest_late(history: [Step]) -> Duration? {
+  claim (result is not none) == history.any(step => step.is_late())
+  claim every step in history {
+    if step.output > 0 and step.cause is :pause(wait) {
+      result is some(longest) and wait <= longest
+    }
+  }
+
   history
     .filter_map(step => {
       if step.output > 0 and step.cause is :pause(wait) { wait } else { none }
@@ -112,6 +119,26 @@ fn time<S: Stage>(
   trace: Trace,
   settings: Settings,
 ) -> Timing {
+  // A timer is only found if the stage wrote during both pauses, and its wait covers each write of
+  // the second.
+  claim if succeeds and result is :found(timer) {
+    Rerun.listen.calls.size == 2
+      and (every Rerun.listen<S>(_, _, _, _) returned history {
+        history.any(step => step.is_late())
+      })
+      and last Rerun.listen<S> returned second_time
+      and every step in second_time {
+        if step.output > 0 and step.cause is :pause(wait) { wait <= timer.wait }
+      }
+  }
+
+  // And only if the close then brought out nothing, or no more than a dose in both runs.
+  claim if succeeds and result is :found(_) {
+    first_run = steps.tally(trace.history)
+    last Rerun.finish<S> returned closing
+      and (closing.size == 0 or max(closing.size, first_run.held) <= first_run.largest_dose)
+  }
+
   pause = settings.patience + recorder.reply_time
   var run = Rerun.new(trace, settings)
   run.pour(edit stage, first)
