@@ -14,11 +14,31 @@ pub type Delay =
 // The log that the first stage was fed, which is the sample over and over.
 data Log { rate: Rate, sample_lines: Size, fed: Size }
 
-fn Log.seconds(self, lines: Int) -> F64 { F64(lines) / @rate.lines_per_second }
+// Whether there's a figure, and it's at least this.
+spec fn Delay.covers(self, least: F64) -> Bool {
+  self is :up_to(seconds) | :at_most(seconds) and seconds >= least
+}
+
+fn Log.seconds(self, lines: Int) -> F64 {
+  claim if lines >= 0 { result >= 0.0 }
+
+  F64(lines) / @rate.lines_per_second
+}
 
 // The wait for a timer and some lines of the log, which were counted from these arrivals.
 fn Log.wait(self, timer: Duration, lines: Int, arrivals: Timeline) -> Delay {
+  claim if timer >= 0s and lines >= 0 {
+    result.covers(timer.float_seconds()) and result.covers(F64(lines) / @rate.lines_per_second)
+  }
+
+  claim (result is :at_most(_)) == (arrivals.doubt is not none)
+
   seconds = timer.float_seconds() + @seconds(lines)
+  prove if timer >= 0s { timer.float_seconds() >= 0.0 }
+  prove if timer >= 0s and lines >= 0 {
+    seconds >= timer.float_seconds() and seconds >= @seconds(lines)
+  }
+
   doubt = arrivals.doubt else return :up_to(seconds)
 
   // The sample repeats, so a line can't be out by more than a pass.
@@ -87,13 +107,26 @@ pub fn of_stages(traces: [Trace], sample_lines: Size, rate: Rate) -> List<Delay>
   delays
 }
 
+spec fn added_up(delays: [Delay]) -> F64 {
+  last = delays.last() else return 0.0
+  earlier = added_up(delays[..delays.size - 1])
+  if last is :up_to(seconds) | :at_most(seconds) { earlier + seconds } else { earlier }
+}
+
 // The sum of the delays that are known. It's unknown only if they all are.
 pub fn total(delays: [Delay]) -> Delay {
+  claim (result is :until_closed_or_full) == delays.any(delay => delay is :until_closed_or_full)
+  claim (result is :unknown) == delays.all(delay => delay is :unknown)
+  claim if result is :up_to(_) { not delays.any(delay => delay is :at_most(_)) }
+  claim if result is :up_to(sum) | :at_most(sum) { identical(sum, added_up(delays)) }
+
   if delays.any(delay => delay is :until_closed_or_full) { return :until_closed_or_full }
   if delays.all(delay => delay is :unknown) { return :unknown }
 
   var sum = 0.0
-  for delay in delays {
+  for at, delay in delays {
+    invariant identical(sum, added_up(delays[..at]))
+
     if delay is :up_to(seconds) | :at_most(seconds) { sum += seconds }
   }
 

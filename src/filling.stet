@@ -33,7 +33,9 @@ type Fillings {
 } where gaps.size > 0 and full.size > 0
 
 // The least output that's taken to have emptied the buffer. A heartbeat leaves it as it was.
-fn least_flush(history: [Step]) -> Size {
+pub fn least_flush(history: [Step]) -> Size {
+  claim result >= 1
+
   if not history.any(step => step.is_late()) { return 1 }
   largest = history.filter(step => step.cause is not :close).map(step => step.output).max()
   (largest else panic("there's a late step")).ceil_div(2)
@@ -100,6 +102,11 @@ pub fn longest_wait(
   sample_lines: Size,
   log_lines: Size,
 ) -> Int {
+  // It's no shorter than any silence of the run, with that input arriving as it does in the log.
+  claim every gap in steps.gaps(history, least_flush(history)) {
+    arrivals.between(gap.from, gap.to) <= result
+  }
+
   seen = fillings(history) else panic("a stage is only caught holding what it later wrote")
   var waits = seen.gaps.map(gap => arrivals.longest(gap.records(), gap.from, gap.to))
 

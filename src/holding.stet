@@ -146,6 +146,11 @@ fn input_block<E>(
   dose: Size,
   run: fn(Size, Size) -> Outcome fails E,
 ) -> Size? {
+  // No block is given if what came out at the close may have waited for more than that.
+  claim if succeeds and result is some(block) and steps.tally(trace.history).held > 0 {
+    steps.gaps(trace.history).last() is some(gap) and gap.to - gap.from <= block
+  }
+
   // Any buffer is empty in its first silence, and may be in one more by chance, so it takes two.
   second_longest = try all[1..].map(suspect => suspect.silence()).sorted().reversed().get(1)
   long = all[1..].filter(suspect => 10 * suspect.silence() >= 9 * second_longest)

@@ -84,6 +84,11 @@ fn drop_ambiguous(edit places: [Size?], lines: [Words], output: [Written]) {
 // For each record that ended in a step, how many records of input it took to make it. One that
 // can't be placed goes with the one before. It's none if too many can't.
 pub fn of(trace: Trace) -> List<Size>? {
+  // Lines are only placed if all of the input was kept to compare them with.
+  claim if result is not none {
+    trace.transcript.input.size >= steps.bytes_fed(trace.history)
+  }
+
   (lines, output) = try read(trace)
   var places = try earliest(lines, output)
   drop_ambiguous(edit places, lines, output)

@@ -1,6 +1,7 @@
 // How fast a log grows.
 
 pub type Rate { pub readonly lines_per_second: F64 }
+  claim 0.0 < @lines_per_second < F64.infinity()
 
 table seconds_in(unit: Str) -> F64? {
   "s" or "sec" or "second" => 1.0

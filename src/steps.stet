@@ -103,11 +103,33 @@ pub data Gap { from: Size, to: Size, output: Size } where from <= to
 
 pub fn Gap.records(self) -> Size { @to - @from }
 
+pub spec fn records_in(steps: [Step]) -> Int {
+  steps.sum(step => if step.cause is :dose(dose) { dose.records } else { 0 })
+}
+
 // The last gap runs to the close, and is given no output. Less than `least` bytes doesn't end a
 // gap.
 pub fn gaps(steps: [Step], least: Size = 1) -> List<Gap> {
+  // Each record that was fed is in just one gap.
+  claim result.size > 0 and result[0].from == 0 and result[result.size - 1].to == records_in(steps)
+  claim every at in 1..result.size { result[at].from == result[at - 1].to }
+
+  // A silence is never cut short, since a gap only ends where enough came out.
+  claim every gap in result[..result.size - 1] {
+    any at in 0..steps.size {
+      steps[at].output >= least and gap.to == records_in(steps[..at + 1])
+    }
+  }
+
   var found = List<Gap>(), from: Size = 0, to: Size = 0
-  for step in steps {
+  for done, step in steps {
+    invariant to == records_in(steps[..done])
+    invariant every gap in found {
+      any at in 0..done {
+        steps[at].output >= least and gap.to == records_in(steps[..at + 1])
+      }
+    }
+
     if step.dose() is some(dose) { to += dose.records }
     if step.output >= least and step.cause is not :close {
       found.push(Gap { from, to, output: step.output })

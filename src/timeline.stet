@@ -11,9 +11,20 @@ pub type Timeline {
   pub readonly doubt: Size? = none,
 } where times.size > 0
 
-pub fn of_log(lines: Size) -> Timeline { Timeline { times: List.filled_by(lines + 1, n => n) } }
+pub fn of_log(lines: Size) -> Timeline {
+  claim every to in 0..=lines {
+    every from in 0..=to { result.between(from, to) == to - from }
+  }
+
+  Timeline { times: List.filled_by(lines + 1, n => n) }
+}
 
 pub fn Timeline.records(self) -> Size { @times.size - 1 }
+
+// The time from the arrival of one record to that of another.
+pub spec fn Timeline.between(self, from: Int, to: Int) -> Int {
+  if 0 <= from <= to < @times.size { @times[to] - @times[from] } else { 0 }
+}
 
 // The longest that it takes for `count` more records to arrive, anywhere from the `from`th to the
 // `to`th. If there aren't that many, it's the time for them all.
@@ -49,6 +60,8 @@ pub fn Timeline.looped(self, sample_lines: Size, more: Size) -> Timeline {
 // The longest that it takes for `count` more records to arrive, from any point. That includes going
 // round the end of the sample, which the run may not have done.
 pub fn Timeline.longest_anywhere(self, count: Size, sample_lines: Size) -> Int {
+  claim every start: Size { @between(start, start + count) <= max(result, 0) }
+
   again = @looped(sample_lines, count)
   max(@longest(count, 0, @records()), again.longest(count, 0, again.records()))
 }
