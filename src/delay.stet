@@ -4,6 +4,7 @@ import ./filling
 import ./rate { Rate }
 import ./steps
 import ./timeline { Timeline }
+import ./verdict { Verdict }
 
 pub type Delay =
   | up_to(seconds: F64)
@@ -17,6 +18,38 @@ data Log { rate: Rate, sample_lines: Size, fed: Size }
 // Whether there's a figure, and it's at least this.
 spec fn Delay.covers(self, least: F64) -> Bool {
   self is :up_to(seconds) | :at_most(seconds) and seconds >= least
+}
+
+// Whether so many lines of the log are as long as a stage was seen to go without a flush. If any
+// input brings one, it's as long as that much input ever takes to arrive.
+spec fn outlasts_filling(lines: Int, trace: Trace, arrivals: Timeline) -> Bool {
+  if trace.finding is :caught(some(records)) {
+    every start: Size { arrivals.between(start, start + records) <= lines }
+  } else {
+    every gap in steps.gaps(trace.history, filling.least_flush(trace.history)) {
+      arrivals.between(gap.from, gap.to) <= lines
+    }
+  }
+}
+
+spec fn Delay.covers_filling(self, trace: Trace, arrivals: Timeline, rate: Rate) -> Bool {
+  opaque
+  any lines: Int {
+    outlasts_filling(lines, trace, arrivals) and @covers(F64(lines) / rate.lines_per_second)
+  }
+}
+
+// Whether this is the kind of wait that goes with a verdict. Only a timer that's put off, or one
+// that has no known arrivals to go by, may have no figure.
+spec fn Delay.suits(self, verdict: Verdict) -> Bool {
+  match verdict {
+    :prompt => self == :up_to(0.0)
+    :block_buffered => self is :unknown or @covers(0.0)
+    :timed(wait) | :timed_on_input(wait) =>
+      self is :unknown | :until_closed_or_full or wait < 0s or @covers(wait.float_seconds())
+    :holding_everything => self is :until_closed_or_full
+    :unjudged(_) => self is :unknown
+  }
 }
 
 fn Log.seconds(self, lines: Int) -> F64 {
@@ -55,16 +88,26 @@ fn wait_for_lull(timer: Duration, arrivals: Timeline, log: Log) -> Delay {
 // A buffer's delay comes from how many lines it took to flush, and not from its size. So it's known
 // where the size isn't, as for a stage that buffers its input.
 fn wait_for_input(trace: Trace, timer: Duration, arrivals: Timeline, log: Log) -> Delay {
+  claim if timer >= 0s {
+    result.covers(timer.float_seconds()) and result.covers_filling(trace, arrivals, log.rate)
+  }
+
   lines = if trace.releases_within() is some(records) {
     arrivals.longest_anywhere(records, log.sample_lines)
   } else {
     filling.longest_wait(trace.history, arrivals, log.sample_lines, log.fed)
   }
 
+  prove outlasts_filling(lines, trace, arrivals)
   log.wait(timer, lines, arrivals)
 }
 
 fn delay_of(trace: Trace, arrivals: Timeline?, log: Log) -> Delay {
+  claim result.suits(trace.verdict())
+  claim if arrivals is some(known) and trace.verdict() is :block_buffered {
+    result.covers_filling(trace, known, log.rate)
+  }
+
   match trace.verdict() {
     :prompt => :up_to(0.0)
     :timed(wait) => {
@@ -89,12 +132,26 @@ fn delay_of(trace: Trace, arrivals: Timeline?, log: Log) -> Delay {
 // Each filter changes when lines arrive at every stage after it.
 pub fn of_stages(traces: [Trace], sample_lines: Size, rate: Rate) -> List<Delay> {
   require traces.size > 0
+  claim result.size == traces.size
+  claim every at, trace in traces { result[at].suits(trace.verdict()) }
+
+  // The first stage gets the log itself. Later ones' arrivals are only tested.
+  claim if traces[0].verdict() is :block_buffered {
+    result[0].covers_filling(traces[0], timeline.of_log(steps.records_fed(traces[0].history)), rate)
+  }
 
   // What wasn't fed of the sample mustn't be taken for a lull.
   fed = steps.records_fed(traces[0].history)
   log = Log { rate, sample_lines: min(sample_lines, fed), fed }
   var delays = List<Delay>(), arrivals: Timeline? = timeline.of_log(log.fed)
+  spec first_arrivals = timeline.of_log(fed)
   for at, trace in traces {
+    invariant delays.size == at
+    invariant at > 0 or (arrivals is some(known) and identical(known, first_arrivals))
+    invariant if at > 0 and traces[0].verdict() is :block_buffered {
+      delays[0].covers_filling(traces[0], first_arrivals, rate)
+    }
+
     delays.push(delay_of(trace, arrivals, log))
     next = traces.get(at + 1) else break
     arrivals = if trace.has_read and arrivals is some(known) {

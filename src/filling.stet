@@ -102,6 +102,8 @@ pub fn longest_wait(
   sample_lines: Size,
   log_lines: Size,
 ) -> Int {
+  claim result >= 0
+
   // It's no shorter than any silence of the run, with that input arriving as it does in the log.
   claim every gap in steps.gaps(history, least_flush(history)) {
     arrivals.between(gap.from, gap.to) <= result

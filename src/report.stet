@@ -199,6 +199,11 @@ fn stage_table(commands: [Text], traces: [Trace], delays: List<Delay>?) -> Text 
 }
 
 fn conclusion(delays: [Delay]) -> Text {
+  // A wait that leaves a stage out never passes for the whole.
+  claim if delays.any(each => each is :unknown) and result.starts_with("At that rate") {
+    result.ends_with("The others may add to that.")
+  }
+
   total = delay.total(delays)
   seconds = match total {
     :up_to(known) | :at_most(known) => known

@@ -10,6 +10,7 @@ pub type Timeline {
   // How much sooner a record may have arrived, if an earlier timer's lines couldn't be placed.
   pub readonly doubt: Size? = none,
 } where times.size > 0
+  claim @times[0] == 0
 
 pub fn of_log(lines: Size) -> Timeline {
   claim every to in 0..=lines {
@@ -60,7 +61,8 @@ pub fn Timeline.looped(self, sample_lines: Size, more: Size) -> Timeline {
 // The longest that it takes for `count` more records to arrive, from any point. That includes going
 // round the end of the sample, which the run may not have done.
 pub fn Timeline.longest_anywhere(self, count: Size, sample_lines: Size) -> Int {
-  claim every start: Size { @between(start, start + count) <= max(result, 0) }
+  claim result >= 0
+  claim every start: Size { @between(start, start + count) <= result }
 
   again = @looped(sample_lines, count)
   max(@longest(count, 0, @records()), again.longest(count, 0, again.records()))
@@ -92,7 +94,7 @@ fn sources(verdict: Verdict, within: Size?, step: Step, since_write: Size) -> Si
 // them. Its own wait is added apart from that.
 pub fn Timeline.through(self, trace: Trace, count: Size) -> Timeline {
   verdict = trace.verdict()
-  heading = trace.records_out - trace.history.sum(step => step.records)
+  heading = Size(trace.records_out - trace.history.sum(step => step.records))
   var times = List<Size>.filled(min(heading, count) + 1, 0)
 
   // A timer's write, or an input block's, doesn't show where in that input the kept lines were.
