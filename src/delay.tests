@@ -334,7 +334,7 @@ test "a timer isn't given as the wait of a stage that also has a buffer" (
     summary: if has_summary { "done\n" } else { "" },
   }
 
-  expect not is_well_short(stage, bunched(bunches, tail), passes else 10)
+  expect not is_well_short(stage, bunched(bunches, tail), passes else 30)
 }
 
 test "a buffer behind a timer isn't missed, whether it's left with much, little or nothing" {
@@ -356,7 +356,7 @@ test "a heartbeat isn't taken to have emptied the buffer beside it" (
 ) {
   set_time_limit(120s)
   stage = Model { ..filter, then_blocks: 1024, heartbeat: 200ms, work: pace * 1ms }
-  expect not is_well_short(stage, bunched(bunches, tail), passes else 10)
+  expect not is_well_short(stage, bunched(bunches, tail), passes else 30)
 }
 
 test "a lull counts in full, though heartbeats come during it" {
@@ -387,4 +387,9 @@ test "behind a timer whose input was only partly kept, the wait errs long and is
   traces = examine(edit stages, log_of(errors, 5 * errors.size), most_bytes: 40_000)
   found = of_stages(traces, errors.size, Rate.read("1/s") else panic("it's valid"))
   expect found[1] is :at_most(seconds) and seconds >= 420.0
+}
+
+test "a flush that comes just after a heartbeat isn't taken for a reply" {
+  stage = Model { ..filter, then_blocks: 1024, heartbeat: 200ms }
+  expect not is_well_short(stage, bunched([(0, 23)], 0), passes: 1)
 }

@@ -4,6 +4,7 @@
 // them, or may have been held since the first. Only closing the input sooner tells which.
 import ./bench { Stage, Trace }
 import ./closing { Closing, Closings }
+import ./filling
 import ./probe { Settings }
 import ./rerun { Outcome, Stalled, Transcript }
 import ./steps
@@ -49,6 +50,7 @@ fn suspects(trace: Trace, largest_dose: Size) -> List<Suspect> {
   margin = if steps.tally(trace.history).is_mostly_answered() { largest_dose } else { 0 }
   var found = List<Suspect>(), previous: Size = 0, fed: Size = 0, offset: Size = 0, bytes_fed = 0
   var is_line_cut = false
+  least_flush = filling.least_flush(trace.history)
   for step in trace.history {
     if step.dose() is some(dose) {
       bytes_fed += dose.bytes
@@ -61,7 +63,9 @@ fn suspects(trace: Trace, largest_dose: Size) -> List<Suspect> {
       fed += dose.records
     }
 
-    if step.output > 0 {
+    // What's held before a heartbeat is still held after it.
+    may_be_heartbeat = step.is_late() and step.output < least_flush
+    if step.output > 0 and not may_be_heartbeat {
       previous = fed
       is_line_cut = step.cuts_a_record
     }
