@@ -30,3 +30,11 @@ test "lines that are joined into one were held, if there are several and they're
   // It quotes one.
   expect held("a\n", "job c\n", "e\n", write: "job c failed\n", input: input) == 0
 }
+
+test "a summary that's longer for a while isn't held output, though it gains lines or quotes some" {
+  expect held("a\n", "a\nb: 0.476190476\n", "a\nb: 0.5\n", write: "c\n") == 0
+
+  // Most of what it gained is never written.
+  input = "job a\njob b\n"
+  expect held("-\n", "skipped between a b\n", "-\n", write: "a b\n", input: input) == 0
+}

@@ -102,3 +102,14 @@ test "the last stage's other writes stand for its output until its pipe has some
   recorder.see(20, 27, "a\n")
   expect not recorder.is_redirected and recorder.history.map(step => step.output) == [0, 2]
 }
+
+test "a wait isn't timed from before its dose, or from before a whole pause" {
+  var recorder = dosed()
+  recorder.see(5010, 4, each("", "a\n"))
+  _ = tasks.sleep(5s)
+  recorder.note_dose(two_lines, Clock.monotonic())
+  recorder.see(5020, 4)
+  _ = tasks.sleep(700ms)
+  recorder.see(5020, 6, "b\n")
+  expect recorder.history.last()?.cause == :pause(700ms)
+}

@@ -94,3 +94,33 @@ test "no report says for certain that a line waits for the close" (
   expect lines.last()
     == "A line waits until the input closes, or until a buffer fills that this run didn't fill."
 }
+
+type Flush = small | full | nearly_full
+type Finding = caught | released | not_caught
+
+test "a report only names a size that three flushes and most of them had" (
+  flushes: List<Flush>,
+  finding: Finding,
+) {
+  sizes = flushes.map(flush => match flush {
+    :small => Size(300)
+    :full => 4096
+    :nearly_full => 4090
+  })
+
+  trace = Trace {
+    history: ended(spaced(sizes), 312),
+    finding: match finding {
+      :caught => :caught(none)
+      :released => :released
+      :not_caught => :not_caught
+    },
+  }
+
+  text = render(["filter"], [trace], Settings {}, log, none)
+  small = flushes.count(flush => flush == :small)
+  large = flushes.size - small
+  expect text.contains("It flushes 300 bytes")
+    == (finding == :caught and small >= 3 and small > large)
+  expect text.contains("It flushes 4,09") == (finding == :caught and large >= 3 and large > small)
+}

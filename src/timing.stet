@@ -122,7 +122,8 @@ fn time<S: Stage>(
   // A timer is only found if the stage wrote during both pauses, and its wait covers each write of
   // the second.
   claim if succeeds and result is :found(timer) {
-    Rerun.listen.calls.size == 2
+    Rerun.pour.calls.size == 2
+      and Rerun.listen.calls.size == 2
       and (every Rerun.listen<S>(_, _, _, _) returned history {
         history.any(step => step.is_late())
       })

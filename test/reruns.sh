@@ -31,6 +31,12 @@ says "It didn't take its input when it was run again"
 leaves_nothing 'grep ERROR' 'exit 1'
 says "It didn't take its input when it was run again"
 
+# This never reads, and never rests.
+rm pids
+examine --lines 2000 --time-limit 2s "sh stage 'grep --line-buffered ERROR' 'while :; do :; done'"
+says "It didn't take its input when it was run again"
+is_gone pids || complain "some of these are still running: $(cat pids)"
+
 # This doesn't end when its input closes.
 leaves_nothing 'grep ERROR' 'grep ERROR; exec sleep 60'
 row 1 'block buffered'
