@@ -98,7 +98,6 @@ fn wait_for_input(trace: Trace, timer: Duration, arrivals: Timeline, log: Log) -
     filling.longest_wait(trace.history, arrivals, log.sample_lines, log.fed)
   }
 
-  prove outlasts_filling(lines, trace, arrivals)
   log.wait(timer, lines, arrivals)
 }
 

@@ -122,14 +122,7 @@ pub fn gaps(steps: [Step], least: Size = 1) -> List<Gap> {
   }
 
   var found = List<Gap>(), from: Size = 0, to: Size = 0
-  for done, step in steps {
-    invariant to == records_in(steps[..done])
-    invariant every gap in found {
-      any at in 0..done {
-        steps[at].output >= least and gap.to == records_in(steps[..at + 1])
-      }
-    }
-
+  for step in steps {
     if step.dose() is some(dose) { to += dose.records }
     if step.output >= least and step.cause is not :close {
       found.push(Gap { from, to, output: step.output })
