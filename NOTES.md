@@ -1,7 +1,9 @@
 # Notes
 
 ## Open questions
-None.
+- Rule 9 is known not to hold for three kinds of stage that have a buffer and something else besides: an
+  input block, a timer that's only checked on input, or a heartbeat and a summary. README.md's limits
+  describe them. Telling them apart would take more runs of every such stage. Is that worth its time?
 
 ## Rules that must always hold
 1. A stage that discards lines is never called buffered on silence alone.
@@ -60,6 +62,7 @@ None.
 - A last stage that sends nothing down its pipe is judged by its other writes, less its error messages.
   A stage's error messages aren't shown, apart from the last.
 - A stage that sleeps for `--patience` with a dose unread has its input closed. One that doesn't end
-  after the close is stopped, once it has slept for `--patience` or run for `--time-limit`.
+  after the close is stopped, once it has slept for `--patience` or run for `--time-limit`. It can still
+  be caught, at the cost of a pause each time that it's run again.
 - Once 64 MiB is waiting at a joint, the next stage is fed that much and no more.
 - A stage that fails is described in the report, and doesn't change the exit code.
