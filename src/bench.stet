@@ -30,8 +30,11 @@ pub trait Stage {
     claim @fed() == (old self).fed() and @written() == (old self).written()
 }
 
-// The lines are fed in order, over and over, up to `budget` in all. Each has its line break.
-pub data Sample { lines: List<List<u8>>, budget: Int } where lines.size > 0
+// The budget and the estimate both count on a line being what a dose takes for one record.
+pub type Line = List<u8> where inbox.is_one_record(it)
+
+// The lines are fed in order, over and over, up to `budget` in all.
+pub data Sample { lines: List<Line>, budget: Int } where lines.size > 0
 
 // The first `count` lines of the log, which is the sample over and over.
 pub spec fn Sample.log(self, count: Int) -> [u8] {

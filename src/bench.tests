@@ -312,5 +312,6 @@ test "the first stage is fed the sample in order, over and over" (lines: Scarcit
   log = numbered(lines, budget: budget / 10 + 1)
   var stages: List<Model> = [Model { habit: :at_close }]
   _ = examine(edit stages, log)
-  expect stages[0].received == List.filled_by(log.budget, n => log.lines[n % lines]).join("")
+  fed: List<List<u8>> = List.filled_by(log.budget, n => log.lines[n % lines])
+  expect stages[0].received == fed.join("")
 }

@@ -1,5 +1,5 @@
 import tasks
-import ./bench { Sample, Stage }
+import ./bench { Line, Sample, Stage }
 import ./models {
   Bunches, Clockwork, Habit, Model, Pace, Quiet, bunched, examine, log_line, log_of, sample,
 }
@@ -141,7 +141,7 @@ test "a buffer that takes several passes to fill waits through the lull of each"
 test "a timer that's checked on input waits through an earlier filter's lull" {
   stages: List<Model> = [filter, Model { habit: :lazy_timer(100ms) }]
   errors = bunched([(100, 80)], 300)
-  lines = errors.map(is_error => copy log_line(is_error, 0).bytes)
+  lines: List<Line> = errors.map(is_error => copy log_line(is_error, 0).bytes)
   found = estimates(stages, "1/s", Sample { lines, budget: 5000 })[1]
   expect found is :up_to(seconds) and 400.0 <= seconds <= 410.0
 }
@@ -177,7 +177,7 @@ test "a few old lines in a write of newer ones are enough to be caught" {
 test "the end of a sample that's fed only once isn't taken for a lull" {
   errors = List.filled_by(4000, at => at % 10 == 9)
   stages: List<Model> = [Model { ..buffered_filter, habit: :blocks(4096) }, buffer]
-  lines = errors.map(is_error => copy log_line(is_error, 0).bytes)
+  lines: List<Line> = errors.map(is_error => copy log_line(is_error, 0).bytes)
   found = estimates(stages, "1/s", Sample { lines, budget: 4000 })[1]
   expect found is :up_to(seconds) and 220.0 <= seconds <= 290.0
 }

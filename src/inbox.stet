@@ -3,6 +3,10 @@ import ./steps { Dose }
 
 pub fn ends_record(byte: u8) -> Bool { byte == '\n' or byte == 0 }
 
+pub fn is_one_record(bytes: [u8]) -> Bool {
+  bytes.find_where(byte => ends_record(byte)) is some(end) and end == bytes.size - 1
+}
+
 pub type Inbox {
   bytes: List<u8> = [],
   given: Size = 0,  // The bytes before this have been given out.

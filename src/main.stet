@@ -3,7 +3,7 @@ import cli
 import exec
 import io
 import system
-import ./bench { Sample }
+import ./bench { Line, Sample }
 import ./listing
 import ./pipeline { NotAPipeline }
 import ./probe { DoseSize, Settings }
@@ -39,8 +39,8 @@ Options is cli.Cli {
   terminal as "-t --terminal"
 }
 
-fn read_lines(file: cli.File?, most: Int) -> List<List<u8>> {
-  var reader = io.reader_or_stdin(file?.path()), lines = List<List<u8>>()
+fn read_lines(file: cli.File?, most: Int) -> List<Line> {
+  var reader = io.reader_or_stdin(file?.path()), lines = List<Line>()
   while lines.size < most and reader.read_until('\n') is some(line) {
     lines.push(concat([line, "\n"]))
   }
