@@ -4,6 +4,7 @@ import exec
 import io
 import system
 import ./bench { Line, Sample }
+import ./inbox { Inbox }
 import ./listing
 import ./pipeline { NotAPipeline }
 import ./probe { DoseSize, Settings }
@@ -40,9 +41,17 @@ Options is cli.Cli {
 }
 
 fn read_lines(file: cli.File?, most: Int) -> List<Line> {
-  var reader = io.reader_or_stdin(file?.path()), lines = List<Line>()
-  while lines.size < most and reader.read_until('\n') is some(line) {
-    lines.push(concat([line, "\n"]))
+  var reader = io.reader_or_stdin(file?.path()), unread = Inbox.new(), lines = List<Line>()
+  while lines.size < most {
+    if unread.has_record() {
+      lines.push(unread.take_dose(1).1)  // allow(slow-guard): It goes over each line once.
+    } else if reader.next() is some(chunk) {
+      unread.add(chunk)
+    } else if unread.waiting().is_empty() {
+      break
+    } else {
+      unread.add("\n")
+    }
   }
 
   lines
