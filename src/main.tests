@@ -23,3 +23,9 @@ test "a bad command line is refused" with scenarios {
     expect run_command("--help").stdout.contains("usage")
   })
 }
+
+test "a dose that's too large to count with is refused" with scenarios {
+  with_tool(() => {
+    expect run_command("-s log cat --dose {Int.max_value()}").exit_code == 2
+  })
+}
