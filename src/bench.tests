@@ -1,5 +1,8 @@
 import ./buffer_size
 import ./models { Bunches, Clockwork, Habit, Model, Pace, Quiet, examine, numbered, sample }
+import ./probe { DoseSize }
+import ./rate { Rate }
+import ./report
 
 fn traces_of(take stages: List<Model>, budget: Size = 4000) -> List<Trace> {
   traces = examine(edit stages, sample(budget))
@@ -52,6 +55,15 @@ test "each stage is judged by its own habit, whatever is around it" (pipeline: P
       :at_close => expect found == :holding_everything
     }
   }
+}
+
+test "any dose that's accepted gives a report" (dose: DoseSize, kind: Kind) {
+  fresh = Model { habit: each(habit_of(kind), Habit.lazy_timer(100ms)), keeps_one_in: 3 }
+  var stages: List<Model> = [fresh]
+  settings = Settings { largest_dose: dose, patience: 300ms, wants_delay: true }
+  traces = run(edit stages, numbered(50, budget: 1000), settings, _ => copy fresh)
+  expect report.render(["stage"], traces, settings, numbered(50), Rate.read("1/s"))
+    .contains("longest wait")
 }
 
 test "a filter that keeps few lines, all alike, is prompt" {
