@@ -9,7 +9,8 @@ const enough_replies = 50
 const enough_bursts = 5
 const enough_late_outputs = 3
 
-pub type DoseSize = Int where it >= 1
+// Doses grow by a line at a time, so no run gets as far as this.
+pub type DoseSize = Int where 1 <= it <= 1_000_000
 
 pub data Settings {
   largest_dose: DoseSize = 5,  // records
