@@ -57,7 +57,7 @@ pub data Trace {
 
 pub fn Trace.verdict(self) -> Verdict {
   claim if result is :block_buffered | :timed_on_input(_) { @finding is :caught(_) }
-  claim if @finding is :caught(_) | :lingered { result is not :prompt | :timed(_) }
+  claim if @finding is :caught(_) | :lingered | :left_lines { result is not :prompt | :timed(_) }
   claim if @finding is :released { result is not :prompt }
   claim if @finding is :timer(found) and result is :timed(wait) { wait == found.wait }
 

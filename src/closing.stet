@@ -7,6 +7,9 @@ import ./words
 const summary_wobble = 512
 const unseen_summary_wobble = 64
 
+// A shorter word may be a count that happens to be in the input too.
+const least_quoted_bytes = 4
+
 // What came out when a stage's input closed. A redirected stage has a size and no bytes.
 pub data Closing { size: Size = 0, bytes: List<u8> = [] }
 
@@ -89,4 +92,48 @@ pub fn Closings.held(self, write: [u8], input: [u8]) -> Int {
   claim if @late == Closing {} or (@early == @late and @late == @after) { result == 0 }
 
   max(@rise_and_fall(write, input), @foreseen(write))
+}
+
+// How many bytes the two begin with alike.
+pub fn common_start(first: [u8], second: [u8]) -> Size {
+  var size: Size = 0
+  while first.get(size) is some(byte) and second.get(size) == byte { size += 1 }
+  size
+}
+
+// The records of a closing that `write` begins with. The last may go on in `write`, as a batch's
+// does, where the closing has only punctuation.
+fn Closing.opening_of(self, write: [u8]) -> [u8] {
+  common = common_start(@bytes, write)
+  rest = @bytes[common..]
+  line_end = rest.find_where(byte => inbox.ends_record(byte)) else rest.size
+  is_whole = words.of(rest[..line_end]).is_empty() and not words.is_inside_word(write, common)
+  if is_whole { return @bytes[..common] }
+
+  @bytes.first_items(@bytes[..common].find_last_where(byte => inbox.ends_record(byte)) else 0)
+}
+
+// Whether `text`, which follows the output `before`, is mostly taken from `input`. A count of the
+// lines that were kept or discarded isn't.
+pub fn quotes(text: [u8], before: [u8], input: [u8]) -> Bool {
+  is_rest_of_line = before.last() is some(byte) and not inbox.ends_record(byte)
+  if is_rest_of_line and not text.trim().is_empty() and input.contains(text) { return true }
+
+  all = words.bag(text)
+  quoted = all.shared_with(words.bag(input)).bytes()
+  quoted >= least_quoted_bytes and 3 * quoted >= 2 * all.bytes()
+}
+
+// Whether the late closing brought forward the very lines that `write` begins with. This is surer
+// than `held`, so a line or two will do. The stage wrote `before` up to then, and was lately fed
+// `input`.
+pub fn Closings.begins(self, write: [u8], before: [u8], input: [u8]) -> Bool {
+  claim if @late.bytes.is_empty() or @late == @after { not result }
+
+  if @late.bytes.is_empty() or @late == @after { return false }
+  opening = @late.opening_of(write).trim_end()
+
+  // A summary may begin the same way each time, or repeat the last line.
+  if @after.bytes.starts_with(opening) or before.trim_end().ends_with(opening) { return false }
+  quotes(opening, before, input)
 }

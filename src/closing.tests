@@ -38,3 +38,22 @@ test "a summary that's longer for a while isn't held output, though it gains lin
   input = "job a\njob b\n"
   expect held("-\n", "skipped between a b\n", "-\n", write: "a b\n", input: input) == 0
 }
+
+fn begins(late: Str, write: Str, after: Str = "job 30\n", before: Str = "job 11\n") -> Bool {
+  closings = Closings { early: closing(after), late: closing(late), after: closing(after) }
+  closings.begins(write.bytes, before.bytes, "job 11\njob 12\njob 13\n")
+}
+
+test "one line was held if the next write begins with it" {
+  expect begins(each("job 12\n", "job 12\ndone\n"), write: "job 12\njob 13\n")
+  expect begins(each("job 12\n", "job 12\t\n"), write: "job 12\tjob 13\n")  // It joins them.
+  expect begins("2\n", write: "2\njob 13\n", before: "job 1")               // It's the end of one.
+}
+
+test "a note or a summary isn't a held line, though the next write begins much the same" {
+  expect not begins("12 skipped\n", write: "12 skipped\njob 14\n")
+  expect not begins("12\n", write: "12\njob 14\n")
+  expect not begins("job 11\n", write: each("job 11\n", "job 12\n"))  // It repeats its last line.
+  expect not begins("job 12\n", write: "job 123\n")
+  expect not begins("job 12\n1\n", write: "job 12\n", after: "job 12\n2\n")
+}

@@ -5,6 +5,8 @@
 import ./bench { Stage, Trace }
 import ./closing { Closing, Closings }
 import ./filling
+import ./inbox
+import ./origins
 import ./probe { Settings }
 import ./rerun { Outcome, Stalled, Transcript }
 import ./steps
@@ -19,8 +21,9 @@ pub type Finding =
   // It was holding output that it only wrote after more input. If the lines that it discards bring
   // that out too, it takes `within` records at most, however long the stage goes without writing.
   | caught(within: Size?)
-  | released  // It was holding output, but let it go during a pause.
-  | lingered  // It seemed to have a timer, but a few lines were still there after a pause.
+  | released    // It was holding output, but let it go during a pause.
+  | lingered    // It seemed to have a timer, but a few lines were still there after a pause.
+  | left_lines  // It wasn't caught, but what came out at its close looks like lines of its input.
   | timer(Timer)
   | failed  // It didn't take its input again.
 
@@ -29,6 +32,7 @@ pub fn Finding.evidence(self) -> Evidence {
     :caught(_) => :held
     :released => :released
     :lingered => :lingered
+    :left_lines => :left_lines
     :timer(found) => :timer(found.wait)
     :not_caught | :failed => :nothing
   }
@@ -41,39 +45,61 @@ pub data Suspect {
   end: Size,       // It came here.
   offset: Size,    // in the stage's output
   size: Size,
+  follows_cut: Bool = false,  // The write before it stopped inside a line.
+  is_by_text: Bool = false,   // It may have held so little that only the text can tell.
 }
 
-// A stage that looks a line or two ahead is still prompt. So one whose writes look like replies is
-// only suspected of what it may have held for more than a whole dose, unless its last write stopped
-// inside a line.
-fn suspects(trace: Trace, largest_dose: Size) -> List<Suspect> {
-  margin = if steps.tally(trace.history).is_mostly_answered() { largest_dose } else { 0 }
+// Each write that came with a dose, as if it may have been held from just before that dose.
+fn writes(trace: Trace) -> List<Suspect> {
   var found = List<Suspect>(), previous: Size = 0, fed: Size = 0, offset: Size = 0, bytes_fed = 0
-  var is_line_cut = false
+  var follows_cut = false
   least_flush = filling.least_flush(trace.history)
   for step in trace.history {
     if step.dose() is some(dose) {
       bytes_fed += dose.bytes
       if bytes_fed > trace.transcript.input.size { break }
-      late = if is_line_cut { fed } else { fed - margin }
-      if step.output > 0 and (late > previous or is_line_cut) {
-        found.push(Suspect { previous, late, end: fed + dose.records, offset, size: step.output })
+      end = fed + dose.records
+      if step.output > 0 {
+        found.push(Suspect { previous, late: fed, end, offset, size: step.output, follows_cut })
       }
 
-      fed += dose.records
+      fed = end
     }
 
     // What's held before a heartbeat is still held after it.
     may_be_heartbeat = step.is_late() and step.output < least_flush
     if step.output > 0 and not may_be_heartbeat {
       previous = fed
-      is_line_cut = step.cuts_a_record
+      follows_cut = step.cuts_a_record
     }
 
     offset += step.output
   }
 
   found
+}
+
+// A note on the lines that a filter discards builds up too. So a stage whose writes look like
+// replies is only suspected here of what it may have held for more than a whole dose, unless its
+// last write stopped inside a line.
+fn suspects(trace: Trace, largest_dose: Size) -> List<Suspect> {
+  margin = if steps.tally(trace.history).is_mostly_answered() { largest_dose } else { 0 }
+  writes(trace).filter_map(write => {
+    late = if write.follows_cut { write.late } else { write.late - margin }
+    if late > write.previous or write.follows_cut { Suspect { ..write, late } } else { none }
+  })
+}
+
+// The writes that may begin with a line or two from the dose before. Each follows a short silence
+// or a cut line. If anything was left at the close, any write may.
+fn brief_suspects(trace: Trace, largest_dose: Size) -> List<Suspect> {
+  is_by_text = not trace.is_redirected
+  may_run_behind = is_by_text and steps.tally(trace.history).held > 0
+  writes(trace).filter_map(write => {
+    is_short_silence = 0 < write.late - write.previous <= largest_dose
+    is_suspect = is_short_silence or write.follows_cut or (may_run_behind and write.late > 0)
+    if is_suspect { Suspect { ..write, is_by_text } } else { none }
+  })
 }
 
 // If the write built up evenly, its share by the late closing is known. Two thirds of that will do.
@@ -92,6 +118,10 @@ fn Suspect.is_shown_by(self, closings: Closings, first_run: Transcript, dose: Si
   }
 
   write = first_run.output.slice(@offset, @offset + @size) else []
+  lately = first_run.stretch(max(@previous - 2 * dose, 0), @late)
+  if closings.begins(write, first_run.output.first_items(@offset), lately) { return true }
+  if @is_by_text { return false }
+
   input = first_run.stretch(@previous, @late)
 
   // One line will do if it's more than a dose old, since a count would have changed by then.
@@ -109,9 +139,11 @@ fn examine<E>(
   late = close_at(suspect.late, none)
   if late.size == 0 { return :nothing }
 
-  // These are a line past each write, so that a note on discarded lines is in all three.
-  after = close_at(suspect.end + 1, none)
-  early = if suspect.late > suspect.previous { close_at(suspect.previous + 1, none) } else { after }
+  // Unless the text decides, these are a line past each write, so that a note on discarded lines is
+  // in all three.
+  after = close_at(if suspect.is_by_text { suspect.end } else { suspect.end + 1 }, none)
+  needs_early = suspect.late > suspect.previous and not suspect.is_by_text
+  early = if needs_early { close_at(suspect.previous + 1, none) } else { after }
   if not suspect.is_shown_by(Closings { early, late, after }, first_run, dose) { return :nothing }
 
   // A timer's lines come out at the close too. Only a buffer's are still there after a pause.
@@ -155,6 +187,8 @@ fn input_block<E>(
     steps.gaps(trace.history).last() is some(gap) and gap.to - gap.from <= block
   }
 
+  if all.is_empty() { return none }
+
   // Any buffer is empty in its first silence, and may be in one more by chance, so it takes two.
   second_longest = try all[1..].map(suspect => suspect.silence()).sorted().reversed().get(1)
   long = all[1..].filter(suspect => 10 * suspect.silence() >= 9 * second_longest)
@@ -170,23 +204,30 @@ fn input_block<E>(
   if last_gap.records() > block and steps.tally(trace.history).held > 0 { none } else { block }
 }
 
-// Checks a few writes, mostly early ones, which take least input to reach. Each is the largest
-// since the one before, since more lines are likelier to include an old one.
+// Picks a few writes, mostly early ones, which take least input to reach. Each is the largest since
+// the one before, since more lines are likelier to include an old one.
+fn choose(all: [Suspect]) -> List<Suspect> {
+  count = min(all.size, most_writes_checked)
+  var chosen = List<Suspect>(), first: Size = 0
+  for n in 0..count {
+    last = min((1 << n) - 1, all.size - count + n)
+    choices = all[first..last + 1].reversed()
+    chosen.push(choices.max_by(each => each.size) else panic("`last` goes up each time"))
+    first = last + 1
+  }
+
+  chosen
+}
+
 fn first_evidence<E>(
   trace: Trace,
-  all: [Suspect],
+  chosen: [Suspect],
   settings: Settings,
   close_at: fn(Size, Size?) -> Closing fails E,
 ) -> Evidence {
   start = Clock.monotonic()
-  count = min(all.size, most_writes_checked)
-  var first: Size = 0
-  for n in 0..count {
+  for suspect in chosen {
     if Clock.monotonic() - start >= settings.time_limit { break }
-    last = min((1 << n) - 1, all.size - count + n)
-    choices = all[first..last + 1].reversed()
-    suspect = choices.max_by(each => each.size) else panic("`last` goes up each time")
-    first = last + 1
     evidence = examine(suspect, trace.transcript, settings.largest_dose, close_at)
     if evidence is not :nothing { return evidence }
   }
@@ -203,6 +244,27 @@ fn is_woken_by_any_line<S: Stage>(take stage: S, trace: Trace, settings: Setting
   outcome.closing.size == 0 or steps.gaps(outcome.history).any(each => each.from > middle)
 }
 
+// The most records that a line waited for, if every line came out within a few doses and none was
+// left at the close. Such a filter only looks ahead, and its silences say nothing about its wait.
+fn look_ahead(trace: Trace, dose: Size) -> Size? {
+  placed = try origins.of(trace)
+  var fed: Size = 0, written: Size = 0, longest = 0
+  for step in trace.history {
+    fed += step.dose()?.records else 0
+    for origin in placed[written..written + step.records] {
+      if step.cause is not :close {
+        longest = max(longest, fed - origin)
+      } else if written == 0 or origin > placed[written - 1] {
+        return none
+      }
+    }
+
+    written += step.records
+  }
+
+  if longest <= 3 * dose { Size(longest) } else { none }
+}
+
 // For a stage that was caught, the most records that it takes to bring out a line, if any will do.
 fn release_bound<S: Stage, E>(
   trace: Trace,
@@ -214,9 +276,28 @@ fn release_bound<S: Stage, E>(
     return if is_woken_by_any_line(restart(), trace, settings) { Size.of(1) } else { none }
   }
 
+  if look_ahead(trace, settings.largest_dose) is some(records) { return records }
   input_block(trace, all, settings.largest_dose, (from, to) => {
     rerun.replay(restart(), from, to, trace, settings)
   })
+}
+
+// Whether the first run's close brought out lines of the input, and not a summary. No further run
+// can show that they were held if they're all alike, or differ each time, or if there was only one
+// dose.
+fn has_left_lines(trace: Trace, dose: Size) -> Bool {
+  sums = steps.tally(trace.history)
+  left = trace.transcript.output.slice(sums.before_close(), sums.before_close() + sums.held)
+    else return false
+  before = trace.transcript.output[..sums.before_close()]
+
+  // A count may be named by a word of the log, but it's far shorter than a line.
+  is_count = 2 * left.size * trace.records_out < before.size
+    and before.last() is some(byte)
+    and inbox.ends_record(byte)
+  last_gap = steps.gaps(trace.history).last() else panic("there's always a last gap")
+  lately = trace.transcript.stretch(max(last_gap.from - 2 * dose, 0), last_gap.to)
+  not is_count and closing.quotes(left, before, lately)
 }
 
 // A stage is only run again if that could change its verdict or its timer. `restart` starts it
@@ -260,7 +341,8 @@ pub fn check<S: Stage, E>(trace: Trace, settings: Settings, restart: fn() -> S f
   is_explained = timer is :found(_) and steps.tally(trace.history).held == 0
   var evidence = Evidence.nothing
   if trace.is_in_doubt() and not is_explained {
-    evidence = first_evidence(trace, all, settings, (to, pause_at) => {
+    chosen = choose(all) + choose(brief_suspects(trace, settings.largest_dose))
+    evidence = first_evidence(trace, chosen, settings, (to, pause_at) => {
       rerun.replay(restart(), 0, to, trace, settings, pause_at).closing
     }) catch Stalled(_) {
       return :failed
@@ -283,5 +365,7 @@ pub fn check<S: Stage, E>(trace: Trace, settings: Settings, restart: fn() -> S f
 
   if timer is :found(found) { return :timer(found) }
   if timer is :lingered and so_far is :prompt | :timed(_) { return :lingered }
-  if evidence is :released { :released } else { :not_caught }
+  if evidence is :released { return :released }
+  if so_far is :prompt and has_left_lines(trace, settings.largest_dose) { return :left_lines }
+  :not_caught
 }

@@ -26,6 +26,7 @@ pub type Evidence =
   | held             // It was keeping them back, and still was after a whole pause.
   | released         // It was keeping them back, but let them go during a pause.
   | lingered         // A few outlasted a pause, though it wasn't caught writing them later.
+  | left_lines       // Its close brought out lines of its input, and not a summary.
   | timer(Duration)  // It wrote during two pauses, and took this long about it.
 
 // The longest wait that was repeated, or the longer of two. Shorter ones may have caught a timer
@@ -88,7 +89,7 @@ pub fn judge(history: [Step], has_read: Bool, evidence: Evidence) -> Verdict {
   claim if evidence is not :nothing { result is not :prompt }
 
   // Nor is it given a timer's wait, since those lines outlasted a pause.
-  claim if evidence is :held | :lingered { result is not :timed(_) }
+  claim if evidence is :held | :lingered | :left_lines { result is not :timed(_) }
 
   // A timer that was measured decides, however the first run's writes and pauses happened to fall.
   claim if evidence is :timer(wait) {
@@ -128,6 +129,7 @@ pub fn judge(history: [Step], has_read: Bool, evidence: Evidence) -> Verdict {
   }
 
   if evidence is :lingered { return :unjudged(:lingered) }
+  if evidence is :left_lines { return :unjudged(:mixed) }
   if late.size >= 2 and sums.kept_little() { return :timed(timer_length(late)) }
   if late.size == 1 and sums.held == 0 { return :unjudged(:late_once) }
   if evidence is :released { return :unjudged(:untimed) }

@@ -17,6 +17,11 @@ pub fn of(bytes: [u8]) -> List<List<u8>> {
   found
 }
 
+// Whether cutting the bytes here would leave part of a word on each side.
+pub fn is_inside_word(bytes: [u8], at: Size) -> Bool {
+  bytes.slice(at - 1, at + 1) is some(pair) and not pair.any(byte => is_separator(byte))
+}
+
 // How many times each word comes.
 pub type Bag { counts: Map<List<u8>, Size> }
 

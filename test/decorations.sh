@@ -33,6 +33,14 @@ examine "perl -ne '\$|=1; sub note { print qq(\$n skipped\n) if \$n; \$n = 0 }
   if (/ERROR/) { note; print } else { \$n++ } END { note }'"
 row 1 prompt
 
+# So do these, where errors are close together, and in words of the log.
+write_log 500 '$1 % 3 == 0'
+for program in 'sub note { print qq($n\n) if $n; $n = 0 } /ERROR/ ? (note, print) : $n++; END { note }' \
+  '$n++, print if /ERROR/; END { print qq(ERROR $n\n) }'; do
+  examine "perl -ne '\$|=1; $program'"
+  row 1 prompt
+done
+
 # Each line here is longer than the buffer, and is different on each run.
 awk 'BEGIN { for (n = 1; n <= 50; n++) printf "%010000d\n", n }' > log
 examine "perl -pe 's/\$/ rand() /e'"

@@ -32,3 +32,18 @@ write_long_log 10000
 examine --rate 1/s 'grep ERROR'
 row 1 'block buffered'
 waits all 20 25 s
+
+# This looks one line ahead, so an error waits for the next line, and not through the lull.
+write_log 3000 '$1 > 1000 && $1 < 1300 && $1 % 3 == 0'
+examine --rate 1/s "perl -ne '\$| = 1; sub pass { print \$last if \$last =~ /ERROR/ }
+  pass; \$last = \$_; END { pass }'"
+row 1 'block buffered'
+waits all 1 6 s
+
+# What these leave at the close can't be shown to have been held, but it isn't a summary. The first
+# differs on each run, and fold gets just one dose, since tr leaves no line breaks.
+write_log 500 '$1 % 20 == 0'
+examine "perl -ne '\$| = 1; print \$last; \$last = int(1000 + rand 9000) . qq( \$_); END { print \$last }'"
+row 1 unjudged
+examine --lines 1000 "tr '\\n' ' ' | fold -w 80"
+row 2 unjudged
