@@ -437,3 +437,15 @@ test "a stage that keeps even one line back isn't given a short wait" (
   if found == :up_to(0.0) and is_the_filter and way is not :last_line { return }
   expect found is :up_to(seconds) and seconds >= 0.75 * real
 }
+
+test "a buffer that's emptied often waits through each lull that a filling can span" {
+  (stages, errors): (List<Model>, List<Bool>) = each(
+    ([Model { ..filter, then_blocks: 1024, heartbeat: 200ms }], bunched([(1, 16), (26, 50)], 23)),
+    ([Model { ..filter, habit: :blocks(295) }], bunched([(7, 1), (11, 5)], 346)),
+    ([filter, Model { habit: :blocks(205) }], bunched([(54, 3), (392, 1)], 120)),
+  )
+  found = estimates(stages, "1/s", log_of(errors, 30 * errors.size))[stages.size - 1]
+  untimed = stages.map(stage => Model { ..stage, heartbeat: none })
+  real = F64(longest_real_wait(untimed, errors, 30 * errors.size))
+  expect found is :up_to(seconds) and seconds >= 0.95 * real
+}
