@@ -16,8 +16,9 @@ pub const most_passes = 100
 // but we can't see which ones a filter keeps. The shift adds a pass at most, which is little beside
 // three.
 pub fn passes_wanted(history: [Step], sample_lines: Size) -> Size {
-  sums = steps.tally(history)
-  if sums.burst <= sums.answered { return 1 }
+  // Most flushes may pass for replies, if the buffer is small or a heartbeat comes between them.
+  may_have_buffer = steps.tally(history).bursts > 0 or history.any(step => step.cuts_a_record)
+  if not may_have_buffer { return 1 }
 
   is_filter = 2 * history.sum(step => step.records) < steps.records_fed(history)
   if is_filter and steps.longest_gap(history) < 3 * sample_lines { most_passes } else { 2 }
@@ -48,7 +49,10 @@ fn fillings(history: [Step]) -> Fillings? {
   full = flushed.filter(gap => 2 * gap.output >= middle)
   lengths = full.map(gap => gap.records())
   shortest = try lengths.min()
-  usual = try lengths.filter(length => 2 * length <= 3 * shortest).max()
+
+  // A length is only known to within a dose.
+  dose = try history.filter_map(step => step.dose()?.records).max()
+  usual = try lengths.filter(length => length <= shortest + max(shortest / 2, dose)).max()
 
   records_in_flush = middle * history.sum(step => step.records) / history.sum(step => step.output)
   quickest = if full.size >= trusted_flushes { usual } else { min(usual, records_in_flush) }
