@@ -449,3 +449,37 @@ test "a buffer that's emptied often waits through each lull that a filling can s
   real = F64(longest_real_wait(untimed, errors, 30 * errors.size))
   expect found is :up_to(seconds) and seconds >= 0.95 * real
 }
+
+type BufferSize = Int where 500 <= it <= 2000
+type Incidents = steady(Spacing) | bunches(Bunches, Quiet)
+type Front = input | output | whole_lines
+
+test "a line waits for each of two buffers in one stage" (
+  front: Front,
+  first: BufferSize,
+  second: BufferSize,
+  is_the_filter: Bool,
+  has_summary: Bool,
+  errors: Incidents,
+) {
+  set_time_limit(120s)
+  habit: Habit = match front {
+    :input => :reads_blocks(first)
+    :output => :blocks(first)
+    :whole_lines => :whole_lines(first)
+  }
+
+  both = Model { habit, then_blocks: second, summary: if has_summary { "done\n" } else { "" } }
+  stages: List<Model> = if is_the_filter {
+    [Model { ..both, keeps_only_errors: true }]
+  } else {
+    [filter, both]
+  }
+
+  log = match errors {
+    :steady(spacing) => List.filled_by(400, at => at % spacing == 0)
+    :bunches(bunches, tail) => bunched(bunches, tail)
+  }
+
+  if accuracy(stages, log, 30 * log.size) is some(share) { expect share >= 0.75 }
+}
