@@ -66,7 +66,12 @@ pub fn Trace.verdict(self) -> Verdict {
 
 // The most records of input that it takes to bring out a held line, if any records will do.
 pub fn Trace.releases_within(self) -> Size? {
-  if @finding is :caught(within) { within } else { none }
+  if @finding is :caught(:within(records)) { records } else { none }
+}
+
+// How many records of input before a flush a line has come, and still outlasted it.
+pub fn Trace.carried_age(self) -> Size {
+  if @finding is :caught(:by_flush(age)) { age } else { 0 }
 }
 
 pub fn Trace.restarts(self) -> Restarts {

@@ -23,7 +23,7 @@ spec fn Delay.covers(self, least: F64) -> Bool {
 // Whether so many lines of the log are as long as a stage was seen to go without a flush. If any
 // input brings one, it's as long as that much input ever takes to arrive.
 spec fn outlasts_filling(lines: Int, trace: Trace, arrivals: Timeline) -> Bool {
-  if trace.finding is :caught(some(records)) {
+  if trace.finding is :caught(:within(records)) {
     every start: Size { arrivals.between(start, start + records) <= lines }
   } else {
     every gap in steps.gaps(trace.history, filling.least_flush(trace.history)) {
@@ -95,7 +95,7 @@ fn wait_for_input(trace: Trace, timer: Duration, arrivals: Timeline, log: Log) -
   lines = if trace.releases_within() is some(records) {
     arrivals.longest_anywhere(records, log.sample_lines)
   } else {
-    filling.longest_wait(trace.history, arrivals, log.sample_lines, log.fed)
+    filling.longest_wait(trace.history, trace.carried_age(), arrivals, log.sample_lines, log.fed)
   }
 
   log.wait(timer, lines, arrivals)

@@ -11,6 +11,10 @@ const trusted_flushes = 10
 // The most times that the sample is fed for the sake of an estimate.
 pub const most_passes = 100
 
+// Buffers in a row slip past each other, so a longer run may carry a line that's this many times as
+// old as any that was found.
+const carry_allowance = 3
+
 // How many times the sample has to go round to show this stage's longest wait. Where a buffer
 // begins to fill shifts on each pass. That can be allowed for if the stage keeps most of its lines,
 // but we can't see which ones a filter keeps. The shift adds a pass at most, which is little beside
@@ -99,9 +103,18 @@ fn Fillings.round_the_end(self, arrivals: Timeline, sample_lines: Size) -> Int {
   )
 }
 
-// The longest wait, in lines of the log, of which `log_lines` were fed.
+// How many records before a gap a line may have come that waits through it, if one was found to be
+// `age` old. It isn't taken to wait for more fillings than that one may have.
+fn Fillings.lead(self, age: Size) -> Size {
+  longest = @full.map(gap => gap.records()).max() else panic("there's a full gap")
+  min(carry_allowance * age, age.round_up(max(longest, 1)))
+}
+
+// The longest wait, in lines of the log, of which `log_lines` were fed. A line that was
+// `carried_age` records old has outlasted a flush.
 pub fn longest_wait(
   history: [Step],
+  carried_age: Size,
   arrivals: Timeline,
   sample_lines: Size,
   log_lines: Size,
@@ -115,11 +128,13 @@ pub fn longest_wait(
 
   seen = fillings(history) else panic("a stage is only caught holding what it later wrote")
   var waits = seen.gaps.map(gap => arrivals.longest(gap.records(), gap.from, gap.to))
+  lead = seen.lead(carried_age)
+  waits.append(seen.gaps.map(gap => longest_skipping(arrivals, max(gap.from - lead, 0), gap.to, 0)))
 
   // An earlier filter's lull may fall anywhere in a filling.
-  waits.push(arrivals.longest(seen.usual, 0, arrivals.records()))
+  waits.push(arrivals.longest(seen.usual + lead, 0, arrivals.records()))
   if log_lines < trusted_passes * sample_lines {
-    waits.push(arrivals.longest_anywhere(seen.usual, sample_lines))
+    waits.push(arrivals.longest_anywhere(seen.usual + lead, sample_lines))
     waits.push(seen.round_the_end(arrivals, sample_lines))
     waits.append(seen.across_two_gaps(arrivals))
   }

@@ -3,6 +3,7 @@
 // One run can't show this. A write that follows some silent doses may be a reply to the last of
 // them, or may have been held since the first. Only closing the input sooner tells which.
 import ./bench { Stage, Trace }
+import ./carry
 import ./closing { Closing, Closings }
 import ./filling
 import ./inbox
@@ -16,13 +17,19 @@ import ./verdict { Evidence }
 const most_writes_checked = 5
 const most_silences_checked = 3
 
+// What it takes to bring out a line that a stage is holding.
+pub type Release =
+  // The lines that it discards do too, so it takes this many records at most, however long the
+  // stage goes without writing.
+  | within(records: Size)
+  // It takes a flush. A line that came this many records before one has had to wait for the next.
+  | by_flush(carried_age: Size)
+
 pub type Finding =
   | not_caught
-  // It was holding output that it only wrote after more input. If the lines that it discards bring
-  // that out too, it takes `within` records at most, however long the stage goes without writing.
-  | caught(within: Size?)
-  | released    // It was holding output, but let it go during a pause.
-  | lingered    // It seemed to have a timer, but a few lines were still there after a pause.
+  | caught(Release)  // It was holding output that it only wrote after more input.
+  | released  // It was holding output, but let it go during a pause.
+  | lingered  // It seemed to have a timer, but a few lines were still there after a pause.
   | left_lines  // It wasn't caught, but what came out at its close looks like lines of its input.
   | timer(Timer)
   | failed  // It didn't take its input again.
@@ -282,6 +289,21 @@ fn release_bound<S: Stage, E>(
   })
 }
 
+fn release<S: Stage, E>(
+  trace: Trace,
+  all: [Suspect],
+  settings: Settings,
+  restart: fn() -> S fails E,
+) -> Release {
+  bound = release_bound(trace, all, settings, () => restart()) catch Stalled(_) { none }
+  if bound is some(records) { return :within(records) }
+  if not settings.wants_delay { return :by_flush(0) }
+
+  least_flush = filling.least_flush(trace.history)
+  flushes = writes(trace).filter(write => write.size >= least_flush)
+  :by_flush(carry.age(trace, flushes, settings, () => restart()) catch Stalled(_) { 0 })
+}
+
 // Whether the first run's close brought out lines of the input, and not a summary. No further run
 // can show that they were held if they're all alike, or differ each time, or if there was only one
 // dose.
@@ -350,7 +372,7 @@ pub fn check<S: Stage, E>(trace: Trace, settings: Settings, restart: fn() -> S f
   }
 
   if evidence is :held {
-    return :caught(release_bound(trace, all, settings, () => restart()) catch Stalled(_) { none })
+    return :caught(release(trace, all, settings, () => restart()))
   }
 
   so_far = verdict.judge(trace.history, trace.has_read, evidence)

@@ -9,6 +9,9 @@ const enough_replies = 50
 const enough_bursts = 5
 const enough_late_outputs = 3
 
+// An estimate takes more, since two buffers in a row may be slow to get out of step.
+const enough_bursts_for_delay = 20
+
 // Doses grow by a line at a time, so no run gets as far as this.
 pub type DoseSize = Int where 1 <= it <= 1_000_000
 
@@ -88,7 +91,7 @@ pub fn Probe.wants_look(self, now: MonotonicTime) -> Bool {
 // record.
 pub fn Probe.next_dose_size(self) -> Size { @doses % @settings.largest_dose + 1 }
 
-fn is_enough(history: [Step], is_redirected: Bool) -> Bool {
+fn is_enough(history: [Step], is_redirected: Bool, wants_delay: Bool) -> Bool {
   sums = steps.tally(history)
   if sums.is_mostly_answered() {
     // These writes may be a side log, and the real output may be in a buffer that has yet to fill.
@@ -101,7 +104,7 @@ fn is_enough(history: [Step], is_redirected: Bool) -> Bool {
   last_output = history.find_last_where(step => step.output > 0) else return false
   is_refilling = history[last_output].cuts_a_record
     or 3 * steps.longest_gap(history[last_output + 1..]) >= steps.longest_gap(history)
-  sums.bursts >= enough_bursts and is_refilling
+  is_refilling and sums.bursts >= if wants_delay { enough_bursts_for_delay } else { enough_bursts }
 }
 
 // Output in a pause, or just after one, calls for another pause, after as many doses as this one
@@ -142,7 +145,7 @@ pub fn Probe.observe(edit self, sighting: Sighting, now: MonotonicTime) {
 }
 
 fn Probe.review(edit self) {
-  @has_enough = is_enough(@recorder.history, @recorder.is_redirected)
+  @has_enough = is_enough(@recorder.history, @recorder.is_redirected, @settings.wants_delay)
   @reviewed_steps = @recorder.history.size
 }
 

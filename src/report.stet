@@ -87,6 +87,10 @@ fn evidence(trace: Trace, settings: Settings) -> List<Text> {
     :block_buffered => {
       gap = counted(trace.releases_within() else steps.longest_gap(trace.history), "line")
       var notes: List<Text> = [buffer_note(trace), "It took up to {gap} of input to flush."]
+      if trace.carried_age() > 0 {
+        notes.push("Some lines outlast a flush, so it holds them in more than one place.")
+      }
+
       if buffer_size.of(trace.history) is none {
         notes.push(
           "With no size to go by, a timer of over {settings.patience} would look the same."

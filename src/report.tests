@@ -12,7 +12,7 @@ test "the whole report for a buffered filter and a stage that got nothing" {
     Trace {
       history: ended(spaced([4096, 4096, 4096]), 312),
       records_out: 246,
-      finding: :caught(none),
+      finding: :caught(:by_flush(0)),
     },
     Trace { history: ended([], 0), ending: :exited(127), last_errors: "sh: \u{1b}x\n".bytes },
   ]
@@ -49,7 +49,7 @@ test "a missing buffer size is explained" {
 
 test "a buffer is said to look like a long timer just when it has no size" (flushes: List<Bool>) {
   history = ended(spaced(flushes.map(is_full => if is_full { 4096 } else { 3000 }) + [4096]), 312)
-  trace = Trace { history, finding: :caught(none) }
+  trace = Trace { history, finding: :caught(:by_flush(0)) }
   text = render(["filter"], [trace], Settings { patience: 3s }, log, none)
   expect text.contains("a timer of over 3s would look the same") != text.contains("It flushes")
 }
@@ -60,7 +60,7 @@ test "counters that are unknown for one step are given no total" {
 }
 
 test "an estimate from part of the sample says so" {
-  trace = Trace { history: ended(spaced([4096, 4096, 4096]), 312), finding: :caught(none) }
+  trace = Trace { history: ended(spaced([4096, 4096, 4096]), 312), finding: :caught(:by_flush(0)) }
   text = render(["grep x"], [trace], Settings {}, Sample { ..log, budget: 1 }, Rate.read("4/m"))
   expect text.contains("Any later lines may wait longer.\nAt that rate")
 }
@@ -69,7 +69,7 @@ type Seen = prompt | buffered | holding | unjudged
 
 table trace_of(seen: Seen) -> Trace {
   :prompt   => Trace { history: ended(dose(100), 0) }
-  :buffered => Trace { history: ended(spaced([4096]), 312), finding: :caught(none) }
+  :buffered => Trace { history: ended(spaced([4096]), 312), finding: :caught(:by_flush(0)) }
   :holding  => Trace { history: ended(silence(50), 2400) }
   :unjudged => Trace { history: ended(silence(50), 0) }
 }
@@ -111,7 +111,7 @@ test "a report only names a size that three flushes and most of them had" (
   trace = Trace {
     history: ended(spaced(sizes), 312),
     finding: match finding {
-      :caught => :caught(none)
+      :caught => :caught(:by_flush(0))
       :released => :released
       :not_caught => :not_caught
     },

@@ -15,7 +15,14 @@ done
 # A live log sees 53 min.
 examine --rate 1/s "{ grep ERROR | sed 's/^/web1 /'; }"
 waits all 50 62 min
+says 'Some lines outlast a flush'
 
 # Here mawk's first block is soon filled, and a live log sees 29.7 min.
 examine --rate 1/s 'mawk /ERROR/'
 waits all 29 37 min
+
+# A summary isn't carried lines, however it grows.
+examine --rate 1/s "perl -ne 'print if /ERROR/; END { print qq(a figure\n) x \$. }'"
+row 1 'block buffered'
+waits all 55 60 min
+never_says 'outlast a flush'

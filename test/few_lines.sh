@@ -6,7 +6,7 @@ set -eu
 # The last error of a bunch waits 30 min for the next one.
 write_log 3000 '$1 > 1000 && $1 < 1300'
 for stage in 'stdbuf -oL uniq -c' "xargs -d '\\n' -n 3 echo"; do
-  examine --rate 90/m "grep --line-buffered ERROR | $stage"
+  examine --rate 90/m --lines 12000 "grep --line-buffered ERROR | $stage"
   row 1 prompt
   row 2 'block buffered'
   waits all 29 32 min

@@ -1,0 +1,58 @@
+// Finds whether a stage carries lines over a flush, as one with two buffers in a row does.
+//
+// Closing the input brings out all that the stage owes for it. If it owed more some time before a
+// flush than it had written after, the rest was that old and had to wait for another.
+import ./bench { Stage, Trace }
+import ./closing
+import ./holding { Suspect }
+import ./inbox
+import ./probe { Settings }
+import ./rerun { Rerun }
+import ./steps
+
+// Which flushes are checked, in percent of the way through. They're uneven, so that they can't keep
+// time with the buffers.
+const places_checked = [100, 62, 85, 24, 47, 71]
+
+// How much output it owed, in all, for so many records. That's less a summary of the given size.
+fn owed<S: Stage>(
+  take stage: S,
+  records: Size,
+  summary: Int,
+  trace: Trace,
+  settings: Settings,
+) -> Int {
+  var run = Rerun.new(trace, settings)
+  run.pour(edit stage, trace.transcript.stretch(0, records))
+  written = steps.tally(run.listen(edit stage, 0s)).before_close()
+  left = run.finish(stage)
+
+  // If its lines are the same on each run, they show where even a summary that grows begins.
+  later = trace.transcript.output.slice(written, trace.transcript.output.size) else []
+  alike = closing.common_start(left.bytes, later)
+  is_repeated = later.first_items(alike).any(byte => inbox.ends_record(byte))
+  written + if is_repeated { alike } else { left.size - summary }
+}
+
+// The most records before a flush that a line was found to have come, and still outlasted it. An
+// older one may have come up to half as long again before.
+pub fn age<S: Stage, E>(
+  trace: Trace,
+  flushes: [Suspect],
+  settings: Settings,
+  restart: fn() -> S fails E,
+) -> Size {
+  start = Clock.monotonic()
+  summary = owed(restart(), 0, 0, trace, settings)
+  var oldest: Size = 0
+  for percent in places_checked {
+    flush = flushes.get((percent * flushes.size).ceil_div(100) - 1) else break
+    while Clock.monotonic() - start < settings.time_limit {
+      records = Size.of(min(flush.late, flush.end - (3 * oldest / 2 + 1))) else break
+      if owed(restart(), records, summary, trace, settings) <= flush.offset + flush.size { break }
+      oldest = flush.end - records
+    }
+  }
+
+  oldest
+}
