@@ -1,7 +1,7 @@
 import tasks
 import ./bench { Line, Sample, Stage }
 import ./models {
-  Bunches, Clockwork, Habit, Model, Pace, Quiet, bunched, examine, log_line, log_of, sample,
+  Bunches, Clockwork, Errors, Habit, Model, Pace, Quiet, bunched, examine, log_line, log_of, sample,
 }
 
 fn estimates(take stages: List<Model>, log_rate: Str, log: Sample = sample(20_000)) -> List<Delay> {
@@ -482,4 +482,21 @@ test "a line waits for each of two buffers in one stage" (
   }
 
   if accuracy(stages, log, 30 * log.size) is some(share) { expect share >= 0.75 }
+}
+
+type Batch = Int where 2 <= it <= 4
+type Batches = List<(Quiet, Batch)> where 4 <= it.size <= 6
+
+test "an input block isn't the wait of a stage that also writes in batches" (
+  batch: Batch,
+  whole: Batches,
+  lull: Quiet,
+) {
+  set_time_limit(120s)
+
+  // Each bunch is whole batches, apart from one that's split by a lull.
+  bunches = whole.map(((quiet, count)) => (Quiet(400 - quiet / 20), Errors(count * batch)))
+  errors = bunched(bunches, 0) + bunched([(100, 1), (150 + lull / 4, batch - 1)], 0)
+  stage = Model { ..reading_filter, then_blocks: batch * log_line(true, 0).size }
+  expect accuracy([stage], errors, 10 * errors.size) is some(share) and share >= 0.75
 }
