@@ -9,7 +9,7 @@ import ./filling
 import ./inbox
 import ./origins
 import ./probe { Settings }
-import ./rerun { Outcome, Stalled, Transcript }
+import ./rerun { Outcome, Rerun, Stalled, Transcript }
 import ./steps
 import ./timing { Timer }
 import ./verdict { Evidence }
@@ -181,6 +181,14 @@ fn block_before<E>(write: Suspect, dose: Size, run: fn(Size, Size) -> Outcome fa
   bytes
 }
 
+// The writes that follow the longest silences. Any buffer is empty in its first silence, and may be
+// in one more by chance, so it takes two others.
+fn long_silences(all: [Suspect]) -> List<Suspect>? {
+  later = try all.slice(1, all.size)
+  second_longest = try later.map(suspect => suspect.silence()).sorted().reversed().get(1)
+  later.filter(suspect => 10 * suspect.silence() >= 9 * second_longest)
+}
+
 // The most records that a line waits for, if the stage's longest silences had nothing in them until
 // their last block of input. An output buffer would have had lines in it all along.
 fn input_block<E>(
@@ -194,11 +202,7 @@ fn input_block<E>(
     steps.gaps(trace.history).last() is some(gap) and gap.to - gap.from <= block
   }
 
-  if all.is_empty() { return none }
-
-  // Any buffer is empty in its first silence, and may be in one more by chance, so it takes two.
-  second_longest = try all[1..].map(suspect => suspect.silence()).sorted().reversed().get(1)
-  long = all[1..].filter(suspect => 10 * suspect.silence() >= 9 * second_longest)
+  long = try long_silences(all)
   if run(0, long[0].previous + long[0].silence() / 4).closing.size > 0 { return none }
 
   block = steps.most_records_in(trace.history, try block_before(long[0], dose, run))
@@ -209,6 +213,27 @@ fn input_block<E>(
 
   last_gap = try steps.gaps(trace.history).last()
   if last_gap.records() > block and steps.tally(trace.history).held > 0 { none } else { block }
+}
+
+// Whether a stage that has an input block still holds its first line after a block of lines that it
+// discards. A batch behind the block may have been empty in every silence that was checked.
+fn keeps_lone_line<S: Stage, E>(
+  trace: Trace,
+  all: [Suspect],
+  block: Size,
+  settings: Settings,
+  restart: fn() -> S fails E,
+) -> Bool {
+  silence = long_silences(all)?.first() else panic("the block was measured on it")
+  quiet_end = silence.end - block - settings.largest_dose
+  discarded = trace.transcript.stretch(silence.previous, quiet_end)
+  var input = timing.least_held(trace.transcript, all[0].end, trace, settings, () => restart())
+  for _ in 0..(2 * block).ceil_div(quiet_end - silence.previous) { input.extend(discarded) }
+
+  var stage = restart(), run = Rerun.new(trace, settings)
+  run.pour(edit stage, input)
+  _ = run.listen(edit stage, 0s)
+  run.finish(stage).size > 0
 }
 
 // Picks a few writes, mostly early ones, which take least input to reach. Each is the largest since
@@ -284,9 +309,11 @@ fn release_bound<S: Stage, E>(
   }
 
   if look_ahead(trace, settings.largest_dose) is some(records) { return records }
-  input_block(trace, all, settings.largest_dose, (from, to) => {
+  block = try input_block(trace, all, settings.largest_dose, (from, to) => {
     rerun.replay(restart(), from, to, trace, settings)
   })
+
+  if keeps_lone_line(trace, all, block, settings, () => restart()) { none } else { block }
 }
 
 fn release<S: Stage, E>(

@@ -90,7 +90,7 @@ fn has_lines(closing: Closing, trace: Trace) -> Bool {
 //
 // A timer lets those few go, and a buffer behind it doesn't. More lines may fill that buffer
 // exactly, or leave so little in it that it passes for a summary.
-fn least_held<S: Stage, E>(
+pub fn least_held<S: Stage, E>(
   input: Transcript,
   records: Size,
   trace: Trace,
