@@ -18,3 +18,8 @@ waits all 100 120 min
 write_log 1000 '$1 == 777'
 examine_live --lines 1000 'perl beat'
 row 1 'unjudged .* unknown'
+
+# The same, where a summary follows it.
+echo 'print "done\n";' >> beat
+examine_live --lines 1000 'perl beat'
+row 1 'unjudged .* unknown'
