@@ -372,6 +372,16 @@ test "a heartbeat isn't the wait of a few lines in a buffer that never filled" {
   expect estimates([stage], "1/s", log_of(errors, 10 * errors.size)) == [:unknown]
 }
 
+type Rare = Int where 1 <= it <= 4
+
+test "nor is it if a summary follows them" (count: Rare, quiet: Quiet, length: Errors) {
+  summary = "{"-".repeat(length)}\n"
+  stage = Model { ..filter, then_blocks: 1024, heartbeat: 200ms, work: 3ms, summary }
+  errors = bunched([(quiet, count)], 400)
+  found = estimates([stage], "1/s", log_of(errors, errors.size))
+  expect found is [:unknown | :until_closed_or_full]
+}
+
 test "an input block isn't the wait of a stage that was left with an older line" {
   stage = Model { ..reading_filter, then_blocks: 90 }
   errors = each(
