@@ -14,6 +14,9 @@ import ./steps { Step }
 
 const most_batches_checked = 3
 
+// The figures in a summary may make it this many bytes longer than it is with no input.
+const summary_growth = 16
+
 // What makes a timer start again before it has gone off.
 pub type Restarts = nothing | kept_lines | any_line
 
@@ -268,8 +271,8 @@ pub fn of_batches<S: Stage, E>(
   :unseen
 }
 
-// Whether the little that the first run left at its close outlasts a pause, although the stage has
-// no summary. A heartbeat beside a buffer that never filled looks like a timer in every other way.
+// Whether the little that the first run left at its close is more than a summary, and outlasts a
+// pause. A heartbeat beside a buffer that never filled looks like a timer in every other way.
 pub fn leaves_lines<S: Stage, E>(
   trace: Trace,
   settings: Settings,
@@ -277,10 +280,13 @@ pub fn leaves_lines<S: Stage, E>(
 ) -> Bool {
   first_run = steps.tally(trace.history)
   if first_run.held == 0 or not first_run.kept_little() { return false }
-  if glance(restart(), 0, trace, settings).left > 0 { return false }
+
+  bare = glance(restart(), 0, trace, settings).left
+  summary = if bare == 0 { 0 } else { bare + summary_growth }
+  if first_run.held <= summary { return false }
 
   var stage = restart(), run = Rerun.new(trace, settings)
   run.pour(edit stage, trace.transcript.input)
   _ = run.listen(edit stage, settings.patience + recorder.reply_time)
-  run.finish(stage).size > 0
+  run.finish(stage).size > summary
 }
