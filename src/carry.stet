@@ -1,11 +1,10 @@
 // Finds whether a stage carries lines over a flush, as one with two buffers in a row does.
-//
-// Closing the input brings out all that the stage owes for it. If it owed more some time before a
-// flush than it had written after, the rest was that old and had to wait for another.
 import ./bench { Stage, Trace }
 import ./closing
+import ./filling
 import ./holding { Suspect }
 import ./inbox
+import ./origins
 import ./probe { Settings }
 import ./rerun { Rerun }
 import ./steps
@@ -34,9 +33,10 @@ fn owed<S: Stage>(
   written + if is_repeated { alike } else { left.size - summary }
 }
 
-// The most records before a flush that a line was found to have come, and still outlasted it. An
-// older one may have come up to half as long again before.
-pub fn age<S: Stage, E>(
+// Closing the input brings out all that the stage owes for it. If it owed more some time before a
+// flush than it had written after, the rest was that old and had to wait for another. Only a few
+// flushes are checked, and a line may be half as old again as this finds.
+fn age_by_closing<S: Stage, E>(
   trace: Trace,
   flushes: [Suspect],
   settings: Settings,
@@ -55,4 +55,43 @@ pub fn age<S: Stage, E>(
   }
 
   oldest
+}
+
+// Goes by where each line of the output came from.
+fn age_by_text(trace: Trace, placed: [Size]) -> Size {
+  least_flush = filling.least_flush(trace.history)
+  var fed: Size = 0, written: Size = 0, oldest: Size = 0
+  for step in trace.history {
+    before_dose = fed
+    fed += step.dose()?.records else 0
+    written += step.records
+    if step.cause is not :dose(_) or step.output < least_flush { continue }
+
+    // A record that couldn't be placed, such as a heartbeat, has the origin of the one before.
+    latest = placed[..written].last() else 0
+    if placed[written..].first_where(origin => origin > latest) is some(next) {
+      if next <= before_dose { oldest = max(oldest, fed - next) }
+    }
+  }
+
+  oldest
+}
+
+// The most records before a flush that a line was found to have come, and still outlasted it. One
+// that came with the same dose doesn't count.
+pub fn age<S: Stage, E>(
+  trace: Trace,
+  writes: [Suspect],
+  settings: Settings,
+  restart: fn() -> S fails E,
+) -> Size {
+  if origins.of(trace) is some(placed) { return age_by_text(trace, placed) }
+
+  least_flush = filling.least_flush(trace.history)
+  age_by_closing(
+    trace,
+    writes.filter(write => write.size >= least_flush),
+    settings,
+    () => restart(),
+  )
 }

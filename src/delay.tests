@@ -494,6 +494,15 @@ test "a line waits for each of two buffers in one stage" (
   if accuracy(stages, log, 30 * log.size) is some(share) { expect share >= 0.75 }
 }
 
+test "a line that outlasts a flush is found, though few flushes have one that waits long" {
+  (habit, second, errors) = each(
+    (Habit.blocks(580), 1142, bunched([(164, 32)], 50)),
+    (Habit.whole_lines(500), 501, bunched([(27, 71), (51, 1)], 27)),
+  )
+  stage = Model { ..filter, habit, then_blocks: second }
+  expect accuracy([stage], errors, 30 * errors.size) is some(share) and share >= 0.95
+}
+
 type Batch = Int where 2 <= it <= 4
 type Batches = List<(Quiet, Batch)> where 4 <= it.size <= 6
 

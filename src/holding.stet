@@ -325,10 +325,7 @@ fn release<S: Stage, E>(
   bound = release_bound(trace, all, settings, () => restart()) catch Stalled(_) { none }
   if bound is some(records) { return :within(records) }
   if not settings.wants_delay { return :by_flush(0) }
-
-  least_flush = filling.least_flush(trace.history)
-  flushes = writes(trace).filter(write => write.size >= least_flush)
-  :by_flush(carry.age(trace, flushes, settings, () => restart()) catch Stalled(_) { 0 })
+  :by_flush(carry.age(trace, writes(trace), settings, () => restart()) catch Stalled(_) { 0 })
 }
 
 // Whether the first run's close brought out lines of the input, and not a summary. No further run
