@@ -503,6 +503,12 @@ test "a line that outlasts a flush is found, though few flushes have one that wa
   expect accuracy([stage], errors, 30 * errors.size) is some(share) and share >= 0.95
 }
 
+test "an error that comes just before its input block ends doesn't stand for every error" {
+  errors = bunched([(356, 1)], 12)
+  share = accuracy(stages_of(:input), errors, each(1, 10) * errors.size)
+  expect share is some(known) and known >= 0.95
+}
+
 type Batch = Int where 2 <= it <= 4
 type Batches = List<(Quiet, Batch)> where 4 <= it.size <= 6
 

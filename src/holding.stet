@@ -17,6 +17,9 @@ import ./verdict { Evidence }
 const most_writes_checked = 5
 const most_silences_checked = 3
 
+// The lines of fewer writes than this may all have come just in time for them.
+const trusted_writes = 10
+
 // What it takes to bring out a line that a stage is holding.
 pub type Release =
   // The lines that it discards do too, so it takes this many records at most, however long the
@@ -279,6 +282,8 @@ fn is_woken_by_any_line<S: Stage>(take stage: S, trace: Trace, settings: Setting
 // The most records that a line waited for, if every line came out within a few doses and none was
 // left at the close. Such a filter only looks ahead, and its silences say nothing about its wait.
 fn look_ahead(trace: Trace, dose: Size) -> Size? {
+  if trace.history.count(step => step.records > 0) < trusted_writes { return none }
+
   placed = try origins.of(trace)
   var fed: Size = 0, written: Size = 0, longest = 0
   for step in trace.history {
@@ -308,11 +313,11 @@ fn release_bound<S: Stage, E>(
     return if is_woken_by_any_line(restart(), trace, settings) { Size.of(1) } else { none }
   }
 
-  if look_ahead(trace, settings.largest_dose) is some(records) { return records }
-  block = try input_block(trace, all, settings.largest_dose, (from, to) => {
+  measured = input_block(trace, all, settings.largest_dose, (from, to) => {
     rerun.replay(restart(), from, to, trace, settings)
   })
 
+  block = measured else return look_ahead(trace, settings.largest_dose)
   if keeps_lone_line(trace, all, block, settings, () => restart()) { none } else { block }
 }
 
