@@ -509,6 +509,11 @@ test "an error that comes just before its input block ends doesn't stand for eve
   expect share is some(known) and known >= 0.95
 }
 
+test "a block of two lines is found, though they're alike and each dose leaves one" {
+  share = accuracy([keeping(:input, 2)], [true], 30)
+  expect share is some(known) and known >= 1.0
+}
+
 type Batch = Int where 2 <= it <= 4
 type Batches = List<(Quiet, Batch)> where 4 <= it.size <= 6
 

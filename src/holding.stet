@@ -149,9 +149,15 @@ fn examine<E>(
   late = close_at(suspect.late, none)
   if late.size == 0 { return :nothing }
 
-  // Unless the text decides, these are a line past each write, so that a note on discarded lines is
-  // in all three.
-  after = close_at(if suspect.is_by_text { suspect.end } else { suspect.end + 1 }, none)
+  // Most summaries are ruled out by their first byte.
+  if suspect.is_by_text and late.bytes.first() != first_run.output.get(suspect.offset) {
+    return :nothing
+  }
+
+  // Where the text decides, any closing that differs will do. Otherwise these are a line past each
+  // write, so that a note on discarded lines is in all three.
+  var after = if suspect.is_by_text { close_at(suspect.end, none) } else { copy late }
+  if after == late { after = close_at(suspect.end + 1, none) }
   needs_early = suspect.late > suspect.previous and not suspect.is_by_text
   early = if needs_early { close_at(suspect.previous + 1, none) } else { after }
   if not suspect.is_shown_by(Closings { early, late, after }, first_run, dose) { return :nothing }
