@@ -1,9 +1,18 @@
 # Notes
 
 ## Open questions
-- Rule 9 is known not to hold for three kinds of stage that have a buffer and something else besides: an
-  input block, a timer that's only checked on input, or a heartbeat and a summary. README.md's limits
-  describe them. Telling them apart would take more runs of every such stage. Is that worth its time?
+- Rule 9 is known not to hold in these cases, which README.md's limits describe. Is each worth more runs
+  of the user's pipeline, or a warning in the report's last line?
+  - A stage that runs a line behind and writes to a file, or that can't be run twice, is prompt. The report
+    has a remark on it, but still ends "a line doesn't wait".
+  - A filter that holds a few lines had none in hand at the writes that were checked.
+  - Two buffers in one stage are very slow to get out of step.
+  - A stage has a buffer, and a timer that's only checked on input.
+- Should the wait allow for a stage that's too slow for `--rate`? Its backlog would grow without end. The
+  spec says that no stage is busy, so the tool gives only its time for one line.
+- Should a last stage's standard error count as its output, as in `grep ERROR >&2`? It's unjudged now.
+- A stage that holds just one line is called block buffered, as the nearest of the spec's four verdicts.
+  Should it have one of its own?
 
 ## Rules that must always hold
 1. A stage that discards lines is never called buffered on silence alone.
@@ -14,7 +23,7 @@
 6. No process of the pipeline outlives the tool.
 7. A stage that writes each line it keeps as soon as it gets it is never called buffered, however many
    it discards and whatever it prints around them.
-8. A stage that was caught keeping lines back for more than a dose of later input is never called prompt.
+8. A stage that was caught keeping even one line back until later input is never called prompt.
 9. "Waits up to about" is never well short of what the sample would see as a live log.
 10. A stage whose lines always come out within `--patience`, with no more input, is never called block
     buffered.
@@ -26,8 +35,14 @@
   `cd logs && grep x`, has to be in braces or be an argument of its own.
 - A line ends at a line break or a NUL. A sample's last line gets a line break if it has none.
 - Doses go round the sizes from one line up to `--dose`. The whole sample is fed at least once, unless
-  `--lines` or `--time-limit` comes first. With `--rate`, it's fed twice if a stage writes in bursts.
-  If that stage also discards most lines, and flushes within three passes, it's fed 100 times.
+  `--lines` or `--time-limit` comes first. With `--rate`, it's fed twice if a stage writes a burst or
+  stops inside a line. If that stage also discards most lines, and flushes within three passes, it's fed
+  100 times.
+- A buffer is watched for five flushes, or for twenty with `--rate`.
+- If a line outlasts a flush, its stage's wait grows by three times the line's age at that flush, but by
+  no more whole fillings than that age reaches into. It's only looked for with `--rate`.
+- An input block is only a stage's wait if it lets a lone line out. A filter whose lines all came within
+  three doses, over ten writes or more, gets the longest of those waits.
 - With `--rate`, the stages behind one that may have a timer are fed all that it wrote, and one line
   at a time while they're silent.
 - Flushes agree if they're within 5% of the middle one. A step of several writes isn't a flush,
@@ -52,8 +67,10 @@
   longest time between its writes on top, up to one pass.
 - If a buffered stage also wrote during a pause, a write of under half its largest isn't taken to have
   emptied the buffer.
-- What's left at a timed stage's close is only a summary if it also prints one with no input. If not,
-  and it outlasts a pause, the stage is unjudged.
+- What's left at a timed stage's close is only a summary if it also prints one with no input, and it's at
+  most 16 bytes longer than that. If not, and it outlasts a pause, the stage is unjudged.
+- A stage that isn't caught, but whose close brings out mostly words of its latest input, is unjudged
+  and not prompt, unless that's under half as long as its lines.
 - Lines that a stage joins into one count as held if the words of two or more come out at the close,
   and later in its write.
 - A stage's counters are summed over its processes, from its first dose on. They're unknown if one
