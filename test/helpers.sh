@@ -60,6 +60,20 @@ PERL
   chmod +x tick batch
 }
 
+# Makes two filters that flush if a second has passed. ./lazy looks at its clock on every line, and
+# ./lazier only for an error.
+write_clock_checkers() {
+  cat > lazy <<'PERL'
+#!/usr/bin/perl
+use Time::HiRes 'time'; $last = time;
+while (<STDIN>) { print if /ERROR/; if (time - $last >= 1) { STDOUT->flush; $last = time } }
+PERL
+  sed 's|print if /ERROR/|next if !/ERROR/; print|' lazy > lazier
+  chmod +x lazy lazier
+}
+
+write_steady_log() { write_log 500 '$1 % 20 == 0'; }
+
 write_middle_log() { write_log 10000 '$1 >= 5000 && $1 < 5500'; }
 
 write_scattered_log() { write_log 5000 '($1 * $1 * 7919 + $1 * 31) % 10007 % 100 == 0'; }
