@@ -1,5 +1,8 @@
 import ./buffer_size
-import ./models { Bunches, Clockwork, Habit, Model, Pace, Quiet, examine, numbered, sample }
+import ./models {
+  Bunches, Capacity, ClockCheck, Since, Clockwork, Habit, Model, Pace, Quiet, examine, numbered,
+  sample,
+}
 import ./probe { DoseSize }
 import ./rate { Rate }
 import ./report
@@ -326,4 +329,32 @@ test "the first stage is fed the sample in order, over and over" (lines: Scarcit
   _ = examine(edit stages, log)
   fed: List<List<u8>> = List.filled_by(log.budget, n => log.lines[n % lines])
   expect stages[0].received == fed.join("")
+}
+
+type ClockLength = Int where 5 <= it <= 300  // milliseconds, up to the whole patience
+
+test "a filter that looks at its clock on every line is never block buffered" (
+  length: ClockLength,
+  since: Since,
+  looks_first: Bool,
+  capacity: Capacity,
+  bunches: Bunches,
+  tail: Quiet,
+  pace: Pace,
+  summary: Decoration,
+  counts_lines: Bool,
+) {
+  set_time_limit(120s)
+  check = ClockCheck { wait: length * 1ms, since, looks_first, room: capacity.size }
+  var stages: List<Model> = [
+    Model {
+      habit: :checks_clock(check),
+      keeps_only_errors: true,
+      work: pace * 1ms,
+      summary: summary.text,
+      counts_lines,
+    },
+  ]
+  found = examine(edit stages, models.log_of(models.bunched(bunches, tail), 4000))[0].verdict()
+  expect found is not :block_buffered
 }

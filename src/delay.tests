@@ -1,7 +1,8 @@
 import tasks
 import ./bench { Line, Sample, Stage }
 import ./models {
-  Bunches, Clockwork, Errors, Habit, Model, Pace, Quiet, bunched, examine, log_line, log_of, sample,
+  Bunches, Capacity, ClockCheck, Since, Clockwork, Errors, Habit, Model, Pace, Quiet, bunched,
+  examine, log_line, log_of, sample,
 }
 
 fn estimates(take stages: List<Model>, log_rate: Str, log: Sample = sample(20_000)) -> List<Delay> {
@@ -11,16 +12,19 @@ fn estimates(take stages: List<Model>, log_rate: Str, log: Sample = sample(20_00
 
 fn whole_lines(bytes: [u8]) -> [u8] { bytes[..bytes.find_last('\n').map(last => last + 1) else 0] }
 
-// Plays a live log of one line a second, with each stage joined directly to the next, and returns
-// the longest that a line took to get through. Each line has the time at which it was written.
-// `errors` says which lines are errors, over and over.
+// Plays a live log, with each stage joined directly to the next, and returns the longest that a
+// line took to get through, in lines. Each line has the time at which it was written. `errors` says
+// which lines are errors, over and over. Only a stage with a clock needs the `spacing` between
+// them.
 fn longest_real_wait(
   take stages: List<Model>,
   errors: [Bool] = [false],
   lines: Size = 5000,
+  spacing: Duration = 0s,
 ) -> Int {
   var longest = 0, shown: Size = 0
   for now in 0..lines {
+    if spacing > 0s { _ = tasks.sleep(spacing) }
     stages[0].feed(log_line(errors[now % errors.size], now))
     for at in 1..stages.size {
       arrived = copy whole_lines(stages[at - 1].sent)[stages[at].received.size..]
@@ -529,4 +533,65 @@ test "an input block isn't the wait of a stage that also writes in batches" (
   errors = bunched(bunches, 0) + bunched([(100, 1), (150 + lull / 4, batch - 1)], 0)
   stage = Model { ..reading_filter, then_blocks: batch * log_line(true, 0).size }
   expect accuracy([stage], errors, 10 * errors.size) is some(share) and share >= 0.75
+}
+
+type ClockLength = Int where 100 <= it <= 300  // milliseconds, up to the whole patience
+
+test "a filter that looks at its clock on every line waits for that and one line" (
+  length: ClockLength,
+  is_from_oldest: Bool,
+  looks_first: Bool,
+  capacity: Capacity,
+  has_summary: Bool,
+  bunches: Bunches,
+  tail: Quiet,
+  pace: Pace,
+  passes: Passes?,
+) {
+  set_time_limit(120s)
+  since: Since = if is_from_oldest { :oldest_line } else { :last_flush }
+  check = ClockCheck { wait: length * 1ms, since, looks_first, room: capacity.size }
+  summary = if has_summary { "done\n" } else { "" }
+  stage = Model { ..filter, habit: :checks_clock(check), work: pace * 1ms, summary }
+  errors = bunched(bunches, tail)
+  found = estimates([stage], "1/s", log_of(errors, (passes else 30) * errors.size + 100))
+  expect found is [:up_to(seconds)] and 1.3 <= seconds <= 1.31
+}
+
+table Behind | size: Size? {
+  nothing    | none
+  pairs      | 90
+  triples    | 135
+  uneven     | 1024
+}
+
+test "a stage that looks at its clock on input isn't given a short wait" (
+  since: Since,
+  hears_all: Bool,
+  looks_first: Bool,
+  capacity: Capacity,
+  behind: Behind,
+  is_the_filter: Bool,
+  spacing: Spacing,
+  bunches: Bunches,
+  tail: Quiet,
+  pace: Pace,
+) {
+  set_time_limit(120s)
+  check = ClockCheck { wait: 190ms, since, hears_all, looks_first, room: capacity.size }
+  checker = Model { habit: :checks_clock(check), then_blocks: behind.size, work: pace * 1ms }
+  stages: List<Model> = if is_the_filter {
+    [Model { ..checker, keeps_only_errors: true }]
+  } else {
+    [filter, checker]
+  }
+
+  errors = bunched(bunches, tail)
+  gap = 35ms * spacing
+  found = estimates(stages, "{1.0 / gap.float_seconds()}/s", log_of(errors, 30 * errors.size))
+  live = stages.map(stage => Model { ..stage, work: 0s })
+  real = gap * longest_real_wait(live, errors, 30 * errors.size, gap)
+  if found[stages.size - 1] is :up_to(seconds) | :at_most(seconds) {
+    expect seconds >= 0.75 * real.float_seconds()
+  }
 }

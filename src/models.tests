@@ -5,12 +5,25 @@ import ./counters { Counters }
 import ./probe { Settings }
 import ./recorder { Sighting }
 
+// What a stage that looks at its clock on input measures the time from.
+pub type Since = last_flush | oldest_line | last_kept_line | last_line
+
+// It flushes if `wait` has passed when it looks, or once it has `room` bytes.
+pub data ClockCheck {
+  wait: Duration,
+  since: Since = :last_flush,
+  hears_all: Bool = true,     // It looks for the lines that it discards too.
+  looks_first: Bool = false,  // It looks before it prints the line, and not after.
+  room: Size = 4096,
+}
+
 pub type Habit =
   | at_once
-  | blocks(Size)  // It writes blocks of exactly this size, as C's stdio does.
-  | whole_lines(Size)  // It writes what it has once that reaches this size.
-  | timer(Duration)  // It writes this long after the oldest line that it holds.
+  | blocks(Size)          // It writes blocks of exactly this size, as C's stdio does.
+  | whole_lines(Size)     // It writes what it has once that reaches this size.
+  | timer(Duration)       // It writes this long after the oldest line that it holds.
   | lazy_timer(Duration)  // The same, but only when a line arrives, or once it has 4,096 bytes.
+  | checks_clock(ClockCheck)
   | ticks(Duration)  // It writes what it has this often.
   | capped_timer(Duration, lines: Size)  // As `timer`, but it also writes once it has this many.
   | delays(Duration)  // It writes each line this long after it came.
@@ -28,6 +41,7 @@ pub data Model {
   prints_last: Size? = none,        // It prints just this many bytes of a line.
   around: (Text, Text) = ("", ""),  // It prints these before a line, and after its line break.
   summary: Text = "",
+  counts_lines: Bool = false,  // Its summary ends with a line for each ten that it was fed.
   then_blocks: Size? = none,  // What it writes goes through a buffer of this size, as in `a | cut`.
   heartbeat: Duration? = none,  // It prints a line this often, which no buffer holds.
   quits_after: Size? = none,
@@ -75,7 +89,30 @@ fn Model.flush_joined(edit self) {
   }
 }
 
+// With no time to measure from, a first line is flushed at once, as in many a script.
+fn Model.look_at_clock(edit self, check: ClockCheck, is_kept: Bool) {
+  now = Clock.monotonic()
+  is_due = if @held_since is some(since) { now - since >= check.wait } else { true }
+  since = if is_due { now } else { @held_since else now }
+  if is_due or @buffer.size >= check.room { @flush(@buffer.size) }
+  @held_since = match check.since {
+    :last_flush | :oldest_line => since
+    :last_kept_line => if is_kept { now } else { since }
+    :last_line => now
+  }
+}
+
 fn Model.take_line(edit self, line: [u8]) {
+  :checks_clock(check) = @habit else return @filter_line(line)
+  is_kept = not @keeps_only_errors or line.starts_with("E")
+  if not is_kept and not check.hears_all { return }
+  if check.looks_first { @look_at_clock(check, is_kept) }
+  if check.since is :oldest_line and @buffer.is_empty() { @held_since = Clock.monotonic() }
+  @filter_line(line)
+  if not check.looks_first { @look_at_clock(check, is_kept) }
+}
+
+fn Model.filter_line(edit self, line: [u8]) {
   if @habit is :idle_timer(_, true) { @held_since = Clock.monotonic() }
   if @keeps_only_errors and not line.starts_with("E") { return }
   @lines += 1
@@ -100,7 +137,7 @@ fn Model.take_line(edit self, line: [u8]) {
       @held_since = since
       if Clock.monotonic() - since >= wait or @buffer.size >= 4096 { @flush(@buffer.size) }
     }
-    :ticks(_) | :one_behind | :at_close | :deaf => {}
+    :checks_clock(_) | :ticks(_) | :one_behind | :at_close | :deaf => {}
   }
 }
 
@@ -113,7 +150,11 @@ fn Model.take_input(edit self) {
 
 fn Model.end(edit self) {
   @flush_joined()
-  if not @has_ended { @buffer.extend(@summary) }
+  if not @has_ended {
+    tens = if @counts_lines { @received.count(byte => byte == '\n').ceil_div(10) } else { 0 }
+    @buffer.extend(@summary + "ten\n".repeat(tens))
+  }
+
   @flush(@buffer.size)
   @write(@block.size)
   @has_ended = true
@@ -241,3 +282,9 @@ pub table timer_of(clockwork: Clockwork, wait: Duration) -> Habit {
 
 // Milliseconds for each dose, which decide how much of a log goes by before a timer goes off.
 pub type Pace = Int where 0 <= it <= 3
+
+pub table Capacity | size: Size {
+  few_lines        | 200
+  small            | 1024
+  usual            | 4096
+}
