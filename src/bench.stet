@@ -1,7 +1,7 @@
 // Runs a whole pipeline, and carries each stage's output to the next in doses.
 import tasks
 import ./filling
-import ./holding { Finding }
+import ./holding { Finding, Release }
 import ./inbox { Inbox }
 import ./probe { Cutoff, Need, Probe, Settings, Supply }
 import ./recorder { Sighting }
@@ -56,22 +56,30 @@ pub data Trace {
 }
 
 pub fn Trace.verdict(self) -> Verdict {
-  claim if result is :block_buffered | :timed_on_input(_) { @finding is :caught(_) }
-  claim if @finding is :caught(_) | :lingered | :left_lines { result is not :prompt | :timed(_) }
+  claim if result is :block_buffered { @finding is :caught(_) }
+  claim if result is :timed_on_input(_) { @finding is :caught(_) | :timer_on_input(_, _) }
+  claim if @finding is :caught(_) | :timer_on_input(_, _) | :lingered | :left_lines {
+    result is not :prompt | :timed(_)
+  }
+
   claim if @finding is :released { result is not :prompt }
   claim if @finding is :timer(found) and result is :timed(wait) { wait == found.wait }
 
   verdict.judge(@history, @has_read, @finding.evidence())
 }
 
+pub fn Trace.release(self) -> Release? {
+  if @finding is :caught(release) | :timer_on_input(_, release) { release } else { none }
+}
+
 // The most records of input that it takes to bring out a held line, if any records will do.
 pub fn Trace.releases_within(self) -> Size? {
-  if @finding is :caught(:within(records)) { records } else { none }
+  if @release() is some(:within(records)) { records } else { none }
 }
 
 // How many records of input before a flush a line has come, and still outlasted it.
 pub fn Trace.carried_age(self) -> Size {
-  if @finding is :caught(:by_flush(age)) { age } else { 0 }
+  if @release() is some(:by_flush(age)) { age } else { 0 }
 }
 
 pub fn Trace.restarts(self) -> Restarts {

@@ -358,3 +358,15 @@ test "a filter that looks at its clock on every line is never block buffered" (
   found = examine(edit stages, models.log_of(models.bunched(bunches, tail), 4000))[0].verdict()
   expect found is not :block_buffered
 }
+
+test "a clock is found although its stage holds few lines, and its summary grows" {
+  (errors, summary) = each(
+    (models.bunched([(1, 1)], 0), Decoration.nothing),
+    (models.bunched([(143, 5)], 0), Decoration.listing),
+  )
+  habit = Habit.checks_clock(ClockCheck { wait: 5ms, room: 200 })
+  var stages: List<Model> = [
+    Model { habit, keeps_only_errors: true, summary: summary.text, counts_lines: true },
+  ]
+  expect examine(edit stages, models.log_of(errors, 4000))[0].verdict() == :timed_on_input(300ms)
+}

@@ -2,7 +2,7 @@
 import ./bench { Trace }
 import ./filling
 import ./rate { Rate }
-import ./steps
+import ./steps { Step }
 import ./timeline { Timeline }
 import ./verdict { Verdict }
 
@@ -23,7 +23,7 @@ spec fn Delay.covers(self, least: F64) -> Bool {
 // Whether so many lines of the log are as long as a stage was seen to go without a flush. If any
 // input brings one, it's as long as that much input ever takes to arrive.
 spec fn outlasts_filling(lines: Int, trace: Trace, arrivals: Timeline) -> Bool {
-  if trace.finding is :caught(:within(records)) {
+  if trace.finding is :caught(:within(records)) | :timer_on_input(_, :within(records)) {
     every start: Size { arrivals.between(start, start + records) <= lines }
   } else {
     every gap in steps.gaps(trace.history, filling.least_flush(trace.history)) {
@@ -101,6 +101,17 @@ fn wait_for_input(trace: Trace, timer: Duration, arrivals: Timeline, log: Log) -
   log.wait(timer, lines, arrivals)
 }
 
+// Whether a buffer was seen to be emptied with no help from a pause, which a live log may not have.
+fn has_filled(history: [Step]) -> Bool {
+  for at in 1..history.size {
+    step = history[at]
+    is_flush = history[at - 1].output == 0 and step.output > 0 and step.cause is :dose(_)
+    if is_flush and step.after_pause is none { return true }
+  }
+
+  false
+}
+
 fn delay_of(trace: Trace, arrivals: Timeline?, log: Log) -> Delay {
   claim result.suits(trace.verdict())
   claim if arrivals is some(known) and trace.verdict() is :block_buffered {
@@ -116,6 +127,10 @@ fn delay_of(trace: Trace, arrivals: Timeline?, log: Log) -> Delay {
       wait_for_lull(wait, known.through(trace, trace.records_out), log)
     }
     :timed_on_input(wait) => {
+      if trace.releases_within() is none and not has_filled(trace.history) {
+        return :until_closed_or_full
+      }
+
       known = arrivals else return :unknown
       wait_for_input(trace, wait, known, log)
     }

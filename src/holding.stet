@@ -13,6 +13,7 @@ import ./rerun { Outcome, Rerun, Stalled, Transcript }
 import ./steps
 import ./timing { Timer }
 import ./verdict { Evidence }
+import ./waking { Waking }
 
 const most_writes_checked = 5
 const most_silences_checked = 3
@@ -35,7 +36,8 @@ pub type Finding =
   | lingered  // It seemed to have a timer, but a few lines were still there after a pause.
   | left_lines  // It wasn't caught, but what came out at its close looks like lines of its input.
   | timer(Timer)
-  | failed  // It didn't take its input again.
+  | timer_on_input(at_most: Duration, Release)  // It's only checked when a line arrives.
+  | failed                                      // It didn't take its input again.
 
 pub fn Finding.evidence(self) -> Evidence {
   match self {
@@ -44,6 +46,7 @@ pub fn Finding.evidence(self) -> Evidence {
     :lingered => :lingered
     :left_lines => :left_lines
     :timer(found) => :timer(found.wait)
+    :timer_on_input(at_most, _) => :timer_on_input(at_most)
     :not_caught | :failed => :nothing
   }
 }
@@ -276,15 +279,6 @@ fn first_evidence<E>(
   :nothing
 }
 
-// Whether a stage that only looks at its clock on input does so for the lines that it discards. If
-// so, a pause in the middle of its longest silence brings a write.
-fn is_woken_by_any_line<S: Stage>(take stage: S, trace: Trace, settings: Settings) -> Bool {
-  gap = steps.gaps(trace.history).max_by(each => each.records()) else panic("there's a last gap")
-  middle = (gap.from + gap.to) / 2
-  outcome = rerun.replay(stage, 0, middle + 2 * settings.largest_dose, trace, settings, middle)
-  outcome.closing.size == 0 or steps.gaps(outcome.history).any(each => each.from > middle)
-}
-
 // The most records that a line waited for, if every line came out within a few doses and none was
 // left at the close. Such a filter only looks ahead, and its silences say nothing about its wait.
 fn look_ahead(trace: Trace, dose: Size) -> Size? {
@@ -315,9 +309,7 @@ fn release_bound<S: Stage, E>(
   settings: Settings,
   restart: fn() -> S fails E,
 ) -> Size? {
-  if verdict.judge(trace.history, trace.has_read, :held) is :timed_on_input(_) {
-    return if is_woken_by_any_line(restart(), trace, settings) { Size.of(1) } else { none }
-  }
+  if verdict.judge(trace.history, trace.has_read, :held) is :timed_on_input(_) { return none }
 
   measured = input_block(trace, all, settings.largest_dose, (from, to) => {
     rerun.replay(restart(), from, to, trace, settings)
@@ -327,6 +319,11 @@ fn release_bound<S: Stage, E>(
   if keeps_lone_line(trace, all, block, settings, () => restart()) { none } else { block }
 }
 
+fn by_flush<S: Stage, E>(trace: Trace, settings: Settings, restart: fn() -> S fails E) -> Release {
+  if not settings.wants_delay { return :by_flush(0) }
+  :by_flush(carry.age(trace, writes(trace), settings, () => restart()) catch Stalled(_) { 0 })
+}
+
 fn release<S: Stage, E>(
   trace: Trace,
   all: [Suspect],
@@ -334,9 +331,26 @@ fn release<S: Stage, E>(
   restart: fn() -> S fails E,
 ) -> Release {
   bound = release_bound(trace, all, settings, () => restart()) catch Stalled(_) { none }
-  if bound is some(records) { return :within(records) }
-  if not settings.wants_delay { return :by_flush(0) }
-  :by_flush(carry.age(trace, writes(trace), settings, () => restart()) catch Stalled(_) { 0 })
+  if bound is some(records) { :within(records) } else { by_flush(trace, settings, () => restart()) }
+}
+
+// What's found if the stage has a timer that's only checked when a line arrives.
+fn woken<S: Stage, E>(
+  found: Waking,
+  trace: Trace,
+  settings: Settings,
+  restart: fn() -> S fails E,
+) -> Finding? {
+  claim if succeeds { result is none | some(:lingered | :timer_on_input(_, _)) }
+  claim if succeeds { (result is none) == (found is :unseen) }
+
+  match found {
+    :unseen => none
+    :partial => Finding.lingered
+    :by_some_lines =>
+      Finding.timer_on_input(settings.patience, by_flush(trace, settings, () => restart()))
+    :by_any_line => Finding.timer_on_input(settings.patience, :within(1))
+  }
 }
 
 // Whether the first run's close brought out lines of the input, and not a summary. No further run
@@ -375,7 +389,16 @@ pub fn check<S: Stage, E>(trace: Trace, settings: Settings, restart: fn() -> S f
   }
 
   // A write that's found to have been held is never overlooked.
-  claim if succeeds { (result is :caught(_)) == (examine returned :held) }
+  claim if succeeds and result is :caught(_) { examine returned :held }
+  claim if succeeds and examine returned :held {
+    result is :caught(_) | :timer_on_input(_, _) | :lingered
+  }
+
+  // A stage isn't left as a buffer without a search for a clock, or once that has found one.
+  claim if succeeds and result is :caught(_) {
+    waking.of_buffer called
+      and waking.of_buffer never returned :partial | :by_some_lines | :by_any_line
+  }
 
   // A stage that has read its input isn't left prompt without a search for such a write.
   claim if succeeds and result is :not_caught {
@@ -407,7 +430,12 @@ pub fn check<S: Stage, E>(trace: Trace, settings: Settings, restart: fn() -> S f
   }
 
   if evidence is :held {
-    return :caught(release(trace, all, settings, () => restart()))
+    clock = waking.of_buffer(trace, writes(trace), settings, () => restart()) catch Stalled(_) {
+      :unseen
+    }
+
+    return woken(clock, trace, settings, () => restart())
+      else :caught(release(trace, all, settings, () => restart()))
   }
 
   so_far = verdict.judge(trace.history, trace.has_read, evidence)
@@ -421,8 +449,17 @@ pub fn check<S: Stage, E>(trace: Trace, settings: Settings, restart: fn() -> S f
   }
 
   if timer is :found(found) { return :timer(found) }
+
+  // A clock makes each run flush in different places, so a stage that has one may not be caught.
+  has_left = so_far is :prompt and has_left_lines(trace, settings.largest_dose)
+  may_hold = so_far is :holding_everything | :unjudged(:bursts | :untimed | :mixed)
+  wrote_after_pause = trace.history.any(step => step.after_pause is not none and step.output > 0)
+  if may_hold or has_left or wrote_after_pause or timer is :lingered {
+    clock = waking.of_lone_line(trace, settings, () => restart()) catch Stalled(_) { :unseen }
+    if woken(clock, trace, settings, () => restart()) is some(finding) { return finding }
+  }
+
   if timer is :lingered and so_far is :prompt | :timed(_) { return :lingered }
   if evidence is :released { return :released }
-  if so_far is :prompt and has_left_lines(trace, settings.largest_dose) { return :left_lines }
-  :not_caught
+  if has_left { :left_lines } else { :not_caught }
 }

@@ -108,3 +108,13 @@ pub fn of(trace: Trace) -> List<Size>? {
 
   if origin > 0 { origins } else { none }
 }
+
+// How many records of input come before the first that made no output.
+pub fn first_unused(origins: [Size]) -> Size {
+  var before: Size = 0
+  for origin in origins {
+    if origin == before + 1 { before = origin }
+  }
+
+  before
+}

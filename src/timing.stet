@@ -15,7 +15,7 @@ import ./steps { Step }
 const most_batches_checked = 3
 
 // The figures in a summary may make it this many bytes longer than it is with no input.
-const summary_growth = 16
+pub const summary_growth = 16
 
 // What makes a timer start again before it has gone off.
 pub type Restarts = nothing | kept_lines | any_line
@@ -196,12 +196,8 @@ fn restarts<S: Stage>(
   kept = trace.transcript.stretch(last - 1, last)
   if not is_put_off(edit run, edit stage, input, kept, wait) { return :nothing }
 
-  var before: Size = 0
-  for origin in placed {
-    if origin == before + 1 { before = origin }
-  }
-
   // This is empty if the stage keeps every line.
+  before = origins.first_unused(placed)
   discarded = trace.transcript.stretch(before, before + 1)
   if is_put_off(edit run, edit stage, input, discarded, wait) { :any_line } else { :kept_lines }
 }

@@ -23,11 +23,12 @@ pub type Verdict =
 // What running a stage again showed about the lines that it writes after more input.
 pub type Evidence =
   | nothing
-  | held             // It was keeping them back, and still was after a whole pause.
-  | released         // It was keeping them back, but let them go during a pause.
-  | lingered         // A few outlasted a pause, though it wasn't caught writing them later.
-  | left_lines       // Its close brought out lines of its input, and not a summary.
+  | held  // It was keeping them back, and still was after a whole pause.
+  | released  // It was keeping them back, but let them go during a pause.
+  | lingered  // A few outlasted a pause, though it wasn't caught writing them later.
+  | left_lines  // Its close brought out lines of its input, and not a summary.
   | timer(Duration)  // It wrote during two pauses, and took this long about it.
+  | timer_on_input(Duration)  // It kept a line through a pause this long, and the next let it go.
 
 // The longest wait that was repeated, or the longer of two. Shorter ones may have caught a timer
 // partway through its period, and the longest may have begun with a line that was discarded.
@@ -72,13 +73,14 @@ pub fn judge(history: [Step], has_read: Bool, evidence: Evidence) -> Verdict {
 
   // No stage is said to hold output on silence alone.
   claim if result is :block_buffered | :timed(_) | :timed_on_input(_) | :holding_everything {
-    evidence is :held | :timer(_)
+    evidence is :held | :timer(_) | :timer_on_input(_)
       or any step in history { step.output > 0 and step.cause is not :dose(_) }
   }
 
   // No write's size or shape makes a stage buffered, since a prompt one may print anything. Nor do
   // lines that came out with no more input.
-  claim if result is :block_buffered | :timed_on_input(_) { evidence is :held }
+  claim if result is :block_buffered { evidence is :held }
+  claim if result is :timed_on_input(_) { evidence is :held | :timer_on_input(_) }
 
   // Nor does the size of a summary outweigh its replies.
   claim if result is :holding_everything {
@@ -89,11 +91,17 @@ pub fn judge(history: [Step], has_read: Bool, evidence: Evidence) -> Verdict {
   claim if evidence is not :nothing { result is not :prompt }
 
   // Nor is it given a timer's wait, since those lines outlasted a pause.
-  claim if evidence is :held | :lingered | :left_lines { result is not :timed(_) }
+  claim if evidence is :held | :lingered | :left_lines | :timer_on_input(_) {
+    result is not :timed(_)
+  }
 
   // A timer that was measured decides, however the first run's writes and pauses happened to fall.
   claim if evidence is :timer(wait) {
     result == :timed(wait) or result is :unjudged(:no_input | :never_read | :silent)
+  }
+
+  claim if evidence is :timer_on_input(wait) {
+    result == :timed_on_input(wait) or result is :unjudged(:no_input | :never_read | :silent)
   }
 
   // A filter that passes some lines on at once is prompt, however many it discards.
@@ -117,6 +125,7 @@ pub fn judge(history: [Step], has_read: Bool, evidence: Evidence) -> Verdict {
   if sums.before_close() + sums.held == 0 { return :unjudged(:silent) }
 
   if evidence is :timer(wait) { return :timed(wait) }
+  if evidence is :timer_on_input(wait) { return :timed_on_input(wait) }
 
   looks_prompt = sums.is_mostly_answered() and sums.kept_little() and sums.held <= sums.answered
   if looks_prompt and evidence is :nothing { return :prompt }

@@ -1,0 +1,268 @@
+// Finds a timer that's only checked when a line arrives, by running the stage again.
+//
+// Such a stage is as silent in a pause as a buffer, and may have nothing in hand when the first run
+// pauses. So it's left with lines to write, and then given a pause and one more line.
+import ./bench { Stage, Trace }
+import ./filling
+import ./holding { Suspect }
+import ./inbox
+import ./origins
+import ./probe { Settings }
+import ./recorder
+import ./rerun { Rerun }
+import ./steps { Step }
+import ./timing
+
+const most_writes_compared = 5
+
+// A write that's as large as this many doses has been building up since well before the last two.
+const doses_in_large_write = 4
+
+// Where to look for a discarded line, in percent of the way through a silence. They're uneven, so
+// that they can't keep time with the lines that are kept.
+const places_tried = [50, 24, 71, 37, 85, 62]
+
+// This many lines are spread over a pause, to see if they put the timer off.
+const most_lines_spread = 100
+
+// What brings out the lines that a stage has held through a pause.
+pub type Waking =
+  | unseen
+  | partial        // The next line brought some out, but there may be a buffer behind the timer.
+  | by_some_lines  // It takes a line that the stage keeps, or a gap between lines.
+  | by_any_line
+
+// What a stage wrote for some input, in bytes, before its close and at it.
+data Output { written: Int, left: Size }
+
+fn Output.total(self) -> Int { @written + @left }
+
+fn output_for<S: Stage>(
+  take stage: S,
+  input: [u8],
+  trace: Trace,
+  settings: Settings,
+  wait: Duration = 0s,
+) -> Output {
+  var run = Rerun.new(trace, settings)
+  run.pour(edit stage, input)
+  written = steps.tally(run.listen(edit stage, wait)).before_close()
+  Output { written, left: run.finish(stage).size }
+}
+
+// What a stage did with some input, a whole pause, and then single lines until one got a reply.
+data Nudged {
+  before: List<Step>,  // up to the end of the pause
+  lines: Size,         // how many of those lines it was given
+  reply: Int,
+  cuts_a_record: Bool,
+  left: Size,
+}
+
+fn nudge<S: Stage>(
+  take stage: S,
+  input: [u8],
+  lines: [List<u8>],
+  trace: Trace,
+  settings: Settings,
+) -> Nudged {
+  var run = Rerun.new(trace, settings)
+  run.pour(edit stage, input)
+  before = run.listen(edit stage, settings.patience)
+  var after = List<Step>(), given: Size = 0
+  while given < lines.size and after.all(step => step.output == 0) {
+    run.pour(edit stage, lines[given])
+    after = run.listen(edit stage, recorder.reply_time)
+    given += 1
+  }
+
+  Nudged {
+    before,
+    lines: given,
+    reply: steps.tally(after).before_close(),
+    cuts_a_record: after.any(step => step.cuts_a_record),
+    left: run.finish(stage).size,
+  }
+}
+
+// The line that follows so many records of the first run's input.
+fn line_after(records: Size, trace: Trace) -> List<u8> {
+  trace.transcript.stretch(records, records + 1)
+}
+
+// Whether it wrote a line for each that it was fed. Lines that go to a file can't be counted.
+fn keeps_all(trace: Trace) -> Bool {
+  if trace.is_redirected {
+    trace.history.sum(step => step.output) >= steps.bytes_fed(trace.history)
+  } else {
+    trace.records_out >= steps.records_fed(trace.history)
+  }
+}
+
+// The shortest start of the input that leaves a stage with a line in hand.
+data Lone {
+  input: List<u8>,
+  kept: List<u8>,  // the last line of that
+  bytes: Int,      // what that line adds to its output
+  summary: Int,    // Its close may bring out this much with no line in hand.
+  output: Output,
+}
+
+// This goes by all that the stage owes for its input, since no clock changes that. `placed` says
+// where its lines came from, if that's known.
+fn find_lone<S: Stage, E>(
+  placed: [Size],
+  trace: Trace,
+  settings: Settings,
+  restart: fn() -> S fails E,
+) -> Lone? {
+  start = Clock.monotonic()
+
+  // Many a script flushes at its very first line. Until the next one that it keeps, all that it
+  // leaves at its close is a summary.
+  is_first_flushed = output_for(restart(), line_after(0, trace), trace, settings).written > 0
+  flushed: Size = if is_first_flushed { 1 } else { 0 }
+  quiet: Size = max((placed.get(flushed) else 0) - 1, flushed)
+  bare = output_for(restart(), trace.transcript.stretch(0, quiet), trace, settings)
+  summary = bare.left + min(bare.left, timing.summary_growth)
+
+  all = trace.transcript.input.count(byte => inbox.ends_record(byte))
+  var too_few = quiet, owed_before = bare.total(), enough: (Size, Output)? = none
+  while too_few < all and Clock.monotonic() - start < settings.time_limit {
+    records = if enough is some((records, output)) {
+      if records == too_few + 1 {
+        input = trace.transcript.stretch(0, records)
+        bytes = output.total() - owed_before
+        return Lone { input, kept: line_after(too_few, trace), bytes, summary, output }
+      }
+
+      (too_few + records) / 2
+    } else {
+      min(2 * too_few - quiet + 1, all)
+    }
+
+    output = output_for(restart(), trace.transcript.stretch(0, records), trace, settings)
+    if output.total() > bare.written + summary {
+      enough = (records, output)
+    } else {
+      too_few = records
+      owed_before = output.total()
+    }
+  }
+
+  none
+}
+
+// A line that adds nothing to the output. One from the longest lull matters most to the wait.
+fn find_discarded<S: Stage, E>(
+  lone: Lone,
+  placed: [Size],
+  trace: Trace,
+  settings: Settings,
+  restart: fn() -> S fails E,
+) -> List<u8>? {
+  gap = steps.gaps(trace.history).max_by(each => each.records()) else panic("there's a last gap")
+  in_lull = places_tried.map(percent => Size(gap.from + gap.records() * percent / 100))
+  for records in in_lull + [origins.first_unused(placed)] {
+    line = line_after(records, trace)
+    owed = output_for(restart(), concat([lone.input, line]), trace, settings).total()
+    if not line.is_empty() and 2 * (owed - lone.output.total()) < lone.bytes { return line }
+  }
+
+  none
+}
+
+// Whether the stage keeps its lone line for a whole pause, so long as `more` keeps coming.
+fn is_put_off<S: Stage, E>(
+  lone: Lone,
+  more: [u8],
+  trace: Trace,
+  settings: Settings,
+  restart: fn() -> S fails E,
+) -> Bool {
+  // So many mustn't come that they fill its buffer.
+  var times: Size = most_lines_spread
+  while times > 1 {
+    all = concat([lone.input, List.filled_by(times, _ => copy more).join("")])
+    if output_for(restart(), all, trace, settings).written <= lone.output.written { break }
+    times = 2 * times / 3
+  }
+
+  var stage = restart(), run = Rerun.new(trace, settings), has_written = false
+  run.pour(edit stage, lone.input)
+  _ = run.listen(edit stage, settings.patience / times)
+  for _ in 0..times {
+    run.pour(edit stage, more)
+    has_written = run.listen(edit stage, settings.patience / times).any(step => step.output > 0)
+    if has_written { break }
+  }
+
+  _ = run.finish(stage)
+  not has_written
+}
+
+// Tries the stage with just one line in hand. A timer lets that go, and a buffer behind it doesn't.
+pub fn of_lone_line<S: Stage, E>(
+  trace: Trace,
+  settings: Settings,
+  restart: fn() -> S fails E,
+) -> Waking {
+  is_line_for_line = trace.records_out == steps.records_fed(trace.history)
+  placed: List<Size> = if is_line_for_line { [] } else { origins.of(trace) else [] }
+  lone = find_lone(placed, trace, settings, () => restart()) else return :unseen
+  if lone.output.left <= lone.summary { return :unseen }
+
+  discarded = find_discarded(lone, placed, trace, settings, () => restart())
+  lines: List<List<u8>> = if discarded is some(line) { [line, lone.kept] } else { [lone.kept] }
+  nudged = nudge(restart(), lone.input, lines, trace, settings)
+  if nudged.reply == 0 or nudged.before.any(step => step.is_late()) { return :unseen }
+
+  // A batch, or a filter that looks ahead, lets the line go with no pause too.
+  same_input = lone.input + lines[..nudged.lines].join("")
+  hurried = output_for(restart(), same_input, trace, settings, 2 * recorder.reply_time)
+  if 2 * (hurried.left - nudged.left) <= lone.bytes { return :unseen }
+
+  // A kept line may stay in hand itself, if it's printed after the look at the clock.
+  took_kept_line = nudged.lines == lines.size
+  if nudged.cuts_a_record or (nudged.left > lone.summary and not took_kept_line) { return :partial }
+  if took_kept_line and (discarded is not none or not keeps_all(trace)) { return :by_some_lines }
+  if not settings.wants_delay { return :by_any_line }
+
+  // Those two lines may have made a pair for a batch behind the timer. Three would leave one over.
+  if took_kept_line {
+    left = nudge(restart(), same_input, lines, trace, settings).left
+    if 2 * (left - nudged.left) > lone.bytes { return :by_some_lines }
+  }
+
+  needs_gap = lines.any(line => is_put_off(lone, line, trace, settings, () => restart()))
+  if needs_gap { :by_some_lines } else { :by_any_line }
+}
+
+// Tries a stage that was caught. Most are plain buffers, which one run shows: a pause while one is
+// nearly full changes nothing.
+pub fn of_buffer<S: Stage, E>(
+  trace: Trace,
+  writes: [Suspect],
+  settings: Settings,
+  restart: fn() -> S fails E,
+) -> Waking {
+  after_silence = writes.filter(write => write.late > write.previous)
+  write = after_silence.first_items(most_writes_compared).max_by(each => each.size)
+    else return of_lone_line(trace, settings, () => restart())
+
+  // The line after the pause got no reply in the first run. It's from two doses back if that leaves
+  // lines in hand, since a buffer fills a little sooner on some runs if its lines differ.
+  is_large = write.size > doses_in_large_write * steps.tally(trace.history).largest_dose
+  margin = if is_large { 2 * steps.most_records_in(trace.history, 0) } else { 0 }
+  records: Size = max(write.late - 1 - margin, write.previous)
+  line = line_after(records, trace)
+  nudged = nudge(restart(), trace.transcript.stretch(0, records), [line], trace, settings)
+  is_as_before = nudged.reply == 0 and steps.tally(nudged.before).before_close() <= write.offset
+  if is_large and is_as_before and nudged.left > 0 { return :unseen }
+
+  found = of_lone_line(trace, settings, () => restart())
+
+  // Less than this may be a heartbeat.
+  is_flush = nudged.reply >= max(min(write.size / 4, line.size), filling.least_flush(trace.history))
+  if found is :unseen and is_flush { :partial } else { found }
+}
