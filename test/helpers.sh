@@ -21,6 +21,11 @@ says() { grep -qF -- "$1" out || complain "expected '$1'"; }
 
 never_says() { ! grep -qF -- "$1" out || complain "didn't expect '$1'"; }
 
+# Checks the report's last lines, one for each argument.
+ends_with() {
+  [ "$(tail -n $# out)" = "$(printf '%s\n' "$@")" ] || complain "expected it to end with '$*'"
+}
+
 # Checks a stage's row of the table against a pattern for the cells after its command.
 row() { grep -qE -- "^ *$1  .*  $2( |\$)" out || complain "expected '$2' for stage $1"; }
 
