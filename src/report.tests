@@ -1,4 +1,5 @@
 import ./histories { close, dose, silence, spaced }
+import ./models { Model }
 import ./steps { Step }
 
 const log = Sample { lines: [copy "a\n".bytes], budget: 1000 }
@@ -123,4 +124,50 @@ test "a report only names a size that three flushes and most of them had" (
   expect text.contains("It flushes 300 bytes")
     == (finding == :caught and small >= 3 and small > large)
   expect text.contains("It flushes 4,09") == (finding == :caught and large >= 3 and large > small)
+}
+
+// The remarks by which a prompt stage's paragraph doubts its verdict.
+const doubts: List<Text> = ["That may be a summary", "it may hold lines unseen"]
+
+test "a report with a wait ends by naming each prompt stage that its paragraph doubts" (
+  first: (Seen, Bool, Bool),
+  others: List<(Seen, Bool, Bool)>,
+  has_rate: Bool,
+) {
+  traces = ([first] + others.first_items(3)).map(((seen, has_summary, has_failed)) => {
+    var trace = Trace { ..trace_of(seen), records_out: 100 }
+    if seen is :prompt and has_summary { trace.history = ended(dose(100), 5) }
+    if seen is not :buffered and has_failed { trace.finding = :failed }
+    trace
+  })
+
+  log_rate = if has_rate { Rate.read("4/m") } else { none }
+  text = render(traces.map(_ => copy "stage"), traces, Settings {}, log, log_rate)
+  var warnings = List<Text>()
+  for paragraph in text.split_text("\n\n") {
+    (stage, some(remarks)) = paragraph.cut_text(" is prompt.\n") else continue
+    if has_rate and doubts.any(doubt => remarks.contains(doubt)) {
+      warnings.push("{stage} may hold lines that this run couldn't see.\n")
+    }
+  }
+
+  expect text.count("that this run couldn't see") == warnings.size
+  expect text.ends_with(warnings.join(""))
+}
+
+test "a prompt stage that can't be run again is warned of, whatever it was run again for" {
+  stage = each(
+    Model { habit: :at_once, keeps_one_in: 20 },
+    Model { habit: :at_once, heartbeat: 200ms, work: 5ms, keeps_one_in: each(1, 2) },
+  )
+  var stages: List<Model> = [stage], runs = 0
+  settings = Settings { patience: 300ms }
+  traces = bench.run(edit stages, models.numbered(500), settings, _ => {
+    runs += 1
+    Model { habit: :deaf }
+  })
+
+  text = render(["stage"], traces, settings, log, Rate.read("4/m"))
+  expect traces[0].verdict() == :prompt
+  expect text.ends_with("Stage 1 may hold lines that this run couldn't see.\n") == (runs > 0)
 }
