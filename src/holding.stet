@@ -415,7 +415,11 @@ pub fn check<S: Stage, E>(trace: Trace, settings: Settings, restart: fn() -> S f
   if not trace.has_read { return :not_caught }
 
   all = suspects(trace, settings.largest_dose)
-  var timer = timing.of_writes(trace, all, settings, () => restart()) catch Stalled(_) { :unseen }
+  var has_stalled = false
+  var timer = timing.of_writes(trace, all, settings, () => restart()) catch Stalled(_) {
+    has_stalled = true
+    :unseen
+  }
 
   // A stage with a timer may have a buffer too, but only if something was left at the close.
   is_explained = timer is :found(_) and steps.tally(trace.history).held == 0
@@ -455,11 +459,16 @@ pub fn check<S: Stage, E>(trace: Trace, settings: Settings, restart: fn() -> S f
   may_hold = so_far is :holding_everything | :unjudged(:bursts | :untimed | :mixed)
   wrote_after_pause = trace.history.any(step => step.after_pause is not none and step.output > 0)
   if may_hold or has_left or wrote_after_pause or timer is :lingered {
-    clock = waking.of_lone_line(trace, settings, () => restart()) catch Stalled(_) { :unseen }
+    clock = waking.of_lone_line(trace, settings, () => restart()) catch Stalled(_) {
+      has_stalled = true
+      :unseen
+    }
+
     if woken(clock, trace, settings, () => restart()) is some(finding) { return finding }
   }
 
   if timer is :lingered and so_far is :prompt | :timed(_) { return :lingered }
   if evidence is :released { return :released }
-  if has_left { :left_lines } else { :not_caught }
+  if has_left { return :left_lines }
+  if has_stalled and so_far is :prompt { :failed } else { :not_caught }
 }

@@ -225,6 +225,11 @@ fn conclusion(delays: [Delay]) -> Text {
   }
 }
 
+// A run can't tell a summary from a last line, or catch a stage that it can't run again.
+fn may_hold_unseen(trace: Trace) -> Bool {
+  trace.verdict() is :prompt and (steps.tally(trace.history).held > 0 or trace.finding is :failed)
+}
+
 pub fn render(
   commands: [Text],
   traces: [Trace],
@@ -260,5 +265,11 @@ pub fn render(
   }
 
   text.add("{conclusion(known)}\n")
+  for at, trace in traces {
+    if may_hold_unseen(trace) {
+      text.add("Stage {at + 1} may hold lines that this run couldn't see.\n")
+    }
+  }
+
   text
 }

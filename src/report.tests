@@ -156,18 +156,13 @@ test "a report with a wait ends by naming each prompt stage that its paragraph d
 }
 
 test "a prompt stage that can't be run again is warned of, whatever it was run again for" {
-  stage = each(
-    Model { habit: :at_once, keeps_one_in: 20 },
-    Model { habit: :at_once, heartbeat: 200ms, work: 5ms, keeps_one_in: each(1, 2) },
-  )
-  var stages: List<Model> = [stage], runs = 0
+  filter = Model { habit: :at_once, keeps_one_in: 20 }
+  var stages: List<Model> = [filter, each(filter, Model { habit: :at_once, heartbeat: 200ms })]
   settings = Settings { patience: 300ms }
-  traces = bench.run(edit stages, models.numbered(500), settings, _ => {
-    runs += 1
-    Model { habit: :deaf }
+  traces = bench.run(edit stages, models.numbered(500), settings, at => {
+    if at == 0 { copy filter } else { Model { habit: :deaf } }
   })
 
-  text = render(["stage"], traces, settings, log, Rate.read("4/m"))
-  expect traces[0].verdict() == :prompt
-  expect text.ends_with("Stage 1 may hold lines that this run couldn't see.\n") == (runs > 0)
+  expect render(["first", "second"], traces, settings, log, Rate.read("4/m"))
+    .ends_with("a line doesn't wait.\nStage 2 may hold lines that this run couldn't see.\n")
 }
