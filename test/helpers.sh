@@ -77,6 +77,22 @@ PERL
   chmod +x lazy lazier
 }
 
+# Makes ./nap, which takes 100 ms over each line, much as a lookup does.
+write_nap() {
+  cat > nap <<'PERL'
+#!/usr/bin/perl
+$| = 1;
+while (<STDIN>) { select undef, undef, undef, 0.1; print }
+PERL
+  chmod +x nap
+}
+
+# Checks that stage $1 is timed, with a nap's wait and no word of a buffer.
+is_timed_nap() {
+  row "$1" 'timed .* ((9[0-9]|[1-9][0-9][0-9]) ms|(0\.9|1\.[0-2]) s)'
+  ! sed -n "/^Stage $1 /,/^\$/p" out | grep -q buffer || complain "stage $1 has no buffer"
+}
+
 write_steady_log() { write_log 500 '$1 % 20 == 0'; }
 
 write_middle_log() { write_log 10000 '$1 >= 5000 && $1 < 5500'; }

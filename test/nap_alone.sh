@@ -1,0 +1,10 @@
+#!/bin/sh
+# A stage that takes 100 ms over each line is timed, although it can't take the whole sample in time.
+set -eu
+. "$(dirname "$0")/helpers.sh"
+
+write_nap
+write_steady_log
+examine_live --time-limit 8s ./nap
+says 'Its feeding was cut short'
+is_timed_nap 1
