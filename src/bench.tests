@@ -370,3 +370,57 @@ test "a clock is found although its stage holds few lines, and its summary grows
   ]
   expect examine(edit stages, models.log_of(errors, 4000))[0].verdict() == :timed_on_input(300ms)
 }
+
+type NapLength = Int where 60 <= it <= 250  // milliseconds, and within the patience
+type Place = alone | is_the_filter | behind_filter | behind_buffer
+type LogLength = Int where 20 <= it <= 150
+
+fn with_nap(nap: Model, place: Place) -> List<Model> {
+  match place {
+    :alone => [nap]
+    :is_the_filter => [Model { ..nap, keeps_one_in: 4 }]
+    :behind_filter => [Model { habit: :at_once, keeps_one_in: 4 }, nap]
+    :behind_buffer => [Model { habit: :blocks(1024) }, nap]
+  }
+}
+
+test "a stage that takes a while over each line is timed at that, however many are waiting" (
+  length: NapLength,
+  place: Place,
+  lines: LogLength,
+  has_summary: Bool,
+) {
+  set_time_limit(120s)
+  wait = length * 1ms
+  nap = Model { habit: :naps(wait, false), summary: if has_summary { "done\n" } else { "" } }
+  var stages = with_nap(nap, place)
+  found = examine(edit stages, numbered(lines))[stages.size - 1].verdict()
+  expect found is :timed(measured) and wait <= measured <= wait + 10ms
+}
+
+test "lines that a stage is still working through aren't taken for a buffer's" (
+  length: NapLength,
+  place: Place,
+  lines: LogLength,
+  reads_ahead: Bool,
+  summary: Decoration,
+) {
+  set_time_limit(120s)
+  var stages =
+    with_nap(Model { habit: :naps(length * 1ms, reads_ahead), summary: summary.text }, place)
+  expect examine(edit stages, numbered(lines))[stages.size - 1].verdict() is not :block_buffered
+}
+
+test "a buffer behind a slow stage isn't taken for its backlog" (
+  length: NapLength,
+  place: Place,
+  lines: LogLength,
+  reads_ahead: Bool,
+  is_small: Bool,
+) {
+  set_time_limit(120s)
+  size = if is_small { 90 } else { 1024 }
+  var stages = with_nap(Model { habit: :naps(length * 1ms, reads_ahead), then_blocks: size }, place)
+  found = examine(edit stages, numbered(lines))[stages.size - 1].verdict()
+  expect found is not :timed(_) | :prompt
+}

@@ -24,9 +24,12 @@ pub type Habit =
   | timer(Duration)       // It writes this long after the oldest line that it holds.
   | lazy_timer(Duration)  // The same, but only when a line arrives, or once it has 4,096 bytes.
   | checks_clock(ClockCheck)
-  | ticks(Duration)  // It writes what it has this often.
+  | ticks(Duration)                      // It writes what it has this often.
   | capped_timer(Duration, lines: Size)  // As `timer`, but it also writes once it has this many.
-  | delays(Duration)  // It writes each line this long after it came.
+  | delays(Duration)                     // It writes each line this long after it came.
+  // It sleeps this long over each line that it keeps, one after another. Unless it reads ahead, it
+  // leaves more input in its pipe until it's through with what it has.
+  | naps(Duration, reads_ahead: Bool)
   | reads_blocks(Size)  // It does nothing until it has read this much, as mawk does.
   | joins(lines: Size, separator: u8)  // It writes this many lines as one, as xargs does.
   | idle_timer(Duration, hears_all: Bool)  // Each line that it keeps, or any, puts its timer off.
@@ -57,6 +60,7 @@ pub data Model {
   block: List<u8> = [],
   unseen: List<u8> = [],
   writes: Size = 0,
+  is_closed: Bool = false,
   has_ended: Bool = false,
   is_stopped: Bool = false,
 }
@@ -132,6 +136,10 @@ fn Model.filter_line(edit self, line: [u8]) {
     :joins(most, _) => if @buffer.count(byte => byte == '\n') >= most { @flush_joined() }
     :idle_timer(_, _) => @held_since = Clock.monotonic()
     :delays(wait) => @delayed.push_back((Clock.monotonic() + wait, printed.size))
+    :naps(wait, _) => {
+      start = @delayed.last().map(((due, _)) => due) else Clock.monotonic()
+      @delayed.push_back((start + wait, printed.size))
+    }
     :lazy_timer(wait) => {
       since = @held_since else Clock.monotonic()
       @held_since = since
@@ -182,11 +190,16 @@ fn Model.check_clock(edit self, now: MonotonicTime) {
       if is_due { @flush(@buffer.size) }
       if is_due or @held_since is none { @held_since = now }
     }
-    :delays(_) => while @delayed.first() is some((due, size)) and due <= now {
+    :delays(_) | :naps(_, _) => while @delayed.first() is some((due, size)) and due <= now {
       @flush(size)
       _ = @delayed.pop_front()
     }
     else => {}
+  }
+
+  if @habit is :naps(_, _) and @delayed.is_empty() {
+    @take_input()
+    if @is_closed and @delayed.is_empty() { @end() }
   }
 }
 
@@ -200,7 +213,8 @@ pub Model is Stage {
     Sighting {
       counters: Counters { read: @received.size, written: @sent.size, writes: @writes },
       output: replace(edit @unseen, []),
-      has_unread_input: @habit is :deaf and @lines > 0,
+      has_unread_input: (@habit is :deaf and @lines > 0)
+        or (@habit is :naps(_, _) and not @is_closed and not @unprocessed.is_empty()),
       has_ended: @has_ended,
     }
   }
@@ -208,6 +222,11 @@ pub Model is Stage {
   fn feed(edit self, bytes: [u8]) {
     if @work > 0s { _ = tasks.sleep(@work) }
     if @habit is not :deaf { @received.extend(bytes) }
+    if @habit is :naps(_, false) and not @delayed.is_empty() {
+      @unprocessed.extend(bytes)
+      return
+    }
+
     for line in bytes.split('\n') {
       if line.is_empty() { continue }
       @unprocessed.extend(concat([line, "\n"]))
@@ -217,7 +236,8 @@ pub Model is Stage {
   }
 
   fn close_input(edit self) {
-    if @habit is :deaf { return }
+    @is_closed = true
+    if @habit is :deaf | :naps(_, _) { return }
     @take_input()
     @end()
   }
