@@ -47,6 +47,7 @@ pub data Trace {
   has_read: Bool = true,
   records_out: Size = 0,
   is_redirected: Bool = false,  // Its output was measured by its counters alone.
+  is_slow: Bool = false,        // It fell behind its input, and wrote with no more.
   longest_work: Duration = 0s,
   last_errors: List<u8> = [],
   cutoff: Cutoff? = none,
@@ -267,6 +268,7 @@ fn Station.trace(take self) -> Trace {
     records_out: @probe.recorder.records_out(),
     is_redirected: @probe.recorder.is_redirected
       and @probe.recorder.history.any(step => step.output > 0),
+    is_slow: @probe.recorder.is_slow(),
     longest_work: @probe.recorder.longest_work,
     last_errors: @probe.recorder.last_errors,
     cutoff: @probe.cutoff,

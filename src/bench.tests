@@ -421,6 +421,16 @@ test "a buffer behind a slow stage isn't taken for its backlog" (
   set_time_limit(120s)
   size = if is_small { 90 } else { 1024 }
   var stages = with_nap(Model { habit: :naps(length * 1ms, reads_ahead), then_blocks: size }, place)
-  found = examine(edit stages, numbered(lines))[stages.size - 1].verdict()
-  expect found is not :timed(_) | :prompt
+  trace = examine(edit stages, numbered(lines))[stages.size - 1]
+
+  // A stage that sleeps for longer than the patience between writes is stopped with its lines
+  // unseen.
+  is_too_slow = length * size / 45 > 300 and trace.ending is :stopped_by_us
+  expect trace.verdict() is not :timed(_) | :prompt or is_too_slow
+}
+
+test "nor is one that its backlog takes longer than a pause to fill, or that a pair fills" {
+  (place, size) = each((Place.behind_filter, Size(1024)), (Place.is_the_filter, Size(90)))
+  var stages = with_nap(Model { habit: :naps(60ms, false), then_blocks: size }, place)
+  expect examine(edit stages, numbered(20))[stages.size - 1].verdict() is not :timed(_) | :prompt
 }

@@ -159,6 +159,13 @@ fn Probe.is_owed_a_pause(self, now: MonotonicTime) -> Bool {
   @was_ever_silent and not has_fired and now - @recorder.dosed_at < @settings.patience
 }
 
+// Whether a slow stage may still be working through its last doses.
+fn Probe.is_catching_up(self, now: MonotonicTime) -> Bool {
+  @recorder.is_slow()
+    and now - @recorder.changed_at < @settings.patience
+    and now - @recorder.dosed_at < @settings.time_limit
+}
+
 fn Probe.close(edit self, cutoff: Cutoff?, now: MonotonicTime) -> Action {
   @cutoff = cutoff
   @phase = :closing(now)
@@ -184,7 +191,7 @@ pub fn Probe.decide(edit self, supply: Supply, need: Need, now: MonotonicTime) -
 
   is_out_of_time = @time_at_work >= @settings.time_limit
   if @has_unread_input {
-    if is_out_of_time { return @close(:out_of_time, now) }
+    if is_out_of_time and not @is_catching_up(now) { return @close(:out_of_time, now) }
     return if is_stuck { @close(:stopped_reading, now) } else { :wait }
   }
 
@@ -201,7 +208,7 @@ pub fn Probe.decide(edit self, supply: Supply, need: Need, now: MonotonicTime) -
   }
 
   // Whatever comes out at the close has then outlasted a whole pause.
-  if @is_owed_a_pause(now) { return :wait }
+  if @is_owed_a_pause(now) or @is_catching_up(now) { return :wait }
   @close(if wants_input { :out_of_time } else { none }, now)
 }
 

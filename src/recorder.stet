@@ -27,6 +27,9 @@ pub type Recorder {
   pub readonly changed_at: MonotonicTime,    // when a step was last begun, or added to
   pub readonly longest_work: Duration = 0s,  // from a dose to the rest that followed it
   pub readonly last_errors: List<u8> = [],
+  // It has slept with input unread, or slept after its close and then written more.
+  has_fallen_behind: Bool = false,
+  has_written_late: Bool = false,
   // The last stage may send its output to a file, as with `>> alerts.log`. So until something comes
   // through its pipe, its output is taken to be all that it writes, apart from error messages.
   pub readonly is_redirected: Bool,
@@ -57,6 +60,10 @@ pub fn Recorder.new(patience: Duration, is_last: Bool, now: MonotonicTime) -> Re
 pub fn Recorder.records_out(self) -> Int {
   @records_ended + if @is_inside_record { 1 } else { 0 }
 }
+
+// Whether it sleeps over its lines one after another, as a lookup does. Those that it hasn't come
+// to yet aren't held, however long they take.
+pub fn Recorder.is_slow(self) -> Bool { @has_fallen_behind and @has_written_late }
 
 fn Recorder.begin(edit self, cause: steps.Cause, now: MonotonicTime) {
   @history.push(Step { cause, counters: Counters {} })
@@ -124,6 +131,8 @@ fn Recorder.add_to_last_step(edit self, reading: Counters?, now: MonotonicTime) 
     step.cuts_a_record = @is_inside_record and @records_ended > 0
     @waiting_since = now
     @is_output_owed = false
+    if step.cause is :pause(_) { @has_written_late = true }
+    if step.cause is :close and not @is_responding { @has_fallen_behind = true }
   }
 }
 
@@ -143,6 +152,8 @@ pub fn Recorder.observe(edit self, sighting: Sighting, now: MonotonicTime) {
   if @history.last()?.cause is some(:dose(_) | :pause(_)) and not sighting.has_unread_input {
     @has_read = true
   }
+
+  if @has_read and sighting.is_at_rest and sighting.has_unread_input { @has_fallen_behind = true }
 
   if @is_responding and @history.last()?.cause is some(:dose(_)) {
     @longest_work = max(@longest_work, now - @dosed_at)

@@ -30,6 +30,8 @@ pub type Rerun {
   settings: Settings,
   deadline: MonotonicTime,
   pause_at: Size?,
+  is_slow: Bool,
+  time_to_end: Duration,  // how long it may be still after its close
   output: List<u8> = [],
   dose_at: Size = 0,  // the step of the last dose that was poured
 }
@@ -38,8 +40,19 @@ pub fn Rerun.new(first_run: Trace, settings: Settings, pause_at: Size? = none) -
   now = Clock.monotonic()
   recorder = Recorder.new(settings.patience, first_run.is_redirected, now)
 
+  // A slow stage may sleep through its backlog without a write. If it ended before, it will again.
+  will_end = first_run.is_slow and first_run.ending is not :stopped_by_us
+  time_to_end = if will_end { settings.time_limit } else { settings.patience }
+
   // The first run had the time limit for its doses, and again for the close.
-  Rerun { recorder, settings, deadline: now + settings.time_limit * 2, pause_at }
+  Rerun {
+    recorder,
+    settings,
+    deadline: now + settings.time_limit * 2,
+    pause_at,
+    is_slow: first_run.is_slow,
+    time_to_end,
+  }
 }
 
 // Waits until the stage has read its input and then been still for `quiet`, or has ended. Returns
@@ -60,6 +73,11 @@ fn Rerun.settle<S: Stage>(edit self, edit stage: S, quiet: Duration) -> Bool {
     if now >= @deadline { fail Stalled {} }
     _ = tasks.sleep(if @recorder.is_step_open { 20us } else { 1ms })
   }
+}
+
+// A slow stage may still be writing when a pause is over. So its pause runs from its last write.
+fn Rerun.end_pause<S: Stage>(edit self, edit stage: S) -> Bool {
+  @settle(edit stage, if @is_slow { @settings.patience } else { 0s })
 }
 
 fn Rerun.pause(edit self, length: Duration) {
@@ -97,8 +115,9 @@ fn Rerun.feed<S: Stage>(edit self, edit stage: S, first_run: Trace, from: Size, 
   }
 
   if not @settle(edit stage, recorder.reply_time) { return false }
+  is_pausing = @pause_at is not none
   @pause_if_due(to)
-  @settle(edit stage, 0s)
+  if is_pausing { @end_pause(edit stage) } else { @settle(edit stage, 0s) }
 }
 
 // Feeds some records as one dose.
@@ -127,6 +146,7 @@ pub fn Rerun.listen<S: Stage>(
     is_running = @settle(edit stage, 0s)
   }
 
+  if length >= @settings.patience and not until_late { _ = @end_pause(edit stage) }
   copy @recorder.history[@dose_at..]
 }
 
@@ -135,7 +155,7 @@ pub fn Rerun.finish<S: Stage>(edit self, take stage: S) -> Closing {
   @output.clear()
   @recorder.note_close(Clock.monotonic())
   stage.close_input()
-  _ = @settle(edit stage, @settings.patience)
+  _ = @settle(edit stage, @time_to_end)
   _ = stage.stop()
   Closing { size: steps.tally(@recorder.history).held, bytes: @output }
 }

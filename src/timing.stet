@@ -6,6 +6,7 @@
 import ./bench { Stage, Trace }
 import ./closing { Closing }
 import ./holding { Suspect }
+import ./inbox
 import ./origins
 import ./probe { Settings }
 import ./recorder
@@ -43,9 +44,10 @@ fn longest_late(history: [Step]) -> Duration? {
 }
 
 // How many records had been fed when output came during a pause. A run ends at the first write of
-// its last pause, so if much was left, it's that pause which has to be seen through.
-fn late_position(history: [Step]) -> Size? {
-  at = try if steps.tally(history).kept_little() {
+// its last pause, so if much was left, it's that pause which has to be seen through. What a slow
+// stage left may only be a backlog.
+fn late_position(history: [Step], is_slow: Bool) -> Size? {
+  at = try if is_slow or steps.tally(history).kept_little() {
     history.find_where(step => step.is_late())
   } else {
     history.find_last_where(step => step.is_late())
@@ -202,6 +204,12 @@ fn restarts<S: Stage>(
   if is_put_off(edit run, edit stage, input, discarded, wait) { :any_line } else { :kept_lines }
 }
 
+fn last_record(input: [u8]) -> [u8] {
+  before =
+    input.first_items(max(input.size - 1, 0)).find_last_where(byte => inbox.ends_record(byte))
+  input[(before.map(end => end + 1) else 0)..]
+}
+
 // Measures the timer that keeps some of the first so many records, if there is one.
 fn measure<S: Stage, E>(
   records: Size,
@@ -211,7 +219,12 @@ fn measure<S: Stage, E>(
 ) -> Timing {
   input = trace.transcript.stretch(0, records)
   least = least_held(Transcript { input }, records, trace, settings, () => restart())
-  var timing = time(restart(), least, input, trace, settings)
+
+  // A slow stage would add its time over the lines before the one that it keeps.
+  line = last_record(least)
+  var timing = if trace.is_slow { time(restart(), line, line, trace, settings) } else { :unseen }
+  is_one_line = timing is not :unseen
+  if not is_one_line { timing = time(restart(), least, input, trace, settings) }
 
   // A stage that keeps lines at random may have kept none of those few this time.
   if timing is :unseen and least != input {
@@ -222,7 +235,8 @@ fn measure<S: Stage, E>(
   if not settings.wants_delay { return timing }
 
   var stage = restart(), run = Rerun.new(trace, settings)
-  timer = Timer { wait, restarts: restarts(edit run, edit stage, input, wait, trace) }
+  held = if is_one_line { line } else { input[..] }
+  timer = Timer { wait, restarts: restarts(edit run, edit stage, held, wait, trace) }
   _ = run.finish(stage)
   :found(timer)
 }
@@ -235,7 +249,7 @@ pub fn of_writes<S: Stage, E>(
   settings: Settings,
   restart: fn() -> S fails E,
 ) -> Timing {
-  late = late_position(trace.history)
+  late = late_position(trace.history, trace.is_slow)
   if late is some(records) {
     if trace.verdict() is not :prompt or glance(restart(), records, trace, settings).is_holding {
       return measure(records, trace, settings, () => restart())

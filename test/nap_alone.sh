@@ -8,3 +8,8 @@ write_steady_log
 examine_live --time-limit 8s ./nap
 says 'Its feeding was cut short'
 is_timed_nap 1
+
+# This takes as long over the lines that it discards, which an error needn't wait for.
+sed -i 's|print }|print if /ERROR/ }|' nap
+examine_live --lines 70 ./nap
+is_timed_nap 1
