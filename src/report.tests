@@ -166,3 +166,12 @@ test "a prompt stage that can't be run again is warned of, whatever it was run a
   expect render(["first", "second"], traces, settings, log, Rate.read("4/m"))
     .ends_with("a line doesn't wait.\nStage 2 may hold lines that this run couldn't see.\n")
 }
+
+test "a silent stage is said to have written nothing just when it wrote no message either" (
+  errors: List<u8>,
+) {
+  trace = Trace { ..trace_of(:unjudged), last_errors: errors }
+  remarks = evidence(trace, Settings {}).join(" ")
+  expect remarks.contains("It wrote nothing") == errors.is_empty()
+  expect remarks.contains("standard error isn't judged") != errors.is_empty()
+}
