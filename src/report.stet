@@ -116,6 +116,10 @@ fn evidence(trace: Trace, settings: Settings) -> List<Text> {
       at_close,
       "A larger buffer than that, or a timer of over {settings.patience}, would look the same.",
     ]
+    :unjudged(:silent) if not trace.last_errors.is_empty() => [
+      "It wrote to standard error, but nothing came out on standard output.",
+      "What goes to standard error isn't judged.",
+    ]
     :unjudged(doubt) => [reason(doubt)]
   }
 }
