@@ -1,18 +1,7 @@
 # Notes
 
 ## Open questions
-- Rule 9 is known not to hold in these cases, which README.md's limits describe. Is each worth more runs
-  of the user's pipeline, or a warning in the report's last line?
-  - A stage that runs a line behind and writes to a file, or that can't be run twice, is prompt. The report
-    has a remark on it, but still ends "a line doesn't wait".
-  - A filter that holds a few lines had none in hand at the writes that were checked.
-  - Two buffers in one stage are very slow to get out of step.
-  - A stage has a buffer, and a timer that's only checked on input.
-- Should the wait allow for a stage that's too slow for `--rate`? Its backlog would grow without end. The
-  spec says that no stage is busy, so the tool gives only its time for one line.
-- Should a last stage's standard error count as its output, as in `grep ERROR >&2`? It's unjudged now.
-- A stage that holds just one line is called block buffered, as the nearest of the spec's four verdicts.
-  Should it have one of its own?
+None.
 
 ## Rules that must always hold
 1. A stage that discards lines is never called buffered on silence alone.
@@ -24,9 +13,13 @@
 7. A stage that writes each line it keeps as soon as it gets it is never called buffered, however many
    it discards and whatever it prints around them.
 8. A stage that was caught keeping even one line back until later input is never called prompt.
-9. "Waits up to about" is never well short of what the sample would see as a live log.
+9. "Waits up to about" is never well short of what the sample would see as a live log. The limits in
+   README.md give the exceptions: a filter with nothing in hand at the checked writes, two buffers that
+   are slow to get out of step, and a stage that's too slow for `--rate`.
 10. A stage whose lines always come out within `--patience`, with no more input, is never called block
     buffered.
+11. A filter that looks at its clock on every line, and flushes if a time within `--patience` has passed,
+    is never called block buffered.
 
 ## Other rules
 - The counters in /proc count every read and write, including libraries, error messages and temporary
@@ -60,6 +53,12 @@
   one dose. Its wait is that of the second. If the first outlasts a pause, it isn't timed or prompt.
   With `--rate`, it's then given a kept line over and over, and a discarded one, to see if they put
   its timer off.
+- A timer that's only checked on input is tried with a line that the stage discards, and then one that it
+  keeps. If it takes the second, or if lines that keep coming put it off, the stage gets its buffer's
+  wait. That's `until closed or full` if only pauses ever emptied the buffer.
+- A stage is slow if it wrote with no new input, and slept with input unread or before a write at its
+  close. It isn't closed until it has been still for `--patience`, or `--time-limit` has passed since its
+  last dose. It's timed on just one line that it keeps, if it will write that alone.
 - A stage's wait is timed from the log lines that its input came from, as if no earlier stage held
   them. A line from a timer or an input buffer is placed if its words are part of just one line that
   it could have come from, or have that line in them. Up to three in a row may be left unplaced.
@@ -77,9 +76,10 @@
   can't be read or is orphaned, or if the sum goes down. A child that nobody waits for is counted only
   while it lives.
 - A last stage that sends nothing down its pipe is judged by its other writes, less its error messages.
-  A stage's error messages aren't shown, apart from the last.
+  A stage's error messages aren't shown, apart from the last. One at its close brings no warning.
 - A stage that sleeps for `--patience` with a dose unread has its input closed. One that doesn't end
   after the close is stopped, once it has slept for `--patience` or run for `--time-limit`. It can still
-  be caught, at the cost of a pause each time that it's run again.
+  be caught, at the cost of a pause each time that it's run again. A slow stage that ended in its first
+  run may sleep for `--time-limit` in later ones.
 - Once 64 MiB is waiting at a joint, the next stage is fed that much and no more.
 - A stage that fails is described in the report, and doesn't change the exit code.
