@@ -1,7 +1,9 @@
 # Notes
 
 ## Open questions
-None.
+- Rule 11 is known not to hold in one case, seen only in simulation: a filter that flushes every few
+  lines, has a summary that grows with its input, and writes lines that are all alike or go to a file.
+  Is that worth a third pause for every small buffer?
 
 ## Rules that must always hold
 1. A stage that discards lines is never called buffered on silence alone.
