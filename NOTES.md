@@ -1,9 +1,7 @@
 # Notes
 
 ## Open questions
-- Rule 11 is known not to hold in one case, seen only in simulation: a filter that flushes every few
-  lines, has a summary that grows with its input, and writes lines that are all alike or go to a file.
-  Is that worth a third pause for every small buffer?
+None.
 
 ## Rules that must always hold
 1. A stage that discards lines is never called buffered on silence alone.
@@ -21,7 +19,11 @@
 10. A stage whose lines always come out within `--patience`, with no more input, is never called block
     buffered.
 11. A filter that looks at its clock on every line, and flushes if a time within `--patience` has passed,
-    is never called block buffered.
+    is never called block buffered. The limits in README.md give the exception: one that also flushes
+    every few lines, has a summary that grows, and writes lines that are all alike or go to a file.
+12. A remedy is only offered if that very command was run, and seen to do what its line says.
+13. Where output can be compared, a remedy that changed it is never offered.
+14. The printed pipeline is the one that the second report describes.
 
 ## Other rules
 - The counters in /proc count every read and write, including libraries, error messages and temporary
@@ -47,9 +49,9 @@
   everything. The tool doesn't look at what the output means.
 - A stage that replied to any dose after its first isn't holding everything, however much it prints at
   the close. It's unjudged.
-- A stage is only run again if that could change its verdict or its timer, and only on the first 64 MiB of its
-  input. No new write is checked once that has taken `--time-limit`. If it doesn't take its input
-  again, it isn't caught, and the report says so.
+- To be judged, a stage is only run again if that could change its verdict or its timer, and only on the
+  first 64 MiB of its input. No new write is checked once that has taken `--time-limit`. If it doesn't
+  take its input again, it isn't caught, and the report says so.
 - Rule 5 is about the pipeline's run. A stage that's run again gets stretches of the same input. To be
   timed, it gets the least of one stretch that leaves it a line to write, and then all of it, each as
   one dose. Its wait is that of the second. If the first outlasts a pause, it isn't timed or prompt.
@@ -85,3 +87,16 @@
   run may sleep for `--time-limit` in later ones.
 - Once 64 MiB is waiting at a joint, the next stage is fed that much and no more.
 - A stage that fails is described in the report, and doesn't change the exit code.
+- A remedy's trial gets all the input that the stage had, even past 64 MiB. "The lines that it takes to
+  flush" are the figure that a report would give. Trials stop at the first remedy that's offered as prompt.
+- The output that's compared is all of standard output, with any heading. Standard error and side files
+  aren't compared.
+- Output is only taken to differ from run to run if a remedy's differed, and a run with no remedy straight
+  afterwards did too. A remedy whose output was the very same gets no warning, unless it went to a file.
+- If a run for a remedy isn't through its input within `--time-limit`, it's made once more for its output,
+  in larger doses and with twice the time. If that's cut short too, the remedy is thrown out.
+- A plain command may have settings and redirections before its program's name, which may be quoted. One
+  that begins with `exec`, `command`, `eval`, `.`, `!` or a comment isn't plain.
+- A backslash and a line break count as space around a stage. A space that's escaped doesn't.
+- In the printed pipeline, a stage that a bar beside it would change is put in braces, as `cd logs && cat`
+  is. If braces won't do, as when it ends in a comment, it's put in `sh -c '…'`.
