@@ -1,4 +1,5 @@
 // Runs a whole pipeline, and carries each stage's output to the next in doses.
+import sha256 { Sha256 }
 import tasks
 import ./filling
 import ./holding { Finding, Release }
@@ -41,6 +42,10 @@ pub spec fn Sample.log(self, count: Int) -> [u8] {
   if count <= 0 { [] } else { @log(count - 1) + @lines[(count - 1) % @lines.size] }
 }
 
+// All of a run, with any heading, and however long. A stage may write without end, so its output is
+// only kept as a digest.
+pub data Whole { input: List<u8>, output_digest: [u8; 32] }
+
 // All that was learned about one stage.
 pub data Trace {
   history: List<Step>,
@@ -53,6 +58,7 @@ pub data Trace {
   cutoff: Cutoff? = none,
   ending: Ending = :exited(0),
   transcript: Transcript = Transcript {},
+  whole: Whole? = none,            // if the settings asked for it
   finding: Finding = :not_caught,  // what running it again showed
 }
 
@@ -107,6 +113,13 @@ type Station {
   probe: Probe,
   ending: Ending? = none,
   transcript: Transcript = Transcript {},
+  whole_input: List<u8> = [],
+  whole_output: Sha256,
+}
+
+fn Station.new(settings: Settings, is_last: Bool, now: MonotonicTime) -> Station {
+  probe = Probe.new(settings, is_last, now)
+  Station { inbox: Inbox.new(), probe, whole_output: Sha256.new() }
 }
 
 // Whether more is still taken in for this stage. Once it isn't, it never is again.
@@ -216,6 +229,43 @@ fn Bench.is_fed_singly(self, at: Size, settings: Settings) -> Bool {
   settings.wants_delay and is_silent and @is_behind_timer(at)
 }
 
+fn Station.look<S: Stage>(edit self, edit stage: S, settings: Settings) -> Sighting {
+  sighting = stage.look()
+  @probe.observe(sighting, Clock.monotonic())
+  if settings.keeps_whole { @whole_output.add(sighting.output) }
+  if not @probe.recorder.history.is_empty() {
+    keep_start(edit @transcript.output, sighting.output, settings)
+  }
+
+  sighting
+}
+
+// Returns whether it did anything to the stage.
+fn Station.act<S: Stage>(
+  edit self,
+  edit stage: S,
+  supply: Supply,
+  need: Need,
+  settings: Settings,
+  is_fed_singly: Bool = false,
+) -> Bool {
+  now = Clock.monotonic()
+  match @probe.decide(supply, need, now) {
+    :wait => return false
+    :dose(most_records) => {
+      (dose, bytes) = @inbox.take_dose(if is_fed_singly { 1 } else { most_records })
+      @probe.note_dose(dose, now)
+      stage.feed(bytes)
+      keep_start(edit @transcript.input, bytes, settings)
+      if settings.keeps_whole { @whole_input.extend(bytes) }
+    }
+    :close => stage.close_input()
+    :stop => @ending = stage.stop()
+  }
+
+  true
+}
+
 // Returns whether it did anything to the stage.
 fn Bench.attend<S: Stage>(
   edit self,
@@ -230,38 +280,27 @@ fn Bench.attend<S: Stage>(
   edit stage = stages[at]
   if @stations[at].probe.is_stopped() { return false }
   if @stations[at].probe.wants_look(Clock.monotonic()) {
-    sighting = stage.look()
-    @stations[at].probe.observe(sighting, Clock.monotonic())
+    sighting = @stations[at].look(edit stage, settings)
     @pass_on(at, sighting, settings)
-    if not @stations[at].probe.recorder.history.is_empty() {
-      keep_start(edit @stations[at].transcript.output, sighting.output, settings)
-    }
   }
 
   supply = @supply(at)
   need = @need(at, sample, settings)
   is_fed_singly = @is_fed_singly(at, settings)
-  now = Clock.monotonic()
-  edit station = @stations[at]
-  match station.probe.decide(supply, need, now) {
-    :wait => return false
-    :dose(most_records) => {
-      (dose, bytes) = station.inbox.take_dose(if is_fed_singly { 1 } else { most_records })
-      station.probe.note_dose(dose, now)
-      stage.feed(bytes)
-      keep_start(edit station.transcript.input, bytes, settings)
-    }
-    :close => stage.close_input()
-    :stop => {
-      station.ending = stage.stop()
-      if edit @stations.get(at + 1) is some(next) { next.inbox.close() }
-    }
+  has_acted = @stations[at].act(edit stage, supply, need, settings, is_fed_singly)
+  if @stations[at].probe.is_stopped() and edit @stations.get(at + 1) is some(next) {
+    next.inbox.close()
   }
 
-  true
+  has_acted
 }
 
-fn Station.trace(take self) -> Trace {
+fn idle(is_any_at_work: Bool) {
+  _ = tasks.sleep(if is_any_at_work { 20us } else { 2ms })
+}
+
+fn Station.trace(take self, settings: Settings) -> Trace {
+  whole = Whole { input: take @whole_input, output_digest: @whole_output.digest() }
   Trace {
     history: @probe.recorder.history,
     has_read: @probe.recorder.has_read,
@@ -274,6 +313,7 @@ fn Station.trace(take self) -> Trace {
     cutoff: @probe.cutoff,
     ending: @ending else panic("the run goes on until every stage is stopped"),
     transcript: take @transcript,
+    whole: if settings.keeps_whole { whole } else { none },
   }
 }
 
@@ -299,10 +339,7 @@ pub fn run<S: Stage, E>(
   }
 
   start = Clock.monotonic()
-  stations = List.filled_by(stages.size, at => {
-    Station { inbox: Inbox.new(), probe: Probe.new(settings, at == stages.size - 1, start) }
-  })
-
+  stations = List.filled_by(stages.size, at => Station.new(settings, at == stages.size - 1, start))
   var bench = Bench { stations }
   while not bench.stations.all(each => each.probe.is_stopped()) {
     invariant bench.carries_faithfully(stages, sample)
@@ -316,16 +353,36 @@ pub fn run<S: Stage, E>(
     }
 
     if not has_acted {
-      is_any_at_work = bench.stations.any(each => each.probe.recorder.is_step_open)
-      _ = tasks.sleep(if is_any_at_work { 20us } else { 2ms })
+      idle(bench.stations.any(each => each.probe.recorder.is_step_open))
     }
   }
 
   var traces = List<Trace>()
-  for station in take bench.stations { traces.push(station.trace()) }
+  for station in take bench.stations { traces.push(station.trace(settings)) }
   for at, edit trace in traces {
     trace.finding = holding.check(trace, settings, () => restart(at))
   }
 
   traces
+}
+
+// Runs one stage of a pipeline by itself, and feeds it all of `input` unless it's cut off. It isn't
+// run again, so its trace has no finding yet.
+pub fn run_alone<S: Stage>(edit stage: S, input: [u8], is_last: Bool, settings: Settings) -> Trace {
+  // No byte is changed, repeated, moved or skipped.
+  claim stage.fed().is_prefix_of((old stage).fed() + input)
+
+  var station = Station.new(settings, is_last, Clock.monotonic())
+  station.inbox.add(input)
+  station.inbox.close()
+  while not station.probe.is_stopped() {
+    invariant stage.fed() + station.inbox.waiting() == (old stage).fed() + input
+
+    if station.probe.wants_look(Clock.monotonic()) { _ = station.look(edit stage, settings) }
+    supply: Supply = if station.inbox.is_exhausted() { :exhausted } else { :ready }
+    has_acted = station.act(edit stage, supply, :more, settings)
+    if not has_acted { idle(station.probe.recorder.is_step_open) }
+  }
+
+  station.trace(settings)
 }

@@ -434,3 +434,30 @@ test "nor is one that its backlog takes longer than a pause to fill, or that a p
   var stages = with_nap(Model { habit: :naps(60ms, false), then_blocks: size }, place)
   expect examine(edit stages, numbered(20))[stages.size - 1].verdict() is not :timed(_) | :prompt
 }
+
+test "the whole of a run is kept if it's asked for, with its heading and past any limit" (
+  kind: Kind,
+  room: Room,
+  keeps_whole: Bool,
+) {
+  fresh = Model { habit: habit_of(kind), heading: "errors:\n", keeps_one_in: 2, summary: "done" }
+  var stages: List<Model> = [fresh]
+  settings = Settings { patience: 300ms, keeps_whole, most_bytes: room }
+  [trace] =
+    run(edit stages, numbered(300, budget: 300), settings, _ => copy fresh) else panic("one stage")
+  whole = Whole { input: stages[0].received, output_digest: sha256.sha256(stages[0].sent) }
+  expect stages[0].sent.starts_with("errors:\n")
+  expect trace.whole == if keeps_whole { whole } else { none }
+}
+
+test "a stage that's run alone is fed all of its input, even a last line that's unfinished" (
+  kind: Kind,
+  lines: Scarcity,
+  rest: List<u8>,
+) {
+  input = concat(["a line\n".repeat(20 * lines), rest])
+  var stage = Model { habit: habit_of(kind) }
+  trace = run_alone(edit stage, input, is_last: false, settings: Settings { patience: 300ms })
+  expect stage.received == input and stage.is_stopped
+  expect trace.cutoff is none and trace.ending == :exited(0)
+}

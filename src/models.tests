@@ -43,6 +43,7 @@ pub data Model {
   keeps_only_errors: Bool = false,  // An error starts with E.
   prints_last: Size? = none,        // It prints just this many bytes of a line.
   around: (Text, Text) = ("", ""),  // It prints these before a line, and after its line break.
+  heading: Text = "",               // It prints this as it starts, before any input.
   summary: Text = "",
   counts_lines: Bool = false,  // Its summary ends with a line for each ten that it was fed.
   then_blocks: Size? = none,  // What it writes goes through a buffer of this size, as in `a | cut`.
@@ -209,6 +210,8 @@ pub Model is Stage {
   spec fn written(self) -> [u8] { @sent[..@sent.size - @unseen.size] }
 
   fn look(edit self) -> Sighting {
+    @buffer.extend(replace(edit @heading, ""))
+    if @habit is :at_once { @flush(@buffer.size) }
     if not @has_ended { @check_clock(Clock.monotonic()) }
     Sighting {
       counters: Counters { read: @received.size, written: @sent.size, writes: @writes },

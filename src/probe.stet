@@ -20,6 +20,7 @@ pub data Settings {
   patience: Duration = 2s,     // how long a pause lasts
   time_limit: Duration = 20s,  // how long a stage may work on its doses, and again on the close
   wants_delay: Bool = false,   // An estimate takes more input than a verdict.
+  keeps_whole: Bool = false,   // A remedy is tried on all of a run, whatever `most_bytes` is.
   // A stage may write without end. What doesn't fit in this much room at a joint, or in a copy of a
   // stream, is still measured, but isn't passed on or kept.
   most_bytes: Size = 64 << 20,
