@@ -84,6 +84,9 @@ pub fn Trace.releases_within(self) -> Size? {
   if @release() is some(:within(records)) { records } else { none }
 }
 
+// The most records of input that it took to flush.
+pub fn Trace.records_to_flush(self) -> Size { @releases_within() else steps.longest_gap(@history) }
+
 // How many records of input before a flush a line has come, and still outlasted it.
 pub fn Trace.carried_age(self) -> Size {
   if @release() is some(:by_flush(age)) { age } else { 0 }

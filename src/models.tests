@@ -49,6 +49,7 @@ pub data Model {
   then_blocks: Size? = none,  // What it writes goes through a buffer of this size, as in `a | cut`.
   heartbeat: Duration? = none,  // It prints a line this often, which no buffer holds.
   quits_after: Size? = none,
+  exit_code: Int = 0,
   work: Duration = 0s,  // how long it takes to feed it a dose
   received: List<u8> = [],
   sent: List<u8> = [],
@@ -247,7 +248,7 @@ pub Model is Stage {
 
   fn stop(edit self) -> Ending {
     @is_stopped = true
-    if @has_ended { :exited(0) } else { :stopped_by_us }
+    if @has_ended { :exited(@exit_code) } else { :stopped_by_us }
   }
 }
 

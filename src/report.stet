@@ -85,7 +85,7 @@ fn evidence(trace: Trace, settings: Settings) -> List<Text> {
   match trace.verdict() {
     :prompt => if held > 0 { ["{at_close} That may be a summary, or its last line."] } else { [] }
     :block_buffered => {
-      gap = counted(trace.releases_within() else steps.longest_gap(trace.history), "line")
+      gap = counted(trace.records_to_flush(), "line")
       var notes: List<Text> = [buffer_note(trace), "It took up to {gap} of input to flush."]
       if trace.carried_age() > 0 {
         notes.push("Some lines outlast a flush, so it holds them in more than one place.")

@@ -1,0 +1,118 @@
+// Tries remedies on a stage that holds output, and picks the one to offer.
+import ./bench { Stage, Trace, Whole }
+import ./holding
+import ./probe { Settings }
+
+// A stage, and what it did in the pipeline's run.
+pub data Subject { command: Str, first_run: read Trace, is_last: Bool }
+
+pub type Effect = prompt | holds_less
+
+pub data Offer { command: Text, effect: Effect, is_compared: Bool }
+
+pub fn needs_remedy(trace: Trace) -> Bool {
+  trace.verdict() is :block_buffered | :holding_everything
+}
+
+fn whole_of(trace: Trace) -> read Whole {
+  trace.whole else panic("the settings keep whole runs when remedies are wanted")
+}
+
+// The lines of input that it takes to flush have to be halved, unless it never flushed before.
+fn effect_of(before: Trace, after: Trace) -> Effect? {
+  if after.verdict() is :prompt { return :prompt }
+  if after.verdict() is not :block_buffered { return none }
+
+  is_halved = 2 * after.records_to_flush() <= before.records_to_flush()
+  if is_halved or before.verdict() is :holding_everything { :holds_less } else { none }
+}
+
+// Runs a command in the stage's place, on the input that the stage had.
+fn Subject.run<S: Stage, E>(
+  self,
+  command: Str,
+  settings: Settings,
+  start: fn(Str) -> S fails E,
+) -> Trace {
+  var stage = start(command)
+  bench.run_alone(edit stage, whole_of(@first_run).input, @is_last, settings)
+}
+
+fn Subject.judge<S: Stage, E>(
+  self,
+  command: Str,
+  settings: Settings,
+  start: fn(Str) -> S fails E,
+) -> Trace {
+  var trace = @run(command, settings, start)
+  trace.finding = holding.check(trace, settings, () => start(command))
+  trace
+}
+
+// Whether a run got through the input, or ended of its own accord.
+fn Subject.is_finished_by(self, trace: Trace) -> Bool {
+  trace.cutoff is some(:ended_early) or whole_of(trace).input == whole_of(@first_run).input
+}
+
+// A run that was cut short doesn't show all the output. If the pipeline's own run used up its time,
+// that happens to about half of them. Larger doses are quicker, though they're no use for a
+// verdict.
+fn Subject.finish<S: Stage, E>(
+  self,
+  command: Str,
+  take attempt: Trace,
+  settings: Settings,
+  start: fn(Str) -> S fails E,
+) -> Trace? {
+  if @is_finished_by(attempt) { return attempt }
+
+  hurried = Settings { ..settings, largest_dose: 1_000_000, time_limit: settings.time_limit * 2 }
+  again = @run(command, hurried, start)
+  if @is_finished_by(again) { again } else { none }
+}
+
+fn Subject.has_same_output(self, trace: Trace) -> Bool {
+  whole_of(trace).output_digest == whole_of(@first_run).output_digest
+}
+
+// Whether the stage's output differs from the first run's even with no remedy. This is asked after
+// each trial whose output differed, since a time stamp may only change once a minute.
+fn Subject.varies<S: Stage, E>(self, settings: Settings, start: fn(Str) -> S fails E) -> Bool {
+  plain = @finish(@command, @run(@command, settings, start), settings, start) else return false
+  plain.ending == @first_run.ending and not @has_same_output(plain)
+}
+
+// Returns none if the remedy doesn't help, or is thrown out.
+fn Subject.try_remedy<S: Stage, E>(
+  self,
+  command: Str,
+  settings: Settings,
+  start: fn(Str) -> S fails E,
+) -> Offer? {
+  judged = @judge(command, settings, start)
+  effect = try effect_of(@first_run, judged)
+  finished = try @finish(command, judged, settings, start)
+  if finished.ending != @first_run.ending { return none }
+
+  is_same = @has_same_output(finished)
+  if not is_same and not @varies(settings, start) { return none }
+  Offer { command, effect, is_compared: is_same and not @first_run.is_redirected }
+}
+
+// `remedies` are whole commands, in the order to try them. `start` starts one in the stage's place.
+pub fn Subject.find_remedy<S: Stage, E>(
+  self,
+  remedies: [Text],
+  settings: Settings,
+  start: fn(Str) -> S fails E,
+) -> Offer? {
+  var fallback: Offer? = none
+  for command in remedies {
+    // One that can't be started is thrown out.
+    offer = (@try_remedy(command, settings, start) catch _ { none }) else continue
+    if offer.effect is :prompt { return offer }
+    if fallback is none { fallback = offer }
+  }
+
+  fallback
+}
