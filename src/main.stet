@@ -1,22 +1,25 @@
 // linewait [OPTIONS] PIPELINE...
 import cli
+import error
 import exec
 import io
 import system
-import ./bench { Line, Sample }
+import ./bench { Line, Sample, Trace }
 import ./inbox { Inbox }
 import ./listing
 import ./pipeline { NotAPipeline }
 import ./probe { DoseSize, Settings }
 import ./rate { Rate }
+import ./remedy
 import ./report
 import ./tap { Tap }
+import ./trial { Subject }
 
 // There's no other way to start a stage, so the claim on `tap.start` covers every run of one.
-claim never uses exec.start except [tap.start, pipeline.split]
+claim never uses exec.start except [tap.start, pipeline.parses]
 
 // Nor is there another way to write to a stage.
-claim never uses Net.write except [tap.Tap.send, pipeline.split]
+claim never uses Net.write except [tap.Tap.send, pipeline.parses]
 
 type Parts = List<Text> where it.size > 0, "give the pipeline to examine"
 type LineCount = Int where it >= 1
@@ -29,6 +32,7 @@ data Options {
   rate: Rate?,                 // estimate the delay at this log rate, such as 30/m
   terminal: Bool,              // have the last stage write to a terminal, and not a pipe
   steps: Bool,                 // also list each step in each stage's counters
+  remedy: Bool,                // find and test a remedy for each stage that holds output
   lines: LineCount = 100_000,  // the most lines to feed, repeating the sample
   dose: DoseSize = 5,          // the most lines to feed at a time
   patience: Wait = 2s,         // how long to wait for a timer
@@ -61,8 +65,64 @@ fn complain(exit_code: u8, message: Str) -> u8 {
   io.report(exit_code, "linewait: {system.unquoted_line(message)}")
 }
 
+fn print(text: Str) {
+  io.write_stdout(text) catch e { fail error.other("the report is incomplete: {e}") }
+}
+
+fn Options.settings(self, keeps_whole: Bool) -> Settings {
+  Settings {
+    largest_dose: @dose,
+    patience: @patience,
+    time_limit: @time_limit,
+    wants_delay: @rate is not none,
+    keeps_whole,
+  }
+}
+
 fn start_stage(commands: [Text], at: Size, is_watched: Bool) -> Tap {
   tap.start(commands[at], writes_to_terminal: is_watched and at == commands.size - 1)
+}
+
+// Runs a pipeline, and prints its report.
+fn examine(commands: [Text], sample: Sample, options: Options, keeps_whole: Bool) -> List<Trace> {
+  var taps = List<Tap>()
+  for at in 0..commands.size { taps.push(start_stage(commands, at, options.terminal)) }
+
+  settings = options.settings(keeps_whole)
+  traces = bench.run(edit taps, sample, settings, at => start_stage(commands, at, options.terminal))
+  var text = report.render(commands, traces, settings, sample, options.rate)
+  if options.steps {
+    for at, trace in traces {
+      text.add("\nSteps of stage {at + 1}:\n{listing.render(trace.history)}")
+    }
+  }
+
+  print(text)
+  traces
+}
+
+// Tries remedies on each stage that needs one, and prints what came of them.
+fn find_remedies(commands: [Text], traces: [Trace], options: Options) {
+  print("\n")
+  if not traces.any(trace => trial.needs_remedy(trace)) { print(report.nothing_to_remedy) }
+
+  settings = options.settings(keeps_whole: true)
+  for at, first_run in traces {
+    if not trial.needs_remedy(first_run) { continue }
+
+    is_last = at == commands.size - 1
+    subject = Subject { command: commands[at], first_run, is_last }
+    offer = subject.find_remedy(remedy.for_stage(commands[at]), settings, command => {
+      tap.start(command, writes_to_terminal: options.terminal and is_last)
+    })
+
+    print(report.remedy_lines(at, offer))
+  }
+}
+
+fn diagnose(commands: [Text], sample: Sample, options: Options) {
+  traces = examine(commands, sample, options, keeps_whole: options.remedy)
+  if options.remedy { find_remedies(commands, traces, options) }
 }
 
 fn main() -> u8 {
@@ -82,33 +142,8 @@ fn main() -> u8 {
     })
   }
 
-  var taps = List<Tap>()
-  for at in 0..commands.size {
-    taps.push(start_stage(commands, at, options.terminal) catch e { return complain(1, "{e}") })
-  }
-
-  settings = Settings {
-    largest_dose: options.dose,
-    patience: options.patience,
-    time_limit: options.time_limit,
-    wants_delay: options.rate is not none,
-  }
-
   sample = Sample { lines, budget: options.lines }
-  traces = bench.run(edit taps, sample, settings, at => {
-    start_stage(commands, at, options.terminal)
-  }) catch e {
-    return complain(1, "{e}")
-  }
-
-  var text = report.render(commands, traces, settings, sample, options.rate)
-  if options.steps {
-    for at, trace in traces {
-      text.add("\nSteps of stage {at + 1}:\n{listing.render(trace.history)}")
-    }
-  }
-
-  io.write_stdout(text) catch e { return complain(1, "the report is incomplete: {e}") }
+  diagnose(commands, sample, options) catch e { return complain(1, "{e}") }
 
   0
 }

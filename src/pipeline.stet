@@ -1,4 +1,4 @@
-// Splits a shell pipeline into its stages.
+// Splits a shell pipeline into its stages, and finds a stage's program.
 //
 // A bar may be quoted, or inside a loop, a substitution, a case pattern or a comment. Only the
 // shell knows all of those, so it's asked to parse each candidate, which runs nothing.
@@ -44,3 +44,102 @@ pub fn split(line: Str) -> List<Text> {
 
   stages
 }
+
+const blanks = ascii_set(" \t\n")
+const digits = ascii_set("0123456789")
+const redirection_signs = ascii_set("<>&|")
+const word_breaks = ascii_set(" \t\n<>&|;")
+const name_letters = ascii_set_where(c => c is 'a'..='z' | 'A'..='Z' | '0'..='9' | '_')
+
+// A command that begins with one of these is run by the shell itself, so `stdbuf` can't run it.
+const shell_words: List<Text> = [
+  "\{",
+  "!",
+  "if",
+  "while",
+  "until",
+  "for",
+  "case",
+  "exec",
+  "command",
+  "eval",
+  ".",
+]
+
+// A backslash and a line break are space too, as in a pipeline that's typed over several lines.
+fn skip_space(text: Str, from: Size) -> Size {
+  var at = text.skip(from, blanks)
+  while text[at..].starts_with("\\\n") { at = text.skip(at + 2, blanks) }
+  at
+}
+
+// A stage less the space around it. A space that's escaped is part of a word.
+pub fn trim(stage: Str) -> Str {
+  start = skip_space(stage, 0)
+  var end = start, at = start
+  while at < stage.size {
+    end = min(at + if stage[at] == '\\' { 2 } else { 1 }, stage.size)
+    at = if stage.get(end) is some(' ' | '\t' | '\n' | '\\') { skip_space(stage, end) } else { end }
+  }
+
+  stage[start..end]
+}
+
+expect trim(each("cat é", " cat é\t\n", " \\\n cat é \\\n  \\\n")) == "cat é"
+expect trim(` grep a\  `) == `grep a\ ` and trim(`grep a\\ `) == `grep a\\`
+expect trim(`grep \é\`) == `grep \é\` and trim(" ") == ""
+
+// `has_several_commands` doesn't see a line break that ends a comment or a here-document.
+fn is_one_command(command: Str) -> Bool {
+  for at, byte in command.bytes {
+    if byte == '\n' and parses("\{ {command[..at]}\n}") { return false }
+  }
+
+  not has_several_commands(command)
+}
+
+// Where the word that begins here ends, if one does. `case` takes exactly one.
+fn word_end(command: Str, start: Size) -> Size? {
+  if command.get(start) is none | some('(' | '#') { return none }
+  for end in start + 1..=command.size {
+    may_end = end == command.size or word_breaks.has(command[end])
+    if may_end and parses("case {command[start..end]} in esac") { return end }
+  }
+
+  none
+}
+
+// Whether a word is like `LC_ALL=C`.
+fn is_setting(word: Str) -> Bool {
+  name_end = word.skip(0, name_letters)
+  name_end > 0 and not word[0].is_digit() and word.get(name_end) == '='
+}
+
+// One plain command, cut on each side of its program's name.
+pub data PlainCommand { before: Str, program: Str, after: Str }
+
+// Takes a stage that's trimmed. Settings and redirections may come before the program.
+pub fn plain_command(stage: Str) -> PlainCommand? {
+  if not is_one_command(stage) { return none }
+
+  var start: Size = 0
+  loop {
+    sign = stage.skip(start, digits)
+    is_redirection = stage.get(sign) is some('<' | '>')
+    if is_redirection {
+      start = skip_space(stage, stage.skip(sign, redirection_signs))
+    }
+
+    end = try word_end(stage, start)
+    word = stage[start..end]
+    if shell_words.has(word) and not is_redirection { return none }
+    if not is_redirection and not is_setting(word) {
+      return PlainCommand { before: stage[..start], program: word, after: stage[end..] }
+    }
+
+    start = skip_space(stage, end)
+  }
+}
+
+// A plain command that runs any stage.
+pub fn in_own_shell(stage: Str) -> Text { "sh -c '{stage.replace("'", `'\''`)}'" }

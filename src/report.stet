@@ -8,6 +8,7 @@ import ./delay { Delay }
 import ./probe { Settings }
 import ./rate { Rate }
 import ./steps
+import ./trial { Offer }
 import ./verdict { Doubt, Verdict }
 
 fn counted(count: Int, noun: Str) -> Text {
@@ -276,4 +277,20 @@ pub fn render(
   }
 
   text
+}
+
+pub const nothing_to_remedy =
+  "No stage is block buffered or holding everything, so no remedy was tried.\n"
+
+// What came of trying remedies on the stage at a position.
+pub fn remedy_lines(at: Size, found: Offer?) -> Text {
+  offer = found else return "No remedy was found for stage {at + 1}.\n"
+  effect = match offer.effect {
+    :prompt => "is prompt"
+    :holds_less => "holds less"
+  }
+
+  line = "Stage {at + 1} {effect} as: {offer.command}\n"
+  if offer.is_compared { return line }
+  "{line}  Its output couldn't be compared, so check that it's the same.\n"
 }

@@ -125,3 +125,41 @@ is_gone() {
     if kill -0 "$pid" 2> /dev/null; then return 1; fi
   done
 }
+
+says_line() { grep -qxF -- "$1" out || complain "expected the line '$1'"; }
+
+not_compared="  Its output couldn't be compared, so check that it's the same."
+
+# Looks for remedies at 90 lines a minute. None may have the warning.
+remedy() {
+  examine_live --remedy "$@"
+  never_says "$not_compared"
+}
+
+# Checks that the lone stage $1 is prompt as $2.
+is_prompt_as() {
+  remedy "$1"
+  says_line "Stage 1 is prompt as: $2"
+}
+
+# The same as is_prompt_as, but with the warning right under it.
+may_be_prompt_as() {
+  examine_live --remedy "$1"
+  [ "$(grep -xF -A 1 "Stage 1 is prompt as: $2" out | sed 1d)" = "$not_compared" ] ||
+    complain "expected '$2', with the warning"
+}
+
+# Looks for remedies on so little input that every buffer holds everything, which is quick.
+remedy_briefly() { examine --remedy --lines 60 --patience 300ms "$@"; }
+
+# Makes ./only, a filter in Python.
+write_only() {
+  unset PYTHONUNBUFFERED
+  cat > only <<'PYTHON'
+#!/usr/bin/python3
+import sys
+for line in sys.stdin:
+    if "ERROR" in line: sys.stdout.write(line)
+PYTHON
+  chmod +x only
+}

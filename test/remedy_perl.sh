@@ -1,0 +1,7 @@
+#!/bin/sh
+# Only the last remedy works for Perl.
+set -eu
+. "$(dirname "$0")/helpers.sh"
+
+write_steady_log
+is_prompt_as "perl -ne 'print if /ERROR/'" "PERLIO=:unix perl -ne 'print if /ERROR/'"
