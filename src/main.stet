@@ -101,12 +101,14 @@ fn examine(commands: [Text], sample: Sample, options: Options, keeps_whole: Bool
   traces
 }
 
-// Tries remedies on each stage that needs one, and prints what came of them.
-fn find_remedies(commands: [Text], traces: [Trace], options: Options) {
+// Tries remedies on each stage that needs one, and prints what came of them. Returns the stages
+// with their remedies, if any was offered.
+fn find_remedies(commands: [Text], traces: [Trace], options: Options) -> List<Text>? {
   print("\n")
   if not traces.any(trace => trial.needs_remedy(trace)) { print(report.nothing_to_remedy) }
 
   settings = options.settings(keeps_whole: true)
+  var remedied = copy commands, has_offer = false
   for at, first_run in traces {
     if not trial.needs_remedy(first_run) { continue }
 
@@ -117,12 +119,23 @@ fn find_remedies(commands: [Text], traces: [Trace], options: Options) {
     })
 
     print(report.remedy_lines(at, offer))
+    if offer is some(found) {
+      remedied[at] = found.command
+      has_offer = true
+    }
   }
+
+  if has_offer { remedied } else { none }
 }
 
 fn diagnose(commands: [Text], sample: Sample, options: Options) {
   traces = examine(commands, sample, options, keeps_whole: options.remedy)
-  if options.remedy { find_remedies(commands, traces, options) }
+  if not options.remedy { return }
+
+  remedied = find_remedies(commands, traces, options) else return
+  stages = pipeline.joinable(remedied)
+  print(report.remedied_pipeline(stages))
+  _ = examine(stages, sample, options, keeps_whole: false)
 }
 
 fn main() -> u8 {

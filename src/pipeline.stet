@@ -143,3 +143,24 @@ pub fn plain_command(stage: Str) -> PlainCommand? {
 
 // A plain command that runs any stage.
 pub fn in_own_shell(stage: Str) -> Text { "sh -c '{stage.replace("'", `'\''`)}'" }
+
+// Whether a stage means the same with a bar before it, and one after it unless it's the last.
+fn fits_between_bars(stage: Str, is_last: Bool) -> Bool {
+  if not is_one_command(stage) { return false }
+  if is_last {
+    parses(": | {stage}")
+  } else {
+    ends_at_top_level(stage) and parses(": | {stage} | :")
+  }
+}
+
+// The stages as they have to be written to be joined by bars. One that was an argument of its own
+// may have several commands, or end in a semicolon or a comment.
+pub fn joinable(stages: [Text]) -> List<Text> {
+  List.filled_by(stages.size, at => {
+    stage = trim(stages[at])
+    forms: List<Text> = [stage, "\{ {stage}; }"]
+    forms.first_where(form => fits_between_bars(form, at == stages.size - 1))
+      else in_own_shell(stage)
+  })
+}

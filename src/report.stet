@@ -294,3 +294,7 @@ pub fn remedy_lines(at: Size, found: Offer?) -> Text {
   if offer.is_compared { return line }
   "{line}  Its output couldn't be compared, so check that it's the same.\n"
 }
+
+pub fn remedied_pipeline(stages: [Text]) -> Text {
+  "\nWith remedies, the pipeline is:\n  {stages.join(" | ")}\n\n"
+}

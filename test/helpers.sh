@@ -136,10 +136,39 @@ remedy() {
   never_says "$not_compared"
 }
 
+# Checks the printed pipeline, and that it has a blank line on each side.
+pipeline_is() {
+  heading='With remedies, the pipeline is:'
+  [ "$(grep -xF -B 1 -A 2 "$heading" out; echo .)" = "$(printf '\n%s\n  %s\n\n.' "$heading" "$1")" ] ||
+    complain "expected the pipeline '$1'"
+}
+
+# Runs a check on just the report before the remedies, or on just the one after them.
+in_first_report() { in_part '/^With remedies/,$d' "$@"; }
+
+in_second_report() { in_part '1,/^With remedies/d' "$@"; }
+
+in_part() {
+  mv out whole
+  sed "$1" whole > out
+  shift
+  "$@"
+  mv whole out
+}
+
+# Checks that the printed pipeline, run by /bin/sh, writes the same as $1.
+pastes_like() {
+  pasted=$(sed -n '/^With remedies/,/^$/p' out | sed 1d)
+  /bin/sh -c "$pasted" < log > pasted || complain "the pipeline failed when it was pasted"
+  /bin/sh -c "$1" < log | cmp -s - pasted || complain "expected it to write the same as '$1'"
+}
+
 # Checks that the lone stage $1 is prompt as $2.
 is_prompt_as() {
   remedy "$1"
   says_line "Stage 1 is prompt as: $2"
+  pipeline_is "$2"
+  ends_with "At that rate, a line doesn't wait."
 }
 
 # The same as is_prompt_as, but with the warning right under it.

@@ -6,7 +6,12 @@ set -eu
 becomes() {
   remedy_briefly "$1"
   case $(cat out) in
-    *"Stage 1 is prompt as: $2") ;;
+    *"Stage 1 is prompt as: $2
+
+With remedies, the pipeline is:
+  $2
+
+"*) ;;
     *) complain "expected it to be prompt as: $2" ;;
   esac
 }
