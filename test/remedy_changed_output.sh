@@ -3,9 +3,9 @@
 set -eu
 . "$(dirname "$0")/helpers.sh"
 
+# On so few lines it holds everything. slow/remedy_changed_output.sh has the usual number.
 write_steady_log
-remedy "mawk -v RS=' ' '/ERROR/'"
+remedy --lines 3000 --patience 500ms "mawk -v RS=' ' '/ERROR/'"
 says_line "Stage 1 holds less as: stdbuf -oL mawk -v RS=' ' '/ERROR/'"
 never_says interactive
-in_first_report waits all 2.1 48 h
 in_second_report waits all 50 120 s
