@@ -85,6 +85,10 @@ fn start_stage(commands: [Text], at: Size, is_watched: Bool) -> Tap {
 
 // Runs a pipeline, and prints its report.
 fn examine(commands: [Text], sample: Sample, options: Options, keeps_whole: Bool) -> List<Trace> {
+  // Only these stages are started, and they're what the report describes.
+  claim before tap.start(command, _) { commands.has(command) }
+  claim before report.render(described, _, _, _, _) { described == commands }
+
   var taps = List<Tap>()
   for at in 0..commands.size { taps.push(start_stage(commands, at, options.terminal)) }
 
@@ -129,6 +133,15 @@ fn find_remedies(commands: [Text], traces: [Trace], options: Options) -> List<Te
 }
 
 fn diagnose(commands: [Text], sample: Sample, options: Options) {
+  // The pipeline that's printed is the one that's examined next.
+  claim before examine(examined, _, _, _) {
+    every report.remedied_pipeline(printed) returned _ { printed == examined }
+  }
+
+  // Nothing more is run unless it's asked for.
+  claim if not options.remedy { examine.calls.size <= 1 and find_remedies never called }
+  claim never uses tap.start except [examine, find_remedies]
+
   traces = examine(commands, sample, options, keeps_whole: options.remedy)
   if not options.remedy { return }
 

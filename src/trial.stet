@@ -99,6 +99,31 @@ fn Subject.try_remedy<S: Stage, E>(
   Offer { command, effect, is_compared: is_same and not @first_run.is_redirected }
 }
 
+// Whether a run of this command was given a verdict that bears out the offer's line.
+spec fn was_seen_to_work<S: Stage>(offer: Offer, before: Trace) -> Bool {
+  any Subject.judge<S>(_, command) returned after {
+    command == offer.command and match offer.effect {
+      :prompt => after.verdict() is :prompt
+      :holds_less => after.verdict() is :block_buffered
+        and (before.verdict() is :holding_everything
+          or 2 * after.records_to_flush() <= before.records_to_flush())
+    }
+  }
+}
+
+// Whether this command took all of a run's input or ended by itself, and then had that run's exit
+// status. Its output was the same too, or it wasn't, as `is_same` says.
+spec fn has_repeated<S: Stage>(command: Str, before: Trace, is_same: Bool) -> Bool {
+  any Subject.run<S>(_, ran) returned again {
+    ran == command
+      and again.ending == before.ending
+      and again.whole is some(second)
+      and before.whole is some(first)
+      and (second.input == first.input or again.cutoff is some(:ended_early))
+      and is_same == (second.output_digest == first.output_digest)
+  }
+}
+
 // `remedies` are whole commands, in the order to try them. `start` starts one in the stage's place.
 pub fn Subject.find_remedy<S: Stage, E>(
   self,
@@ -106,6 +131,21 @@ pub fn Subject.find_remedy<S: Stage, E>(
   settings: Settings,
   start: fn(Str) -> S fails E,
 ) -> Offer? {
+  // A remedy is only offered if that very command was run, and seen to do what its line says.
+  claim if result is some(offer) { was_seen_to_work<S>(offer, @first_run) }
+
+  // It left the exit status alone, and the output too unless that also changed with no remedy.
+  claim if result is some(offer) {
+    has_repeated<S>(offer.command, @first_run, is_same: true)
+      or (has_repeated<S>(offer.command, @first_run, is_same: false)
+        and has_repeated<S>(@command, @first_run, is_same: false))
+  }
+
+  // One that has no warning was seen to write the very same bytes.
+  claim if result is some(offer) and offer.is_compared {
+    has_repeated<S>(offer.command, @first_run, is_same: true) and not @first_run.is_redirected
+  }
+
   var fallback: Offer? = none
   for command in remedies {
     // One that can't be started is thrown out.
