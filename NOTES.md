@@ -87,8 +87,9 @@ None.
   run may sleep for `--time-limit` in later ones.
 - Once 64 MiB is waiting at a joint, the next stage is fed that much and no more.
 - A stage that fails is described in the report, and doesn't change the exit code.
-- A remedy's trial gets all the input that the stage had, even past 64 MiB. "The lines that it takes to
-  flush" are the figure that a report would give. Trials stop at the first remedy that's offered as prompt.
+- A remedy's trial gets all the input that the stage had, even past 64 MiB, and in the same doses. "The
+  lines that it takes to flush" are the figure that a report would give, and 0 can't be halved. Trials
+  stop at the first remedy that's offered as prompt.
 - The output that's compared is all of standard output, with any heading. Standard error and side files
   aren't compared.
 - Output is only taken to differ from run to run if a remedy's differed, and a run with no remedy straight

@@ -243,20 +243,20 @@ fn Station.look<S: Stage>(edit self, edit stage: S, settings: Settings) -> Sight
   sighting
 }
 
-// Returns whether it did anything to the stage.
+// Returns whether it did anything to the stage. `dose_size` overrides the probe's choice.
 fn Station.act<S: Stage>(
   edit self,
   edit stage: S,
   supply: Supply,
   need: Need,
   settings: Settings,
-  is_fed_singly: Bool = false,
+  dose_size: Size?,
 ) -> Bool {
   now = Clock.monotonic()
   match @probe.decide(supply, need, now) {
     :wait => return false
     :dose(most_records) => {
-      (dose, bytes) = @inbox.take_dose(if is_fed_singly { 1 } else { most_records })
+      (dose, bytes) = @inbox.take_dose(dose_size else most_records)
       @probe.note_dose(dose, now)
       stage.feed(bytes)
       keep_start(edit @transcript.input, bytes, settings)
@@ -289,8 +289,8 @@ fn Bench.attend<S: Stage>(
 
   supply = @supply(at)
   need = @need(at, sample, settings)
-  is_fed_singly = @is_fed_singly(at, settings)
-  has_acted = @stations[at].act(edit stage, supply, need, settings, is_fed_singly)
+  dose_size: Size? = if @is_fed_singly(at, settings) { 1 } else { none }
+  has_acted = @stations[at].act(edit stage, supply, need, settings, dose_size)
   if @stations[at].probe.is_stopped() and edit @stations.get(at + 1) is some(next) {
     next.inbox.close()
   }
@@ -369,9 +369,16 @@ pub fn run<S: Stage, E>(
   traces
 }
 
-// Runs one stage of a pipeline by itself, and feeds it all of `input` unless it's cut off. It isn't
-// run again, so its trace has no finding yet.
-pub fn run_alone<S: Stage>(edit stage: S, input: [u8], is_last: Bool, settings: Settings) -> Trace {
+// Runs one stage of a pipeline by itself, and feeds it all of `input` unless it's cut off. Its
+// first doses have the given numbers of records. It isn't run again, so its trace has no finding
+// yet.
+pub fn run_alone<S: Stage>(
+  edit stage: S,
+  input: [u8],
+  dose_sizes: [Size],
+  is_last: Bool,
+  settings: Settings,
+) -> Trace {
   // No byte is changed, repeated, moved or skipped.
   claim stage.fed().is_prefix_of((old stage).fed() + input)
 
@@ -383,7 +390,8 @@ pub fn run_alone<S: Stage>(edit stage: S, input: [u8], is_last: Bool, settings: 
 
     if station.probe.wants_look(Clock.monotonic()) { _ = station.look(edit stage, settings) }
     supply: Supply = if station.inbox.is_exhausted() { :exhausted } else { :ready }
-    has_acted = station.act(edit stage, supply, :more, settings)
+    has_acted =
+      station.act(edit stage, supply, :more, settings, dose_sizes.get(station.probe.doses))
     if not has_acted { idle(station.probe.recorder.is_step_open) }
   }
 

@@ -457,7 +457,7 @@ test "a stage that's run alone is fed all of its input, even a last line that's 
 ) {
   input = concat(["a line\n".repeat(20 * lines), rest])
   var stage = Model { habit: habit_of(kind) }
-  trace = run_alone(edit stage, input, is_last: false, settings: Settings { patience: 300ms })
+  trace = run_alone(edit stage, input, [], is_last: false, settings: Settings { patience: 300ms })
   expect stage.received == input and stage.is_stopped
   expect trace.cutoff is none and trace.ending == :exited(0)
 }

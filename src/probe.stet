@@ -55,7 +55,7 @@ pub type Probe {
   has_ended: Bool = false,
   looked_at: MonotonicTime,
   time_at_work: Duration = 0s,
-  doses: Size = 0,
+  pub readonly doses: Size = 0,
   pub readonly silent_doses: Size = 0,  // since the last output
   was_ever_silent: Bool = false,
   late_outputs: Size = 0,

@@ -23,19 +23,31 @@ fn effect_of(before: Trace, after: Trace) -> Effect? {
   if after.verdict() is :prompt { return :prompt }
   if after.verdict() is not :block_buffered { return none }
 
-  is_halved = 2 * after.records_to_flush() <= before.records_to_flush()
+  // A stage that only holds the end of a line may have taken none.
+  (from, to) = (before.records_to_flush(), after.records_to_flush())
+  is_halved = to < from and 2 * to <= from
   if is_halved or before.verdict() is :holding_everything { :holds_less } else { none }
 }
+
+// The size of the doses can change a stage's figures, and even its output. So a trial gets the same
+// ones as before, which leaves the remedy as the only difference.
+type Dosing = as_before | growing
 
 // Runs a command in the stage's place, on the input that the stage had.
 fn Subject.run<S: Stage, E>(
   self,
   command: Str,
+  dosing: Dosing,
   settings: Settings,
   start: fn(Str) -> S fails E,
 ) -> Trace {
+  dose_sizes: List<Size> = match dosing {
+    :as_before => @first_run.history.filter_map(step => step.dose()?.records)
+    :growing => []
+  }
+
   var stage = start(command)
-  bench.run_alone(edit stage, whole_of(@first_run).input, @is_last, settings)
+  bench.run_alone(edit stage, whole_of(@first_run).input, dose_sizes, @is_last, settings)
 }
 
 fn Subject.judge<S: Stage, E>(
@@ -44,7 +56,7 @@ fn Subject.judge<S: Stage, E>(
   settings: Settings,
   start: fn(Str) -> S fails E,
 ) -> Trace {
-  var trace = @run(command, settings, start)
+  var trace = @run(command, :as_before, settings, start)
   trace.finding = holding.check(trace, settings, () => start(command))
   trace
 }
@@ -67,7 +79,7 @@ fn Subject.finish<S: Stage, E>(
   if @is_finished_by(attempt) { return attempt }
 
   hurried = Settings { ..settings, largest_dose: 1_000_000, time_limit: settings.time_limit * 2 }
-  again = @run(command, hurried, start)
+  again = @run(command, :growing, hurried, start)
   if @is_finished_by(again) { again } else { none }
 }
 
@@ -78,7 +90,8 @@ fn Subject.has_same_output(self, trace: Trace) -> Bool {
 // Whether the stage's output differs from the first run's even with no remedy. This is asked after
 // each trial whose output differed, since a time stamp may only change once a minute.
 fn Subject.varies<S: Stage, E>(self, settings: Settings, start: fn(Str) -> S fails E) -> Bool {
-  plain = @finish(@command, @run(@command, settings, start), settings, start) else return false
+  attempt = @run(@command, :as_before, settings, start)
+  plain = @finish(@command, attempt, settings, start) else return false
   plain.ending == @first_run.ending and not @has_same_output(plain)
 }
 
@@ -106,7 +119,8 @@ spec fn was_seen_to_work<S: Stage>(offer: Offer, before: Trace) -> Bool {
       :prompt => after.verdict() is :prompt
       :holds_less => after.verdict() is :block_buffered
         and (before.verdict() is :holding_everything
-          or 2 * after.records_to_flush() <= before.records_to_flush())
+          or (before.records_to_flush() > 0
+            and 2 * after.records_to_flush() <= before.records_to_flush()))
     }
   }
 }

@@ -141,3 +141,46 @@ test "nothing more is run once a remedy is prompt" {
 
   expect offer == prompt_as("first")
 }
+
+type Few = Int where 2 <= it <= 6
+type Scarcity = Int where 1 <= it <= 20
+type Hoard = batch | small_buffer | last_line
+
+test "a remedy that does nothing isn't offered, however its stage's lines arrive" (
+  hoard: Hoard,
+  lines: Few,
+  keeps_one_in: Scarcity,
+  is_behind_buffer: Bool,
+  wants_delay: Bool,
+) {
+  set_time_limit(120s)
+  habit: Habit = match hoard {
+    :batch => :joins(lines, ' ')
+    :small_buffer => :whole_lines(45 * lines)
+    :last_line => :one_behind
+  }
+
+  ahead = if is_behind_buffer { buffered } else { cured }
+  fresh: List<Model> = [Model { ..ahead, keeps_one_in }, Model { habit }]
+  settings = Settings { ..quick, wants_delay }
+  var stages = copy fresh
+  first_run = bench.run(edit stages, numbered(500), settings, at => copy fresh[at])[1]
+  if needs_remedy(first_run) {
+    expect offer_for(first_run, fresh[1], [fresh[1]], settings) is none
+  }
+}
+
+test "a stage that took no lines to flush can't take half as many" {
+  first_run = Trace { ..first_run_of(buffered), finding: :caught(:within(0)) }
+  expect needs_remedy(first_run) and effect_of(first_run, first_run) is none
+}
+
+test "a trial gets the very doses that its stage had in the pipeline" (keeps_one_in: Scarcity) {
+  fresh: List<Model> = [Model { ..cured, keeps_one_in }, buffered]
+  var stages = copy fresh
+  first_run = bench.run(edit stages, numbered(500), quick, at => copy fresh[at])[1]
+  subject = Subject { command: "plain", first_run, is_last: true }
+  judged = subject.judge("remedy", quick, _ => cured)
+  expect judged.history.filter_map(step => step.dose())
+    == first_run.history.filter_map(step => step.dose())
+}

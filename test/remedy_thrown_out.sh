@@ -1,5 +1,5 @@
 #!/bin/sh
-# A remedy isn't offered if it changes the output or the exit status, or can't be run.
+# A remedy isn't offered if it changes the output or the exit status, can't be run or does nothing.
 set -eu
 . "$(dirname "$0")/helpers.sh"
 
@@ -26,3 +26,9 @@ mkdir bin
 ln -s "$(command -v cut)" bin
 remedy_briefly 'PATH=bin cut -c10-'
 ends_with 'No remedy was found for stage 1.'
+
+# This holds the end of a line, and no remedy changes that.
+write_steady_log
+examine --remedy --patience 500ms 'grep --line-buffered ERROR | xargs -n 3'
+row 2 'block buffered'
+ends_with 'No remedy was found for stage 2.'
