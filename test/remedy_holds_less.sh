@@ -3,8 +3,9 @@
 set -eu
 . "$(dirname "$0")/helpers.sh"
 
+# slow/remedy_holds_less.sh has this with the usual patience.
 write_steady_log
-remedy 'grep ERROR | uniq -c'
+remedy --patience 1s 'grep ERROR | uniq -c'
 says_line 'Stage 2 holds less as: stdbuf -oL uniq -c'
 pipeline_is 'grep --line-buffered ERROR | stdbuf -oL uniq -c'
 in_first_report waits all 30.1 120 min
