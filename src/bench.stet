@@ -11,7 +11,7 @@ import ./steps { Step }
 import ./timing { Restarts }
 import ./verdict { Verdict }
 
-pub type Ending = exited(Int) | killed(signal: Int) | stopped_by_us
+pub type Ending = exited(Int) | killed(signal: Int) | stopped_by_us | skipped
 
 // A stage that's running. None of these waits for it, apart from `stop`.
 pub trait Stage {
@@ -72,6 +72,7 @@ pub fn Trace.verdict(self) -> Verdict {
   claim if @finding is :released { result is not :prompt }
   claim if @finding is :timer(found) and result is :timed(wait) { wait == found.wait }
 
+  if @ending is :skipped { return :unjudged(:skipped) }
   verdict.judge(@history, @has_read, @finding.evidence())
 }
 

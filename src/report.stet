@@ -29,6 +29,7 @@ table title(found: Verdict) -> Str {
 }
 
 table reason(doubt: Doubt) -> Str {
+  :skipped    => "It was skipped, so it wasn't run."
   :no_input   => "It received no input."
   :never_read => "It never read its input. Leave out the log's source, or try more --patience."
   :silent     => "It wrote nothing, even when its input closed. Try a sample with lines that it keeps."
@@ -148,6 +149,7 @@ fn mishaps(trace: Trace, settings: Settings) -> List<Text> {
     :exited(code) => if code != 0 { notes.push("It exited with status {code}.") }
     :killed(signal) => notes.push("It was killed by signal {signal}.")
     :stopped_by_us => notes.push("It didn't end when its input closed, so it was stopped.")
+    :skipped => return []  // It didn't end early, since it never began.
   }
 
   if trace.last_errors.utf8_lossy().trim().lines().last() is some(message) {

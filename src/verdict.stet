@@ -3,6 +3,7 @@ import ./steps { Step }
 
 // Why a stage is left unjudged.
 pub type Doubt =
+  | skipped
   | no_input
   | never_read  // It was offered input, and took none.
   | silent      // Nothing came out, even at the close.
