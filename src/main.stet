@@ -12,6 +12,7 @@ import ./probe { DoseSize, Settings }
 import ./rate { Rate }
 import ./remedy
 import ./report
+import ./slot { Slot }
 import ./tap { Tap }
 import ./trial { Subject }
 
@@ -23,6 +24,7 @@ claim never uses Net.write except [tap.Tap.send, pipeline.parses]
 
 type Parts = List<Text> where it.size > 0, "give the pipeline to examine"
 type LineCount = Int where it >= 1
+type StageNumber = Int where it >= 1, "must be a stage's number, counting from 1"
 type Wait = Duration where it > 0s, "must be more than zero"
 
 // Feeds sample lines to a pipeline, and finds which stage holds output in a buffer.
@@ -33,6 +35,7 @@ data Options {
   terminal: Bool,              // have the last stage write to a terminal, and not a pipe
   steps: Bool,                 // also list each step in each stage's counters
   remedy: Bool,                // find and test a remedy for each stage that holds output
+  skip: List<StageNumber>,     // never run stage N, such as one that pages someone
   lines: LineCount = 100_000,  // the most lines to feed, repeating the sample
   dose: DoseSize = 5,          // the most lines to feed at a time
   patience: Wait = 2s,         // how long to wait for a timer
@@ -41,7 +44,7 @@ data Options {
 
 Options is cli.Cli {
   parts as "PIPELINE", sample as "-s --sample FILE", rate as "-r --rate RATE"
-  terminal as "-t --terminal"
+  terminal as "-t --terminal", skip as "--skip N"
 }
 
 fn read_lines(file: cli.File?, most: Int) -> List<Line> {
@@ -79,8 +82,13 @@ fn Options.settings(self, keeps_whole: Bool) -> Settings {
   }
 }
 
-fn start_stage(commands: [Text], at: Size, is_watched: Bool) -> Tap {
-  tap.start(commands[at], writes_to_terminal: is_watched and at == commands.size - 1)
+fn Options.skips(self, at: Size) -> Bool { @skip.has(at + 1) }
+
+fn start_stage(commands: [Text], at: Size, options: Options) -> Slot<Tap> {
+  if options.skips(at) { return :skipped }
+
+  is_last = at == commands.size - 1
+  :running(tap.start(commands[at], writes_to_terminal: options.terminal and is_last))
 }
 
 // Runs a pipeline, and prints its report.
@@ -89,14 +97,15 @@ fn examine(commands: [Text], sample: Sample, options: Options, keeps_whole: Bool
   claim before tap.start(command, _) { commands.has(command) }
   claim before report.render(described, _, _, _, _) { described == commands }
 
-  var taps = List<Tap>()
-  for at in 0..commands.size { taps.push(start_stage(commands, at, options.terminal)) }
+  var slots = List<Slot<Tap>>()
+  for at in 0..commands.size { slots.push(start_stage(commands, at, options)) }
 
   settings = options.settings(keeps_whole)
-  traces = bench.run(edit taps, sample, settings, at => start_stage(commands, at, options.terminal))
+  traces = bench.run(edit slots, sample, settings, at => start_stage(commands, at, options))
   var text = report.render(commands, traces, settings, sample, options.rate)
   if options.steps {
     for at, trace in traces {
+      if options.skips(at) { continue }
       text.add("\nSteps of stage {at + 1}:\n{listing.render(trace.history)}")
     }
   }
@@ -166,6 +175,10 @@ fn main() -> u8 {
         exec.RunError(cause) => complain(1, "{cause}")
       }
     })
+  }
+
+  if options.skip.first_where(number => number > commands.size) is some(number) {
+    return complain(2, "can't skip stage {number}, since the last stage is {commands.size}")
   }
 
   sample = Sample { lines, budget: options.lines }

@@ -29,3 +29,13 @@ test "a dose that's too large to count with is refused" with scenarios {
     expect run_command("-s log cat --dose {Int.max_value()}").exit_code == 2
   })
 }
+
+test "--skip is in the help, and only takes a whole number from 1 up" with scenarios {
+  with_tool(() => {
+    expect run_command("--help").stdout.contains("--skip N")
+    for number in ["0", "-1", "1.5", "last", "1,2", "99999999999999999999"] {
+      refused = run_command("-s log cat --skip 1 --skip {number}")
+      expect refused.exit_code == 2 and refused.stdout == "" and refused.stderr.contains("--skip")
+    }
+  })
+}

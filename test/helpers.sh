@@ -192,3 +192,24 @@ for line in sys.stdin:
 PYTHON
   chmod +x only
 }
+
+# Makes ./page, which leaves pages.txt behind if it's ever started.
+write_page() {
+  cat > page <<'SH'
+#!/bin/sh
+echo started >> pages.txt
+while read -r line; do echo "$line" >> pages.txt; done
+SH
+  chmod +x page
+}
+
+never_paged() { [ ! -e pages.txt ] || complain "./page was started"; }
+
+# Checks the row and the whole paragraph of stage $1, and that nobody was paged.
+is_skipped() {
+  row "$1" 'unjudged +0 +0 +0 +0( +unknown)?$'
+  paragraph=$(printf '%s\n' "Stage $1 is unjudged." "  It was skipped, so it wasn't run.")
+  [ "$(sed -n "/^Stage $1 is unjudged/,/^\$/p" out)" = "$paragraph" ] ||
+    complain "expected stage $1 to be skipped"
+  never_paged
+}

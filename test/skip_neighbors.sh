@@ -1,0 +1,29 @@
+#!/bin/sh
+# What a skipped stage means for the stages on each side of it.
+set -eu
+. "$(dirname "$0")/helpers.sh"
+
+write_page
+
+# No line goes round it, so what a skipped filter would have discarded reaches nobody.
+examine --rate 90/m --steps --skip 2 'cat | grep ERROR | tee -a seen'
+row 1 prompt
+is_skipped 2
+row 3 'unjudged +0 +0 .* unknown'
+says 'It received no input.'
+says_line 'Steps of stage 3:'
+[ -e seen ] && [ ! -s seen ] || complain "expected stage 3 to be started, and fed nothing"
+
+examine --rate 90/m --skip 1 './page | cat'
+is_skipped 1
+ends_with 'Stage 2 is unjudged.' '  It received no input.' '' "The delay can't be estimated."
+
+# The terminal is the skipped stage's, so grep still writes to a pipe.
+examine --terminal --lines 5000 --skip 2 'grep ERROR | ./page'
+row 1 'block buffered'
+is_skipped 2
+
+# A stage is known by its number, and not by its text.
+examine --skip 2 cat cat
+row 1 prompt
+is_skipped 2
