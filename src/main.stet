@@ -19,7 +19,10 @@ import ./trial { Subject }
 // There's no other way to start a stage, so the claim on `tap.start` covers every run of one.
 claim never uses exec.start except [tap.start, pipeline.parses]
 
-// Nor is there another way to write to a stage.
+// Each of those runs goes through `start_stage`, which leaves a skipped stage alone.
+claim never uses tap.start except [start_stage]
+
+// There's only one way to write to a stage too.
 claim never uses Net.write except [tap.Tap.send, pipeline.parses]
 
 type Parts = List<Text> where it.size > 0, "give the pipeline to examine"
@@ -84,11 +87,16 @@ fn Options.settings(self, keeps_whole: Bool) -> Settings {
 
 fn Options.skips(self, at: Size) -> Bool { @skip.has(at + 1) }
 
-fn start_stage(commands: [Text], at: Size, options: Options) -> Slot<Tap> {
-  if options.skips(at) { return :skipped }
+// Starts the stage at a position, or a remedy in its place.
+fn start_stage(command: Str, at: Size, is_last: Bool, options: Options) -> Slot<Tap> {
+  // A skipped stage is never started, and no other is left out.
+  claim if options.skip.has(at + 1) { tap.start never called }
+  claim if succeeds { (result is :skipped) == options.skip.has(at + 1) }
+  claim before tap.start(started, _) { started == command }
+  claim if succeeds { result.fed().is_empty() and result.written().is_empty() }
 
-  is_last = at == commands.size - 1
-  :running(tap.start(commands[at], writes_to_terminal: options.terminal and is_last))
+  if options.skips(at) { return :skipped }
+  :running(tap.start(command, writes_to_terminal: options.terminal and is_last))
 }
 
 // Runs a pipeline, and prints its report.
@@ -97,11 +105,24 @@ fn examine(commands: [Text], sample: Sample, options: Options, keeps_whole: Bool
   claim before tap.start(command, _) { commands.has(command) }
   claim before report.render(described, _, _, _, _) { described == commands }
 
+  // No stage is started under another's number.
+  claim before start_stage(command, at, _, given) {
+    at < commands.size and command == commands[at] and given.skip == options.skip
+  }
+
+  last_at = commands.size - 1
   var slots = List<Slot<Tap>>()
-  for at in 0..commands.size { slots.push(start_stage(commands, at, options)) }
+  for at, command in commands {
+    invariant every each in slots { each.fed().is_empty() and each.written().is_empty() }
+
+    slots.push(start_stage(command, at, at == last_at, options))
+  }
 
   settings = options.settings(keeps_whole)
-  traces = bench.run(edit slots, sample, settings, at => start_stage(commands, at, options))
+  traces = bench.run(edit slots, sample, settings, at => {
+    start_stage(commands[at], at, at == last_at, options)
+  })
+
   var text = report.render(commands, traces, settings, sample, options.rate)
   if options.steps {
     for at, trace in traces {
@@ -117,6 +138,15 @@ fn examine(commands: [Text], sample: Sample, options: Options, keeps_whole: Bool
 // Tries remedies on each stage that needs one, and prints what came of them. Returns the stages
 // with their remedies, if any was offered.
 fn find_remedies(commands: [Text], traces: [Trace], options: Options) -> List<Text>? {
+  // A trial is started under the number of the stage whose remedies are being tried.
+  claim before start_stage(_, at, _, given) {
+    at < commands.size
+      and given.skip == options.skip
+      and last remedy.for_stage(commands[at]) returned _
+  }
+
+  claim if succeeds and result is some(stages) { stages.size == commands.size }
+
   print("\n")
   if not traces.any(trace => trial.needs_remedy(trace)) { print(report.nothing_to_remedy) }
 
@@ -128,7 +158,7 @@ fn find_remedies(commands: [Text], traces: [Trace], options: Options) -> List<Te
     is_last = at == commands.size - 1
     subject = Subject { command: commands[at], first_run, is_last }
     offer = subject.find_remedy(remedy.for_stage(commands[at]), settings, command => {
-      tap.start(command, writes_to_terminal: options.terminal and is_last)
+      start_stage(command, at, is_last, options)
     })
 
     print(report.remedy_lines(at, offer))
@@ -146,6 +176,13 @@ fn diagnose(commands: [Text], sample: Sample, options: Options) {
   claim before examine(examined, _, _, _) {
     every report.remedied_pipeline(printed) returned _ { printed == examined }
   }
+
+  // Every run has the same stages to skip, out of as many.
+  claim before examine(examined, _, given, _) {
+    given.skip == options.skip and examined.size == commands.size
+  }
+
+  claim before find_remedies(tried, _, given) { given.skip == options.skip and tried == commands }
 
   // Nothing more is run unless it's asked for.
   claim if not options.remedy { examine.calls.size <= 1 and find_remedies never called }

@@ -157,6 +157,8 @@ fn fits_between_bars(stage: Str, is_last: Bool) -> Bool {
 // The stages as they have to be written to be joined by bars. One that was an argument of its own
 // may have several commands, or end in a semicolon or a comment.
 pub fn joinable(stages: [Text]) -> List<Text> {
+  claim if succeeds { result.size == stages.size }
+
   List.filled_by(stages.size, at => {
     stage = trim(stages[at])
     forms: List<Text> = [stage, "\{ {stage}; }"]
