@@ -78,3 +78,89 @@ writes errors in batches of five, and has no last flush, which a script behind `
   repeated beside the pipeline that's ready to paste.
 - **A stage that can't be run twice may be called prompt,** as `mkdir lock && mawk '/ERROR/{print;fflush()}'`
   was, though it holds a line for 60 s. The report says "a line doesn't wait", and then gives its warning.
+
+## 2027-01-09, a second review, of ba3ebf5
+The code is the same as above, so those five bugs stand. I ran about 100 more pipelines, where that review
+didn't look: stages in Go and node, stages that pass some lines and hold others, last stages with no standard
+output, lines that are cut at a joint, samples with NULs, CRLF, one repeated line or 150,000 lines, and stages
+that end early, crash, detach or keep state between runs. Reports stayed the same with `--terminal` on a busy
+machine, and when the tool was suspended for 12 s. Sixty stages, a full disk and too few descriptors were all
+handled. Nothing panicked.
+
+The true waits below were measured by feeding the pipeline numbered lines, one at a time. sample.log and
+rare.log are as above.
+
+### Bugs, worst first
+**6. A stage that passes other lines at once, and holds only the errors, is called prompt with no warning.**
+This one writes errors in batches of five. Unlike bug 1's, it writes what's left at its close.
+
+    seq 5000 | awk '{ print "10:15:00", ($1 % 1000 ? "INFO " : "ERROR"), "checkout: request", $1, "took 31 ms" }' > five.log
+    linewait -s five.log -r 90/m "perl -ne '\$|=1; /ERROR/ ? push @b, \$_ : print; print splice @b if @b == 5; END { print @b }'"
+
+- Right: block buffered, or at least unjudged or warned of. A batch's first error waits for 4,000 lines, or
+  44 min. If the other lines are dropped and not passed, the report says 55.6 min. Rule 9 excuses a filter with
+  nothing in hand at the checked writes, but this one has an error in hand for four fifths of the run.
+  README.md gives that limit for a stage that keeps few lines, and this keeps them all.
+- Did: `prompt`, wait `none`, no paragraph, and "At that rate, a line doesn't wait." README.md's advice, here
+  `--dose 1 --lines 1000000`, changes nothing.
+- The same on sample.log with `| grep --line-buffered ERROR` behind it, and for a stage that holds one error
+  for 200 lines. Without `$|=1`, the wait is given as 116.7 s, and `--remedy` says that `PERLIO=:unix` makes the
+  stage prompt. Where an error happened to be in hand at the close, the stage was unjudged.
+
+**7. A node script in the last place is called block buffered, with a size, when it holds nothing or even
+writes nothing.** This pager writes each error at once. Its timer stands for any that keeps a script alive.
+
+    cat > page.js <<'END'
+    require('readline').createInterface({ input: process.stdin })
+      .on('line', l => { if (/ERROR/.test(l)) require('fs').appendFileSync('pages.out', l + '\n') })
+    setInterval(() => {}, 60000)
+    END
+    grep -v ERROR sample.log > quiet.log
+    linewait -s quiet.log -r 90/m 'node page.js'
+    linewait -s rare.log -r 90/m 'node page.js'
+
+- Right: unjudged on quiet.log, where it discards every line. SPEC.md says that such a stage "is never called
+  buffered on silence alone" (rule 1). Prompt or unjudged on rare.log (rule 7).
+- Did, after 80 to 100 s each: on quiet.log, "block buffered. It flushes 8 bytes at a time: 69 of 69 flushes
+  agree", and a wait of 5.2 min. On rare.log, "It flushes 48 bytes at a time", and 5.6 min. Both reports do
+  say that it's "judged by its other writes".
+- The same on quiet.log with `console.log` in place of the file, in three runs of three. With `| cat` after
+  that, it's rightly unjudged. A script that prints its errors once a minute got the 8-byte buffer too, and
+  behind `grep --line-buffered ERROR`, a wait of 2.6 to 2.9 h.
+- It also goes the other way. A script that prints each error 60 s late wrote nothing in the whole run, and
+  got `prompt` and "a line doesn't wait". It had no warning but that it didn't end when its input closed.
+
+**8. A line that waits for its line break is in nobody's wait.** This is the usual awk for joining a stack
+trace onto its first line. It ends each line when the next begins, so the last grep holds each error until then.
+
+    linewait -s rare.log -r 90/m 'grep --line-buffered ERROR |
+      awk -W interactive '\''/^[0-9]/{printf "\n%s", $0; next} {printf " %s", $0}'\'' | grep --line-buffered checkout'
+
+- Right: a wait of about 5.6 min, since each error comes out 500 lines late, or at least a warning. None of
+  rule 9's exceptions fits.
+- Did: all three stages prompt, no paragraph, and "At that rate, a line doesn't wait."
+- With `END{print ""}` added, it says the same, and then warns that stage 2 may hold lines, for the one byte at
+  its close. `--remedy` leads to that very pipeline from the one with no switches. Without the `END`, it says
+  "No remedy was found for stage 3", and leaves a plain `grep checkout` with a wait of 8.1 h.
+
+**9. A stage that's orphaned as it starts gets counts of 0, not `unknown`.**
+
+    linewait -s sample.log 'setsid -f grep ERROR'
+
+- Right: `unknown`, as NOTES.md says of an orphaned process, or else 411,816 and 20,616. See rule 4.
+- Did: 0 bytes read and 0 written. The harm is small, since the verdict is right, and the paragraph says that
+  the counters differ from the pipes.
+
+### For the owner to decide
+- **A NUL inside a log line is taken for a line's end,** as NOTES.md says. With one in every third line,
+  `sed -u s/a/b/` and `perl -pe '$|=1'` were block buffered, "48 to 49 bytes at a time". With 20,000 at the
+  start of sample.log, as logrotate's copytruncate can leave, `grep -a checkout` got a wait of 3.7 h, where
+  the sample's real lines make it a minute. Nothing in the report mentions the NULs.
+- **A filter that drops repeats only keeps the first pass of the sample,** so its wait is set by `--lines`.
+  `perl -ne 'print unless $s{$_}++'` got 18.5 h on sample.log. A live log's lines differ, and would fill its
+  buffer in 2 min. README.md's limits don't name this.
+- **A sample that's longer than `--lines` is cut without a word,** unless there's a `--rate` and a buffer was
+  found. On 150,000 lines whose errors begin at line 120,000, `grep ERROR` got "Try a sample with lines that it
+  keeps".
+- **A shell loop that batches five errors into a file is called prompt** if it uses `$(…)` on each, with "a line
+  doesn't wait" and no warning. README.md lists this limit, but such a loop is a likely last stage.
