@@ -205,11 +205,19 @@ SH
 
 never_paged() { [ ! -e pages.txt ] || complain "./page was started"; }
 
-# Checks the row and the whole paragraph of stage $1, and that nobody was paged.
-is_skipped() {
+# Checks that stage $1 has an empty row and just the remark $2, and that nobody was paged.
+is_left_out() {
   row "$1" 'unjudged +0 +0 +0 +0( +unknown)?$'
-  paragraph=$(printf '%s\n' "Stage $1 is unjudged." "  It was skipped, so it wasn't run.")
+  paragraph=$(printf '%s\n' "Stage $1 is unjudged." "  $2")
   [ "$(sed -n "/^Stage $1 is unjudged/,/^\$/p" out)" = "$paragraph" ] ||
-    complain "expected stage $1 to be skipped"
+    complain "expected stage $1 to be left out"
+  never_says "Steps of stage $1:"
   never_paged
+}
+
+is_skipped() { is_left_out "$1" "It was skipped, so it wasn't run."; }
+
+is_after_skipped() {
+  is_left_out "$1" \
+    "It comes after a skipped stage, so it wasn't run. To examine it, leave that stage out."
 }
