@@ -89,9 +89,10 @@ fn Options.skips(self, at: Size) -> Bool { @skip.has(at + 1) }
 
 // Starts the stage at a position, or a remedy in its place.
 fn start_stage(command: Str, at: Size, is_last: Bool, options: Options) -> Slot<Tap> {
-  // A skipped stage is never started, and no other is left out.
-  claim if options.skip.has(at + 1) { tap.start never called }
-  claim if succeeds { (result is :skipped) == options.skip.has(at + 1) }
+  // Neither a skipped stage nor any after it is ever started, and no other is left out.
+  spec is_before_all_skipped = every number in options.skip { at + 1 < number }
+  claim if tap.start called { is_before_all_skipped }
+  claim if succeeds { (result is :running(_)) == is_before_all_skipped }
   claim before tap.start(started, _) { started == command }
   claim if succeeds { result.fed().is_empty() and result.written().is_empty() }
 
