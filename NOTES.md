@@ -1,12 +1,7 @@
 # Notes
 
 ## Open questions
-- **Should lines go round a skipped stage?** Today they don't: it writes nothing, so the next stage gets no
-  input and is unjudged. With `--skip 2`, `grep ERROR | tee -a alerts.log | cut -c10-` gets no verdict, wait
-  or remedy for `cut`. "The rest of the pipeline is examined as usual" could mean that `cut` should get
-  grep's lines, but that breaks rule 5. If the skipped stage is a filter, it breaks rule 9 too: a buffer
-  behind a skipped `grep` that keeps one line in 20 would fill 20 times too fast. It would suit a `tee`, so
-  the owner may want to relax rule 5, or add a way to say that a stage passes its lines on unchanged.
+None.
 
 ## Rules that must always hold
 1. A stage that discards lines is never called buffered on silence alone.
@@ -29,7 +24,7 @@
 12. A remedy is only offered if that very command was run, and seen to do what its line says.
 13. Where output can be compared, a remedy that changed it is never offered.
 14. The printed pipeline is the one that the second report describes.
-15. A skipped stage is never started, whatever the other options.
+15. Neither a skipped stage nor any stage after it is ever started, whatever the other options.
 
 ## Other rules
 - The counters in /proc count every read and write, including libraries, error messages and temporary
@@ -107,6 +102,5 @@
 - A backslash and a line break count as space around a stage. A space that's escaped doesn't.
 - In the printed pipeline, a stage that a bar beside it would change is put in braces, as `cd logs && cat`
   is. If braces won't do, as when it ends in a comment, it's put in `sh -c '…'`.
-- A skipped stage takes no input and writes nothing. The stage after it is still started, and its input is
-  closed at once. The one before it isn't the last, so it writes to a pipe even with `--terminal`.
+- The stage before a skipped one isn't the last, so it writes to a pipe even with `--terminal`.
 - A skipped stage is written into the printed pipeline like any other, in braces if it needs them.

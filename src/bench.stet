@@ -9,9 +9,9 @@ import ./recorder { Sighting }
 import ./rerun { Transcript }
 import ./steps { Step }
 import ./timing { Restarts }
-import ./verdict { Verdict }
+import ./verdict { Skip, Verdict }
 
-pub type Ending = exited(Int) | killed(signal: Int) | stopped_by_us | skipped
+pub type Ending = exited(Int) | killed(signal: Int) | stopped_by_us | skipped(Skip)
 
 // A stage that's running. None of these waits for it, apart from `stop`.
 pub trait Stage {
@@ -72,7 +72,7 @@ pub fn Trace.verdict(self) -> Verdict {
   claim if @finding is :released { result is not :prompt }
   claim if @finding is :timer(found) and result is :timed(wait) { wait == found.wait }
 
-  if @ending is :skipped { return :unjudged(:skipped) }
+  if @ending is :skipped(skip) { return :unjudged(:skipped(skip)) }
   verdict.judge(@history, @has_read, @finding.evidence())
 }
 

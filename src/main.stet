@@ -15,6 +15,7 @@ import ./report
 import ./slot { Slot }
 import ./tap { Tap }
 import ./trial { Subject }
+import ./verdict { Skip }
 
 // There's no other way to start a stage, so the claim on `tap.start` covers every run of one.
 claim never uses exec.start except [tap.start, pipeline.parses]
@@ -38,7 +39,7 @@ data Options {
   terminal: Bool,              // have the last stage write to a terminal, and not a pipe
   steps: Bool,                 // also list each step in each stage's counters
   remedy: Bool,                // find and test a remedy for each stage that holds output
-  skip: List<StageNumber>,     // never run stage N, such as one that pages someone
+  skip: List<StageNumber>,     // never run stage N, such as a pager, or any stage after it
   lines: LineCount = 100_000,  // the most lines to feed, repeating the sample
   dose: DoseSize = 5,          // the most lines to feed at a time
   patience: Wait = 2s,         // how long to wait for a timer
@@ -85,7 +86,11 @@ fn Options.settings(self, keeps_whole: Bool) -> Settings {
   }
 }
 
-fn Options.skips(self, at: Size) -> Bool { @skip.has(at + 1) }
+// No line gets past a skipped stage, so a later one could only do harm.
+fn Options.skip_at(self, at: Size) -> Skip? {
+  if @skip.has(at + 1) { return :by_number }
+  if @skip.any(number => number <= at) { :after_another } else { none }
+}
 
 // Starts the stage at a position, or a remedy in its place.
 fn start_stage(command: Str, at: Size, is_last: Bool, options: Options) -> Slot<Tap> {
@@ -96,7 +101,7 @@ fn start_stage(command: Str, at: Size, is_last: Bool, options: Options) -> Slot<
   claim before tap.start(started, _) { started == command }
   claim if succeeds { result.fed().is_empty() and result.written().is_empty() }
 
-  if options.skips(at) { return :skipped }
+  if options.skip_at(at) is some(skip) { return :skipped(skip) }
   :running(tap.start(command, writes_to_terminal: options.terminal and is_last))
 }
 
@@ -127,7 +132,7 @@ fn examine(commands: [Text], sample: Sample, options: Options, keeps_whole: Bool
   var text = report.render(commands, traces, settings, sample, options.rate)
   if options.steps {
     for at, trace in traces {
-      if options.skips(at) { continue }
+      if trace.ending is :skipped(_) { continue }
       text.add("\nSteps of stage {at + 1}:\n{listing.render(trace.history)}")
     }
   }

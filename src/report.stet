@@ -29,15 +29,16 @@ table title(found: Verdict) -> Str {
 }
 
 table reason(doubt: Doubt) -> Str {
-  :skipped    => "It was skipped, so it wasn't run."
-  :no_input   => "It received no input."
-  :never_read => "It never read its input. Leave out the log's source, or try more --patience."
-  :silent     => "It wrote nothing, even when its input closed. Try a sample with lines that it keeps."
-  :bursts     => "It wrote in bursts, but was never caught holding anything back."
-  :late_once  => "It wrote during one pause, and not again. Try more --patience or more --lines."
-  :untimed    => "It let lines go during a pause, but no timer could be measured. Try more --patience."
-  :lingered   => "It showed signs of a timer, but a few lines outlasted a pause. It may have a buffer too."
-  :mixed      => "It replied at once to some lines, and kept others until its input closed."
+  :skipped(:by_number)     => "It was skipped, so it wasn't run."
+  :skipped(:after_another) => "It comes after a skipped stage, so it wasn't run. To examine it, leave that stage out."
+  :no_input                => "It received no input."
+  :never_read              => "It never read its input. Leave out the log's source, or try more --patience."
+  :silent                  => "It wrote nothing, even when its input closed. Try a sample with lines that it keeps."
+  :bursts                  => "It wrote in bursts, but was never caught holding anything back."
+  :late_once               => "It wrote during one pause, and not again. Try more --patience or more --lines."
+  :untimed                 => "It let lines go during a pause, but no timer could be measured. Try more --patience."
+  :lingered                => "It showed signs of a timer, but a few lines outlasted a pause. It may have a buffer too."
+  :mixed                   => "It replied at once to some lines, and kept others until its input closed."
 }
 
 fn size_note(found: Agreement, flushes: Size) -> Text {
@@ -149,7 +150,7 @@ fn mishaps(trace: Trace, settings: Settings) -> List<Text> {
     :exited(code) => if code != 0 { notes.push("It exited with status {code}.") }
     :killed(signal) => notes.push("It was killed by signal {signal}.")
     :stopped_by_us => notes.push("It didn't end when its input closed, so it was stopped.")
-    :skipped => return []  // It didn't end early, since it never began.
+    :skipped(_) => return []  // It didn't end early, since it never began.
   }
 
   if trace.last_errors.utf8_lossy().trim().lines().last() is some(message) {

@@ -1,10 +1,11 @@
 // A place in the pipeline, whose stage is running or else was skipped.
 import ./bench { Ending, Stage }
 import ./recorder { Sighting }
+import ./verdict { Skip }
 
 // Nobody knows what a skipped stage would write, so nothing is passed on in its name. To its
 // neighbors, it's a stage that ended before its first dose.
-pub type Slot<S> = running(S) | skipped
+pub type Slot<S> = running(S) | skipped(Skip)
 
 pub Slot<S: Stage> is Stage {
   spec fn fed(self) -> [u8] {
@@ -29,6 +30,9 @@ pub Slot<S: Stage> is Stage {
   }
 
   fn stop(edit self) -> Ending {
-    if edit self is :running(stage) { stage.stop() } else { :skipped }
+    match edit self {
+      :running(stage) => stage.stop()
+      :skipped(skip) => :skipped(skip)
+    }
   }
 }

@@ -16,7 +16,7 @@ type Kind = skipped | at_once | blocks | timer | at_close
 type Pipeline = List<Kind> where 1 <= it.size <= 4
 
 table slot_of(kind: Kind) -> Slot<Model> {
-  :skipped  => :skipped
+  :skipped  => :skipped(:by_number)
   :at_once  => :running(Model { habit: :at_once })
   :blocks   => :running(Model { habit: :blocks(1024) })
   :timer    => :running(Model { habit: :timer(100ms) })
@@ -28,7 +28,7 @@ test "stages are judged up to a skipped one, and no line gets past it" (pipeline
   var slots = pipeline.map(kind => slot_of(kind))
   for at, trace in run(edit slots) {
     :running(stage) = slots[at] else {
-      expect trace.verdict() == :unjudged(:skipped) and trace.history.is_empty()
+      expect trace.verdict() == :unjudged(:skipped(:by_number)) and trace.history.is_empty()
       continue
     }
 
@@ -48,7 +48,7 @@ test "stages are judged up to a skipped one, and no line gets past it" (pipeline
 test "a buffer has the same wait before a skipped stage as with that stage cut out" {
   filter = Model { habit: each(Habit.at_once, Habit.blocks(512)), keeps_one_in: 3 }
   var cut_out: List<Slot<Model>> = [:running(filter), slot_of(:blocks)]
-  var whole = cut_out + [Slot<Model>.skipped]
+  var whole = cut_out + [slot_of(:skipped)]
   rate = Rate.read("90/m") else panic("it's a rate")
   expect delay.of_stages(run(edit whole), 100, rate)
     == delay.of_stages(run(edit cut_out), 100, rate) + [delay.Delay.unknown]
@@ -56,13 +56,13 @@ test "a buffer has the same wait before a skipped stage as with that stage cut o
 
 test "a stage that's fed a summary from behind a skipped first stage gets no figure" {
   counter = Model { habit: :at_once, summary: "no errors\n".repeat(500) }
-  var slots: List<Slot<Model>> = [:skipped, :running(counter), slot_of(:blocks)]
+  var slots: List<Slot<Model>> = [slot_of(:skipped), :running(counter), slot_of(:blocks)]
   rate = Rate.read("90/m") else panic("it's a rate")
   expect delay.of_stages(run(edit slots), 100, rate).all(wait => wait is :unknown)
 }
 
 test "the whole report for a skipped stage and the one after it" {
-  var slots: List<Slot<Model>> = [:skipped, slot_of(:at_once)]
+  var slots: List<Slot<Model>> = [:skipped(:by_number), :skipped(:after_another)]
   traces = run(edit slots)
   expect report.render(["./page", "cat"], traces, settings, numbered(100), Rate.read("4/m")) == """
        stage   verdict   lines in  lines out  bytes read  bytes written  longest wait
@@ -73,7 +73,7 @@ test "the whole report for a skipped stage and the one after it" {
       It was skipped, so it wasn't run.
 
     Stage 2 is unjudged.
-      It received no input.
+      It comes after a skipped stage, so it wasn't run. To examine it, leave that stage out.
 
     The delay can't be estimated.
 

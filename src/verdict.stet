@@ -1,9 +1,12 @@
 // Classifies a stage from its steps.
 import ./steps { Step }
 
+// Why a stage isn't started.
+pub type Skip = by_number | after_another
+
 // Why a stage is left unjudged.
 pub type Doubt =
-  | skipped
+  | skipped(Skip)
   | no_input
   | never_read  // It was offered input, and took none.
   | silent      // Nothing came out, even at the close.

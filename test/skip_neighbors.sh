@@ -9,14 +9,13 @@ write_page
 examine --rate 90/m --steps --skip 2 'cat | grep ERROR | tee -a seen'
 row 1 prompt
 is_skipped 2
-row 3 'unjudged +0 +0 .* unknown'
-says 'It received no input.'
-says_line 'Steps of stage 3:'
-[ -e seen ] && [ ! -s seen ] || complain "expected stage 3 to be started, and fed nothing"
+is_after_skipped 3
+[ ! -e seen ] || complain "stage 3 was started"
 
 examine --rate 90/m --skip 1 './page | cat'
 is_skipped 1
-ends_with 'Stage 2 is unjudged.' '  It received no input.' '' "The delay can't be estimated."
+is_after_skipped 2
+ends_with '' "The delay can't be estimated."
 
 # The terminal is the skipped stage's, so grep still writes to a pipe.
 examine --terminal --lines 5000 --skip 2 'grep ERROR | ./page'

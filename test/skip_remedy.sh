@@ -27,5 +27,6 @@ echo kept > kept.txt
 remedy_briefly --terminal --steps --skip 2 'grep ERROR' 'cd . && ./page "$(./page)" > kept.txt' cat
 pipeline_is 'grep --line-buffered ERROR | { cd . && ./page "$(./page)" > kept.txt; } | cat'
 in_second_report is_skipped 2
+in_second_report is_after_skipped 3
 never_says 'Steps of stage 2:'
 [ "$(cat kept.txt)" = kept ] || complain "its redirection happened"
