@@ -221,3 +221,10 @@ is_after_skipped() {
   is_left_out "$1" \
     "It comes after a skipped stage, so it wasn't run. To examine it, leave that stage out."
 }
+
+# Checks that stage $1 is unjudged, since its other writes may not be output.
+has_unclear_writes() {
+  row "$1" 'unjudged +[0-9,]+ +unknown'
+  says "this run can't tell whether its other writes are output"
+  never_says 'judged by its other writes'
+}
