@@ -80,8 +80,13 @@ None.
 - A stage's counters are summed over its processes, from its first dose on. They're unknown if one
   can't be read or is orphaned, or if the sum goes down. A child that nobody waits for is counted only
   while it lives.
-- A last stage that sends nothing down its pipe is judged by its other writes, less its error messages.
-  A stage's error messages aren't shown, apart from the last. One at its close brings no warning.
+- A last stage that sends nothing down its pipe is only judged by its other writes, less its error messages,
+  if none of its processes has two places to write. Standard error isn't one, nor is a device on standard
+  output, or a side file that's still unwritten. Some open file must have been written, too. Failing that,
+  the stage must have no pipe, socket or eventfd, and either a device on standard output, or a file and no
+  writes yet. This goes by its descriptors just before its close, or at an earlier dose if it ends by itself.
+  Otherwise it's unjudged, its lines out are `unknown`, and `--steps` shows no output.
+- A stage's error messages aren't shown, apart from the last. One at its close brings no warning.
 - A stage that sleeps for `--patience` with a dose unread has its input closed. One that doesn't end
   after the close is stopped, once it has slept for `--patience` or run for `--time-limit`. It can still
   be caught, at the cost of a pause each time that it's run again. A slow stage that ended in its first

@@ -4,6 +4,7 @@ import tasks
 import ./filling
 import ./holding { Finding, Release }
 import ./inbox { Inbox }
+import ./outlets { Outlets }
 import ./probe { Cutoff, Need, Probe, Settings, Supply }
 import ./recorder { Sighting }
 import ./rerun { Transcript }
@@ -20,6 +21,8 @@ pub trait Stage {
 
   look(edit self) -> Sighting
     claim @fed() == (old self).fed() and @written() == (old self).written() + result.output
+
+  outlets(self) -> Outlets?  // none if they can't be read just now
 
   feed(edit self, bytes: [u8])
     claim @fed() == (old self).fed() + bytes and @written() == (old self).written()
@@ -51,8 +54,9 @@ pub data Trace {
   history: List<Step>,
   has_read: Bool = true,
   records_out: Size = 0,
-  is_redirected: Bool = false,  // Its output was measured by its counters alone.
-  is_slow: Bool = false,        // It fell behind its input, and wrote with no more.
+  is_redirected: Bool = false,       // Its output was measured by its counters alone.
+  has_unclear_writes: Bool = false,  // They may not be output, so its steps have none.
+  is_slow: Bool = false,             // It fell behind its input, and wrote with no more.
   longest_work: Duration = 0s,
   last_errors: List<u8> = [],
   cutoff: Cutoff? = none,
@@ -119,6 +123,7 @@ type Station {
   transcript: Transcript = Transcript {},
   whole_input: List<u8> = [],
   whole_output: Sha256,
+  are_writes_output: Bool = false,  // as far as its last survey could tell
 }
 
 fn Station.new(settings: Settings, is_last: Bool, now: MonotonicTime) -> Station {
@@ -244,6 +249,21 @@ fn Station.look<S: Stage>(edit self, edit stage: S, settings: Settings) -> Sight
   sighting
 }
 
+fn Station.has_other_writes(self) -> Bool {
+  @probe.recorder.is_redirected and @probe.recorder.history.any(step => step.output > 0)
+}
+
+// Looks at where a stage's writes could be going, if they don't come through its pipe.
+fn Station.survey<S: Stage>(edit self, stage: S) {
+  if not @probe.recorder.is_redirected { return }
+  found = stage.outlets() else return
+  @are_writes_output = match found {
+    :clear => true
+    :unwritten_file => not @has_other_writes()
+    :unclear => false
+  }
+}
+
 // Returns whether it did anything to the stage. `dose_size` overrides the probe's choice.
 fn Station.act<S: Stage>(
   edit self,
@@ -259,11 +279,17 @@ fn Station.act<S: Stage>(
     :dose(most_records) => {
       (dose, bytes) = @inbox.take_dose(dose_size else most_records)
       @probe.note_dose(dose, now)
+
+      // A survey is slow, and is only needed before the close in case the stage ends early.
+      if @probe.doses.is_power_of_two() { @survey(stage) }
       stage.feed(bytes)
       keep_start(edit @transcript.input, bytes, settings)
       if settings.keeps_whole { @whole_input.extend(bytes) }
     }
-    :close => stage.close_input()
+    :close => {
+      @survey(stage)
+      stage.close_input()
+    }
     :stop => @ending = stage.stop()
   }
 
@@ -304,13 +330,20 @@ fn idle(is_any_at_work: Bool) {
 }
 
 fn Station.trace(take self, settings: Settings) -> Trace {
+  has_unclear_writes = @has_other_writes() and not @are_writes_output
+  var history = copy @probe.recorder.history
+  if has_unclear_writes {
+    for edit step in history { step.output = 0 }
+  }
+
+  is_redirected = @has_other_writes() and @are_writes_output
   whole = Whole { input: take @whole_input, output_digest: @whole_output.digest() }
   Trace {
-    history: @probe.recorder.history,
+    history,
     has_read: @probe.recorder.has_read,
     records_out: @probe.recorder.records_out(),
-    is_redirected: @probe.recorder.is_redirected
-      and @probe.recorder.history.any(step => step.output > 0),
+    is_redirected,
+    has_unclear_writes,
     is_slow: @probe.recorder.is_slow(),
     longest_work: @probe.recorder.longest_work,
     last_errors: @probe.recorder.last_errors,

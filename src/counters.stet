@@ -7,9 +7,10 @@ pub data Counters {
   writes: Size = 0,   // system calls
 }
 
-fn field(file: Str, name: Str) -> Size? {
+// Reads a number from a file in /proc that has a line for each.
+pub fn field(file: Str, name: Str, radix: Int = 10) -> Size? {
   line = try file.lines().first_where(line => line.starts_with(name))
-  Size.of(try line[name.size..].trim().parse_digits(10))
+  Size.of(try line[name.size..].trim().parse_digits(radix))
 }
 
 pub fn parse(file: Str) -> Counters? {

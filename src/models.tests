@@ -2,6 +2,7 @@
 import tasks
 import ./bench { Ending, Sample, Stage, Trace }
 import ./counters { Counters }
+import ./outlets { Outlets }
 import ./probe { Settings }
 import ./recorder { Sighting }
 
@@ -222,6 +223,8 @@ pub Model is Stage {
       has_ended: @has_ended,
     }
   }
+
+  fn outlets(self) -> Outlets? { none }
 
   fn feed(edit self, bytes: [u8]) {
     if @work > 0s { _ = tasks.sleep(@work) }

@@ -1,6 +1,7 @@
 // Reads what /proc says about a process and all its descendants.
 import io
 import ./counters { Counters }
+import ./outlets { Descriptor, Kind, Target }
 
 pub data Snapshot {
   // The sum over all the processes. It's none if one of them can't be read, as under sudo.
@@ -52,6 +53,49 @@ pub fn Snapshot.has_lost_orphan(self, earlier: Snapshot) -> Bool {
   earlier.processes.any(
     pid => not @processes.has(pid) and (io.exists("/proc/{pid}") catch _ { true })
   )
+}
+
+// Reads what a descriptor leads to from its file in fdinfo.
+fn target_of(details: Str) -> Target? {
+  Target {
+    mount: try counters.field(details, "mnt_id:"),
+    inode: try counters.field(details, "ino:"),
+  }
+}
+
+// Pipes, sockets and eventfds aren't mounted anywhere.
+fn kind_on(mount: Size, mountinfo: Str) -> Kind {
+  line = mountinfo.lines().first_where(each => each.starts_with("{mount} ")) else return :channel
+  is_in_dev = line.words().get(4) is some(place) and "{place}/".starts_with("/dev/")
+  if is_in_dev { :device } else { :unwritten_file }
+}
+
+// It's none unless the descriptor is open for writing.
+fn descriptor(number: Str, details: Str, mountinfo: Str) -> Descriptor? {
+  access_mode = (try counters.field(details, "flags:", radix: 8)) & 3
+  if access_mode == 0 { return none }
+
+  target = try target_of(details)
+  has_moved = (try counters.field(details, "pos:")) > 0
+  kind = if has_moved { Kind.written_file } else { kind_on(target.mount, mountinfo) }
+  Descriptor { target, kind, is_stdout: number == "1" }
+}
+
+fn read_descriptors(root: Int) -> List<List<Descriptor>> {
+  mountinfo = io.read("/proc/{root}/mountinfo").utf8_lossy()
+  streams = [1, 2].map(number => target_of(io.read_text("/proc/{root}/fdinfo/{number}")))
+  read_tree(root).processes.map(pid => {
+    io.list_names("/proc/{pid}/fdinfo").filter_map(number => {
+      found = try descriptor(number, io.read_text("/proc/{pid}/fdinfo/{number}"), mountinfo)
+      if number == "2" or streams.has(found.target) { none } else { found }
+    })
+  })
+}
+
+// Where each process of a tree can write, apart from its standard error and the root's own streams.
+// It's none if the tree is changing, or one of them can't be read.
+pub fn descriptors(root: Int) -> List<List<Descriptor>>? {
+  read_descriptors(root) catch _ { none }
 }
 
 // Fails if this kernel lacks the files that `snapshot` reads.

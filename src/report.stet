@@ -119,6 +119,10 @@ fn evidence(trace: Trace, settings: Settings) -> List<Text> {
       at_close,
       "A larger buffer than that, or a timer of over {settings.patience}, would look the same.",
     ]
+    :unjudged(:silent) if trace.has_unclear_writes => [
+      "Nothing came through its pipe, and this run can't tell whether its other writes are output.",
+      "To examine it, have it print some lines on standard output, with no redirection.",
+    ]
     :unjudged(:silent) if not trace.last_errors.is_empty() => [
       "It wrote to standard error, but nothing came out on standard output.",
       "What goes to standard error isn't judged.",
@@ -193,12 +197,13 @@ fn stage_table(commands: [Text], traces: [Trace], delays: List<Delay>?) -> Text 
   var rows: List<List<Text>> = [heading]
   for at, trace in traces {
     moved = steps.total_counters(trace.history)
+    has_other_writes = trace.is_redirected or trace.has_unclear_writes
     var row: List<Text> = [
       "{at + 1}",
       label(commands[at]),
       title(trace.verdict()),
       steps.records_fed(trace.history).with_commas(),
-      if trace.is_redirected { "unknown" } else { trace.records_out.with_commas() },
+      if has_other_writes { "unknown" } else { trace.records_out.with_commas() },
       counter_cell(moved, known => known.read),
       counter_cell(moved, known => known.written),
     ]

@@ -1,5 +1,6 @@
 // A place in the pipeline, whose stage is running or else was skipped.
 import ./bench { Ending, Stage }
+import ./outlets { Outlets }
 import ./recorder { Sighting }
 import ./verdict { Skip }
 
@@ -18,6 +19,10 @@ pub Slot<S: Stage> is Stage {
 
   fn look(edit self) -> Sighting {
     if edit self is :running(stage) { stage.look() } else { Sighting { has_ended: true } }
+  }
+
+  fn outlets(self) -> Outlets? {
+    if self is :running(stage) { stage.outlets() } else { none }
   }
 
   fn feed(edit self, bytes: [u8]) {

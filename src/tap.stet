@@ -3,6 +3,7 @@ import error
 import exec
 import net
 import ./bench { Ending, Stage }
+import ./outlets { Outlets }
 import ./proc
 import ./recorder { Sighting }
 
@@ -160,6 +161,8 @@ pub Tap is Stage {
       has_ended: @has_ended,
     }
   }
+
+  fn outlets(self) -> Outlets? { outlets.of(try proc.descriptors(@pid)) }
 
   fn feed(edit self, bytes: [u8]) {
     @dose = concat([@dose[@sent..], bytes])

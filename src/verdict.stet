@@ -81,6 +81,9 @@ pub fn judge(history: [Step], has_read: Bool, evidence: Evidence) -> Verdict {
       or any step in history { step.output > 0 and step.cause is not :dose(_) }
   }
 
+  // One with no output at all is unjudged, whatever running it again seemed to show.
+  claim if history.all(step => step.output == 0) { result is :unjudged(_) }
+
   // No write's size or shape makes a stage buffered, since a prompt one may print anything. Nor do
   // lines that came out with no more input.
   claim if result is :block_buffered { evidence is :held }
