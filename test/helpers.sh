@@ -228,3 +228,17 @@ has_unclear_writes() {
   says "this run can't tell whether its other writes are output"
   never_says 'judged by its other writes'
 }
+
+later_input='  It wrote some lines only after later input, so it may hold them.'
+
+warning_on() { echo "Stage $1 may hold lines that this run couldn't see."; }
+
+has_remark() { sed -n "/^Stage $1 is prompt\.\$/,/^\$/p" out | grep -qxF -- "$2"; }
+
+# Checks that stage $1 is prompt with the remark $2, and that it alone is warned of.
+is_doubted() {
+  row "$1" prompt
+  has_remark "$1" "$2" || complain "expected stage $1 to have '$2'"
+  [ "$(grep -cxF -- "$2" out)" = 1 ] || complain "expected no other stage to have '$2'"
+  ends_with "At that rate, a line doesn't wait." "$(warning_on "$1")"
+}
