@@ -42,6 +42,8 @@ pub data Model {
   habit: Habit,
   keeps_one_in: Size = 1,           // 0 discards every line.
   keeps_only_errors: Bool = false,  // An error starts with E.
+  passes_others: Bool = false,      // It writes the lines that aren't errors at once.
+  drops_held: Bool = false,         // It doesn't write what it's holding at its close.
   prints_last: Size? = none,        // It prints just this many bytes of a line.
   around: (Text, Text) = ("", ""),  // It prints these before a line, and after its line break.
   heading: Text = "",               // It prints this as it starts, before any input.
@@ -63,6 +65,8 @@ pub data Model {
   block: List<u8> = [],
   unseen: List<u8> = [],
   writes: Size = 0,
+  has_old_lines: Bool = false,  // Its buffer has some from before the latest dose.
+  wrote_old_lines: Bool = false,
   is_closed: Bool = false,
   has_ended: Bool = false,
   is_stopped: Bool = false,
@@ -76,8 +80,14 @@ fn Model.write(edit self, size: Size) {
   @writes += 1
 }
 
+fn Model.write_at_once(edit self, bytes: [u8]) {
+  @block = concat([bytes, @block])
+  @write(bytes.size)
+}
+
 fn Model.flush(edit self, size: Size) {
   if size == 0 { return }
+  if @has_old_lines { @wrote_old_lines = true }
   @block.extend(@buffer[..size])
   @buffer.remove_range(0, size)
   @held_since = none
@@ -121,7 +131,11 @@ fn Model.take_line(edit self, line: [u8]) {
 
 fn Model.filter_line(edit self, line: [u8]) {
   if @habit is :idle_timer(_, true) { @held_since = Clock.monotonic() }
-  if @keeps_only_errors and not line.starts_with("E") { return }
+  if @keeps_only_errors and not line.starts_with("E") {
+    if @passes_others { @write_at_once(concat([line, "\n"])) }
+    return
+  }
+
   @lines += 1
   if @keeps_one_in == 0 or @lines % @keeps_one_in != 0 { return }
   if @habit is :one_behind { @flush(@buffer.size) }
@@ -160,6 +174,7 @@ fn Model.take_input(edit self) {
 }
 
 fn Model.end(edit self) {
+  if @drops_held { @buffer.clear() }
   @flush_joined()
   if not @has_ended {
     tens = if @counts_lines { @received.count(byte => byte == '\n').ceil_div(10) } else { 0 }
@@ -177,8 +192,7 @@ fn Model.beat(edit self, now: MonotonicTime) {
   @beat_at = last
   if now - last >= period {
     @beat_at = now
-    @block = concat(["alive\n", @block])
-    @write("alive\n".size)
+    @write_at_once("alive\n")
   }
 }
 
@@ -227,6 +241,7 @@ pub Model is Stage {
   fn outlets(self) -> Outlets? { none }
 
   fn feed(edit self, bytes: [u8]) {
+    @has_old_lines = not @buffer.is_empty()
     if @work > 0s { _ = tasks.sleep(@work) }
     if @habit is not :deaf { @received.extend(bytes) }
     if @habit is :naps(_, false) and not @delayed.is_empty() {

@@ -1,5 +1,5 @@
 import ./histories { close, dose, silence, spaced }
-import ./models { Model }
+import ./models { Bunches, Habit, Model, Quiet }
 import ./steps { Step }
 
 const log = Sample { lines: [copy "a\n".bytes], budget: 1000 }
@@ -174,4 +174,44 @@ test "a silent stage is said to have written nothing just when it wrote no messa
   remarks = evidence(trace, Settings {}).join(" ")
   expect remarks.contains("It wrote nothing") == errors.is_empty()
   expect remarks.contains("standard error isn't judged") != errors.is_empty()
+}
+
+const all_clear = "At that rate, a line doesn't wait.\n"
+
+// Runs the stages on one pass of a log whose lines all differ.
+fn report_on(edit stages: List<Model>, errors: [Bool]) -> Text {
+  sample = models.log_of(errors, errors.size)
+  traces = models.examine(edit stages, sample)
+  render(stages.map(_ => copy "stage"), traces, Settings {}, sample, Rate.read("90/m"))
+}
+
+type BatchSize = Int where 1 <= it <= 8
+
+test "there's no all-clear for a stage that wrote a line after later input, however it held it" (
+  lines: BatchSize,
+  bunches: Bunches,
+  tail: Quiet,
+  passes_others: Bool,
+  drops_held: Bool,
+) {
+  set_time_limit(120s)
+  habit = each(Habit.joins(lines, '\n'), Habit.one_behind)
+  var stages: List<Model> = [Model { habit, keeps_only_errors: true, passes_others, drops_held }]
+  text = report_on(edit stages, models.bunched(bunches, tail))
+  if stages[0].wrote_old_lines { expect not text.ends_with(all_clear) }
+}
+
+test "stages that write each line at once get the all-clear, however often the log comes round" (
+  bunches: Bunches,
+  tail: Quiet,
+  passes_others: Bool,
+  is_colored: Bool,
+) {
+  around = if is_colored { ("\u{1b}[31m", "\u{1b}[0m") } else { ("", "") }
+  filter = Model { habit: :at_once, keeps_only_errors: true, passes_others, around }
+  var stages: List<Model> = [filter, Model { habit: :at_once }]
+  sample = models.log_of(models.bunched(bunches, tail), 4000)
+  traces = models.examine(edit stages, sample)
+  expect render(["filter", "cat"], traces, Settings {}, sample, Rate.read("90/m"))
+    .ends_with(all_clear)
 }
