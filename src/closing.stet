@@ -45,7 +45,8 @@ fn Closings.rise_and_fall(self, write: [u8], input: [u8]) -> Int {
   if is_held { extra } else { 0 }
 }
 
-fn count_records(bytes: [u8]) -> Map<List<u8>, Size> {
+// How many times each record comes, apart from empty ones.
+pub fn count_records(bytes: [u8]) -> Map<List<u8>, Size> {
   claim if bytes.is_empty() { result.is_empty() }
 
   var counts = Map<List<u8>, Size>()

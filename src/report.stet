@@ -7,6 +7,7 @@ import ./counters { Counters }
 import ./delay { Delay }
 import ./probe { Settings }
 import ./rate { Rate }
+import ./signs
 import ./steps
 import ./trial { Offer }
 import ./verdict { Doubt, Verdict }
@@ -238,6 +239,17 @@ fn conclusion(delays: [Delay]) -> Text {
   }
 }
 
+// What a prompt stage's own words say against it.
+fn sign_notes(trace: Trace) -> List<Text> {
+  var notes = List<Text>()
+  if trace.verdict() is not :prompt { return notes }
+  if signs.wrote_after_later_input(trace) {
+    notes.push("It wrote some lines only after later input, so it may hold them.")
+  }
+
+  notes
+}
+
 // A run can't tell a summary from a last line, or catch a stage that it can't run again.
 fn may_hold_unseen(trace: Trace) -> Bool {
   trace.verdict() is :prompt and (steps.tally(trace.history).held > 0 or trace.finding is :failed)
@@ -254,9 +266,14 @@ pub fn render(
   claim never uses size_note except [evidence]
 
   delays = log_rate.map(given => delay.of_stages(traces, sample.lines.size, given))
-  var text = stage_table(commands, traces, delays)
+  var text = stage_table(commands, traces, delays), warnings = ""
   for at, trace in traces {
-    var remarks = evidence(trace, settings)
+    signs_seen = sign_notes(trace)
+    if may_hold_unseen(trace) or not signs_seen.is_empty() {
+      warnings.add("Stage {at + 1} may hold lines that this run couldn't see.\n")
+    }
+
+    var remarks = evidence(trace, settings) + signs_seen
     if delays is some(known) and known[at] is :at_most(_) {
       remarks.push(
         "Its wait may be well over the truth, since this run can't show when a timer's lines arrived."
@@ -277,13 +294,7 @@ pub fn render(
     text.add("The sample was only read as far as --lines. Any later lines may wait longer.\n")
   }
 
-  text.add("{conclusion(known)}\n")
-  for at, trace in traces {
-    if may_hold_unseen(trace) {
-      text.add("Stage {at + 1} may hold lines that this run couldn't see.\n")
-    }
-  }
-
+  text.add("{conclusion(known)}\n{warnings}")
   text
 }
 

@@ -1,0 +1,51 @@
+// Signs that a prompt stage may hold lines, from the text of its first run.
+//
+// A harmless stage may show them too, as `grep -B2` does, so they don't change a verdict.
+import ./bench { Trace }
+import ./closing
+import ./inbox
+
+// A dose, and where the output had got to by the next one, or by the end of the run.
+data Exchange { dose: [u8], written_to: Size }
+
+// It stops where the transcript does.
+fn exchanges(trace: Trace) -> List<Exchange> {
+  var found = List<Exchange>(), fed: Size = 0, written: Size = 0
+  for step in trace.history {
+    written += step.output
+    if written > trace.transcript.output.size { break }
+    if step.dose() is some(dose) {
+      bytes = trace.transcript.input.slice(fed, fed + dose.bytes) else break
+      found.push(Exchange { dose: bytes, written_to: written })
+      fed += dose.bytes
+    } else if edit found.last() is some(latest) {
+      latest.written_to = written
+    }
+  }
+
+  found
+}
+
+// Whether it wrote a line of an earlier dose, and more copies of it than its latest dose had. A
+// line is written once its text is, since its line break may only come with the next.
+pub fn wrote_after_later_input(trace: Trace) -> Bool {
+  lines = trace.transcript.output.split_where(byte => inbox.ends_record(byte))
+  var earlier = Set<List<u8>>(), next: Size = 0, offset: Size = 0
+  for exchange in exchanges(trace) {
+    var unwritten = closing.count_records(exchange.dose)
+    while lines.get(next) is some(line) and offset + line.size <= exchange.written_to {
+      if edit unwritten.get(line) is some(copies) and copies > 0 {
+        copies -= 1
+      } else if earlier.has(line) {
+        return true
+      }
+
+      next += 1
+      offset += line.size + 1
+    }
+
+    earlier.extend(unwritten.keys())
+  }
+
+  false
+}
