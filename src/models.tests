@@ -35,6 +35,7 @@ pub type Habit =
   | joins(lines: Size, separator: u8)  // It writes this many lines as one, as xargs does.
   | idle_timer(Duration, hears_all: Bool)  // Each line that it keeps, or any, puts its timer off.
   | one_behind  // It writes a line when it gets the next one that it keeps.
+  | unfinished(bytes: Size)  // It writes all but this much of a line's end, until the next line.
   | at_close
   | deaf  // It never reads, and never ends.
 
@@ -143,6 +144,7 @@ fn Model.filter_line(edit self, line: [u8]) {
   @buffer.extend(printed)
   match @habit {
     :at_once | :reads_blocks(_) => @flush(@buffer.size)
+    :unfinished(kept) => @flush(@buffer.size - kept)
     :blocks(size) => while @buffer.size >= size { @flush(size) }
     :whole_lines(size) => if @buffer.size >= size { @flush(@buffer.size) }
     :timer(_) => @held_since = @held_since else Clock.monotonic()

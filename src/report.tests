@@ -215,3 +215,23 @@ test "stages that write each line at once get the all-clear, however often the l
   expect render(["filter", "cat"], traces, Settings {}, sample, Rate.read("90/m"))
     .ends_with(all_clear)
 }
+
+type Ending = Int where 1 <= it <= 40  // bytes, which leaves the start of a line
+
+test "there's no all-clear if the next stage has to wait for the end of a line, whatever it lacks" (
+  ending: Ending,
+  bunches: Bunches,
+  tail: Quiet,
+  is_behind_filter: Bool,
+) {
+  set_time_limit(120s)
+  filter = Model { habit: :at_once, keeps_only_errors: true }
+  joiner = Model { ..filter, habit: :unfinished(ending), drops_held: true }
+  var stages: List<Model> = if is_behind_filter {
+    [filter, joiner, filter]
+  } else {
+    [joiner, filter]
+  }
+
+  expect not report_on(edit stages, models.bunched(bunches, tail)).ends_with(all_clear)
+}
