@@ -16,8 +16,9 @@ None.
    only in doubt for its output wasn't caught.
 9. "Waits up to about" is never well short of what the sample would see as a live log. The limits in
    README.md give the exceptions: a filter with nothing in hand at the checked writes, a prompt stage
-   whose output doesn't show that it holds lines, two buffers that are slow to get out of step, and a stage
-   that's too slow for `--rate`. A prompt stage that's in doubt gets a warning, and no wait.
+   whose output doesn't show that it holds lines, a line that waits for its line break, two buffers that are
+   slow to get out of step, and a stage that's too slow for `--rate`. A prompt stage that's in doubt gets a
+   warning, and no wait.
 10. A stage whose lines always come out within `--patience`, with no more input, is never called block
     buffered.
 11. A filter that looks at its clock on every line, and flushes if a time within `--patience` has passed,
@@ -82,6 +83,8 @@ None.
 - For the doubt on later input, lines are compared byte for byte, and empty ones are left out. A line is
   written when the last of its text is, whenever its line break comes. What comes in a pause or at the close
   goes with the latest dose.
+- For the doubt on an unfinished line, one word of any line of the input is enough, whatever its capitals. A skipped
+  stage counts as a next stage.
 - A stage's counters are summed over its processes, from its first dose on. They're unknown if one
   can't be read or is orphaned, or if the sum goes down. A child that nobody waits for is counted only
   while it lives.

@@ -240,11 +240,15 @@ fn conclusion(delays: [Delay]) -> Text {
 }
 
 // What a prompt stage's own words say against it.
-fn sign_notes(trace: Trace) -> List<Text> {
+fn sign_notes(trace: Trace, is_last: Bool) -> List<Text> {
   var notes = List<Text>()
   if trace.verdict() is not :prompt { return notes }
   if signs.wrote_after_later_input(trace) {
     notes.push("It wrote some lines only after later input, so it may hold them.")
+  }
+
+  if not is_last and signs.left_line_unfinished(trace) {
+    notes.push("It leaves a line unfinished, so the next stage may hold it.")
   }
 
   notes
@@ -268,7 +272,7 @@ pub fn render(
   delays = log_rate.map(given => delay.of_stages(traces, sample.lines.size, given))
   var text = stage_table(commands, traces, delays), warnings = ""
   for at, trace in traces {
-    signs_seen = sign_notes(trace)
+    signs_seen = sign_notes(trace, is_last: at == traces.size - 1)
     if may_hold_unseen(trace) or not signs_seen.is_empty() {
       warnings.add("Stage {at + 1} may hold lines that this run couldn't see.\n")
     }

@@ -4,6 +4,7 @@
 import ./bench { Trace }
 import ./closing
 import ./inbox
+import ./words
 
 // A dose, and where the output had got to by the next one, or by the end of the run.
 data Exchange { dose: [u8], written_to: Size }
@@ -48,4 +49,22 @@ pub fn wrote_after_later_input(trace: Trace) -> Bool {
   }
 
   false
+}
+
+// Whether it answered a dose by leaving words of its input after its last line break. A color code
+// there keeps no text from the next stage.
+pub fn left_line_unfinished(trace: Trace) -> Bool {
+  var left = Set<List<u8>>(), written: Size = 0
+  for step in trace.history {
+    answer = trace.transcript.output.slice(written, written + step.output) else break
+    written += step.output
+    if step.cause is not :dose(_) { continue }
+
+    line_start = answer.find_last_where(byte => inbox.ends_record(byte)).map(end => end + 1) else 0
+    left.extend(words.of(answer[line_start..]))
+  }
+
+  if left.is_empty() { return false }
+  lines = trace.transcript.input.split_where(byte => inbox.ends_record(byte))
+  lines.any(line => words.of(line).any(word => left.has(word)))
 }

@@ -65,3 +65,13 @@ test "it follows the rule on any doses and replies" (run: List<(List<Letter>, Li
 
   expect is_late(run.map(((dose, reply)) => (text_of(dose), text_of(reply)))) == is_in_doubt
 }
+
+test "a line is unfinished if words of the input follow the last line break of an answer" {
+  reply = each("\ndisk full", "disk full\nDISK", "[full]")
+  expect left_line_unfinished(trace_of([("disk full\n", reply), ("ok\n", "\n")]))
+}
+
+test "a decoration isn't an unfinished line, and nor is what comes at the close" {
+  reply = each("", "disk full\n", "disk full\0", "disk full\n\u{1b}[0m", "disk full\nmore> ")
+  expect not left_line_unfinished(trace_of([("disk full\n", reply)], at_close: "full"))
+}
