@@ -83,8 +83,8 @@ None.
 - For the doubt on later input, lines are compared byte for byte, and empty ones are left out. A line is
   written when the last of its text is, whenever its line break comes. What comes in a pause or at the close
   goes with the latest dose.
-- For the doubt on an unfinished line, one word of any line of the input is enough, whatever its capitals. A skipped
-  stage counts as a next stage.
+- For the doubt on an unfinished line, one word of any line of the input is enough, whatever its capitals.
+  A skipped stage counts as a next stage.
 - A stage's counters are summed over its processes, from its first dose on. They're unknown if one
   can't be read or is orphaned, or if the sum goes down. A child that nobody waits for is counted only
   while it lives.
