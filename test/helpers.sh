@@ -5,10 +5,21 @@ awk 'BEGIN {
   for (n = 1; n <= 200; n++) printf "%04d %-5s %038d\n", n, n % 10 ? "INFO" : "ERROR", n
 }' > log
 
-# Examines a pipeline, and leaves the report in the file out.
-examine() {
+# Runs the tool with just these arguments, and leaves the report in the file out.
+linewait() {
   examined="$*"
-  "$PROGRAM" --sample log --patience 1s "$@" > out 2> err || complain "exit code $?"
+  "$PROGRAM" "$@" > out 2> err || complain "exit code $?"
+}
+
+# Examines a pipeline on the log, with half the usual patience to save time.
+examine() { linewait --sample log --patience 1s "$@"; }
+
+# Checks that the tool exits with 2, and prints a message and no report.
+is_refused() {
+  examined="$*"
+  code=0
+  "$PROGRAM" --sample log "$@" > out 2> err || code=$?
+  [ "$code" = 2 ] && [ -s err ] && [ ! -s out ] || complain "expected it to be refused, and got $code"
 }
 
 complain() {
@@ -94,6 +105,8 @@ is_timed_nap() {
 }
 
 write_steady_log() { write_log 500 '$1 % 20 == 0'; }
+
+write_incident_log() { write_log 10000 '$1 <= 500'; }
 
 write_middle_log() { write_log 10000 '$1 >= 5000 && $1 < 5500'; }
 
@@ -204,6 +217,17 @@ SH
 }
 
 never_paged() { [ ! -e pages.txt ] || complain "./page was started"; }
+
+# Prints the remarks in the paragraph on stage $1.
+remarks_on() { sed -n "/^Stage $1 is [a-z ]*\.\$/,/^\$/s/^  //p" out; }
+
+# Checks all the remarks on stage $1, one for each further argument.
+has_remarks() {
+  number=$1
+  shift
+  [ "$(remarks_on "$number")" = "$(printf '%s\n' "$@")" ] ||
+    complain "expected stage $number to have just '$*'"
+}
 
 # Checks that stage $1 has an empty row and just the remark $2, and that nobody was paged.
 is_left_out() {

@@ -19,6 +19,12 @@ ends_with "At that rate, a line doesn't wait."
 examine_live --lines 10000 'grep --line-buffered ERROR | ./page'
 has_unclear_writes 2
 
+# It has two files.
+linewait -s log -r 90/m --lines 2000 'tee a.log b.log > /dev/null'
+has_unclear_writes 1
+row 1 'unjudged +2,000 +unknown +95,568 +286,704'
+ends_with "The delay can't be estimated."
+
 is_judged() {
   examine --lines 4000 --patience 300ms "$2"
   row 1 "$1"

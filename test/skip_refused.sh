@@ -6,14 +6,7 @@ set -eu
 write_steady_log
 write_page
 
-is_refused() {
-  examined="$*"
-  code=0
-  "$PROGRAM" --sample log --rate 90/m "$@" > out 2> err || code=$?
-  [ "$code" = 2 ] && [ -s err ] && [ ! -s out ] || complain "expected it to be refused, and got $code"
-  never_paged
-}
-
-for number in 0 3 last; do is_refused --skip "$number" './page | cat'; done
-is_refused --skip 2 --skip 3 ./page cat
-is_refused --skip 2 "./page | grep 'ERROR"
+for number in 0 3 last; do is_refused --rate 90/m --skip "$number" './page | cat'; done
+is_refused --rate 90/m --skip 2 --skip 3 ./page cat
+is_refused --rate 90/m --skip 2 "./page | grep 'ERROR"
+never_paged

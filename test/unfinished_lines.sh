@@ -35,3 +35,19 @@ write_steady_log
 is_all_clear 'grep --line-buffered ERROR | ./join'
 is_all_clear 'grep --line-buffered ERROR | cat'
 is_all_clear './color | grep --line-buffered checkout'
+
+# This has both doubts, and is warned of once.
+cat > worst <<'PERL'
+#!/usr/bin/perl
+$| = 1;
+while (<STDIN>) { chomp; print "\n$p" if $p; $p = $_ }
+PERL
+chmod +x worst
+
+linewait -s log -r 90/m './worst | cat'
+row 1 prompt
+row 2 prompt
+has_remarks 1 'It wrote some lines only after later input, so it may hold them.' \
+  'It leaves a line unfinished, so the next stage may hold it.'
+ends_with "At that rate, a line doesn't wait." "$(warning_on 1)"
+[ "$(grep -cxF "$(warning_on 1)" out)" = 1 ] || complain "expected just one warning"
