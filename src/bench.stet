@@ -7,6 +7,7 @@ import ./inbox { Inbox }
 import ./outlets { Outlets }
 import ./probe { Cutoff, Need, Probe, Settings, Supply }
 import ./recorder { Sighting }
+import ./records
 import ./rerun { Transcript }
 import ./steps { Step }
 import ./timing { Restarts }
@@ -35,7 +36,7 @@ pub trait Stage {
 }
 
 // The budget and the estimate both count on a line being what a dose takes for one record.
-pub type Line = List<u8> where inbox.is_one_record(it)
+pub type Line = List<u8> where records.is_one(it)
 
 // The lines are fed in order, over and over, up to `budget` in all.
 pub data Sample { lines: List<Line>, budget: Int } where lines.size > 0

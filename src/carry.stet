@@ -3,9 +3,9 @@ import ./bench { Stage, Trace }
 import ./closing
 import ./filling
 import ./holding { Suspect }
-import ./inbox
 import ./origins
 import ./probe { Settings }
+import ./records
 import ./rerun { Rerun }
 import ./steps
 
@@ -13,23 +13,18 @@ import ./steps
 // time with the buffers.
 const places_checked = [100, 62, 85, 24, 47, 71]
 
-// How much output it owed, in all, for so many records. That's less a summary of the given size.
-fn owed<S: Stage>(
-  take stage: S,
-  records: Size,
-  summary: Int,
-  trace: Trace,
-  settings: Settings,
-) -> Int {
+// How much output it owed, in all, once so many records were fed. That's less a summary of the
+// given size.
+fn owed<S: Stage>(take stage: S, fed: Size, summary: Int, trace: Trace, settings: Settings) -> Int {
   var run = Rerun.new(trace, settings)
-  run.pour(edit stage, trace.transcript.stretch(0, records))
+  run.pour(edit stage, trace.transcript.stretch(0, fed))
   written = steps.tally(run.listen(edit stage, 0s)).before_close()
   left = run.finish(stage)
 
   // If its lines are the same on each run, they show where even a summary that grows begins.
   later = trace.transcript.output.slice(written, trace.transcript.output.size) else []
   alike = closing.common_start(left.bytes, later)
-  is_repeated = later.first_items(alike).any(byte => inbox.ends_record(byte))
+  is_repeated = records.count(later.first_items(alike)) > 0
   written + if is_repeated { alike } else { left.size - summary }
 }
 
@@ -48,9 +43,9 @@ fn age_by_closing<S: Stage, E>(
   for percent in places_checked {
     flush = flushes.get((percent * flushes.size).ceil_div(100) - 1) else break
     while Clock.monotonic() - start < settings.time_limit {
-      records = Size.of(min(flush.late, flush.end - (3 * oldest / 2 + 1))) else break
-      if owed(restart(), records, summary, trace, settings) <= flush.offset + flush.size { break }
-      oldest = flush.end - records
+      fed = Size.of(min(flush.late, flush.end - (3 * oldest / 2 + 1))) else break
+      if owed(restart(), fed, summary, trace, settings) <= flush.offset + flush.size { break }
+      oldest = flush.end - fed
     }
   }
 

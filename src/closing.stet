@@ -1,5 +1,5 @@
 // Tells lines that a stage was keeping back from what it prints at the close anyway.
-import ./inbox
+import ./records
 import ./words
 
 // A summary may grow and shrink by this many bytes as the input goes on, since its figures change
@@ -13,7 +13,7 @@ const least_quoted_bytes = 4
 // What came out when a stage's input closed. A redirected stage has a size and no bytes.
 pub data Closing { size: Size = 0, bytes: List<u8> = [] }
 
-fn Closing.records(self) -> Int { @bytes.count(byte => inbox.ends_record(byte)) }
+fn Closing.records(self) -> Int { records.count(@bytes) }
 
 // What closing the input brought out at three points around one write.
 pub data Closings {
@@ -30,7 +30,7 @@ fn Closings.has_joined_lines(self, write: [u8], input: [u8]) -> Bool {
   if 3 * written.bytes() < 2 * gained.bytes() { return false }
 
   quoted = written.shared_with(words.bag(input))
-  lines = input.split_where(byte => inbox.ends_record(byte))
+  lines = records.split(input)
   quoted.bytes() > 0 and lines.all(line => quoted.without(words.bag(line)).bytes() > 0)
 }
 
@@ -45,28 +45,16 @@ fn Closings.rise_and_fall(self, write: [u8], input: [u8]) -> Int {
   if is_held { extra } else { 0 }
 }
 
-// How many times each record comes, apart from empty ones.
-pub fn count_records(bytes: [u8]) -> Map<List<u8>, Size> {
-  claim if bytes.is_empty() { result.is_empty() }
-
-  var counts = Map<List<u8>, Size>()
-  for record in bytes.split_where(byte => inbox.ends_record(byte)) {
-    if not record.is_empty() { counts.get_or_insert(record, 0) += 1 }
-  }
-
-  counts
-}
-
 // The bytes of `write` whose records were in the late closing, and not in both of the others. This
 // finds a stage that always holds as much, such as one that runs a line behind.
 fn Closings.foreseen(self, write: [u8]) -> Int {
   claim if @late.bytes.is_empty() or (@early == @late and @late == @after) { result == 0 }
 
-  early = count_records(@early.bytes)
-  late = count_records(@late.bytes)
-  after = count_records(@after.bytes)
+  early = records.copies(@early.bytes)
+  late = records.copies(@late.bytes)
+  after = records.copies(@after.bytes)
   var bytes = 0
-  for record, count in count_records(write) {
+  for record, count in records.copies(write) {
     extra = (late.get(record) else 0) - min(early.get(record) else 0, after.get(record) else 0)
     if extra > 0 { bytes += min(extra, count) * (record.size + 1) }
   }
@@ -78,10 +66,10 @@ fn Closings.foreseen(self, write: [u8]) -> Int {
 pub fn Closings.has_passing_record(self, write: [u8]) -> Bool {
   claim if @late.bytes.is_empty() or @early == @late or @late == @after { not result }
 
-  early = count_records(@early.bytes)
-  late = count_records(@late.bytes)
-  after = count_records(@after.bytes)
-  count_records(write).any((record, _) => {
+  early = records.copies(@early.bytes)
+  late = records.copies(@late.bytes)
+  after = records.copies(@after.bytes)
+  records.copies(write).any((record, _) => {
     late.has(record) and not early.has(record) and not after.has(record)
   })
 }
@@ -107,18 +95,17 @@ pub fn common_start(first: [u8], second: [u8]) -> Size {
 fn Closing.opening_of(self, write: [u8]) -> [u8] {
   common = common_start(@bytes, write)
   rest = @bytes[common..]
-  line_end = rest.find_where(byte => inbox.ends_record(byte)) else rest.size
+  line_end = records.first_end(rest) else rest.size
   is_whole = words.of(rest[..line_end]).is_empty() and not words.is_inside_word(write, common)
   if is_whole { return @bytes[..common] }
 
-  @bytes.first_items(@bytes[..common].find_last_where(byte => inbox.ends_record(byte)) else 0)
+  @bytes.first_items(records.last_end(@bytes[..common]) else 0)
 }
 
 // Whether `text`, which follows the output `before`, is mostly taken from `input`. A count of the
 // lines that were kept or discarded isn't.
 pub fn quotes(text: [u8], before: [u8], input: [u8]) -> Bool {
-  is_rest_of_line = before.last() is some(byte) and not inbox.ends_record(byte)
-  if is_rest_of_line and not text.trim().is_empty() and input.contains(text) { return true }
+  if records.is_cut(before) and not text.trim().is_empty() and input.contains(text) { return true }
 
   all = words.bag(text)
   quoted = all.shared_with(words.bag(input)).bytes()

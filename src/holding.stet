@@ -6,9 +6,9 @@ import ./bench { Stage, Trace }
 import ./carry
 import ./closing { Closing, Closings }
 import ./filling
-import ./inbox
 import ./origins
 import ./probe { Settings }
+import ./records
 import ./rerun { Outcome, Rerun, Stalled, Transcript }
 import ./steps
 import ./timing { Timer }
@@ -363,9 +363,7 @@ fn has_left_lines(trace: Trace, dose: Size) -> Bool {
   before = trace.transcript.output[..sums.before_close()]
 
   // A count may be named by a word of the log, but it's far shorter than a line.
-  is_count = 2 * left.size * trace.records_out < before.size
-    and before.last() is some(byte)
-    and inbox.ends_record(byte)
+  is_count = 2 * left.size * trace.records_out < before.size and not records.is_cut(before)
   last_gap = steps.gaps(trace.history).last() else panic("there's always a last gap")
   lately = trace.transcript.stretch(max(last_gap.from - 2 * dose, 0), last_gap.to)
   not is_count and closing.quotes(left, before, lately)

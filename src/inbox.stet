@@ -1,11 +1,6 @@
 // The bytes that wait at a joint of the pipeline, to be given out a few records at a time.
+import ./records
 import ./steps { Dose }
-
-pub fn ends_record(byte: u8) -> Bool { byte == '\n' or byte == 0 }
-
-pub fn is_one_record(bytes: [u8]) -> Bool {
-  bytes.find_where(byte => ends_record(byte)) is some(end) and end == bytes.size - 1
-}
 
 pub type Inbox {
   bytes: List<u8> = [],
@@ -33,9 +28,7 @@ pub fn Inbox.add(edit self, bytes: [u8]) {
     @given = 0
   }
 
-  if bytes.find_last_where(byte => ends_record(byte)) is some(last) {
-    @whole = @bytes.size + last + 1
-  }
+  if records.last_end(bytes) is some(last) { @whole = @bytes.size + last + 1 }
 
   @bytes.extend(bytes)
 }
@@ -56,13 +49,13 @@ pub fn Inbox.take_dose(edit self, most_records: Size) -> (Dose, List<u8>) {
   claim if (old self).has_record() and most_records > 0 { result.1.size > 0 }
 
   start = @given
-  var end = start, records: Size = 0
-  while records < most_records and end < @whole {
-    length = @bytes[end..@whole].find_where(byte => ends_record(byte))
+  var end = start, count: Size = 0
+  while count < most_records and end < @whole {
+    length = records.first_end(@bytes[end..@whole])
     end = if length is some(found) { end + found + 1 } else { @whole }
-    records += 1
+    count += 1
   }
 
   @given = end
-  (Dose { records, bytes: end - start }, copy @bytes[start..end])
+  (Dose { records: count, bytes: end - start }, copy @bytes[start..end])
 }

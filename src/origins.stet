@@ -2,7 +2,7 @@
 //
 // A timer's write may cover thousands of lines of a fast run, so its time says little about theirs.
 import ./bench { Trace }
-import ./inbox
+import ./records
 import ./steps
 import ./words
 
@@ -35,16 +35,16 @@ fn read(trace: Trace) -> (List<Words>, List<Written>)? {
   if trace.transcript.input.size < steps.bytes_fed(trace.history) { return none }
 
   var numbers = Map<List<u8>, Size>(), lines = List<Words>()
-  for line in trace.transcript.input.split_where(byte => inbox.ends_record(byte)) {
+  for line in records.split(trace.transcript.input) {
     lines.push(words.of(line).map(word => numbers.get_or_insert(word, numbers.size)).sorted())
   }
 
-  records = trace.transcript.output.split_where(byte => inbox.ends_record(byte))
+  texts = records.split(trace.transcript.output)
   var output = List<Written>(), fed: Size = 0
   for step in trace.history {
     fed += step.dose()?.records else 0
     for _ in 0..step.records {
-      known = words.of(try records.get(output.size)).filter_map(word => numbers.get(word))
+      known = words.of(try texts.get(output.size)).filter_map(word => numbers.get(word))
       output.push(Written { words: known.sorted(), fed, is_at_close: step.cause is :close })
     }
   }

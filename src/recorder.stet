@@ -1,6 +1,6 @@
 // Turns repeated looks at a stage into steps.
 import ./counters { Counters }
-import ./inbox
+import ./records
 import ./steps { Dose, Step }
 
 // Output that comes this soon after a dose is a reply to it, even if the stage slept in between.
@@ -145,10 +145,10 @@ pub fn Recorder.observe(edit self, sighting: Sighting, now: MonotonicTime) {
   @unrecorded_errors += sighting.errors.size
   @last_errors = copy concat([@last_errors, sighting.errors]).last_items(kept_error_bytes)
   @unrecorded_output += sighting.output.size
-  records = sighting.output.count(byte => inbox.ends_record(byte))
-  @unrecorded_records += records
-  @records_ended += records
-  if sighting.output.last() is some(byte) { @is_inside_record = not inbox.ends_record(byte) }
+  ended = records.count(sighting.output)
+  @unrecorded_records += ended
+  @records_ended += ended
+  if not sighting.output.is_empty() { @is_inside_record = records.is_cut(sighting.output) }
   if @history.last()?.cause is some(:dose(_) | :pause(_)) and not sighting.has_unread_input {
     @has_read = true
   }

@@ -5,6 +5,7 @@ import ./closing { Closing }
 import ./inbox { Inbox }
 import ./probe { Settings }
 import ./recorder { Recorder }
+import ./records
 import ./steps { Dose, Step }
 
 // The start of what went into a stage, and of what came out from its first dose on.
@@ -124,7 +125,7 @@ fn Rerun.feed<S: Stage>(edit self, edit stage: S, first_run: Trace, from: Size, 
 pub fn Rerun.pour<S: Stage>(edit self, edit stage: S, input: [u8]) {
   if not @settle(edit stage, 0s) { fail Stalled {} }
   @dose_at = @recorder.history.size
-  dose = Dose { records: input.count(byte => inbox.ends_record(byte)), bytes: input.size }
+  dose = Dose { records: records.count(input), bytes: input.size }
   @recorder.note_dose(dose, Clock.monotonic())
   stage.feed(input)
 }

@@ -2,8 +2,7 @@
 //
 // A harmless stage may show them too, as `grep -B2` does, so they don't change a verdict.
 import ./bench { Trace }
-import ./closing
-import ./inbox
+import ./records
 import ./words
 
 // A dose, and where the output had got to by the next one, or by the end of the run.
@@ -30,10 +29,10 @@ fn exchanges(trace: Trace) -> List<Exchange> {
 // Whether it wrote a line of an earlier dose, and more copies of it than its latest dose had. A
 // line is written once its text is, since its line break may only come with the next.
 pub fn wrote_after_later_input(trace: Trace) -> Bool {
-  lines = trace.transcript.output.split_where(byte => inbox.ends_record(byte))
+  lines = records.split(trace.transcript.output)
   var earlier = Set<List<u8>>(), next: Size = 0, offset: Size = 0
   for exchange in exchanges(trace) {
-    var unwritten = closing.count_records(exchange.dose)
+    var unwritten = records.copies(exchange.dose)
     while lines.get(next) is some(line) and offset + line.size <= exchange.written_to {
       if edit unwritten.get(line) is some(copies) and copies > 0 {
         copies -= 1
@@ -60,11 +59,10 @@ pub fn left_line_unfinished(trace: Trace) -> Bool {
     written += step.output
     if step.cause is not :dose(_) { continue }
 
-    line_start = answer.find_last_where(byte => inbox.ends_record(byte)).map(end => end + 1) else 0
-    left.extend(words.of(answer[line_start..]))
+    left.extend(words.of(records.unfinished(answer)))
   }
 
   if left.is_empty() { return false }
-  lines = trace.transcript.input.split_where(byte => inbox.ends_record(byte))
+  lines = records.split(trace.transcript.input)
   lines.any(line => words.of(line).any(word => left.has(word)))
 }

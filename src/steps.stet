@@ -1,7 +1,6 @@
 // What a stage was seen to do, one step at a time.
 import ./counters { Counters }
 
-// A record is a line, or a string that ends in NUL.
 pub data Dose { records: Size, bytes: Size }
 
 pub type Cause =

@@ -6,10 +6,10 @@
 import ./bench { Stage, Trace }
 import ./closing { Closing }
 import ./holding { Suspect }
-import ./inbox
 import ./origins
 import ./probe { Settings }
 import ./recorder
+import ./records
 import ./rerun { Rerun, Transcript }
 import ./steps { Step }
 
@@ -204,24 +204,18 @@ fn restarts<S: Stage>(
   if is_put_off(edit run, edit stage, input, discarded, wait) { :any_line } else { :kept_lines }
 }
 
-fn last_record(input: [u8]) -> [u8] {
-  before =
-    input.first_items(max(input.size - 1, 0)).find_last_where(byte => inbox.ends_record(byte))
-  input[(before.map(end => end + 1) else 0)..]
-}
-
 // Measures the timer that keeps some of the first so many records, if there is one.
 fn measure<S: Stage, E>(
-  records: Size,
+  fed: Size,
   trace: Trace,
   settings: Settings,
   restart: fn() -> S fails E,
 ) -> Timing {
-  input = trace.transcript.stretch(0, records)
-  least = least_held(Transcript { input }, records, trace, settings, () => restart())
+  input = trace.transcript.stretch(0, fed)
+  least = least_held(Transcript { input }, fed, trace, settings, () => restart())
 
   // A slow stage would add its time over the lines before the one that it keeps.
-  line = last_record(least)
+  line = records.last(least)
   var timing = if trace.is_slow { time(restart(), line, line, trace, settings) } else { :unseen }
   is_one_line = timing is not :unseen
   if not is_one_line { timing = time(restart(), least, input, trace, settings) }

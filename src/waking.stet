@@ -5,10 +5,10 @@
 import ./bench { Stage, Trace }
 import ./filling
 import ./holding { Suspect }
-import ./inbox
 import ./origins
 import ./probe { Settings }
 import ./recorder
+import ./records
 import ./rerun { Rerun }
 import ./steps { Step }
 import ./timing
@@ -126,7 +126,7 @@ fn find_lone<S: Stage, E>(
   bare = output_for(restart(), trace.transcript.stretch(0, quiet), trace, settings)
   summary = bare.left + min(bare.left, timing.summary_growth)
 
-  all = trace.transcript.input.count(byte => inbox.ends_record(byte))
+  all = records.count(trace.transcript.input)
   var too_few = quiet, owed_before = bare.total(), enough: (Size, Output)? = none
   while too_few < all and Clock.monotonic() - start < settings.time_limit {
     records = if enough is some((records, output)) {
