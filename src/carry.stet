@@ -7,7 +7,7 @@ import ./origins
 import ./probe { Settings }
 import ./records
 import ./rerun { Rerun }
-import ./steps
+import ./steps { Progress }
 
 // Which flushes are checked, in percent of the way through. They're uneven, so that they can't keep
 // time with the buffers.
@@ -55,17 +55,14 @@ fn age_by_closing<S: Stage, E>(
 // Goes by where each line of the output came from.
 fn age_by_text(trace: Trace, placed: [Size]) -> Size {
   least_flush = filling.least_flush(trace.history)
-  var fed: Size = 0, written: Size = 0, oldest: Size = 0
-  for step in trace.history {
-    before_dose = fed
-    fed += step.dose()?.records else 0
-    written += step.records
+  var oldest: Size = 0
+  for Progress { step, fed, written } in steps.progress(trace.history) {
     if step.cause is not :dose(_) or step.output < least_flush { continue }
 
     // A record that couldn't be placed, such as a heartbeat, has the origin of the one before.
     latest = placed[..written].last() else 0
     if placed[written..].first_where(origin => origin > latest) is some(next) {
-      if next <= before_dose { oldest = max(oldest, fed - next) }
+      if next <= fed - step.records_fed() { oldest = max(oldest, fed - next) }
     }
   }
 

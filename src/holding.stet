@@ -10,7 +10,7 @@ import ./origins
 import ./probe { Settings }
 import ./records
 import ./rerun { Outcome, Rerun, Stalled, Transcript }
-import ./steps
+import ./steps { Progress }
 import ./timing { Timer }
 import ./verdict { Evidence }
 import ./waking { Waking }
@@ -285,18 +285,16 @@ fn look_ahead(trace: Trace, dose: Size) -> Size? {
   if trace.history.count(step => step.records > 0) < trusted_writes { return none }
 
   placed = try origins.of(trace)
-  var fed: Size = 0, written: Size = 0, longest = 0
-  for step in trace.history {
-    fed += step.dose()?.records else 0
-    for origin in placed[written..written + step.records] {
+  var longest = 0
+  for Progress { step, fed, written } in steps.progress(trace.history) {
+    first = written - step.records
+    for origin in placed[first..written] {
       if step.cause is not :close {
         longest = max(longest, fed - origin)
-      } else if written == 0 or origin > placed[written - 1] {
+      } else if first == 0 or origin > placed[first - 1] {
         return none
       }
     }
-
-    written += step.records
   }
 
   if longest <= 3 * dose { Size(longest) } else { none }

@@ -3,7 +3,7 @@
 // A timer's write may cover thousands of lines of a fast run, so its time says little about theirs.
 import ./bench { Trace }
 import ./records
-import ./steps
+import ./steps { Progress }
 import ./words
 
 // This many records in a row may be left unplaced, as a heading or a rule between lines is.
@@ -40,9 +40,8 @@ fn read(trace: Trace) -> (List<Words>, List<Written>)? {
   }
 
   texts = records.split(trace.transcript.output)
-  var output = List<Written>(), fed: Size = 0
-  for step in trace.history {
-    fed += step.dose()?.records else 0
+  var output = List<Written>()
+  for Progress { step, fed, .. } in steps.progress(trace.history) {
     for _ in 0..step.records {
       known = words.of(try texts.get(output.size)).filter_map(word => numbers.get(word))
       output.push(Written { words: known.sorted(), fed, is_at_close: step.cause is :close })

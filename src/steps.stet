@@ -22,6 +22,8 @@ pub fn Step.dose(self) -> Dose? {
   if @cause is :dose(dose) { dose } else { none }
 }
 
+pub fn Step.records_fed(self) -> Size { @dose()?.records else 0 }
+
 pub fn Step.wrote_one_record(self) -> Bool { @records == 1 and not @cuts_a_record }
 
 // Whether output emerged during a pause.
@@ -157,9 +159,23 @@ pub fn most_records_in(steps: [Step], bytes: Size) -> Size {
   most
 }
 
-pub fn records_fed(steps: [Step]) -> Int { steps.sum(step => step.dose()?.records else 0) }
+pub fn records_fed(steps: [Step]) -> Int { steps.sum(step => step.records_fed()) }
 
 pub fn bytes_fed(steps: [Step]) -> Int { steps.sum(step => step.dose()?.bytes else 0) }
+
+// A step, and how many records had been fed and written by its end.
+pub data Progress { step: read Step, fed: Size, written: Size }
+
+pub fn progress(steps: [Step]) -> List<Progress> {
+  var found = List<Progress>(), fed: Size = 0, written: Size = 0
+  for step in steps {
+    fed += step.records_fed()
+    written += step.records
+    found.push(Progress { step, fed, written })
+  }
+
+  found
+}
 
 // How far the counters moved in all. It's none unless that's known for every step.
 pub fn total_counters(steps: [Step]) -> Counters? {

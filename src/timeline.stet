@@ -1,7 +1,7 @@
 // When each record reaches a stage. Time is counted in lines of the log, which arrive evenly.
 import ./bench { Trace }
 import ./origins
-import ./steps { Step }
+import ./steps { Progress, Step }
 import ./verdict { Verdict }
 
 // `times[n]` is when the nth record arrives, and `times[0]` is when the log starts.
@@ -84,7 +84,7 @@ pub fn Timeline.longest_spell(self, gap: F64, sample_lines: Size) -> Int {
 // couldn't be placed are taken to have come together, which makes for the longer wait.
 fn sources(verdict: Verdict, within: Size?, step: Step, since_write: Size) -> Size {
   match verdict {
-    :prompt | :unjudged(_) => step.dose()?.records else 0
+    :prompt | :unjudged(_) => step.records_fed()
     :block_buffered | :holding_everything => min(since_write, within else since_write)
     :timed(_) | :timed_on_input(_) => min(since_write, step.records)
   }
@@ -104,9 +104,8 @@ pub fn Timeline.through(self, trace: Trace, count: Size) -> Timeline {
     return Timeline { times, doubt: @doubt }
   }
 
-  var fed: Size = 0, previous: Size = 0, longest_between: Size = 0
-  for step in trace.history {
-    fed += step.dose()?.records else 0
+  var previous: Size = 0, longest_between: Size = 0
+  for Progress { step, fed, .. } in steps.progress(trace.history) {
     spread = sources(verdict, trace.releases_within(), step, fed - previous)
     for n in 1..=min(step.records, count + 1 - times.size) {
       times.push(@times[fed - spread + (n * spread).ceil_div(step.records)])
