@@ -2,120 +2,13 @@
 import sha256 { Sha256 }
 import tasks
 import ./filling
-import ./holding { Finding, Release }
+import ./holding
 import ./inbox { Inbox }
-import ./outlets { Outlets }
-import ./probe { Cutoff, Need, Probe, Settings, Supply }
-import ./recorder { Sighting }
-import ./records
-import ./rerun { Transcript }
-import ./steps { Step }
-import ./timing { Restarts }
-import ./verdict { Skip, Verdict }
-
-pub type Ending = exited(Int) | killed(signal: Int) | stopped_by_us | skipped(Skip)
-
-// A stage that's running. None of these waits for it, apart from `stop`.
-pub trait Stage {
-  spec fed(self) -> [u8]      // all that it has been given
-  spec written(self) -> [u8]  // all that it has been seen to write
-
-  look(edit self) -> Sighting
-    claim @fed() == (old self).fed() and @written() == (old self).written() + result.output
-
-  outlets(self) -> Outlets?  // none if they can't be read just now
-
-  feed(edit self, bytes: [u8])
-    claim @fed() == (old self).fed() + bytes and @written() == (old self).written()
-
-  close_input(edit self)
-    claim @fed() == (old self).fed() and @written() == (old self).written()
-
-  stop(edit self) -> Ending
-    claim @fed() == (old self).fed() and @written() == (old self).written()
-}
-
-// The budget and the estimate both count on a line being what a dose takes for one record.
-pub type Line = List<u8> where records.is_one(it)
-
-// The lines are fed in order, over and over, up to `budget` in all.
-pub data Sample { lines: List<Line>, budget: Int } where lines.size > 0
-
-// The first `count` lines of the log, which is the sample over and over.
-pub spec fn Sample.log(self, count: Int) -> [u8] {
-  if count <= 0 { [] } else { @log(count - 1) + @lines[(count - 1) % @lines.size] }
-}
-
-// All of a run, with any heading, and however long. A stage may write without end, so its output is
-// only kept as a digest.
-pub data Whole { input: List<u8>, output_digest: [u8; 32] }
-
-// All that was learned about one stage.
-pub data Trace {
-  history: List<Step>,
-  has_read: Bool = true,
-  records_out: Size = 0,
-  is_redirected: Bool = false,       // Its output was measured by its counters alone.
-  has_unclear_writes: Bool = false,  // They may not be output, so its steps have none.
-  is_slow: Bool = false,             // It fell behind its input, and wrote with no more.
-  longest_work: Duration = 0s,
-  last_errors: List<u8> = [],
-  cutoff: Cutoff? = none,
-  ending: Ending = :exited(0),
-  transcript: Transcript = Transcript {},
-  whole: Whole? = none,            // if the settings asked for it
-  finding: Finding = :not_caught,  // what running it again showed
-}
-
-pub fn Trace.verdict(self) -> Verdict {
-  claim if result is :block_buffered { @finding is :caught(_) }
-  claim if result is :timed_on_input(_) { @finding is :caught(_) | :timer_on_input(_, _) }
-  claim if @finding is :caught(_) | :timer_on_input(_, _) | :lingered | :left_lines {
-    result is not :prompt | :timed(_)
-  }
-
-  claim if @finding is :released { result is not :prompt }
-  claim if @finding is :timer(found) and result is :timed(wait) { wait == found.wait }
-
-  if @ending is :skipped(skip) { return :unjudged(:skipped(skip)) }
-  verdict.judge(@history, @has_read, @finding.evidence())
-}
-
-pub fn Trace.release(self) -> Release? {
-  if @finding is :caught(release) | :timer_on_input(_, release) { release } else { none }
-}
-
-// The most records of input that it takes to bring out a held line, if any records will do.
-pub fn Trace.releases_within(self) -> Size? {
-  if @release() is some(:within(records)) { records } else { none }
-}
-
-// The most records of input that it took to flush.
-pub fn Trace.records_to_flush(self) -> Size { @releases_within() else steps.longest_gap(@history) }
-
-// How many records of input before a flush a line has come, and still outlasted it.
-pub fn Trace.carried_age(self) -> Size {
-  if @release() is some(:by_flush(age)) { age } else { 0 }
-}
-
-pub fn Trace.restarts(self) -> Restarts {
-  if @finding is :timer(found) { found.restarts } else { :nothing }
-}
-
-// Whether it wrote by the clock, even if the clock couldn't be measured.
-pub fn Trace.has_timer(self) -> Bool {
-  @verdict() is :timed(_) | :timed_on_input(_) | :unjudged(:late_once | :untimed | :lingered)
-}
-
-// Whether catching the stage would change its verdict.
-pub fn Trace.is_in_doubt(self) -> Bool {
-  verdict.judge(@history, @has_read, :held) != verdict.judge(@history, @has_read, :nothing)
-}
-
-// Adds as much as fits to a copy of a stream.
-pub fn keep_start(edit kept: List<u8>, bytes: [u8], settings: Settings) {
-  kept.extend(bytes.first_items(settings.most_bytes - kept.size))
-}
+import ./probe { Need, Probe, Settings, Supply }
+import ./sample { Sample }
+import ./stage { Ending, Sighting, Stage }
+import ./trace { Trace, Whole }
+import ./transcript { Transcript }
 
 type Station {
   inbox: Inbox,
@@ -244,7 +137,7 @@ fn Station.look<S: Stage>(edit self, edit stage: S, settings: Settings) -> Sight
   @probe.observe(sighting, Clock.monotonic())
   if settings.keeps_whole { @whole_output.add(sighting.output) }
   if not @probe.recorder.history.is_empty() {
-    keep_start(edit @transcript.output, sighting.output, settings)
+    transcript.keep_start(edit @transcript.output, sighting.output, settings)
   }
 
   sighting
@@ -284,7 +177,7 @@ fn Station.act<S: Stage>(
       // A survey is slow, and is only needed before the close in case the stage ends early.
       if @probe.doses.is_power_of_two() { @survey(stage) }
       stage.feed(bytes)
-      keep_start(edit @transcript.input, bytes, settings)
+      transcript.keep_start(edit @transcript.input, bytes, settings)
       if settings.keeps_whole { @whole_input.extend(bytes) }
     }
     :close => {

@@ -1,14 +1,15 @@
 import ./buffer_size
 import ./models {
-  Bunches, Capacity, ClockCheck, Since, Clockwork, Habit, Model, Pace, Quiet, examine, numbered,
-  sample,
+  Bunches, Capacity, ClockCheck, Clockwork, Habit, Model, Pace, Quiet, Since, examine, numbered,
+  ten_lines,
 }
 import ./probe { DoseSize }
 import ./rate { Rate }
 import ./report
+import ./verdict { Verdict }
 
 fn traces_of(take stages: List<Model>, budget: Size = 4000) -> List<Trace> {
-  traces = examine(edit stages, sample(budget))
+  traces = examine(edit stages, ten_lines(budget))
 
   // Each stage got the start of what the one before it wrote, and none was left running.
   for at in 1..stages.size { expect stages[at - 1].sent.starts_with(stages[at].received) }
@@ -103,11 +104,11 @@ test "a stage that quits doesn't keep its neighbors from being judged" {
 
 test "the feeding stops once enough is known, and never passes the budget" {
   var known: List<Model> = [Model { habit: :at_once }]
-  _ = examine(edit known, sample(100_000))
+  _ = examine(edit known, ten_lines(100_000))
   expect known[0].lines < 200
 
   var unknown: List<Model> = [Model { habit: :at_close }]
-  _ = examine(edit unknown, sample(1234))
+  _ = examine(edit unknown, ten_lines(1234))
   expect unknown[0].lines == 1234
 }
 
@@ -161,13 +162,13 @@ test "a stage that keeps lines back is buffered, however little it writes" (
 
 test "a stage that can't be run again isn't caught, and that's known" {
   var stages: List<Model> = [Model { habit: :at_once, keeps_one_in: 20 }]
-  traces = run(edit stages, sample(4000), Settings {}, _ => Model { habit: :deaf })
+  traces = run(edit stages, ten_lines(4000), Settings {}, _ => Model { habit: :deaf })
   expect traces[0].finding == :failed and traces[0].verdict() == :prompt
 }
 
 test "a stage that answers every dose is run only once" {
   var stages: List<Model> = [Model { habit: :at_once }]
-  traces = run(edit stages, sample(4000), Settings {}, _ => panic("it was run again"))
+  traces = run(edit stages, ten_lines(4000), Settings {}, _ => panic("it was run again"))
   expect traces[0].verdict() == :prompt
 }
 

@@ -1,5 +1,4 @@
 // Finds whether a stage carries lines over a flush, as one with two buffers in a row does.
-import ./bench { Stage, Trace }
 import ./closing
 import ./filling
 import ./holding { Suspect }
@@ -7,7 +6,9 @@ import ./origins
 import ./probe { Settings }
 import ./records
 import ./rerun { Rerun }
+import ./stage { Stage }
 import ./steps { Progress }
+import ./trace { Trace }
 
 // Which flushes are checked, in percent of the way through. They're uneven, so that they can't keep
 // time with the buffers.

@@ -1,9 +1,9 @@
 // Estimates the longest that a line waits in each stage, at a given log rate.
-import ./bench { Trace }
 import ./filling
 import ./rate { Rate }
 import ./steps { Step }
 import ./timeline { Timeline }
+import ./trace { Trace }
 import ./verdict { Verdict }
 
 pub type Delay =

@@ -1,11 +1,16 @@
 import tasks
-import ./bench { Line, Sample, Stage }
 import ./models {
-  Bunches, Capacity, ClockCheck, Since, Clockwork, Errors, Habit, Model, Pace, Quiet, bunched,
-  examine, log_line, log_of, sample,
+  Bunches, Capacity, ClockCheck, Clockwork, Errors, Habit, Model, Pace, Quiet, Since, bunched,
+  examine, log_line, log_of, ten_lines,
 }
+import ./sample { Line, Sample }
+import ./stage { Stage }
 
-fn estimates(take stages: List<Model>, log_rate: Str, log: Sample = sample(20_000)) -> List<Delay> {
+fn estimates(
+  take stages: List<Model>,
+  log_rate: Str,
+  log: Sample = ten_lines(20_000),
+) -> List<Delay> {
   traces = examine(edit stages, log)
   of_stages(traces, log.lines.size, Rate.read(log_rate) else panic("the test's rate is valid"))
 }

@@ -2,16 +2,18 @@
 //
 // One run can't show this. A write that follows some silent doses may be a reply to the last of
 // them, or may have been held since the first. Only closing the input sooner tells which.
-import ./bench { Stage, Trace }
 import ./carry
 import ./closing { Closing, Closings }
 import ./filling
 import ./origins
 import ./probe { Settings }
 import ./records
-import ./rerun { Outcome, Rerun, Stalled, Transcript }
+import ./rerun { Outcome, Rerun, Stalled }
+import ./stage { Stage }
 import ./steps { Progress }
 import ./timing { Timer }
+import ./trace { Trace }
+import ./transcript { Transcript }
 import ./verdict { Evidence }
 import ./waking { Waking }
 

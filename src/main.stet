@@ -4,7 +4,7 @@ import error
 import exec
 import io
 import system
-import ./bench { Line, Sample, Trace }
+import ./bench
 import ./inbox { Inbox }
 import ./listing
 import ./pipeline { NotAPipeline }
@@ -12,10 +12,12 @@ import ./probe { DoseSize, Settings }
 import ./rate { Rate }
 import ./remedy
 import ./report
+import ./sample { Line, Sample }
 import ./slot { Slot }
+import ./stage { Skip }
 import ./tap { Tap }
+import ./trace { Trace }
 import ./trial { Subject }
-import ./verdict { Skip }
 
 // There's no other way to start a stage, so the claim on `tap.start` covers every run of one.
 claim never uses exec.start except [tap.start, pipeline.parses]

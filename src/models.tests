@@ -1,10 +1,12 @@
 // Simulated stages, whose true behavior a test knows.
 import tasks
-import ./bench { Ending, Sample, Stage, Trace }
+import ./bench
 import ./counters { Counters }
 import ./outlets { Outlets }
 import ./probe { Settings }
-import ./recorder { Sighting }
+import ./sample { Sample }
+import ./stage { Ending, Sighting, Stage }
+import ./trace { Trace }
 
 // What a stage that looks at its clock on input measures the time from.
 pub type Since = last_flush | oldest_line | last_kept_line | last_line
@@ -287,8 +289,8 @@ pub fn examine(
   )
 }
 
-// Ten lines of 40 to 49 bytes.
-pub fn sample(budget: Size) -> Sample {
+// Each has from 40 to 49 bytes.
+pub fn ten_lines(budget: Size) -> Sample {
   Sample { lines: List.filled_by(10, n => concat(["x".repeat(39 + n), "\n"])), budget }
 }
 

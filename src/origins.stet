@@ -1,9 +1,9 @@
 // Works out which record of its input each record of a stage's output came from, by their words.
 //
 // A timer's write may cover thousands of lines of a fast run, so its time says little about theirs.
-import ./bench { Trace }
 import ./records
 import ./steps { Progress }
+import ./trace { Trace }
 import ./words
 
 // This many records in a row may be left unplaced, as a heading or a rule between lines is.

@@ -1,5 +1,5 @@
-import ./rerun { Transcript }
 import ./steps { Dose, Step }
+import ./transcript { Transcript }
 
 // The stage was fed all of the input, and then wrote all of the output during a pause.
 fn trace_of(input: Str, output: Str) -> Trace {

@@ -1,5 +1,6 @@
 // Decides when to dose one stage, when to pause, and when to close its input.
-import ./recorder { Recorder, Sighting }
+import ./recorder { Recorder }
+import ./stage { Sighting }
 import ./steps { Dose, Step }
 
 const doses_before_first_pause = 8

@@ -1,6 +1,7 @@
 // Turns repeated looks at a stage into steps.
 import ./counters { Counters }
 import ./records
+import ./stage { Sighting }
 import ./steps { Dose, Step }
 
 // Output that comes this soon after a dose is a reply to it, even if the stage slept in between.
@@ -8,16 +9,6 @@ pub const reply_time = 50ms
 
 // This much of the end of a stage's error messages is kept for the report.
 const kept_error_bytes = 400
-
-// One look at a stage.
-pub data Sighting {
-  counters: Counters? = none,  // since it started
-  output: List<u8> = [],       // since the last look
-  errors: List<u8> = [],       // the same, for standard error
-  is_at_rest: Bool = true,     // It's asleep, and nothing moved during the look.
-  has_unread_input: Bool = false,
-  has_ended: Bool = false,
-}
 
 pub type Recorder {
   pub readonly history: List<Step> = [],

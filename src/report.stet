@@ -1,14 +1,15 @@
 // Words the findings for the user.
 import printf
 import unicode
-import ./bench { Sample, Trace }
 import ./buffer_size { Agreement }
 import ./counters { Counters }
 import ./delay { Delay }
 import ./probe { Settings }
 import ./rate { Rate }
+import ./sample { Sample }
 import ./signs
 import ./steps
+import ./trace { Trace }
 import ./trial { Offer }
 import ./verdict { Doubt, Verdict }
 

@@ -1,3 +1,4 @@
+import ./bench
 import ./histories { close, dose, silence, spaced }
 import ./models { Bunches, Habit, Model, Quiet }
 import ./steps { Step }

@@ -1,26 +1,14 @@
 // Runs a stage again on a stretch of its input, to see what closing it there brings out.
 import tasks
-import ./bench { Stage, Trace }
 import ./closing { Closing }
 import ./inbox { Inbox }
 import ./probe { Settings }
 import ./recorder { Recorder }
 import ./records
+import ./stage { Stage }
 import ./steps { Dose, Step }
-
-// The start of what went into a stage, and of what came out from its first dose on.
-pub data Transcript { input: List<u8> = [], output: List<u8> = [] }
-
-// The input from one record to another.
-pub fn Transcript.stretch(self, from: Size, to: Size) -> List<u8> {
-  require from <= to
-
-  var input = Inbox.new()
-  input.add(@input)
-  input.close()
-  _ = input.take_dose(from)
-  input.take_dose(to - from).1
-}
+import ./trace { Trace }
+import ./transcript
 
 // The stage didn't take its input again.
 pub data Stalled {}
@@ -63,7 +51,7 @@ fn Rerun.settle<S: Stage>(edit self, edit stage: S, quiet: Duration) -> Bool {
     sighting = stage.look()
     now = Clock.monotonic()
     @recorder.observe(sighting, now)
-    bench.keep_start(edit @output, sighting.output, @settings)
+    transcript.keep_start(edit @output, sighting.output, @settings)
     if not @recorder.is_step_open {
       still = now - @recorder.changed_at
       if sighting.has_ended { return false }

@@ -1,8 +1,8 @@
 // Signs that a prompt stage may hold lines, from the text of its first run.
 //
 // A harmless stage may show them too, as `grep -B2` does, so they don't change a verdict.
-import ./bench { Trace }
 import ./records
+import ./trace { Trace }
 import ./words
 
 // A dose, and where the output had got to by the next one, or by the end of the run.

@@ -1,5 +1,5 @@
-import ./rerun { Transcript }
 import ./steps { Dose, Step }
+import ./transcript { Transcript }
 
 // Each pair is a dose, and what the stage wrote in reply.
 fn trace_of(replies: [(Text, Text)], at_close: Str = "") -> Trace {

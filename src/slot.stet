@@ -1,8 +1,6 @@
 // A place in the pipeline, whose stage is running or else was skipped.
-import ./bench { Ending, Stage }
 import ./outlets { Outlets }
-import ./recorder { Sighting }
-import ./verdict { Skip }
+import ./stage { Ending, Sighting, Skip, Stage }
 
 // Nobody knows what a skipped stage would write, so nothing is passed on in its name. To its
 // neighbors, it's a stage that ended before its first dose.

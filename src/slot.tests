@@ -1,9 +1,10 @@
-import ./bench { Trace }
+import ./bench
 import ./delay
 import ./models { Habit, Model, numbered }
 import ./probe { Settings }
 import ./rate { Rate }
 import ./report
+import ./trace { Trace }
 
 const settings = Settings { patience: 300ms, wants_delay: true }
 

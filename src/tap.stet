@@ -2,10 +2,9 @@
 import error
 import exec
 import net
-import ./bench { Ending, Stage }
 import ./outlets { Outlets }
 import ./proc
-import ./recorder { Sighting }
+import ./stage { Ending, Sighting, Stage }
 
 // Linux adds a process's counters to its parent's when it's waited for, and hides a zombie's from
 // all but root. So each stage runs under a shell that outlives it, and whose counters then have its

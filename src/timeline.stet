@@ -1,7 +1,7 @@
 // When each record reaches a stage. Time is counted in lines of the log, which arrive evenly.
-import ./bench { Trace }
 import ./origins
 import ./steps { Progress, Step }
+import ./trace { Trace }
 import ./verdict { Verdict }
 
 // `times[n]` is when the nth record arrives, and `times[0]` is when the log starts.

@@ -1,4 +1,4 @@
-import ./steps { Dose, Step }
+import ./steps { Dose }
 
 test "the longest time for some records is found wherever it is, even round the sample's end" {
   arrivals = Timeline { times: [0, 30, 31, 32, 50, 51] }

@@ -3,15 +3,17 @@
 // The first run pauses only a few times, and can't know whether a filter has anything to write
 // then. Afterwards we know which input gives it something. That's fed all at once, so that it
 // doesn't matter where in it the kept lines are.
-import ./bench { Stage, Trace }
 import ./closing { Closing }
 import ./holding { Suspect }
 import ./origins
 import ./probe { Settings }
 import ./recorder
 import ./records
-import ./rerun { Rerun, Transcript }
+import ./rerun { Rerun }
+import ./stage { Stage }
 import ./steps { Step }
+import ./trace { Trace }
+import ./transcript { Transcript }
 
 const most_batches_checked = 3
 

@@ -1,7 +1,9 @@
 // Tries remedies on a stage that holds output, and picks the one to offer.
-import ./bench { Stage, Trace, Whole }
+import ./bench
 import ./holding
 import ./probe { Settings }
+import ./stage { Stage }
+import ./trace { Trace, Whole }
 
 // A stage, and what it did in the pipeline's run.
 pub data Subject { command: Str, first_run: read Trace, is_last: Bool }

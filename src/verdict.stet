@@ -1,8 +1,6 @@
 // Classifies a stage from its steps.
+import ./stage { Skip }
 import ./steps { Step }
-
-// Why a stage isn't started.
-pub type Skip = by_number | after_another
 
 // Why a stage is left unjudged.
 pub type Doubt =

@@ -2,7 +2,6 @@
 //
 // Such a stage is as silent in a pause as a buffer, and may have nothing in hand when the first run
 // pauses. So it's left with lines to write, and then given a pause and one more line.
-import ./bench { Stage, Trace }
 import ./filling
 import ./holding { Suspect }
 import ./origins
@@ -10,8 +9,10 @@ import ./probe { Settings }
 import ./recorder
 import ./records
 import ./rerun { Rerun }
+import ./stage { Stage }
 import ./steps { Step }
 import ./timing
+import ./trace { Trace }
 
 const most_writes_compared = 5
 
