@@ -64,7 +64,7 @@ fn Log.wait(self, timer: Duration, lines: Int, arrivals: Timeline) -> Delay {
     result.covers(timer.float_seconds()) and result.covers(F64(lines) / @rate.lines_per_second)
   }
 
-  claim (result is :at_most(_)) == (arrivals.doubt is not none)
+  claim (result is :at_most(_)) == (arrivals.uncertainty is not none)
 
   seconds = timer.float_seconds() + @seconds(lines)
   prove if timer >= 0s { timer.float_seconds() >= 0.0 }
@@ -72,10 +72,10 @@ fn Log.wait(self, timer: Duration, lines: Int, arrivals: Timeline) -> Delay {
     seconds >= timer.float_seconds() and seconds >= @seconds(lines)
   }
 
-  doubt = arrivals.doubt else return :up_to(seconds)
+  uncertainty = arrivals.uncertainty else return :up_to(seconds)
 
   // The sample repeats, so a line can't be out by more than a pass.
-  :at_most(seconds + @seconds(min(doubt, @sample_lines)))
+  :at_most(seconds + @seconds(min(uncertainty, @sample_lines)))
 }
 
 // A timer that starts again with each of these arrivals only goes off in a lull, if there is one.

@@ -422,7 +422,7 @@ pub fn check<S: Stage, E>(trace: Trace, settings: Settings, restart: fn() -> S f
   // A stage with a timer may have a buffer too, but only if something was left at the close.
   is_explained = timer is :found(_) and steps.tally(trace.history).held == 0
   var evidence = Evidence.nothing
-  if trace.is_in_doubt() and not is_explained {
+  if trace.is_worth_catching() and not is_explained {
     chosen = choose(all) + choose(brief_suspects(trace, settings.largest_dose))
     evidence = first_evidence(trace, chosen, settings, (to, pause_at) => {
       rerun.replay(restart(), 0, to, trace, settings, pause_at).closing

@@ -4,14 +4,14 @@ import unicode
 import ./buffer_size { Agreement }
 import ./counters { Counters }
 import ./delay { Delay }
+import ./doubts
 import ./probe { Settings }
 import ./rate { Rate }
 import ./sample { Sample }
-import ./signs
 import ./steps
 import ./trace { Trace }
 import ./trial { Offer }
-import ./verdict { Doubt, Verdict }
+import ./verdict { Reason, Verdict }
 
 fn counted(count: Int, noun: Str) -> Text {
   "{count.with_commas()} {noun}{if count == 1 { "" } else { "s" }}"
@@ -30,7 +30,7 @@ table title(found: Verdict) -> Str {
   :unjudged(_)        => "unjudged"
 }
 
-table reason(doubt: Doubt) -> Str {
+table explain(reason: Reason) -> Str {
   :skipped(:by_number)     => "It was skipped, so it wasn't run."
   :skipped(:after_another) => "It comes after a skipped stage, so it wasn't run. To examine it, leave that stage out."
   :no_input                => "It received no input."
@@ -129,7 +129,7 @@ fn evidence(trace: Trace, settings: Settings) -> List<Text> {
       "It wrote to standard error, but nothing came out on standard output.",
       "What goes to standard error isn't judged.",
     ]
-    :unjudged(doubt) => [reason(doubt)]
+    :unjudged(reason) => [explain(reason)]
   }
 }
 
@@ -241,14 +241,14 @@ fn conclusion(delays: [Delay]) -> Text {
 }
 
 // What a prompt stage's own words say against it.
-fn sign_notes(trace: Trace, is_last: Bool) -> List<Text> {
+fn doubt_notes(trace: Trace, is_last: Bool) -> List<Text> {
   var notes = List<Text>()
   if trace.verdict() is not :prompt { return notes }
-  if signs.wrote_after_later_input(trace) {
+  if doubts.wrote_after_later_input(trace) {
     notes.push("It wrote some lines only after later input, so it may hold them.")
   }
 
-  if not is_last and signs.left_line_unfinished(trace) {
+  if not is_last and doubts.left_line_unfinished(trace) {
     notes.push("It leaves a line unfinished, so the next stage may hold it.")
   }
 
@@ -273,12 +273,12 @@ pub fn render(
   delays = log_rate.map(given => delay.of_stages(traces, sample.lines.size, given))
   var text = stage_table(commands, traces, delays), warnings = ""
   for at, trace in traces {
-    signs_seen = sign_notes(trace, is_last: at == traces.size - 1)
-    if may_hold_unseen(trace) or not signs_seen.is_empty() {
+    doubted = doubt_notes(trace, is_last: at == traces.size - 1)
+    if may_hold_unseen(trace) or not doubted.is_empty() {
       warnings.add("Stage {at + 1} may hold lines that this run couldn't see.\n")
     }
 
-    var remarks = evidence(trace, settings) + signs_seen
+    var remarks = evidence(trace, settings) + doubted
     if delays is some(known) and known[at] is :at_most(_) {
       remarks.push(
         "Its wait may be well over the truth, since this run can't show when a timer's lines arrived."

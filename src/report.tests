@@ -127,10 +127,10 @@ test "a report only names a size that three flushes and most of them had" (
   expect text.contains("It flushes 4,09") == (finding == :caught and large >= 3 and large > small)
 }
 
-// The remarks by which a prompt stage's paragraph doubts its verdict.
-const doubts: List<Text> = ["That may be a summary", "it may hold lines unseen"]
+// The remarks by which a prompt stage's paragraph says that it may hold lines.
+const cautions: List<Text> = ["That may be a summary", "it may hold lines unseen"]
 
-test "a report with a wait ends by naming each prompt stage that its paragraph doubts" (
+test "a report with a wait ends by naming each prompt stage whose paragraph has a caution" (
   first: (Seen, Bool, Bool),
   others: List<(Seen, Bool, Bool)>,
   has_rate: Bool,
@@ -147,7 +147,7 @@ test "a report with a wait ends by naming each prompt stage that its paragraph d
   var warnings = List<Text>()
   for paragraph in text.split_text("\n\n") {
     (stage, some(remarks)) = paragraph.cut_text(" is prompt.\n") else continue
-    if has_rate and doubts.any(doubt => remarks.contains(doubt)) {
+    if has_rate and cautions.any(caution => remarks.contains(caution)) {
       warnings.push("{stage} may hold lines that this run couldn't see.\n")
     }
   }

@@ -8,7 +8,7 @@ import ./verdict { Verdict }
 pub type Timeline {
   times: List<Size>,
   // How much sooner a record may have arrived, if an earlier timer's lines couldn't be placed.
-  pub readonly doubt: Size? = none,
+  pub readonly uncertainty: Size? = none,
 } where times.size > 0
   claim @times[0] == 0
 
@@ -101,7 +101,7 @@ pub fn Timeline.through(self, trace: Trace, count: Size) -> Timeline {
   hides_origins = trace.has_timer() or trace.releases_within() is not none
   if hides_origins and origins.of(trace) is some(placed) {
     times.append(placed.first_items(count + 1 - times.size).map(origin => @times[origin]))
-    return Timeline { times, doubt: @doubt }
+    return Timeline { times, uncertainty: @uncertainty }
   }
 
   var previous: Size = 0, longest_between: Size = 0
@@ -119,6 +119,10 @@ pub fn Timeline.through(self, trace: Trace, count: Size) -> Timeline {
 
   Timeline {
     times,
-    doubt: if trace.has_timer() { (@doubt else 0) + longest_between } else { @doubt },
+    uncertainty: if trace.has_timer() {
+      (@uncertainty else 0) + longest_between
+    } else {
+      @uncertainty
+    },
   }
 }

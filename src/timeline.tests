@@ -13,5 +13,5 @@ test "a timer's lines that can't be placed may be out by its longest time betwee
     Step { cause: :pause(1s), output: 6, records: 1 },
   ])
 
-  expect of_log(100).through(Trace { history, records_out: 3 }, 3).doubt == 70
+  expect of_log(100).through(Trace { history, records_out: 3 }, 3).uncertainty == 70
 }

@@ -68,6 +68,6 @@ pub fn Trace.has_timer(self) -> Bool {
 }
 
 // Whether catching the stage would change its verdict.
-pub fn Trace.is_in_doubt(self) -> Bool {
+pub fn Trace.is_worth_catching(self) -> Bool {
   verdict.judge(@history, @has_read, :held) != verdict.judge(@history, @has_read, :nothing)
 }

@@ -3,7 +3,7 @@ import ./stage { Skip }
 import ./steps { Step }
 
 // Why a stage is left unjudged.
-pub type Doubt =
+pub type Reason =
   | skipped(Skip)
   | no_input
   | never_read  // It was offered input, and took none.
@@ -20,7 +20,7 @@ pub type Verdict =
   | timed(Duration)
   | timed_on_input(at_most: Duration)  // Its timer is only checked when a line arrives.
   | holding_everything
-  | unjudged(Doubt)
+  | unjudged(Reason)
 
 // What running a stage again showed about the lines that it writes after more input.
 pub type Evidence =

@@ -1,5 +1,5 @@
 #!/bin/sh
-# A report ends with its wait if no prompt stage is in doubt.
+# A report ends with its wait if there is no prompt stage to warn of.
 set -eu
 . "$(dirname "$0")/helpers.sh"
 

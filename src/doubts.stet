@@ -1,6 +1,6 @@
-// Signs that a prompt stage may hold lines, from the text of its first run.
+// Doubts about a prompt stage, which the text of its first run may raise.
 //
-// A harmless stage may show them too, as `grep -B2` does, so they don't change a verdict.
+// A harmless stage may raise them too, as `grep -B2` does, so they don't change a verdict.
 import ./records
 import ./trace { Trace }
 import ./words
