@@ -7,7 +7,7 @@ import ./inbox { Inbox }
 import ./probe { Need, Probe, Settings, Supply }
 import ./sample { Sample }
 import ./stage { Ending, Sighting, Stage }
-import ./trace { Trace, Whole }
+import ./trace { Route, Trace, Whole }
 import ./transcript { Transcript }
 
 type Station {
@@ -17,7 +17,7 @@ type Station {
   transcript: Transcript = Transcript {},
   whole_input: List<u8> = [],
   whole_output: Sha256,
-  are_writes_output: Bool = false,  // as far as its last survey could tell
+  surveyed: Route = :unclear,  // where any other writes go, as far as its last survey could tell
 }
 
 fn Station.new(settings: Settings, is_last: Bool, now: MonotonicTime) -> Station {
@@ -143,18 +143,14 @@ fn Station.look<S: Stage>(edit self, edit stage: S, settings: Settings) -> Sight
   sighting
 }
 
-fn Station.has_other_writes(self) -> Bool {
-  @probe.recorder.is_redirected and @probe.recorder.history.any(step => step.output > 0)
-}
-
 // Looks at where a stage's writes could be going, if they don't come through its pipe.
 fn Station.survey<S: Stage>(edit self, stage: S) {
-  if not @probe.recorder.is_redirected { return }
+  if not @probe.recorder.counts_all_writes { return }
   found = stage.outlets() else return
-  @are_writes_output = match found {
-    :clear => true
-    :unwritten_file => not @has_other_writes()
-    :unclear => false
+  @surveyed = match found {
+    :clear => :redirected
+    :unwritten_file => if @probe.recorder.has_other_writes() { :unclear } else { :redirected }
+    :unclear => :unclear
   }
 }
 
@@ -224,20 +220,18 @@ fn idle(is_any_at_work: Bool) {
 }
 
 fn Station.trace(take self, settings: Settings) -> Trace {
-  has_unclear_writes = @has_other_writes() and not @are_writes_output
+  route: Route = if @probe.recorder.has_other_writes() { @surveyed } else { :pipe }
   var history = copy @probe.recorder.history
-  if has_unclear_writes {
+  if route is :unclear {
     for edit step in history { step.output = 0 }
   }
 
-  is_redirected = @has_other_writes() and @are_writes_output
   whole = Whole { input: take @whole_input, output_digest: @whole_output.digest() }
   Trace {
     history,
     has_read: @probe.recorder.has_read,
     records_out: @probe.recorder.records_out(),
-    is_redirected,
-    has_unclear_writes,
+    route,
     is_slow: @probe.recorder.is_slow(),
     longest_work: @probe.recorder.longest_work,
     last_errors: @probe.recorder.last_errors,

@@ -108,7 +108,7 @@ fn suspects(trace: Trace, largest_dose: Size) -> List<Suspect> {
 // The writes that may begin with a line or two from the dose before. Each follows a short silence
 // or a cut line. If anything was left at the close, any write may.
 fn brief_suspects(trace: Trace, largest_dose: Size) -> List<Suspect> {
-  is_by_text = not trace.is_redirected
+  is_by_text = trace.route is not :redirected
   may_run_behind = is_by_text and steps.tally(trace.history).held > 0
   writes(trace).filter_map(write => {
     is_short_silence = 0 < write.late - write.previous <= largest_dose

@@ -72,7 +72,8 @@ pub type Probe {
   }
 
 pub fn Probe.new(settings: Settings, is_last: Bool, now: MonotonicTime) -> Probe {
-  Probe { recorder: Recorder.new(settings.patience, is_last, now), settings, looked_at: now }
+  recorder = Recorder.new(settings.patience, counts_all_writes: is_last, now: now)
+  Probe { recorder, settings, looked_at: now }
 }
 
 pub fn Probe.is_feeding(self) -> Bool { @phase is :feeding }
@@ -93,11 +94,11 @@ pub fn Probe.wants_look(self, now: MonotonicTime) -> Bool {
 // record.
 pub fn Probe.next_dose_size(self) -> Size { @doses % @settings.largest_dose + 1 }
 
-fn is_enough(history: [Step], is_redirected: Bool, wants_delay: Bool) -> Bool {
+fn is_enough(history: [Step], counts_all_writes: Bool, wants_delay: Bool) -> Bool {
   sums = steps.tally(history)
   if sums.is_mostly_answered() {
     // These writes may be a side log, and the real output may be in a buffer that has yet to fill.
-    return not is_redirected and history.count(step => step.output > 0) >= enough_replies
+    return not counts_all_writes and history.count(step => step.output > 0) >= enough_replies
   }
 
   if history.count(step => step.is_late()) >= enough_late_outputs { return true }
@@ -147,7 +148,7 @@ pub fn Probe.observe(edit self, sighting: Sighting, now: MonotonicTime) {
 }
 
 fn Probe.review(edit self) {
-  @has_enough = is_enough(@recorder.history, @recorder.is_redirected, @settings.wants_delay)
+  @has_enough = is_enough(@recorder.history, @recorder.counts_all_writes, @settings.wants_delay)
   @reviewed_steps = @recorder.history.size
 }
 

@@ -23,7 +23,7 @@ pub type Recorder {
   has_written_late: Bool = false,
   // The last stage may send its output to a file, as with `>> alerts.log`. So until something comes
   // through its pipe, its output is taken to be all that it writes, apart from error messages.
-  pub readonly is_redirected: Bool,
+  pub readonly counts_all_writes: Bool,
   patience: Duration,
   mark: Counters? = none,  // the counters where the last step ended
   marked_at: MonotonicTime,
@@ -37,10 +37,10 @@ pub type Recorder {
   waiting_since: MonotonicTime,
 }
 
-pub fn Recorder.new(patience: Duration, is_last: Bool, now: MonotonicTime) -> Recorder {
+pub fn Recorder.new(patience: Duration, counts_all_writes: Bool, now: MonotonicTime) -> Recorder {
   Recorder {
     patience,
-    is_redirected: is_last,
+    counts_all_writes,
     dosed_at: now,
     changed_at: now,
     marked_at: now,
@@ -50,6 +50,11 @@ pub fn Recorder.new(patience: Duration, is_last: Bool, now: MonotonicTime) -> Re
 
 pub fn Recorder.records_out(self) -> Int {
   @records_ended + if @is_inside_record { 1 } else { 0 }
+}
+
+// Whether all the output in its steps went somewhere other than its pipe.
+pub fn Recorder.has_other_writes(self) -> Bool {
+  @counts_all_writes and @history.any(step => step.output > 0)
 }
 
 // Whether it sleeps over its lines one after another, as a lookup does. Those that it hasn't come
@@ -108,7 +113,7 @@ fn Recorder.add_to_last_step(edit self, reading: Counters?, now: MonotonicTime) 
   moved = counters.difference(@mark, reading)
   step.counters = counters.sum(step.counters, moved)
   @changed_at = now
-  output = if @is_redirected and moved is some(known) {
+  output = if @counts_all_writes and moved is some(known) {
     known.written - @unrecorded_errors
   } else {
     @unrecorded_output
@@ -128,8 +133,8 @@ fn Recorder.add_to_last_step(edit self, reading: Counters?, now: MonotonicTime) 
 }
 
 pub fn Recorder.observe(edit self, sighting: Sighting, now: MonotonicTime) {
-  if @is_redirected and not sighting.output.is_empty() {
-    @is_redirected = false
+  if @counts_all_writes and not sighting.output.is_empty() {
+    @counts_all_writes = false
     for edit step in @history { step.output = 0 }
   }
 

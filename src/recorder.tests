@@ -9,7 +9,7 @@ fn Recorder.see(edit self, read: Size, written: Size, output: Str = "", is_at_re
 
 // The stage has read 5,000 bytes of libraries and printed a heading, and has just had a dose.
 fn dosed() -> Recorder {
-  var recorder = Recorder.new(2s, is_last: false, now: Clock.monotonic())
+  var recorder = Recorder.new(2s, counts_all_writes: false, now: Clock.monotonic())
   recorder.see(5000, 2, "#\n")
   recorder.note_dose(two_lines, Clock.monotonic())
   recorder
@@ -91,16 +91,16 @@ test "the steps add up to exactly what the counters and the pipe showed" (looks:
 }
 
 test "the last stage's other writes stand for its output until its pipe has some" {
-  var recorder = Recorder.new(2s, is_last: true, now: Clock.monotonic())
+  var recorder = Recorder.new(2s, counts_all_writes: true, now: Clock.monotonic())
   recorder.see(0, 0)
   recorder.note_dose(two_lines, Clock.monotonic())
   warned = Sighting { counters: Counters { read: 10, written: 15 }, errors: "oops\n".bytes }
   recorder.observe(warned, Clock.monotonic())
-  expect recorder.is_redirected and recorder.history.map(step => step.output) == [10]
+  expect recorder.counts_all_writes and recorder.history.map(step => step.output) == [10]
 
   recorder.note_dose(two_lines, Clock.monotonic())
   recorder.see(20, 27, "a\n")
-  expect not recorder.is_redirected and recorder.history.map(step => step.output) == [0, 2]
+  expect not recorder.counts_all_writes and recorder.history.map(step => step.output) == [0, 2]
 }
 
 test "a wait isn't timed from before its dose, or from before a whole pause" {

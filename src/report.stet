@@ -30,17 +30,25 @@ table title(found: Verdict) -> Str {
   :unjudged(_)        => "unjudged"
 }
 
-table explain(reason: Reason) -> Str {
-  :skipped(:by_number)     => "It was skipped, so it wasn't run."
-  :skipped(:after_another) => "It comes after a skipped stage, so it wasn't run. To examine it, leave that stage out."
-  :no_input                => "It received no input."
-  :never_read              => "It never read its input. Leave out the log's source, or try more --patience."
-  :silent                  => "It wrote nothing, even when its input closed. Try a sample with lines that it keeps."
-  :bursts                  => "It wrote in bursts, but was never caught holding anything back."
-  :late_once               => "It wrote during one pause, and not again. Try more --patience or more --lines."
-  :untimed                 => "It let lines go during a pause, but no timer could be measured. Try more --patience."
-  :lingered                => "It showed signs of a timer, but a few lines outlasted a pause. It may have a buffer too."
-  :mixed                   => "It replied at once to some lines, and kept others until its input closed."
+table explain(reason: Reason) -> List<Text> {
+  :skipped(:by_number)     => ["It was skipped, so it wasn't run."]
+  :skipped(:after_another) => ["It comes after a skipped stage, so it wasn't run. To examine it, leave that stage out."]
+  :no_input                => ["It received no input."]
+  :never_read              => ["It never read its input. Leave out the log's source, or try more --patience."]
+  :silent                  => ["It wrote nothing, even when its input closed. Try a sample with lines that it keeps."]
+  :only_errors             => [
+    "It wrote to standard error, but nothing came out on standard output.",
+    "What goes to standard error isn't judged.",
+  ]
+  :unclear_writes          => [
+    "Nothing came through its pipe, and this run can't tell whether its other writes are output.",
+    "To examine it, have it print some lines on standard output, with no redirection.",
+  ]
+  :bursts                  => ["It wrote in bursts, but was never caught holding anything back."]
+  :late_once               => ["It wrote during one pause, and not again. Try more --patience or more --lines."]
+  :untimed                 => ["It let lines go during a pause, but no timer could be measured. Try more --patience."]
+  :lingered                => ["It showed signs of a timer, but a few lines outlasted a pause. It may have a buffer too."]
+  :mixed                   => ["It replied at once to some lines, and kept others until its input closed."]
 }
 
 fn size_note(found: Agreement, flushes: Size) -> Text {
@@ -121,15 +129,7 @@ fn evidence(trace: Trace, settings: Settings) -> List<Text> {
       at_close,
       "A larger buffer than that, or a timer of over {settings.patience}, would look the same.",
     ]
-    :unjudged(:silent) if trace.has_unclear_writes => [
-      "Nothing came through its pipe, and this run can't tell whether its other writes are output.",
-      "To examine it, have it print some lines on standard output, with no redirection.",
-    ]
-    :unjudged(:silent) if not trace.last_errors.is_empty() => [
-      "It wrote to standard error, but nothing came out on standard output.",
-      "What goes to standard error isn't judged.",
-    ]
-    :unjudged(reason) => [explain(reason)]
+    :unjudged(reason) => explain(reason)
   }
 }
 
@@ -170,7 +170,7 @@ fn mishaps(trace: Trace, settings: Settings) -> List<Text> {
 fn counter_notes(trace: Trace) -> List<Text> {
   moved = steps.total_counters(trace.history)
     else return ["Its counters are unknown, since one of its processes was hidden or orphaned."]
-  if trace.is_redirected {
+  if trace.route is :redirected {
     return ["Nothing came through its pipe, so it's judged by its other writes."]
   }
 
@@ -199,13 +199,12 @@ fn stage_table(commands: [Text], traces: [Trace], delays: List<Delay>?) -> Text 
   var rows: List<List<Text>> = [heading]
   for at, trace in traces {
     moved = steps.total_counters(trace.history)
-    has_other_writes = trace.is_redirected or trace.has_unclear_writes
     var row: List<Text> = [
       "{at + 1}",
       label(commands[at]),
       title(trace.verdict()),
       steps.records_fed(trace.history).with_commas(),
-      if has_other_writes { "unknown" } else { trace.records_out.with_commas() },
+      if trace.route is :pipe { trace.records_out.with_commas() } else { "unknown" },
       counter_cell(moved, known => known.read),
       counter_cell(moved, known => known.written),
     ]

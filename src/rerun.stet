@@ -27,7 +27,7 @@ pub type Rerun {
 
 pub fn Rerun.new(first_run: Trace, settings: Settings, pause_at: Size? = none) -> Rerun {
   now = Clock.monotonic()
-  recorder = Recorder.new(settings.patience, first_run.is_redirected, now)
+  recorder = Recorder.new(settings.patience, first_run.route is :redirected, now)
 
   // A slow stage may sleep through its backlog without a write. If it ended before, it will again.
   will_end = first_run.is_slow and first_run.ending is not :stopped_by_us

@@ -5,19 +5,27 @@ import ./stage { Ending }
 import ./steps { Step }
 import ./timing { Restarts }
 import ./transcript { Transcript }
-import ./verdict { Verdict }
+import ./verdict { Reason, Verdict }
 
 // All of a run, with any heading, and however long. A stage may write without end, so its output is
 // only kept as a digest.
 pub data Whole { input: List<u8>, output_digest: [u8; 32] }
 
+// Where a stage's output went.
+pub type Route =
+  | pipe
+  // A last stage sent nothing down its pipe, and its other writes had one place to go. They're its
+  // output, which was measured by its counters alone.
+  | redirected
+  // The same, but its other writes may not be output. So its steps have none.
+  | unclear
+
 pub data Trace {
   history: List<Step>,
   has_read: Bool = true,
   records_out: Size = 0,
-  is_redirected: Bool = false,       // Its output was measured by its counters alone.
-  has_unclear_writes: Bool = false,  // They may not be output, so its steps have none.
-  is_slow: Bool = false,             // It fell behind its input, and wrote with no more.
+  route: Route = :pipe,
+  is_slow: Bool = false,  // It fell behind its input, and wrote with no more.
   longest_work: Duration = 0s,
   last_errors: List<u8> = [],
   cutoff: Cutoff? = none,
@@ -37,8 +45,20 @@ pub fn Trace.verdict(self) -> Verdict {
   claim if @finding is :released { result is not :prompt }
   claim if @finding is :timer(found) and result is :timed(wait) { wait == found.wait }
 
+  // It's what `judge` says, or else another reason for a stage that had no output or wasn't run.
+  spec by_steps = verdict.judge(@history, @has_read, @finding.evidence())
+  claim result == by_steps
+    or (result is :unjudged(_) and (by_steps is :unjudged(:silent) or @ending is :skipped(_)))
+
   if @ending is :skipped(skip) { return :unjudged(:skipped(skip)) }
-  verdict.judge(@history, @has_read, @finding.evidence())
+  judged = verdict.judge(@history, @has_read, @finding.evidence())
+  if judged is :unjudged(:silent) { :unjudged(@reason_for_no_output()) } else { judged }
+}
+
+// Its steps only show that there was none, and not what it wrote instead.
+fn Trace.reason_for_no_output(self) -> Reason {
+  if @route is :unclear { return :unclear_writes }
+  if @last_errors.is_empty() { :silent } else { :only_errors }
 }
 
 pub fn Trace.release(self) -> Release? {

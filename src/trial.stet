@@ -111,7 +111,7 @@ fn Subject.try_remedy<S: Stage, E>(
 
   is_same = @has_same_output(finished)
   if not is_same and not @varies(settings, start) { return none }
-  Offer { command, effect, is_compared: is_same and not @first_run.is_redirected }
+  Offer { command, effect, is_compared: is_same and @first_run.route is not :redirected }
 }
 
 // Whether a run of this command was given a verdict that bears out the offer's line.
@@ -159,7 +159,8 @@ pub fn Subject.find_remedy<S: Stage, E>(
 
   // One that has no warning was seen to write the very same bytes.
   claim if result is some(offer) and offer.is_compared {
-    has_repeated<S>(offer.command, @first_run, is_same: true) and not @first_run.is_redirected
+    has_repeated<S>(offer.command, @first_run, is_same: true)
+      and @first_run.route is not :redirected
   }
 
   var fallback: Offer? = none

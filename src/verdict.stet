@@ -6,13 +6,15 @@ import ./steps { Step }
 pub type Reason =
   | skipped(Skip)
   | no_input
-  | never_read  // It was offered input, and took none.
-  | silent      // Nothing came out, even at the close.
-  | bursts      // Its output came in bursts, but it was never caught holding any.
-  | late_once   // Output came during one pause, and not again.
-  | untimed     // It let lines go during a pause, but no timer could be measured.
-  | lingered    // It showed signs of a timer, but a few lines outlasted a pause.
-  | mixed       // It replied at once to some input, and kept a good deal until the close.
+  | never_read      // It was offered input, and took none.
+  | silent          // Nothing came out, even at the close.
+  | only_errors     // It only wrote to standard error.
+  | unclear_writes  // Nothing came through its pipe, and its other writes may not be output.
+  | bursts          // Its output came in bursts, but it was never caught holding any.
+  | late_once       // Output came during one pause, and not again.
+  | untimed         // It let lines go during a pause, but no timer could be measured.
+  | lingered        // It showed signs of a timer, but a few lines outlasted a pause.
+  | mixed           // It replied at once to some input, and kept a good deal until the close.
 
 pub type Verdict =
   | prompt

@@ -93,7 +93,7 @@ fn line_after(records: Size, trace: Trace) -> List<u8> {
 
 // Whether it wrote a line for each that it was fed. Lines that go to a file can't be counted.
 fn keeps_all(trace: Trace) -> Bool {
-  if trace.is_redirected {
+  if trace.route is :redirected {
     trace.history.sum(step => step.output) >= steps.bytes_fed(trace.history)
   } else {
     trace.records_out >= steps.records_fed(trace.history)
