@@ -5,7 +5,7 @@ import ./holding { Suspect }
 import ./origins
 import ./probe { Settings }
 import ./records
-import ./rerun { Rerun }
+import ./rerun { Glance }
 import ./stage { Stage }
 import ./steps { Progress }
 import ./trace { Trace }
@@ -17,10 +17,8 @@ const places_checked = [100, 62, 85, 24, 47, 71]
 // How much output it owed, in all, once so many records were fed. That's less a summary of the
 // given size.
 fn owed<S: Stage>(take stage: S, fed: Size, summary: Int, trace: Trace, settings: Settings) -> Int {
-  var run = Rerun.new(trace, settings)
-  run.pour(edit stage, trace.transcript.stretch(0, fed))
-  written = steps.tally(run.listen(edit stage, 0s)).before_close()
-  left = run.finish(stage)
+  Glance { written, closing: left } =
+    rerun.glance(stage, trace.transcript.stretch(0, fed), trace, settings)
 
   // If its lines are the same on each run, they show where even a summary that grows begins.
   later = trace.transcript.output.slice(written, trace.transcript.output.size) else []

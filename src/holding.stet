@@ -8,7 +8,7 @@ import ./filling
 import ./origins
 import ./probe { Settings }
 import ./records
-import ./rerun { Outcome, Rerun, Stalled }
+import ./rerun { Outcome, Stalled }
 import ./stage { Stage }
 import ./steps { Progress }
 import ./timing { Timer }
@@ -244,10 +244,7 @@ fn keeps_lone_line<S: Stage, E>(
   var input = timing.least_held(trace.transcript, all[0].end, trace, settings, () => restart())
   for _ in 0..(2 * block).ceil_div(quiet_end - silence.previous) { input.extend(discarded) }
 
-  var stage = restart(), run = Rerun.new(trace, settings)
-  run.pour(edit stage, input)
-  _ = run.listen(edit stage, 0s)
-  run.finish(stage).size > 0
+  rerun.glance(restart(), input, trace, settings).closing.size > 0
 }
 
 // Picks a few writes, mostly early ones, which take least input to reach. Each is the largest since

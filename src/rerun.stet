@@ -149,6 +149,25 @@ pub fn Rerun.finish<S: Stage>(edit self, take stage: S) -> Closing {
   Closing { size: steps.tally(@recorder.history).held, bytes: @output }
 }
 
+// What a stage wrote for some input: how many bytes before its close, and what came out at it.
+pub data Glance { written: Int, closing: Closing }
+
+pub fn Glance.total(self) -> Int { @written + @closing.size }
+
+// Feeds a new stage some input as one dose, listens for a while, and closes it.
+pub fn glance<S: Stage>(
+  take stage: S,
+  input: [u8],
+  trace: Trace,
+  settings: Settings,
+  wait: Duration = 0s,
+) -> Glance {
+  var run = Rerun.new(trace, settings)
+  run.pour(edit stage, input)
+  written = steps.tally(run.listen(edit stage, wait)).before_close()
+  Glance { written, closing: run.finish(stage) }
+}
+
 pub data Outcome { history: List<Step>, closing: Closing }
 
 // Feeds a new stage a stretch of its input, and closes it. It can pause once some record is fed.

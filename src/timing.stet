@@ -9,7 +9,7 @@ import ./origins
 import ./probe { Settings }
 import ./recorder
 import ./records
-import ./rerun { Rerun }
+import ./rerun { Glance, Rerun }
 import ./stage { Stage }
 import ./steps { Step }
 import ./trace { Trace }
@@ -58,31 +58,24 @@ fn late_position(history: [Step], is_slow: Bool) -> Size? {
   Size(steps.records_fed(history[..at]))
 }
 
-// What a stage did with some records, when it was closed just after them.
-data Glance {
-  written: Int,      // bytes, before the close
-  left: Size,        // bytes, at the close
-  is_holding: Bool,  // The close brought out more than a summary.
-}
-
 fn was_written_before(closing: Closing, trace: Trace) -> Bool {
   earlier = trace.transcript.output.first_items(steps.tally(trace.history).before_close())
   not closing.bytes.is_empty() and earlier.contains(closing.bytes)
 }
 
-fn glance<S: Stage>(take stage: S, records: Size, trace: Trace, settings: Settings) -> Glance {
-  var run = Rerun.new(trace, settings)
-  run.pour(edit stage, trace.transcript.stretch(0, records))
-  written = steps.tally(run.listen(edit stage, recorder.reply_time)).before_close()
-  closing = run.finish(stage)
+// A summary is no larger than at the end of the first run, and wasn't written before that.
+fn is_more_than_summary(closing: Closing, trace: Trace) -> Bool {
+  closing.size > steps.tally(trace.history).held or was_written_before(closing, trace)
+}
 
-  // A summary is no larger than at the end of the first run, and wasn't written before that.
-  is_larger = closing.size > steps.tally(trace.history).held
-  Glance {
-    written,
-    left: closing.size,
-    is_holding: is_larger or was_written_before(closing, trace),
-  }
+// Closes the stage once it has had time to reply to the first so many records.
+fn glance_after<S: Stage>(take stage: S, fed: Size, trace: Trace, settings: Settings) -> Glance {
+  rerun.glance(stage, trace.transcript.stretch(0, fed), trace, settings, recorder.reply_time)
+}
+
+// Whether the stage has something in hand after the first so many records.
+fn is_holding_after<S: Stage>(take stage: S, fed: Size, trace: Trace, settings: Settings) -> Bool {
+  is_more_than_summary(glance_after(stage, fed, trace, settings).closing, trace)
 }
 
 // Whether a closing is more than a short summary, which may be half as long again as the first
@@ -108,10 +101,8 @@ pub fn least_held<S: Stage, E>(
   var too_few: Size = 0, enough = records
   while enough - too_few > 1 and Clock.monotonic() - start < settings.time_limit {
     middle = (too_few + enough) / 2
-    var stage = restart(), run = Rerun.new(trace, settings)
-    run.pour(edit stage, input.stretch(0, middle))
-    _ = run.listen(edit stage, 0s)
-    if has_lines(run.finish(stage), trace) { enough = middle } else { too_few = middle }
+    closing = rerun.glance(restart(), input.stretch(0, middle), trace, settings).closing
+    if has_lines(closing, trace) { enough = middle } else { too_few = middle }
   }
 
   input.stretch(0, enough)
@@ -247,15 +238,15 @@ pub fn of_writes<S: Stage, E>(
 ) -> Timing {
   late = late_position(trace.history, trace.is_slow)
   if late is some(records) {
-    if trace.verdict() is not :prompt or glance(restart(), records, trace, settings).is_holding {
+    if trace.verdict() is not :prompt or is_holding_after(restart(), records, trace, settings) {
       return measure(records, trace, settings, () => restart())
     }
   }
 
   write = suspects.first() else return :unseen
-  seen = glance(restart(), write.end, trace, settings)
+  seen = glance_after(restart(), write.end, trace, settings)
   has_come_again = 2 * (seen.written - write.offset) >= write.size
-  may_be_heartbeat = late is not none and not seen.is_holding
+  may_be_heartbeat = late is not none and not is_more_than_summary(seen.closing, trace)
   if has_come_again or may_be_heartbeat { return :unseen }
   measure(write.end, trace, settings, () => restart())
 }
@@ -269,7 +260,7 @@ pub fn of_batches<S: Stage, E>(
   restart: fn() -> S fails E,
 ) -> Timing {
   for write in suspects.first_items(most_batches_checked) {
-    if glance(restart(), write.late, trace, settings).is_holding {
+    if is_holding_after(restart(), write.late, trace, settings) {
       return measure(write.late, trace, settings, () => restart())
     }
   }
@@ -287,12 +278,10 @@ pub fn leaves_lines<S: Stage, E>(
   first_run = steps.tally(trace.history)
   if first_run.held == 0 or not first_run.kept_little() { return false }
 
-  bare = glance(restart(), 0, trace, settings).left
+  bare = glance_after(restart(), 0, trace, settings).closing.size
   summary = if bare == 0 { 0 } else { bare + summary_growth }
   if first_run.held <= summary { return false }
 
-  var stage = restart(), run = Rerun.new(trace, settings)
-  run.pour(edit stage, trace.transcript.input)
-  _ = run.listen(edit stage, settings.patience + recorder.reply_time)
-  run.finish(stage).size > summary
+  pause = settings.patience + recorder.reply_time
+  rerun.glance(restart(), trace.transcript.input, trace, settings, pause).closing.size > summary
 }

@@ -8,7 +8,7 @@ import ./origins
 import ./probe { Settings }
 import ./recorder
 import ./records
-import ./rerun { Rerun }
+import ./rerun { Glance, Rerun }
 import ./stage { Stage }
 import ./steps { Step }
 import ./timing
@@ -32,24 +32,6 @@ pub type Waking =
   | partial        // The next line brought some out, but there may be a buffer behind the timer.
   | by_some_lines  // It takes a line that the stage keeps, or a gap between lines.
   | by_any_line
-
-// What a stage wrote for some input, in bytes, before its close and at it.
-data Output { written: Int, left: Size }
-
-fn Output.total(self) -> Int { @written + @left }
-
-fn output_for<S: Stage>(
-  take stage: S,
-  input: [u8],
-  trace: Trace,
-  settings: Settings,
-  wait: Duration = 0s,
-) -> Output {
-  var run = Rerun.new(trace, settings)
-  run.pour(edit stage, input)
-  written = steps.tally(run.listen(edit stage, wait)).before_close()
-  Output { written, left: run.finish(stage).size }
-}
 
 // What a stage did with some input, a whole pause, and then single lines until one got a reply.
 data Nudged {
@@ -106,7 +88,7 @@ data Lone {
   kept: List<u8>,  // the last line of that
   bytes: Int,      // what that line adds to its output
   summary: Int,    // Its close may bring out this much with no line in hand.
-  output: Output,
+  output: Glance,
 }
 
 // This goes by all that the stage owes for its input, since no clock changes that. `placed` says
@@ -121,14 +103,14 @@ fn find_lone<S: Stage, E>(
 
   // Many a script flushes at its very first line. Until the next one that it keeps, all that it
   // leaves at its close is a summary.
-  is_first_flushed = output_for(restart(), line_after(0, trace), trace, settings).written > 0
+  is_first_flushed = rerun.glance(restart(), line_after(0, trace), trace, settings).written > 0
   flushed: Size = if is_first_flushed { 1 } else { 0 }
   quiet: Size = max((placed.get(flushed) else 0) - 1, flushed)
-  bare = output_for(restart(), trace.transcript.stretch(0, quiet), trace, settings)
-  summary = bare.left + min(bare.left, timing.summary_growth)
+  bare = rerun.glance(restart(), trace.transcript.stretch(0, quiet), trace, settings)
+  summary = bare.closing.size + min(bare.closing.size, timing.summary_growth)
 
   all = records.count(trace.transcript.input)
-  var too_few = quiet, owed_before = bare.total(), enough: (Size, Output)? = none
+  var too_few = quiet, owed_before = bare.total(), enough: (Size, Glance)? = none
   while too_few < all and Clock.monotonic() - start < settings.time_limit {
     records = if enough is some((records, output)) {
       if records == too_few + 1 {
@@ -142,7 +124,7 @@ fn find_lone<S: Stage, E>(
       min(2 * too_few - quiet + 1, all)
     }
 
-    output = output_for(restart(), trace.transcript.stretch(0, records), trace, settings)
+    output = rerun.glance(restart(), trace.transcript.stretch(0, records), trace, settings)
     if output.total() > bare.written + summary {
       enough = (records, output)
     } else {
@@ -166,7 +148,7 @@ fn find_discarded<S: Stage, E>(
   in_lull = places_tried.map(percent => Size(gap.from + gap.records() * percent / 100))
   for records in in_lull + [origins.first_unused(placed)] {
     line = line_after(records, trace)
-    owed = output_for(restart(), concat([lone.input, line]), trace, settings).total()
+    owed = rerun.glance(restart(), concat([lone.input, line]), trace, settings).total()
     if not line.is_empty() and 2 * (owed - lone.output.total()) < lone.bytes { return line }
   }
 
@@ -185,7 +167,7 @@ fn is_put_off<S: Stage, E>(
   var times: Size = most_lines_spread
   while times > 1 {
     all = concat([lone.input, List.filled_by(times, _ => copy more).join("")])
-    if output_for(restart(), all, trace, settings).written <= lone.output.written { break }
+    if rerun.glance(restart(), all, trace, settings).written <= lone.output.written { break }
     times = 2 * times / 3
   }
 
@@ -211,7 +193,7 @@ pub fn of_lone_line<S: Stage, E>(
   is_line_for_line = trace.records_out == steps.records_fed(trace.history)
   placed: List<Size> = if is_line_for_line { [] } else { origins.of(trace) else [] }
   lone = find_lone(placed, trace, settings, () => restart()) else return :unseen
-  if lone.output.left <= lone.summary { return :unseen }
+  if lone.output.closing.size <= lone.summary { return :unseen }
 
   discarded = find_discarded(lone, placed, trace, settings, () => restart())
   lines: List<List<u8>> = if discarded is some(line) { [line, lone.kept] } else { [lone.kept] }
@@ -220,8 +202,8 @@ pub fn of_lone_line<S: Stage, E>(
 
   // A batch, or a filter that looks ahead, lets the line go with no pause too.
   same_input = lone.input + lines[..nudged.lines].join("")
-  hurried = output_for(restart(), same_input, trace, settings, 2 * recorder.reply_time)
-  if 2 * (hurried.left - nudged.left) <= lone.bytes { return :unseen }
+  hurried = rerun.glance(restart(), same_input, trace, settings, 2 * recorder.reply_time)
+  if 2 * (hurried.closing.size - nudged.left) <= lone.bytes { return :unseen }
 
   // A kept line may stay in hand itself, if it's printed after the look at the clock.
   took_kept_line = nudged.lines == lines.size
