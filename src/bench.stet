@@ -5,8 +5,9 @@ import ./filling
 import ./holding
 import ./inbox { Inbox }
 import ./probe { Need, Probe, Settings, Supply }
+import ./rerun { Inquiry }
 import ./sample { Sample }
-import ./stage { Ending, Sighting, Stage }
+import ./stage { Ending, Sighting, Stage, Starter }
 import ./trace { Route, Trace, Whole }
 import ./transcript { Transcript }
 
@@ -242,26 +243,19 @@ fn Station.trace(take self, settings: Settings) -> Trace {
   }
 }
 
-// `restart` starts the stage at a position afresh, once all of `stages` are stopped.
-pub fn run<S: Stage, E>(
-  edit stages: [S],
-  sample: Sample,
-  settings: Settings,
-  restart: fn(Size) -> S fails E,
-) -> List<Trace> {
+// Whether the first stage was fed the start of the log, and each other one the start of what the
+// one before it wrote. If so, no byte was changed, repeated, moved or skipped.
+spec fn were_fed_faithfully<S: Stage>(stages: [S], sample: Sample) -> Bool {
+  (any count: Size { stages[0].fed().is_prefix_of(sample.log(count)) })
+    and every at in 1..stages.size { stages[at].fed().is_prefix_of(stages[at - 1].written()) }
+}
+
+// Runs all the stages at once, until each is stopped. Their traces have no findings yet.
+fn run_together<S: Stage>(edit stages: [S], sample: Sample, settings: Settings) -> List<Trace> {
   require stages.size > 0
   proved require every stage in stages { stage.fed().is_empty() and stage.written().is_empty() }
-
-  // The first stage is fed the start of the log, and each other one the start of what the one
-  // before it wrote. So no byte is changed, repeated, moved or skipped.
-  claim any count: Size { stages[0].fed().is_prefix_of(sample.log(count)) }
-  claim every at in 1..stages.size { stages[at].fed().is_prefix_of(stages[at - 1].written()) }
-
-  // Each stage is checked once, and its trace has what was found.
-  claim if succeeds {
-    result.size == stages.size == holding.check.calls.size
-      and every at, trace in result { holding.check.calls[at].result == trace.finding }
-  }
+  claim were_fed_faithfully(stages, sample)
+  claim result.size == stages.size
 
   start = Clock.monotonic()
   stations = List.filled_by(stages.size, at => Station.new(settings, at == stages.size - 1, start))
@@ -284,8 +278,29 @@ pub fn run<S: Stage, E>(
 
   var traces = List<Trace>()
   for station in take bench.stations { traces.push(station.trace(settings)) }
+  traces
+}
+
+// Runs the pipeline, and then each stage again by itself, which `starters` are for.
+pub fn run<S: Stage, R: Starter>(
+  edit stages: [S],
+  sample: Sample,
+  settings: Settings,
+  starters: [R],
+) -> List<Trace> {
+  require stages.size == starters.size > 0
+  proved require every stage in stages { stage.fed().is_empty() and stage.written().is_empty() }
+  claim were_fed_faithfully(stages, sample)
+
+  // Each stage is checked once, and its trace has what was found.
+  claim if succeeds {
+    result.size == stages.size == holding.check.calls.size
+      and every at, trace in result { holding.check.calls[at].result == trace.finding }
+  }
+
+  var traces = run_together(edit stages, sample, settings)
   for at, edit trace in traces {
-    trace.finding = holding.check(trace, settings, () => restart(at))
+    trace.finding = holding.check(Inquiry { first_run: trace, settings, starter: starters[at] })
   }
 
   traces

@@ -65,7 +65,7 @@ test "any dose that's accepted gives a report" (dose: DoseSize, kind: Kind) {
   fresh = Model { habit: each(habit_of(kind), Habit.lazy_timer(100ms)), keeps_one_in: 3 }
   var stages: List<Model> = [fresh]
   settings = Settings { largest_dose: dose, patience: 300ms, wants_delay: true }
-  traces = run(edit stages, numbered(50, budget: 1000), settings, _ => copy fresh)
+  traces = run(edit stages, numbered(50, budget: 1000), settings, [fresh])
   expect report.render(["stage"], traces, settings, numbered(50), Rate.read("1/s"))
     .contains("longest wait")
 }
@@ -162,13 +162,19 @@ test "a stage that keeps lines back is buffered, however little it writes" (
 
 test "a stage that can't be run again isn't caught, and that's known" {
   var stages: List<Model> = [Model { habit: :at_once, keeps_one_in: 20 }]
-  traces = run(edit stages, ten_lines(4000), Settings {}, _ => Model { habit: :deaf })
+  traces = run(edit stages, ten_lines(4000), Settings {}, [Model { habit: :deaf }])
   expect traces[0].finding == :failed and traces[0].verdict() == :prompt
+}
+
+data OnlyOnce {}
+
+OnlyOnce is Starter {
+  fn start(self) -> Model { panic("it was run again") }
 }
 
 test "a stage that answers every dose is run only once" {
   var stages: List<Model> = [Model { habit: :at_once }]
-  traces = run(edit stages, ten_lines(4000), Settings {}, _ => panic("it was run again"))
+  traces = run(edit stages, ten_lines(4000), Settings {}, [OnlyOnce {}])
   expect traces[0].verdict() == :prompt
 }
 
@@ -444,8 +450,7 @@ test "the whole of a run is kept if it's asked for, with its heading and past an
   fresh = Model { habit: habit_of(kind), heading: "errors:\n", keeps_one_in: 2, summary: "done" }
   var stages: List<Model> = [fresh]
   settings = Settings { patience: 300ms, keeps_whole, most_bytes: room }
-  [trace] =
-    run(edit stages, numbered(300, budget: 300), settings, _ => copy fresh) else panic("one stage")
+  [trace] = run(edit stages, numbered(300, budget: 300), settings, [fresh]) else panic("one stage")
   whole = Whole { input: stages[0].received, output_digest: sha256.sha256(stages[0].sent) }
   expect stages[0].sent.starts_with("errors:\n")
   expect trace.whole == if keeps_whole { whole } else { none }

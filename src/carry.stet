@@ -3,10 +3,9 @@ import ./closing
 import ./filling
 import ./holding { Suspect }
 import ./origins
-import ./probe { Settings }
 import ./records
-import ./rerun { Glance }
-import ./stage { Stage }
+import ./rerun { Glance, Inquiry }
+import ./stage { Starter }
 import ./steps { Progress }
 import ./trace { Trace }
 
@@ -16,9 +15,9 @@ const places_checked = [100, 62, 85, 24, 47, 71]
 
 // How much output it owed, in all, once so many records were fed. That's less a summary of the
 // given size.
-fn owed<S: Stage>(take stage: S, fed: Size, summary: Int, trace: Trace, settings: Settings) -> Int {
-  Glance { written, closing: left } =
-    rerun.glance(stage, trace.transcript.stretch(0, fed), trace, settings)
+fn owed<S: Starter>(inquiry: Inquiry<S>, fed: Size, summary: Int) -> Int {
+  trace = inquiry.first_run
+  Glance { written, closing: left } = inquiry.glance(trace.transcript.stretch(0, fed))
 
   // If its lines are the same on each run, they show where even a summary that grows begins.
   later = trace.transcript.output.slice(written, trace.transcript.output.size) else []
@@ -30,20 +29,15 @@ fn owed<S: Stage>(take stage: S, fed: Size, summary: Int, trace: Trace, settings
 // Closing the input brings out all that the stage owes for it. If it owed more some time before a
 // flush than it had written after, the rest was that old and had to wait for another. Only a few
 // flushes are checked, and a line may be half as old again as this finds.
-fn age_by_closing<S: Stage, E>(
-  trace: Trace,
-  flushes: [Suspect],
-  settings: Settings,
-  restart: fn() -> S fails E,
-) -> Size {
+fn age_by_closing<S: Starter>(inquiry: Inquiry<S>, flushes: [Suspect]) -> Size {
   start = Clock.monotonic()
-  summary = owed(restart(), 0, 0, trace, settings)
+  summary = owed(inquiry, 0, 0)
   var oldest: Size = 0
   for percent in places_checked {
     flush = flushes.get((percent * flushes.size).ceil_div(100) - 1) else break
-    while Clock.monotonic() - start < settings.time_limit {
+    while Clock.monotonic() - start < inquiry.settings.time_limit {
       fed = Size.of(min(flush.late, flush.end - (3 * oldest / 2 + 1))) else break
-      if owed(restart(), fed, summary, trace, settings) <= flush.offset + flush.size { break }
+      if owed(inquiry, fed, summary) <= flush.offset + flush.size { break }
       oldest = flush.end - fed
     }
   }
@@ -70,19 +64,10 @@ fn age_by_text(trace: Trace, placed: [Size]) -> Size {
 
 // The most records before a flush that a line was found to have come, and still outlasted it. One
 // that came with the same dose doesn't count.
-pub fn age<S: Stage, E>(
-  trace: Trace,
-  writes: [Suspect],
-  settings: Settings,
-  restart: fn() -> S fails E,
-) -> Size {
+pub fn age<S: Starter>(inquiry: Inquiry<S>, writes: [Suspect]) -> Size {
+  trace = inquiry.first_run
   if origins.of(trace) is some(placed) { return age_by_text(trace, placed) }
 
   least_flush = filling.least_flush(trace.history)
-  age_by_closing(
-    trace,
-    writes.filter(write => write.size >= least_flush),
-    settings,
-    () => restart(),
-  )
+  age_by_closing(inquiry, writes.filter(write => write.size >= least_flush))
 }

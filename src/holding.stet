@@ -8,8 +8,8 @@ import ./filling
 import ./origins
 import ./probe { Settings }
 import ./records
-import ./rerun { Outcome, Stalled }
-import ./stage { Stage }
+import ./rerun { Inquiry, Outcome, Stalled }
+import ./stage { Starter }
 import ./steps { Progress }
 import ./timing { Timer }
 import ./trace { Trace }
@@ -231,20 +231,14 @@ fn input_block<E>(
 
 // Whether a stage that has an input block still holds its first line after a block of lines that it
 // discards. A batch behind the block may have been empty in every silence that was checked.
-fn keeps_lone_line<S: Stage, E>(
-  trace: Trace,
-  all: [Suspect],
-  block: Size,
-  settings: Settings,
-  restart: fn() -> S fails E,
-) -> Bool {
+fn keeps_lone_line<S: Starter>(inquiry: Inquiry<S>, all: [Suspect], block: Size) -> Bool {
   silence = long_silences(all)?.first() else panic("the block was measured on it")
-  quiet_end = silence.end - block - settings.largest_dose
-  discarded = trace.transcript.stretch(silence.previous, quiet_end)
-  var input = timing.least_held(trace.transcript, all[0].end, trace, settings, () => restart())
+  quiet_end = silence.end - block - inquiry.settings.largest_dose
+  discarded = inquiry.first_run.transcript.stretch(silence.previous, quiet_end)
+  var input = timing.least_held(inquiry, inquiry.first_run.transcript, all[0].end)
   for _ in 0..(2 * block).ceil_div(quiet_end - silence.previous) { input.extend(discarded) }
 
-  rerun.glance(restart(), input, trace, settings).closing.size > 0
+  inquiry.glance(input).closing.size > 0
 }
 
 // Picks a few writes, mostly early ones, which take least input to reach. Each is the largest since
@@ -300,53 +294,38 @@ fn look_ahead(trace: Trace, dose: Size) -> Size? {
 }
 
 // For a stage that was caught, the most records that it takes to bring out a line, if any will do.
-fn release_bound<S: Stage, E>(
-  trace: Trace,
-  all: [Suspect],
-  settings: Settings,
-  restart: fn() -> S fails E,
-) -> Size? {
+fn release_bound<S: Starter>(inquiry: Inquiry<S>, all: [Suspect]) -> Size? {
+  trace = inquiry.first_run
   if verdict.judge(trace.history, trace.has_read, :held) is :timed_on_input(_) { return none }
 
-  measured = input_block(trace, all, settings.largest_dose, (from, to) => {
-    rerun.replay(restart(), from, to, trace, settings)
+  measured = input_block(trace, all, inquiry.settings.largest_dose, (from, to) => {
+    inquiry.replay(from, to)
   })
 
-  block = measured else return look_ahead(trace, settings.largest_dose)
-  if keeps_lone_line(trace, all, block, settings, () => restart()) { none } else { block }
+  block = measured else return look_ahead(trace, inquiry.settings.largest_dose)
+  if keeps_lone_line(inquiry, all, block) { none } else { block }
 }
 
-fn by_flush<S: Stage, E>(trace: Trace, settings: Settings, restart: fn() -> S fails E) -> Release {
-  if not settings.wants_delay { return :by_flush(0) }
-  :by_flush(carry.age(trace, writes(trace), settings, () => restart()) catch Stalled(_) { 0 })
+fn by_flush<S: Starter>(inquiry: Inquiry<S>) -> Release {
+  if not inquiry.settings.wants_delay { return :by_flush(0) }
+  :by_flush(carry.age(inquiry, writes(inquiry.first_run)) catch Stalled(_) { 0 })
 }
 
-fn release<S: Stage, E>(
-  trace: Trace,
-  all: [Suspect],
-  settings: Settings,
-  restart: fn() -> S fails E,
-) -> Release {
-  bound = release_bound(trace, all, settings, () => restart()) catch Stalled(_) { none }
-  if bound is some(records) { :within(records) } else { by_flush(trace, settings, () => restart()) }
+fn release<S: Starter>(inquiry: Inquiry<S>, all: [Suspect]) -> Release {
+  bound = release_bound(inquiry, all) catch Stalled(_) { none }
+  if bound is some(records) { :within(records) } else { by_flush(inquiry) }
 }
 
 // What's found if the stage has a timer that's only checked when a line arrives.
-fn woken<S: Stage, E>(
-  found: Waking,
-  trace: Trace,
-  settings: Settings,
-  restart: fn() -> S fails E,
-) -> Finding? {
+fn woken<S: Starter>(inquiry: Inquiry<S>, found: Waking) -> Finding? {
   claim if succeeds { result is none | some(:lingered | :timer_on_input(_, _)) }
   claim if succeeds { (result is none) == (found is :unseen) }
 
   match found {
     :unseen => none
     :partial => Finding.lingered
-    :by_some_lines =>
-      Finding.timer_on_input(settings.patience, by_flush(trace, settings, () => restart()))
-    :by_any_line => Finding.timer_on_input(settings.patience, :within(1))
+    :by_some_lines => Finding.timer_on_input(inquiry.settings.patience, by_flush(inquiry))
+    :by_any_line => Finding.timer_on_input(inquiry.settings.patience, :within(1))
   }
 }
 
@@ -366,12 +345,11 @@ fn has_left_lines(trace: Trace, dose: Size) -> Bool {
   not is_count and closing.quotes(left, before, lately)
 }
 
-// A stage is only run again if that could change its verdict or its timer. `restart` starts it
-// afresh.
-pub fn check<S: Stage, E>(trace: Trace, settings: Settings, restart: fn() -> S fails E) -> Finding {
+// A stage is only run again if that could change its verdict or its timer.
+pub fn check<S: Starter>(inquiry: Inquiry<S>) -> Finding {
   // A stage is only caught if closing it after a pause brought something out.
   claim if succeeds and result is :caught(_) {
-    any rerun.replay<S>(_, _, to, _, _, pause_at) returned outcome {
+    any Inquiry<S>.replay(_, _, to, pause_at) returned outcome {
       pause_at == to and outcome.closing != Closing {}
     }
   }
@@ -379,7 +357,7 @@ pub fn check<S: Stage, E>(trace: Trace, settings: Settings, restart: fn() -> S f
   // One that always ends with the same summary, or with none, is never caught.
   claim every summary: Closing {
     if succeeds and result is :caught(_) {
-      any rerun.replay<S>(_, _, _, _, _, _) returned outcome { outcome.closing != summary }
+      any Inquiry<S>.replay returned outcome { outcome.closing != summary }
     }
   }
 
@@ -398,68 +376,67 @@ pub fn check<S: Stage, E>(trace: Trace, settings: Settings, restart: fn() -> S f
   // A stage that has read its input isn't left prompt without a search for such a write.
   claim if succeeds and result is :not_caught {
     first_evidence returned :nothing
-      or verdict.judge(trace.history, trace.has_read, :nothing) is not :prompt
+      or verdict.judge(inquiry.first_run.history, inquiry.first_run.has_read, :nothing)
+        is not :prompt
   }
 
   // A timer is one that was measured, on a stage that had nothing more to leave at its close.
   claim if succeeds and result is :timer(found) {
-    (any timing.time<S>(_, _, _, _, _) returned :found(timed) { timed.wait == found.wait })
+    (any timing.time<S> returned :found(timed) { timed.wait == found.wait })
       and timing.leaves_lines never returned true
   }
 
-  if not trace.has_read { return :not_caught }
+  if not inquiry.first_run.has_read { return :not_caught }
 
-  all = suspects(trace, settings.largest_dose)
+  all = suspects(inquiry.first_run, inquiry.settings.largest_dose)
   var has_stalled = false
-  var timer = timing.of_writes(trace, all, settings, () => restart()) catch Stalled(_) {
+  var timer = timing.of_writes(inquiry, all) catch Stalled(_) {
     has_stalled = true
     :unseen
   }
 
   // A stage with a timer may have a buffer too, but only if something was left at the close.
-  is_explained = timer is :found(_) and steps.tally(trace.history).held == 0
+  is_explained = timer is :found(_) and steps.tally(inquiry.first_run.history).held == 0
   var evidence = Evidence.nothing
-  if trace.is_worth_catching() and not is_explained {
-    chosen = choose(all) + choose(brief_suspects(trace, settings.largest_dose))
-    evidence = first_evidence(trace, chosen, settings, (to, pause_at) => {
-      rerun.replay(restart(), 0, to, trace, settings, pause_at).closing
+  if inquiry.first_run.is_worth_catching() and not is_explained {
+    chosen = choose(all) + choose(brief_suspects(inquiry.first_run, inquiry.settings.largest_dose))
+    evidence = first_evidence(inquiry.first_run, chosen, inquiry.settings, (to, pause_at) => {
+      inquiry.replay(0, to, pause_at).closing
     }) catch Stalled(_) {
       return :failed
     }
   }
 
   if evidence is :held {
-    clock = waking.of_buffer(trace, writes(trace), settings, () => restart()) catch Stalled(_) {
-      :unseen
-    }
+    clock = waking.of_buffer(inquiry, writes(inquiry.first_run)) catch Stalled(_) { :unseen }
 
-    return woken(clock, trace, settings, () => restart())
-      else :caught(release(trace, all, settings, () => restart()))
+    return woken(inquiry, clock) else :caught(release(inquiry, all))
   }
 
-  so_far = verdict.judge(trace.history, trace.has_read, evidence)
+  so_far = verdict.judge(inquiry.first_run.history, inquiry.first_run.has_read, evidence)
   if timer is :unseen and so_far is :unjudged(_) | :timed(_) {
-    timer = timing.of_batches(trace, all, settings, () => restart()) catch Stalled(_) { :unseen }
+    timer = timing.of_batches(inquiry, all) catch Stalled(_) { :unseen }
   }
 
   if timer is :found(_) or so_far is :timed(_) {
-    has_more = timing.leaves_lines(trace, settings, () => restart()) catch Stalled(_) { false }
+    has_more = timing.leaves_lines(inquiry) catch Stalled(_) { false }
     if has_more { return :lingered }
   }
 
   if timer is :found(found) { return :timer(found) }
 
   // A clock makes each run flush in different places, so a stage that has one may not be caught.
-  has_left = so_far is :prompt and has_left_lines(trace, settings.largest_dose)
+  has_left = so_far is :prompt and has_left_lines(inquiry.first_run, inquiry.settings.largest_dose)
   may_hold = so_far is :holding_everything | :unjudged(:bursts | :untimed | :mixed)
-  wrote_after_pause = trace.history.any(step => step.after_pause is not none and step.output > 0)
+  wrote_after_pause =
+    inquiry.first_run.history.any(step => step.after_pause is not none and step.output > 0)
   if may_hold or has_left or wrote_after_pause or timer is :lingered {
-    clock = waking.of_lone_line(trace, settings, () => restart()) catch Stalled(_) {
+    clock = waking.of_lone_line(inquiry) catch Stalled(_) {
       has_stalled = true
       :unseen
     }
 
-    if woken(clock, trace, settings, () => restart()) is some(finding) { return finding }
+    if woken(inquiry, clock) is some(finding) { return finding }
   }
 
   if timer is :lingered and so_far is :prompt | :timed(_) { return :lingered }

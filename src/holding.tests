@@ -44,16 +44,31 @@ test "an input block isn't the wait if a line was held earlier in a long silence
   expect block_found(silence + 300, silence + 400) is none
 }
 
+port Starts {
+  note()
+}
+
+data Counted { stage: Model }
+
+Counted is Starter {
+  fn start(self) -> Model {
+    Starts.note()
+    copy @stage
+  }
+}
+
 fn runs_again(time_limit: Duration) -> Int {
   stage = Model { habit: :at_once, keeps_one_in: 20, work: 10ms }
-  var stages: List<Model> = [stage], runs = 0
+  var stages: List<Model> = [stage]
   [trace] = models.examine(edit stages, numbered(500)) else panic("one stage")
-  _ = check(trace, Settings { time_limit }, () => {
-    runs += 1
-    copy stage
+  before = Starts.note.calls.size
+  _ = check(Inquiry {
+    first_run: trace,
+    settings: Settings { time_limit },
+    starter: Counted { stage },
   })
 
-  runs
+  Starts.note.calls.size - before
 }
 
 test "no new write is checked once that has taken the time limit" {

@@ -14,7 +14,7 @@ import ./remedy
 import ./report
 import ./sample { Line, Sample }
 import ./slot { Slot }
-import ./stage { Skip }
+import ./stage { Skip, Starter }
 import ./tap { Tap }
 import ./trace { Trace }
 import ./trial { Subject }
@@ -107,6 +107,13 @@ fn start_stage(command: Str, at: Size, is_last: Bool, options: Options) -> Slot<
   :running(tap.start(command, writes_to_terminal: options.terminal and is_last))
 }
 
+// Starts a command at one position in the pipeline.
+data Launcher { command: Text, at: Size, is_last: Bool, options: read Options }
+
+Launcher is Starter {
+  fn start(self) -> Slot<Tap> fails error.Error { start_stage(@command, @at, @is_last, @options) }
+}
+
 // Runs a pipeline, and prints its report.
 fn examine(commands: [Text], sample: Sample, options: Options, keeps_whole: Bool) -> List<Trace> {
   // Only these stages are started, and they're what the report describes.
@@ -118,18 +125,19 @@ fn examine(commands: [Text], sample: Sample, options: Options, keeps_whole: Bool
     at < commands.size and command == commands[at] and given.skip == options.skip
   }
 
-  last_at = commands.size - 1
+  starters = List.filled_by(commands.size, at => {
+    Launcher { command: commands[at], at, is_last: at == commands.size - 1, options }
+  })
+
   var slots = List<Slot<Tap>>()
-  for at, command in commands {
+  for starter in starters {
     invariant every each in slots { each.fed().is_empty() and each.written().is_empty() }
 
-    slots.push(start_stage(command, at, at == last_at, options))
+    slots.push(starter.start())
   }
 
   settings = options.settings(keeps_whole)
-  traces = bench.run(edit slots, sample, settings, at => {
-    start_stage(commands[at], at, at == last_at, options)
-  })
+  traces = bench.run(edit slots, sample, settings, starters)
 
   var text = report.render(commands, traces, settings, sample, options.rate)
   if options.steps {
@@ -166,7 +174,7 @@ fn find_remedies(commands: [Text], traces: [Trace], options: Options) -> List<Te
     is_last = at == commands.size - 1
     subject = Subject { command: commands[at], first_run, is_last }
     offer = subject.find_remedy(remedy.for_stage(commands[at]), settings, command => {
-      start_stage(command, at, is_last, options)
+      Launcher { command, at, is_last, options }
     })
 
     print(report.remedy_lines(at, offer))

@@ -5,7 +5,7 @@ import ./counters { Counters }
 import ./outlets { Outlets }
 import ./probe { Settings }
 import ./sample { Sample }
-import ./stage { Ending, Sighting, Stage }
+import ./stage { Ending, Sighting, Stage, Starter }
 import ./trace { Trace }
 
 // What a stage that looks at its clock on input measures the time from.
@@ -274,6 +274,11 @@ pub Model is Stage {
   }
 }
 
+// A model that hasn't been run stands for every run of it.
+pub Model is Starter {
+  fn start(self) -> Model { copy self }
+}
+
 // Runs the stages, and leaves them as their first run did.
 pub fn examine(
   edit stages: List<Model>,
@@ -281,12 +286,7 @@ pub fn examine(
   most_bytes: Size = 64 << 20,
 ) -> List<Trace> {
   fresh = copy stages
-  bench.run(
-    edit stages,
-    sample,
-    Settings { patience: 300ms, wants_delay: true, most_bytes },
-    at => copy fresh[at],
-  )
+  bench.run(edit stages, sample, Settings { patience: 300ms, wants_delay: true, most_bytes }, fresh)
 }
 
 // Each has from 40 to 49 bytes.

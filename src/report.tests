@@ -160,10 +160,7 @@ test "a prompt stage that can't be run again is warned of, whatever it was run a
   filter = Model { habit: :at_once, keeps_one_in: 20 }
   var stages: List<Model> = [filter, each(filter, Model { habit: :at_once, heartbeat: 200ms })]
   settings = Settings { patience: 300ms }
-  traces = bench.run(edit stages, models.numbered(500), settings, at => {
-    if at == 0 { copy filter } else { Model { habit: :deaf } }
-  })
-
+  traces = bench.run(edit stages, models.numbered(500), settings, [filter, Model { habit: :deaf }])
   expect render(["first", "second"], traces, settings, log, Rate.read("4/m"))
     .ends_with("a line doesn't wait.\nStage 2 may hold lines that this run couldn't see.\n")
 }

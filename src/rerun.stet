@@ -5,7 +5,7 @@ import ./inbox { Inbox }
 import ./probe { Settings }
 import ./recorder { Recorder }
 import ./records
-import ./stage { Stage }
+import ./stage { Stage, Starter }
 import ./steps { Dose, Step }
 import ./trace { Trace }
 import ./transcript
@@ -13,8 +13,12 @@ import ./transcript
 // The stage didn't take its input again.
 pub data Stalled {}
 
+// All that it takes to run a stage again: what it did the first time, and a way to start it.
+pub data Inquiry<S> { first_run: read Trace, settings: Settings, starter: read S }
+
 // One further run of a stage.
-pub type Rerun {
+pub type Rerun<S: Stage> {
+  stage: S,
   recorder: Recorder,
   settings: Settings,
   deadline: MonotonicTime,
@@ -25,30 +29,32 @@ pub type Rerun {
   dose_at: Size = 0,  // the step of the last dose that was poured
 }
 
-pub fn Rerun.new(first_run: Trace, settings: Settings, pause_at: Size? = none) -> Rerun {
+pub fn Inquiry.start<S: Starter>(self, pause_at: Size? = none) -> Rerun<S.Running> {
+  stage = @starter.start()
   now = Clock.monotonic()
-  recorder = Recorder.new(settings.patience, first_run.route is :redirected, now)
+  recorder = Recorder.new(@settings.patience, @first_run.route is :redirected, now)
 
   // A slow stage may sleep through its backlog without a write. If it ended before, it will again.
-  will_end = first_run.is_slow and first_run.ending is not :stopped_by_us
-  time_to_end = if will_end { settings.time_limit } else { settings.patience }
+  will_end = @first_run.is_slow and @first_run.ending is not :stopped_by_us
+  time_to_end = if will_end { @settings.time_limit } else { @settings.patience }
 
   // The first run had the time limit for its doses, and again for the close.
   Rerun {
+    stage,
     recorder,
-    settings,
-    deadline: now + settings.time_limit * 2,
+    settings: @settings,
+    deadline: now + @settings.time_limit * 2,
     pause_at,
-    is_slow: first_run.is_slow,
+    is_slow: @first_run.is_slow,
     time_to_end,
   }
 }
 
 // Waits until the stage has read its input and then been still for `quiet`, or has ended. Returns
 // whether it's still running.
-fn Rerun.settle<S: Stage>(edit self, edit stage: S, quiet: Duration) -> Bool {
+fn Rerun.settle(edit self, quiet: Duration) -> Bool {
   loop {
-    sighting = stage.look()
+    sighting = @stage.look()
     now = Clock.monotonic()
     @recorder.observe(sighting, now)
     transcript.keep_start(edit @output, sighting.output, @settings)
@@ -65,8 +71,8 @@ fn Rerun.settle<S: Stage>(edit self, edit stage: S, quiet: Duration) -> Bool {
 }
 
 // A slow stage may still be writing when a pause is over. So its pause runs from its last write.
-fn Rerun.end_pause<S: Stage>(edit self, edit stage: S) -> Bool {
-  @settle(edit stage, if @is_slow { @settings.patience } else { 0s })
+fn Rerun.end_pause(edit self) -> Bool {
+  @settle(if @is_slow { @settings.patience } else { 0s })
 }
 
 fn Rerun.pause(edit self, length: Duration) {
@@ -83,7 +89,7 @@ fn Rerun.pause_if_due(edit self, fed: Int) {
 
 // Feeds the first run's doses, from one record to another, since some stages treat one large read
 // differently. Returns whether the stage is still running.
-fn Rerun.feed<S: Stage>(edit self, edit stage: S, first_run: Trace, from: Size, to: Size) -> Bool {
+fn Rerun.feed(edit self, first_run: Trace, from: Size, to: Size) -> Bool {
   var input = Inbox.new(), left: Size = to - from
   input.add(first_run.transcript.input)
   _ = input.take_dose(from)
@@ -93,59 +99,54 @@ fn Rerun.feed<S: Stage>(edit self, edit stage: S, first_run: Trace, from: Size, 
     earlier = step.dose() else continue
     (dose, bytes) = input.take_dose(min(earlier.records, left))
     if dose.records == 0 { break }
-    if not @settle(edit stage, 0s) { return false }
+    if not @settle(0s) { return false }
 
     // A pause is only repeated if it seemed to bring on a write.
     if step.after_pause is some(pause) and steps.is_overdue(first_run.history, at) { @pause(pause) }
     @pause_if_due(to - left)
     @recorder.note_dose(dose, Clock.monotonic())
-    stage.feed(bytes)
+    @stage.feed(bytes)
     left -= dose.records
   }
 
-  if not @settle(edit stage, recorder.reply_time) { return false }
+  if not @settle(recorder.reply_time) { return false }
   is_pausing = @pause_at is not none
   @pause_if_due(to)
-  if is_pausing { @end_pause(edit stage) } else { @settle(edit stage, 0s) }
+  if is_pausing { @end_pause() } else { @settle(0s) }
 }
 
 // Feeds some records as one dose.
-pub fn Rerun.pour<S: Stage>(edit self, edit stage: S, input: [u8]) {
-  if not @settle(edit stage, 0s) { fail Stalled {} }
+pub fn Rerun.pour(edit self, input: [u8]) {
+  if not @settle(0s) { fail Stalled {} }
   @dose_at = @recorder.history.size
   dose = Dose { records: records.count(input), bytes: input.size }
   @recorder.note_dose(dose, Clock.monotonic())
-  stage.feed(input)
+  @stage.feed(input)
 }
 
 // Watches the stage for a while after it has read what was poured, or until it writes with no new
 // input. Returns its steps since that dose.
-pub fn Rerun.listen<S: Stage>(
-  edit self,
-  edit stage: S,
-  length: Duration,
-  until_late: Bool = false,
-) -> List<Step> {
-  var is_running = @settle(edit stage, 0s)
+pub fn Rerun.listen(edit self, length: Duration, until_late: Bool = false) -> List<Step> {
+  var is_running = @settle(0s)
   end = Clock.monotonic() + length
   @deadline += length
   while is_running and Clock.monotonic() < end {
     if until_late and @recorder.history[@dose_at..].any(step => step.is_late()) { break }
     _ = tasks.sleep(1ms)
-    is_running = @settle(edit stage, 0s)
+    is_running = @settle(0s)
   }
 
-  if length >= @settings.patience and not until_late { _ = @end_pause(edit stage) }
+  if length >= @settings.patience and not until_late { _ = @end_pause() }
   copy @recorder.history[@dose_at..]
 }
 
 // Closes the stage's input, and stops it.
-pub fn Rerun.finish<S: Stage>(edit self, take stage: S) -> Closing {
+pub fn Rerun.finish(edit self) -> Closing {
   @output.clear()
   @recorder.note_close(Clock.monotonic())
-  stage.close_input()
-  _ = @settle(edit stage, @time_to_end)
-  _ = stage.stop()
+  @stage.close_input()
+  _ = @settle(@time_to_end)
+  _ = @stage.stop()
   Closing { size: steps.tally(@recorder.history).held, bytes: @output }
 }
 
@@ -155,44 +156,31 @@ pub data Glance { written: Int, closing: Closing }
 pub fn Glance.total(self) -> Int { @written + @closing.size }
 
 // Feeds a new stage some input as one dose, listens for a while, and closes it.
-pub fn glance<S: Stage>(
-  take stage: S,
-  input: [u8],
-  trace: Trace,
-  settings: Settings,
-  wait: Duration = 0s,
-) -> Glance {
-  var run = Rerun.new(trace, settings)
-  run.pour(edit stage, input)
-  written = steps.tally(run.listen(edit stage, wait)).before_close()
-  Glance { written, closing: run.finish(stage) }
+pub fn Inquiry.glance<S: Starter>(self, input: [u8], wait: Duration = 0s) -> Glance {
+  var run = @start()
+  run.pour(input)
+  written = steps.tally(run.listen(wait)).before_close()
+  Glance { written, closing: run.finish() }
 }
 
 pub data Outcome { history: List<Step>, closing: Closing }
 
 // Feeds a new stage a stretch of its input, and closes it. It can pause once some record is fed.
-pub fn replay<S: Stage>(
-  take stage: S,
-  from: Size,
-  to: Size,
-  trace: Trace,
-  settings: Settings,
-  pause_at: Size? = none,
-) -> Outcome {
+pub fn Inquiry.replay<S: Starter>(self, from: Size, to: Size, pause_at: Size? = none) -> Outcome {
   // If it's to pause at the end, a whole pause comes between the last dose and the close. Only a
   // stage that ended early in its first run may end before that.
-  claim before Rerun.finish<S>(_, _) {
-    if pause_at == to and trace.cutoff is not some(:ended_early) {
+  claim before Rerun.finish(_) {
+    if pause_at == to and @first_run.cutoff is not some(:ended_early) {
       last Rerun.pause(_, length) returned _
-        and length == settings.patience
+        and length == @settings.patience
         and after Recorder.note_dose(_, _, _) returned _ { Rerun.pause called }
     }
   }
 
-  var rerun = Rerun.new(trace, settings, pause_at)
-  is_running = rerun.feed(edit stage, trace, from, to)
-  if not is_running and trace.cutoff is not some(:ended_early) { fail Stalled {} }
+  var run = @start(pause_at)
+  is_running = run.feed(@first_run, from, to)
+  if not is_running and @first_run.cutoff is not some(:ended_early) { fail Stalled {} }
 
-  closing = rerun.finish(stage)
-  Outcome { history: rerun.recorder.history, closing }
+  closing = run.finish()
+  Outcome { history: run.recorder.history, closing }
 }

@@ -4,13 +4,20 @@ import ./models { Habit, Model, numbered }
 import ./probe { Settings }
 import ./rate { Rate }
 import ./report
+import ./stage { Starter }
 import ./trace { Trace }
 
 const settings = Settings { patience: 300ms, wants_delay: true }
 
+data Fresh { slot: Slot<Model> }
+
+Fresh is Starter {
+  fn start(self) -> Slot<Model> { copy @slot }
+}
+
 fn run(edit slots: List<Slot<Model>>) -> List<Trace> {
-  fresh = copy slots
-  bench.run(edit slots, numbered(100, budget: 1000), settings, at => copy fresh[at])
+  starters = slots.map(slot => Fresh { slot })
+  bench.run(edit slots, numbered(100, budget: 1000), settings, starters)
 }
 
 type Kind = skipped | at_once | blocks | timer | at_close

@@ -36,3 +36,10 @@ pub trait Stage {
   stop(edit self) -> Ending
     claim @fed() == (old self).fed() and @written() == (old self).written()
 }
+
+// Starts one stage afresh, as often as it's asked to.
+pub trait Starter {
+  type Running: Stage + Owned
+  type Failure
+  start(self) -> Self.Running fails Self.Failure
+}

@@ -2,7 +2,8 @@
 import ./bench
 import ./holding
 import ./probe { Settings }
-import ./stage { Stage }
+import ./rerun { Inquiry }
+import ./stage { Starter }
 import ./trace { Trace, Whole }
 
 // A stage, and what it did in the pipeline's run.
@@ -36,30 +37,31 @@ fn effect_of(before: Trace, after: Trace) -> Effect? {
 type Dosing = as_before | growing
 
 // Runs a command in the stage's place, on the input that the stage had.
-fn Subject.run<S: Stage, E>(
+fn Subject.run<S: Starter>(
   self,
   command: Str,
   dosing: Dosing,
   settings: Settings,
-  start: fn(Str) -> S fails E,
+  starter_of: fn(Str) -> S,
 ) -> Trace {
   dose_sizes: List<Size> = match dosing {
     :as_before => @first_run.history.filter_map(step => step.dose()?.records)
     :growing => []
   }
 
-  var stage = start(command)
+  var stage = starter_of(command).start()
   bench.run_alone(edit stage, whole_of(@first_run).input, dose_sizes, @is_last, settings)
 }
 
-fn Subject.judge<S: Stage, E>(
+fn Subject.judge<S: Starter>(
   self,
   command: Str,
   settings: Settings,
-  start: fn(Str) -> S fails E,
+  starter_of: fn(Str) -> S,
 ) -> Trace {
-  var trace = @run(command, :as_before, settings, start)
-  trace.finding = holding.check(trace, settings, () => start(command))
+  var trace = @run(command, :as_before, settings, starter_of)
+  starter = starter_of(command)
+  trace.finding = holding.check(Inquiry { first_run: trace, settings, starter })
   trace
 }
 
@@ -71,17 +73,17 @@ fn Subject.is_finished_by(self, trace: Trace) -> Bool {
 // A run that was cut short doesn't show all the output. If the pipeline's own run used up its time,
 // that happens to about half of them. Larger doses are quicker, though they're no use for a
 // verdict.
-fn Subject.finish<S: Stage, E>(
+fn Subject.finish<S: Starter>(
   self,
   command: Str,
   take attempt: Trace,
   settings: Settings,
-  start: fn(Str) -> S fails E,
+  starter_of: fn(Str) -> S,
 ) -> Trace? {
   if @is_finished_by(attempt) { return attempt }
 
   hurried = Settings { ..settings, largest_dose: 1_000_000, time_limit: settings.time_limit * 2 }
-  again = @run(command, :growing, hurried, start)
+  again = @run(command, :growing, hurried, starter_of)
   if @is_finished_by(again) { again } else { none }
 }
 
@@ -91,31 +93,31 @@ fn Subject.has_same_output(self, trace: Trace) -> Bool {
 
 // Whether the stage's output differs from the first run's even with no remedy. This is asked after
 // each trial whose output differed, since a time stamp may only change once a minute.
-fn Subject.varies<S: Stage, E>(self, settings: Settings, start: fn(Str) -> S fails E) -> Bool {
-  attempt = @run(@command, :as_before, settings, start)
-  plain = @finish(@command, attempt, settings, start) else return false
+fn Subject.varies<S: Starter>(self, settings: Settings, starter_of: fn(Str) -> S) -> Bool {
+  attempt = @run(@command, :as_before, settings, starter_of)
+  plain = @finish(@command, attempt, settings, starter_of) else return false
   plain.ending == @first_run.ending and not @has_same_output(plain)
 }
 
 // Returns none if the remedy doesn't help, or is thrown out.
-fn Subject.try_remedy<S: Stage, E>(
+fn Subject.try_remedy<S: Starter>(
   self,
   command: Str,
   settings: Settings,
-  start: fn(Str) -> S fails E,
+  starter_of: fn(Str) -> S,
 ) -> Offer? {
-  judged = @judge(command, settings, start)
+  judged = @judge(command, settings, starter_of)
   effect = try effect_of(@first_run, judged)
-  finished = try @finish(command, judged, settings, start)
+  finished = try @finish(command, judged, settings, starter_of)
   if finished.ending != @first_run.ending { return none }
 
   is_same = @has_same_output(finished)
-  if not is_same and not @varies(settings, start) { return none }
+  if not is_same and not @varies(settings, starter_of) { return none }
   Offer { command, effect, is_compared: is_same and @first_run.route is not :redirected }
 }
 
 // Whether a run of this command was given a verdict that bears out the offer's line.
-spec fn was_seen_to_work<S: Stage>(offer: Offer, before: Trace) -> Bool {
+spec fn was_seen_to_work<S: Starter>(offer: Offer, before: Trace) -> Bool {
   any Subject.judge<S>(_, command) returned after {
     command == offer.command and match offer.effect {
       :prompt => after.verdict() is :prompt
@@ -129,7 +131,7 @@ spec fn was_seen_to_work<S: Stage>(offer: Offer, before: Trace) -> Bool {
 
 // Whether this command took all of a run's input or ended by itself, and then had that run's exit
 // status. Its output was the same too, or it wasn't, as `is_same` says.
-spec fn has_repeated<S: Stage>(command: Str, before: Trace, is_same: Bool) -> Bool {
+spec fn has_repeated<S: Starter>(command: Str, before: Trace, is_same: Bool) -> Bool {
   any Subject.run<S>(_, ran) returned again {
     ran == command
       and again.ending == before.ending
@@ -140,12 +142,13 @@ spec fn has_repeated<S: Stage>(command: Str, before: Trace, is_same: Bool) -> Bo
   }
 }
 
-// `remedies` are whole commands, in the order to try them. `start` starts one in the stage's place.
-pub fn Subject.find_remedy<S: Stage, E>(
+// `remedies` are whole commands, in the order to try them. `starter_of` says how to start one in
+// the stage's place.
+pub fn Subject.find_remedy<S: Starter>(
   self,
   remedies: [Text],
   settings: Settings,
-  start: fn(Str) -> S fails E,
+  starter_of: fn(Str) -> S,
 ) -> Offer? {
   // A remedy is only offered if that very command was run, and seen to do what its line says.
   claim if result is some(offer) { was_seen_to_work<S>(offer, @first_run) }
@@ -166,7 +169,7 @@ pub fn Subject.find_remedy<S: Stage, E>(
   var fallback: Offer? = none
   for command in remedies {
     // One that can't be started is thrown out.
-    offer = (@try_remedy(command, settings, start) catch _ { none }) else continue
+    offer = (@try_remedy(command, settings, starter_of) catch _ { none }) else continue
     if offer.effect is :prompt { return offer }
     if fallback is none { fallback = offer }
   }

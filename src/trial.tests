@@ -6,9 +6,16 @@ const cured = Model { habit: :at_once }
 
 data CantStart {}
 
+// A command that can't be started has no model.
+data Command { model: Model? }
+
+Command is Starter {
+  fn start(self) -> Model fails CantStart { copy (@model else fail CantStart {}) }
+}
+
 fn first_run_of(stage: Model, settings: Settings = quick) -> Trace {
   var stages: List<Model> = [stage]
-  bench.run(edit stages, numbered(500, budget: 1000), settings, _ => copy stage)[0]
+  bench.run(edit stages, numbered(500, budget: 1000), settings, [stage])[0]
 }
 
 // Each remedy's command is its position. With no remedy, the stage goes on to behave as `plain`.
@@ -21,8 +28,8 @@ fn offer_for(
   expect needs_remedy(first_run)
   subject = Subject { command: "plain", first_run, is_last: true }
   subject.find_remedy(List.filled_by(remedies.size, at => "{at}"), settings, command => {
-    at = command.to_int() else return copy plain
-    copy (remedies[at] else fail CantStart {})
+    at = command.to_int() else return Command { model: plain }
+    Command { model: remedies[at] }
   })
 }
 
@@ -164,7 +171,7 @@ test "a remedy that does nothing isn't offered, however its stage's lines arrive
   fresh: List<Model> = [Model { ..ahead, keeps_one_in }, Model { habit }]
   settings = Settings { ..quick, wants_delay }
   var stages = copy fresh
-  first_run = bench.run(edit stages, numbered(500), settings, at => copy fresh[at])[1]
+  first_run = bench.run(edit stages, numbered(500), settings, fresh)[1]
   if needs_remedy(first_run) {
     expect offer_for(first_run, fresh[1], [fresh[1]], settings) is none
   }
@@ -178,7 +185,7 @@ test "a stage that took no lines to flush can't take half as many" {
 test "a trial gets the very doses that its stage had in the pipeline" (keeps_one_in: Scarcity) {
   fresh: List<Model> = [Model { ..cured, keeps_one_in }, buffered]
   var stages = copy fresh
-  first_run = bench.run(edit stages, numbered(500), quick, at => copy fresh[at])[1]
+  first_run = bench.run(edit stages, numbered(500), quick, fresh)[1]
   subject = Subject { command: "plain", first_run, is_last: true }
   judged = subject.judge("remedy", quick, _ => cured)
   expect judged.history.filter_map(step => step.dose())

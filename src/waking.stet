@@ -5,11 +5,10 @@
 import ./filling
 import ./holding { Suspect }
 import ./origins
-import ./probe { Settings }
 import ./recorder
 import ./records
-import ./rerun { Glance, Rerun }
-import ./stage { Stage }
+import ./rerun { Glance, Inquiry }
+import ./stage { Starter }
 import ./steps { Step }
 import ./timing
 import ./trace { Trace }
@@ -42,20 +41,14 @@ data Nudged {
   left: Size,
 }
 
-fn nudge<S: Stage>(
-  take stage: S,
-  input: [u8],
-  lines: [List<u8>],
-  trace: Trace,
-  settings: Settings,
-) -> Nudged {
-  var run = Rerun.new(trace, settings)
-  run.pour(edit stage, input)
-  before = run.listen(edit stage, settings.patience)
+fn nudge<S: Starter>(inquiry: Inquiry<S>, input: [u8], lines: [List<u8>]) -> Nudged {
+  var run = inquiry.start()
+  run.pour(input)
+  before = run.listen(inquiry.settings.patience)
   var after = List<Step>(), given: Size = 0
   while given < lines.size and after.all(step => step.output == 0) {
-    run.pour(edit stage, lines[given])
-    after = run.listen(edit stage, recorder.reply_time)
+    run.pour(lines[given])
+    after = run.listen(recorder.reply_time)
     given += 1
   }
 
@@ -64,7 +57,7 @@ fn nudge<S: Stage>(
     lines: given,
     reply: steps.tally(after).before_close(),
     cuts_a_record: after.any(step => step.cuts_a_record),
-    left: run.finish(stage).size,
+    left: run.finish().size,
   }
 }
 
@@ -93,25 +86,21 @@ data Lone {
 
 // This goes by all that the stage owes for its input, since no clock changes that. `placed` says
 // where its lines came from, if that's known.
-fn find_lone<S: Stage, E>(
-  placed: [Size],
-  trace: Trace,
-  settings: Settings,
-  restart: fn() -> S fails E,
-) -> Lone? {
+fn find_lone<S: Starter>(inquiry: Inquiry<S>, placed: [Size]) -> Lone? {
+  trace = inquiry.first_run
   start = Clock.monotonic()
 
   // Many a script flushes at its very first line. Until the next one that it keeps, all that it
   // leaves at its close is a summary.
-  is_first_flushed = rerun.glance(restart(), line_after(0, trace), trace, settings).written > 0
+  is_first_flushed = inquiry.glance(line_after(0, trace)).written > 0
   flushed: Size = if is_first_flushed { 1 } else { 0 }
   quiet: Size = max((placed.get(flushed) else 0) - 1, flushed)
-  bare = rerun.glance(restart(), trace.transcript.stretch(0, quiet), trace, settings)
+  bare = inquiry.glance(trace.transcript.stretch(0, quiet))
   summary = bare.closing.size + min(bare.closing.size, timing.summary_growth)
 
   all = records.count(trace.transcript.input)
   var too_few = quiet, owed_before = bare.total(), enough: (Size, Glance)? = none
-  while too_few < all and Clock.monotonic() - start < settings.time_limit {
+  while too_few < all and Clock.monotonic() - start < inquiry.settings.time_limit {
     records = if enough is some((records, output)) {
       if records == too_few + 1 {
         input = trace.transcript.stretch(0, records)
@@ -124,7 +113,7 @@ fn find_lone<S: Stage, E>(
       min(2 * too_few - quiet + 1, all)
     }
 
-    output = rerun.glance(restart(), trace.transcript.stretch(0, records), trace, settings)
+    output = inquiry.glance(trace.transcript.stretch(0, records))
     if output.total() > bare.written + summary {
       enough = (records, output)
     } else {
@@ -137,18 +126,13 @@ fn find_lone<S: Stage, E>(
 }
 
 // A line that adds nothing to the output. One from the longest lull matters most to the wait.
-fn find_discarded<S: Stage, E>(
-  lone: Lone,
-  placed: [Size],
-  trace: Trace,
-  settings: Settings,
-  restart: fn() -> S fails E,
-) -> List<u8>? {
-  gap = steps.gaps(trace.history).max_by(each => each.records()) else panic("there's a last gap")
+fn find_discarded<S: Starter>(inquiry: Inquiry<S>, lone: Lone, placed: [Size]) -> List<u8>? {
+  gap = steps.gaps(inquiry.first_run.history).max_by(each => each.records())
+    else panic("there's a last gap")
   in_lull = places_tried.map(percent => Size(gap.from + gap.records() * percent / 100))
   for records in in_lull + [origins.first_unused(placed)] {
-    line = line_after(records, trace)
-    owed = rerun.glance(restart(), concat([lone.input, line]), trace, settings).total()
+    line = line_after(records, inquiry.first_run)
+    owed = inquiry.glance(concat([lone.input, line])).total()
     if not line.is_empty() and 2 * (owed - lone.output.total()) < lone.bytes { return line }
   }
 
@@ -156,82 +140,69 @@ fn find_discarded<S: Stage, E>(
 }
 
 // Whether the stage keeps its lone line for a whole pause, so long as `more` keeps coming.
-fn is_put_off<S: Stage, E>(
-  lone: Lone,
-  more: [u8],
-  trace: Trace,
-  settings: Settings,
-  restart: fn() -> S fails E,
-) -> Bool {
+fn is_put_off<S: Starter>(inquiry: Inquiry<S>, lone: Lone, more: [u8]) -> Bool {
   // So many mustn't come that they fill its buffer.
   var times: Size = most_lines_spread
   while times > 1 {
     all = concat([lone.input, List.filled_by(times, _ => copy more).join("")])
-    if rerun.glance(restart(), all, trace, settings).written <= lone.output.written { break }
+    if inquiry.glance(all).written <= lone.output.written { break }
     times = 2 * times / 3
   }
 
-  var stage = restart(), run = Rerun.new(trace, settings), has_written = false
-  run.pour(edit stage, lone.input)
-  _ = run.listen(edit stage, settings.patience / times)
+  var run = inquiry.start(), has_written = false
+  run.pour(lone.input)
+  _ = run.listen(inquiry.settings.patience / times)
   for _ in 0..times {
-    run.pour(edit stage, more)
-    has_written = run.listen(edit stage, settings.patience / times).any(step => step.output > 0)
+    run.pour(more)
+    has_written = run.listen(inquiry.settings.patience / times).any(step => step.output > 0)
     if has_written { break }
   }
 
-  _ = run.finish(stage)
+  _ = run.finish()
   not has_written
 }
 
 // Tries the stage with just one line in hand. A timer lets that go, and a buffer behind it doesn't.
-pub fn of_lone_line<S: Stage, E>(
-  trace: Trace,
-  settings: Settings,
-  restart: fn() -> S fails E,
-) -> Waking {
+pub fn of_lone_line<S: Starter>(inquiry: Inquiry<S>) -> Waking {
+  trace = inquiry.first_run
   is_line_for_line = trace.records_out == steps.records_fed(trace.history)
   placed: List<Size> = if is_line_for_line { [] } else { origins.of(trace) else [] }
-  lone = find_lone(placed, trace, settings, () => restart()) else return :unseen
+  lone = find_lone(inquiry, placed) else return :unseen
   if lone.output.closing.size <= lone.summary { return :unseen }
 
-  discarded = find_discarded(lone, placed, trace, settings, () => restart())
+  discarded = find_discarded(inquiry, lone, placed)
   lines: List<List<u8>> = if discarded is some(line) { [line, lone.kept] } else { [lone.kept] }
-  nudged = nudge(restart(), lone.input, lines, trace, settings)
+  nudged = nudge(inquiry, lone.input, lines)
   if nudged.reply == 0 or nudged.before.any(step => step.is_late()) { return :unseen }
 
   // A batch, or a filter that looks ahead, lets the line go with no pause too.
   same_input = lone.input + lines[..nudged.lines].join("")
-  hurried = rerun.glance(restart(), same_input, trace, settings, 2 * recorder.reply_time)
+  hurried = inquiry.glance(same_input, 2 * recorder.reply_time)
   if 2 * (hurried.closing.size - nudged.left) <= lone.bytes { return :unseen }
 
   // A kept line may stay in hand itself, if it's printed after the look at the clock.
   took_kept_line = nudged.lines == lines.size
   if nudged.cuts_a_record or (nudged.left > lone.summary and not took_kept_line) { return :partial }
   if took_kept_line and (discarded is not none or not keeps_all(trace)) { return :by_some_lines }
-  if not settings.wants_delay { return :by_any_line }
+  if not inquiry.settings.wants_delay { return :by_any_line }
 
   // Those two lines may have made a pair for a batch behind the timer. Three would leave one over.
   if took_kept_line {
-    left = nudge(restart(), same_input, lines, trace, settings).left
+    left = nudge(inquiry, same_input, lines).left
     if 2 * (left - nudged.left) > lone.bytes { return :by_some_lines }
   }
 
-  needs_gap = lines.any(line => is_put_off(lone, line, trace, settings, () => restart()))
+  needs_gap = lines.any(line => is_put_off(inquiry, lone, line))
   if needs_gap { :by_some_lines } else { :by_any_line }
 }
 
 // Tries a stage that was caught. Most are plain buffers, which one run shows: a pause while one is
 // nearly full changes nothing.
-pub fn of_buffer<S: Stage, E>(
-  trace: Trace,
-  writes: [Suspect],
-  settings: Settings,
-  restart: fn() -> S fails E,
-) -> Waking {
+pub fn of_buffer<S: Starter>(inquiry: Inquiry<S>, writes: [Suspect]) -> Waking {
+  trace = inquiry.first_run
   after_silence = writes.filter(write => write.late > write.previous)
   write = after_silence.first_items(most_writes_compared).max_by(each => each.size)
-    else return of_lone_line(trace, settings, () => restart())
+    else return of_lone_line(inquiry)
 
   // The line after the pause got no reply in the first run. It's from two doses back if that leaves
   // lines in hand, since a buffer fills a little sooner on some runs if its lines differ.
@@ -239,11 +210,11 @@ pub fn of_buffer<S: Stage, E>(
   margin = if is_large { 2 * steps.most_records_in(trace.history, 0) } else { 0 }
   records: Size = max(write.late - 1 - margin, write.previous)
   line = line_after(records, trace)
-  nudged = nudge(restart(), trace.transcript.stretch(0, records), [line], trace, settings)
+  nudged = nudge(inquiry, trace.transcript.stretch(0, records), [line])
   is_as_before = nudged.reply == 0 and steps.tally(nudged.before).before_close() <= write.offset
   if is_large and is_as_before and nudged.left > 0 { return :unseen }
 
-  found = of_lone_line(trace, settings, () => restart())
+  found = of_lone_line(inquiry)
 
   // Less than this may be a heartbeat.
   is_flush = nudged.reply >= max(min(write.size / 4, line.size), filling.least_flush(trace.history))
