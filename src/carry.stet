@@ -1,13 +1,13 @@
 // Finds whether a stage carries lines over a flush, as one with two buffers in a row does.
 import ./closing
 import ./filling
-import ./holding { Suspect }
 import ./origins
 import ./records
 import ./rerun { Glance, Inquiry }
 import ./stage { Starter }
 import ./steps { Progress }
 import ./trace { Trace }
+import ./writes { Write }
 
 // Which flushes are checked, in percent of the way through. They're uneven, so that they can't keep
 // time with the buffers.
@@ -29,14 +29,14 @@ fn owed<S: Starter>(inquiry: Inquiry<S>, fed: Size, summary: Int) -> Int {
 // Closing the input brings out all that the stage owes for it. If it owed more some time before a
 // flush than it had written after, the rest was that old and had to wait for another. Only a few
 // flushes are checked, and a line may be half as old again as this finds.
-fn age_by_closing<S: Starter>(inquiry: Inquiry<S>, flushes: [Suspect]) -> Size {
+fn age_by_closing<S: Starter>(inquiry: Inquiry<S>, flushes: [Write]) -> Size {
   start = Clock.monotonic()
   summary = owed(inquiry, 0, 0)
   var oldest: Size = 0
   for percent in places_checked {
     flush = flushes.get((percent * flushes.size).ceil_div(100) - 1) else break
     while Clock.monotonic() - start < inquiry.settings.time_limit {
-      fed = Size.of(min(flush.late, flush.end - (3 * oldest / 2 + 1))) else break
+      fed = Size.of(min(flush.dose_start, flush.end - (3 * oldest / 2 + 1))) else break
       if owed(inquiry, fed, summary) <= flush.offset + flush.size { break }
       oldest = flush.end - fed
     }
@@ -64,10 +64,10 @@ fn age_by_text(trace: Trace, placed: [Size]) -> Size {
 
 // The most records before a flush that a line was found to have come, and still outlasted it. One
 // that came with the same dose doesn't count.
-pub fn age<S: Starter>(inquiry: Inquiry<S>, writes: [Suspect]) -> Size {
+pub fn age<S: Starter>(inquiry: Inquiry<S>) -> Size {
   trace = inquiry.first_run
   if origins.of(trace) is some(placed) { return age_by_text(trace, placed) }
 
   least_flush = filling.least_flush(trace.history)
-  age_by_closing(inquiry, writes.filter(write => write.size >= least_flush))
+  age_by_closing(inquiry, writes.of(trace).filter(write => write.size >= least_flush))
 }

@@ -4,20 +4,20 @@
 // them, or may have been held since the first. Only closing the input sooner tells which.
 import ./carry
 import ./closing { Closing, Closings }
-import ./filling
 import ./origins
 import ./probe { Settings }
 import ./records
 import ./rerun { Inquiry, Outcome, Stalled }
 import ./stage { Starter }
 import ./steps { Progress }
+import ./suspects { Suspect }
 import ./timing { Timer }
 import ./trace { Trace }
 import ./transcript { Transcript }
 import ./verdict { Evidence }
 import ./waking { Waking }
+import ./writes { Write }
 
-const most_writes_checked = 5
 const most_silences_checked = 3
 
 // The lines of fewer writes than this may all have come just in time for them.
@@ -53,97 +53,6 @@ pub fn Finding.evidence(self) -> Evidence {
   }
 }
 
-// A write that may have been held. The first three count records of input.
-pub data Suspect {
-  previous: Size,  // The write before it came here.
-  late: Size,      // If it was held too long, some of it was there by now.
-  end: Size,       // It came here.
-  offset: Size,    // in the stage's output
-  size: Size,
-  follows_cut: Bool = false,  // The write before it stopped inside a line.
-  is_by_text: Bool = false,   // It may have held so little that only the text can tell.
-}
-
-// Each write that came with a dose, as if it may have been held from just before that dose.
-fn writes(trace: Trace) -> List<Suspect> {
-  var found = List<Suspect>(), previous: Size = 0, fed: Size = 0, offset: Size = 0, bytes_fed = 0
-  var follows_cut = false
-  least_flush = filling.least_flush(trace.history)
-  for step in trace.history {
-    if step.dose() is some(dose) {
-      bytes_fed += dose.bytes
-      if bytes_fed > trace.transcript.input.size { break }
-      end = fed + dose.records
-      if step.output > 0 {
-        found.push(Suspect { previous, late: fed, end, offset, size: step.output, follows_cut })
-      }
-
-      fed = end
-    }
-
-    // What's held before a heartbeat is still held after it.
-    may_be_heartbeat = step.is_late() and step.output < least_flush
-    if step.output > 0 and not may_be_heartbeat {
-      previous = fed
-      follows_cut = step.cuts_a_record
-    }
-
-    offset += step.output
-  }
-
-  found
-}
-
-// A note on the lines that a filter discards builds up too. So a stage whose writes look like
-// replies is only suspected here of what it may have held for more than a whole dose, unless its
-// last write stopped inside a line.
-fn suspects(trace: Trace, largest_dose: Size) -> List<Suspect> {
-  margin = if steps.tally(trace.history).is_mostly_answered() { largest_dose } else { 0 }
-  writes(trace).filter_map(write => {
-    late = if write.follows_cut { write.late } else { write.late - margin }
-    if late > write.previous or write.follows_cut { Suspect { ..write, late } } else { none }
-  })
-}
-
-// The writes that may begin with a line or two from the dose before. Each follows a short silence
-// or a cut line. If anything was left at the close, any write may.
-fn brief_suspects(trace: Trace, largest_dose: Size) -> List<Suspect> {
-  is_by_text = trace.route is not :redirected
-  may_run_behind = is_by_text and steps.tally(trace.history).held > 0
-  writes(trace).filter_map(write => {
-    is_short_silence = 0 < write.late - write.previous <= largest_dose
-    is_suspect = is_short_silence or write.follows_cut or (may_run_behind and write.late > 0)
-    if is_suspect { Suspect { ..write, is_by_text } } else { none }
-  })
-}
-
-// If the write built up evenly, its share by the late closing is known. Two thirds of that will do.
-// Less may be a note on the lines that were discarded, such as a count of them. Far more than the
-// whole write is something else that the stage collects.
-fn Suspect.is_explained_by(self, held: Int) -> Bool {
-  0 < held <= 2 * @size and 3 * held * @silence() > 2 * @size * (@late - @previous)
-}
-
-fn Suspect.silence(self) -> Int { @end - @previous }
-
-fn Suspect.is_shown_by(self, closings: Closings, first_run: Transcript, dose: Size) -> Bool {
-  claim if result {
-    closings.late != Closing {}
-      and (closings.late != closings.early or closings.late != closings.after)
-  }
-
-  write = first_run.output.slice(@offset, @offset + @size) else []
-  lately = first_run.stretch(max(@previous - 2 * dose, 0), @late)
-  if closings.begins(write, first_run.output.first_items(@offset), lately) { return true }
-  if @is_by_text { return false }
-
-  input = first_run.stretch(@previous, @late)
-
-  // One line will do if it's more than a dose old, since a count would have changed by then.
-  (@end - @late > dose and closings.has_passing_record(write))
-    or @is_explained_by(closings.held(write, input))
-}
-
 // `close_at` replays so many records and closes the input, after a pause if one is given a place.
 fn examine<E>(
   suspect: Suspect,
@@ -155,16 +64,16 @@ fn examine<E>(
   if late.size == 0 { return :nothing }
 
   // Most summaries are ruled out by their first byte.
-  if suspect.is_by_text and late.bytes.first() != first_run.output.get(suspect.offset) {
+  if suspect.is_by_text and late.bytes.first() != first_run.output.get(suspect.write.offset) {
     return :nothing
   }
 
   // Where the text decides, any closing that differs will do. Otherwise these are a line past each
   // write, so that a note on discarded lines is in all three.
-  var after = if suspect.is_by_text { close_at(suspect.end, none) } else { copy late }
-  if after == late { after = close_at(suspect.end + 1, none) }
-  needs_early = suspect.late > suspect.previous and not suspect.is_by_text
-  early = if needs_early { close_at(suspect.previous + 1, none) } else { after }
+  var after = if suspect.is_by_text { close_at(suspect.write.end, none) } else { copy late }
+  if after == late { after = close_at(suspect.write.end + 1, none) }
+  needs_early = suspect.late > suspect.write.previous and not suspect.is_by_text
+  early = if needs_early { close_at(suspect.write.previous + 1, none) } else { after }
   if not suspect.is_shown_by(Closings { early, late, after }, first_run, dose) { return :nothing }
 
   // A timer's lines come out at the close too. Only a buffer's are still there after a pause.
@@ -177,7 +86,7 @@ fn examine<E>(
 // A stage that buffers its input begins a block wherever its input begins. So start it ever longer
 // before a write. Once that takes in the line that was written, the write moves to the end of the
 // first block, and none can come sooner. Returns the block's size in bytes.
-fn block_before<E>(write: Suspect, dose: Size, run: fn(Size, Size) -> Outcome fails E) -> Size? {
+fn block_before<E>(write: Write, dose: Size, run: fn(Size, Size) -> Outcome fails E) -> Size? {
   var lead = 2 * dose, soonest = 3 * write.silence() / 4, bytes: Size? = none
   while lead < soonest {
     history = run(write.end - lead, write.end - lead + soonest).history
@@ -197,17 +106,17 @@ fn block_before<E>(write: Suspect, dose: Size, run: fn(Size, Size) -> Outcome fa
 
 // The writes that follow the longest silences. Any buffer is empty in its first silence, and may be
 // in one more by chance, so it takes two others.
-fn long_silences(all: [Suspect]) -> List<Suspect>? {
+fn long_silences(all: [Write]) -> List<Write>? {
   later = try all.slice(1, all.size)
-  second_longest = try later.map(suspect => suspect.silence()).sorted().reversed().get(1)
-  later.filter(suspect => 10 * suspect.silence() >= 9 * second_longest)
+  second_longest = try later.map(write => write.silence()).sorted().reversed().get(1)
+  later.filter(write => 10 * write.silence() >= 9 * second_longest)
 }
 
 // The most records that a line waits for, if the stage's longest silences had nothing in them until
 // their last block of input. An output buffer would have had lines in it all along.
 fn input_block<E>(
   trace: Trace,
-  all: [Suspect],
+  all: [Write],
   dose: Size,
   run: fn(Size, Size) -> Outcome fails E,
 ) -> Size? {
@@ -220,9 +129,9 @@ fn input_block<E>(
   if run(0, long[0].previous + long[0].silence() / 4).closing.size > 0 { return none }
 
   block = steps.most_records_in(trace.history, try block_before(long[0], dose, run))
-  for suspect in long.first_items(most_silences_checked) {
-    before_block = suspect.end - block - dose
-    if before_block <= suspect.previous or run(0, before_block).closing.size > 0 { return none }
+  for write in long.first_items(most_silences_checked) {
+    before_block = write.end - block - dose
+    if before_block <= write.previous or run(0, before_block).closing.size > 0 { return none }
   }
 
   last_gap = try steps.gaps(trace.history).last()
@@ -231,7 +140,7 @@ fn input_block<E>(
 
 // Whether a stage that has an input block still holds its first line after a block of lines that it
 // discards. A batch behind the block may have been empty in every silence that was checked.
-fn keeps_lone_line<S: Starter>(inquiry: Inquiry<S>, all: [Suspect], block: Size) -> Bool {
+fn keeps_lone_line<S: Starter>(inquiry: Inquiry<S>, all: [Write], block: Size) -> Bool {
   silence = long_silences(all)?.first() else panic("the block was measured on it")
   quiet_end = silence.end - block - inquiry.settings.largest_dose
   discarded = inquiry.first_run.transcript.stretch(silence.previous, quiet_end)
@@ -239,21 +148,6 @@ fn keeps_lone_line<S: Starter>(inquiry: Inquiry<S>, all: [Suspect], block: Size)
   for _ in 0..(2 * block).ceil_div(quiet_end - silence.previous) { input.extend(discarded) }
 
   inquiry.glance(input).closing.size > 0
-}
-
-// Picks a few writes, mostly early ones, which take least input to reach. Each is the largest since
-// the one before, since more lines are likelier to include an old one.
-fn choose(all: [Suspect]) -> List<Suspect> {
-  count = min(all.size, most_writes_checked)
-  var chosen = List<Suspect>(), first: Size = 0
-  for n in 0..count {
-    last = min((1 << n) - 1, all.size - count + n)
-    choices = all[first..last + 1].reversed()
-    chosen.push(choices.max_by(each => each.size) else panic("`last` goes up each time"))
-    first = last + 1
-  }
-
-  chosen
 }
 
 fn first_evidence<E>(
@@ -294,10 +188,11 @@ fn look_ahead(trace: Trace, dose: Size) -> Size? {
 }
 
 // For a stage that was caught, the most records that it takes to bring out a line, if any will do.
-fn release_bound<S: Starter>(inquiry: Inquiry<S>, all: [Suspect]) -> Size? {
+fn release_bound<S: Starter>(inquiry: Inquiry<S>) -> Size? {
   trace = inquiry.first_run
   if verdict.judge(trace.history, trace.has_read, :held) is :timed_on_input(_) { return none }
 
+  all = suspects.of(trace, inquiry.settings.largest_dose).map(suspect => suspect.write)
   measured = input_block(trace, all, inquiry.settings.largest_dose, (from, to) => {
     inquiry.replay(from, to)
   })
@@ -308,11 +203,11 @@ fn release_bound<S: Starter>(inquiry: Inquiry<S>, all: [Suspect]) -> Size? {
 
 fn by_flush<S: Starter>(inquiry: Inquiry<S>) -> Release {
   if not inquiry.settings.wants_delay { return :by_flush(0) }
-  :by_flush(carry.age(inquiry, writes(inquiry.first_run)) catch Stalled(_) { 0 })
+  :by_flush(carry.age(inquiry) catch Stalled(_) { 0 })
 }
 
-fn release<S: Starter>(inquiry: Inquiry<S>, all: [Suspect]) -> Release {
-  bound = release_bound(inquiry, all) catch Stalled(_) { none }
+fn release<S: Starter>(inquiry: Inquiry<S>) -> Release {
+  bound = release_bound(inquiry) catch Stalled(_) { none }
   if bound is some(records) { :within(records) } else { by_flush(inquiry) }
 }
 
@@ -388,9 +283,8 @@ pub fn check<S: Starter>(inquiry: Inquiry<S>) -> Finding {
 
   if not inquiry.first_run.has_read { return :not_caught }
 
-  all = suspects(inquiry.first_run, inquiry.settings.largest_dose)
   var has_stalled = false
-  var timer = timing.of_writes(inquiry, all) catch Stalled(_) {
+  var timer = timing.of_writes(inquiry) catch Stalled(_) {
     has_stalled = true
     :unseen
   }
@@ -399,7 +293,7 @@ pub fn check<S: Starter>(inquiry: Inquiry<S>) -> Finding {
   is_explained = timer is :found(_) and steps.tally(inquiry.first_run.history).held == 0
   var evidence = Evidence.nothing
   if inquiry.first_run.is_worth_catching() and not is_explained {
-    chosen = choose(all) + choose(brief_suspects(inquiry.first_run, inquiry.settings.largest_dose))
+    chosen = suspects.to_check(inquiry.first_run, inquiry.settings.largest_dose)
     evidence = first_evidence(inquiry.first_run, chosen, inquiry.settings, (to, pause_at) => {
       inquiry.replay(0, to, pause_at).closing
     }) catch Stalled(_) {
@@ -408,14 +302,14 @@ pub fn check<S: Starter>(inquiry: Inquiry<S>) -> Finding {
   }
 
   if evidence is :held {
-    clock = waking.of_buffer(inquiry, writes(inquiry.first_run)) catch Stalled(_) { :unseen }
+    clock = waking.of_buffer(inquiry) catch Stalled(_) { :unseen }
 
-    return woken(inquiry, clock) else :caught(release(inquiry, all))
+    return woken(inquiry, clock) else :caught(release(inquiry))
   }
 
   so_far = verdict.judge(inquiry.first_run.history, inquiry.first_run.has_read, evidence)
   if timer is :unseen and so_far is :unjudged(_) | :timed(_) {
-    timer = timing.of_batches(inquiry, all) catch Stalled(_) { :unseen }
+    timer = timing.of_batches(inquiry) catch Stalled(_) { :unseen }
   }
 
   if timer is :found(_) or so_far is :timed(_) {

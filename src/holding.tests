@@ -1,12 +1,6 @@
 import ./models { Model, numbered }
 import ./steps { Dose, Step }
 
-test "a write is only explained by about as much as would have built up by then" {
-  write = Suspect { previous: 0, late: 90, end: 100, offset: 0, size: 1000 }
-  expect write.is_explained_by(each(601, 900, 2000))
-  expect not write.is_explained_by(each(0, 12, 600, 2001))
-}
-
 // Each record is 10 bytes and is a dose of its own, and each 400th brings a write.
 fn steady(records: Size) -> List<Step> {
   List.filled_by(records, at => {
@@ -25,7 +19,7 @@ fn block_found(held_from: Size, held_to: Size) -> Size? {
     transcript: Transcript { input: List.filled(16_000, u8(0)) },
   }
 
-  input_block(trace, suspects(trace, 1), 1, (from, to) => {
+  input_block(trace, writes.of(trace), 1, (from, to) => {
     is_held = from == 0 and held_from <= to < held_to
     history = List.filled_by(to - from, at => {
       is_write = at == 49 and to - from > 50 and from % 400 < 380
@@ -72,6 +66,6 @@ fn runs_again(time_limit: Duration) -> Int {
 }
 
 test "no new write is checked once that has taken the time limit" {
-  expect runs_again(20s) == 1 + most_writes_checked
-  expect runs_again(300ms) < 1 + most_writes_checked
+  expect runs_again(20s) == 1 + suspects.most_checked
+  expect runs_again(300ms) < 1 + suspects.most_checked
 }

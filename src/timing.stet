@@ -4,13 +4,13 @@
 // then. Afterwards we know which input gives it something. That's fed all at once, so that it
 // doesn't matter where in it the kept lines are.
 import ./closing { Closing }
-import ./holding { Suspect }
 import ./origins
 import ./recorder
 import ./records
 import ./rerun { Glance, Inquiry, Rerun }
 import ./stage { Stage, Starter }
 import ./steps { Step }
+import ./suspects
 import ./trace { Trace }
 import ./transcript { Transcript }
 
@@ -197,7 +197,7 @@ fn measure<S: Starter>(inquiry: Inquiry<S>, fed: Size) -> Timing {
 
 // Measures a timer that went off in the first run. A stage whose writes look like replies may
 // only have a heartbeat, or no clock at all. So it isn't waited for unless a glance shows more.
-pub fn of_writes<S: Starter>(inquiry: Inquiry<S>, suspects: [Suspect]) -> Timing {
+pub fn of_writes<S: Starter>(inquiry: Inquiry<S>) -> Timing {
   trace = inquiry.first_run
   late = late_position(trace.history, trace.is_slow)
   if late is some(records) {
@@ -206,7 +206,7 @@ pub fn of_writes<S: Starter>(inquiry: Inquiry<S>, suspects: [Suspect]) -> Timing
     }
   }
 
-  write = suspects.first() else return :unseen
+  write = suspects.of(trace, inquiry.settings.largest_dose).first()?.write else return :unseen
   seen = glance_after(inquiry, write.end)
   has_come_again = 2 * (seen.written - write.offset) >= write.size
   may_be_heartbeat = late is not none and not is_more_than_summary(seen.closing, trace)
@@ -216,9 +216,10 @@ pub fn of_writes<S: Starter>(inquiry: Inquiry<S>, suspects: [Suspect]) -> Timing
 
 // Measures the timer of a stage that also writes when its batch is full. The timer may then never
 // have gone off, or the input that was tried may have filled its batches exactly.
-pub fn of_batches<S: Starter>(inquiry: Inquiry<S>, suspects: [Suspect]) -> Timing {
-  for write in suspects.first_items(most_batches_checked) {
-    if is_holding_after(inquiry, write.late) { return measure(inquiry, write.late) }
+pub fn of_batches<S: Starter>(inquiry: Inquiry<S>) -> Timing {
+  all = suspects.of(inquiry.first_run, inquiry.settings.largest_dose)
+  for suspect in all.first_items(most_batches_checked) {
+    if is_holding_after(inquiry, suspect.late) { return measure(inquiry, suspect.late) }
   }
 
   :unseen

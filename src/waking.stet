@@ -3,7 +3,6 @@
 // Such a stage is as silent in a pause as a buffer, and may have nothing in hand when the first run
 // pauses. So it's left with lines to write, and then given a pause and one more line.
 import ./filling
-import ./holding { Suspect }
 import ./origins
 import ./recorder
 import ./records
@@ -12,6 +11,7 @@ import ./stage { Starter }
 import ./steps { Step }
 import ./timing
 import ./trace { Trace }
+import ./writes
 
 const most_writes_compared = 5
 
@@ -198,9 +198,9 @@ pub fn of_lone_line<S: Starter>(inquiry: Inquiry<S>) -> Waking {
 
 // Tries a stage that was caught. Most are plain buffers, which one run shows: a pause while one is
 // nearly full changes nothing.
-pub fn of_buffer<S: Starter>(inquiry: Inquiry<S>, writes: [Suspect]) -> Waking {
+pub fn of_buffer<S: Starter>(inquiry: Inquiry<S>) -> Waking {
   trace = inquiry.first_run
-  after_silence = writes.filter(write => write.late > write.previous)
+  after_silence = writes.of(trace).filter(write => write.dose_start > write.previous)
   write = after_silence.first_items(most_writes_compared).max_by(each => each.size)
     else return of_lone_line(inquiry)
 
@@ -208,7 +208,7 @@ pub fn of_buffer<S: Starter>(inquiry: Inquiry<S>, writes: [Suspect]) -> Waking {
   // lines in hand, since a buffer fills a little sooner on some runs if its lines differ.
   is_large = write.size > doses_in_large_write * steps.tally(trace.history).largest_dose
   margin = if is_large { 2 * steps.most_records_in(trace.history, 0) } else { 0 }
-  records: Size = max(write.late - 1 - margin, write.previous)
+  records: Size = max(write.dose_start - 1 - margin, write.previous)
   line = line_after(records, trace)
   nudged = nudge(inquiry, trace.transcript.stretch(0, records), [line])
   is_as_before = nudged.reply == 0 and steps.tally(nudged.before).before_close() <= write.offset
