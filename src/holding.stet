@@ -2,34 +2,19 @@
 //
 // One run can't show this. A write that follows some silent doses may be a reply to the last of
 // them, or may have been held since the first. Only closing the input sooner tells which.
-import ./carry
 import ./closing { Closing, Closings }
-import ./origins
 import ./probe { Settings }
 import ./records
-import ./rerun { Inquiry, Outcome, Stalled }
+import ./release { Release }
+import ./rerun { Inquiry, Stalled }
 import ./stage { Starter }
-import ./steps { Progress }
+import ./steps
 import ./suspects { Suspect }
 import ./timing { Timer }
 import ./trace { Trace }
 import ./transcript { Transcript }
 import ./verdict { Evidence }
 import ./waking { Waking }
-import ./writes { Write }
-
-const most_silences_checked = 3
-
-// The lines of fewer writes than this may all have come just in time for them.
-const trusted_writes = 10
-
-// What it takes to bring out a line that a stage is holding.
-pub type Release =
-  // The lines that it discards do too, so it takes this many records at most, however long the
-  // stage goes without writing.
-  | within(records: Size)
-  // It takes a flush. A line that came this many records before one has had to wait for the next.
-  | by_flush(carried_age: Size)
 
 pub type Finding =
   | not_caught
@@ -81,75 +66,6 @@ fn examine<E>(
   if suspect.is_shown_by(patient, first_run, dose) { :held } else { :released }
 }
 
-// `run` replays the input from one record to another.
-//
-// A stage that buffers its input begins a block wherever its input begins. So start it ever longer
-// before a write. Once that takes in the line that was written, the write moves to the end of the
-// first block, and none can come sooner. Returns the block's size in bytes.
-fn block_before<E>(write: Write, dose: Size, run: fn(Size, Size) -> Outcome fails E) -> Size? {
-  var lead = 2 * dose, soonest = 3 * write.silence() / 4, bytes: Size? = none
-  while lead < soonest {
-    history = run(write.end - lead, write.end - lead + soonest).history
-    if history.find_where(step => step.output > 0 and step.cause is :dose(_)) is some(at) {
-      records = steps.records_fed(history[..at + 1])
-      if (records - lead).abs() > dose {
-        soonest = records
-        bytes = steps.bytes_fed(history[..at + 1])
-      }
-    }
-
-    lead *= 2
-  }
-
-  bytes
-}
-
-// The writes that follow the longest silences. Any buffer is empty in its first silence, and may be
-// in one more by chance, so it takes two others.
-fn long_silences(all: [Write]) -> List<Write>? {
-  later = try all.slice(1, all.size)
-  second_longest = try later.map(write => write.silence()).sorted().reversed().get(1)
-  later.filter(write => 10 * write.silence() >= 9 * second_longest)
-}
-
-// The most records that a line waits for, if the stage's longest silences had nothing in them until
-// their last block of input. An output buffer would have had lines in it all along.
-fn input_block<E>(
-  trace: Trace,
-  all: [Write],
-  dose: Size,
-  run: fn(Size, Size) -> Outcome fails E,
-) -> Size? {
-  // No block is given if what came out at the close may have waited for more than that.
-  claim if succeeds and result is some(block) and steps.tally(trace.history).held > 0 {
-    steps.gaps(trace.history).last() is some(gap) and gap.to - gap.from <= block
-  }
-
-  long = try long_silences(all)
-  if run(0, long[0].previous + long[0].silence() / 4).closing.size > 0 { return none }
-
-  block = steps.most_records_in(trace.history, try block_before(long[0], dose, run))
-  for write in long.first_items(most_silences_checked) {
-    before_block = write.end - block - dose
-    if before_block <= write.previous or run(0, before_block).closing.size > 0 { return none }
-  }
-
-  last_gap = try steps.gaps(trace.history).last()
-  if last_gap.records() > block and steps.tally(trace.history).held > 0 { none } else { block }
-}
-
-// Whether a stage that has an input block still holds its first line after a block of lines that it
-// discards. A batch behind the block may have been empty in every silence that was checked.
-fn keeps_lone_line<S: Starter>(inquiry: Inquiry<S>, all: [Write], block: Size) -> Bool {
-  silence = long_silences(all)?.first() else panic("the block was measured on it")
-  quiet_end = silence.end - block - inquiry.settings.largest_dose
-  discarded = inquiry.first_run.transcript.stretch(silence.previous, quiet_end)
-  var input = timing.least_held(inquiry, inquiry.first_run.transcript, all[0].end)
-  for _ in 0..(2 * block).ceil_div(quiet_end - silence.previous) { input.extend(discarded) }
-
-  inquiry.glance(input).closing.size > 0
-}
-
 fn first_evidence<E>(
   trace: Trace,
   chosen: [Suspect],
@@ -166,51 +82,6 @@ fn first_evidence<E>(
   :nothing
 }
 
-// The most records that a line waited for, if every line came out within a few doses and none was
-// left at the close. Such a filter only looks ahead, and its silences say nothing about its wait.
-fn look_ahead(trace: Trace, dose: Size) -> Size? {
-  if trace.history.count(step => step.records > 0) < trusted_writes { return none }
-
-  placed = try origins.of(trace)
-  var longest = 0
-  for Progress { step, fed, written } in steps.progress(trace.history) {
-    first = written - step.records
-    for origin in placed[first..written] {
-      if step.cause is not :close {
-        longest = max(longest, fed - origin)
-      } else if first == 0 or origin > placed[first - 1] {
-        return none
-      }
-    }
-  }
-
-  if longest <= 3 * dose { Size(longest) } else { none }
-}
-
-// For a stage that was caught, the most records that it takes to bring out a line, if any will do.
-fn release_bound<S: Starter>(inquiry: Inquiry<S>) -> Size? {
-  trace = inquiry.first_run
-  if verdict.judge(trace.history, trace.has_read, :held) is :timed_on_input(_) { return none }
-
-  all = suspects.of(trace, inquiry.settings.largest_dose).map(suspect => suspect.write)
-  measured = input_block(trace, all, inquiry.settings.largest_dose, (from, to) => {
-    inquiry.replay(from, to)
-  })
-
-  block = measured else return look_ahead(trace, inquiry.settings.largest_dose)
-  if keeps_lone_line(inquiry, all, block) { none } else { block }
-}
-
-fn by_flush<S: Starter>(inquiry: Inquiry<S>) -> Release {
-  if not inquiry.settings.wants_delay { return :by_flush(0) }
-  :by_flush(carry.age(inquiry) catch Stalled(_) { 0 })
-}
-
-fn release<S: Starter>(inquiry: Inquiry<S>) -> Release {
-  bound = release_bound(inquiry) catch Stalled(_) { none }
-  if bound is some(records) { :within(records) } else { by_flush(inquiry) }
-}
-
 // What's found if the stage has a timer that's only checked when a line arrives.
 fn woken<S: Starter>(inquiry: Inquiry<S>, found: Waking) -> Finding? {
   claim if succeeds { result is none | some(:lingered | :timer_on_input(_, _)) }
@@ -219,7 +90,7 @@ fn woken<S: Starter>(inquiry: Inquiry<S>, found: Waking) -> Finding? {
   match found {
     :unseen => none
     :partial => Finding.lingered
-    :by_some_lines => Finding.timer_on_input(inquiry.settings.patience, by_flush(inquiry))
+    :by_some_lines => Finding.timer_on_input(inquiry.settings.patience, release.by_flush(inquiry))
     :by_any_line => Finding.timer_on_input(inquiry.settings.patience, :within(1))
   }
 }
@@ -304,10 +175,10 @@ pub fn check<S: Starter>(inquiry: Inquiry<S>) -> Finding {
   if evidence is :held {
     clock = waking.of_buffer(inquiry) catch Stalled(_) { :unseen }
 
-    return woken(inquiry, clock) else :caught(release(inquiry))
+    return woken(inquiry, clock) else :caught(release.of(inquiry))
   }
 
-  so_far = verdict.judge(inquiry.first_run.history, inquiry.first_run.has_read, evidence)
+  so_far = inquiry.first_run.verdict_given(evidence)
   if timer is :unseen and so_far is :unjudged(_) | :timed(_) {
     timer = timing.of_batches(inquiry) catch Stalled(_) { :unseen }
   }

@@ -1,11 +1,12 @@
 // All that was learned about one stage, and the verdict that follows from it.
-import ./holding { Finding, Release }
+import ./holding { Finding }
 import ./probe { Cutoff }
+import ./release { Release }
 import ./stage { Ending }
 import ./steps { Step }
 import ./timing { Restarts }
 import ./transcript { Transcript }
-import ./verdict { Reason, Verdict }
+import ./verdict { Evidence, Reason, Verdict }
 
 // All of a run, with any heading, and however long. A stage may write without end, so its output is
 // only kept as a digest.
@@ -51,8 +52,13 @@ pub fn Trace.verdict(self) -> Verdict {
     or (result is :unjudged(_) and (by_steps is :unjudged(:silent) or @ending is :skipped(_)))
 
   if @ending is :skipped(skip) { return :unjudged(:skipped(skip)) }
-  judged = verdict.judge(@history, @has_read, @finding.evidence())
+  judged = @verdict_given(@finding.evidence())
   if judged is :unjudged(:silent) { :unjudged(@reason_for_no_output()) } else { judged }
+}
+
+// How its steps would be judged, if running it again showed this.
+pub fn Trace.verdict_given(self, evidence: Evidence) -> Verdict {
+  verdict.judge(@history, @has_read, evidence)
 }
 
 // Its steps only show that there was none, and not what it wrote instead.
@@ -88,6 +94,4 @@ pub fn Trace.has_timer(self) -> Bool {
 }
 
 // Whether catching the stage would change its verdict.
-pub fn Trace.is_worth_catching(self) -> Bool {
-  verdict.judge(@history, @has_read, :held) != verdict.judge(@history, @has_read, :nothing)
-}
+pub fn Trace.is_worth_catching(self) -> Bool { @verdict_given(:held) != @verdict_given(:nothing) }
