@@ -1,19 +1,16 @@
-// Finds out whether a stage was keeping lines back, by running it again.
+// Finds out how a stage holds its lines, by running it again.
 //
-// One run can't show this. A write that follows some silent doses may be a reply to the last of
-// them, or may have been held since the first. Only closing the input sooner tells which.
-import ./closing { Closing, Closings }
-import ./probe { Settings }
-import ./records
+// This decides which searches are made, and what their answers add up to. `catching` looks for a
+// write that was held, `timing` for a timer, and `waking` for one that's only checked on input.
+import ./catching
+import ./closing { Closing }
 import ./release { Release }
 import ./rerun { Inquiry, Stalled }
 import ./stage { Starter }
 import ./steps
-import ./suspects { Suspect }
-import ./timing { Timer }
+import ./timing { Timer, Timing }
 import ./trace { Trace }
-import ./transcript { Transcript }
-import ./verdict { Evidence }
+import ./verdict { Evidence, Verdict }
 import ./waking { Waking }
 
 pub type Finding =
@@ -38,77 +35,62 @@ pub fn Finding.evidence(self) -> Evidence {
   }
 }
 
-// `close_at` replays so many records and closes the input, after a pause if one is given a place.
-fn examine<E>(
-  suspect: Suspect,
-  first_run: Transcript,
-  dose: Size,
-  close_at: fn(Size, Size?) -> Closing fails E,
-) -> Evidence {
-  late = close_at(suspect.late, none)
-  if late.size == 0 { return :nothing }
-
-  // Most summaries are ruled out by their first byte.
-  if suspect.is_by_text and late.bytes.first() != first_run.output.get(suspect.write.offset) {
-    return :nothing
-  }
-
-  // Where the text decides, any closing that differs will do. Otherwise these are a line past each
-  // write, so that a note on discarded lines is in all three.
-  var after = if suspect.is_by_text { close_at(suspect.write.end, none) } else { copy late }
-  if after == late { after = close_at(suspect.write.end + 1, none) }
-  needs_early = suspect.late > suspect.write.previous and not suspect.is_by_text
-  early = if needs_early { close_at(suspect.write.previous + 1, none) } else { after }
-  if not suspect.is_shown_by(Closings { early, late, after }, first_run, dose) { return :nothing }
-
-  // A timer's lines come out at the close too. Only a buffer's are still there after a pause.
-  patient = Closings { early, late: close_at(suspect.late, suspect.late), after }
-  if suspect.is_shown_by(patient, first_run, dose) { :held } else { :released }
-}
-
-fn first_evidence<E>(
-  trace: Trace,
-  chosen: [Suspect],
-  settings: Settings,
-  close_at: fn(Size, Size?) -> Closing fails E,
-) -> Evidence {
-  start = Clock.monotonic()
-  for suspect in chosen {
-    if Clock.monotonic() - start >= settings.time_limit { break }
-    evidence = examine(suspect, trace.transcript, settings.largest_dose, close_at)
-    if evidence is not :nothing { return evidence }
-  }
-
-  :nothing
-}
-
 // What's found if the stage has a timer that's only checked when a line arrives.
 fn woken<S: Starter>(inquiry: Inquiry<S>, found: Waking) -> Finding? {
   claim if succeeds { result is none | some(:lingered | :timer_on_input(_, _)) }
-  claim if succeeds { (result is none) == (found is :unseen) }
+  claim if succeeds { (result is none) == (found is :unseen | :stalled) }
 
   match found {
-    :unseen => none
+    :unseen | :stalled => none
     :partial => Finding.lingered
     :by_some_lines => Finding.timer_on_input(inquiry.settings.patience, release.by_flush(inquiry))
     :by_any_line => Finding.timer_on_input(inquiry.settings.patience, :within(1))
   }
 }
 
-// Whether the first run's close brought out lines of the input, and not a summary. No further run
-// can show that they were held if they're all alike, or differ each time, or if there was only one
-// dose.
-fn has_left_lines(trace: Trace, dose: Size) -> Bool {
-  sums = steps.tally(trace.history)
-  left = trace.transcript.output.slice(sums.before_close(), sums.before_close() + sums.held)
-    else return false
-  before = trace.transcript.output[..sums.before_close()]
+// A stage that was caught has a buffer, unless it's found to look at a clock. It has been seen to
+// hold lines, so a later run that stalls doesn't undo that.
+fn of_caught<S: Starter>(inquiry: Inquiry<S>) -> Finding {
+  woken(inquiry, waking.of_buffer(inquiry)) else :caught(release.of(inquiry))
+}
 
-  // A count may be named by a word of the log, but it's far shorter than a line.
-  is_count = 2 * left.size * trace.records_out < before.size and not records.is_cut(before)
-  last_gap = steps.gaps(trace.history).last() else panic("there's always a last gap")
-  lately = trace.transcript.stretch(max(last_gap.from - 2 * dose, 0), last_gap.to)
-  not is_count and closing.quotes(left, before, lately)
+// A clock makes each run flush in different places, so a stage that has one may not be caught.
+// These are the signs that it's worth looking for anyway.
+fn may_check_clock(trace: Trace, so_far: Verdict, timer: Timing) -> Bool {
+  so_far is :holding_everything | :unjudged(:bursts | :untimed | :mixed)
+    or timer is :lingered
+    or trace.history.any(step => step.after_pause is not none and step.output > 0)
+}
+
+// What's left to find of a stage that wasn't caught, and has no timer that could be measured.
+fn of_untimed<S: Starter>(inquiry: Inquiry<S>, timer: Timing, evidence: Evidence) -> Finding {
+  trace = inquiry.first_run
+  so_far = trace.verdict_given(evidence)
+  has_left_lines =
+    so_far is :prompt and catching.has_left_lines(trace, inquiry.settings.largest_dose)
+  needs_search = has_left_lines or may_check_clock(trace, so_far, timer)
+  clock = if needs_search { waking.of_lone_line(inquiry) } else { :unseen }
+  if woken(inquiry, clock) is some(finding) { return finding }
+
+  if timer is :lingered and so_far is :prompt | :timed(_) { return :lingered }
+  if evidence is :released { return :released }
+  if has_left_lines { return :left_lines }
+
+  // A search for a timer that stalled found nothing. That only needs saying if it leaves the stage
+  // prompt, since any other verdict already allows that it holds lines.
+  has_stalled = timer is :stalled or clock is :stalled
+  if has_stalled and so_far is :prompt { :failed } else { :not_caught }
+}
+
+// A stage that wasn't caught may have a timer. `first_try` is what its first run's writes led to.
+fn of_uncaught<S: Starter>(inquiry: Inquiry<S>, first_try: Timing, evidence: Evidence) -> Finding {
+  so_far = inquiry.first_run.verdict_given(evidence)
+  may_batch = first_try is :unseen | :stalled and so_far is :unjudged(_) | :timed(_)
+  timer = if may_batch { timing.of_batches(inquiry) } else { first_try }
+
+  seems_timed = timer is :found(_) or so_far is :timed(_)
+  if seems_timed and timing.leaves_lines(inquiry) { return :lingered }
+  if timer is :found(found) { :timer(found) } else { of_untimed(inquiry, timer, evidence) }
 }
 
 // A stage is only run again if that could change its verdict or its timer.
@@ -128,8 +110,8 @@ pub fn check<S: Starter>(inquiry: Inquiry<S>) -> Finding {
   }
 
   // A write that's found to have been held is never overlooked.
-  claim if succeeds and result is :caught(_) { examine returned :held }
-  claim if succeeds and examine returned :held {
+  claim if succeeds and result is :caught(_) { catching.examine returned :held }
+  claim if succeeds and catching.examine returned :held {
     result is :caught(_) | :timer_on_input(_, _) | :lingered
   }
 
@@ -141,7 +123,7 @@ pub fn check<S: Starter>(inquiry: Inquiry<S>) -> Finding {
 
   // A stage that has read its input isn't left prompt without a search for such a write.
   claim if succeeds and result is :not_caught {
-    first_evidence returned :nothing
+    catching.first_evidence returned :nothing
       or verdict.judge(inquiry.first_run.history, inquiry.first_run.has_read, :nothing)
         is not :prompt
   }
@@ -152,60 +134,15 @@ pub fn check<S: Starter>(inquiry: Inquiry<S>) -> Finding {
       and timing.leaves_lines never returned true
   }
 
-  if not inquiry.first_run.has_read { return :not_caught }
-
-  var has_stalled = false
-  var timer = timing.of_writes(inquiry) catch Stalled(_) {
-    has_stalled = true
-    :unseen
-  }
+  trace = inquiry.first_run
+  if not trace.has_read { return :not_caught }
 
   // A stage with a timer may have a buffer too, but only if something was left at the close.
-  is_explained = timer is :found(_) and steps.tally(inquiry.first_run.history).held == 0
-  var evidence = Evidence.nothing
-  if inquiry.first_run.is_worth_catching() and not is_explained {
-    chosen = suspects.to_check(inquiry.first_run, inquiry.settings.largest_dose)
-    evidence = first_evidence(inquiry.first_run, chosen, inquiry.settings, (to, pause_at) => {
-      inquiry.replay(0, to, pause_at).closing
-    }) catch Stalled(_) {
-      return :failed
-    }
-  }
+  timer = timing.of_writes(inquiry)
+  is_explained = timer is :found(_) and steps.tally(trace.history).held == 0
+  if is_explained or not trace.is_worth_catching() { return of_uncaught(inquiry, timer, :nothing) }
 
-  if evidence is :held {
-    clock = waking.of_buffer(inquiry) catch Stalled(_) { :unseen }
-
-    return woken(inquiry, clock) else :caught(release.of(inquiry))
-  }
-
-  so_far = inquiry.first_run.verdict_given(evidence)
-  if timer is :unseen and so_far is :unjudged(_) | :timed(_) {
-    timer = timing.of_batches(inquiry) catch Stalled(_) { :unseen }
-  }
-
-  if timer is :found(_) or so_far is :timed(_) {
-    has_more = timing.leaves_lines(inquiry) catch Stalled(_) { false }
-    if has_more { return :lingered }
-  }
-
-  if timer is :found(found) { return :timer(found) }
-
-  // A clock makes each run flush in different places, so a stage that has one may not be caught.
-  has_left = so_far is :prompt and has_left_lines(inquiry.first_run, inquiry.settings.largest_dose)
-  may_hold = so_far is :holding_everything | :unjudged(:bursts | :untimed | :mixed)
-  wrote_after_pause =
-    inquiry.first_run.history.any(step => step.after_pause is not none and step.output > 0)
-  if may_hold or has_left or wrote_after_pause or timer is :lingered {
-    clock = waking.of_lone_line(inquiry) catch Stalled(_) {
-      has_stalled = true
-      :unseen
-    }
-
-    if woken(inquiry, clock) is some(finding) { return finding }
-  }
-
-  if timer is :lingered and so_far is :prompt | :timed(_) { return :lingered }
-  if evidence is :released { return :released }
-  if has_left { return :left_lines }
-  if has_stalled and so_far is :prompt { :failed } else { :not_caught }
+  // The verdict hangs on this search, so the report has to say if it couldn't be made.
+  evidence = catching.first_evidence(inquiry) catch Stalled(_) { return :failed }
+  if evidence is :held { of_caught(inquiry) } else { of_uncaught(inquiry, timer, evidence) }
 }

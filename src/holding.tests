@@ -1,4 +1,6 @@
-import ./models { Model, numbered }
+import ./models { Habit, Model, numbered }
+import ./probe { Settings }
+import ./suspects
 
 port Starts {
   note()
@@ -30,4 +32,44 @@ fn runs_again(time_limit: Duration) -> Int {
 test "no new write is checked once that has taken the time limit" {
   expect runs_again(20s) == 1 + suspects.most_checked
   expect runs_again(300ms) < 1 + suspects.most_checked
+}
+
+// It stalls on the run with this number, counting from 1.
+data Stalling { stage: Model, bad_run: Int }
+
+Stalling is Starter {
+  fn start(self) -> Model {
+    Starts.note()
+    if Starts.note.calls.size == @bad_run { Model { habit: :deaf } } else { copy @stage }
+  }
+}
+
+// What's found if the stage stalls on each of its further runs in turn, and then if it never
+// does.
+fn findings_by_stall(stage: Model) -> List<Finding> {
+  var stages: List<Model> = [stage], found = List<Finding>()
+  first_run = Trace { ..models.examine(edit stages, numbered(500))[0], finding: :not_caught }
+  settings = Settings { patience: 300ms, wants_delay: true }
+  loop {
+    bad_run = Starts.note.calls.size + found.size + 1
+    found.push(check(Inquiry { first_run, settings, starter: Stalling { stage, bad_run } }))
+    if Starts.note.calls.size < bad_run { return found }
+  }
+}
+
+test "a buffer is only missed if a stall ends the search for a held write" {
+  habit = each(Habit.blocks(1024), Habit.reads_blocks(2048))
+  found = findings_by_stall(Model { habit, keeps_one_in: 7 })
+  expect found.all(finding => finding is :caught(_) | :failed)
+
+  // The search for a timer comes first, and those for a clock and a release come last.
+  var were_caught = found[..found.size - 1].map(finding => finding is :caught(_))
+  were_caught.dedup()
+  expect were_caught == [true, false, true] and found.last() is some(:caught(_))
+}
+
+test "a prompt stage has failed if any of its further runs stalls" {
+  found = findings_by_stall(Model { habit: :at_once, keeps_one_in: 20, heartbeat: each(200ms, 1h) })
+  expect found.size > 1 and found.last() == :not_caught
+  expect found[..found.size - 1].all(finding => finding is :failed)
 }

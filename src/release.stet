@@ -12,8 +12,8 @@ import ./trace { Trace }
 const trusted_writes = 10
 
 pub type Release =
-  // The lines that it discards do too, so it takes this many records at most, however long the
-  // stage goes without writing.
+  // Any line brings a held one nearer, even one that it discards. So it takes this many records at
+  // most, however long the stage goes without writing.
   | within(records: Size)
   // It takes a flush. A line that came this many records before one has had to wait for the next.
   | by_flush(carried_age: Size)
@@ -51,11 +51,13 @@ fn bound_of<S: Starter>(inquiry: Inquiry<S>) -> Size? {
   if input_block.keeps_lone_line(inquiry, all, block) { none } else { block }
 }
 
+// If the stage stalls, no line was seen to outlast a flush.
 pub fn by_flush<S: Starter>(inquiry: Inquiry<S>) -> Release {
   if not inquiry.settings.wants_delay { return :by_flush(0) }
   :by_flush(carry.age(inquiry) catch Stalled(_) { 0 })
 }
 
+// If the stage stalls, no bound was shown, so its lines are taken to wait for a flush.
 pub fn of<S: Starter>(inquiry: Inquiry<S>) -> Release {
   bound = bound_of(inquiry) catch Stalled(_) { none }
   if bound is some(records) { :within(records) } else { by_flush(inquiry) }

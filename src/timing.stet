@@ -7,7 +7,7 @@ import ./closing { Closing }
 import ./origins
 import ./recorder
 import ./records
-import ./rerun { Glance, Inquiry, Rerun }
+import ./rerun { Glance, Inquiry, Rerun, Stalled }
 import ./stage { Stage, Starter }
 import ./steps { Step }
 import ./suspects
@@ -27,6 +27,7 @@ pub data Timer { wait: Duration, restarts: Restarts = :nothing }
 pub type Timing =
   | unseen
   | lingered  // A few lines were still there after a pause, so no timer says how long they wait.
+  | stalled   // The stage didn't take its input again.
   | found(Timer)
 
 fn longest_late(history: [Step]) -> Duration? {
@@ -197,7 +198,7 @@ fn measure<S: Starter>(inquiry: Inquiry<S>, fed: Size) -> Timing {
 
 // Measures a timer that went off in the first run. A stage whose writes look like replies may
 // only have a heartbeat, or no clock at all. So it isn't waited for unless a glance shows more.
-pub fn of_writes<S: Starter>(inquiry: Inquiry<S>) -> Timing {
+fn measure_writes<S: Starter>(inquiry: Inquiry<S>) -> Timing {
   trace = inquiry.first_run
   late = late_position(trace.history, trace.is_slow)
   if late is some(records) {
@@ -214,9 +215,13 @@ pub fn of_writes<S: Starter>(inquiry: Inquiry<S>) -> Timing {
   measure(inquiry, write.end)
 }
 
+pub fn of_writes<S: Starter>(inquiry: Inquiry<S>) -> Timing {
+  measure_writes(inquiry) catch Stalled(_) { :stalled }
+}
+
 // Measures the timer of a stage that also writes when its batch is full. The timer may then never
 // have gone off, or the input that was tried may have filled its batches exactly.
-pub fn of_batches<S: Starter>(inquiry: Inquiry<S>) -> Timing {
+fn measure_batches<S: Starter>(inquiry: Inquiry<S>) -> Timing {
   all = suspects.of(inquiry.first_run, inquiry.settings.largest_dose)
   for suspect in all.first_items(most_batches_checked) {
     if is_holding_after(inquiry, suspect.late) { return measure(inquiry, suspect.late) }
@@ -225,16 +230,26 @@ pub fn of_batches<S: Starter>(inquiry: Inquiry<S>) -> Timing {
   :unseen
 }
 
+pub fn of_batches<S: Starter>(inquiry: Inquiry<S>) -> Timing {
+  measure_batches(inquiry) catch Stalled(_) { :stalled }
+}
+
+// Whether so many bytes are more than the stage's summary, and it still has more after a pause.
+fn outlasts_pause<S: Starter>(inquiry: Inquiry<S>, held: Size) -> Bool {
+  bare = glance_after(inquiry, 0).closing.size
+  summary = if bare == 0 { 0 } else { bare + summary_growth }
+  if held <= summary { return false }
+
+  pause = inquiry.settings.patience + recorder.reply_time
+  inquiry.glance(inquiry.first_run.transcript.input, pause).closing.size > summary
+}
+
 // Whether the little that the first run left at its close is more than a summary, and outlasts a
 // pause. A heartbeat beside a buffer that never filled looks like a timer in every other way.
 pub fn leaves_lines<S: Starter>(inquiry: Inquiry<S>) -> Bool {
   first_run = steps.tally(inquiry.first_run.history)
   if first_run.held == 0 or not first_run.kept_little() { return false }
 
-  bare = glance_after(inquiry, 0).closing.size
-  summary = if bare == 0 { 0 } else { bare + summary_growth }
-  if first_run.held <= summary { return false }
-
-  pause = inquiry.settings.patience + recorder.reply_time
-  inquiry.glance(inquiry.first_run.transcript.input, pause).closing.size > summary
+  // The stage already seems timed, and a run that stalls shows nothing against that.
+  outlasts_pause(inquiry, first_run.held) catch Stalled(_) { false }
 }

@@ -6,7 +6,7 @@ import ./filling
 import ./origins
 import ./recorder
 import ./records
-import ./rerun { Glance, Inquiry }
+import ./rerun { Glance, Inquiry, Stalled }
 import ./stage { Starter }
 import ./steps { Step }
 import ./timing
@@ -28,6 +28,7 @@ const most_lines_spread = 100
 // What brings out the lines that a stage has held through a pause.
 pub type Waking =
   | unseen
+  | stalled        // The stage didn't take its input again.
   | partial        // The next line brought some out, but there may be a buffer behind the timer.
   | by_some_lines  // It takes a line that the stage keeps, or a gap between lines.
   | by_any_line
@@ -163,7 +164,7 @@ fn is_put_off<S: Starter>(inquiry: Inquiry<S>, lone: Lone, more: [u8]) -> Bool {
 }
 
 // Tries the stage with just one line in hand. A timer lets that go, and a buffer behind it doesn't.
-pub fn of_lone_line<S: Starter>(inquiry: Inquiry<S>) -> Waking {
+fn try_lone_line<S: Starter>(inquiry: Inquiry<S>) -> Waking {
   trace = inquiry.first_run
   is_line_for_line = trace.records_out == steps.records_fed(trace.history)
   placed: List<Size> = if is_line_for_line { [] } else { origins.of(trace) else [] }
@@ -196,13 +197,17 @@ pub fn of_lone_line<S: Starter>(inquiry: Inquiry<S>) -> Waking {
   if needs_gap { :by_some_lines } else { :by_any_line }
 }
 
+pub fn of_lone_line<S: Starter>(inquiry: Inquiry<S>) -> Waking {
+  try_lone_line(inquiry) catch Stalled(_) { :stalled }
+}
+
 // Tries a stage that was caught. Most are plain buffers, which one run shows: a pause while one is
 // nearly full changes nothing.
-pub fn of_buffer<S: Starter>(inquiry: Inquiry<S>) -> Waking {
+fn try_buffer<S: Starter>(inquiry: Inquiry<S>) -> Waking {
   trace = inquiry.first_run
   after_silence = writes.of(trace).filter(write => write.dose_start > write.previous)
   write = after_silence.first_items(most_writes_compared).max_by(each => each.size)
-    else return of_lone_line(inquiry)
+    else return try_lone_line(inquiry)
 
   // The line after the pause got no reply in the first run. It's from two doses back if that leaves
   // lines in hand, since a buffer fills a little sooner on some runs if its lines differ.
@@ -214,9 +219,13 @@ pub fn of_buffer<S: Starter>(inquiry: Inquiry<S>) -> Waking {
   is_as_before = nudged.reply == 0 and steps.tally(nudged.before).before_close() <= write.offset
   if is_large and is_as_before and nudged.left > 0 { return :unseen }
 
-  found = of_lone_line(inquiry)
+  found = try_lone_line(inquiry)
 
   // Less than this may be a heartbeat.
   is_flush = nudged.reply >= max(min(write.size / 4, line.size), filling.least_flush(trace.history))
   if found is :unseen and is_flush { :partial } else { found }
+}
+
+pub fn of_buffer<S: Starter>(inquiry: Inquiry<S>) -> Waking {
+  try_buffer(inquiry) catch Stalled(_) { :stalled }
 }
