@@ -1,7 +1,8 @@
 import ./buffer_size
+import ./logs { Bunches, Quiet, bunched, log_of, numbered, ten_lines }
 import ./models {
-  Bunches, Capacity, ClockCheck, Clockwork, Habit, Model, Pace, Quiet, Since, examine, numbered,
-  ten_lines,
+  Capacity, ClockCheck, Clockwork, Habit, Model, Pace, Since, examine, last_trace, summary_if,
+  verdict_of,
 }
 import ./probe { DoseSize }
 import ./rate { Rate }
@@ -156,8 +157,8 @@ test "a stage that keeps lines back is buffered, however little it writes" (
   keeps_one_in: Scarcity,
   width: Width,
 ) {
-  var stages: List<Model> = [hoarder(hoard, keeps_one_in, width)]
-  expect examine(edit stages, numbered(500))[0].verdict() == :block_buffered
+  stage = hoarder(hoard, keeps_one_in, width)
+  expect verdict_of(stage, numbered(500)) == :block_buffered
 }
 
 test "a stage that can't be run again isn't caught, and that's known" {
@@ -195,8 +196,8 @@ test "a stage that writes at once is never buffered, whatever it prints" (
 ) {
   set_time_limit(120s)
   around = (before.text, after.text)
-  var stages: List<Model> = [Model { habit: :at_once, keeps_one_in, around, summary: summary.text }]
-  found = examine(edit stages, numbered(100, budget: 400))[0].verdict()
+  stage = Model { habit: :at_once, keeps_one_in, around, summary: summary.text }
+  found = verdict_of(stage, numbered(100, budget: 400))
   is_slight = [before, after, summary].all(each => each.text.size < 10)
   expect found is :prompt or (found is :unjudged(_) and not is_slight)
 }
@@ -204,16 +205,15 @@ test "a stage that writes at once is never buffered, whatever it prints" (
 test "a buffer is found even if each line fills it, or nearly" {
   width = each(400, 1000, 3000, 10_000)
   around = each(("", ""), ("\u{1b}[31m", "\u{1b}[0m"))
-  var stages: List<Model> = [Model { habit: :blocks(4096), around }]
-  [trace] = examine(edit stages, numbered(50, width)) else panic("one stage")
-  expect trace.verdict() == :block_buffered
+  stage = Model { habit: :blocks(4096), around }
+  expect verdict_of(stage, numbered(50, width)) == :block_buffered
 }
 
 test "long replies that happen to follow the pauses aren't a timer" {
   around = (Decoration.rule.text, Decoration.page.text)
   summary = Decoration.listing.text
-  var stages: List<Model> = [Model { habit: :at_once, keeps_one_in: 7, around, summary }]
-  expect examine(edit stages, numbered(100, budget: 400))[0].verdict() == :unjudged(:bursts)
+  stage = Model { habit: :at_once, keeps_one_in: 7, around, summary }
+  expect verdict_of(stage, numbered(100, budget: 400)) == :unjudged(:bursts)
 }
 
 type TimerLength = Int where 100 <= it <= 290  // milliseconds, and within the patience
@@ -228,9 +228,9 @@ test "a filter with a timer is timed, wherever its lines are and however fast it
   set_time_limit(120s)
   wait = length * 1ms
   habit = models.timer_of(clockwork, wait)
-  var stages: List<Model> = [Model { habit, keeps_only_errors: true, work: pace * 1ms }]
-  errors = models.bunched(bunches, tail)
-  found = examine(edit stages, models.log_of(errors, 4000))[0].verdict()
+  stage = Model { habit, keeps_only_errors: true, work: pace * 1ms }
+  errors = bunched(bunches, tail)
+  found = verdict_of(stage, log_of(errors, 4000))
   expect found is :timed(measured) and (measured - wait).abs() <= 10ms
 }
 
@@ -244,8 +244,7 @@ test "a stage whose lines come out with no more input is never block buffered" (
   set_time_limit(120s)
   habit = models.timer_of(clockwork, length * 1ms)
   stage = Model { habit, keeps_only_errors: true, work: pace * 1ms, summary: summary.text }
-  var stages: List<Model> = [stage]
-  found = examine(edit stages, models.log_of(models.bunched(bunches, 400), 2000))[0].verdict()
+  found = verdict_of(stage, log_of(bunched(bunches, 400), 2000))
 
   // It's holding everything if the summary is nearly all that it writes.
   expect found is :timed(_) | :unjudged(_)
@@ -254,24 +253,22 @@ test "a stage whose lines come out with no more input is never block buffered" (
 
 test "a timer is found although its batches fill just before it goes off, or fill exactly" {
   (errors, work) = each(
-    (models.bunched([(44, 18), (60, 1)], 1), 2ms),
-    (models.bunched([(40, 5)], 66), 1ms),
-    (models.bunched([(10, 10)], 400), 1ms),
+    (bunched([(44, 18), (60, 1)], 1), 2ms),
+    (bunched([(40, 5)], 66), 1ms),
+    (bunched([(10, 10)], 400), 1ms),
   )
-  var stages: List<Model> = [
-    Model { habit: :capped_timer(100ms, 20), keeps_only_errors: true, work },
-  ]
-  found = examine(edit stages, models.log_of(errors, 4000))[0].verdict()
+  stage = Model { habit: :capped_timer(100ms, 20), keeps_only_errors: true, work }
+  found = verdict_of(stage, log_of(errors, 4000))
   expect found is :timed(wait) and 100ms <= wait <= 104ms
 }
 
 test "a stage that delays each line is timed, although its writes follow other doses" {
   (errors, wait, work) = each(
-    (models.bunched([(13, 7), (21, 3), (5, 9)], 9), 254ms, 1ms),
-    (models.bunched([(1, 1), (65, 1), (398, 1)], 2), 215ms, 2ms),
+    (bunched([(13, 7), (21, 3), (5, 9)], 9), 254ms, 1ms),
+    (bunched([(1, 1), (65, 1), (398, 1)], 2), 215ms, 2ms),
   )
-  var stages: List<Model> = [Model { habit: :delays(wait), keeps_only_errors: true, work }]
-  found = examine(edit stages, models.log_of(errors, 4000))[0].verdict()
+  stage = Model { habit: :delays(wait), keeps_only_errors: true, work }
+  found = verdict_of(stage, log_of(errors, 4000))
   expect found is :timed(measured) and wait <= measured <= wait + 4ms
 }
 
@@ -284,15 +281,14 @@ test "a stage that joins its lines in batches is buffered, however short they ar
   is_behind_filter: Bool,
 ) {
   habit = Habit.joins(lines, each(u8(' '), u8(',')))
-  filter = Model { habit: :at_once, keeps_one_in: keeps_one_in + 4, prints_last: width }
-  var stages: List<Model> = if is_behind_filter {
-    [filter, Model { habit }]
+  cutter = Model { habit: :at_once, keeps_one_in: keeps_one_in + 4, prints_last: width }
+  stages: List<Model> = if is_behind_filter {
+    [cutter, Model { habit }]
   } else {
-    [Model { ..filter, habit }]
+    [Model { ..cutter, habit }]
   }
 
-  traces = examine(edit stages, numbered(500, budget: 8000))
-  expect traces[traces.size - 1].verdict() == :block_buffered
+  expect last_trace(stages, numbered(500, budget: 8000)).verdict() == :block_buffered
 }
 
 test "the whole sample is fed, to its last line" (extra: Scarcity) {
@@ -303,16 +299,13 @@ test "the whole sample is fed, to its last line" (extra: Scarcity) {
 
 test "a buffer beside a heartbeat isn't timed, however little is left in it at the close" {
   stage = Model { habit: :blocks(1024), heartbeat: 200ms, work: 1ms }
-  var stages: List<Model> = [stage]
-  [trace] = examine(edit stages, numbered(500, budget: each(92..96))) else panic("one stage")
-  expect trace.verdict() == :block_buffered
+  expect verdict_of(stage, numbered(500, budget: each(92..96))) == :block_buffered
 }
 
 test "a timer is measured although its stage ends with a short summary" {
   habit = models.timer_of(each(Clockwork.all), 200ms)
-  var stages: List<Model> = [Model { habit, keeps_only_errors: true, summary: "done\n" }]
-  [trace] = examine(edit stages, models.log_of(models.bunched([(90, 30)], 200), 2000))
-    else panic("one stage")
+  stage = Model { habit, keeps_only_errors: true, summary: "done\n" }
+  trace = last_trace([stage], log_of(bunched([(90, 30)], 200), 2000))
   expect trace.finding is :timer(found) and 200ms <= found.wait <= 204ms
 }
 
@@ -353,29 +346,24 @@ test "a filter that looks at its clock on every line is never block buffered" (
 ) {
   set_time_limit(120s)
   check = ClockCheck { wait: length * 1ms, since, looks_first, room: capacity.size }
-  var stages: List<Model> = [
-    Model {
-      habit: :checks_clock(check),
-      keeps_only_errors: true,
-      work: pace * 1ms,
-      summary: summary.text,
-      counts_lines,
-    },
-  ]
-  found = examine(edit stages, models.log_of(models.bunched(bunches, tail), 4000))[0].verdict()
+  stage = Model {
+    habit: :checks_clock(check),
+    keeps_only_errors: true,
+    work: pace * 1ms,
+    summary: summary.text,
+    counts_lines,
+  }
+
+  found = verdict_of(stage, log_of(bunched(bunches, tail), 4000))
   expect found is not :block_buffered
 }
 
 test "a clock is found although its stage holds few lines, and its summary grows" {
-  (errors, summary) = each(
-    (models.bunched([(1, 1)], 0), Decoration.nothing),
-    (models.bunched([(143, 5)], 0), Decoration.listing),
-  )
+  (errors, summary) =
+    each((bunched([(1, 1)], 0), Decoration.nothing), (bunched([(143, 5)], 0), Decoration.listing))
   habit = Habit.checks_clock(ClockCheck { wait: 5ms, room: 200 })
-  var stages: List<Model> = [
-    Model { habit, keeps_only_errors: true, summary: summary.text, counts_lines: true },
-  ]
-  expect examine(edit stages, models.log_of(errors, 4000))[0].verdict() == :timed_on_input(300ms)
+  stage = Model { habit, keeps_only_errors: true, summary: summary.text, counts_lines: true }
+  expect verdict_of(stage, log_of(errors, 4000)) == :timed_on_input(300ms)
 }
 
 type NapLength = Int where 60 <= it <= 250  // milliseconds, and within the patience
@@ -399,9 +387,9 @@ test "a stage that takes a while over each line is timed at that, however many a
 ) {
   set_time_limit(120s)
   wait = length * 1ms
-  nap = Model { habit: :naps(wait, false), summary: if has_summary { "done\n" } else { "" } }
-  var stages = with_nap(nap, place)
-  found = examine(edit stages, numbered(lines))[stages.size - 1].verdict()
+  nap = Model { habit: :naps(wait, false), summary: summary_if(has_summary) }
+  stages = with_nap(nap, place)
+  found = last_trace(stages, numbered(lines)).verdict()
   expect found is :timed(measured) and wait <= measured <= wait + 10ms
 }
 
@@ -413,9 +401,8 @@ test "lines that a stage is still working through aren't taken for a buffer's" (
   summary: Decoration,
 ) {
   set_time_limit(120s)
-  var stages =
-    with_nap(Model { habit: :naps(length * 1ms, reads_ahead), summary: summary.text }, place)
-  expect examine(edit stages, numbered(lines))[stages.size - 1].verdict() is not :block_buffered
+  stages = with_nap(Model { habit: :naps(length * 1ms, reads_ahead), summary: summary.text }, place)
+  expect last_trace(stages, numbered(lines)).verdict() is not :block_buffered
 }
 
 test "a buffer behind a slow stage isn't taken for its backlog" (
@@ -427,8 +414,8 @@ test "a buffer behind a slow stage isn't taken for its backlog" (
 ) {
   set_time_limit(120s)
   size = if is_small { 90 } else { 1024 }
-  var stages = with_nap(Model { habit: :naps(length * 1ms, reads_ahead), then_blocks: size }, place)
-  trace = examine(edit stages, numbered(lines))[stages.size - 1]
+  stages = with_nap(Model { habit: :naps(length * 1ms, reads_ahead), then_blocks: size }, place)
+  trace = last_trace(stages, numbered(lines))
 
   // A stage that sleeps for longer than the patience between writes is stopped with its lines
   // unseen.
@@ -438,8 +425,8 @@ test "a buffer behind a slow stage isn't taken for its backlog" (
 
 test "nor is one that its backlog takes longer than a pause to fill, or that a pair fills" {
   (place, size) = each((Place.behind_filter, Size(1024)), (Place.is_the_filter, Size(90)))
-  var stages = with_nap(Model { habit: :naps(60ms, false), then_blocks: size }, place)
-  expect examine(edit stages, numbered(20))[stages.size - 1].verdict() is not :timed(_) | :prompt
+  stages = with_nap(Model { habit: :naps(60ms, false), then_blocks: size }, place)
+  expect last_trace(stages, numbered(20)).verdict() is not :timed(_) | :prompt
 }
 
 test "the whole of a run is kept if it's asked for, with its heading and past any limit" (

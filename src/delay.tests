@@ -1,7 +1,8 @@
 import tasks
+import ./logs { Bunches, Errors, Quiet, bunched, log_line, log_of, ten_lines }
 import ./models {
-  Bunches, Capacity, ClockCheck, Clockwork, Errors, Habit, Model, Pace, Quiet, Since, bunched,
-  examine, log_line, log_of, ten_lines,
+  Capacity, ClockCheck, Clockwork, Habit, Model, Pace, Since, buffer, examine, filter, for_errors,
+  relay, summary_if,
 }
 import ./sample { Line, Sample }
 import ./stage { Stage }
@@ -92,11 +93,8 @@ test "a timer that's checked on input also waits for the next line" {
 
 type Passes = Int where 1 <= it <= 3
 
-const filter = Model { habit: :at_once, keeps_only_errors: true }
-const buffer = Model { habit: :blocks(1024) }
 const buffered_filter = Model { habit: :blocks(1024), keeps_only_errors: true }
 const reading_filter = Model { habit: :reads_blocks(2048), keeps_only_errors: true }
-const relay = Model { habit: :at_once }
 
 type Layout = alone | first | middle | last | two_buffers | input | input_then_output
 
@@ -340,7 +338,7 @@ test "a timer isn't given as the wait of a stage that also has a buffer" (
     habit: models.timer_of(clockwork, 200ms),
     work: pace * 1ms,
     then_blocks: block.size,
-    summary: if has_summary { "done\n" } else { "" },
+    summary: summary_if(has_summary),
   }
 
   expect not is_well_short(stage, bunched(bunches, tail), passes else 30)
@@ -438,13 +436,8 @@ test "a stage that keeps even one line back isn't given a short wait" (
   tail: Quiet,
 ) {
   set_time_limit(120s)
-  keeper = Model { ..keeping(way, lines), summary: if has_summary { "done\n" } else { "" } }
-  stages: List<Model> = if is_the_filter {
-    [Model { ..keeper, keeps_only_errors: true }]
-  } else {
-    [filter, keeper]
-  }
-
+  keeper = Model { ..keeping(way, lines), summary: summary_if(has_summary) }
+  stages = for_errors(keeper, is_the_filter)
   errors = bunched(bunches, tail)
   found = estimates(stages, "1/s", log_of(errors, 30 * errors.size))[stages.size - 1]
   real = F64(longest_real_wait(stages, errors, 30 * errors.size))
@@ -488,13 +481,8 @@ test "a line waits for each of two buffers in one stage" (
     :whole_lines => :whole_lines(first)
   }
 
-  both = Model { habit, then_blocks: second, summary: if has_summary { "done\n" } else { "" } }
-  stages: List<Model> = if is_the_filter {
-    [Model { ..both, keeps_only_errors: true }]
-  } else {
-    [filter, both]
-  }
-
+  both = Model { habit, then_blocks: second, summary: summary_if(has_summary) }
+  stages = for_errors(both, is_the_filter)
   log = match errors {
     :steady(spacing) => List.filled_by(400, at => at % spacing == 0)
     :bunches(bunches, tail) => bunched(bunches, tail)
@@ -556,7 +544,7 @@ test "a filter that looks at its clock on every line waits for that and one line
   set_time_limit(120s)
   since: Since = if is_from_oldest { :oldest_line } else { :last_flush }
   check = ClockCheck { wait: length * 1ms, since, looks_first, room: capacity.size }
-  summary = if has_summary { "done\n" } else { "" }
+  summary = summary_if(has_summary)
   stage = Model { ..filter, habit: :checks_clock(check), work: pace * 1ms, summary }
   errors = bunched(bunches, tail)
   found = estimates([stage], "1/s", log_of(errors, (passes else 30) * errors.size + 100))
@@ -598,12 +586,7 @@ test "a stage that looks at its clock on input isn't given a short wait" (
   set_time_limit(120s)
   check = ClockCheck { wait: 190ms, since, hears_all, looks_first, room: capacity.size }
   checker = Model { habit: :checks_clock(check), then_blocks: behind.size, work: pace * 1ms }
-  stages: List<Model> = if is_the_filter {
-    [Model { ..checker, keeps_only_errors: true }]
-  } else {
-    [filter, checker]
-  }
-
+  stages = for_errors(checker, is_the_filter)
   share = paced_accuracy(stages, bunched(bunches, tail), 35ms * spacing) else return
 
   // A filter with room for few lines may have had none in hand at the writes that were checked.

@@ -1,4 +1,5 @@
-import ./models { Habit, Model, numbered }
+import ./logs { numbered }
+import ./models { Habit, Model, last_trace }
 import ./probe { Settings }
 import ./suspects
 
@@ -17,8 +18,7 @@ Counted is Starter {
 
 fn runs_again(time_limit: Duration) -> Int {
   stage = Model { habit: :at_once, keeps_one_in: 20, work: 10ms }
-  var stages: List<Model> = [stage]
-  [trace] = models.examine(edit stages, numbered(500)) else panic("one stage")
+  trace = last_trace([stage], numbered(500))
   before = Starts.note.calls.size
   _ = check(Inquiry {
     first_run: trace,
@@ -47,8 +47,8 @@ Stalling is Starter {
 // What's found if the stage stalls on each of its further runs in turn, and then if it never
 // does.
 fn findings_by_stall(stage: Model) -> List<Finding> {
-  var stages: List<Model> = [stage], found = List<Finding>()
-  first_run = Trace { ..models.examine(edit stages, numbered(500))[0], finding: :not_caught }
+  var found = List<Finding>()
+  first_run = Trace { ..last_trace([stage], numbered(500)), finding: :not_caught }
   settings = Settings { patience: 300ms, wants_delay: true }
   loop {
     bad_run = Starts.note.calls.size + found.size + 1

@@ -7,6 +7,7 @@ import ./probe { Settings }
 import ./sample { Sample }
 import ./stage { Ending, Sighting, Stage, Starter }
 import ./trace { Trace }
+import ./verdict { Verdict }
 
 // What a stage that looks at its clock on input measures the time from.
 pub type Since = last_flush | oldest_line | last_kept_line | last_line
@@ -289,32 +290,25 @@ pub fn examine(
   bench.run(edit stages, sample, Settings { patience: 300ms, wants_delay: true, most_bytes }, fresh)
 }
 
-// Each has from 40 to 49 bytes.
-pub fn ten_lines(budget: Size) -> Sample {
-  Sample { lines: List.filled_by(10, n => concat(["x".repeat(39 + n), "\n"])), budget }
+// What's learned of the last of these stages.
+pub fn last_trace(take stages: List<Model>, sample: Sample) -> Trace {
+  examine(edit stages, sample)[stages.size - 1]
 }
 
-// Lines of `width` bytes, each of which ends with its own number.
-pub fn numbered(count: Size, width: Size = 45, budget: Size = 4000) -> Sample {
-  Sample { lines: List.filled_by(count, n => concat([n.zero_pad(width - 1), "\n"])), budget }
+pub fn verdict_of(stage: Model, sample: Sample) -> Verdict { last_trace([stage], sample).verdict() }
+
+pub const relay = Model { habit: :at_once }
+pub const filter = Model { habit: :at_once, keeps_only_errors: true }
+pub const buffer = Model { habit: :blocks(1024) }
+
+// A pipeline that ends with this stage, and only lets errors through. The stage picks them out
+// itself, or else is behind a prompt filter.
+pub fn for_errors(stage: Model, is_the_filter: Bool) -> List<Model> {
+  if is_the_filter { [Model { ..stage, keeps_only_errors: true }] } else { [filter, stage] }
 }
 
-// Which lines of a log are errors. Each bunch of them comes after some other lines.
-pub type Quiet = Int where 0 <= it <= 400
-pub type Errors = Int where 1 <= it <= 80
-pub type Bunches = List<(Quiet, Errors)> where 1 <= it.size <= 3
-
-pub fn bunched(bunches: [(Quiet, Errors)], tail: Quiet) -> List<Bool> {
-  bunches.flat_map(((quiet, count)) => List.filled(quiet, false) + List.filled(count, true))
-    + List.filled(tail, false)
-}
-
-pub fn log_line(is_error: Bool, time: Int) -> Text {
-  "{if is_error { "E" } else { "I" }}/{time.zero_pad(42)}\n"
-}
-
-pub fn log_of(errors: [Bool], budget: Size) -> Sample {
-  Sample { lines: List.filled_by(errors.size, at => copy log_line(errors[at], at).bytes), budget }
+pub fn summary_if(has_summary: Bool) -> Text {
+  if has_summary { "done\n" } else { "" }
 }
 
 pub type Clockwork = after_first | ticking | capped | delaying

@@ -1,6 +1,7 @@
 import ./bench
 import ./histories { close, dose, silence, spaced }
-import ./models { Bunches, Habit, Model, Quiet }
+import ./logs { Bunches, Quiet, bunched, log_of, numbered }
+import ./models { Habit, Model, for_errors }
 import ./steps { Step }
 
 const log = Sample { lines: [copy "a\n".bytes], budget: 1000 }
@@ -160,7 +161,7 @@ test "a prompt stage that can't be run again is warned of, whatever it was run a
   filter = Model { habit: :at_once, keeps_one_in: 20 }
   var stages: List<Model> = [filter, each(filter, Model { habit: :at_once, heartbeat: 200ms })]
   settings = Settings { patience: 300ms }
-  traces = bench.run(edit stages, models.numbered(500), settings, [filter, Model { habit: :deaf }])
+  traces = bench.run(edit stages, numbered(500), settings, [filter, Model { habit: :deaf }])
   expect render(["first", "second"], traces, settings, log, Rate.read("4/m"))
     .ends_with("a line doesn't wait.\nStage 2 may hold lines that this run couldn't see.\n")
 }
@@ -178,7 +179,7 @@ const all_clear = "At that rate, a line doesn't wait.\n"
 
 // Runs the stages on one pass of a log whose lines all differ.
 fn report_on(edit stages: List<Model>, errors: [Bool]) -> Text {
-  sample = models.log_of(errors, errors.size)
+  sample = log_of(errors, errors.size)
   traces = models.examine(edit stages, sample)
   render(stages.map(_ => copy "stage"), traces, Settings {}, sample, Rate.read("90/m"))
 }
@@ -195,7 +196,7 @@ test "there's no all-clear for a stage that wrote a line after later input, howe
   set_time_limit(120s)
   habit = each(Habit.joins(lines, '\n'), Habit.one_behind)
   var stages: List<Model> = [Model { habit, keeps_only_errors: true, passes_others, drops_held }]
-  text = report_on(edit stages, models.bunched(bunches, tail))
+  text = report_on(edit stages, bunched(bunches, tail))
   if stages[0].wrote_old_lines { expect not text.ends_with(all_clear) }
 }
 
@@ -208,7 +209,7 @@ test "stages that write each line at once get the all-clear, however often the l
   around = if is_colored { ("\u{1b}[31m", "\u{1b}[0m") } else { ("", "") }
   filter = Model { habit: :at_once, keeps_only_errors: true, passes_others, around }
   var stages: List<Model> = [filter, Model { habit: :at_once }]
-  sample = models.log_of(models.bunched(bunches, tail), 4000)
+  sample = log_of(bunched(bunches, tail), 4000)
   traces = models.examine(edit stages, sample)
   expect render(["filter", "cat"], traces, Settings {}, sample, Rate.read("90/m"))
     .ends_with(all_clear)
@@ -223,13 +224,8 @@ test "there's no all-clear if the next stage has to wait for the end of a line, 
   is_behind_filter: Bool,
 ) {
   set_time_limit(120s)
-  filter = Model { habit: :at_once, keeps_only_errors: true }
+  filter = models.filter
   joiner = Model { ..filter, habit: :unfinished(ending), drops_held: true }
-  var stages: List<Model> = if is_behind_filter {
-    [filter, joiner, filter]
-  } else {
-    [joiner, filter]
-  }
-
-  expect not report_on(edit stages, models.bunched(bunches, tail)).ends_with(all_clear)
+  var stages = for_errors(joiner, is_the_filter: not is_behind_filter) + [filter]
+  expect not report_on(edit stages, bunched(bunches, tail)).ends_with(all_clear)
 }

@@ -1,6 +1,7 @@
 import ./bench
 import ./delay
-import ./models { Habit, Model, numbered }
+import ./logs { numbered }
+import ./models { Habit, Model }
 import ./probe { Settings }
 import ./rate { Rate }
 import ./report

@@ -1,4 +1,5 @@
-import ./models { Habit, Model, numbered }
+import ./logs { numbered }
+import ./models { Habit, Model }
 
 const quick = Settings { patience: 300ms, keeps_whole: true }
 const buffered = Model { habit: :blocks(4096) }
