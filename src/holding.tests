@@ -1,4 +1,5 @@
-import ./logs { numbered }
+import ./bench
+import ./logs { numbered, ten_lines }
 import ./models { Habit, Model, last_trace }
 import ./probe { Settings }
 import ./suspects
@@ -72,4 +73,22 @@ test "a prompt stage has failed if any of its further runs stalls" {
   found = findings_by_stall(Model { habit: :at_once, keeps_one_in: 20, heartbeat: each(200ms, 1h) })
   expect found.size > 1 and found.last() == :not_caught
   expect found[..found.size - 1].all(finding => finding is :failed)
+}
+
+data OnlyOnce {}
+
+OnlyOnce is Starter {
+  fn start(self) -> Model { panic("it was run again") }
+}
+
+test "a stage that answers every dose is run only once" {
+  var stages: List<Model> = [Model { habit: :at_once }]
+  traces = bench.run(edit stages, ten_lines(4000), Settings {}, [OnlyOnce {}])
+  expect traces[0].verdict() == :prompt
+}
+
+test "a stage that can't be run again isn't caught, and that's known" {
+  var stages: List<Model> = [Model { habit: :at_once, keeps_one_in: 20 }]
+  traces = bench.run(edit stages, ten_lines(4000), Settings {}, [Model { habit: :deaf }])
+  expect traces[0].finding == :failed and traces[0].verdict() == :prompt
 }

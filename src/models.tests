@@ -2,6 +2,7 @@
 import tasks
 import ./bench
 import ./counters { Counters }
+import ./logs { ten_lines }
 import ./outlets { Outlets }
 import ./probe { Settings }
 import ./sample { Sample }
@@ -290,6 +291,20 @@ pub fn examine(
   bench.run(edit stages, sample, Settings { patience: 300ms, wants_delay: true, most_bytes }, fresh)
 }
 
+// Runs the stages on ten lines, over and over.
+pub fn traces_of(take stages: List<Model>, budget: Size = 4000) -> List<Trace> {
+  traces = examine(edit stages, ten_lines(budget))
+
+  // Each stage got the start of what the one before it wrote, and none was left running.
+  for at in 1..stages.size { expect stages[at - 1].sent.starts_with(stages[at].received) }
+  expect stages.all(stage => stage.is_stopped)
+  traces
+}
+
+pub fn verdicts_of(stages: List<Model>) -> List<Verdict> {
+  traces_of(stages).map(trace => trace.verdict())
+}
+
 // What's learned of the last of these stages.
 pub fn last_trace(take stages: List<Model>, sample: Sample) -> Trace {
   examine(edit stages, sample)[stages.size - 1]
@@ -328,3 +343,16 @@ pub table Capacity | size: Size {
   small            | 1024
   usual            | 4096
 }
+
+// What a stage may print around its lines, or as a summary.
+pub table Decoration | text: Text {
+  nothing            | ""
+  color              | "\u{1b}[0m"
+  rule               | "----\n"
+  banner             | "=".repeat(600)
+  page               | "=======\n".repeat(512)
+  listing            | "one of many figures\n".repeat(5000)
+}
+
+// A filter keeps one line in this many.
+pub type Scarcity = Int where 1 <= it <= 40
