@@ -1,52 +1,15 @@
 import tasks
-import ./logs { Bunches, Errors, Quiet, bunched, log_line, log_of, ten_lines }
+import ./live {
+  Layout, Spacing, accuracy, buffered_filter, estimates, is_well_short, longest_real_wait,
+  paced_accuracy, reading_filter, stages_of,
+}
+import ./logs { Bunches, Errors, Passes, Quiet, bunched, log_line, log_of }
 import ./models {
   Capacity, ClockCheck, Clockwork, Habit, Model, Pace, Since, buffer, examine, filter, for_errors,
   relay, summary_if,
 }
 import ./sample { Line, Sample }
 import ./stage { Stage }
-
-fn estimates(
-  take stages: List<Model>,
-  log_rate: Str,
-  log: Sample = ten_lines(20_000),
-) -> List<Delay> {
-  traces = examine(edit stages, log)
-  of_stages(traces, log.lines.size, Rate.read(log_rate) else panic("the test's rate is valid"))
-}
-
-fn whole_lines(bytes: [u8]) -> [u8] { bytes[..bytes.find_last('\n').map(last => last + 1) else 0] }
-
-// Plays a live log, with each stage joined directly to the next, and returns the longest that a
-// line took to get through, in lines. Each line has the time at which it was written. `errors` says
-// which lines are errors, over and over. Only a stage with a clock needs the `spacing` between
-// them.
-fn longest_real_wait(
-  take stages: List<Model>,
-  errors: [Bool] = [false],
-  lines: Size = 5000,
-  spacing: Duration = 0s,
-) -> Int {
-  var longest = 0, shown: Size = 0
-  for now in 0..lines {
-    if spacing > 0s { _ = tasks.sleep(spacing) }
-    stages[0].feed(log_line(errors[now % errors.size], now))
-    for at in 1..stages.size {
-      arrived = copy whole_lines(stages[at - 1].sent)[stages[at].received.size..]
-      stages[at].feed(arrived)
-    }
-
-    fresh = whole_lines(stages[stages.size - 1].sent)[shown..]
-    for time in fresh.words().filter_map(word => word.last_items(42).parse_digits(10)) {
-      longest = max(longest, now - Int(time))
-    }
-
-    shown += fresh.size
-  }
-
-  longest
-}
 
 test "one buffer's estimate is close to what a live log sees" {
   stages: List<Model> = [
@@ -89,35 +52,6 @@ test "a delay is given in a unit that suits it" {
 test "a timer that's checked on input also waits for the next line" {
   found = total(estimates([Model { habit: :lazy_timer(100ms) }], "1/m"))
   expect found is :up_to(seconds) and 60.3 <= seconds <= 60.31
-}
-
-type Passes = Int where 1 <= it <= 3
-
-const buffered_filter = Model { habit: :blocks(1024), keeps_only_errors: true }
-const reading_filter = Model { habit: :reads_blocks(2048), keeps_only_errors: true }
-
-type Layout = alone | first | middle | last | two_buffers | input | input_then_output
-
-table stages_of(layout: Layout) -> List<Model> {
-  :alone             => [buffered_filter]
-  :first             => [buffered_filter, relay]
-  :middle            => [relay, filter, buffer, relay]
-  :last              => [filter, Model { habit: :at_once, keeps_one_in: 2 }, buffer]
-  :two_buffers       => [buffered_filter, Model { habit: :blocks(1500) }]
-  :input             => [reading_filter]
-  :input_then_output => [reading_filter, buffer]
-}
-
-// Returns the estimate, as a share of the wait that a live log sees. It's none if there isn't one
-// for every stage.
-fn accuracy(stages: List<Model>, errors: [Bool], budget: Size) -> F64? {
-  delays = estimates(stages, "1/s", log_of(errors, budget))
-  (:up_to(seconds) | :at_most(seconds)) = total(delays) else return none
-  if delays.any(delay => delay is :unknown) { return none }
-
-  // A stage that kept no line for two doses of this run may be called prompt, as README.md says.
-  if seconds == 0.0 and longest_real_wait(stages, errors, budget) < 10 { return none }
-  seconds / F64(longest_real_wait(stages, errors, max(budget, 30 * errors.size)))
 }
 
 test "the estimate is never well short of a live log, wherever the buffer is" (
@@ -262,9 +196,6 @@ test "an input buffer is caught although most of its errors come just before a b
   expect accuracy(stages_of(:input), errors, 30 * errors.size) is some(share) and share >= 1.0
 }
 
-// in units of 35 ms, so that no gap is just the timer's length
-type Spacing = Int where 1 <= it <= 8
-
 // Plays a live log through one stage, on the clock. It's none if nothing comes out.
 fn longest_timed_wait(take stage: Model, errors: [Bool], spacing: Duration) -> Duration? {
   var longest = 0s, oldest: MonotonicTime? = none
@@ -306,15 +237,6 @@ test "a timer's wait is what a live log sees, whether or not more lines put it o
   // The live log is only looked at every 35 ms, and a tick may come soon after each of its lines.
   expect found is [:up_to(seconds)]
     and (real - 35ms).float_seconds() <= seconds <= max(real, 200ms).float_seconds()
-}
-
-// Whether the estimate for a filter that has a buffer is well short of that buffer's real wait. A
-// stage that's given no figure isn't.
-fn is_well_short(stage: Model, errors: [Bool], passes: Size) -> Bool {
-  found = estimates([stage], "1/s", log_of(errors, passes * errors.size))[0]
-  untimed = Model { ..stage, habit: :at_once, work: 0s, heartbeat: none }
-  real = longest_real_wait([untimed], errors, 30 * errors.size)
-  found is :up_to(seconds) | :at_most(seconds) and seconds < 0.75 * F64(real)
 }
 
 // The second holds just ten lines, so it's often left empty.
@@ -559,16 +481,6 @@ table Behind | size: Size? {
   pairs      | 90
   triples    | 135
   uneven     | 1024
-}
-
-// The last stage's estimate, as a share of the wait in a live log whose lines are `gap` apart. It's
-// none if there's no figure, or if no line waits.
-fn paced_accuracy(stages: List<Model>, errors: [Bool], gap: Duration) -> F64? {
-  found = estimates(stages, "{1.0 / gap.float_seconds()}/s", log_of(errors, 30 * errors.size))
-  (:up_to(seconds) | :at_most(seconds)) = found[stages.size - 1] else return none
-  live = stages.map(stage => Model { ..stage, work: 0s })
-  real = gap * longest_real_wait(live, errors, 30 * errors.size, gap)
-  if real == 0s { none } else { seconds / real.float_seconds() }
 }
 
 test "a stage that looks at its clock on input isn't given a short wait" (

@@ -28,3 +28,6 @@ pub fn log_line(is_error: Bool, time: Int) -> Text {
 pub fn log_of(errors: [Bool], budget: Size) -> Sample {
   Sample { lines: List.filled_by(errors.size, at => copy log_line(errors[at], at).bytes), budget }
 }
+
+// How many times a sample is fed.
+pub type Passes = Int where 1 <= it <= 3
