@@ -1,6 +1,11 @@
-// Stages that write by the clock.
-import ./logs { Bunches, Quiet, bunched, log_of }
-import ./models { Clockwork, Decoration, Model, Pace, last_trace, verdict_of, verdicts_of }
+// Stages that write by the clock: their verdicts, and then their waits.
+import tasks
+import ./live { Spacing, estimates, is_well_short }
+import ./logs { Bunches, Passes, Quiet, bunched, log_line, log_of }
+import ./models {
+  Clockwork, Decoration, Habit, Model, Pace, filter, last_trace, summary_if, verdict_of,
+  verdicts_of,
+}
 
 type TimerLength = Int where 100 <= it <= 290  // milliseconds, and within the patience
 
@@ -69,4 +74,85 @@ test "a timer behind another timer is measured apart from it" {
   timer = Model { habit: :timer(100ms), keeps_one_in: 3 }
   found = verdicts_of([Model { habit: :at_once, keeps_one_in: 3 }, timer, timer])
   expect found == [:prompt, :timed(100ms), :timed(100ms)]
+}
+
+// Plays a live log through one stage, on the clock. It's none if nothing comes out.
+fn longest_timed_wait(take stage: Model, errors: [Bool], spacing: Duration) -> Duration? {
+  var longest = 0s, oldest: MonotonicTime? = none
+  _ = stage.look()  // A tick begins here.
+  for now in 0..3 * errors.size + 20 {
+    is_error = errors[now % errors.size]
+    stage.feed(log_line(is_error, now))
+    if is_error { oldest = oldest else Clock.monotonic() }
+    for _ in 0..spacing / 35ms {
+      _ = tasks.sleep(35ms)
+      if not stage.look().output.is_empty() and oldest.take() is some(since) {
+        longest = max(longest, Clock.monotonic() - since)
+      }
+    }
+  }
+
+  if stage.sent.is_empty() { none } else { longest }
+}
+
+test "a timer's wait is what a live log sees, whether or not more lines put it off" (
+  clockwork: Clockwork?,
+  hears_all: Bool,
+  spacing: Spacing,
+  bunches: Bunches,
+  tail: Quiet,
+) {
+  set_time_limit(120s)
+  habit =
+    clockwork.map(kind => models.timer_of(kind, 190ms)) else Habit.idle_timer(190ms, hears_all)
+  stage = Model { ..filter, habit }
+  errors = bunched(bunches, tail)
+  found =
+    estimates([stage], "{1000.0 / F64(35 * spacing)}/s", log_of(errors, 4 * errors.size + 100))
+  real = longest_timed_wait(stage, errors, 35ms * spacing) else {
+    expect found == [:until_closed_or_full]
+    return
+  }
+
+  // The live log is only looked at every 35 ms, and a tick may come soon after each of its lines.
+  expect found is [:up_to(seconds)]
+    and (real - 35ms).float_seconds() <= seconds <= max(real, 200ms).float_seconds()
+}
+
+// The second holds just ten lines, so it's often left empty.
+table Block | size: Size {
+  uneven    | 1024
+  even      | 450
+}
+
+test "a timer isn't given as the wait of a stage that also has a buffer" (
+  clockwork: Clockwork,
+  pace: Pace,
+  block: Block,
+  has_summary: Bool,
+  bunches: Bunches,
+  tail: Quiet,
+  passes: Passes?,
+) {
+  set_time_limit(120s)
+  stage = Model {
+    ..filter,
+    habit: models.timer_of(clockwork, 200ms),
+    work: pace * 1ms,
+    then_blocks: block.size,
+    summary: summary_if(has_summary),
+  }
+
+  expect not is_well_short(stage, bunched(bunches, tail), passes else 30)
+}
+
+test "a buffer behind a timer isn't missed, whether it's left with much, little or nothing" {
+  (clockwork, work, size, errors) = each(
+    (each(Clockwork.all), 0ms, 1024, bunched([(0, 60)], 400)),
+    (Clockwork.ticking, 1ms, 1024, bunched([(238, 46)], 13)),
+    (Clockwork.after_first, 0ms, 450, bunched([(175, 9)], 234)),
+    (Clockwork.delaying, 2ms, 450, bunched([(271, 3)], 290)),  // Its writes look like replies.
+  )
+  stage = Model { ..filter, habit: models.timer_of(clockwork, 200ms), work, then_blocks: size }
+  expect not is_well_short(stage, errors, passes: 10)
 }
