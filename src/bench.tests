@@ -1,16 +1,16 @@
 // How a whole pipeline is judged, and then what its stages are fed.
 import ./buffer_size
 import ./logs { numbered, ten_lines }
-import ./models { Habit, Model, Scarcity, examine, traces_of, verdicts_of }
+import ./models { Habit, Model, examine, traces_of, verdicts_of }
 import ./probe { DoseSize }
 import ./rate { Rate }
 import ./report
 
-type Kind = at_once | blocks | whole_lines | timer | at_close
+type HabitKind = at_once | blocks | whole_lines | timer | at_close
 type Share = Int where 1 <= it <= 3
-type Pipeline = List<(Kind, Share)> where 1 <= it.size <= 3
+type Pipeline = List<(HabitKind, Share)> where 1 <= it.size <= 3
 
-table habit_of(kind: Kind) -> Habit {
+table habit_of(kind: HabitKind) -> Habit {
   :at_once     => :at_once
   :blocks      => :blocks(1024)
   :whole_lines => :whole_lines(1500)
@@ -46,7 +46,7 @@ test "each stage is judged by its own habit, whatever is around it" (pipeline: P
   }
 }
 
-test "any dose that's accepted gives a report" (dose: DoseSize, kind: Kind) {
+test "any dose that's accepted gives a report" (dose: DoseSize, kind: HabitKind) {
   fresh = Model { habit: each(habit_of(kind), Habit.lazy_timer(100ms)), keeps_one_in: 3 }
   var stages: List<Model> = [fresh]
   settings = Settings { largest_dose: dose, patience: 300ms, wants_delay: true }
@@ -83,9 +83,10 @@ test "a buffer that flushed only twice has no size" {
   expect size_of(trace) is none
 }
 
+type SmallCount = Int where 1 <= it <= 40
 type Room = Int where 0 <= it <= 5000
 
-test "the first stage is fed the sample in order, over and over" (lines: Scarcity, budget: Room) {
+test "the first stage is fed the sample in order, over and over" (lines: SmallCount, budget: Room) {
   log = numbered(lines, budget: budget / 10 + 1)
   var stages: List<Model> = [Model { habit: :at_close }]
   _ = examine(edit stages, log)
@@ -93,7 +94,7 @@ test "the first stage is fed the sample in order, over and over" (lines: Scarcit
   expect stages[0].received == fed.join("")
 }
 
-test "the whole sample is fed, to its last line" (extra: Scarcity) {
+test "the whole sample is fed, to its last line" (extra: SmallCount) {
   var stages: List<Model> = [Model { habit: :at_once }]
   _ = examine(edit stages, numbered(300 + extra))
   expect stages[0].lines >= 300 + extra
@@ -128,7 +129,7 @@ test "a joint that's just full goes on passing lines" {
 }
 
 test "the whole of a run is kept if it's asked for, with its heading and past any limit" (
-  kind: Kind,
+  kind: HabitKind,
   room: Room,
   keeps_whole: Bool,
 ) {
@@ -142,8 +143,8 @@ test "the whole of a run is kept if it's asked for, with its heading and past an
 }
 
 test "a stage that's run alone is fed all of its input, even a last line that's unfinished" (
-  kind: Kind,
-  lines: Scarcity,
+  kind: HabitKind,
+  lines: SmallCount,
   rest: List<u8>,
 ) {
   input = concat(["a line\n".repeat(20 * lines), rest])

@@ -58,10 +58,10 @@ test "a buffer is found even if each line fills it, or nearly" {
   expect verdict_of(stage, numbered(50, width)) == :block_buffered
 }
 
-type BatchSize = Int where 10 <= it <= 30
+type LongBatch = Int where 10 <= it <= 30
 
 test "a stage that joins its lines in batches is buffered, however short they are" (
-  lines: BatchSize,
+  lines: LongBatch,
   keeps_one_in: Scarcity,
   width: Width,
   is_behind_filter: Bool,

@@ -53,7 +53,9 @@ type Letter = a | b | c
 
 fn text_of(letters: [Letter]) -> Text { letters.map(letter => "{letter.name}\n").join("") }
 
-test "it follows the rule on any doses and replies" (run: List<(List<Letter>, List<Letter>)>) {
+test "the doubt on later input follows its rule on any doses and replies" (
+  run: List<(List<Letter>, List<Letter>)>,
+) {
   var is_in_doubt = false
   for at, (dose, reply) in run {
     for line in reply {

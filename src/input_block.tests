@@ -84,11 +84,11 @@ test "an input block isn't the wait of a stage that was left with an older line"
   expect not is_well_short(stage, errors, passes: 1)
 }
 
-type Batch = Int where 2 <= it <= 4
-type Batches = List<(Quiet, Batch)> where 4 <= it.size <= 6
+type TinyBatch = Int where 2 <= it <= 4
+type Batches = List<(Quiet, TinyBatch)> where 4 <= it.size <= 6
 
 test "an input block isn't the wait of a stage that also writes in batches" (
-  batch: Batch,
+  batch: TinyBatch,
   whole: Batches,
   lull: Quiet,
 ) {

@@ -25,7 +25,7 @@ test "a program is known by its name, however that's quoted" {
   expect remedies_of(program)[0] == "A=1  {program} {switch}  'x y'"
 }
 
-test "any other program has no switch" {
+test "a program that isn't known by name has no switch" {
   program = each("cut", "egrep", "grep/cut", "./grep.sh", "python3.11", "$GREP")
   expect remedies_of(program).size == 3
   expect remedies_of(program)[0] == "A=1  stdbuf -oL {program}  'x y'"

@@ -99,11 +99,11 @@ test "no report says for certain that a line waits for the close" (
 }
 
 type Flush = small | full | nearly_full
-type Finding = caught | released | not_caught
+type Found = caught | released | not_caught
 
 test "a report only names a size that three flushes and most of them had" (
   flushes: List<Flush>,
-  finding: Finding,
+  finding: Found,
 ) {
   sizes = flushes.map(flush => match flush {
     :small => Size(300)
@@ -184,10 +184,10 @@ fn report_on(edit stages: List<Model>, errors: [Bool]) -> Text {
   render(stages.map(_ => copy "stage"), traces, Settings {}, sample, Rate.read("90/m"))
 }
 
-type BatchSize = Int where 1 <= it <= 8
+type ShortBatch = Int where 1 <= it <= 8
 
 test "there's no all-clear for a stage that wrote a line after later input, however it held it" (
-  lines: BatchSize,
+  lines: ShortBatch,
   bunches: Bunches,
   tail: Quiet,
   passes_others: Bool,
@@ -215,17 +215,17 @@ test "stages that write each line at once get the all-clear, however often the l
     .ends_with(all_clear)
 }
 
-type Ending = Int where 1 <= it <= 40  // bytes, which leaves the start of a line
+type MissingBytes = Int where 1 <= it <= 40  // bytes, which leaves the start of a line
 
 test "there's no all-clear if the next stage has to wait for the end of a line, whatever it lacks" (
-  ending: Ending,
+  missing: MissingBytes,
   bunches: Bunches,
   tail: Quiet,
   is_behind_filter: Bool,
 ) {
   set_time_limit(120s)
   filter = models.filter
-  joiner = Model { ..filter, habit: :unfinished(ending), drops_held: true }
+  joiner = Model { ..filter, habit: :unfinished(missing), drops_held: true }
   var stages = for_errors(joiner, is_the_filter: not is_behind_filter) + [filter]
   expect not report_on(edit stages, bunched(bunches, tail)).ends_with(all_clear)
 }

@@ -1,3 +1,5 @@
+// Some of these put a running stage behind a skipped one. main never does, since it skips every
+// later stage too, which is proved there. They show that a slot would let no line past it even so.
 import ./bench
 import ./delay
 import ./logs { numbered }
@@ -21,10 +23,10 @@ fn run(edit slots: List<Slot<Model>>) -> List<Trace> {
   bench.run(edit slots, numbered(100, budget: 1000), settings, starters)
 }
 
-type Kind = skipped | at_once | blocks | timer | at_close
-type Pipeline = List<Kind> where 1 <= it.size <= 4
+type SlotKind = skipped | at_once | blocks | timer | at_close
+type SlotKinds = List<SlotKind> where 1 <= it.size <= 4
 
-table slot_of(kind: Kind) -> Slot<Model> {
+table slot_of(kind: SlotKind) -> Slot<Model> {
   :skipped  => :skipped(:by_number)
   :at_once  => :running(Model { habit: :at_once })
   :blocks   => :running(Model { habit: :blocks(1024) })
@@ -32,7 +34,7 @@ table slot_of(kind: Kind) -> Slot<Model> {
   :at_close => :running(Model { habit: :at_close })
 }
 
-test "stages are judged up to a skipped one, and no line gets past it" (pipeline: Pipeline) {
+test "stages are judged up to a skipped one, and no line gets past it" (pipeline: SlotKinds) {
   set_time_limit(120s)
   var slots = pipeline.map(kind => slot_of(kind))
   for at, trace in run(edit slots) {
@@ -63,7 +65,7 @@ test "a buffer has the same wait before a skipped stage as with that stage cut o
     == delay.of_stages(run(edit cut_out), 100, rate) + [delay.Delay.unknown]
 }
 
-test "a stage that's fed a summary from behind a skipped first stage gets no figure" {
+test "if stages were run behind a skipped first one, their summaries would get no figure" {
   counter = Model { habit: :at_once, summary: "no errors\n".repeat(500) }
   var slots: List<Slot<Model>> = [slot_of(:skipped), :running(counter), slot_of(:blocks)]
   rate = Rate.read("90/m") else panic("it's a rate")

@@ -46,7 +46,7 @@ type Buffering = as_before | a_bit_less | far_less | no_buffer | by_timer | unti
 type Harm = harmless | extra_byte | heading | other_status | cant_start
 type Remedies = List<(Buffering, Harm)> where it.size <= 4
 
-table habit_of(buffering: Buffering) -> Habit {
+table habit_with(buffering: Buffering) -> Habit {
   :as_before    => :blocks(4096)
   :a_bit_less   => :blocks(2400)
   :far_less     => :blocks(1024)
@@ -56,7 +56,7 @@ table habit_of(buffering: Buffering) -> Habit {
 }
 
 fn remedy_of(buffering: Buffering, harm: Harm) -> Model? {
-  habit = habit_of(buffering)
+  habit = habit_with(buffering)
   match harm {
     :harmless => Model { habit }
     :extra_byte => Model { habit, summary: "\n" }
@@ -151,13 +151,13 @@ test "nothing more is run once a remedy is prompt" {
 }
 
 type Few = Int where 2 <= it <= 6
-type Scarcity = Int where 1 <= it <= 20
-type Hoard = batch | small_buffer | last_line
+type MildScarcity = Int where 1 <= it <= 20
+type SmallHoard = batch | small_buffer | last_line
 
 test "a remedy that does nothing isn't offered, however its stage's lines arrive" (
-  hoard: Hoard,
+  hoard: SmallHoard,
   lines: Few,
-  keeps_one_in: Scarcity,
+  keeps_one_in: MildScarcity,
   is_behind_buffer: Bool,
   wants_delay: Bool,
 ) {
@@ -183,7 +183,7 @@ test "a stage that took no lines to flush can't take half as many" {
   expect needs_remedy(first_run) and effect_of(first_run, first_run) is none
 }
 
-test "a trial gets the very doses that its stage had in the pipeline" (keeps_one_in: Scarcity) {
+test "a trial gets the very doses that its stage had in the pipeline" (keeps_one_in: MildScarcity) {
   fresh: List<Model> = [Model { ..cured, keeps_one_in }, buffered]
   var stages = copy fresh
   first_run = bench.run(edit stages, numbered(500), quick, fresh)[1]
