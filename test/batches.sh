@@ -3,7 +3,7 @@
 set -eu
 . "$(dirname "$0")/helpers.sh"
 
-write_log 500 '$1 % 20 == 0'
+write_steady_log
 examine_live "grep --line-buffered ERROR | xargs -n 10 -d '\\n' echo"
 row 1 prompt
 row 2 'block buffered'

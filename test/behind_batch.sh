@@ -4,8 +4,8 @@ set -eu
 . "$(dirname "$0")/helpers.sh"
 
 write_timers
-write_log 500 '$1 % 20 == 0'
+write_steady_log
 cut_waits_behind ./batch 22 30
 
-write_log 10000 '$1 <= 500'
+write_incident_log
 cut_waits_behind ./batch 100 125

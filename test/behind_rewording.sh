@@ -4,7 +4,7 @@ set -eu
 . "$(dirname "$0")/helpers.sh"
 
 write_timers
-write_log 10000 '$1 <= 500'
+write_incident_log
 
 sed 's/\.= \$_/.= localtime() . " " . uc/' tick > stamp
 cut_waits_behind 'perl stamp' 100 125

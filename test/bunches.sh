@@ -3,7 +3,7 @@
 set -eu
 . "$(dirname "$0")/helpers.sh"
 
-write_log 10000 '$1 <= 500'
+write_incident_log
 examine --rate 90/m 'grep --line-buffered ERROR | cut -c10-'
 row 1 prompt
 row 2 'block buffered'
@@ -18,7 +18,7 @@ for lines in 100000 10000; do
   waits all 100 120 min
 done
 
-write_log 500 '$1 % 20 == 0'
+write_steady_log
 examine --rate 90/m 'grep --line-buffered ERROR | cut -c10-'
 row 2 'block buffered'
 waits 2 22 26 min

@@ -3,7 +3,7 @@
 set -eu
 . "$(dirname "$0")/helpers.sh"
 
-write_log 500 '$1 % 20 == 0'
+write_steady_log
 
 # mawk reads a block and writes a block. A live log sees 164 s, wherever the output goes.
 for output in '' '> alerts'; do

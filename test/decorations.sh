@@ -3,7 +3,7 @@
 set -eu
 . "$(dirname "$0")/helpers.sh"
 
-write_log 500 '$1 % 20 == 0'
+write_steady_log
 in_red='print qq(\e[31m$_\e[0m)'
 
 for filter in 'if /ERROR/' ''; do

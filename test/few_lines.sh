@@ -42,7 +42,7 @@ waits all 1 6 s
 
 # What these leave at the close can't be shown to have been held, but it isn't a summary. The first
 # differs on each run, and fold gets just one dose, since tr leaves no line breaks.
-write_log 500 '$1 % 20 == 0'
+write_steady_log
 examine "perl -ne '\$| = 1; print \$last; \$last = int(1000 + rand 9000) . qq( \$_); END { print \$last }'"
 row 1 unjudged
 examine --lines 1000 "tr '\\n' ' ' | fold -w 80"

@@ -9,7 +9,7 @@ while (<STDIN>) { print if /ERROR/ }
 PERL
 
 # The last errors of a bunch wait 107 min for the next.
-write_log 10000 '$1 <= 500'
+write_incident_log
 examine_live --lines 50000 'perl beat'
 row 1 'block buffered'
 waits all 100 120 min

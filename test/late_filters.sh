@@ -3,7 +3,7 @@
 set -eu
 . "$(dirname "$0")/helpers.sh"
 
-write_log 500 '$1 % 20 == 0'
+write_steady_log
 
 # mawk does nothing until it has read a whole block, however often it flushes.
 for printed in '$0' '$1, $5'; do

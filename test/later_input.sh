@@ -16,7 +16,7 @@ print @b;
 PERL
 chmod +x fives mixed
 
-write_log 500 '$1 == 500'
+write_rare_log
 examine_live ./fives
 is_doubted 1 "$later_input"
 

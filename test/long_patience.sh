@@ -4,7 +4,7 @@ set -eu
 . "$(dirname "$0")/helpers.sh"
 
 write_timers
-write_log 500 '$1 % 20 == 0'
+write_steady_log
 sed -i 's/alarm 1/alarm 5/g' tick
 
 examine_live --patience 8s ./tick

@@ -10,6 +10,6 @@ row 1 '(timed|block buffered)'
 waits all 100 125 min
 
 # Here the first run's pauses bring writes, since the log begins with errors.
-write_log 10000 '$1 <= 500'
+write_incident_log
 examine_live --lines 30000 "{ ./lazy | xargs -d '\\n' -n 3 echo; }"
 grep -q 'Stage 1 is unjudged' out || waits all 100 120 min

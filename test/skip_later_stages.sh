@@ -8,9 +8,8 @@ write_page
 
 echo kept > alerts.out
 mv log sample.log
-examined='a pager behind a skipped tee'
-"$PROGRAM" --sample sample.log --rate 90/m --skip 2 --remedy --steps \
-  'grep ERROR | tee -a log | ./page > alerts.out' > out 2> err || complain "exit code $?"
+linewait --sample sample.log --rate 90/m --skip 2 --remedy --steps \
+  'grep ERROR | tee -a log | ./page > alerts.out'
 [ "$(cat alerts.out)" = kept ] && [ ! -e log ] || complain "a redirection happened, or tee ran"
 pipeline_is 'grep --line-buffered ERROR | tee -a log | ./page > alerts.out'
 for in_report in in_first_report in_second_report; do

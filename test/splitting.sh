@@ -23,8 +23,6 @@ has_stages 1 'cat # | touch commented'
 
 for bad in 'touch ran |' '| touch ran' "touch ran | grep 'a" 'touch ran | | cat' '' \
   'cd / && cat | touch ran' 'cat | cat; touch ran'; do
-  examined=$bad
-  code=0
-  "$PROGRAM" --sample log "$bad" > out 2> err || code=$?
-  [ "$code" = 2 ] && [ ! -e ran ] || complain "expected it to be refused, and got $code"
+  is_refused "$bad"
+  [ ! -e ran ] || complain "part of it was run"
 done

@@ -6,7 +6,7 @@ set -eu
 write_timers
 
 # An error waits 107 min for the next bunch to fill the buffer.
-write_log 10000 '$1 <= 500'
+write_incident_log
 examine_live '{ ./tick | cut -c10-; }'
 row 1 'unjudged .* unknown'
 says "The delay can't be estimated."

@@ -23,7 +23,7 @@ is_all_clear() {
   ends_with "At that rate, a line doesn't wait."
 }
 
-write_log 500 '$1 == 500'
+write_rare_log
 examine_live 'grep --line-buffered ERROR | ./join | grep --line-buffered checkout'
 is_doubted 2 '  It leaves a line unfinished, so the next stage may hold it.'
 never_says "$later_input"

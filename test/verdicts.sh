@@ -35,14 +35,13 @@ row 2 'prompt +100 +100 +5,000 +5,000'
 # A buffer that never filled looks just like sort, so the report allows for both.
 waits_until_closed_or_full() {
   row 1 'holding everything .* until closed or full'
-  last='A line waits until the input closes, or until a buffer fills that this run didn'\''t fill.'
-  [ "$(tail -n 1 out)" = "$last" ] || complain "expected it to end with '$last'"
+  ends_with "A line waits until the input closes, or until a buffer fills that this run didn't fill."
 }
 
 write_log 2000 '$1 == 777'
 examine --rate 10/s 'grep ERROR'
 waits_until_closed_or_full
 
-write_log 500 '$1 % 20 == 0'
+write_steady_log
 examine --rate 90/m --lines 1000 sort
 waits_until_closed_or_full

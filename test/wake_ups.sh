@@ -26,7 +26,7 @@ for output in '' '> out.log'; do
   never_says 'It flushes'
 done
 
-write_log 500 '$1 == 500'
+write_rare_log
 for stage in page.js 'at_once.js > out.log'; do
   examine_live --lines 10000 "/usr/bin/node $stage"
   has_unclear_writes 1

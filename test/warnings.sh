@@ -4,7 +4,7 @@ set -eu
 . "$(dirname "$0")/helpers.sh"
 
 write_steady_log
-warning="Stage 1 may hold lines that this run couldn't see."
+warning=$(warning_on 1)
 
 # This holds each line until the next.
 examine_live 'stdbuf -oL uniq -c > out.log'
