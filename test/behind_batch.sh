@@ -1,5 +1,6 @@
 #!/bin/sh
 # A buffer behind ./batch waits about as long as it does behind a prompt filter.
+# It's only apart from behind_tick.sh for time.
 set -eu
 . "$(dirname "$0")/helpers.sh"
 

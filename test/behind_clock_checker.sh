@@ -1,5 +1,6 @@
 #!/bin/sh
 # A filter that looks at its clock on input doesn't take the blame for a buffer behind it.
+# It's only apart from behind_tick.sh for time.
 set -eu
 . "$(dirname "$0")/helpers.sh"
 

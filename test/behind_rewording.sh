@@ -1,5 +1,6 @@
 #!/bin/sh
 # A buffer behind a timer that doesn't write its lines as they came.
+# It's only apart from behind_tick.sh for time.
 set -eu
 . "$(dirname "$0")/helpers.sh"
 

@@ -1,5 +1,6 @@
 #!/bin/sh
 # Filters with no timer, on the samples that hide one.
+# It's only apart from timed_filters.sh for time.
 set -eu
 . "$(dirname "$0")/helpers.sh"
 

@@ -1,5 +1,5 @@
 #!/bin/sh
-# A report doesn't end with an all-clear if a prompt stage may hold lines.
+# A report doesn't end with an all-clear if a prompt stage may hold lines. Otherwise it has no warning.
 set -eu
 . "$(dirname "$0")/helpers.sh"
 
@@ -20,3 +20,18 @@ ends_with "$(grep '^At that rate' out)" "$warning"
 
 examine --lines 1000 'stdbuf -oL uniq -c > out.log'
 never_says "$warning"
+
+# These have no prompt stage to warn of, so each report ends with its wait.
+examine_live 'grep ERROR'
+row 1 'block buffered'
+says 'It flushes 4,096 bytes at a time'
+waits all 18 21 min
+ends_with "$(grep '^At that rate' out)"
+
+examine_live 'grep --line-buffered ERROR | stdbuf -oL uniq -c'
+row 2 'block buffered'
+ends_with "$(grep '^At that rate' out)"
+
+examine_live 'grep --line-buffered ERROR'
+row 1 prompt
+ends_with "At that rate, a line doesn't wait."

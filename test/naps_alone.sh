@@ -1,5 +1,6 @@
 #!/bin/sh
 # A stage that takes 100 ms over each line is timed, although it can't take the whole sample in time.
+# It's only apart from naps.sh for time.
 set -eu
 . "$(dirname "$0")/helpers.sh"
 

@@ -1,5 +1,6 @@
 #!/bin/sh
 # Stages that look at their clock on input, and still keep the last error of a bunch for 105.6 min.
+# It's only apart from clock_checkers.sh for time.
 set -eu
 . "$(dirname "$0")/helpers.sh"
 

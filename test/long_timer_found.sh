@@ -1,5 +1,6 @@
 #!/bin/sh
 # A long timer is found with more patience.
+# It's only apart from long_timer.sh for time.
 set -eu
 . "$(dirname "$0")/helpers.sh"
 

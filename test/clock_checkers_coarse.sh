@@ -1,9 +1,9 @@
 #!/bin/sh
-# Stages whose timer is only checked when a line arrives.
+# Stages that look at their clock on input, where that clock only counts whole seconds.
+# It's only apart from clock_checkers.sh for time.
 set -eu
 . "$(dirname "$0")/helpers.sh"
 
-# This only looks at the clock when a line arrives. Its clock ticks once a second.
 examine "perl -ne 'print; STDOUT->flush, \$flushed = time if time > \$flushed'"
 row 1 timed
 says 'is only checked when a line arrives'

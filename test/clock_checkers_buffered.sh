@@ -1,5 +1,6 @@
 #!/bin/sh
 # One stage that looks at its clock on input, and has a buffer too, isn't given the timer's wait.
+# It's only apart from clock_checkers.sh for time.
 set -eu
 . "$(dirname "$0")/helpers.sh"
 
