@@ -74,18 +74,6 @@ PERL
   chmod +x nap
 }
 
-# Makes ./only, a filter in Python.
-write_only() {
-  unset PYTHONUNBUFFERED
-  cat > only <<'PYTHON'
-#!/usr/bin/python3
-import sys
-for line in sys.stdin:
-    if "ERROR" in line: sys.stdout.write(line)
-PYTHON
-  chmod +x only
-}
-
 # Makes ./page, which leaves pages.txt behind if it's ever started.
 write_page() {
   cat > page <<'SH'

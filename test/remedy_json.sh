@@ -1,5 +1,6 @@
 #!/bin/sh
 # jq has a switch of its own.
+# It's only apart from remedy_switches.sh for time.
 set -eu
 . "$(dirname "$0")/helpers.sh"
 

@@ -1,5 +1,6 @@
 #!/bin/sh
 # Remedies don't need a rate.
+# It's only apart from remedy_pipeline.sh for time.
 set -eu
 . "$(dirname "$0")/helpers.sh"
 

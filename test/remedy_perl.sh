@@ -1,5 +1,6 @@
 #!/bin/sh
 # Only the last remedy works for Perl.
+# It's only apart from remedy_switches.sh for time.
 set -eu
 . "$(dirname "$0")/helpers.sh"
 

@@ -1,5 +1,6 @@
 #!/bin/sh
 # A remedy has a warning if its stage's output differs on each run.
+# It's only apart from remedy_output.sh for time.
 set -eu
 . "$(dirname "$0")/helpers.sh"
 

@@ -1,8 +1,17 @@
 #!/bin/sh
-# A remedy is tried on all the input, and compared on all the output, even past 64 MiB.
+# A remedy mustn't change its stage's output, and has a warning if that can't be compared.
 set -eu
 . "$(dirname "$0")/helpers.sh"
+. "$(dirname "$0")/slow_cases.sh"
 
+write_steady_log
+
+# On so few lines, mawk holds everything.
+mawk_keeps_its_records --lines 3000 --patience 500ms
+
+may_be_prompt_as 'grep ERROR > out.log' 'grep --line-buffered ERROR > out.log'
+
+# A remedy is tried on all the input, and compared on all the output, even past 64 MiB. So here are
 # 70,000 lines of 1,000 bytes, of which only the last is an error.
 awk 'BEGIN { for (n = 1; n <= 70000; n++) printf "%-999s\n", n < 70000 ? "INFO" : "ERROR" }' > log
 
