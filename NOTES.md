@@ -66,7 +66,8 @@ README.md's limits give the cases where the program is known to fall short of on
 - Flushes agree if they're within 5% of the middle one.
 - A stage that discards its input and prints on a clock, or at the close, is timed or holding everything. The
   tool doesn't look at what the output means.
-- A stage that replied to a dose after its first, and prints a great deal at its close, is unjudged.
+- A stage that replied to a dose after its first isn't holding everything, however much it prints at the
+  close. Unless a further run shows more, it's unjudged.
 - A stage that isn't caught, but whose close brings out mostly words of its latest input, is unjudged and not
   prompt, unless that's under half as long as its lines.
 - What's left at a timed stage's close is only a summary if it also prints one with no input, and it's at most
